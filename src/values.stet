@@ -1,0 +1,88 @@
+// What a column holds, and the stored rows that a caller passes in.
+import json { Json }
+
+pub type Key = int(Int) | text(Text)
+
+// A `decimal` is any number that isn't an Int, and `json` is a list or an object. Both have one
+// spelling for each value, so a price of 9.50 that a browser sends back as 9.5 hasn't changed.
+pub type Value = null | bool(Bool) | int(Int) | decimal(Text) | text(Text) | json(Text)
+
+pub type Row { pub readonly table: Text, values: Map<Text, Value> }
+
+// Says which row is meant. Two tables may use the same key.
+pub data RowId { table: Text, key: Key }
+
+// The rows don't fit the schema. That's the program's fault, and not its client's.
+pub type BadRows = | not_a_record(table: Text)
+
+pub fn Key.value(self) -> Value {
+  match self {
+    :int(number) => :int(number)
+    :text(text) => :text(text)
+  }
+}
+
+pub fn Value.key(self) -> Key? {
+  match self {
+    :int(number) => :int(number)
+    :text(text) => :text(text)
+    :null | :bool(_) | :decimal(_) | :json(_) => none
+  }
+}
+
+pub fn from_json(node: json.Node) -> Value {
+  match node.value() {
+    :missing | :null => :null
+    :bool(flag) => :bool(flag)
+    :text(text) => :text(text)
+    :number(_) => {
+      digits = normalized(node)
+      if digits.to_int() is some(number) { :int(number) } else { :decimal(digits) }
+    }
+    :list(_) | :object(_) | :raw => :json(normalized(node))
+  }
+}
+
+fn normalized(node: json.Node) -> Text {
+  json.normalize(node.json()) catch _ { panic("a Node is written as valid JSON") }
+}
+
+// Makes a row whose columns are the record's fields, as they'd be written in JSON.
+pub fn Row.new<T: Json>(table: Str, record: T) -> Row fails BadRows {
+  doc = json.parse(json.encode_deep(record)) catch _ { fail :not_a_record(table) }
+  columns = doc.root().as_object() else fail :not_a_record(table)
+  var values = Map<Text, Value>()
+  for column in columns { values[column.name] = from_json(column.value) }
+  Row { table, values }
+}
+
+// A missing column is null, since JSON leaves out a field that's none.
+pub fn Row.get(self, column: Str) -> Value { @values.get(column) else :null }
+
+pub Value is Shown {
+  fn text(self) -> Text {
+    match self {
+      :null => "null"
+      :bool(flag) => "{flag}"
+      :int(number) => "{number}"
+      :text(text) => json.quote(text)
+      :decimal(written) | :json(written) => written
+    }
+  }
+}
+
+pub Key is Shown {
+  fn text(self) -> Text { "{@value()}" }
+}
+
+pub RowId is Shown {
+  fn text(self) -> Text { "{@table} {@key}" }
+}
+
+pub BadRows is Shown {
+  fn text(self) -> Text {
+    match self {
+      :not_a_record(table) => "a row of {table} isn't a record"
+    }
+  }
+}

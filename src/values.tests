@@ -1,0 +1,27 @@
+fn value_of(source: Str) -> Value { from_json(json.parse(source).root()) }
+
+test "a value is the same however it's spelled" {
+  expect value_of(each("2", "2.0", "20e-1")) == :int(2)
+  expect value_of(each("9.50", "9.5")) == :decimal("9.5")
+  expect value_of(each(`{"b": 1.0, "a": []}`, `{"a":[],"b":1}`)) == :json(`{"a":[],"b":1}`)
+}
+
+test "no number is rounded, and a text isn't a number" {
+  expect value_of("9007199254740993") == :int(9007199254740993)
+  expect value_of("9223372036854775808") == :decimal("9223372036854775808")
+  expect value_of(`"2"`) == :text("2")
+}
+
+test "any JSON value reads back from how it's shown" (sample: json.Sample) {
+  value = value_of(sample.tree().json())
+  expect value_of("{value}") == value
+}
+
+data Line is Json { id: Int, note: Text? }
+
+test "a record's fields become columns, and none is null" {
+  row = Row("lines", Line { id: 4, note: none })
+  expect row.get("id") == :int(4) and row.get("note") == :null
+}
+
+expect Row("lines", 4) fails :not_a_record("lines")
