@@ -1,0 +1,147 @@
+// Describes the tables that one kind of edit may touch, and how they're related.
+
+pub data Table {
+  name: Text,
+  key_column: Text = "id",
+  // The columns that a client may set. Any field that isn't declared is refused.
+  columns: List<Text> = [],
+  // The columns that a client may send back, but not change.
+  read_only: List<Text> = [],
+  owns: List<OwnedRelation> = [],
+  shares: List<SharedRelation> = [],
+}
+
+// Children that belong to one parent, and hold its key in `parent_column`.
+pub data OwnedRelation {
+  field: Text,
+  table: Text,
+  parent_column: Text,
+  omitted: OwnedPolicy,
+  // A single child is submitted as an object or null, in place of a list.
+  is_single: Bool = false,
+}
+
+// What happens to a stored child that a submitted list doesn't name. Detaching it sets its parent
+// column to null, and refusing rejects the whole edit.
+pub type OwnedPolicy = delete | detach | keep | refuse
+
+// Records that many parents may point at. An edit never changes or deletes one.
+pub data SharedRelation {
+  field: Text,
+  table: Text,
+  via: Via,
+  omitted: SharedPolicy,
+  // Whether an object with no key makes a new record.
+  can_create: Bool = false,
+}
+
+// A column of the parent points at one record, and a join table at a list of them.
+pub type Via = column(Text) | join(Join)
+pub data Join { table: Text, parent_column: Text, shared_column: Text }
+
+pub type SharedPolicy = unlink | keep | refuse
+
+// An edit submits one row of the `root` table, with the others nested inside it.
+pub type Schema { pub readonly root: Text, pub readonly tables: Map<Text, Table> }
+
+pub type BadSchema =
+  | unknown_table(Text)
+  | repeated_table(Text)
+  | repeated_name(table: Text, name: Text)
+  | owned_and_shared(table: Text)
+  | single_cant_keep(table: Text, field: Text)
+
+pub fn Schema.new(root: Str, tables: [Table]) -> Schema fails BadSchema {
+  // Join tables count too. If one were also a table of records, unlinking would delete a record.
+  names = tables.map(table => table.name) + tables.flat_map(table => table.join_tables())
+  if first_repeat(names) is some(name) { fail :repeated_table(name) }
+
+  by_name = Map.of(tables, table => (table.name, table))
+  if not by_name.has(root) { fail :unknown_table(root) }
+  for _, table in by_name {
+    table.check_names()
+    table.check_relations(by_name)
+  }
+
+  Schema { root, tables: by_name }
+}
+
+fn Table.join_tables(self) -> List<Text> {
+  @shares.filter_map(relation => if relation.via is :join(join) { join.table } else { none })
+}
+
+// The names that a submitted row of this table may have.
+pub fn Table.fields(self) -> List<Text> {
+  relations = @owns.map(relation => relation.field) + @shares.map(relation => relation.field)
+  [@key_column] + @columns + @read_only + relations
+}
+
+// The columns that are set by a row's own fields, and not by where it's nested.
+fn Table.own_columns(self) -> List<Text> {
+  references = @shares.filter_map(each => if each.via is :column(name) { copy name } else { none })
+  [@key_column] + @columns + references
+}
+
+fn Table.check_names(self) fails BadSchema {
+  if (first_repeat(@fields()) else first_repeat(@own_columns())) is some(name) {
+    fail :repeated_name(@name, name)
+  }
+}
+
+fn Table.check_relations(self, tables: Map<Text, Table>) fails BadSchema {
+  for relation in @owns {
+    child = tables.get(relation.table) else fail :unknown_table(relation.table)
+
+    // If anything else could set the parent column, a client could give a row to a stranger.
+    if child.own_columns().has(relation.parent_column) or count_users(tables, relation) > 1 {
+      fail :repeated_name(child.name, relation.parent_column)
+    }
+
+    if relation.is_single and relation.omitted == :keep {
+      fail :single_cant_keep(@name, relation.field)
+    }
+  }
+
+  for relation in @shares {
+    if not tables.has(relation.table) { fail :unknown_table(relation.table) }
+
+    // Its owner could otherwise delete a record that others still point at.
+    if tables.any((_, table) => table.owns.any(owned => owned.table == relation.table)) {
+      fail :owned_and_shared(relation.table)
+    }
+
+    match relation.via {
+      :column(_) => if relation.omitted == :keep { fail :single_cant_keep(@name, relation.field) }
+      :join(join) => if join.parent_column == join.shared_column {
+        fail :repeated_name(join.table, join.parent_column)
+      }
+    }
+  }
+}
+
+// Counts the owned relations that use this one's parent column, including itself.
+fn count_users(tables: Map<Text, Table>, relation: OwnedRelation) -> Int {
+  tables.values().flat_map(table => table.owns).count(other => {
+    other.table == relation.table and other.parent_column == relation.parent_column
+  })
+}
+
+fn first_repeat(names: [Text]) -> Text? {
+  for at, name in names {
+    if names[..at].has(name) { return name }
+  }
+
+  none
+}
+
+pub BadSchema is Shown {
+  fn text(self) -> Text {
+    match self {
+      :unknown_table(table) => "the table {table} isn't declared"
+      :repeated_table(table) => "{table} is declared twice, as a table or a join table"
+      :repeated_name(table, name) => "{table}.{name} is used for two things"
+      :owned_and_shared(table) => "{table} can't be both owned and shared"
+      :single_cant_keep(table, field) => "{table}.{field} holds one row, so it can't keep another"
+    }
+  }
+}

@@ -1,0 +1,79 @@
+const lines = OwnedRelation {
+  field: "lines",
+  table: "lines",
+  parent_column: "order_id",
+  omitted: :delete,
+}
+
+const label = SharedRelation {
+  field: "label",
+  table: "tags",
+  via: :column("label_id"),
+  omitted: :unlink,
+}
+
+const orders = Table { name: "orders", columns: ["note"], owns: [lines], shares: [label] }
+
+fn schema_with(root: Table, line_columns: [Text] = []) -> Schema {
+  Schema("orders", [root, Table { name: "lines", columns: line_columns }, Table { name: "tags" }])
+}
+
+fn tags_via(table: Str) -> SharedRelation {
+  join = Join { table, parent_column: "order_id", shared_column: "tag_id" }
+  SharedRelation { ..label, field: "tags", via: :join(join) }
+}
+
+test "a table's fields are its key, its columns and its relations" {
+  schema = schema_with(Table { ..orders, shares: [label, tags_via("order_tags")] })
+  expect schema.tables["orders"].fields() == ["id", "note", "lines", "label", "tags"]
+}
+
+test "every table is declared, and only once" {
+  expect Schema("orders", []) fails :unknown_table("orders")
+  expect Schema("orders", [orders]) fails :unknown_table("lines")
+  expect Schema("orders", [orders, Table { name: "lines" }]) fails :unknown_table("tags")
+  expect Schema("orders", [orders, orders]) fails :repeated_table("orders")
+}
+
+test "a client can't be allowed to set a key, or a column that a relation sets" {
+  expect schema_with(orders, ["order_id"]) fails :repeated_name("lines", "order_id")
+  expect schema_with(orders, ["id"]) fails :repeated_name("lines", "id")
+  expect schema_with(Table { ..orders, columns: ["label_id"] }) fails :repeated_name(
+    "orders",
+    "label_id",
+  )
+}
+
+test "a field or a parent column has one meaning" {
+  expect schema_with(Table { ..orders, read_only: ["lines"] }) fails :repeated_name(
+    "orders",
+    "lines",
+  )
+  gifts = OwnedRelation { ..lines, field: "gifts" }
+  expect schema_with(Table { ..orders, owns: [lines, gifts] }) fails :repeated_name(
+    "lines",
+    "order_id",
+  )
+}
+
+test "no schema can lead to deleting a shared record" {
+  owned_tags = OwnedRelation { ..lines, table: "tags" }
+  expect schema_with(Table { ..orders, owns: [owned_tags] }) fails :owned_and_shared("tags")
+  expect schema_with(Table { ..orders, shares: [tags_via("tags")] }) fails :repeated_table("tags")
+}
+
+test "a relation with room for one row can't keep the row that's replaced" {
+  line = OwnedRelation { ..lines, is_single: true, omitted: :keep }
+  expect schema_with(Table { ..orders, owns: [line] }) fails :single_cant_keep("orders", "lines")
+  kept_label = SharedRelation { ..label, omitted: :keep }
+  expect schema_with(Table { ..orders, shares: [kept_label] }) fails :single_cant_keep(
+    "orders",
+    "label",
+  )
+}
+
+test "a join table needs a column for each side" {
+  join = Join { table: "order_tags", parent_column: "id", shared_column: "id" }
+  tags = SharedRelation { ..label, via: :join(join) }
+  expect schema_with(Table { ..orders, shares: [tags] }) fails :repeated_name("order_tags", "id")
+}
