@@ -13,7 +13,11 @@ pub type Row { pub readonly table: Text, values: Map<Text, Value> }
 pub data RowId { table: Text, key: Key }
 
 // The rows don't fit the schema. That's the program's fault, and not its client's.
-pub type BadRows = | not_a_record(table: Text)
+pub type BadRows =
+  | not_a_record(table: Text)
+  | unknown_table(Text)
+  | no_key(table: Text, column: Text)
+  | conflicting_rows(RowId)
 
 pub fn Key.value(self) -> Value {
   match self {
@@ -83,6 +87,9 @@ pub BadRows is Shown {
   fn text(self) -> Text {
     match self {
       :not_a_record(table) => "a row of {table} isn't a record"
+      :unknown_table(table) => "the schema has no table {table}"
+      :no_key(table, column) => "a row of {table} has no key in {column}"
+      :conflicting_rows(id) => "{id} was passed twice, with different values"
     }
   }
 }

@@ -1,0 +1,22 @@
+// Why a submission can't be saved. These are the client's mistakes, and are safe to show to it.
+
+// `path` is a place in the submission, such as lines[0].options, and is empty for the whole of it.
+pub data Refused { path: Text, reason: Reason }
+
+pub table Reason | message: Str {
+  not_an_object  | "must be an object"
+  not_a_key      | "must be a key, which is a whole number or a text"
+  unknown_field  | "isn't a known field"
+  read_only      | "can't be changed"
+  not_found      | "wasn't found"
+}
+
+pub fn field_path(path: Str, field: Str) -> Text {
+  if path.is_empty() { field } else { "{path}.{field}" }
+}
+
+pub Refused is Shown {
+  fn text(self) -> Text {
+    "{if @path.is_empty() { "the submitted record" } else { @path }} {@reason.message}"
+  }
+}

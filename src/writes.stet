@@ -1,0 +1,52 @@
+// The writes that a plan is made of.
+import ./values { Key, Value }
+
+pub type Write = insert(Insert) | update(Update)
+
+// Stands for the key that storage gives to a new row. A plan's inserts are numbered in order,
+// from 0.
+pub type Placeholder = Size
+
+pub type Cell = value(Value) | placeholder(Placeholder)
+
+// A column that isn't in `cells` gets storage's default.
+pub data Insert { table: Text, key_column: Text, placeholder: Placeholder, cells: Map<Text, Cell> }
+
+// `cells` has only the columns that change.
+pub data Update { table: Text, key_column: Text, key: Key, cells: Map<Text, Cell> }
+
+// Replaces each placeholder with its key. `new_keys` has the key of each insert so far, in order.
+pub fn resolve(cells: Map<Text, Cell>, new_keys: [Key]) -> Map<Text, Value> {
+  var resolved = Map<Text, Value>()
+  for column, cell in cells {
+    resolved[column] = match cell {
+      :value(value) => value
+      :placeholder(number) =>
+        (new_keys.get(number) else panic("an earlier insert's key is missing")).value()
+    }
+  }
+
+  resolved
+}
+
+pub Cell is Shown {
+  fn text(self) -> Text {
+    match self {
+      :value(value) => "{value}"
+      :placeholder(number) => "${number}"
+    }
+  }
+}
+
+pub Write is Shown {
+  fn text(self) -> Text {
+    match self {
+      :insert(row) => "insert {row.table} ${row.placeholder} {describe(row.cells)}"
+      :update(row) => "update {row.table} {row.key} {describe(row.cells)}"
+    }
+  }
+}
+
+fn describe(cells: Map<Text, Cell>) -> Text {
+  "({cells.map((column, cell) => "{column}={cell}").join(", ")})"
+}

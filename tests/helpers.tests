@@ -1,0 +1,25 @@
+// Lets a test write its rows and submissions as JSON, and its expected writes as text.
+import json
+import nested { Row, Schema, Submission }
+
+// Reads an object that has a list of rows for each table.
+pub fn parse_rows(source: Str) -> List<Row> {
+  doc = json.parse(source)
+  var rows = List<Row>()
+  for table in doc.root().entries() {
+    for row in table.value.items() { rows.push(Row(table.name, row.tree())) }
+  }
+
+  rows
+}
+
+// Plans an edit of the parent whose key is 1.
+pub fn plan_stored(schema: Schema, rows: [Row], body: Str) -> List<Text> {
+  submission = Submission.for_stored(schema, :int(1), json.parse(body).root())
+  nested.plan(submission, rows).map(write => "{write}")
+}
+
+pub fn plan_new(schema: Schema, rows: [Row], body: Str) -> List<Text> {
+  submission = Submission.for_new(schema, json.parse(body).root())
+  nested.plan(submission, rows).map(write => "{write}")
+}
