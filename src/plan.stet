@@ -1,27 +1,36 @@
 // Compares a submission with the stored rows, and puts the writes in order.
+import ./family { Family, Owner }
 import ./refusals { Refused, field_path }
 import ./stored { Stored }
 import ./submission { Entry, Submission }
 import ./values { BadRows, Row, RowId }
-import ./writes { Insert, Update, Write }
+import ./writes { Cell, Insert, Update, Write }
 
 pub fn plan(submission: Submission, rows: [Row]) -> List<Write> fails Refused | BadRows {
   stored = Stored(submission.schema, rows)
-  saves(submission, stored)
+  family = Family(submission.schema, stored.records, submission.root)
+  check_ownership(submission, family)
+  saves(submission, stored, family)
+}
+
+fn check_ownership(submission: Submission, family: Family) {
+  for id, path in submission.paths {
+    if not family.has(id) { fail Refused { path, reason: :not_owned } }
+  }
 }
 
 // Returns the inserts and updates. A row comes after any that it points at.
-fn saves(submission: Submission, stored: Stored) -> List<Write> {
+fn saves(submission: Submission, stored: Stored, family: Family) -> List<Write> {
   var planned = List<Write>()
   for entry in submission.entries {
     key_column = submission.schema.tables[entry.table].key_column
-    if save(entry, key_column, stored) is some(write) { planned.push(write) }
+    if save(entry, key_column, stored, family) is some(write) { planned.push(write) }
   }
 
   planned
 }
 
-fn save(entry: Entry, key_column: Str, stored: Stored) -> Write? {
+fn save(entry: Entry, key_column: Str, stored: Stored, family: Family) -> Write? {
   table = entry.table
   match entry.identity {
     :new(placeholder) => {
@@ -29,18 +38,31 @@ fn save(entry: Entry, key_column: Str, stored: Stored) -> Write? {
       :insert(Insert { table, key_column, placeholder, cells: entry.cells })
     }
     :stored(key) => {
-      row = stored.records.get(RowId { table, key })
-        else fail Refused { path: entry.path, reason: :not_found }
+      id = RowId { table, key }
+      row = stored.records.get(id) else fail Refused { path: entry.path, reason: :not_found }
       check_echoes(entry, row)
-      cells = entry.cells.filter((column, cell) => cell != :value(row.get(column)))
+      cells = changed_cells(entry, row, family.owners.get(id))
       if cells.is_empty() { none } else { :update(Update { table, key_column, key, cells }) }
     }
   }
 }
 
+// An entry's cells include its parent's key, so a move is a change like any other.
+fn changed_cells(entry: Entry, row: Row, old_owner: Owner?) -> Map<Text, Cell> {
+  var cells = entry.cells.filter((column, cell) => cell != :value(row.get(column)))
+
+  // A row that moves to another relation has to leave its old one.
+  if old_owner is some(owner) and not entry.cells.has(owner.relation.parent_column) {
+    cells[owner.relation.parent_column] = :value(:null)
+  }
+
+  cells
+}
+
+// If a relation sets the column, a client may send either its old value or its new one.
 fn check_echoes(entry: Entry, row: Row?) {
   for column, value in entry.echoes {
-    if value != (row?.get(column) else :null) {
+    if value != (row?.get(column) else :null) and entry.cells.get(column) != :value(value) {
       fail Refused { path: field_path(entry.path, column), reason: :read_only }
     }
   }

@@ -9,6 +9,11 @@ pub table Reason | message: Str {
   unknown_field  | "isn't a known field"
   read_only      | "can't be changed"
   not_found      | "wasn't found"
+  not_a_list     | "must be a list"
+  // The key is someone else's, or nobody's. Telling those apart would show which keys are in use.
+  not_owned      | "doesn't belong to this record"
+  repeated       | "is mentioned twice"
+  too_deep       | "is nested more deeply than the JSON parser's max_depth"
 }
 
 pub fn field_path(path: Str, field: Str) -> Text {

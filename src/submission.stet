@@ -2,15 +2,20 @@
 // stored, so no key has been checked yet.
 import json
 
-import ./refusals { Refused, field_path }
-import ./schema { Schema, Table }
-import ./values { Key, Value }
+import ./item { Item }
+import ./refusals { Refused }
+import ./schema { OwnedRelation, Schema, Table }
+import ./values { Key, RowId, Value }
 import ./writes { Cell, Placeholder }
 
 pub type Submission {
   internal readonly schema: Schema,
+  // This is none if the parent is new.
+  internal readonly root: RowId?,
   // Each entry comes after those that its cells point at.
   internal readonly entries: List<Entry> = [],
+  // Where the root and each stored child are mentioned.
+  internal readonly paths: Map<RowId, Text> = Map(),
   new_row_count: Size = 0,
 }
 
@@ -27,6 +32,13 @@ pub data Entry {
   echoes: Map<Text, Value>,
 }
 
+pub fn Identity.cell(self) -> Cell {
+  match self {
+    :stored(key) => :value(key.value())
+    :new(placeholder) => :placeholder(placeholder)
+  }
+}
+
 // Reads an edit of the stored parent that has this key. The key is the one that the caller has
 // authorized, so the body can't choose another.
 pub fn Submission.for_stored(schema: Schema, key: Key, body: json.Node) -> Submission
@@ -41,47 +53,68 @@ pub fn Submission.for_new(schema: Schema, body: json.Node) -> Submission fails R
 
 fn read_root(schema: Schema, key: Key?, body: json.Node) -> Submission {
   table = schema.tables[schema.root]
-  if read_own_key(table, body, "") is some(submitted) and submitted != key {
+  item = Item { node: body, path: "" }
+  if item.own_key(table) is some(submitted) and submitted != key {
     fail Refused { path: table.key_column, reason: :read_only }
   }
 
-  var submission = Submission { schema }
-  submission.add_row(table, key, body, "")
+  var submission = Submission {
+    schema,
+    root: key.map(each => RowId { table: table.name, key: each }),
+  }
+
+  submission.add_row(schema, table, item, key, Map())
   submission
 }
 
-fn Submission.add_row(edit self, table: Table, key: Key?, node: json.Node, path: Str) {
-  members = node.as_object() else fail Refused { path, reason: :not_an_object }
-  known_fields = table.fields()
-  var cells = Map<Text, Cell>(), echoes = Map<Text, Value>()
-  for member in members {
-    if table.columns.has(member.name) {
-      cells[member.name] = :value(values.from_json(member.value))
-    } else if table.read_only.has(member.name) {
-      echoes[member.name] = values.from_json(member.value)
-    } else if not known_fields.has(member.name) {
-      // Skipping it would tell the client that a misspelled field had been saved.
-      fail Refused { path: field_path(path, member.name), reason: :unknown_field }
-    }
+// Adds a row and all that's nested in it. `placement` has the cell that points at its parent.
+fn Submission.add_row(
+  edit self,
+  schema: Schema,
+  table: Table,
+  item: Item,
+  key: Key?,
+  placement: Map<Text, Cell>,
+) fails Refused {
+  item.check_fields(table.fields())
+  var cells = copy placement
+  for column, value in item.values(table.columns) { cells[column] = :value(value) }
+
+  if key is some(stored) {
+    @mention(RowId { table: table.name, key: stored }, item.path)
   }
 
   identity = @identify(key)
-  @entries.push(Entry { path, table: table.name, identity, cells, echoes })
+  echoes = item.values(table.read_only)
+  @entries.push(Entry { path: item.path, table: table.name, identity, cells, echoes })
+
+  for relation in table.owns {
+    if item.field(relation.field) is some(list) { @add_children(schema, identity, relation, list) }
+  }
+}
+
+fn Submission.add_children(
+  edit self,
+  schema: Schema,
+  parent: Identity,
+  relation: OwnedRelation,
+  list: Item,
+) fails Refused {
+  table = schema.tables[relation.table]
+  placement: Map<Text, Cell> = Map.of_pairs([(relation.parent_column, parent.cell())])
+  for child in list.items(relation.is_single) {
+    @add_row(schema, table, child, child.own_key(table), placement)
+  }
+}
+
+// A row can only be in one place, and two mentions could disagree about its columns.
+fn Submission.mention(edit self, id: RowId, path: Str) {
+  if @paths.has(id) { fail Refused { path, reason: :repeated } }
+  @paths[id] = path
 }
 
 fn Submission.identify(edit self, key: Key?) -> Identity {
   if key is some(stored) { return :stored(stored) }
   @new_row_count += 1
   :new(@new_row_count - 1)
-}
-
-// A row is new if its key is missing or null.
-fn read_own_key(table: Table, row: json.Node, path: Str) -> Key? {
-  node = try row.get(table.key_column)
-  if node.value() is :null { return none }
-  read_key(node, field_path(path, table.key_column))
-}
-
-fn read_key(node: json.Node, path: Str) -> Key {
-  values.from_json(node).key() else fail Refused { path, reason: :not_a_key }
 }

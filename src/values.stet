@@ -18,6 +18,9 @@ pub type BadRows =
   | unknown_table(Text)
   | no_key(table: Text, column: Text)
   | conflicting_rows(RowId)
+  | owns_itself(RowId)
+  | several_owners(RowId)
+  | several_children(parent: RowId, field: Text)
 
 pub fn Key.value(self) -> Value {
   match self {
@@ -90,6 +93,9 @@ pub BadRows is Shown {
       :unknown_table(table) => "the schema has no table {table}"
       :no_key(table, column) => "a row of {table} has no key in {column}"
       :conflicting_rows(id) => "{id} was passed twice, with different values"
+      :owns_itself(id) => "{id} is its own ancestor"
+      :several_owners(id) => "{id} has more than one owner"
+      :several_children(parent, field) => "{parent} has more than one {field}"
     }
   }
 }

@@ -1,0 +1,59 @@
+// A part of the submitted JSON, which keeps its path so that a refusal can say where it is.
+import json
+
+import ./refusals { Reason, Refused, field_path }
+import ./schema { Table }
+import ./values { Key, Value }
+
+pub data Item { node: json.Node, path: Text }
+
+pub fn Item.field(self, name: Str) -> Item? {
+  Item { node: try @node.get(name), path: field_path(@path, name) }
+}
+
+// Skipping an unknown field would tell the client that a misspelled one had been saved.
+pub fn Item.check_fields(self, known: [Text]) {
+  members = @node.as_object() else fail @wrong_shape(:not_an_object)
+  for member in members {
+    if not known.has(member.name) {
+      fail Refused { path: field_path(@path, member.name), reason: :unknown_field }
+    }
+  }
+}
+
+// Returns those of the columns that were submitted.
+pub fn Item.values(self, columns: [Text]) -> Map<Text, Value> {
+  var submitted = Map<Text, Value>()
+  for column in columns {
+    if @node.get(column) is some(node) { submitted[column] = values.from_json(node) }
+  }
+
+  submitted
+}
+
+// Returns the rows in a relation's field. A null in place of a list is refused, since some clients
+// mean "no change" by it and others "remove them all".
+pub fn Item.items(self, is_single: Bool) -> List<Item> {
+  if is_single {
+    return if @node.value() is :null { [] } else { [self] }
+  }
+
+  nodes = @node.as_list() else fail @wrong_shape(:not_a_list)
+  var items = List<Item>()
+  for node in nodes { items.push(Item { node, path: "{@path}[{items.size}]" }) }
+  items
+}
+
+// A row is new if its key is missing or null.
+pub fn Item.own_key(self, table: Table) -> Key? {
+  field = try @field(table.key_column)
+  if field.node.value() is :null { none } else { field.key() }
+}
+
+pub fn Item.key(self) -> Key {
+  values.from_json(@node).key() else fail @wrong_shape(:not_a_key)
+}
+
+fn Item.wrong_shape(self, reason: Reason) -> Refused {
+  Refused { path: @path, reason: if @node.value() is :raw { :too_deep } else { reason } }
+}

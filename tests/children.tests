@@ -1,0 +1,120 @@
+// Matching, adding and moving owned children.
+import nested { BadRows, Refused }
+
+import ./helpers { parse_rows, plan_new, plan_stored }
+import ./shop { menu_rows, menu_schema }
+
+fn save(body: Str) -> List<Text> { plan_stored(shop.schema(), shop.rows(), body) }
+
+test "children are matched by key, and not by position" {
+  expect save(`{"lines": [{"id": 11}, {"id": 10, "count": 1}]}`) == []
+  expect save(`{"lines": [{"id": 11}, {"id": 10, "count": 2}]}`) == ["update lines 10 (count=2)"]
+}
+
+test "a new child points at its parent's key or placeholder" {
+  expect save(`{"lines": [{"id": 10, "wrap": {}}, {"id": 11}, {"options": [{"size": 3}]}]}`) == [
+    "insert wraps $0 (line_id=10)",
+    "insert lines $1 (order_id=1)",
+    "insert options $2 (line_id=$1, size=3)",
+  ]
+
+  expect plan_new(shop.schema(), [], `{"lines": [{}]}`)
+    == ["insert orders $0 ()", "insert lines $1 (order_id=$0)"]
+}
+
+test "a key that's someone else's, nobody's or unused gets the same refusal" {
+  key = each("20", "30", "99", "1", "100", `"10"`)
+  expect save(`{"lines": [{"id": ` + key + `}]}`) fails Refused {
+    path: "lines[0]",
+    reason: :not_owned,
+  }
+}
+
+test "someone else's key is refused at any depth, and under a new parent" {
+  body = each(
+    `{"lines": [{"id": 10, "options": [{"id": 200}]}]}`,
+    `{"lines": [{"options": [{"id": 200}]}]}`,
+  )
+  expect save(body) fails Refused { path: "lines[0].options[0]", reason: :not_owned }
+  expect plan_new(shop.schema(), shop.rows(), `{"lines": [{"id": 10}]}`) fails Refused {
+    path: "lines[0]",
+    reason: :not_owned,
+  }
+}
+
+test "a refusal doesn't show what someone else's row holds" {
+  body = each(`{"lines": [{"id": 20, "price": 5}]}`, `{"lines": [{"id": 20, "price": 6}]}`)
+  expect save(body) fails Refused { path: "lines[0]", reason: :not_owned }
+}
+
+test "a child moves to the parent that mentions it" {
+  expect save(`{"lines": [{"id": 10, "options": []}, {"id": 11, "options": [{"id": 100}]}]}`)
+    == ["update options 100 (line_id=11)"]
+  expect save(`{"lines": [{"id": 10}, {"id": 11}, {"options": [{"id": 100, "size": 2}]}]}`)
+    == ["insert lines $0 (order_id=1)", "update options 100 (line_id=$0, size=2)"]
+}
+
+fn move_option(echoed_line: Int) -> List<Text> {
+  option = `{"id": 100, "line_id": ` + "{echoed_line}" + `}`
+  save(`{"lines": [{"id": 10}, {"id": 11, "options": [` + option + `]}]}`)
+}
+
+test "a moved child may echo its old parent's key or its new one's, and no other" {
+  expect move_option(each(10, 11)) == ["update options 100 (line_id=11)"]
+  expect move_option(20) fails Refused { path: "lines[1].options[0].line_id", reason: :read_only }
+}
+
+test "a parent and its child can change places, and each leaves its old relation" {
+  body = `{"items": [{"id": 2, "items": [{"id": 1}, {"id": 3}]}]}`
+  expect plan_stored(menu_schema(), menu_rows(), body)
+    == ["update items 2 (menu_id=1, item_id=null)", "update items 1 (item_id=2, menu_id=null)"]
+}
+
+test "a row can't be mentioned twice, or be put inside itself" {
+  expect save(`{"lines": [{"id": 10}, {"id": 10}]}`) fails Refused {
+    path: "lines[1]",
+    reason: :repeated,
+  }
+
+  expect plan_stored(menu_schema("items"), menu_rows(), `{"items": [{"id": 1}]}`) fails Refused {
+    path: "items[0]",
+    reason: :repeated,
+  }
+}
+
+test "a submitted parent stays with its own owner" {
+  expect plan_stored(menu_schema("items"), menu_rows(), `{"items": [{"id": 2}]}`) == []
+}
+
+test "a relation of the wrong shape is refused" {
+  expect save(each(`{"lines": null}`, `{"lines": {}}`)) fails Refused {
+    path: "lines",
+    reason: :not_a_list,
+  }
+
+  expect save(each(`{"lines": [10]}`, `{"lines": [null]}`)) fails Refused {
+    path: "lines[0]",
+    reason: :not_an_object,
+  }
+
+  expect save(`{"lines": [{"wrap": []}]}`) fails Refused {
+    path: "lines[0].wrap",
+    reason: :not_an_object,
+  }
+}
+
+test "what the JSON parser left unread is refused, and not taken as left out" {
+  body = `{"items": [`.repeat(60) + `]}`.repeat(60)
+  expect plan_new(menu_schema(), [], body) fails Refused { reason: :too_deep, .. }
+}
+
+test "stored rows that don't form a tree are the program's fault" {
+  cycle = parse_rows(`{"items": [{"id": 1, "item_id": 2}, {"id": 2, "item_id": 1}]}`)
+  expect plan_stored(menu_schema("items"), cycle, `{}`) fails BadRows.owns_itself(_)
+
+  disputed = menu_rows() + parse_rows(`{"items": [{"id": 4, "menu_id": 9, "item_id": 1}]}`)
+  expect plan_stored(menu_schema(), disputed, `{}`) fails BadRows.several_owners(_)
+
+  crowded = shop.rows() + parse_rows(`{"wraps": [{"id": 8, "line_id": 11}]}`)
+  expect plan_stored(shop.schema(), crowded, `{}`) fails BadRows.several_children(_, "wrap")
+}
