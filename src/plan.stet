@@ -1,6 +1,7 @@
 // Compares a submission with the stored rows, and puts the writes in order.
 import ./family { Family, Owner }
 import ./refusals { Refused, field_path }
+import ./removals
 import ./stored { Stored }
 import ./submission { Entry, Submission }
 import ./values { BadRows, Row, RowId }
@@ -10,7 +11,9 @@ pub fn plan(submission: Submission, rows: [Row]) -> List<Write> fails Refused | 
   stored = Stored(submission.schema, rows)
   family = Family(submission.schema, stored.records, submission.root)
   check_ownership(submission, family)
-  saves(submission, stored, family)
+
+  removed = removals.plan(submission, family)
+  removed.early + saves(submission, stored, family) + removed.late
 }
 
 fn check_ownership(submission: Submission, family: Family) {

@@ -13,6 +13,7 @@ pub table Reason | message: Str {
   // The key is someone else's, or nobody's. Telling those apart would show which keys are in use.
   not_owned      | "doesn't belong to this record"
   repeated       | "is mentioned twice"
+  cant_remove    | "would remove something that can't be removed"
   too_deep       | "is nested more deeply than the JSON parser's max_depth"
 }
 

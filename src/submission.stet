@@ -16,6 +16,8 @@ pub type Submission {
   internal readonly entries: List<Entry> = [],
   // Where the root and each stored child are mentioned.
   internal readonly paths: Map<RowId, Text> = Map(),
+  // The path of each owned relation that was submitted for a stored row, by that row and the field.
+  internal readonly owned_lists: Map<(RowId, Text), Text> = Map(),
   new_row_count: Size = 0,
 }
 
@@ -80,16 +82,17 @@ fn Submission.add_row(
   var cells = copy placement
   for column, value in item.values(table.columns) { cells[column] = :value(value) }
 
-  if key is some(stored) {
-    @mention(RowId { table: table.name, key: stored }, item.path)
-  }
+  id = key.map(each => RowId { table: table.name, key: each })
+  if id is some(stored) { @mention(stored, item.path) }
 
   identity = @identify(key)
   echoes = item.values(table.read_only)
   @entries.push(Entry { path: item.path, table: table.name, identity, cells, echoes })
 
   for relation in table.owns {
-    if item.field(relation.field) is some(list) { @add_children(schema, identity, relation, list) }
+    list = item.field(relation.field) else continue
+    if id is some(parent) { @owned_lists[(parent, relation.field)] = list.path }
+    @add_children(schema, identity, relation, list)
   }
 }
 

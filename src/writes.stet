@@ -1,7 +1,7 @@
 // The writes that a plan is made of.
 import ./values { Key, Value }
 
-pub type Write = insert(Insert) | update(Update)
+pub type Write = insert(Insert) | update(Update) | delete(Delete)
 
 // Stands for the key that storage gives to a new row. A plan's inserts are numbered in order,
 // from 0.
@@ -12,8 +12,10 @@ pub type Cell = value(Value) | placeholder(Placeholder)
 // A column that isn't in `cells` gets storage's default.
 pub data Insert { table: Text, key_column: Text, placeholder: Placeholder, cells: Map<Text, Cell> }
 
-// `cells` has only the columns that change.
+// `cells` has only the columns that change. Moving or detaching a child updates its parent column.
 pub data Update { table: Text, key_column: Text, key: Key, cells: Map<Text, Cell> }
+
+pub data Delete { table: Text, key_column: Text, key: Key }
 
 // Replaces each placeholder with its key. `new_keys` has the key of each insert so far, in order.
 pub fn resolve(cells: Map<Text, Cell>, new_keys: [Key]) -> Map<Text, Value> {
@@ -43,6 +45,7 @@ pub Write is Shown {
     match self {
       :insert(row) => "insert {row.table} ${row.placeholder} {describe(row.cells)}"
       :update(row) => "update {row.table} {row.key} {describe(row.cells)}"
+      :delete(row) => "delete {row.table} {row.key}"
     }
   }
 }

@@ -1,0 +1,78 @@
+// Applies each owned relation's policy to the children that a submission omits.
+import ./family { Family, Owner }
+import ./refusals { Refused }
+import ./schema { Schema }
+import ./submission { Submission }
+import ./values { RowId }
+import ./writes { Cell, Delete, Update, Write }
+
+// In both lists, a child comes before its parent.
+pub data Removals {
+  // These can go before the inserts, which frees any unique values that the rows hold.
+  early: List<Write> = [],
+  // These have to wait until a descendant has moved out.
+  late: List<Write> = [],
+}
+
+// `cause` is the path of the list that omitted the row or its ancestor.
+type Fate = deleted(cause: Text) | detached
+
+pub fn plan(submission: Submission, family: Family) -> Removals fails Refused {
+  fates = decide_fates(submission, family)
+  var removals = Removals {}, has_to_wait = Set<RowId>()
+  for at in reverse 0..family.owners.size {
+    id = family.owners.key_at(at)
+    owner = family.owners.value_at(at)
+    if submission.paths.has(id) { has_to_wait.add(owner.parent) }
+
+    fate = fates.get(id) else continue
+    write = removal(submission.schema, id, owner, fate)
+    if fate is :deleted(_) and has_to_wait.has(id) {
+      has_to_wait.add(owner.parent)
+      removals.late.push(write)
+    } else {
+      removals.early.push(write)
+    }
+  }
+
+  removals
+}
+
+// Returns the rows that don't stay. An owner comes first in a family, so a delete cascades.
+fn decide_fates(submission: Submission, family: Family) -> Map<RowId, Fate> {
+  var fates = Map<RowId, Fate>()
+  for id, owner in family.owners {
+    if submission.paths.has(id) { continue }
+    if unmentioned_fate(submission, owner, fates.get(owner.parent)) is some(fate) {
+      fates[id] = fate
+    }
+  }
+
+  fates
+}
+
+fn unmentioned_fate(submission: Submission, owner: Owner, parent_fate: Fate?) -> Fate? {
+  path = match parent_fate {
+    some(:deleted(cause)) => cause
+    some(:detached) | none => try submission.owned_lists.get((owner.parent, owner.relation.field))
+  }
+
+  match owner.relation.omitted {
+    :delete => :deleted(path)
+    :detach => :detached
+    // A child can't be kept under a parent that's gone, and deleting it would break the policy.
+    :keep if parent_fate is not some(:deleted(_)) => none
+    :keep | :refuse => fail Refused { path, reason: :cant_remove }
+  }
+}
+
+fn removal(schema: Schema, id: RowId, owner: Owner, fate: Fate) -> Write {
+  key_column = schema.tables[id.table].key_column
+  match fate {
+    :deleted(_) => :delete(Delete { table: id.table, key_column, key: id.key })
+    :detached => {
+      cells: Map<Text, Cell> = Map.of_pairs([(owner.relation.parent_column, :value(:null))])
+      :update(Update { table: id.table, key_column, key: id.key, cells })
+    }
+  }
+}
