@@ -35,6 +35,7 @@ pub type Value = values.Value
 pub type Write = writes.Write
 pub type Insert = writes.Insert
 pub type Update = writes.Update
+pub type Link = writes.Link
 pub type Delete = writes.Delete
 pub type Cell = writes.Cell
 pub type Placeholder = writes.Placeholder

@@ -1,5 +1,6 @@
 // Compares a submission with the stored rows, and puts the writes in order.
 import ./family { Family, Owner }
+import ./links
 import ./refusals { Refused, field_path }
 import ./removals
 import ./stored { Stored }
@@ -9,11 +10,20 @@ import ./writes { Cell, Insert, Update, Write }
 
 pub fn plan(submission: Submission, rows: [Row]) -> List<Write> fails Refused | BadRows {
   stored = Stored(submission.schema, rows)
+  if submission.root is some(root) and not stored.records.has(root) {
+    fail Refused { path: "", reason: :not_found }
+  }
+
   family = Family(submission.schema, stored.records, submission.root)
   check_ownership(submission, family)
 
   removed = removals.plan(submission, family)
-  removed.early + saves(submission, stored, family) + removed.late
+  linked = links.plan(submission, stored, removed.deleted)
+  linked.removed.map(link => Write.unlink(link))
+    + removed.early
+    + saves(submission, stored, family)
+    + linked.added.map(link => Write.link(link))
+    + removed.late
 }
 
 fn check_ownership(submission: Submission, family: Family) {
@@ -42,7 +52,7 @@ fn save(entry: Entry, key_column: Str, stored: Stored, family: Family) -> Write?
     }
     :stored(key) => {
       id = RowId { table, key }
-      row = stored.records.get(id) else fail Refused { path: entry.path, reason: :not_found }
+      row = stored.records.get(id) else panic("a row of the family is stored")
       check_echoes(entry, row)
       cells = changed_cells(entry, row, family.owners.get(id))
       if cells.is_empty() { none } else { :update(Update { table, key_column, key, cells }) }

@@ -14,6 +14,7 @@ pub table Reason | message: Str {
   not_owned      | "doesn't belong to this record"
   repeated       | "is mentioned twice"
   cant_remove    | "would remove something that can't be removed"
+  cant_create    | "must have the key of an existing record"
   too_deep       | "is nested more deeply than the JSON parser's max_depth"
 }
 

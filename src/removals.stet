@@ -6,12 +6,13 @@ import ./submission { Submission }
 import ./values { RowId }
 import ./writes { Cell, Delete, Update, Write }
 
-// In both lists, a child comes before its parent.
+// In each list, a child comes before its parent.
 pub data Removals {
   // These can go before the inserts, which frees any unique values that the rows hold.
   early: List<Write> = [],
   // These have to wait until a descendant has moved out.
   late: List<Write> = [],
+  deleted: List<RowId> = [],
 }
 
 // `cause` is the path of the list that omitted the row or its ancestor.
@@ -26,6 +27,8 @@ pub fn plan(submission: Submission, family: Family) -> Removals fails Refused {
     if submission.paths.has(id) { has_to_wait.add(owner.parent) }
 
     fate = fates.get(id) else continue
+    if fate is :deleted(_) { removals.deleted.push(id) }
+
     write = removal(submission.schema, id, owner, fate)
     if fate is :deleted(_) and has_to_wait.has(id) {
       has_to_wait.add(owner.parent)

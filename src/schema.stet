@@ -53,7 +53,8 @@ pub type BadSchema =
 
 pub fn Schema.new(root: Str, tables: [Table]) -> Schema fails BadSchema {
   // Join tables count too. If one were also a table of records, unlinking would delete a record.
-  names = tables.map(table => table.name) + tables.flat_map(table => table.join_tables())
+  joins = tables.flat_map(table => table.joins())
+  names = tables.map(table => table.name) + joins.map(join => join.table)
   if first_repeat(names) is some(name) { fail :repeated_table(name) }
 
   by_name = Map.of(tables, table => (table.name, table))
@@ -66,8 +67,8 @@ pub fn Schema.new(root: Str, tables: [Table]) -> Schema fails BadSchema {
   Schema { root, tables: by_name }
 }
 
-fn Table.join_tables(self) -> List<Text> {
-  @shares.filter_map(relation => if relation.via is :join(join) { join.table } else { none })
+pub fn Table.joins(self) -> List<Join> {
+  @shares.filter_map(relation => if relation.via is :join(join) { join } else { none })
 }
 
 // The names that a submitted row of this table may have.

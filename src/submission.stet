@@ -4,7 +4,7 @@ import json
 
 import ./item { Item }
 import ./refusals { Refused }
-import ./schema { OwnedRelation, Schema, Table }
+import ./schema { OwnedRelation, Schema, SharedRelation, Table }
 import ./values { Key, RowId, Value }
 import ./writes { Cell, Placeholder }
 
@@ -18,12 +18,13 @@ pub type Submission {
   internal readonly paths: Map<RowId, Text> = Map(),
   // The path of each owned relation that was submitted for a stored row, by that row and the field.
   internal readonly owned_lists: Map<(RowId, Text), Text> = Map(),
+  internal readonly shared_lists: List<SharedList> = [],
   new_row_count: Size = 0,
 }
 
 pub type Identity = stored(Key) | new(Placeholder)
 
-// One submitted row.
+// A submitted row that may be written, which is any but a stored shared record.
 pub data Entry {
   path: Text,
   table: Text,
@@ -32,6 +33,22 @@ pub data Entry {
   cells: Map<Text, Cell>,
   // What the client sent for columns that it can't change.
   echoes: Map<Text, Value>,
+}
+
+// What was submitted for one row's shared relation.
+pub data SharedList {
+  path: Text,
+  parent_table: Text,
+  parent: Identity,
+  relation: SharedRelation,
+  mentions: List<SharedMention>,
+}
+
+// `echoes` has the columns that were sent with a stored record, none of which may change.
+pub data SharedMention { path: Text, identity: Identity, echoes: Map<Text, Value> = Map() }
+
+pub fn SharedList.identities(self) -> Set<Identity> {
+  Set.of(@mentions.map(mention => mention.identity))
 }
 
 pub fn Identity.cell(self) -> Cell {
@@ -53,6 +70,20 @@ pub fn Submission.for_new(schema: Schema, body: json.Node) -> Submission fails R
   read_root(schema, none, body)
 }
 
+// Returns the keys that are mentioned for a shared table, so that the caller can load just those.
+pub fn Submission.shared_keys(self, table: Str) -> List<Key> {
+  require @schema.tables.has(table)
+
+  var keys = Set<Key>()
+  for list in @shared_lists {
+    for mention in list.mentions {
+      if list.relation.table == table and mention.identity is :stored(key) { keys.add(key) }
+    }
+  }
+
+  keys.keys()
+}
+
 fn read_root(schema: Schema, key: Key?, body: json.Node) -> Submission {
   table = schema.tables[schema.root]
   item = Item { node: body, path: "" }
@@ -65,7 +96,7 @@ fn read_root(schema: Schema, key: Key?, body: json.Node) -> Submission {
     root: key.map(each => RowId { table: table.name, key: each }),
   }
 
-  submission.add_row(schema, table, item, key, Map())
+  _ = submission.add_row(schema, table, item, key, Map())
   submission
 }
 
@@ -77,7 +108,7 @@ fn Submission.add_row(
   item: Item,
   key: Key?,
   placement: Map<Text, Cell>,
-) fails Refused {
+) -> Identity fails Refused {
   item.check_fields(table.fields())
   var cells = copy placement
   for column, value in item.values(table.columns) { cells[column] = :value(value) }
@@ -85,15 +116,39 @@ fn Submission.add_row(
   id = key.map(each => RowId { table: table.name, key: each })
   if id is some(stored) { @mention(stored, item.path) }
 
+  // These are read first, since a new shared record has to be inserted before a row can point at
+  // it.
+  var shared_fields = List<(SharedRelation, Text, List<SharedMention>)>()
+  for relation in table.shares {
+    list = item.field(relation.field) else continue
+    mentions = @read_shared(schema, relation, list)
+    if relation.via is :column(column) {
+      cells[column] = mentions.first()?.identity.cell() else :value(:null)
+    }
+
+    shared_fields.push((relation, list.path, mentions))
+  }
+
   identity = @identify(key)
   echoes = item.values(table.read_only)
   @entries.push(Entry { path: item.path, table: table.name, identity, cells, echoes })
+  for (relation, path, mentions) in take shared_fields {
+    @shared_lists.push(SharedList {
+      path,
+      parent_table: table.name,
+      parent: identity,
+      relation,
+      mentions,
+    })
+  }
 
   for relation in table.owns {
     list = item.field(relation.field) else continue
     if id is some(parent) { @owned_lists[(parent, relation.field)] = list.path }
     @add_children(schema, identity, relation, list)
   }
+
+  identity
 }
 
 fn Submission.add_children(
@@ -106,8 +161,36 @@ fn Submission.add_children(
   table = schema.tables[relation.table]
   placement: Map<Text, Cell> = Map.of_pairs([(relation.parent_column, parent.cell())])
   for child in list.items(relation.is_single) {
-    @add_row(schema, table, child, child.own_key(table), placement)
+    _ = @add_row(schema, table, child, child.own_key(table), placement)
   }
+}
+
+// A shared record is submitted as its key, or as an object. Its own relations aren't part of the
+// edit.
+fn Submission.read_shared(
+  edit self,
+  schema: Schema,
+  relation: SharedRelation,
+  list: Item,
+) -> List<SharedMention> fails Refused {
+  table = Table { ..schema.tables[relation.table], owns: [], shares: [] }
+  var mentions = List<SharedMention>()
+  for item in list.items(is_single: relation.via is :column(_)) {
+    path = item.path
+    if item.node.as_object() is none {
+      mentions.push(SharedMention { path, identity: :stored(item.key()) })
+    } else if item.own_key(table) is some(key) {
+      item.check_fields(table.fields())
+      echoes = item.values(table.columns + table.read_only)
+      mentions.push(SharedMention { path, identity: :stored(key), echoes })
+    } else if relation.can_create {
+      mentions.push(SharedMention { path, identity: @add_row(schema, table, item, none, Map()) })
+    } else {
+      fail Refused { path, reason: :cant_create }
+    }
+  }
+
+  mentions
 }
 
 // A row can only be in one place, and two mentions could disagree about its columns.

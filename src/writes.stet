@@ -1,7 +1,7 @@
 // The writes that a plan is made of.
 import ./values { Key, Value }
 
-pub type Write = insert(Insert) | update(Update) | delete(Delete)
+pub type Write = insert(Insert) | update(Update) | link(Link) | unlink(Link) | delete(Delete)
 
 // Stands for the key that storage gives to a new row. A plan's inserts are numbered in order,
 // from 0.
@@ -14,6 +14,9 @@ pub data Insert { table: Text, key_column: Text, placeholder: Placeholder, cells
 
 // `cells` has only the columns that change. Moving or detaching a child updates its parent column.
 pub data Update { table: Text, key_column: Text, key: Key, cells: Map<Text, Cell> }
+
+// A row of a join table, as its two columns. A link inserts it, and an unlink deletes it.
+pub data Link { table: Text, cells: Map<Text, Cell> }
 
 pub data Delete { table: Text, key_column: Text, key: Key }
 
@@ -45,6 +48,8 @@ pub Write is Shown {
     match self {
       :insert(row) => "insert {row.table} ${row.placeholder} {describe(row.cells)}"
       :update(row) => "update {row.table} {row.key} {describe(row.cells)}"
+      :link(row) => "link {row.table} {describe(row.cells)}"
+      :unlink(row) => "unlink {row.table} {describe(row.cells)}"
       :delete(row) => "delete {row.table} {row.key}"
     }
   }
