@@ -121,6 +121,8 @@ fn Submission.add_row(
   var shared_fields = List<(SharedRelation, Text, List<SharedMention>)>()
   for relation in table.shares {
     list = item.field(relation.field) else continue
+
+    // allow(may-not-terminate): each call goes deeper into the JSON, whose parser limits its depth.
     mentions = @read_shared(schema, relation, list)
     if relation.via is :column(column) {
       cells[column] = mentions.first()?.identity.cell() else :value(:null)
@@ -174,6 +176,7 @@ fn Submission.read_shared(
   list: Item,
 ) -> List<SharedMention> fails Refused {
   table = Table { ..schema.tables[relation.table], owns: [], shares: [] }
+  columns = table.columns + table.read_only
   var mentions = List<SharedMention>()
   for item in list.items(is_single: relation.via is :column(_)) {
     path = item.path
@@ -181,7 +184,7 @@ fn Submission.read_shared(
       mentions.push(SharedMention { path, identity: :stored(item.key()) })
     } else if item.own_key(table) is some(key) {
       item.check_fields(table.fields())
-      echoes = item.values(table.columns + table.read_only)
+      echoes = item.values(columns)
       mentions.push(SharedMention { path, identity: :stored(key), echoes })
     } else if relation.can_create {
       mentions.push(SharedMention { path, identity: @add_row(schema, table, item, none, Map()) })

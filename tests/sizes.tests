@@ -1,0 +1,29 @@
+// Edits that are large enough to time out or overflow the stack, if the work weren't linear.
+import json { Json }
+import nested { Row, Submission }
+
+import ./helpers { parse_rows, plan_stored }
+import ./shop { menu_schema }
+
+data Item is Json { id: Int, item_id: Int }
+
+const item_count = 50_000
+
+test "a wide list is replaced" {
+  rows = parse_rows(`{"items": [{"id": 1}]}`)
+    + List.filled_by(item_count, at => Row("items", Item { id: at + 2, item_id: 1 }))
+  body = json.object().raw_list("items", List.filled(item_count, `{}`)).finish()
+  expect plan_stored(menu_schema("items"), rows, body).size == 2 * item_count
+}
+
+test "a deep chain is deleted from its far end" {
+  rows = List.filled_by(item_count, at => Row("items", Item { id: at + 1, item_id: at }))
+  writes = plan_stored(menu_schema("items"), rows, `{"items": []}`)
+  expect writes == List.filled_by(item_count - 1, at => "delete items {item_count - at}")
+}
+
+test "a submission can be as deep as the JSON parser allows" {
+  source = `{"items": [`.repeat(5000) + `]}`.repeat(5000)
+  body = json.parse_with(source, json.Options { max_depth: 10_000 })
+  expect nested.plan(Submission.for_new(menu_schema(), body.root()), []).size == 5000
+}
