@@ -43,6 +43,21 @@ pub type SharedPolicy = unlink | keep | refuse
 
 // An edit submits one row of the `root` table, with the others nested inside it.
 pub type Schema { pub readonly root: Text, pub readonly tables: Map<Text, Table> }
+  claim every _, table in @tables { table.has_safe_relations(@tables) }
+
+// Whether it owns nothing that's shared, and none of its join tables is also a table of records.
+pub spec fn Table.has_safe_relations(self, tables: Map<Text, Table>) -> Bool {
+  (every relation in @owns { not is_shared(tables, relation.table) })
+    and every relation in @shares {
+      if relation.via is :join(join) { not tables.has(join.table) }
+    }
+}
+
+pub spec fn is_shared(tables: Map<Text, Table>, name: Text) -> Bool {
+  any _, table in tables {
+    any relation in table.shares { relation.table == name }
+  }
+}
 
 pub type BadSchema =
   | unknown_table(Text)
@@ -52,10 +67,9 @@ pub type BadSchema =
   | single_cant_keep(table: Text, field: Text)
 
 pub fn Schema.new(root: Str, tables: [Table]) -> Schema fails BadSchema {
-  // Join tables count too. If one were also a table of records, unlinking would delete a record.
   joins = tables.flat_map(table => table.joins())
-  names = tables.map(table => table.name) + joins.map(join => join.table)
-  if first_repeat(names) is some(name) { fail :repeated_table(name) }
+  if first_repeat(tables.map(table => table.name)) is some(name) { fail :repeated_table(name) }
+  if first_repeat(joins.map(join => join.table)) is some(name) { fail :repeated_table(name) }
 
   by_name = Map.of(tables, table => (table.name, table))
   if not by_name.has(root) { fail :unknown_table(root) }
@@ -90,8 +104,15 @@ fn Table.check_names(self) fails BadSchema {
 }
 
 fn Table.check_relations(self, tables: Map<Text, Table>) fails BadSchema {
+  claim if succeeds { @has_safe_relations(tables) }
+
   for relation in @owns {
     child = tables.get(relation.table) else fail :unknown_table(relation.table)
+
+    // Its owner could otherwise delete a record that others still point at.
+    if tables.any((_, table) => table.shares.any(other => other.table == relation.table)) {
+      fail :owned_and_shared(relation.table)
+    }
 
     // If anything else could set the parent column, a client could give a row to a stranger.
     if child.own_columns().has(relation.parent_column) or count_users(tables, relation) > 1 {
@@ -106,15 +127,14 @@ fn Table.check_relations(self, tables: Map<Text, Table>) fails BadSchema {
   for relation in @shares {
     if not tables.has(relation.table) { fail :unknown_table(relation.table) }
 
-    // Its owner could otherwise delete a record that others still point at.
-    if tables.any((_, table) => table.owns.any(owned => owned.table == relation.table)) {
-      fail :owned_and_shared(relation.table)
-    }
-
     match relation.via {
       :column(_) => if relation.omitted == :keep { fail :single_cant_keep(@name, relation.field) }
-      :join(join) => if join.parent_column == join.shared_column {
-        fail :repeated_name(join.table, join.parent_column)
+      :join(join) => {
+        // Unlinking would otherwise delete a record.
+        if tables.has(join.table) { fail :repeated_table(join.table) }
+        if join.parent_column == join.shared_column {
+          fail :repeated_name(join.table, join.parent_column)
+        }
       }
     }
   }
