@@ -1,5 +1,7 @@
 // Finds the stored rows that belong to the submitted parent, directly or through other rows. These
 // are the only rows that its edit may change.
+part proofs/family
+
 import ./schema { OwnedRelation, Schema }
 import ./values { BadRows, Row, RowId }
 
@@ -12,23 +14,76 @@ pub type Family {
 
 pub data Owner { parent: RowId, relation: OwnedRelation }
 
-pub fn Family.new(schema: Schema, records: Map<RowId, Row>, root: RowId?) -> Family fails BadRows {
-  var unvisited = children_by_parent(schema, records)
-  var owners = Map<RowId, Owner>(), waiting = Deque<List<RowId>>()
-  if root is some(id) and unvisited.swap_remove(id) is some(children) {
-    waiting.push_back(children)
+data Child { id: RowId, owner: Owner, has_other_owners: Bool }
+
+// Whether one of the rows has this id, and points at the parent through one of its owned relations.
+pub spec fn is_owned_by(schema: Schema, rows: [Row], id: RowId, owner: Owner) -> Bool {
+  parent_table = schema.tables.get(owner.parent.table) else return false
+  table = schema.tables.get(id.table) else return false
+  parent_table.owns.has(owner.relation) and owner.relation.table == id.table and any row in rows {
+    row.table == id.table
+      and row.get(table.key_column) == id.key.value()
+      and row.get(owner.relation.parent_column) == owner.parent.key.value()
+  }
+}
+
+pub spec data Levels { count: Int }
+
+// Whether a chain of owners leads from the row to the root.
+pub spec fn belongs_to(schema: Schema, rows: [Row], id: RowId, root: RowId?) -> Bool {
+  any levels: Levels { is_within(schema, rows, id, root, levels.count) }
+}
+
+spec fn is_within(schema: Schema, rows: [Row], id: RowId, root: RowId?, levels: Int) -> Bool {
+  id == root
+    or levels > 0 and any owner: Owner {
+      is_owned_by(schema, rows, id, owner)
+        and is_within(schema, rows, owner.parent, root, levels - 1)
+    }
+}
+
+pub fn Family.new(schema: Schema, rows: [Row], root: RowId?) -> Family fails BadRows {
+  claim if succeeds { result.root == root }
+  claim if succeeds {
+    every id, owner in result.owners { is_owned_by(schema, rows, id, owner) }
+  }
+
+  claim if succeeds {
+    every id: RowId {
+      if result.has(id) { belongs_to(schema, rows, id, root) }
+    }
+  }
+
+  var unvisited = children_by_parent(schema, rows)
+  var owners = Map<RowId, Owner>(), waiting = Deque<List<Child>>()
+  if root is some(id) {
+    proof belongs_within(schema, rows, id, root, Levels { count: 0 })
+    if unvisited.swap_remove(id) is some(children) { waiting.push_back(children) }
   }
 
   while waiting.pop_front() is some(siblings) {
     decreases unvisited.size + waiting.size
+    invariant is_by_parent(schema, rows, unvisited)
+    invariant every group in waiting { are_members(schema, rows, group, root) }
+    invariant every id, owner in owners {
+      is_owned_by(schema, rows, id, owner) and belongs_to(schema, rows, id, root)
+    }
 
-    for id in siblings {
-      if id == root { fail :owns_itself(id) }
+    for child in siblings {
+      invariant is_by_parent(schema, rows, unvisited)
+      invariant every group in waiting { are_members(schema, rows, group, root) }
+      invariant every id, owner in owners {
+        is_owned_by(schema, rows, id, owner) and belongs_to(schema, rows, id, root)
+      }
+
+      if child.id == root { fail :owns_itself(child.id) }
 
       // Otherwise one owner could delete the other's row.
-      [owner] = owners_of(schema, records[id]) else fail :several_owners(id)
-      owners[id] = owner
-      if unvisited.swap_remove(id) is some(children) { waiting.push_back(children) }
+      if child.has_other_owners { fail :several_owners(child.id) }
+
+      proof child_belongs(schema, rows, child.id, child.owner, root)
+      owners[child.id] = child.owner
+      if unvisited.swap_remove(child.id) is some(children) { waiting.push_back(children) }
     }
   }
 
@@ -38,16 +93,32 @@ pub fn Family.new(schema: Schema, records: Map<RowId, Row>, root: RowId?) -> Fam
 
 pub fn Family.has(self, id: RowId) -> Bool { id == @root or @owners.has(id) }
 
-fn children_by_parent(schema: Schema, records: Map<RowId, Row>) -> Map<RowId, List<RowId>> {
-  var children = Map<RowId, List<RowId>>()
-  for id, row in records {
-    for owner in owners_of(schema, row) { children.get_or_insert(owner.parent, []).push(id) }
+fn children_by_parent(schema: Schema, rows: [Row]) -> Map<RowId, List<Child>> {
+  claim if succeeds { is_by_parent(schema, rows, result) }
+
+  var children = Map<RowId, List<Child>>()
+  for row in rows {
+    table = schema.tables.get(row.table) else continue  // It's a row of a join table.
+    id = RowId { table: row.table, key: row.key_in(table.key_column) }
+    owners = owners_of(schema, row)
+    for owner in owners {
+      prove is_owned_by(schema, rows, id, owner)
+      children.get_or_insert(owner.parent, [])
+        .push(Child { id, owner, has_other_owners: owners.size > 1 })
+    }
   }
 
   children
 }
 
 fn owners_of(schema: Schema, row: Row) -> List<Owner> {
+  claim every owner in result {
+    schema.tables.get(owner.parent.table) is some(table)
+      and table.owns.has(owner.relation)
+      and owner.relation.table == row.table
+      and row.get(owner.relation.parent_column) == owner.parent.key.value()
+  }
+
   var owners = List<Owner>()
   for name, table in schema.tables {
     for relation in table.owns {

@@ -1,5 +1,5 @@
 // Compares a submission with the stored rows, and puts the writes in order.
-import ./family { Family, Owner }
+import ./family { Family, Owner, belongs_to }
 import ./links
 import ./refusals { Refused, field_path }
 import ./removals
@@ -9,12 +9,24 @@ import ./values { BadRows, Row, RowId }
 import ./writes { Cell, Insert, Update, Write }
 
 pub fn plan(submission: Submission, rows: [Row]) -> List<Write> fails Refused | BadRows {
+  // An edit is only accepted if each row that it mentions belongs to the submitted parent.
+  claim if succeeds {
+    every id, _ in submission.paths { belongs_to(submission.schema, rows, id, submission.root) }
+  }
+
+  // Nobody else's row is ever changed, taken or deleted.
+  claim if succeeds {
+    every write in result {
+      if write.stored_row() is some(id) { belongs_to(submission.schema, rows, id, submission.root) }
+    }
+  }
+
   stored = Stored(submission.schema, rows)
   if submission.root is some(root) and not stored.records.has(root) {
     fail Refused { path: "", reason: :not_found }
   }
 
-  family = Family(submission.schema, stored.records, submission.root)
+  family = Family(submission.schema, rows, submission.root)
   check_ownership(submission, family)
 
   removed = removals.plan(submission, family)
@@ -27,6 +39,8 @@ pub fn plan(submission: Submission, rows: [Row]) -> List<Write> fails Refused | 
 }
 
 fn check_ownership(submission: Submission, family: Family) {
+  claim succeeds == every id, _ in submission.paths { family.has(id) }
+
   for id, path in submission.paths {
     if not family.has(id) { fail Refused { path, reason: :not_owned } }
   }
@@ -34,6 +48,13 @@ fn check_ownership(submission: Submission, family: Family) {
 
 // Returns the inserts and updates. A row comes after any that it points at.
 fn saves(submission: Submission, stored: Stored, family: Family) -> List<Write> {
+  claim if succeeds {
+    every write in result {
+      write is :insert(_)
+        or write is :update(_) and write.stored_row() is some(id) and submission.paths.has(id)
+    }
+  }
+
   var planned = List<Write>()
   for entry in submission.entries {
     key_column = submission.schema.tables[entry.table].key_column

@@ -19,6 +19,12 @@ pub data Removals {
 type Fate = deleted(cause: Text) | detached
 
 pub fn plan(submission: Submission, family: Family) -> Removals fails Refused {
+  claim if succeeds {
+    every write in result.early + result.late {
+      write.stored_row() is some(id) and family.owners.has(id)
+    }
+  }
+
   fates = decide_fates(submission, family)
   var removals = Removals {}, has_to_wait = Set<RowId>()
   for at in reverse 0..family.owners.size {

@@ -13,7 +13,7 @@ pub fn Stored.new(schema: Schema, rows: [Row]) -> Stored fails BadRows {
   var records = Map<RowId, Row>(), links = Map<(Text, Key), Set<Key>>()
   for row in rows {
     if schema.tables.get(row.table) is some(table) {
-      id = RowId { table: row.table, key: key_in(row, table.key_column) }
+      id = RowId { table: row.table, key: row.key_in(table.key_column) }
 
       // A query with a join may well return a row twice.
       if records.get(id) is some(earlier) and earlier != row { fail :conflicting_rows(id) }
@@ -21,8 +21,8 @@ pub fn Stored.new(schema: Schema, rows: [Row]) -> Stored fails BadRows {
     } else {
       // Skipping a misspelled table would make its rows look as if they weren't stored.
       join = joins.first_where(each => each.table == row.table) else fail :unknown_table(row.table)
-      edit keys = links.get_or_insert((row.table, key_in(row, join.parent_column)), Set())
-      keys.add(key_in(row, join.shared_column))
+      edit keys = links.get_or_insert((row.table, row.key_in(join.parent_column)), Set())
+      keys.add(row.key_in(join.shared_column))
     }
   }
 
@@ -39,8 +39,4 @@ pub fn Stored.linked_keys(self, parent: RowId, via: Via) -> Set<Key> {
     }
     :join(join) => @links.get((join.table, parent.key)) else Set()
   }
-}
-
-fn key_in(row: Row, column: Str) -> Key fails BadRows {
-  row.get(column).key() else fail :no_key(row.table, column)
 }

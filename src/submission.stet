@@ -21,6 +21,9 @@ pub type Submission {
   internal readonly shared_lists: List<SharedList> = [],
   new_row_count: Size = 0,
 }
+  claim every entry in @entries {
+    if entry.identity is :stored(key) { @paths.has(RowId { table: entry.table, key }) }
+  }
 
 pub type Identity = stored(Key) | new(Placeholder)
 
@@ -113,9 +116,6 @@ fn Submission.add_row(
   var cells = copy placement
   for column, value in item.values(table.columns) { cells[column] = :value(value) }
 
-  id = key.map(each => RowId { table: table.name, key: each })
-  if id is some(stored) { @mention(stored, item.path) }
-
   // These are read first, since a new shared record has to be inserted before a row can point at
   // it.
   var shared_fields = List<(SharedRelation, Text, List<SharedMention>)>()
@@ -133,7 +133,7 @@ fn Submission.add_row(
 
   identity = @identify(key)
   echoes = item.values(table.read_only)
-  @entries.push(Entry { path: item.path, table: table.name, identity, cells, echoes })
+  @add_entry(Entry { path: item.path, table: table.name, identity, cells, echoes })
   for (relation, path, mentions) in take shared_fields {
     @shared_lists.push(SharedList {
       path,
@@ -146,7 +146,10 @@ fn Submission.add_row(
 
   for relation in table.owns {
     list = item.field(relation.field) else continue
-    if id is some(parent) { @owned_lists[(parent, relation.field)] = list.path }
+    if key is some(stored) {
+      @owned_lists[(RowId { table: table.name, key: stored }, relation.field)] = list.path
+    }
+
     @add_children(schema, identity, relation, list)
   }
 
@@ -196,10 +199,15 @@ fn Submission.read_shared(
   mentions
 }
 
-// A row can only be in one place, and two mentions could disagree about its columns.
-fn Submission.mention(edit self, id: RowId, path: Str) {
-  if @paths.has(id) { fail Refused { path, reason: :repeated } }
-  @paths[id] = path
+fn Submission.add_entry(edit self, take entry: Entry) {
+  if entry.identity is :stored(key) {
+    // A row can only be in one place, and two mentions could disagree about its columns.
+    id = RowId { table: entry.table, key }
+    if @paths.has(id) { fail Refused { path: entry.path, reason: :repeated } }
+    @paths[id] = entry.path
+  }
+
+  @entries.push(entry)
 }
 
 fn Submission.identify(edit self, key: Key?) -> Identity {

@@ -66,6 +66,10 @@ pub fn Row.new<T: Json>(table: Str, record: T) -> Row fails BadRows {
 // A missing column is null, since JSON leaves out a field that's none.
 pub fn Row.get(self, column: Str) -> Value { @values.get(column) else :null }
 
+internal fn Row.key_in(self, column: Str) -> Key fails BadRows {
+  @get(column).key() else fail :no_key(@table, column)
+}
+
 pub Value is Shown {
   fn text(self) -> Text {
     match self {

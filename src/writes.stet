@@ -1,5 +1,5 @@
 // The writes that a plan is made of.
-import ./values { Key, Value }
+import ./values { Key, RowId, Value }
 
 pub type Write = insert(Insert) | update(Update) | link(Link) | unlink(Link) | delete(Delete)
 
@@ -19,6 +19,15 @@ pub data Update { table: Text, key_column: Text, key: Key, cells: Map<Text, Cell
 pub data Link { table: Text, cells: Map<Text, Cell> }
 
 pub data Delete { table: Text, key_column: Text, key: Key }
+
+// The row that a write updates or deletes.
+pub spec fn Write.stored_row(self) -> RowId? {
+  match self {
+    :update(row) => RowId { table: row.table, key: row.key }
+    :delete(row) => RowId { table: row.table, key: row.key }
+    :insert(_) | :link(_) | :unlink(_) => none
+  }
+}
 
 // Replaces each placeholder with its key. `new_keys` has the key of each insert so far, in order.
 pub fn resolve(cells: Map<Text, Cell>, new_keys: [Key]) -> Map<Text, Value> {
