@@ -2,27 +2,20 @@
 import ./refusals { Refused, field_path }
 import ./schema { Join, Schema }
 import ./stored { Stored }
-import ./submission { Identity, SharedList, SharedMention, Submission }
+import ./submission { Entry, Identity, SharedList, SharedMention, Submission }
 import ./values { Key, RowId }
 import ./writes { Link }
 
 pub data Links { added: List<Link> = [], removed: List<Link> = [] }
 
-// A relation through a column has no links here, since its cell is saved with the rest of its row.
 pub fn plan(submission: Submission, stored: Stored, deleted: [RowId]) -> Links fails Refused {
-  var links = Links {}
-  for list in submission.shared_lists {
-    linked = stored_keys(list, stored)
-    for mention in list.mentions { check_mention(mention, list.relation.table, linked, stored) }
+  claim if succeeds {
+    every removed in result.removed { not submission.schema.tables.has(removed.table) }
+  }
 
-    unlinked = keys_to_unlink(list, linked)
-    :join(join) = list.relation.via else continue
-    for key in unlinked { links.removed.push(link(join, list.parent, :stored(key))) }
-    for record in list.identities() {
-      if not (record is :stored(key) and linked.has(key)) {
-        links.added.push(link(join, list.parent, record))
-      }
-    }
+  var links = Links {}
+  for entry in submission.entries {
+    for list in entry.shared_lists { links.add_changes(entry, list, stored) }
   }
 
   for id in deleted { links.removed += links_of(id, submission.schema, stored) }
@@ -30,10 +23,23 @@ pub fn plan(submission: Submission, stored: Stored, deleted: [RowId]) -> Links f
   links
 }
 
-// Returns the keys that the relation points at before the edit.
-fn stored_keys(list: SharedList, stored: Stored) -> Set<Key> {
-  :stored(key) = list.parent else return Set()
-  stored.linked_keys(RowId { table: list.parent_table, key }, list.relation.via)
+fn Links.add_changes(edit self, parent: Entry, list: SharedList, stored: Stored) {
+  linked = match parent.identity {
+    :stored(key) => stored.linked_keys(RowId { table: parent.table, key }, list.relation.via)
+    :new(_) => Set<Key>()
+  }
+
+  for mention in list.mentions { check_mention(mention, list.relation.table, linked, stored) }
+  unlinked = keys_to_unlink(list, linked)
+
+  // A relation through a column has no links, since its cell is saved with the rest of its row.
+  :join(join) = list.relation.via else return
+  for key in unlinked { @removed.push(link(join, parent.identity, :stored(key))) }
+  for record in list.identities() {
+    if not (record is :stored(key) and linked.has(key)) {
+      @added.push(link(join, parent.identity, record))
+    }
+  }
 }
 
 // A client may only link a record that the caller passed in, but may keep any link that it has.
@@ -62,6 +68,8 @@ fn keys_to_unlink(list: SharedList, linked: Set<Key>) -> List<Key> {
 
 // A deleted row loses all of its links, whatever their policy, since they'd point at nothing.
 fn links_of(id: RowId, schema: Schema, stored: Stored) -> List<Link> {
+  claim every each in result { not schema.tables.has(each.table) }
+
   var links = List<Link>()
   for relation in schema.tables[id.table].shares {
     :join(join) = relation.via else continue

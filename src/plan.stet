@@ -1,12 +1,13 @@
 // Compares a submission with the stored rows, and puts the writes in order.
-import ./family { Family, Owner, belongs_to }
+import ./family { Family, Owner, belongs_to, is_owned_by }
 import ./links
 import ./refusals { Refused, field_path }
 import ./removals
+import ./schema { is_shared }
 import ./stored { Stored }
 import ./submission { Entry, Submission }
 import ./values { BadRows, Row, RowId }
-import ./writes { Cell, Insert, Update, Write }
+import ./writes { Cell, Insert, Update, Write, deletes }
 
 pub fn plan(submission: Submission, rows: [Row]) -> List<Write> fails Refused | BadRows {
   // An edit is only accepted if each row that it mentions belongs to the submitted parent.
@@ -21,6 +22,38 @@ pub fn plan(submission: Submission, rows: [Row]) -> List<Write> fails Refused | 
     }
   }
 
+  // A row that isn't mentioned is only touched as its policy says, and only if its list was
+  // submitted or its parent is deleted. A row that's mentioned anywhere is never deleted.
+  claim if succeeds {
+    every write in result {
+      if write.stored_row() is some(id) and (write is :delete(_) or not submission.paths.has(id)) {
+        any owner: Owner {
+          is_owned_by(submission.schema, rows, id, owner)
+            and removals.follows_policy(submission, write, id, owner)
+            and (submission.has_list_of(owner) or deletes(result, owner.parent))
+        }
+      }
+    }
+  }
+
+  // Leaving out every list deletes nothing.
+  claim if succeeds and submission.owned_lists.is_empty() {
+    every write in result { write is not :delete(_) }
+  }
+
+  // A shared record is never deleted, and an unlink never deletes a record of any kind.
+  claim if succeeds {
+    every write in result {
+      if write is :delete(row) { not is_shared(submission.schema.tables, row.table) }
+    }
+  }
+
+  claim if succeeds {
+    every write in result {
+      if write is :unlink(row) { not submission.schema.tables.has(row.table) }
+    }
+  }
+
   stored = Stored(submission.schema, rows)
   if submission.root is some(root) and not stored.records.has(root) {
     fail Refused { path: "", reason: :not_found }
@@ -31,11 +64,27 @@ pub fn plan(submission: Submission, rows: [Row]) -> List<Write> fails Refused | 
 
   removed = removals.plan(submission, family)
   linked = links.plan(submission, stored, removed.deleted)
-  linked.removed.map(link => Write.unlink(link))
+  spec removal_writes = removed.early + removed.late
+  planned = linked.removed.map(link => Write.unlink(link))
     + removed.early
     + saves(submission, stored, family)
     + linked.added.map(link => Write.link(link))
     + removed.late
+
+  prove every write in removal_writes { planned.any(each => identical(each, write)) }
+  prove every id: RowId {
+    if deletes(removal_writes, id) { deletes(planned, id) }
+  }
+
+  prove every write in planned {
+    if write.stored_row() is some(id) and (write is :delete(_) or not submission.paths.has(id)) {
+      family.owners.get(id) is some(owner)
+        and removals.follows_policy(submission, write, id, owner)
+        and (submission.has_list_of(owner) or deletes(removal_writes, owner.parent))
+    }
+  }
+
+  planned
 }
 
 fn check_ownership(submission: Submission, family: Family) {

@@ -1,10 +1,12 @@
 // Applies each owned relation's policy to the children that a submission omits.
+part proofs/removals
+
 import ./family { Family, Owner }
 import ./refusals { Refused }
 import ./schema { Schema }
 import ./submission { Submission }
 import ./values { RowId }
-import ./writes { Cell, Delete, Update, Write }
+import ./writes { Cell, Delete, Update, Write, deletes }
 
 // In each list, a child comes before its parent.
 pub data Removals {
@@ -18,16 +20,38 @@ pub data Removals {
 // `cause` is the path of the list that omitted the row or its ancestor.
 type Fate = deleted(cause: Text) | detached
 
+// Whether the row isn't mentioned, and the write is the kind of removal that its relation declares.
+pub spec fn follows_policy(submission: Submission, write: Write, id: RowId, owner: Owner) -> Bool {
+  not submission.paths.has(id)
+    and owner.relation.omitted == if write is :delete(_) { :delete } else { :detach }
+}
+
 pub fn plan(submission: Submission, family: Family) -> Removals fails Refused {
   claim if succeeds {
     every write in result.early + result.late {
-      write.stored_row() is some(id) and family.owners.has(id)
+      write.stored_row() is some(id)
+        and family.owners.get(id) is some(owner)
+        and follows_policy(submission, write, id, owner)
+        and (submission.has_list_of(owner) or deletes(result.early + result.late, owner.parent))
     }
+  }
+
+  claim if succeeds and submission.owned_lists.is_empty() {
+    result.early.is_empty() and result.late.is_empty()
   }
 
   fates = decide_fates(submission, family)
   var removals = Removals {}, has_to_wait = Set<RowId>()
   for at in reverse 0..family.owners.size {
+    invariant every write in removals.early { carries_out(write, fates) }
+    invariant every write in removals.late { carries_out(write, fates) }
+    invariant every done in at..family.owners.size {
+      if fates.get(family.owners.key_at(done)) is some(:deleted(_)) {
+        deletes(removals.early, family.owners.key_at(done))
+          or deletes(removals.late, family.owners.key_at(done))
+      }
+    }
+
     id = family.owners.key_at(at)
     owner = family.owners.value_at(at)
     if submission.paths.has(id) { has_to_wait.add(owner.parent) }
@@ -49,8 +73,14 @@ pub fn plan(submission: Submission, family: Family) -> Removals fails Refused {
 
 // Returns the rows that don't stay. An owner comes first in a family, so a delete cascades.
 fn decide_fates(submission: Submission, family: Family) -> Map<RowId, Fate> {
+  claim if succeeds { are_justified(result, submission, family) }
+  claim if succeeds and submission.owned_lists.is_empty() { result.is_empty() }
+
   var fates = Map<RowId, Fate>()
   for id, owner in family.owners {
+    invariant are_justified(fates, submission, family)
+    invariant if submission.owned_lists.is_empty() { fates.is_empty() }
+
     if submission.paths.has(id) { continue }
     if unmentioned_fate(submission, owner, fates.get(owner.parent)) is some(fate) {
       fates[id] = fate

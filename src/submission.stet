@@ -2,6 +2,7 @@
 // stored, so no key has been checked yet.
 import json
 
+import ./family { Owner }
 import ./item { Item }
 import ./refusals { Refused }
 import ./schema { OwnedRelation, Schema, SharedRelation, Table }
@@ -18,12 +19,12 @@ pub type Submission {
   internal readonly paths: Map<RowId, Text> = Map(),
   // The path of each owned relation that was submitted for a stored row, by that row and the field.
   internal readonly owned_lists: Map<(RowId, Text), Text> = Map(),
-  internal readonly shared_lists: List<SharedList> = [],
   new_row_count: Size = 0,
 }
   claim every entry in @entries {
     if entry.identity is :stored(key) { @paths.has(RowId { table: entry.table, key }) }
   }
+  claim every entry in @entries { use_join_tables(entry.shared_lists, @schema) }
 
 pub type Identity = stored(Key) | new(Placeholder)
 
@@ -36,19 +37,21 @@ pub data Entry {
   cells: Map<Text, Cell>,
   // What the client sent for columns that it can't change.
   echoes: Map<Text, Value>,
+  shared_lists: List<SharedList>,
 }
 
 // What was submitted for one row's shared relation.
-pub data SharedList {
-  path: Text,
-  parent_table: Text,
-  parent: Identity,
-  relation: SharedRelation,
-  mentions: List<SharedMention>,
-}
+pub data SharedList { path: Text, relation: SharedRelation, mentions: List<SharedMention> }
 
 // `echoes` has the columns that were sent with a stored record, none of which may change.
 pub data SharedMention { path: Text, identity: Identity, echoes: Map<Text, Value> = Map() }
+
+// Whether none of these lists keeps its links in a table of records.
+spec fn use_join_tables(lists: [SharedList], schema: Schema) -> Bool {
+  every list in lists {
+    if list.relation.via is :join(join) { not schema.tables.has(join.table) }
+  }
+}
 
 pub fn SharedList.identities(self) -> Set<Identity> {
   Set.of(@mentions.map(mention => mention.identity))
@@ -65,11 +68,17 @@ pub fn Identity.cell(self) -> Cell {
 // authorized, so the body can't choose another.
 pub fn Submission.for_stored(schema: Schema, key: Key, body: json.Node) -> Submission
     fails Refused {
+  claim if succeeds {
+    identical(result.schema, schema) and result.root == RowId { table: schema.root, key }
+  }
+
   read_root(schema, key, body)
 }
 
 // Reads a parent that isn't stored yet.
 pub fn Submission.for_new(schema: Schema, body: json.Node) -> Submission fails Refused {
+  claim if succeeds { identical(result.schema, schema) and result.root is none }
+
   read_root(schema, none, body)
 }
 
@@ -78,13 +87,20 @@ pub fn Submission.shared_keys(self, table: Str) -> List<Key> {
   require @schema.tables.has(table)
 
   var keys = Set<Key>()
-  for list in @shared_lists {
-    for mention in list.mentions {
-      if list.relation.table == table and mention.identity is :stored(key) { keys.add(key) }
+  for entry in @entries {
+    for list in entry.shared_lists {
+      for mention in list.mentions {
+        if list.relation.table == table and mention.identity is :stored(key) { keys.add(key) }
+      }
     }
   }
 
   keys.keys()
+}
+
+// Whether the list that this owner keeps its children in was submitted.
+internal spec fn Submission.has_list_of(self, owner: Owner) -> Bool {
+  @owned_lists.has((owner.parent, owner.relation.field))
 }
 
 fn read_root(schema: Schema, key: Key?, body: json.Node) -> Submission {
@@ -96,53 +112,45 @@ fn read_root(schema: Schema, key: Key?, body: json.Node) -> Submission {
 
   var submission = Submission {
     schema,
-    root: key.map(each => RowId { table: table.name, key: each }),
+    root: key.map(each => RowId { table: schema.root, key: each }),
   }
 
-  _ = submission.add_row(schema, table, item, key, Map())
+  _ = submission.add_row(table, item, key, Map())
   submission
 }
 
 // Adds a row and all that's nested in it. `placement` has the cell that points at its parent.
 fn Submission.add_row(
   edit self,
-  schema: Schema,
   table: Table,
   item: Item,
   key: Key?,
   placement: Map<Text, Cell>,
 ) -> Identity fails Refused {
+  proved require table.has_safe_relations(@schema.tables)
+  claim identical(@schema, old @schema) and @root == old @root
+
   item.check_fields(table.fields())
   var cells = copy placement
   for column, value in item.values(table.columns) { cells[column] = :value(value) }
 
-  // These are read first, since a new shared record has to be inserted before a row can point at
-  // it.
-  var shared_fields = List<(SharedRelation, Text, List<SharedMention>)>()
+  // These come first, since a new shared record is inserted before the row that points at it.
+  var shared_lists = List<SharedList>()
   for relation in table.shares {
-    list = item.field(relation.field) else continue
+    invariant identical(@schema, old @schema) and use_join_tables(shared_lists, @schema)
 
     // allow(may-not-terminate): each call goes deeper into the JSON, whose parser limits its depth.
-    mentions = @read_shared(schema, relation, list)
+    list = @read_shared(relation, item.field(relation.field) else continue)
     if relation.via is :column(column) {
-      cells[column] = mentions.first()?.identity.cell() else :value(:null)
+      cells[column] = list.mentions.first()?.identity.cell() else :value(:null)
     }
 
-    shared_fields.push((relation, list.path, mentions))
+    shared_lists.push(list)
   }
 
   identity = @identify(key)
   echoes = item.values(table.read_only)
-  @add_entry(Entry { path: item.path, table: table.name, identity, cells, echoes })
-  for (relation, path, mentions) in take shared_fields {
-    @shared_lists.push(SharedList {
-      path,
-      parent_table: table.name,
-      parent: identity,
-      relation,
-      mentions,
-    })
-  }
+  @add_entry(Entry { path: item.path, table: table.name, identity, cells, echoes, shared_lists })
 
   for relation in table.owns {
     list = item.field(relation.field) else continue
@@ -150,35 +158,31 @@ fn Submission.add_row(
       @owned_lists[(RowId { table: table.name, key: stored }, relation.field)] = list.path
     }
 
-    @add_children(schema, identity, relation, list)
+    @add_children(identity, relation, list)
   }
 
   identity
 }
 
-fn Submission.add_children(
-  edit self,
-  schema: Schema,
-  parent: Identity,
-  relation: OwnedRelation,
-  list: Item,
-) fails Refused {
-  table = schema.tables[relation.table]
+fn Submission.add_children(edit self, parent: Identity, relation: OwnedRelation, list: Item)
+    fails Refused {
+  claim identical(@schema, old @schema) and @root == old @root
+
+  table = @schema.tables[relation.table]
   placement: Map<Text, Cell> = Map.of_pairs([(relation.parent_column, parent.cell())])
   for child in list.items(relation.is_single) {
-    _ = @add_row(schema, table, child, child.own_key(table), placement)
+    _ = @add_row(table, child, child.own_key(table), placement)
   }
 }
 
 // A shared record is submitted as its key, or as an object. Its own relations aren't part of the
 // edit.
-fn Submission.read_shared(
-  edit self,
-  schema: Schema,
-  relation: SharedRelation,
-  list: Item,
-) -> List<SharedMention> fails Refused {
-  table = Table { ..schema.tables[relation.table], owns: [], shares: [] }
+fn Submission.read_shared(edit self, relation: SharedRelation, list: Item) -> SharedList
+    fails Refused {
+  claim identical(@schema, old @schema) and @root == old @root
+  claim if succeeds { result.relation == relation }
+
+  table = Table { ..@schema.tables[relation.table], owns: [], shares: [] }
   columns = table.columns + table.read_only
   var mentions = List<SharedMention>()
   for item in list.items(is_single: relation.via is :column(_)) {
@@ -190,16 +194,18 @@ fn Submission.read_shared(
       echoes = item.values(columns)
       mentions.push(SharedMention { path, identity: :stored(key), echoes })
     } else if relation.can_create {
-      mentions.push(SharedMention { path, identity: @add_row(schema, table, item, none, Map()) })
+      mentions.push(SharedMention { path, identity: @add_row(table, item, none, Map()) })
     } else {
       fail Refused { path, reason: :cant_create }
     }
   }
 
-  mentions
+  SharedList { path: list.path, relation, mentions }
 }
 
 fn Submission.add_entry(edit self, take entry: Entry) {
+  proved require use_join_tables(entry.shared_lists, @schema)
+
   if entry.identity is :stored(key) {
     // A row can only be in one place, and two mentions could disagree about its columns.
     id = RowId { table: entry.table, key }

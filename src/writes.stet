@@ -29,6 +29,10 @@ pub spec fn Write.stored_row(self) -> RowId? {
   }
 }
 
+pub spec fn deletes(writes: [Write], id: RowId) -> Bool {
+  any write in writes { write is :delete(_) and write.stored_row() == id }
+}
+
 // Replaces each placeholder with its key. `new_keys` has the key of each insert so far, in order.
 pub fn resolve(cells: Map<Text, Cell>, new_keys: [Key]) -> Map<Text, Value> {
   var resolved = Map<Text, Value>()
