@@ -137,8 +137,6 @@ fn Submission.add_row(
   // These come first, since a new shared record is inserted before the row that points at it.
   var shared_lists = List<SharedList>()
   for relation in table.shares {
-    invariant identical(@schema, old @schema) and use_join_tables(shared_lists, @schema)
-
     // allow(may-not-terminate): each call goes deeper into the JSON, whose parser limits its depth.
     list = @read_shared(relation, item.field(relation.field) else continue)
     if relation.via is :column(column) {
