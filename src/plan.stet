@@ -22,6 +22,11 @@ pub fn plan(submission: Submission, rows: [Row]) -> List<Write> fails Refused | 
     }
   }
 
+  // In any other column, the right key would find the wrong rows.
+  claim if succeeds {
+    result.all(write => write.uses_key_column(submission.schema))
+  }
+
   // A row that isn't mentioned is only touched as its policy says, and only if its list was
   // submitted or its parent is deleted. A row that's mentioned anywhere is never deleted.
   claim if succeeds {
@@ -102,6 +107,10 @@ fn saves(submission: Submission, stored: Stored, family: Family) -> List<Write> 
       write is :insert(_)
         or write is :update(_) and write.stored_row() is some(id) and submission.paths.has(id)
     }
+  }
+
+  claim if succeeds {
+    result.all(write => write.uses_key_column(submission.schema))
   }
 
   var planned = List<Write>()

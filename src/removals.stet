@@ -31,6 +31,7 @@ pub fn plan(submission: Submission, family: Family) -> Removals fails Refused {
     every write in result.early + result.late {
       write.stored_row() is some(id)
         and family.owners.get(id) is some(owner)
+        and write.uses_key_column(submission.schema)
         and follows_policy(submission, write, id, owner)
         and (submission.has_list_of(owner) or deletes(result.early + result.late, owner.parent))
     }
@@ -43,8 +44,8 @@ pub fn plan(submission: Submission, family: Family) -> Removals fails Refused {
   fates = decide_fates(submission, family)
   var removals = Removals {}, has_to_wait = Set<RowId>()
   for at in reverse 0..family.owners.size {
-    invariant every write in removals.early { carries_out(write, fates) }
-    invariant every write in removals.late { carries_out(write, fates) }
+    invariant every write in removals.early { carries_out(write, fates, submission.schema) }
+    invariant every write in removals.late { carries_out(write, fates, submission.schema) }
     invariant every done in at..family.owners.size {
       if fates.get(family.owners.key_at(done)) is some(:deleted(_)) {
         deletes(removals.early, family.owners.key_at(done))

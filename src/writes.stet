@@ -1,4 +1,5 @@
 // The writes that a plan is made of.
+import ./schema { Schema }
 import ./values { Key, RowId, Value }
 
 pub type Write = insert(Insert) | update(Update) | link(Link) | unlink(Link) | delete(Delete)
@@ -26,6 +27,15 @@ pub spec fn Write.stored_row(self) -> RowId? {
     :update(row) => RowId { table: row.table, key: row.key }
     :delete(row) => RowId { table: row.table, key: row.key }
     :insert(_) | :link(_) | :unlink(_) => none
+  }
+}
+
+// Whether an update or a delete finds its row by the table's own key column.
+pub spec fn Write.uses_key_column(self, schema: Schema) -> Bool {
+  match self {
+    :update(row) => schema.tables.get(row.table)?.key_column == row.key_column
+    :delete(row) => schema.tables.get(row.table)?.key_column == row.key_column
+    :insert(_) | :link(_) | :unlink(_) => true
   }
 }
 

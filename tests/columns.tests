@@ -70,6 +70,9 @@ test "a key can be a text, in a column of any name" {
   submission = Submission.for_stored(pages, :text("home"), json.parse(`{"title": "Hi"}`).root())
   writes = nested.plan(submission, parse_rows(`{"pages": [{"slug": "home"}]}`))
   expect writes is [:update(page)] and page.key_column == "slug" and page.key == :text("home")
+
+  inserts = nested.plan(Submission.for_new(pages, json.parse(`{}`).root()), [])
+  expect inserts is [:insert(new_page)] and new_page.key_column == "slug"
 }
 
 test "a placeholder is replaced by the key of its insert" {

@@ -10,8 +10,9 @@ spec fn are_justified(fates: Map<RowId, Fate>, submission: Submission, family: F
   }
 }
 
-spec fn carries_out(write: Write, fates: Map<RowId, Fate>) -> Bool {
+spec fn carries_out(write: Write, fates: Map<RowId, Fate>, schema: Schema) -> Bool {
   write.stored_row() is some(id)
+    and write.uses_key_column(schema)
     and fates.get(id) is some(fate)
     and (write is :delete(_)) == (fate is :deleted(_))
 }
