@@ -77,9 +77,6 @@ pub fn plan(submission: Submission, rows: [Row]) -> List<Write> fails Refused | 
     + removed.late
 
   prove every write in removal_writes { planned.any(each => identical(each, write)) }
-  prove every id: RowId {
-    if deletes(removal_writes, id) { deletes(planned, id) }
-  }
 
   prove every write in planned {
     if write.stored_row() is some(id) and (write is :delete(_) or not submission.paths.has(id)) {
