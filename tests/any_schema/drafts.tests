@@ -1,0 +1,88 @@
+// What a client submits, as a tree that a model can read without parsing JSON.
+import json
+import nested { Key, RowId, Schema, Submission, Value, Write }
+import random { Rng }
+
+import ./storage { Place }
+import ./worlds { World, one_in }
+
+// A column or a relation that's left out has no entry. A single relation has at most one draft.
+pub data Draft {
+  id: RowId,
+  form: Form = :stored,
+  values: Map<Text, Value> = Map(),
+  relations: Map<Text, List<Draft>> = Map(),
+}
+
+// A new row's key isn't sent as its key, but in its `wanted_key` column.
+pub type Form = stored | new | key_only
+
+// Plans the edit, with the stored rows in a random order.
+pub fn Draft.plan(self, world: World, edit rng: Rng) -> List<Write> {
+  body = json.parse(@to_json(world.schema))
+  submission = if @form == :new {
+    Submission.for_new(world.schema, body.root())
+  } else {
+    Submission.for_stored(world.schema, @id.key, body.root())
+  }
+
+  var rows = world.stored.rows(world.schema)
+  rng.shuffle(edit rows)
+  nested.plan(submission, rows)
+}
+
+fn Draft.to_json(self, schema: Schema) -> Text {
+  if @form == :key_only { return "{@id.key}" }
+
+  table = schema.tables[@id.table]
+  var object = json.object()
+  if @form == :stored { object = object.raw(table.key_column, "{@id.key}") }
+  for column, value in @values { object = object.raw(column, "{value}") }
+
+  for field, drafts in @relations {
+    items = drafts.map(draft => draft.to_json(schema))
+    is_single = table.owns.any(each => each.field == field and each.is_single)
+      or table.shares.any(each => each.field == field and each.via is :column(_))
+    object = if is_single {
+      object.raw(field, items.first() else "null")
+    } else {
+      object.raw_list(field, items)
+    }
+  }
+
+  object.finish()
+}
+
+// Nests what's stored under a row, in a random order, and leaves some fields out.
+pub fn as_stored(world: World, id: RowId, edit rng: Rng) -> Draft {
+  table = world.schema.tables[id.table]
+  var draft = stored_columns(world, id, edit rng)
+  for relation in table.owns {
+    children = world.stored.children(Place { parent: id, relation })
+    draft.relations[relation.field] = children.map(child => as_stored(world, child, edit rng))
+  }
+
+  for relation in table.shares {
+    draft.relations[relation.field] = world.stored.linked(id, relation)
+      .map(key => shared_as_stored(world, RowId { table: relation.table, key }, edit rng))
+  }
+
+  draft.relations.retain((_, _) => not one_in(edit rng, 5))
+  for _, edit drafts in draft.relations { rng.shuffle(edit drafts) }
+
+  draft
+}
+
+pub fn shared_as_stored(world: World, id: RowId, edit rng: Rng) -> Draft {
+  if one_in(edit rng, 2) {
+    Draft { id, form: :key_only }
+  } else {
+    stored_columns(world, id, edit rng)
+  }
+}
+
+fn stored_columns(world: World, id: RowId, edit rng: Rng) -> Draft {
+  table = world.schema.tables[id.table]
+  columns = (table.columns + table.read_only).filter(_ => not one_in(edit rng, 5))
+  Draft { id, values: Map.of(columns, column => (column, world.stored.get(id, column))) }
+}
