@@ -21,7 +21,7 @@
 - A null in place of a list is refused, since it could mean either "left out" or "empty".
 - An owned child that's mentioned twice is refused. A shared key that's repeated counts once.
 - A key in the body that differs from the caller's is refused.
-- A read-only column that a relation sets, such as `order_id`, may be sent with its old value or its new one.
+- A read-only column that a relation sets, such as `order_id`, may be sent with its old value or its new one. The new one is null if the row moves to another relation.
 - Columns that are sent with a stored shared record have to match it. Its own relations can't be sent.
 - The root table may also be a shared one, as when an employee has a manager. The submitted parent is then the only one of its rows that can change.
 - A link that's already stored may be sent back by its key, even if the caller didn't pass in its record.

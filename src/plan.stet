@@ -123,14 +123,14 @@ fn save(entry: Entry, key_column: Str, stored: Stored, family: Family) -> Write?
   table = entry.table
   match entry.identity {
     :new(placeholder) => {
-      check_echoes(entry, none)
+      check_echoes(entry, none, entry.cells)
       :insert(Insert { table, key_column, placeholder, cells: entry.cells })
     }
     :stored(key) => {
       id = RowId { table, key }
       row = stored.records.get(id) else panic("a row of the family is stored")
-      check_echoes(entry, row)
       cells = changed_cells(entry, row, family.owners.get(id))
+      check_echoes(entry, row, cells)
       if cells.is_empty() { none } else { :update(Update { table, key_column, key, cells }) }
     }
   }
@@ -148,10 +148,10 @@ fn changed_cells(entry: Entry, row: Row, old_owner: Owner?) -> Map<Text, Cell> {
   cells
 }
 
-// If a relation sets the column, a client may send either its old value or its new one.
-fn check_echoes(entry: Entry, row: Row?) {
+// If a relation sets or clears the column, a client may send either its old value or its new one.
+fn check_echoes(entry: Entry, row: Row?, written: Map<Text, Cell>) {
   for column, value in entry.echoes {
-    if value != (row?.get(column) else :null) and entry.cells.get(column) != :value(value) {
+    if value != (row?.get(column) else :null) and written.get(column) != :value(value) {
       fail Refused { path: field_path(entry.path, column), reason: :read_only }
     }
   }

@@ -70,6 +70,23 @@ test "a parent and its child can change places, and each leaves its old relation
     == ["update items 2 (menu_id=1, item_id=null)", "update items 1 (item_id=2, menu_id=null)"]
 }
 
+test "a child that moves to another relation may echo its old parent column as null" {
+  body = each(
+    `{"items": [{"id": 1}, {"id": 3, "menu_id": null, "item_id": 2}]}`,
+    `{"items": [{"id": 1}, {"id": 3, "menu_id": 1, "item_id": null}]}`,
+  )
+  expect plan_stored(menu_schema(), menu_rows(), body)
+    == ["update items 3 (menu_id=1, item_id=null)"]
+}
+
+test "a child that stays in its relation can't echo its parent column as null" {
+  body = `{"items": [{"id": 1, "menu_id": null}]}`
+  expect plan_stored(menu_schema(), menu_rows(), body) fails Refused {
+    path: "items[0].menu_id",
+    reason: :read_only,
+  }
+}
+
 test "a row can't be mentioned twice, or be put inside itself" {
   expect save(`{"lines": [{"id": 10}, {"id": 10}]}`) fails Refused {
     path: "lines[1]",

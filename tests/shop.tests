@@ -61,7 +61,11 @@ pub fn menu_schema(root: Str = "menus") -> Schema {
 
   Schema(root, [
     Table { name: "menus", owns: [items] },
-    Table { name: "items", owns: [OwnedRelation { ..items, parent_column: "item_id" }] },
+    Table {
+      name: "items",
+      read_only: ["menu_id", "item_id"],
+      owns: [OwnedRelation { ..items, parent_column: "item_id" }],
+    },
   ])
 }
 
