@@ -68,3 +68,80 @@ pub fn Storage.rows(self, schema: Schema) -> List<Row> {
 }
 
 fn parse_row(table: Str, source: Str) -> Row { Row(table, json.parse(source).root().tree()) }
+
+// Runs the writes, and expects each cell to change something, and nothing ever to point at a row
+// that isn't there. A new row gets the key in its `wanted_key` column, so that a model can tell
+// what it will be.
+pub fn Storage.run(edit self, schema: Schema, writes: [Write]) {
+  var new_keys = List<Key>()
+  for write in writes {
+    match write {
+      :insert(insert) => {
+        values = nested.resolve(insert.cells, new_keys)
+        id = RowId { table: insert.table, key: as_key(values["wanted_key"]) }
+        expect insert.key_column == schema.tables[id.table].key_column
+        expect insert.placeholder == new_keys.size and not @records.has(id)
+        new_keys.push(id.key)
+        @records[id] = values.filter((_, value) => value != :null)
+      }
+      :update(update) => {
+        id = RowId { table: update.table, key: update.key }
+        expect update.key_column == schema.tables[id.table].key_column
+        expect not update.cells.is_empty()
+        for column, value in nested.resolve(update.cells, new_keys) {
+          expect @get(id, column) != value
+          @set(id, column, value)
+        }
+      }
+      :link(link) | :unlink(link) => {
+        row = join_row(schema, link.table, nested.resolve(link.cells, new_keys))
+        is_changed = if write is :link(_) { @links.add(row) } else { @links.swap_remove(row) }
+        expect is_changed
+      }
+      :delete(delete) => {
+        deleted = @records.swap_remove(RowId { table: delete.table, key: delete.key })
+        expect deleted is not none and delete.key_column == schema.tables[delete.table].key_column
+      }
+    }
+
+    @check_foreign_keys(schema)
+  }
+}
+
+fn Storage.check_foreign_keys(self, schema: Schema) {
+  for name, table in schema.tables {
+    for relation in table.owns { @check_column(relation.table, relation.parent_column, name) }
+
+    for relation in table.shares {
+      match relation.via {
+        :column(column) => @check_column(name, column, relation.table)
+        :join(join) => for link in @links {
+          if link.join != join { continue }
+          expect @records.has(RowId { table: name, key: link.parent })
+          expect @records.has(RowId { table: relation.table, key: link.record })
+        }
+      }
+    }
+  }
+}
+
+fn Storage.check_column(self, table: Str, column: Str, target: Str) {
+  for id, values in @records {
+    if id.table == table and values.get(column) is some(value) {
+      expect @records.has(RowId { table: target, key: as_key(value) })
+    }
+  }
+}
+
+fn join_row(schema: Schema, table: Str, values: Map<Text, Value>) -> JoinRow {
+  joins = schema.tables.values().flat_map(each => each.joins())
+  join = joins.first_where(each => each.table == table) else panic("a link is in a join table")
+  expect values.size == 2
+  JoinRow {
+    join,
+    parent: as_key(values[join.parent_column]),
+    record: as_key(values[join.shared_column]),
+  }
+}
+
+fn as_key(value: Value) -> Key { value.key() else panic("the column holds a key") }

@@ -1,0 +1,138 @@
+// Compares the package with the model, on random edits in random schemas.
+import nested { Key, OwnedRelation, Reason, Refused, RowId, SharedRelation, Value }
+import random { Rng }
+
+import ./drafts { Draft, shared_as_stored }
+import ./model { Model }
+import ./worlds { World, one_in, pick, sample_values, stored_keys }
+
+test "an edit leaves what the model says, or is refused for one of its reasons, in any schema" {
+  set_time_limit(120s)
+  var saved = 0, refused = Map<Reason, Int>()
+  for seed in 0..u64(4000) {
+    if try_edit(seed) is some(reason) { refused.increment(reason) } else { saved += 1 }
+  }
+
+  // The edits have to stay varied enough to reach each rule.
+  expect saved > 2000
+  for reason in [Reason.read_only, :not_found, :not_owned, :repeated, :cant_remove, :cant_create] {
+    expect (refused.get(reason) else 0) > 20
+  }
+}
+
+// `stet test --for` gives this one other seeds each time.
+test "an edit agrees with the model from any seed" (seed: u64) { _ = try_edit(seed) }
+
+// Returns why the edit was refused, if it was.
+fn try_edit(seed: u64) -> Reason? {
+  var rng = random.new(seed)
+  world = World(edit rng)
+  var editor = Editor(world, edit rng)
+  draft = editor.root(edit rng)
+  expected = Model(world, draft)
+  writes = draft.plan(world, edit rng) catch Refused(refusal) {
+    expect expected.refusals.has(refusal.reason)
+    return refusal.reason
+  }
+
+  expect expected.refusals.is_empty()
+  var after = copy world.stored
+  after.run(world.schema, writes)
+  expect after == expected.after
+  none
+}
+
+// Rearranges the root's rows and adds new ones. Now and then it sends something that it shouldn't.
+type Editor { world: World, unused: List<RowId>, last_new_key: Int = 100 }
+
+fn Editor.new(world: World, edit rng: Rng) -> Editor {
+  var unused = world.stored.descendants(world.schema, world.root)
+  rng.shuffle(edit unused)
+  Editor { world, unused }
+}
+
+fn Editor.root(edit self, edit rng: Rng) -> Draft {
+  if not one_in(edit rng, 6) {
+    return @edited(edit rng, Draft { id: @world.root }, depth: 0)
+  }
+
+  @unused.truncate(if one_in(edit rng, 4) { 1 } else { 0 })
+  draft = @new_row(edit rng, @world.root.table)
+  @edited(edit rng, draft, depth: 0)
+}
+
+fn Editor.edited(edit self, edit rng: Rng, take draft: Draft, depth: Int) -> Draft {
+  table = copy @world.schema.tables[draft.id.table]
+  @fill_columns(edit rng, edit draft)
+  for relation in table.shares {
+    if one_in(edit rng, 2) { continue }
+    count = rng.below(if relation.via is :column(_) { 2 } else { 4 })
+    draft.relations[relation.field] = List.filled_by(count, _ => @shared_record(edit rng, relation))
+  }
+
+  for relation in table.owns {
+    if rng.below(4) <= depth { continue }
+    count = rng.below(if relation.is_single { 2 } else { 4 - depth })
+    draft.relations[relation.field] = List.filled_by(count, _ => {
+      child = @child(edit rng, relation)
+      @edited(edit rng, child, depth + 1)
+    })
+  }
+
+  draft
+}
+
+fn Editor.fill_columns(self, edit rng: Rng, edit draft: Draft) {
+  for column in ["size", "note"] {
+    if one_in(edit rng, 2) { draft.values[column] = pick(edit rng, sample_values) }
+  }
+
+  for column in @world.schema.tables[draft.id.table].read_only {
+    draft.values[column] = match rng.below(60) {
+      0 => pick(edit rng, stored_keys).value()
+      1..=4 if column != "version" => Value.null
+      5..=30 => @world.stored.get(draft.id, column)
+      else => continue
+    }
+  }
+}
+
+fn Editor.child(edit self, edit rng: Rng, relation: OwnedRelation) -> Draft {
+  table = relation.table
+  if one_in(edit rng, 30) {
+    return Draft { id: RowId { table, key: pick(edit rng, stored_keys) } }
+  }
+
+  if not one_in(edit rng, 4) and @unused.find_where(id => id.table == table) is some(at) {
+    return Draft { id: @unused.remove(at) }
+  }
+
+  @new_row(edit rng, table)
+}
+
+fn Editor.shared_record(edit self, edit rng: Rng, relation: SharedRelation) -> Draft {
+  table = relation.table
+  if one_in(edit rng, if relation.can_create { 4 } else { 60 }) {
+    var draft = @new_row(edit rng, table)
+    @fill_columns(edit rng, edit draft)
+    return draft
+  }
+
+  if not one_in(edit rng, 20) and rng.choice(@world.stored.ids_in(table)) is some(id) {
+    return shared_as_stored(@world, id, edit rng)
+  }
+
+  var guess = Draft { id: RowId { table, key: pick(edit rng, stored_keys) } }
+  @fill_columns(edit rng, edit guess)
+  guess
+}
+
+fn Editor.new_row(edit self, edit rng: Rng, table: Str) -> Draft {
+  @last_new_key += 1
+  key: Key = if one_in(edit rng, 2) { :int(@last_new_key) } else { :text("{@last_new_key}") }
+  Draft {
+    id: RowId { table, key },
+    form: :new,
+    values: Map.of_pairs([("wanted_key", key.value())]),
+  }
+}

@@ -1,0 +1,130 @@
+// A plain model, which works out the state that an edit should leave, and every reason that it
+// could be refused for. It knows nothing about writes.
+import nested { Reason, RowId, Schema, SharedRelation }
+
+import ./drafts { Draft }
+import ./storage { Place, Storage }
+import ./worlds { World }
+
+pub data Model {
+  schema: Schema,
+  before: Storage,
+  // This only counts if there are no refusals.
+  after: Storage,
+  mentioned: List<RowId>,
+  refusals: Set<Reason> = Set(),
+}
+
+pub fn Model.new(world: World, root: Draft) -> Model {
+  drafts = owned_drafts(world.schema, root)
+  mentioned = drafts.filter(draft => draft.form != :new).map(draft => draft.id)
+  var model = Model { schema: world.schema, before: world.stored, after: world.stored, mentioned }
+  family = [root.id] + world.stored.descendants(world.schema, root.id)
+  for id in mentioned {
+    if mentioned.count(other => other == id) > 1 { model.refusals.add(:repeated) }
+    if not family.has(id) { model.refusals.add(:not_owned) }
+  }
+
+  if drafts.any(draft => has_forbidden_record(world.schema, draft)) {
+    model.refusals.add(:cant_create)
+  }
+
+  // Any other refusal could show what someone else's row holds.
+  if model.refusals.is_empty() { model.save(root, none) }
+  model
+}
+
+fn owned_drafts(schema: Schema, draft: Draft) -> List<Draft> {
+  children = schema.tables[draft.id.table].owns.flat_map(
+    relation => draft.relations.get(relation.field) else []
+  )
+  [draft] + children.flat_map(child => owned_drafts(schema, child))
+}
+
+fn has_forbidden_record(schema: Schema, draft: Draft) -> Bool {
+  schema.tables[draft.id.table].shares.any(relation => {
+    records = draft.relations.get(relation.field) else return false
+    not relation.can_create and records.any(record => record.form == :new)
+  })
+}
+
+fn Model.save(edit self, draft: Draft, place: Place?) {
+  table = copy @schema.tables[draft.id.table]
+  if draft.form == :new { @after.records[draft.id] = Map() }
+  if place is some(new_place) { @move(draft.id, new_place) }
+  for column, value in draft.values {
+    if table.columns.has(column) { @after.set(draft.id, column, value) }
+  }
+
+  for relation in table.shares {
+    @relink(draft.id, relation, draft.relations.get(relation.field) else continue)
+  }
+
+  @check_read_only(draft)
+  for relation in table.owns {
+    children = draft.relations.get(relation.field) else continue
+    list = Place { parent: draft.id, relation }
+    for child in children { @save(child, list) }
+    @remove_unmentioned(list, is_parent_deleted: false)
+  }
+}
+
+// Whatever was sent has to be what the row held, or what it now holds.
+fn Model.check_read_only(edit self, draft: Draft) {
+  for column, value in draft.values {
+    if value != @before.get(draft.id, column) and value != @after.get(draft.id, column) {
+      @refusals.add(:read_only)
+    }
+  }
+}
+
+fn Model.move(edit self, id: RowId, place: Place) {
+  for relation in @schema.tables.values().flat_map(table => table.owns) {
+    if relation.table == id.table { @after.set(id, relation.parent_column, :null) }
+  }
+
+  @after.set(id, place.relation.parent_column, place.parent.key.value())
+}
+
+fn Model.remove_unmentioned(edit self, place: Place, is_parent_deleted: Bool) {
+  for id in @before.children(place) {
+    if @mentioned.has(id) { continue }
+    match place.relation.omitted {
+      :delete => @delete(id)
+      :detach => @after.set(id, place.relation.parent_column, :null)
+      :keep => if is_parent_deleted { @refusals.add(:cant_remove) }
+      :refuse => { @refusals.add(:cant_remove) }
+    }
+  }
+}
+
+fn Model.delete(edit self, id: RowId) {
+  table = copy @schema.tables[id.table]
+  for relation in table.shares { @after.set_linked(id, relation, []) }
+  for relation in table.owns {
+    @remove_unmentioned(Place { parent: id, relation }, is_parent_deleted: true)
+  }
+
+  @after.records.swap_remove(id)
+}
+
+fn Model.relink(edit self, parent: RowId, relation: SharedRelation, records: [Draft]) {
+  for record in records {
+    if record.form == :new {
+      @save(record, none)
+    } else if not @before.records.has(record.id) {
+      @refusals.add(:not_found)
+    } else if record.values.any((column, value) => value != @before.get(record.id, column)) {
+      @refusals.add(:read_only)
+    }
+  }
+
+  wanted = records.map(record => record.id.key)
+  omitted = @before.linked(parent, relation).filter(key => not wanted.has(key))
+  if relation.omitted == :refuse and not omitted.is_empty() { @refusals.add(:cant_remove) }
+  @after.set_linked(
+    parent,
+    relation,
+    if relation.omitted == :keep { wanted + omitted } else { wanted },
+  )
+}
