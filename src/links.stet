@@ -2,15 +2,23 @@
 import ./refusals { Refused, field_path }
 import ./schema { Join, Schema }
 import ./stored { Stored }
-import ./submission { Entry, Identity, SharedList, SharedMention, Submission }
+import ./submission { Entry, Identity, SharedList, SharedMention, Submission, count_new }
 import ./values { Key, RowId }
-import ./writes { Link }
+import ./writes { Link, can_resolve }
 
 pub data Links { added: List<Link> = [], removed: List<Link> = [] }
 
 pub fn plan(submission: Submission, stored: Stored, deleted: [RowId]) -> Links fails Refused {
   claim if succeeds {
     every removed in result.removed { not submission.schema.tables.has(removed.table) }
+  }
+
+  claim if succeeds {
+    every removed in result.removed { can_resolve(removed.cells, 0) }
+  }
+
+  claim if succeeds {
+    every added in result.added { can_resolve(added.cells, count_new(submission.entries)) }
   }
 
   var links = Links {}

@@ -1,13 +1,17 @@
 // Compares a submission with the stored rows, and puts the writes in order.
+part proofs/plan
+
 import ./family { Family, Owner, belongs_to, is_owned_by }
-import ./links
+import ./links { Links }
 import ./refusals { Refused, field_path }
-import ./removals
+import ./removals { Removals }
 import ./schema { is_shared }
 import ./stored { Stored }
-import ./submission { Entry, Submission }
+import ./submission { Entry, Submission, count_new }
 import ./values { BadRows, Row, RowId }
-import ./writes { Cell, Insert, Update, Write, deletes }
+import ./writes {
+  Cell, Insert, Update, Write, deletes, has_keys_in_time, has_write, can_resolve, insert_count,
+}
 
 pub fn plan(submission: Submission, rows: [Row]) -> List<Write> fails Refused | BadRows {
   // An edit is only accepted if each row that it mentions belongs to the submitted parent.
@@ -59,6 +63,9 @@ pub fn plan(submission: Submission, rows: [Row]) -> List<Write> fails Refused | 
     }
   }
 
+  // A placeholder is only used after its insert, so `resolve` always has the key that it needs.
+  claim if succeeds { has_keys_in_time(result) }
+
   stored = Stored(submission.schema, rows)
   if submission.root is some(root) and not stored.records.has(root) {
     fail Refused { path: "", reason: :not_found }
@@ -70,11 +77,7 @@ pub fn plan(submission: Submission, rows: [Row]) -> List<Write> fails Refused | 
   removed = removals.plan(submission, family)
   linked = links.plan(submission, stored, removed.deleted)
   spec removal_writes = removed.early + removed.late
-  planned = linked.removed.map(link => Write.unlink(link))
-    + removed.early
-    + saves(submission, stored, family)
-    + linked.added.map(link => Write.link(link))
-    + removed.late
+  planned = in_order(removed, saves(submission, stored, family), linked)
 
   prove every write in removal_writes { planned.any(each => identical(each, write)) }
 
@@ -87,6 +90,19 @@ pub fn plan(submission: Submission, rows: [Row]) -> List<Write> fails Refused | 
   }
 
   planned
+}
+
+fn in_order(take removed: Removals, take saved: List<Write>, linked: Links) -> List<Write> {
+  claim every write: Write {
+    has_write(result, write) == is_among(write, removed, saved, linked)
+  }
+
+  claim if can_be_ordered(removed, saved, linked) { has_keys_in_time(result) }
+
+  before = linked.removed.map(link => Write.unlink(link)) + removed.early
+  after = linked.added.map(link => Write.link(link)) + removed.late
+  proof keys_stay_in_time(before, saved, after)
+  before + saved + after
 }
 
 fn check_ownership(submission: Submission, family: Family) {
@@ -110,8 +126,15 @@ fn saves(submission: Submission, stored: Stored, family: Family) -> List<Write> 
     result.all(write => write.uses_key_column(submission.schema))
   }
 
+  claim if succeeds {
+    has_keys_in_time(result) and insert_count(result) == count_new(submission.entries)
+  }
+
   var planned = List<Write>()
-  for entry in submission.entries {
+  for at, entry in submission.entries {
+    invariant has_keys_in_time(planned)
+      and insert_count(planned) == count_new(submission.entries[..at])
+
     key_column = submission.schema.tables[entry.table].key_column
     if save(entry, key_column, stored, family) is some(write) { planned.push(write) }
   }

@@ -32,6 +32,7 @@ pub fn plan(submission: Submission, family: Family) -> Removals fails Refused {
       write.stored_row() is some(id)
         and family.owners.get(id) is some(owner)
         and write.uses_key_column(submission.schema)
+        and write.can_follow(0)
         and follows_policy(submission, write, id, owner)
         and (submission.has_list_of(owner) or deletes(result.early + result.late, owner.parent))
     }

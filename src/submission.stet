@@ -7,7 +7,7 @@ import ./item { Item }
 import ./refusals { Refused }
 import ./schema { OwnedRelation, Schema, SharedRelation, Table }
 import ./values { Key, RowId, Value }
-import ./writes { Cell, Placeholder }
+import ./writes { Cell, Placeholder, can_resolve }
 
 pub type Submission {
   internal readonly schema: Schema,
@@ -25,6 +25,12 @@ pub type Submission {
     if entry.identity is :stored(key) { @paths.has(RowId { table: entry.table, key }) }
   }
   claim every entry in @entries { use_join_tables(entry.shared_lists, @schema) }
+  claim @new_row_count == count_new(@entries)
+  claim every at, entry in @entries { entry.can_follow(count_new(@entries[..at])) }
+  claim every entry in @entries { entry.identity.cell().is_known_after(@new_row_count) }
+  claim every entry in @entries {
+    every list in entry.shared_lists { are_known_after(list.mentions, @new_row_count) }
+  }
 
 pub type Identity = stored(Key) | new(Placeholder)
 
@@ -51,6 +57,17 @@ spec fn use_join_tables(lists: [SharedList], schema: Schema) -> Bool {
   every list in lists {
     if list.relation.via is :join(join) { not schema.tables.has(join.table) }
   }
+}
+
+pub spec fn count_new(entries: [Entry]) -> Int { entries.count(entry => entry.identity is :new(_)) }
+
+// Whether it can be written after this many new rows.
+pub spec fn Entry.can_follow(self, new_rows: Int) -> Bool {
+  can_resolve(@cells, new_rows) and if @identity is :new(number) { number == new_rows }
+}
+
+pub spec fn are_known_after(mentions: [SharedMention], new_rows: Int) -> Bool {
+  every mention in mentions { mention.identity.cell().is_known_after(new_rows) }
 }
 
 pub fn SharedList.identities(self) -> Set<Identity> {
@@ -103,6 +120,12 @@ internal spec fn Submission.has_list_of(self, owner: Owner) -> Bool {
   @owned_lists.has((owner.parent, owner.relation.field))
 }
 
+spec fn Submission.extends(self, earlier: Submission) -> Bool {
+  identical(@schema, earlier.schema)
+    and @root == earlier.root
+    and @new_row_count >= earlier.new_row_count
+}
+
 fn read_root(schema: Schema, key: Key?, body: json.Node) -> Submission {
   table = schema.tables[schema.root]
   item = Item { node: body, path: "" }
@@ -127,8 +150,9 @@ fn Submission.add_row(
   key: Key?,
   placement: Map<Text, Cell>,
 ) -> Identity fails Refused {
-  proved require table.has_safe_relations(@schema.tables)
-  claim identical(@schema, old @schema) and @root == old @root
+  proved require table.has_safe_relations(@schema.tables), can_resolve(placement, @new_row_count)
+  claim @extends(old self)
+  claim if succeeds { result.cell().is_known_after(@new_row_count) }
 
   item.check_fields(table.fields())
   var cells = copy placement
@@ -146,7 +170,7 @@ fn Submission.add_row(
     shared_lists.push(list)
   }
 
-  identity = @identify(key)
+  identity: Identity = if key is some(stored) { :stored(stored) } else { :new(@new_row_count) }
   echoes = item.values(table.read_only)
   @add_entry(Entry { path: item.path, table: table.name, identity, cells, echoes, shared_lists })
 
@@ -164,7 +188,8 @@ fn Submission.add_row(
 
 fn Submission.add_children(edit self, parent: Identity, relation: OwnedRelation, list: Item)
     fails Refused {
-  claim identical(@schema, old @schema) and @root == old @root
+  proved require parent.cell().is_known_after(@new_row_count)
+  claim @extends(old self)
 
   table = @schema.tables[relation.table]
   placement: Map<Text, Cell> = Map.of_pairs([(relation.parent_column, parent.cell())])
@@ -177,8 +202,10 @@ fn Submission.add_children(edit self, parent: Identity, relation: OwnedRelation,
 // edit.
 fn Submission.read_shared(edit self, relation: SharedRelation, list: Item) -> SharedList
     fails Refused {
-  claim identical(@schema, old @schema) and @root == old @root
-  claim if succeeds { result.relation == relation }
+  claim @extends(old self)
+  claim if succeeds {
+    result.relation == relation and are_known_after(result.mentions, @new_row_count)
+  }
 
   table = Table { ..@schema.tables[relation.table], owns: [], shares: [] }
   columns = table.columns + table.read_only
@@ -202,20 +229,17 @@ fn Submission.read_shared(edit self, relation: SharedRelation, list: Item) -> Sh
 }
 
 fn Submission.add_entry(edit self, take entry: Entry) {
-  proved require use_join_tables(entry.shared_lists, @schema)
+  proved require use_join_tables(entry.shared_lists, @schema), entry.can_follow(@new_row_count)
+  proved require every list in entry.shared_lists { are_known_after(list.mentions, @new_row_count) }
 
   if entry.identity is :stored(key) {
     // A row can only be in one place, and two mentions could disagree about its columns.
     id = RowId { table: entry.table, key }
     if @paths.has(id) { fail Refused { path: entry.path, reason: :repeated } }
     @paths[id] = entry.path
+  } else {
+    @new_row_count += 1
   }
 
   @entries.push(entry)
-}
-
-fn Submission.identify(edit self, key: Key?) -> Identity {
-  if key is some(stored) { return :stored(stored) }
-  @new_row_count += 1
-  :new(@new_row_count - 1)
 }

@@ -39,8 +39,36 @@ pub spec fn Write.uses_key_column(self, schema: Schema) -> Bool {
   }
 }
 
+pub spec fn has_write(writes: [Write], write: Write) -> Bool {
+  any each in writes { identical(each, write) }
+}
+
 pub spec fn deletes(writes: [Write], id: RowId) -> Bool {
   any write in writes { write is :delete(_) and write.stored_row() == id }
+}
+
+// Whether the inserts are numbered in order, and each placeholder is that of an earlier insert.
+pub spec fn has_keys_in_time(writes: [Write]) -> Bool {
+  every at, write in writes { write.can_follow(insert_count(writes[..at])) }
+}
+
+pub spec fn insert_count(writes: [Write]) -> Int { writes.count(write => write is :insert(_)) }
+
+pub spec fn Write.can_follow(self, inserts: Int) -> Bool {
+  match self {
+    :insert(row) => row.placeholder == inserts and can_resolve(row.cells, inserts)
+    :update(row) => can_resolve(row.cells, inserts)
+    :link(row) | :unlink(row) => can_resolve(row.cells, inserts)
+    :delete(_) => true
+  }
+}
+
+pub spec fn can_resolve(cells: Map<Text, Cell>, inserts: Int) -> Bool {
+  every _, cell in cells { cell.is_known_after(inserts) }
+}
+
+pub spec fn Cell.is_known_after(self, inserts: Int) -> Bool {
+  if self is :placeholder(number) { number < inserts } else { true }
 }
 
 // Replaces each placeholder with its key. `new_keys` has the key of each insert so far, in order.

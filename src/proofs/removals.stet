@@ -13,6 +13,7 @@ spec fn are_justified(fates: Map<RowId, Fate>, submission: Submission, family: F
 spec fn carries_out(write: Write, fates: Map<RowId, Fate>, schema: Schema) -> Bool {
   write.stored_row() is some(id)
     and write.uses_key_column(schema)
+    and write.can_follow(0)
     and fates.get(id) is some(fate)
     and (write is :delete(_)) == (fate is :deleted(_))
 }
