@@ -44,12 +44,55 @@ pub type SharedPolicy = unlink | keep | refuse
 // An edit submits one row of the `root` table, with the others nested inside it.
 pub type Schema { pub readonly root: Text, pub readonly tables: Map<Text, Table> }
   claim every _, table in @tables { table.has_safe_relations(@tables) }
+  claim every name, table in @tables { table.name == name }
+  claim every _, table in @tables { table.has_distinct_columns() }
+  claim every _, table in @tables { table.has_sole_use(@tables) }
 
 // Whether it owns nothing that's shared, and none of its join tables is also a table of records.
 pub spec fn Table.has_safe_relations(self, tables: Map<Text, Table>) -> Bool {
   (every relation in @owns { not is_shared(tables, relation.table) })
     and every relation in @shares {
       if relation.via is :join(join) { not tables.has(join.table) }
+    }
+}
+
+// Whether a client's columns leave out the key and the read-only ones, and each column that points
+// at a shared record does nothing else.
+pub spec fn Table.has_distinct_columns(self) -> Bool {
+  not @columns.has(@key_column)
+    and (every column in @columns { not @read_only.has(column) })
+    and every relation in @shares {
+      if relation.via is :column(column) {
+        column != @key_column and not @columns.has(column) and every other in @shares {
+          if other.via == relation.via { other == relation }
+        }
+      }
+    }
+}
+
+// Whether nothing else uses the parent column or the join table of any of its relations.
+pub spec fn Table.has_sole_use(self, tables: Map<Text, Table>) -> Bool {
+  (every relation in @owns {
+    tables.get(relation.table) is some(child)
+      and not child.has_own_column(relation.parent_column)
+      and every _, table in tables {
+        every other in table.owns {
+          if other.table == relation.table and other.parent_column == relation.parent_column {
+            table.name == @name and other == relation
+          }
+        }
+      }
+  })
+    and every relation in @shares {
+      every _, table in tables {
+        every other in table.shares {
+          if relation.via is :join(join)
+              and other.via is :join(others)
+              and others.table == join.table {
+            table.name == @name and other == relation and join.parent_column != join.shared_column
+          }
+        }
+      }
     }
 }
 
@@ -67,9 +110,7 @@ pub type BadSchema =
   | single_cant_keep(table: Text, field: Text)
 
 pub fn Schema.new(root: Str, tables: [Table]) -> Schema fails BadSchema {
-  joins = tables.flat_map(table => table.joins())
   if first_repeat(tables.map(table => table.name)) is some(name) { fail :repeated_table(name) }
-  if first_repeat(joins.map(join => join.table)) is some(name) { fail :repeated_table(name) }
 
   by_name = Map.of(tables, table => (table.name, table))
   if not by_name.has(root) { fail :unknown_table(root) }
@@ -91,20 +132,27 @@ pub fn Table.fields(self) -> List<Text> {
   [@key_column] + @columns + @read_only + relations
 }
 
-// The columns that are set by a row's own fields, and not by where it's nested.
-fn Table.own_columns(self) -> List<Text> {
-  references = @shares.filter_map(each => if each.via is :column(name) { copy name } else { none })
-  [@key_column] + @columns + references
+// Whether the column is set by a row's own fields, and not by where it's nested.
+internal fn Table.has_own_column(self, column: Text) -> Bool {
+  column == @key_column or @columns.has(column) or @shares.any(each => each.via == :column(column))
 }
 
 fn Table.check_names(self) fails BadSchema {
-  if (first_repeat(@fields()) else first_repeat(@own_columns())) is some(name) {
-    fail :repeated_name(@name, name)
+  claim if succeeds { @has_distinct_columns() }
+
+  if first_repeat(@fields()) is some(name) { fail :repeated_name(@name, name) }
+  for relation in @shares {
+    :column(column) = relation.via else continue
+    is_reused = @shares.any(other => other.via == relation.via and other != relation)
+    if is_reused or column == @key_column or @columns.has(column) {
+      fail :repeated_name(@name, column)
+    }
   }
 }
 
 fn Table.check_relations(self, tables: Map<Text, Table>) fails BadSchema {
   claim if succeeds { @has_safe_relations(tables) }
+  claim if succeeds { @has_sole_use(tables) }
 
   for relation in @owns {
     child = tables.get(relation.table) else fail :unknown_table(relation.table)
@@ -115,7 +163,7 @@ fn Table.check_relations(self, tables: Map<Text, Table>) fails BadSchema {
     }
 
     // If anything else could set the parent column, a client could give a row to a stranger.
-    if child.own_columns().has(relation.parent_column) or count_users(tables, relation) > 1 {
+    if child.has_own_column(relation.parent_column) or @is_column_reused(relation, tables) {
       fail :repeated_name(child.name, relation.parent_column)
     }
 
@@ -132,6 +180,7 @@ fn Table.check_relations(self, tables: Map<Text, Table>) fails BadSchema {
       :join(join) => {
         // Unlinking would otherwise delete a record.
         if tables.has(join.table) { fail :repeated_table(join.table) }
+        if @is_join_reused(relation, join, tables) { fail :repeated_table(join.table) }
         if join.parent_column == join.shared_column {
           fail :repeated_name(join.table, join.parent_column)
         }
@@ -140,14 +189,32 @@ fn Table.check_relations(self, tables: Map<Text, Table>) fails BadSchema {
   }
 }
 
-// Counts the owned relations that use this one's parent column, including itself.
-fn count_users(tables: Map<Text, Table>, relation: OwnedRelation) -> Int {
-  tables.values().flat_map(table => table.owns).count(other => {
-    other.table == relation.table and other.parent_column == relation.parent_column
-  })
+// Whether any other relation has this one's parent column. An exact copy in this table isn't seen
+// here, but it repeats a field's name.
+fn Table.is_column_reused(self, relation: OwnedRelation, tables: Map<Text, Table>) -> Bool {
+  tables.any((_, table) => table.owns.any(other => {
+    other.table == relation.table
+      and other.parent_column == relation.parent_column
+      and (table.name != @name or other != relation)
+  }))
+}
+
+fn Table.is_join_reused(
+  self,
+  relation: SharedRelation,
+  join: Join,
+  tables: Map<Text, Table>,
+) -> Bool {
+  tables.any((_, table) => table.shares.any(other => {
+    other.via is :join(others)
+      and others.table == join.table
+      and (table.name != @name or other != relation)
+  }))
 }
 
 fn first_repeat(names: [Text]) -> Text? {
+  claim (result is none) == names.all_distinct(name => name)
+
   for at, name in names {
     if names[..at].has(name) { return name }
   }

@@ -77,3 +77,47 @@ test "a join table needs a column for each side" {
   tags = SharedRelation { ..label, via: :join(join) }
   expect schema_with(Table { ..orders, shares: [tags] }) fails :repeated_name("order_tags", "id")
 }
+
+test "a join table serves one relation, of one table" {
+  tags = tags_via("order_tags")
+  twice = Table { ..orders, shares: [tags, SharedRelation { ..tags, field: "flags" }] }
+  expect schema_with(twice) fails :repeated_table("order_tags")
+
+  tagged: List<Table> = [
+    Table { name: "orders", shares: [tags] },
+    Table { name: "tags", shares: [tags] },
+  ]
+  expect Schema("orders", tagged) fails :repeated_table("order_tags")
+}
+
+test "two tables can't own children through the same column" {
+  owners: List<Table> = [
+    Table { name: "orders", owns: [lines] },
+    Table { name: "lines", owns: [lines] },
+  ]
+  expect Schema("orders", owners) fails :repeated_name("lines", "order_id")
+}
+
+test "a column that points at a shared record does nothing else" {
+  column = each("id", "label_id")
+  other = SharedRelation { ..label, field: "other", via: :column(column) }
+  expect schema_with(Table { ..orders, shares: [label, other] }) fails :repeated_name("orders", _)
+
+  line = Table { name: "lines", shares: [SharedRelation { ..label, via: :column("order_id") }] }
+  expect Schema("orders", [orders, line, Table { name: "tags" }]) fails :repeated_name(
+    "lines",
+    "order_id",
+  )
+}
+
+test "a relation can't be declared twice" {
+  expect schema_with(Table { ..orders, owns: [lines, lines] }) fails :repeated_name(
+    "orders",
+    "lines",
+  )
+  tags = tags_via("order_tags")
+  expect schema_with(Table { ..orders, shares: [tags, tags] }) fails :repeated_name(
+    "orders",
+    "tags",
+  )
+}
