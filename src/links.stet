@@ -1,39 +1,62 @@
 // Checks the shared records that a submission points at, and works out which links come and go.
+part proofs/links
+
 import ./refusals { Refused, field_path }
-import ./schema { Join, Schema }
+import ./rules { StoredLink, is_among }
+import ./schema { Join, Schema, SharedRelation }
 import ./stored { Stored }
 import ./submission { Entry, Identity, SharedList, SharedMention, Submission, count_new }
-import ./values { Key, RowId }
+import ./values { Key, Row, RowId }
 import ./writes { Link, can_resolve }
 
 pub data Links { added: List<Link> = [], removed: List<Link> = [] }
 
 pub fn plan(submission: Submission, stored: Stored, deleted: [RowId]) -> Links fails Refused {
+  proved require identical(stored.schema, submission.schema)
+  claim if succeeds { rules.only_adds_passed_records(submission, stored.rows) }
   claim if succeeds {
-    every removed in result.removed { not submission.schema.tables.has(removed.table) }
+    every added in result.added { may_add(submission, stored.rows, added) }
   }
 
   claim if succeeds {
-    every removed in result.removed { can_resolve(removed.cells, 0) }
-  }
-
-  claim if succeeds {
-    every added in result.added { can_resolve(added.cells, count_new(submission.entries)) }
+    every removed in result.removed { may_remove(submission, stored.rows, deleted, removed) }
   }
 
   var links = Links {}
   for entry in submission.entries {
-    for list in entry.shared_lists { links.add_changes(entry, list, stored) }
+    for list in entry.shared_lists {
+      changed = changes(entry, list, stored)
+      proof changes_are_allowed(submission, stored.rows, deleted, entry, list, changed)
+      links.added += changed.added
+      links.removed += changed.removed
+    }
   }
 
-  for id in deleted { links.removed += links_of(id, submission.schema, stored) }
+  for id in deleted {
+    lost = links_of(id, submission.schema, stored)
+    proof lost_links_are_allowed(submission, stored.rows, deleted, id, lost)
+    links.removed += lost
+  }
 
   links
 }
 
-fn Links.add_changes(edit self, parent: Entry, list: SharedList, stored: Stored) {
+fn changes(parent: Entry, list: SharedList, stored: Stored) -> Links {
+  proved require stored.schema.shares(parent.table, list.relation)
+  claim if succeeds {
+    rules.adds_passed_records(stored.schema, stored.rows, parent, list)
+  }
+
+  claim if succeeds {
+    are_additions(stored.schema, stored.rows, parent, list, result.added)
+  }
+
+  claim if succeeds {
+    are_omissions(stored.schema, stored.rows, parent, list, result.removed)
+  }
+
   linked = match parent.identity {
-    :stored(key) => stored.linked_keys(RowId { table: parent.table, key }, list.relation.via)
+    :stored(key) => stored.linked_keys(RowId { table: parent.table, key }, list.relation)
     :new(_) => Set<Key>()
   }
 
@@ -41,12 +64,12 @@ fn Links.add_changes(edit self, parent: Entry, list: SharedList, stored: Stored)
   unlinked = keys_to_unlink(list, linked)
 
   // A relation through a column has no links, since its cell is saved with the rest of its row.
-  :join(join) = list.relation.via else return
-  for key in unlinked { @removed.push(link(join, parent.identity, :stored(key))) }
-  for record in list.identities() {
-    if not (record is :stored(key) and linked.has(key)) {
-      @added.push(link(join, parent.identity, record))
-    }
+  :join(join) = list.relation.via else return Links {}
+  added =
+    list.identities().keys().filter(record => not (record is :stored(key) and linked.has(key)))
+  Links {
+    added: added.map(record => link(join, parent.identity, record)),
+    removed: unlinked.map(key => link(join, parent.identity, :stored(key))),
   }
 }
 
@@ -76,12 +99,13 @@ fn keys_to_unlink(list: SharedList, linked: Set<Key>) -> List<Key> {
 
 // A deleted row loses all of its links, whatever their policy, since they'd point at nothing.
 fn links_of(id: RowId, schema: Schema, stored: Stored) -> List<Link> {
-  claim every each in result { not schema.tables.has(each.table) }
+  proved require identical(stored.schema, schema)
+  claim are_links_of(schema, stored.rows, id, result)
 
   var links = List<Link>()
   for relation in schema.tables[id.table].shares {
     :join(join) = relation.via else continue
-    for key in stored.linked_keys(id, relation.via) {
+    for key in stored.linked_keys(id, relation) {
       links.push(link(join, :stored(id.key), :stored(key)))
     }
   }
@@ -90,6 +114,10 @@ fn links_of(id: RowId, schema: Schema, stored: Stored) -> List<Link> {
 }
 
 fn link(join: Join, parent: Identity, record: Identity) -> Link {
+  claim if join.parent_column != join.shared_column {
+    rules.is_join_row(result, :join(join), parent, record)
+  }
+
   Link {
     table: join.table,
     cells: Map.of_pairs([(join.parent_column, parent.cell()), (join.shared_column, record.cell())]),

@@ -5,12 +5,13 @@ import ./family { Family, Owner, belongs_to, is_owned_by }
 import ./links { Links }
 import ./refusals { Refused, field_path }
 import ./removals { Removals }
+import ./rules { StoredLink, is_among }
 import ./schema { is_shared }
 import ./stored { Stored }
 import ./submission { Entry, Submission, count_new }
 import ./values { BadRows, Row, RowId }
 import ./writes {
-  Cell, Insert, Update, Write, deletes, has_keys_in_time, has_write, can_resolve, insert_count,
+  Cell, Insert, Update, Write, deletes, has_keys_in_time, can_resolve, insert_count,
 }
 
 pub fn plan(submission: Submission, rows: [Row]) -> List<Write> fails Refused | BadRows {
@@ -63,6 +64,32 @@ pub fn plan(submission: Submission, rows: [Row]) -> List<Write> fails Refused | 
     }
   }
 
+  // An unlink removes one stored link, of one of the parent's own rows. Either that row is deleted,
+  // or its list was submitted without the record, and its policy is to unlink.
+  claim if succeeds {
+    every write in result {
+      if write is :unlink(row) {
+        any link: StoredLink {
+          link.is_written_as(row)
+            and link.is_in(submission.schema, rows)
+            and belongs_to(submission.schema, rows, link.parent, submission.root)
+            and (deletes(result, link.parent)
+              or link.relation.omitted == :unlink and link.is_omitted(submission))
+        }
+      }
+    }
+  }
+
+  // A link joins a submitted row to a record that its list names, and isn't stored yet.
+  claim if succeeds {
+    every write in result {
+      if write is :link(row) { rules.is_asked_for(submission, rows, row) }
+    }
+  }
+
+  // A row only comes to point at a stored shared record if the caller passed that record in.
+  claim if succeeds { rules.only_adds_passed_records(submission, rows) }
+
   // A placeholder is only used after its insert, so `resolve` always has the key that it needs.
   claim if succeeds { has_keys_in_time(result) }
 
@@ -94,7 +121,7 @@ pub fn plan(submission: Submission, rows: [Row]) -> List<Write> fails Refused | 
 
 fn in_order(take removed: Removals, take saved: List<Write>, linked: Links) -> List<Write> {
   claim every write: Write {
-    has_write(result, write) == is_among(write, removed, saved, linked)
+    is_among(result, write) == is_in_a_part(write, removed, saved, linked)
   }
 
   claim if can_be_ordered(removed, saved, linked) { has_keys_in_time(result) }

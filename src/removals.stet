@@ -42,11 +42,21 @@ pub fn plan(submission: Submission, family: Family) -> Removals fails Refused {
     result.early.is_empty() and result.late.is_empty()
   }
 
+  claim if succeeds {
+    every id: RowId {
+      result.deleted.has(id) == deletes(result.early + result.late, id)
+    }
+  }
+
   fates = decide_fates(submission, family)
   var removals = Removals {}, has_to_wait = Set<RowId>()
   for at in reverse 0..family.owners.size {
     invariant every write in removals.early { carries_out(write, fates, submission.schema) }
     invariant every write in removals.late { carries_out(write, fates, submission.schema) }
+    invariant every id: RowId {
+      removals.deleted.has(id) == (deletes(removals.early, id) or deletes(removals.late, id))
+    }
+
     invariant every done in at..family.owners.size {
       if fates.get(family.owners.key_at(done)) is some(:deleted(_)) {
         deletes(removals.early, family.owners.key_at(done))

@@ -96,6 +96,10 @@ pub spec fn Table.has_sole_use(self, tables: Map<Text, Table>) -> Bool {
     }
 }
 
+pub spec fn Schema.shares(self, name: Text, relation: SharedRelation) -> Bool {
+  @tables.get(name) is some(table) and table.shares.has(relation)
+}
+
 pub spec fn is_shared(tables: Map<Text, Table>, name: Text) -> Bool {
   any _, table in tables {
     any relation in table.shares { relation.table == name }

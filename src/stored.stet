@@ -1,17 +1,32 @@
 // Indexes the rows that a caller passed in.
-import ./schema { Schema, Via }
+part proofs/stored
+
+import ./rules { has_id, is_linked }
+import ./schema { Join, Schema, SharedRelation }
 import ./values { BadRows, Key, Row, RowId }
 
 pub type Stored {
   pub readonly records: Map<RowId, Row>,
   // The keys of shared records, by the join table and the parent's key.
   links: Map<(Text, Key), Set<Key>>,
+  // What the indexes were made from.
+  pub readonly schema: ProofOnly<Schema>,
+  pub readonly rows: ProofOnly<List<Row>>,
 }
+  claim indexes_records(@records, @schema, @rows)
+  claim indexes_links(@links, @schema, @rows)
 
 pub fn Stored.new(schema: Schema, rows: [Row]) -> Stored fails BadRows {
-  joins = schema.tables.values().flat_map(table => table.joins())
+  claim if succeeds {
+    identical(result.schema, schema) and identical(result.rows, rows)
+  }
+
+  joins = joins_of(schema)
   var records = Map<RowId, Row>(), links = Map<(Text, Key), Set<Key>>()
-  for row in rows {
+  for at, row in rows {
+    invariant indexes_records(records, schema, rows[..at])
+    invariant indexes_links(links, schema, rows[..at])
+
     if schema.tables.get(row.table) is some(table) {
       id = RowId { table: row.table, key: row.key_in(table.key_column) }
 
@@ -26,12 +41,23 @@ pub fn Stored.new(schema: Schema, rows: [Row]) -> Stored fails BadRows {
     }
   }
 
-  Stored { records, links }
+  Stored { records, links, schema: proof_only(schema), rows: proof_only(rows) }
+}
+
+fn joins_of(schema: Schema) -> List<Join> {
+  claim every join: Join { result.has(join) == is_declared(schema, join) }
+
+  schema.tables.values().flat_map(table => table.joins())
 }
 
 // Returns the keys of the shared records that a stored row points at.
-pub fn Stored.linked_keys(self, parent: RowId, via: Via) -> Set<Key> {
-  match via {
+pub fn Stored.linked_keys(self, parent: RowId, relation: SharedRelation) -> Set<Key> {
+  proved require @schema.shares(parent.table, relation)
+  claim every key: Key {
+    result.has(key) == is_linked(@schema, @rows, parent, relation.via, key)
+  }
+
+  match relation.via {
     :column(column) => if @records[parent].get(column).key() is some(key) {
       Set.of([key])
     } else {

@@ -25,6 +25,7 @@ pub type Submission {
     if entry.identity is :stored(key) { @paths.has(RowId { table: entry.table, key }) }
   }
   claim every entry in @entries { use_join_tables(entry.shared_lists, @schema) }
+  claim every entry in @entries { entry.has_declared_lists(@schema) }
   claim @new_row_count == count_new(@entries)
   claim every at, entry in @entries { entry.can_follow(count_new(@entries[..at])) }
   claim every entry in @entries { entry.identity.cell().is_known_after(@new_row_count) }
@@ -59,6 +60,18 @@ spec fn use_join_tables(lists: [SharedList], schema: Schema) -> Bool {
   }
 }
 
+pub spec fn Entry.is_for(self, id: RowId) -> Bool {
+  @table == id.table and @identity == :stored(id.key)
+}
+
+spec fn Entry.has_declared_lists(self, schema: Schema) -> Bool {
+  every list in @shared_lists { schema.shares(@table, list.relation) }
+}
+
+pub spec fn SharedList.names(self, record: Identity) -> Bool {
+  any mention in @mentions { mention.identity == record }
+}
+
 pub spec fn count_new(entries: [Entry]) -> Int { entries.count(entry => entry.identity is :new(_)) }
 
 // Whether it can be written after this many new rows.
@@ -71,6 +84,8 @@ pub spec fn are_known_after(mentions: [SharedMention], new_rows: Int) -> Bool {
 }
 
 pub fn SharedList.identities(self) -> Set<Identity> {
+  claim every record: Identity { result.has(record) == @names(record) }
+
   Set.of(@mentions.map(mention => mention.identity))
 }
 
@@ -151,6 +166,7 @@ fn Submission.add_row(
   placement: Map<Text, Cell>,
 ) -> Identity fails Refused {
   proved require table.has_safe_relations(@schema.tables), can_resolve(placement, @new_row_count)
+  proved require every relation in table.shares { @schema.shares(table.name, relation) }
   claim @extends(old self)
   claim if succeeds { result.cell().is_known_after(@new_row_count) }
 
@@ -230,6 +246,7 @@ fn Submission.read_shared(edit self, relation: SharedRelation, list: Item) -> Sh
 
 fn Submission.add_entry(edit self, take entry: Entry) {
   proved require use_join_tables(entry.shared_lists, @schema), entry.can_follow(@new_row_count)
+  proved require entry.has_declared_lists(@schema)
   proved require every list in entry.shared_lists { are_known_after(list.mentions, @new_row_count) }
 
   if entry.identity is :stored(key) {

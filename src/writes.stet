@@ -39,10 +39,6 @@ pub spec fn Write.uses_key_column(self, schema: Schema) -> Bool {
   }
 }
 
-pub spec fn has_write(writes: [Write], write: Write) -> Bool {
-  any each in writes { identical(each, write) }
-}
-
 pub spec fn deletes(writes: [Write], id: RowId) -> Bool {
   any write in writes { write is :delete(_) and write.stored_row() == id }
 }

@@ -1,12 +1,12 @@
 // The lemmas for the proofs about a plan.
 part of plan
 
-spec fn is_among(write: Write, removed: Removals, saved: [Write], linked: Links) -> Bool {
-  has_write(removed.early, write)
-    or has_write(removed.late, write)
-    or has_write(saved, write)
-    or write is :link(link) and (any each in linked.added { identical(each, link) })
-    or write is :unlink(unlink) and any each in linked.removed { identical(each, unlink) }
+spec fn is_in_a_part(write: Write, removed: Removals, saved: [Write], linked: Links) -> Bool {
+  is_among(removed.early, write)
+    or is_among(removed.late, write)
+    or is_among(saved, write)
+    or write is :link(link) and is_among(linked.added, link)
+    or write is :unlink(unlink) and is_among(linked.removed, unlink)
 }
 
 spec fn can_be_ordered(removed: Removals, saved: [Write], linked: Links) -> Bool {

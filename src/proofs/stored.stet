@@ -1,0 +1,36 @@
+// What ties the indexes to the rows that they were made from.
+part of stored
+
+spec fn indexes_records(records: Map<RowId, Row>, schema: Schema, rows: [Row]) -> Bool {
+  (every id, _ in records {
+    any row in rows { has_id(schema, row, id) }
+  })
+    and every row in rows {
+      every id: RowId {
+        if has_id(schema, row, id) { records.get(id) is some(record) and agree(record, row) }
+      }
+    }
+}
+
+spec fn agree(row: Row, other: Row) -> Bool {
+  every column: Text { row.get(column) == other.get(column) }
+}
+
+spec fn indexes_links(links: Map<(Text, Key), Set<Key>>, schema: Schema, rows: [Row]) -> Bool {
+  every join: Join {
+    every parent: RowId {
+      every key: Key {
+        if is_declared(schema, join) {
+          (links.get((join.table, parent.key)) is some(keys) and keys.has(key))
+            == is_linked(schema, rows, parent, :join(join), key)
+        }
+      }
+    }
+  }
+}
+
+spec fn is_declared(schema: Schema, join: Join) -> Bool {
+  any _, table in schema.tables {
+    any relation in table.shares { relation.via == :join(join) }
+  }
+}

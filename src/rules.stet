@@ -1,0 +1,23 @@
+// The terms that a plan's claims are written in. They look at the caller's rows and the submission,
+// and share none of the planning code's indexes or decisions.
+part rules/links
+
+import ./schema { Join, Schema, SharedRelation, Via }
+import ./submission { Entry, Identity, SharedList, Submission }
+import ./values { Key, Row, RowId }
+import ./writes { Link }
+
+pub spec fn has_id(schema: Schema, row: Row, id: RowId) -> Bool {
+  schema.tables.get(id.table) is some(table)
+    and row.table == id.table
+    and row.get(table.key_column) == id.key.value()
+}
+
+pub spec fn is_stored(schema: Schema, rows: [Row], id: RowId) -> Bool {
+  any row in rows { has_id(schema, row, id) }
+}
+
+// Like `has`, but a proof can use one item for the other, which `==` doesn't allow of a Map.
+pub spec fn is_among<T: Exact>(items: [T], item: T) -> Bool {
+  any each in items { identical(each, item) }
+}

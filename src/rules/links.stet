@@ -1,0 +1,94 @@
+// Which links may come and go.
+part of rules
+
+pub spec data StoredLink { parent: RowId, relation: SharedRelation, key: Key }
+
+// Whether the rows say that the parent points at this key.
+pub spec fn is_linked(schema: Schema, rows: [Row], parent: RowId, via: Via, key: Key) -> Bool {
+  any row in rows {
+    match via {
+      :column(column) => has_id(schema, row, parent) and row.get(column) == key.value()
+      :join(join) => row.table == join.table
+        and row.get(join.parent_column) == parent.key.value()
+        and row.get(join.shared_column) == key.value()
+    }
+  }
+}
+
+pub spec fn StoredLink.is_in(self, schema: Schema, rows: [Row]) -> Bool {
+  schema.shares(@parent.table, @relation) and is_linked(schema, rows, @parent, @relation.via, @key)
+}
+
+// Whether its relation was submitted for its parent, without its key.
+pub spec fn StoredLink.is_omitted(self, submission: Submission) -> Bool {
+  any entry in submission.entries {
+    entry.is_for(@parent) and any list in entry.shared_lists {
+      list.relation == @relation and not list.names(:stored(@key))
+    }
+  }
+}
+
+pub spec fn StoredLink.is_written_as(self, link: Link) -> Bool {
+  is_join_row(link, @relation.via, :stored(@parent.key), :stored(@key))
+}
+
+// Whether the link has just the two columns of the join table, with these keys in them.
+pub spec fn is_join_row(link: Link, via: Via, parent: Identity, record: Identity) -> Bool {
+  via is :join(join)
+    and link.table == join.table
+    and (every column, _ in link.cells {
+      column == join.parent_column or column == join.shared_column
+    })
+    and link.cells.get(join.parent_column) == parent.cell()
+    and link.cells.get(join.shared_column) == record.cell()
+}
+
+// Whether the list names a record that its row doesn't point at yet.
+pub spec fn adds(
+  schema: Schema,
+  rows: [Row],
+  entry: Entry,
+  list: SharedList,
+  record: Identity,
+) -> Bool {
+  list.names(record)
+    and not (entry.identity is :stored(parent)
+      and record is :stored(key)
+      and is_linked(
+        schema,
+        rows,
+        RowId { table: entry.table, key: parent },
+        list.relation.via,
+        key,
+      ))
+}
+
+pub spec fn is_asked_for(submission: Submission, rows: [Row], link: Link) -> Bool {
+  any entry in submission.entries {
+    any list in entry.shared_lists {
+      any record: Identity {
+        adds(submission.schema, rows, entry, list, record)
+          and is_join_row(link, list.relation.via, entry.identity, record)
+      }
+    }
+  }
+}
+
+pub spec fn only_adds_passed_records(submission: Submission, rows: [Row]) -> Bool {
+  every entry in submission.entries {
+    every list in entry.shared_lists { adds_passed_records(submission.schema, rows, entry, list) }
+  }
+}
+
+pub spec fn adds_passed_records(
+  schema: Schema,
+  rows: [Row],
+  entry: Entry,
+  list: SharedList,
+) -> Bool {
+  every key: Key {
+    if adds(schema, rows, entry, list, :stored(key)) {
+      is_stored(schema, rows, RowId { table: list.relation.table, key })
+    }
+  }
+}
