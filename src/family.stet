@@ -2,6 +2,7 @@
 // are the only rows that its edit may change.
 part proofs/family
 
+import ./rules { are_consistent, has_id }
 import ./schema { OwnedRelation, Schema }
 import ./values { BadRows, Row, RowId }
 
@@ -11,6 +12,7 @@ pub type Family {
   // The owner of each row below the root. A row comes after its owner.
   pub readonly owners: Map<RowId, Owner>,
 }
+  claim has_owners_first(@owners, @root)
 
 pub data Owner { parent: RowId, relation: OwnedRelation }
 
@@ -43,6 +45,7 @@ spec fn is_within(schema: Schema, rows: [Row], id: RowId, root: RowId?, levels: 
 }
 
 pub fn Family.new(schema: Schema, rows: [Row], root: RowId?) -> Family fails BadRows {
+  proved require are_consistent(schema, rows)
   claim if succeeds { result.root == root }
   claim if succeeds {
     every id, owner in result.owners { is_owned_by(schema, rows, id, owner) }
@@ -51,6 +54,18 @@ pub fn Family.new(schema: Schema, rows: [Row], root: RowId?) -> Family fails Bad
   claim if succeeds {
     every id: RowId {
       if result.has(id) { belongs_to(schema, rows, id, root) }
+    }
+  }
+
+  // No child is missed, and no owner of one.
+  claim if succeeds {
+    every id: RowId {
+      every owner: Owner {
+        if is_owned_by(schema, rows, id, owner)
+            and (result.has(owner.parent) or result.owners.has(id)) {
+          result.owners.get(id) == owner
+        }
+      }
     }
   }
 
@@ -69,12 +84,31 @@ pub fn Family.new(schema: Schema, rows: [Row], root: RowId?) -> Family fails Bad
       is_owned_by(schema, rows, id, owner) and belongs_to(schema, rows, id, root)
     }
 
-    for child in siblings {
+    invariant every id, owner in owners {
+      is_only_owner(schema, rows, id, owner) and not unvisited.has(id)
+    }
+
+    invariant if root is some(id) { not unvisited.has(id) }
+    invariant has_owners_first(owners, root)
+    invariant every group in waiting { have_known_parents(group, owners, root) }
+    invariant misses_none(schema, rows, owners, [], waiting, unvisited)
+
+    for at, child in siblings {
       invariant is_by_parent(schema, rows, unvisited)
       invariant every group in waiting { are_members(schema, rows, group, root) }
       invariant every id, owner in owners {
         is_owned_by(schema, rows, id, owner) and belongs_to(schema, rows, id, root)
       }
+
+      invariant every id, owner in owners {
+        is_only_owner(schema, rows, id, owner) and not unvisited.has(id)
+      }
+
+      invariant if root is some(id) { not unvisited.has(id) }
+      invariant has_owners_first(owners, root)
+      invariant every group in waiting { have_known_parents(group, owners, root) }
+      invariant misses_none(schema, rows, owners, siblings[at..], waiting, unvisited)
+      invariant have_known_parents(siblings, owners, root)
 
       if child.id == root { fail :owns_itself(child.id) }
 
@@ -94,14 +128,30 @@ pub fn Family.new(schema: Schema, rows: [Row], root: RowId?) -> Family fails Bad
 pub fn Family.has(self, id: RowId) -> Bool { id == @root or @owners.has(id) }
 
 fn children_by_parent(schema: Schema, rows: [Row]) -> Map<RowId, List<Child>> {
+  proved require are_consistent(schema, rows)
   claim if succeeds { is_by_parent(schema, rows, result) }
+  claim if succeeds { lists_every_child(schema, rows, result) }
 
   var children = Map<RowId, List<Child>>()
-  for row in rows {
+  for at, row in rows {
+    invariant is_by_parent(schema, rows, children)
+    invariant lists_every_child(schema, rows[..at], children)
+
     table = schema.tables.get(row.table) else continue  // It's a row of a join table.
     id = RowId { table: row.table, key: row.key_in(table.key_column) }
     owners = owners_of(schema, row)
-    for owner in owners {
+    prove has_id(schema, row, id)
+    prove every other: Owner {
+      if is_owned_by(schema, rows, id, other) { owners.has(other) }
+    }
+
+    for done, owner in owners {
+      invariant is_by_parent(schema, rows, children)
+      invariant lists_every_child(schema, rows[..at], children)
+      invariant every earlier in owners[..done] {
+        children.get(earlier.parent) is some(group) and has_child(group, id)
+      }
+
       prove is_owned_by(schema, rows, id, owner)
       children.get_or_insert(owner.parent, [])
         .push(Child { id, owner, has_other_owners: owners.size > 1 })
@@ -112,16 +162,30 @@ fn children_by_parent(schema: Schema, rows: [Row]) -> Map<RowId, List<Child>> {
 }
 
 fn owners_of(schema: Schema, row: Row) -> List<Owner> {
-  claim every owner in result {
-    schema.tables.get(owner.parent.table) is some(table)
-      and table.owns.has(owner.relation)
-      and owner.relation.table == row.table
-      and row.get(owner.relation.parent_column) == owner.parent.key.value()
+  claim every owner in result { points_at(schema, row, owner) }
+  claim every owner: Owner {
+    if points_at(schema, row, owner) { result.has(owner) }
   }
 
   var owners = List<Owner>()
   for name, table in schema.tables {
-    for relation in table.owns {
+    invariant every owner in owners { points_at(schema, row, owner) }
+    invariant every owner: Owner {
+      if points_at(schema, row, owner) and not _rest.has(owner.parent.table) { owners.has(owner) }
+    }
+
+    spec earlier = owners
+    for at, relation in table.owns {
+      invariant every owner in owners { points_at(schema, row, owner) }
+      invariant every owner in earlier { owners.has(owner) }
+      invariant every owner: Owner {
+        if points_at(schema, row, owner)
+            and owner.parent.table == name
+            and table.owns[..at].has(owner.relation) {
+          owners.has(owner)
+        }
+      }
+
       if relation.table == row.table and row.get(relation.parent_column).key() is some(key) {
         owners.push(Owner { parent: RowId { table: name, key }, relation })
       }

@@ -46,6 +46,20 @@ pub fn plan(submission: Submission, rows: [Row]) -> List<Write> fails Refused | 
     }
   }
 
+  // And such a row does get what its policy says: it's deleted, detached, or kept under a parent
+  // that stays. Under `:refuse` there's no plan.
+  claim if succeeds {
+    every id: RowId {
+      every owner: Owner {
+        if is_owned_by(submission.schema, rows, id, owner)
+            and not submission.paths.has(id)
+            and (submission.has_list_of(owner) or deletes(result, owner.parent)) {
+          removals.honors_policy(result, id, owner)
+        }
+      }
+    }
+  }
+
   // Leaving out every list deletes nothing.
   claim if succeeds and submission.owned_lists.is_empty() {
     every write in result { write is not :delete(_) }

@@ -6,7 +6,7 @@ import ./refusals { Refused }
 import ./schema { Schema }
 import ./submission { Submission }
 import ./values { RowId }
-import ./writes { Cell, Delete, Update, Write, deletes }
+import ./writes { Cell, Delete, Update, Write, deletes, updates }
 
 // In each list, a child comes before its parent.
 pub data Removals {
@@ -23,7 +23,22 @@ type Fate = deleted(cause: Text) | detached
 // Whether the row isn't mentioned, and the write is the kind of removal that its relation declares.
 pub spec fn follows_policy(submission: Submission, write: Write, id: RowId, owner: Owner) -> Bool {
   not submission.paths.has(id)
-    and owner.relation.omitted == if write is :delete(_) { :delete } else { :detach }
+    and owner.relation.omitted == (if write is :delete(_) { :delete } else { :detach })
+    and if write is :update(row) { only_clears(row.cells, owner.relation.parent_column) }
+}
+
+spec fn only_clears(cells: Map<Text, Cell>, column: Text) -> Bool {
+  cells.get(column) == :value(:null) and every other, _ in cells { other == column }
+}
+
+// Whether the writes do all that its policy asks for a child that's omitted.
+pub spec fn honors_policy(writes: [Write], id: RowId, owner: Owner) -> Bool {
+  match owner.relation.omitted {
+    :delete => deletes(writes, id)
+    :detach => updates(writes, id)
+    :keep => not deletes(writes, owner.parent)
+    :refuse => false
+  }
 }
 
 pub fn plan(submission: Submission, family: Family) -> Removals fails Refused {
@@ -48,11 +63,20 @@ pub fn plan(submission: Submission, family: Family) -> Removals fails Refused {
     }
   }
 
+  claim if succeeds {
+    every id, owner in family.owners {
+      if not submission.paths.has(id)
+          and (submission.has_list_of(owner) or result.deleted.has(owner.parent)) {
+        honors_policy(result.early + result.late, id, owner)
+      }
+    }
+  }
+
   fates = decide_fates(submission, family)
   var removals = Removals {}, has_to_wait = Set<RowId>()
   for at in reverse 0..family.owners.size {
-    invariant every write in removals.early { carries_out(write, fates, submission.schema) }
-    invariant every write in removals.late { carries_out(write, fates, submission.schema) }
+    invariant every write in removals.early { carries_out(write, fates, submission.schema, family) }
+    invariant every write in removals.late { carries_out(write, fates, submission.schema, family) }
     invariant every id: RowId {
       removals.deleted.has(id) == (deletes(removals.early, id) or deletes(removals.late, id))
     }
@@ -61,6 +85,12 @@ pub fn plan(submission: Submission, family: Family) -> Removals fails Refused {
       if fates.get(family.owners.key_at(done)) is some(:deleted(_)) {
         deletes(removals.early, family.owners.key_at(done))
           or deletes(removals.late, family.owners.key_at(done))
+      }
+    }
+
+    invariant every done in at..family.owners.size {
+      if fates.get(family.owners.key_at(done)) is some(:detached) {
+        updates(removals.early, family.owners.key_at(done))
       }
     }
 
@@ -87,11 +117,17 @@ pub fn plan(submission: Submission, family: Family) -> Removals fails Refused {
 fn decide_fates(submission: Submission, family: Family) -> Map<RowId, Fate> {
   claim if succeeds { are_justified(result, submission, family) }
   claim if succeeds and submission.owned_lists.is_empty() { result.is_empty() }
+  claim if succeeds {
+    every id, owner in family.owners { is_decided(result, submission, id, owner) }
+  }
 
   var fates = Map<RowId, Fate>()
   for id, owner in family.owners {
     invariant are_justified(fates, submission, family)
     invariant if submission.owned_lists.is_empty() { fates.is_empty() }
+    invariant every done, its_owner in family.owners {
+      if not _rest.has(done) { is_decided(fates, submission, done, its_owner) }
+    }
 
     if submission.paths.has(id) { continue }
     if unmentioned_fate(submission, owner, fates.get(owner.parent)) is some(fate) {

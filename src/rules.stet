@@ -17,6 +17,21 @@ pub spec fn is_stored(schema: Schema, rows: [Row], id: RowId) -> Bool {
   any row in rows { has_id(schema, row, id) }
 }
 
+// Whether a row that's passed more than once has the same values each time.
+pub spec fn are_consistent(schema: Schema, rows: [Row]) -> Bool {
+  every row in rows {
+    every other in rows {
+      every id: RowId {
+        if has_id(schema, row, id) and has_id(schema, other, id) { agree(row, other) }
+      }
+    }
+  }
+}
+
+pub spec fn agree(row: Row, other: Row) -> Bool {
+  every column: Text { row.get(column) == other.get(column) }
+}
+
 // Like `has`, but a proof can use one item for the other, which `==` doesn't allow of a Map.
 pub spec fn is_among<T: Exact>(items: [T], item: T) -> Bool {
   any each in items { identical(each, item) }

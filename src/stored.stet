@@ -1,7 +1,7 @@
 // Indexes the rows that a caller passed in.
 part proofs/stored
 
-import ./rules { has_id, is_linked }
+import ./rules { agree, are_consistent, has_id, is_linked }
 import ./schema { Join, Schema, SharedRelation }
 import ./values { BadRows, Key, Row, RowId }
 
@@ -20,6 +20,8 @@ pub fn Stored.new(schema: Schema, rows: [Row]) -> Stored fails BadRows {
   claim if succeeds {
     identical(result.schema, schema) and identical(result.rows, rows)
   }
+
+  claim if succeeds { are_consistent(schema, rows) }
 
   joins = joins_of(schema)
   var records = Map<RowId, Row>(), links = Map<(Text, Key), Set<Key>>()

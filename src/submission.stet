@@ -24,6 +24,7 @@ pub type Submission {
   claim every entry in @entries {
     if entry.identity is :stored(key) { @paths.has(RowId { table: entry.table, key }) }
   }
+  claim every list, _ in @owned_lists { @paths.has(list.0) }
   claim every entry in @entries { use_join_tables(entry.shared_lists, @schema) }
   claim every entry in @entries { entry.has_declared_lists(@schema) }
   claim @new_row_count == count_new(@entries)
@@ -139,6 +140,7 @@ spec fn Submission.extends(self, earlier: Submission) -> Bool {
   identical(@schema, earlier.schema)
     and @root == earlier.root
     and @new_row_count >= earlier.new_row_count
+    and every id, _ in earlier.paths { @paths.has(id) }
 }
 
 fn read_root(schema: Schema, key: Key?, body: json.Node) -> Submission {

@@ -43,6 +43,10 @@ pub spec fn deletes(writes: [Write], id: RowId) -> Bool {
   any write in writes { write is :delete(_) and write.stored_row() == id }
 }
 
+pub spec fn updates(writes: [Write], id: RowId) -> Bool {
+  any write in writes { write is :update(_) and write.stored_row() == id }
+}
+
 // Whether the inserts are numbered in order, and each placeholder is that of an earlier insert.
 pub spec fn has_keys_in_time(writes: [Write]) -> Bool {
   every at, write in writes { write.can_follow(insert_count(writes[..at])) }

@@ -4,15 +4,80 @@ part of family
 spec fn is_by_parent(schema: Schema, rows: [Row], groups: Map<RowId, List<Child>>) -> Bool {
   every parent, group in groups {
     every child in group {
-      child.owner.parent == parent and is_owned_by(schema, rows, child.id, child.owner)
+      child.owner.parent == parent and child.is_stored(schema, rows)
     }
   }
 }
 
 spec fn are_members(schema: Schema, rows: [Row], group: [Child], root: RowId?) -> Bool {
   every child in group {
-    is_owned_by(schema, rows, child.id, child.owner)
-      and belongs_to(schema, rows, child.owner.parent, root)
+    child.is_stored(schema, rows) and belongs_to(schema, rows, child.owner.parent, root)
+  }
+}
+
+spec fn Child.is_stored(self, schema: Schema, rows: [Row]) -> Bool {
+  is_owned_by(schema, rows, @id, @owner)
+    and (@has_other_owners or is_only_owner(schema, rows, @id, @owner))
+}
+
+spec fn is_only_owner(schema: Schema, rows: [Row], id: RowId, owner: Owner) -> Bool {
+  every other: Owner {
+    if is_owned_by(schema, rows, id, other) { other == owner }
+  }
+}
+
+spec fn points_at(schema: Schema, row: Row, owner: Owner) -> Bool {
+  schema.tables.get(owner.parent.table) is some(table)
+    and table.owns.has(owner.relation)
+    and owner.relation.table == row.table
+    and row.get(owner.relation.parent_column) == owner.parent.key.value()
+}
+
+spec fn has_child(group: [Child], id: RowId) -> Bool {
+  any child in group { child.id == id }
+}
+
+spec fn lists_every_child(schema: Schema, rows: [Row], groups: Map<RowId, List<Child>>) -> Bool {
+  every id: RowId {
+    every owner: Owner {
+      if is_owned_by(schema, rows, id, owner) {
+        groups.get(owner.parent) is some(group) and has_child(group, id)
+      }
+    }
+  }
+}
+
+// Whether each child has been found, or is in a group that the search has yet to go through.
+spec fn misses_none(
+  schema: Schema,
+  rows: [Row],
+  found: Map<RowId, Owner>,
+  siblings: [Child],
+  waiting: Deque<List<Child>>,
+  unvisited: Map<RowId, List<Child>>,
+) -> Bool {
+  every id: RowId {
+    every owner: Owner {
+      if is_owned_by(schema, rows, id, owner) {
+        found.has(id)
+          or has_child(siblings, id)
+          or (any group in waiting { has_child(group, id) })
+          or unvisited.get(owner.parent) is some(children) and has_child(children, id)
+      }
+    }
+  }
+}
+
+spec fn have_known_parents(group: [Child], owners: Map<RowId, Owner>, root: RowId?) -> Bool {
+  every child in group { child.owner.parent == root or owners.has(child.owner.parent) }
+}
+
+spec fn has_owners_first(owners: Map<RowId, Owner>, root: RowId?) -> Bool {
+  entries = owners.entry_list()
+  every at, entry in entries {
+    parent = entry.value.parent
+    entry.key != root
+      and (parent == root or any earlier in 0..at { entries[earlier].key == parent })
   }
 }
 

@@ -10,10 +10,25 @@ spec fn are_justified(fates: Map<RowId, Fate>, submission: Submission, family: F
   }
 }
 
-spec fn carries_out(write: Write, fates: Map<RowId, Fate>, schema: Schema) -> Bool {
+spec fn carries_out(write: Write, fates: Map<RowId, Fate>, schema: Schema, family: Family) -> Bool {
   write.stored_row() is some(id)
     and write.uses_key_column(schema)
     and write.can_follow(0)
     and fates.get(id) is some(fate)
     and (write is :delete(_)) == (fate is :deleted(_))
+    and family.owners.get(id) is some(owner)
+    and if write is :update(row) { only_clears(row.cells, owner.relation.parent_column) }
+}
+
+// Whether an omitted row has a fate, unless its policy is to keep it and its parent stays.
+spec fn is_decided(
+  fates: Map<RowId, Fate>,
+  submission: Submission,
+  id: RowId,
+  owner: Owner,
+) -> Bool {
+  is_parent_deleted = fates.get(owner.parent) is some(:deleted(_))
+  if not submission.paths.has(id) and (submission.has_list_of(owner) or is_parent_deleted) {
+    fates.has(id) or owner.relation.omitted == :keep and not is_parent_deleted
+  }
 }

@@ -12,10 +12,6 @@ spec fn indexes_records(records: Map<RowId, Row>, schema: Schema, rows: [Row]) -
     }
 }
 
-spec fn agree(row: Row, other: Row) -> Bool {
-  every column: Text { row.get(column) == other.get(column) }
-}
-
 spec fn indexes_links(links: Map<(Text, Key), Set<Key>>, schema: Schema, rows: [Row]) -> Bool {
   every join: Join {
     every parent: RowId {
