@@ -44,12 +44,20 @@ spec fn is_within(schema: Schema, rows: [Row], id: RowId, root: RowId?, levels: 
     }
 }
 
+// Whether its owners are those in the rows, and it misses no child of a member, or owner of one.
+pub spec fn Family.matches(self, schema: Schema, rows: [Row]) -> Bool {
+  (every id, owner in @owners { is_owned_by(schema, rows, id, owner) }) and every id: RowId {
+    every owner: Owner {
+      if is_owned_by(schema, rows, id, owner) and (@has(owner.parent) or @owners.has(id)) {
+        @owners.get(id) == owner
+      }
+    }
+  }
+}
+
 pub fn Family.new(schema: Schema, rows: [Row], root: RowId?) -> Family fails BadRows {
   proved require are_consistent(schema, rows)
   claim if succeeds { result.root == root }
-  claim if succeeds {
-    every id, owner in result.owners { is_owned_by(schema, rows, id, owner) }
-  }
 
   claim if succeeds {
     every id: RowId {
@@ -57,17 +65,7 @@ pub fn Family.new(schema: Schema, rows: [Row], root: RowId?) -> Family fails Bad
     }
   }
 
-  // No child is missed, and no owner of one.
-  claim if succeeds {
-    every id: RowId {
-      every owner: Owner {
-        if is_owned_by(schema, rows, id, owner)
-            and (result.has(owner.parent) or result.owners.has(id)) {
-          result.owners.get(id) == owner
-        }
-      }
-    }
-  }
+  claim if succeeds { result.matches(schema, rows) }
 
   var unvisited = children_by_parent(schema, rows)
   var owners = Map<RowId, Owner>(), waiting = Deque<List<Child>>()

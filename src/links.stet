@@ -1,30 +1,33 @@
 // Checks the shared records that a submission points at, and works out which links come and go.
 part proofs/links
 
+import ./family { belongs_to }
 import ./refusals { Refused, field_path }
 import ./rules { StoredLink, is_among }
-import ./schema { Join, Schema, SharedRelation }
+import ./schema { Join, Schema, SharedRelation, Via }
 import ./stored { Stored }
 import ./submission { Entry, Identity, SharedList, SharedMention, Submission, count_new }
 import ./values { Key, Row, RowId }
-import ./writes { Link, can_resolve }
+import ./writes { Link, Write, can_resolve, deletes }
 
 pub data Links { added: List<Link> = [], removed: List<Link> = [] }
 
 pub fn plan(submission: Submission, stored: Stored, deleted: [RowId]) -> Links fails Refused {
   proved require identical(stored.schema, submission.schema)
   claim if succeeds { rules.only_adds_passed_records(submission, stored.rows) }
-  claim if succeeds {
-    every added in result.added { may_add(submission, stored.rows, added) }
-  }
-
-  claim if succeeds {
-    every removed in result.removed { may_remove(submission, stored.rows, deleted, removed) }
-  }
+  claim if succeeds { rules.omits_no_required_link(submission, stored.rows) }
+  claim if succeeds { result.are_right(submission, stored.rows, deleted) }
 
   var links = Links {}
-  for entry in submission.entries {
-    for list in entry.shared_lists {
+  for entry_at, entry in submission.entries {
+    invariant links.cover_entries(submission.schema, stored.rows, submission.entries[..entry_at])
+
+    for list_at, list in entry.shared_lists {
+      invariant links.cover_entries(submission.schema, stored.rows, submission.entries[..entry_at])
+      invariant every done in entry.shared_lists[..list_at] {
+        links.cover(submission.schema, stored.rows, entry, done)
+      }
+
       changed = changes(entry, list, stored)
       proof changes_are_allowed(submission, stored.rows, deleted, entry, list, changed)
       links.added += changed.added
@@ -32,7 +35,12 @@ pub fn plan(submission: Submission, stored: Stored, deleted: [RowId]) -> Links f
     }
   }
 
-  for id in deleted {
+  for at, id in deleted {
+    invariant links.cover_entries(submission.schema, stored.rows, submission.entries)
+    invariant every done in deleted[..at] {
+      has_all_links_of(submission.schema, stored.rows, done, links.removed)
+    }
+
     lost = links_of(id, submission.schema, stored)
     proof lost_links_are_allowed(submission, stored.rows, deleted, id, lost)
     links.removed += lost
@@ -55,6 +63,8 @@ fn changes(parent: Entry, list: SharedList, stored: Stored) -> Links {
     are_omissions(stored.schema, stored.rows, parent, list, result.removed)
   }
 
+  claim if succeeds { result.cover(stored.schema, stored.rows, parent, list) }
+
   linked = match parent.identity {
     :stored(key) => stored.linked_keys(RowId { table: parent.table, key }, list.relation)
     :new(_) => Set<Key>()
@@ -67,9 +77,13 @@ fn changes(parent: Entry, list: SharedList, stored: Stored) -> Links {
   :join(join) = list.relation.via else return Links {}
   added =
     list.identities().keys().filter(record => not (record is :stored(key) and linked.has(key)))
+  prove every record: Identity {
+    added.has(record) == rules.adds(stored.schema, stored.rows, parent, list, record)
+  }
+
   Links {
     added: added.map(record => link(join, parent.identity, record)),
-    removed: unlinked.map(key => link(join, parent.identity, :stored(key))),
+    removed: links_to(join, parent.identity, unlinked),
   }
 }
 
@@ -88,6 +102,17 @@ fn check_mention(mention: SharedMention, table: Str, linked: Set<Key>, stored: S
 }
 
 fn keys_to_unlink(list: SharedList, linked: Set<Key>) -> List<Key> {
+  claim if succeeds {
+    every key: Key {
+      result.has(key)
+        == (list.relation.omitted == :unlink and linked.has(key) and not list.names(:stored(key)))
+    }
+  }
+
+  claim if succeeds and list.relation.omitted == :refuse {
+    every key in linked { list.names(:stored(key)) }
+  }
+
   mentioned = list.identities()
   omitted = linked.keys().filter(key => not mentioned.has(:stored(key)))
   match list.relation.omitted {
@@ -101,16 +126,41 @@ fn keys_to_unlink(list: SharedList, linked: Set<Key>) -> List<Key> {
 fn links_of(id: RowId, schema: Schema, stored: Stored) -> List<Link> {
   proved require identical(stored.schema, schema)
   claim are_links_of(schema, stored.rows, id, result)
+  claim has_all_links_of(schema, stored.rows, id, result)
 
   var links = List<Link>()
-  for relation in schema.tables[id.table].shares {
-    :join(join) = relation.via else continue
-    for key in stored.linked_keys(id, relation) {
-      links.push(link(join, :stored(id.key), :stored(key)))
+  relations = schema.tables[id.table].shares
+  for at, relation in relations {
+    invariant are_links_of(schema, stored.rows, id, links)
+    invariant every done in relations[..at] {
+      has_links_via(schema, stored.rows, id, done.via, links)
     }
+
+    :join(join) = relation.via else continue
+    keys = stored.linked_keys(id, relation).keys()
+    prove every key: Key {
+      keys.has(key) == rules.is_linked(schema, stored.rows, id, relation.via, key)
+    }
+
+    lost = links_to(join, :stored(id.key), keys)
+    prove has_links_via(schema, stored.rows, id, relation.via, lost)
+    links += lost
   }
 
   links
+}
+
+fn links_to(join: Join, parent: Identity, keys: [Key]) -> List<Link> {
+  proved require join.parent_column != join.shared_column
+  claim every row in result {
+    any key in keys { rules.is_join_row(row, :join(join), parent, :stored(key)) }
+  }
+
+  claim every key in keys {
+    any row in result { rules.is_join_row(row, :join(join), parent, :stored(key)) }
+  }
+
+  keys.map(key => link(join, parent, :stored(key)))
 }
 
 fn link(join: Join, parent: Identity, record: Identity) -> Link {

@@ -5,13 +5,13 @@ import ./family { Family, Owner, belongs_to, is_owned_by }
 import ./links { Links }
 import ./refusals { Refused, field_path }
 import ./removals { Removals }
-import ./rules { StoredLink, is_among }
+import ./rules { is_among }
 import ./schema { is_shared }
 import ./stored { Stored }
-import ./submission { Entry, Submission, count_new }
+import ./submission { Entry, Identity, Submission, count_new }
 import ./values { BadRows, Row, RowId }
 import ./writes {
-  Cell, Insert, Update, Write, deletes, has_keys_in_time, can_resolve, insert_count,
+  Cell, Insert, Update, Write, deletes, has_keys_in_time, can_resolve, insert_count, updates,
 }
 
 pub fn plan(submission: Submission, rows: [Row]) -> List<Write> fails Refused | BadRows {
@@ -34,31 +34,11 @@ pub fn plan(submission: Submission, rows: [Row]) -> List<Write> fails Refused | 
 
   // A row that isn't mentioned is only touched as its policy says, and only if its list was
   // submitted or its parent is deleted. A row that's mentioned anywhere is never deleted.
-  claim if succeeds {
-    every write in result {
-      if write.stored_row() is some(id) and (write is :delete(_) or not submission.paths.has(id)) {
-        any owner: Owner {
-          is_owned_by(submission.schema, rows, id, owner)
-            and removals.follows_policy(submission, write, id, owner)
-            and (submission.has_list_of(owner) or deletes(result, owner.parent))
-        }
-      }
-    }
-  }
+  claim if succeeds { rules.only_removes_by_policy(submission, rows, result) }
 
   // And such a row does get what its policy says: it's deleted, detached, or kept under a parent
   // that stays. Under `:refuse` there's no plan.
-  claim if succeeds {
-    every id: RowId {
-      every owner: Owner {
-        if is_owned_by(submission.schema, rows, id, owner)
-            and not submission.paths.has(id)
-            and (submission.has_list_of(owner) or deletes(result, owner.parent)) {
-          removals.honors_policy(result, id, owner)
-        }
-      }
-    }
-  }
+  claim if succeeds { rules.honors_policies(submission, rows, result) }
 
   // Leaving out every list deletes nothing.
   claim if succeeds and submission.owned_lists.is_empty() {
@@ -78,30 +58,15 @@ pub fn plan(submission: Submission, rows: [Row]) -> List<Write> fails Refused | 
     }
   }
 
-  // An unlink removes one stored link, of one of the parent's own rows. Either that row is deleted,
-  // or its list was submitted without the record, and its policy is to unlink.
-  claim if succeeds {
-    every write in result {
-      if write is :unlink(row) {
-        any link: StoredLink {
-          link.is_written_as(row)
-            and link.is_in(submission.schema, rows)
-            and belongs_to(submission.schema, rows, link.parent, submission.root)
-            and (deletes(result, link.parent)
-              or link.relation.omitted == :unlink and link.is_omitted(submission))
-        }
-      }
-    }
-  }
+  // Just the links that should come and go do, and they're all links of the parent's own rows.
+  claim if succeeds { rules.only_unlinks_what_is_due(submission, rows, result) }
+  claim if succeeds { rules.unlinks_all_that_is_due(submission, rows, result) }
+  claim if succeeds { rules.only_links_what_is_asked(submission, rows, result) }
+  claim if succeeds { rules.links_all_that_is_asked(submission, rows, result) }
 
-  // A link joins a submitted row to a record that its list names, and isn't stored yet.
-  claim if succeeds {
-    every write in result {
-      if write is :link(row) { rules.is_asked_for(submission, rows, row) }
-    }
-  }
-
-  // A row only comes to point at a stored shared record if the caller passed that record in.
+  // There's no plan if a row would lose a shared record under `:refuse`, or gain one that the
+  // caller didn't pass in.
+  claim if succeeds { rules.omits_no_required_link(submission, rows) }
   claim if succeeds { rules.only_adds_passed_records(submission, rows) }
 
   // A placeholder is only used after its insert, so `resolve` always has the key that it needs.
@@ -117,26 +82,18 @@ pub fn plan(submission: Submission, rows: [Row]) -> List<Write> fails Refused | 
 
   removed = removals.plan(submission, family)
   linked = links.plan(submission, stored, removed.deleted)
-  spec removal_writes = removed.early + removed.late
-  planned = in_order(removed, saves(submission, stored, family), linked)
-
-  prove every write in removal_writes { planned.any(each => identical(each, write)) }
-
-  prove every write in planned {
-    if write.stored_row() is some(id) and (write is :delete(_) or not submission.paths.has(id)) {
-      family.owners.get(id) is some(owner)
-        and removals.follows_policy(submission, write, id, owner)
-        and (submission.has_list_of(owner) or deletes(removal_writes, owner.parent))
-    }
-  }
-
+  saved = saves(submission, stored, family)
+  spec the_removals = removed
+  spec the_saves = saved
+  planned = in_order(removed, saved, linked)
+  proof removals_carry_over(submission, rows, family, the_removals, the_saves, linked, planned)
+  proof links_carry_over(submission, the_removals, the_saves, linked, planned)
+  proof links.follow_the_rules(submission, rows, the_removals.deleted, linked, planned)
   planned
 }
 
 fn in_order(take removed: Removals, take saved: List<Write>, linked: Links) -> List<Write> {
-  claim every write: Write {
-    is_among(result, write) == is_in_a_part(write, removed, saved, linked)
-  }
+  claim is_made_of(result, removed, saved, linked)
 
   claim if can_be_ordered(removed, saved, linked) { has_keys_in_time(result) }
 
@@ -156,13 +113,7 @@ fn check_ownership(submission: Submission, family: Family) {
 
 // Returns the inserts and updates. A row comes after any that it points at.
 fn saves(submission: Submission, stored: Stored, family: Family) -> List<Write> {
-  claim if succeeds {
-    every write in result {
-      write is :insert(_)
-        or write is :update(_) and write.stored_row() is some(id) and submission.paths.has(id)
-    }
-  }
-
+  claim if succeeds { only_saves(submission, result) }
   claim if succeeds {
     result.all(write => write.uses_key_column(submission.schema))
   }

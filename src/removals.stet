@@ -3,6 +3,7 @@ part proofs/removals
 
 import ./family { Family, Owner }
 import ./refusals { Refused }
+import ./rules { follows_policy, honors_policy, only_clears }
 import ./schema { Schema }
 import ./submission { Submission }
 import ./values { RowId }
@@ -20,56 +21,10 @@ pub data Removals {
 // `cause` is the path of the list that omitted the row or its ancestor.
 type Fate = deleted(cause: Text) | detached
 
-// Whether the row isn't mentioned, and the write is the kind of removal that its relation declares.
-pub spec fn follows_policy(submission: Submission, write: Write, id: RowId, owner: Owner) -> Bool {
-  not submission.paths.has(id)
-    and owner.relation.omitted == (if write is :delete(_) { :delete } else { :detach })
-    and if write is :update(row) { only_clears(row.cells, owner.relation.parent_column) }
-}
-
-spec fn only_clears(cells: Map<Text, Cell>, column: Text) -> Bool {
-  cells.get(column) == :value(:null) and every other, _ in cells { other == column }
-}
-
-// Whether the writes do all that its policy asks for a child that's omitted.
-pub spec fn honors_policy(writes: [Write], id: RowId, owner: Owner) -> Bool {
-  match owner.relation.omitted {
-    :delete => deletes(writes, id)
-    :detach => updates(writes, id)
-    :keep => not deletes(writes, owner.parent)
-    :refuse => false
-  }
-}
-
 pub fn plan(submission: Submission, family: Family) -> Removals fails Refused {
-  claim if succeeds {
-    every write in result.early + result.late {
-      write.stored_row() is some(id)
-        and family.owners.get(id) is some(owner)
-        and write.uses_key_column(submission.schema)
-        and write.can_follow(0)
-        and follows_policy(submission, write, id, owner)
-        and (submission.has_list_of(owner) or deletes(result.early + result.late, owner.parent))
-    }
-  }
-
+  claim if succeeds { result.are_right(submission, family) }
   claim if succeeds and submission.owned_lists.is_empty() {
     result.early.is_empty() and result.late.is_empty()
-  }
-
-  claim if succeeds {
-    every id: RowId {
-      result.deleted.has(id) == deletes(result.early + result.late, id)
-    }
-  }
-
-  claim if succeeds {
-    every id, owner in family.owners {
-      if not submission.paths.has(id)
-          and (submission.has_list_of(owner) or result.deleted.has(owner.parent)) {
-        honors_policy(result.early + result.late, id, owner)
-      }
-    }
   }
 
   fates = decide_fates(submission, family)

@@ -1,11 +1,12 @@
 // The terms that a plan's claims are written in. They look at the caller's rows and the submission,
 // and share none of the planning code's indexes or decisions.
-part rules/links
+part rules/links, rules/removals
 
+import ./family { Owner, belongs_to, is_owned_by }
 import ./schema { Join, Schema, SharedRelation, Via }
 import ./submission { Entry, Identity, SharedList, Submission }
 import ./values { Key, Row, RowId }
-import ./writes { Link }
+import ./writes { Cell, Link, Write, deletes, updates }
 
 pub spec fn has_id(schema: Schema, row: Row, id: RowId) -> Bool {
   schema.tables.get(id.table) is some(table)

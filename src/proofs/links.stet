@@ -69,6 +69,48 @@ spec fn are_links_of(schema: Schema, rows: [Row], id: RowId, links: [Link]) -> B
   }
 }
 
+// Whether they have every change that the list needs, and its policy doesn't refuse one.
+spec fn Links.cover(self, schema: Schema, rows: [Row], entry: Entry, list: SharedList) -> Bool {
+  via = list.relation.via
+  (every record: Identity {
+    if via is :join(_) and rules.adds(schema, rows, entry, list, record) {
+      any added in @added { rules.is_join_row(added, via, entry.identity, record) }
+    }
+  })
+    and every key: Key {
+      if entry.identity is :stored(parent)
+          and rules.is_linked(schema, rows, RowId { table: entry.table, key: parent }, via, key)
+          and not list.names(:stored(key)) {
+        list.relation.omitted != :refuse
+          and if list.relation.omitted == :unlink and via is :join(_) {
+            any removed in @removed {
+              rules.is_join_row(removed, via, entry.identity, :stored(key))
+            }
+          }
+      }
+    }
+}
+
+spec fn Links.cover_entries(self, schema: Schema, rows: [Row], entries: [Entry]) -> Bool {
+  every entry in entries {
+    every list in entry.shared_lists { @cover(schema, rows, entry, list) }
+  }
+}
+
+spec fn has_all_links_of(schema: Schema, rows: [Row], id: RowId, links: [Link]) -> Bool {
+  every relation: SharedRelation {
+    if schema.shares(id.table, relation) { has_links_via(schema, rows, id, relation.via, links) }
+  }
+}
+
+spec fn has_links_via(schema: Schema, rows: [Row], id: RowId, via: Via, links: [Link]) -> Bool {
+  every key: Key {
+    if via is :join(_) and rules.is_linked(schema, rows, id, via, key) {
+      any row in links { rules.is_join_row(row, via, :stored(id.key), :stored(key)) }
+    }
+  }
+}
+
 proof fn due_link_may_go(
   submission: Submission,
   rows: [Row],
@@ -140,4 +182,50 @@ proof fn lost_links_are_allowed(
   } by {
     due_link_may_go(submission, rows, deleted, StoredLink { parent: id, relation, key }, removed)
   }
+}
+
+pub spec fn Links.are_right(self, submission: Submission, rows: [Row], deleted: [RowId]) -> Bool {
+  (every added in @added { may_add(submission, rows, added) })
+    and (every removed in @removed { may_remove(submission, rows, deleted, removed) })
+    and @cover_entries(submission.schema, rows, submission.entries)
+    and every id in deleted { has_all_links_of(submission.schema, rows, id, @removed) }
+}
+
+pub spec fn Links.are_among(self, writes: [Write]) -> Bool {
+  (every added in @added {
+    any write in writes { write is :link(row) and identical(row, added) }
+  })
+    and every removed in @removed {
+      any write in writes { write is :unlink(row) and identical(row, removed) }
+    }
+}
+
+pub spec fn Links.are_all_of(self, writes: [Write]) -> Bool {
+  every write in writes {
+    (if write is :link(row) { is_among(@added, row) })
+      and if write is :unlink(row) { is_among(@removed, row) }
+  }
+}
+
+pub proof fn follow_the_rules(
+  submission: Submission,
+  rows: [Row],
+  deleted: [RowId],
+  links: Links,
+  writes: [Write],
+) {
+  require links.are_right(submission, rows, deleted),
+    links.are_among(writes),
+    links.are_all_of(writes)
+  require every id: RowId { deletes(writes, id) == deleted.has(id) }
+  require every id: RowId {
+    if deleted.has(id) or submission.paths.has(id) {
+      belongs_to(submission.schema, rows, id, submission.root)
+    }
+  }
+
+  claim rules.only_unlinks_what_is_due(submission, rows, writes)
+  claim rules.unlinks_all_that_is_due(submission, rows, writes)
+  claim rules.only_links_what_is_asked(submission, rows, writes)
+  claim rules.links_all_that_is_asked(submission, rows, writes)
 }

@@ -29,3 +29,59 @@ proof fn keys_stay_in_time(before: [Write], saved: [Write], after: [Write]) {
     has_keys_in_time(before + saved + after)
   }
 }
+
+spec fn is_made_of(writes: [Write], removed: Removals, saved: [Write], linked: Links) -> Bool {
+  (every write in writes { is_in_a_part(write, removed, saved, linked) })
+    and (every write in removed.early + removed.late { is_among(writes, write) })
+    and (every write in saved { is_among(writes, write) })
+    and linked.are_among(writes)
+}
+
+spec fn only_saves(submission: Submission, writes: [Write]) -> Bool {
+  every write in writes {
+    write is :insert(_)
+      or write is :update(_) and write.stored_row() is some(id) and submission.paths.has(id)
+  }
+}
+
+proof fn removals_carry_over(
+  submission: Submission,
+  rows: [Row],
+  family: Family,
+  removed: Removals,
+  saved: [Write],
+  linked: Links,
+  planned: [Write],
+) {
+  require is_made_of(planned, removed, saved, linked), only_saves(submission, saved)
+  require family.matches(submission.schema, rows), removed.are_right(submission, family)
+  require every id, _ in submission.paths { family.has(id) }
+  claim every id: RowId { deletes(planned, id) == removed.deleted.has(id) }
+  claim every id in removed.deleted { family.has(id) }
+  claim rules.only_removes_by_policy(submission, rows, planned)
+  claim rules.honors_policies(submission, rows, planned)
+
+  all = removed.early + removed.late
+  prove every write in planned {
+    if write.stored_row() is some(id) and (write is :delete(_) or not submission.paths.has(id)) {
+      is_among(all, write)
+    }
+  }
+
+  prove every id: RowId { deletes(planned, id) == deletes(all, id) }
+  prove every id: RowId {
+    if updates(all, id) { updates(planned, id) }
+  }
+}
+
+proof fn links_carry_over(
+  submission: Submission,
+  removed: Removals,
+  saved: [Write],
+  linked: Links,
+  planned: [Write],
+) {
+  require is_made_of(planned, removed, saved, linked), only_saves(submission, saved)
+  require every write in removed.early + removed.late { write.stored_row() is not none }
+  claim linked.are_all_of(planned)
+}

@@ -32,3 +32,22 @@ spec fn is_decided(
     fates.has(id) or owner.relation.omitted == :keep and not is_parent_deleted
   }
 }
+
+pub spec fn Removals.are_right(self, submission: Submission, family: Family) -> Bool {
+  all = @early + @late
+  (every write in all {
+    write.stored_row() is some(id)
+      and family.owners.get(id) is some(owner)
+      and write.uses_key_column(submission.schema)
+      and write.can_follow(0)
+      and follows_policy(submission, write, id, owner)
+      and (submission.has_list_of(owner) or deletes(all, owner.parent))
+  })
+    and (every id: RowId { @deleted.has(id) == deletes(all, id) })
+    and every id, owner in family.owners {
+      if not submission.paths.has(id)
+          and (submission.has_list_of(owner) or @deleted.has(owner.parent)) {
+        honors_policy(all, id, owner)
+      }
+    }
+}

@@ -74,6 +74,56 @@ pub spec fn is_asked_for(submission: Submission, rows: [Row], link: Link) -> Boo
   }
 }
 
+// Whether its row is deleted, or it's omitted from a list whose policy is to unlink.
+pub spec fn StoredLink.is_due(self, submission: Submission, rows: [Row], writes: [Write]) -> Bool {
+  @is_in(submission.schema, rows)
+    and (deletes(writes, @parent) or @relation.omitted == :unlink and @is_omitted(submission))
+}
+
+pub spec fn only_unlinks_what_is_due(submission: Submission, rows: [Row], writes: [Write]) -> Bool {
+  opaque
+  every write in writes {
+    if write is :unlink(row) {
+      any link: StoredLink {
+        link.is_written_as(row)
+          and link.is_due(submission, rows, writes)
+          and belongs_to(submission.schema, rows, link.parent, submission.root)
+      }
+    }
+  }
+}
+
+pub spec fn unlinks_all_that_is_due(submission: Submission, rows: [Row], writes: [Write]) -> Bool {
+  opaque
+  every link: StoredLink {
+    if link.relation.via is :join(_) and link.is_due(submission, rows, writes) {
+      any write in writes { write is :unlink(row) and link.is_written_as(row) }
+    }
+  }
+}
+
+pub spec fn only_links_what_is_asked(submission: Submission, rows: [Row], writes: [Write]) -> Bool {
+  opaque
+  every write in writes {
+    if write is :link(row) { is_asked_for(submission, rows, row) }
+  }
+}
+
+pub spec fn links_all_that_is_asked(submission: Submission, rows: [Row], writes: [Write]) -> Bool {
+  opaque
+  every entry in submission.entries {
+    every list in entry.shared_lists {
+      every record: Identity {
+        if list.relation.via is :join(_) and adds(submission.schema, rows, entry, list, record) {
+          any write in writes {
+            write is :link(row) and is_join_row(row, list.relation.via, entry.identity, record)
+          }
+        }
+      }
+    }
+  }
+}
+
 pub spec fn only_adds_passed_records(submission: Submission, rows: [Row]) -> Bool {
   every entry in submission.entries {
     every list in entry.shared_lists { adds_passed_records(submission.schema, rows, entry, list) }
@@ -89,6 +139,14 @@ pub spec fn adds_passed_records(
   every key: Key {
     if adds(schema, rows, entry, list, :stored(key)) {
       is_stored(schema, rows, RowId { table: list.relation.table, key })
+    }
+  }
+}
+
+pub spec fn omits_no_required_link(submission: Submission, rows: [Row]) -> Bool {
+  every link: StoredLink {
+    if link.is_in(submission.schema, rows) and link.relation.omitted == :refuse {
+      not link.is_omitted(submission)
     }
   }
 }
