@@ -58,6 +58,11 @@ pub fn plan(submission: Submission, rows: [Row]) -> List<Write> fails Refused | 
     }
   }
 
+  // Each new row is inserted with just its submitted cells, and each stored one is updated with
+  // just those that differ. A row that moves is updated, so it keeps its key.
+  claim if succeeds { rules.only_saves_what_is_asked(submission, rows, result) }
+  claim if succeeds { rules.saves_all_that_is_asked(submission, rows, result) }
+
   // Just the links that should come and go do, and they're all links of the parent's own rows.
   claim if succeeds { rules.only_unlinks_what_is_due(submission, rows, result) }
   claim if succeeds { rules.unlinks_all_that_is_due(submission, rows, result) }
@@ -87,6 +92,7 @@ pub fn plan(submission: Submission, rows: [Row]) -> List<Write> fails Refused | 
   spec the_saves = saved
   planned = in_order(removed, saved, linked)
   proof removals_carry_over(submission, rows, family, the_removals, the_saves, linked, planned)
+  proof saves_carry_over(submission, rows, the_removals, the_saves, linked, planned)
   proof links_carry_over(submission, the_removals, the_saves, linked, planned)
   proof links.follow_the_rules(submission, rows, the_removals.deleted, linked, planned)
   planned
@@ -113,6 +119,17 @@ fn check_ownership(submission: Submission, family: Family) {
 
 // Returns the inserts and updates. A row comes after any that it points at.
 fn saves(submission: Submission, stored: Stored, family: Family) -> List<Write> {
+  proved require are_for(submission, stored, family)
+  claim if succeeds {
+    every write in result {
+      any entry in submission.entries { rules.is_save_of(submission, stored.rows, entry, write) }
+    }
+  }
+
+  claim if succeeds {
+    rules.saves_all_that_is_asked(submission, stored.rows, result)
+  }
+
   claim if succeeds { only_saves(submission, result) }
   claim if succeeds {
     result.all(write => write.uses_key_column(submission.schema))
@@ -127,15 +144,33 @@ fn saves(submission: Submission, stored: Stored, family: Family) -> List<Write> 
     invariant has_keys_in_time(planned)
       and insert_count(planned) == count_new(submission.entries[..at])
 
-    key_column = submission.schema.tables[entry.table].key_column
-    if save(entry, key_column, stored, family) is some(write) { planned.push(write) }
+    invariant every write in planned {
+      any each in submission.entries { rules.is_save_of(submission, stored.rows, each, write) }
+    }
+
+    invariant every done in submission.entries[..at] {
+      rules.is_unchanged(submission, stored.rows, done)
+        or any write in planned { rules.is_save_of(submission, stored.rows, done, write) }
+    }
+
+    if save(entry, submission, stored, family) is some(write) { planned.push(write) }
   }
 
   planned
 }
 
-fn save(entry: Entry, key_column: Str, stored: Stored, family: Family) -> Write? {
+fn save(entry: Entry, submission: Submission, stored: Stored, family: Family) -> Write? {
+  proved require are_for(submission, stored, family), is_among(submission.entries, entry)
+  claim if succeeds {
+    if result is some(write) {
+      rules.is_save_of(submission, stored.rows, entry, write)
+    } else {
+      rules.is_unchanged(submission, stored.rows, entry)
+    }
+  }
+
   table = entry.table
+  key_column = submission.schema.tables[table].key_column
   match entry.identity {
     :new(placeholder) => {
       check_echoes(entry, none, entry.cells)
@@ -145,6 +180,18 @@ fn save(entry: Entry, key_column: Str, stored: Stored, family: Family) -> Write?
       id = RowId { table, key }
       row = stored.records.get(id) else panic("a row of the family is stored")
       cells = changed_cells(entry, row, family.owners.get(id))
+      prove every column: Text {
+        every cell: Cell {
+          rules.holds(submission.schema, stored.rows, id, column, cell)
+            == (cell == :value(row.get(column)))
+        }
+      }
+
+      prove every column: Text {
+        rules.hangs_by(submission, stored.rows, id, column)
+          == (family.owners.get(id) is some(owner) and owner.relation.parent_column == column)
+      }
+
       check_echoes(entry, row, cells)
       if cells.is_empty() { none } else { :update(Update { table, key_column, key, cells }) }
     }
@@ -153,6 +200,17 @@ fn save(entry: Entry, key_column: Str, stored: Stored, family: Family) -> Write?
 
 // An entry's cells include its parent's key, so a move is a change like any other.
 fn changed_cells(entry: Entry, row: Row, old_owner: Owner?) -> Map<Text, Cell> {
+  claim every column: Text {
+    result.get(column)
+      == if entry.cells.get(column) is some(cell) {
+        if cell == :value(row.get(column)) { none } else { cell }
+      } else if old_owner is some(owner) and owner.relation.parent_column == column {
+        Cell.value(:null)
+      } else {
+        none
+      }
+  }
+
   var cells = entry.cells.filter((column, cell) => cell != :value(row.get(column)))
 
   // A row that moves to another relation has to leave its old one.

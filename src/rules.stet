@@ -1,6 +1,6 @@
 // The terms that a plan's claims are written in. They look at the caller's rows and the submission,
 // and share none of the planning code's indexes or decisions.
-part rules/links, rules/removals
+part rules/links, rules/removals, rules/saves
 
 import ./family { Owner, belongs_to, is_owned_by }
 import ./schema { Join, Schema, SharedRelation, Via }

@@ -30,12 +30,13 @@ pub spec fn Write.stored_row(self) -> RowId? {
   }
 }
 
-// Whether an update or a delete finds its row by the table's own key column.
+// Whether a write of a record names its table's own key column.
 pub spec fn Write.uses_key_column(self, schema: Schema) -> Bool {
   match self {
     :update(row) => schema.tables.get(row.table)?.key_column == row.key_column
     :delete(row) => schema.tables.get(row.table)?.key_column == row.key_column
-    :insert(_) | :link(_) | :unlink(_) => true
+    :insert(row) => schema.tables.get(row.table)?.key_column == row.key_column
+    :link(_) | :unlink(_) => true
   }
 }
 

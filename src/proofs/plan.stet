@@ -85,3 +85,33 @@ proof fn links_carry_over(
   require every write in removed.early + removed.late { write.stored_row() is not none }
   claim linked.are_all_of(planned)
 }
+
+// Whether the indexes were made for this submission, from the same rows, and it mentions no others.
+spec fn are_for(submission: Submission, stored: Stored, family: Family) -> Bool {
+  identical(stored.schema, submission.schema)
+    and family.root == submission.root
+    and family.matches(submission.schema, stored.rows)
+    and every id, _ in submission.paths { family.has(id) }
+}
+
+proof fn saves_carry_over(
+  submission: Submission,
+  rows: [Row],
+  removed: Removals,
+  saved: [Write],
+  linked: Links,
+  planned: [Write],
+) {
+  require is_made_of(planned, removed, saved, linked)
+  require every write in removed.early + removed.late {
+    write.stored_row() is some(id) and not submission.paths.has(id)
+  }
+
+  require every write in saved {
+    any entry in submission.entries { rules.is_save_of(submission, rows, entry, write) }
+  }
+
+  require rules.saves_all_that_is_asked(submission, rows, saved)
+  claim rules.only_saves_what_is_asked(submission, rows, planned)
+  claim rules.saves_all_that_is_asked(submission, rows, planned)
+}

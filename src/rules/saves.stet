@@ -1,0 +1,73 @@
+// Which inserts and updates the submitted rows need.
+part of rules
+
+// Whether the stored row has this cell already.
+pub spec fn holds(schema: Schema, rows: [Row], id: RowId, column: Text, cell: Cell) -> Bool {
+  any row in rows { has_id(schema, row, id) and cell == :value(row.get(column)) }
+}
+
+// Whether the row is stored under an owner through this column. The root stays with its owner.
+pub spec fn hangs_by(submission: Submission, rows: [Row], id: RowId, column: Text) -> Bool {
+  id != submission.root and any owner: Owner {
+    is_owned_by(submission.schema, rows, id, owner) and owner.relation.parent_column == column
+  }
+}
+
+// Whether the cell was submitted and differs, or else takes the row out of its old relation.
+pub spec fn is_change(
+  submission: Submission,
+  rows: [Row],
+  entry: Entry,
+  column: Text,
+  cell: Cell,
+) -> Bool {
+  :stored(key) = entry.identity else return false
+  id = RowId { table: entry.table, key }
+  if entry.cells.get(column) is some(submitted) {
+    cell == submitted and not holds(submission.schema, rows, id, column, cell)
+  } else {
+    cell == :value(:null) and hangs_by(submission, rows, id, column)
+  }
+}
+
+pub spec fn is_unchanged(submission: Submission, rows: [Row], entry: Entry) -> Bool {
+  opaque
+  entry.identity is :stored(_) and every column: Text {
+    every cell: Cell { not is_change(submission, rows, entry, column, cell) }
+  }
+}
+
+// Whether the write inserts the entry with just its cells, or updates it with just its changes.
+pub spec fn is_save_of(submission: Submission, rows: [Row], entry: Entry, write: Write) -> Bool {
+  opaque
+  match write {
+    :insert(row) => row.table == entry.table
+      and entry.identity == :new(row.placeholder)
+      and identical(row.cells, entry.cells)
+    :update(row) => entry.is_for(RowId { table: row.table, key: row.key })
+      and not row.cells.is_empty()
+      and every column: Text {
+        every cell: Cell {
+          (row.cells.get(column) == cell) == is_change(submission, rows, entry, column, cell)
+        }
+      }
+    :link(_) | :unlink(_) | :delete(_) => false
+  }
+}
+
+pub spec fn only_saves_what_is_asked(submission: Submission, rows: [Row], writes: [Write]) -> Bool {
+  opaque
+  every write in writes {
+    if write is :insert(_) or write.stored_row() is some(id) and submission.paths.has(id) {
+      any entry in submission.entries { is_save_of(submission, rows, entry, write) }
+    }
+  }
+}
+
+pub spec fn saves_all_that_is_asked(submission: Submission, rows: [Row], writes: [Write]) -> Bool {
+  opaque
+  every entry in submission.entries {
+    is_unchanged(submission, rows, entry)
+      or any write in writes { is_save_of(submission, rows, entry, write) }
+  }
+}
