@@ -17,6 +17,9 @@ pub fn plan(submission: Submission, stored: Stored, deleted: [RowId]) -> Links f
   claim if succeeds { rules.only_adds_passed_records(submission, stored.rows) }
   claim if succeeds { rules.omits_no_required_link(submission, stored.rows) }
   claim if succeeds { result.are_right(submission, stored.rows, deleted) }
+  claim if rules.has_stored_links(submission, stored.rows) and deleted.is_empty() {
+    succeeds and result.is_empty()
+  }
 
   var links = Links {}
   for entry_at, entry in submission.entries {
@@ -64,6 +67,9 @@ fn changes(parent: Entry, list: SharedList, stored: Stored) -> Links {
   }
 
   claim if succeeds { result.cover(stored.schema, stored.rows, parent, list) }
+  claim if rules.is_stored_list(stored.schema, stored.rows, parent, list) {
+    succeeds and result.is_empty()
+  }
 
   linked = match parent.identity {
     :stored(key) => stored.linked_keys(RowId { table: parent.table, key }, list.relation)

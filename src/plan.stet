@@ -1,7 +1,7 @@
 // Compares a submission with the stored rows, and puts the writes in order.
 part proofs/plan
 
-import ./family { Family, Owner, belongs_to, is_owned_by }
+import ./family { Family, Owner, belongs_to, has_all_that_belongs, is_owned_by }
 import ./links { Links }
 import ./refusals { Refused, field_path }
 import ./removals { Removals }
@@ -74,6 +74,11 @@ pub fn plan(submission: Submission, rows: [Row]) -> List<Write> fails Refused | 
   claim if succeeds { rules.omits_no_required_link(submission, rows) }
   claim if succeeds { rules.only_adds_passed_records(submission, rows) }
 
+  // Sending back what's stored writes nothing, and is never refused.
+  claim if rules.is_stored_state(submission, rows) {
+    fails BadRows or succeeds and result.is_empty()
+  }
+
   // A placeholder is only used after its insert, so `resolve` always has the key that it needs.
   claim if succeeds { has_keys_in_time(result) }
 
@@ -83,11 +88,13 @@ pub fn plan(submission: Submission, rows: [Row]) -> List<Write> fails Refused | 
   }
 
   family = Family(submission.schema, rows, submission.root)
+  proof has_all_that_belongs(family, submission.schema, rows)
   check_ownership(submission, family)
 
   removed = removals.plan(submission, family)
   linked = links.plan(submission, stored, removed.deleted)
   saved = saves(submission, stored, family)
+  proof parts_can_be_ordered(submission, rows, family, removed, saved, linked)
   spec the_removals = removed
   spec the_saves = saved
   planned = in_order(removed, saved, linked)
@@ -130,6 +137,7 @@ fn saves(submission: Submission, stored: Stored, family: Family) -> List<Write> 
     rules.saves_all_that_is_asked(submission, stored.rows, result)
   }
 
+  claim if rules.has_stored_columns(submission, stored.rows) { succeeds and result.is_empty() }
   claim if succeeds { only_saves(submission, result) }
   claim if succeeds {
     result.all(write => write.uses_key_column(submission.schema))
@@ -169,6 +177,13 @@ fn save(entry: Entry, submission: Submission, stored: Stored, family: Family) ->
     }
   }
 
+  claim if rules.is_unchanged(submission, stored.rows, entry)
+      and rules.holds_all(
+        submission.schema, stored.rows, entry.table, entry.identity, entry.echoes,
+      ) {
+    succeeds and result is none
+  }
+
   table = entry.table
   key_column = submission.schema.tables[table].key_column
   match entry.identity {
@@ -190,6 +205,10 @@ fn save(entry: Entry, submission: Submission, stored: Stored, family: Family) ->
       prove every column: Text {
         rules.hangs_by(submission, stored.rows, id, column)
           == (family.owners.get(id) is some(owner) and owner.relation.parent_column == column)
+      }
+
+      prove every column, cell in cells {
+        rules.is_change(submission, stored.rows, entry, column, cell)
       }
 
       check_echoes(entry, row, cells)

@@ -27,6 +27,10 @@ pub fn plan(submission: Submission, family: Family) -> Removals fails Refused {
     result.early.is_empty() and result.late.is_empty()
   }
 
+  claim if omits_none(submission, family) {
+    succeeds and result.early.is_empty() and result.late.is_empty() and result.deleted.is_empty()
+  }
+
   fates = decide_fates(submission, family)
   var removals = Removals {}, has_to_wait = Set<RowId>()
   for at in reverse 0..family.owners.size {
@@ -72,6 +76,7 @@ pub fn plan(submission: Submission, family: Family) -> Removals fails Refused {
 fn decide_fates(submission: Submission, family: Family) -> Map<RowId, Fate> {
   claim if succeeds { are_justified(result, submission, family) }
   claim if succeeds and submission.owned_lists.is_empty() { result.is_empty() }
+  claim if omits_none(submission, family) { succeeds and result.is_empty() }
   claim if succeeds {
     every id, owner in family.owners { is_decided(result, submission, id, owner) }
   }
@@ -80,6 +85,7 @@ fn decide_fates(submission: Submission, family: Family) -> Map<RowId, Fate> {
   for id, owner in family.owners {
     invariant are_justified(fates, submission, family)
     invariant if submission.owned_lists.is_empty() { fates.is_empty() }
+    invariant if omits_none(submission, family) { fates.is_empty() }
     invariant every done, its_owner in family.owners {
       if not _rest.has(done) { is_decided(fates, submission, done, its_owner) }
     }

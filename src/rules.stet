@@ -5,7 +5,7 @@ part rules/links, rules/removals, rules/saves
 import ./family { Owner, belongs_to, is_owned_by }
 import ./schema { Join, Schema, SharedRelation, Via }
 import ./submission { Entry, Identity, SharedList, Submission }
-import ./values { Key, Row, RowId }
+import ./values { Key, Row, RowId, Value }
 import ./writes { Cell, Link, Write, deletes, updates }
 
 pub spec fn has_id(schema: Schema, row: Row, id: RowId) -> Bool {
@@ -31,6 +31,16 @@ pub spec fn are_consistent(schema: Schema, rows: [Row]) -> Bool {
 
 pub spec fn agree(row: Row, other: Row) -> Bool {
   every column: Text { row.get(column) == other.get(column) }
+}
+
+// Whether all that was submitted is as it's stored. Any column or list may be left out.
+pub spec fn is_stored_state(submission: Submission, rows: [Row]) -> Bool {
+  submission.root is some(root)
+    and is_stored(submission.schema, rows, root)
+    and (every id, _ in submission.paths { belongs_to(submission.schema, rows, id, root) })
+    and has_stored_columns(submission, rows)
+    and omits_no_child(submission, rows)
+    and has_stored_links(submission, rows)
 }
 
 // Like `has`, but a proof can use one item for the other, which `==` doesn't allow of a Map.

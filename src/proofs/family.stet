@@ -98,3 +98,31 @@ proof fn child_belongs(schema: Schema, rows: [Row], id: RowId, owner: Owner, roo
     belongs_within(schema, rows, id, root, Levels { count: max(levels.count, 0) + 1 })
   }
 }
+
+pub proof fn has_all_that_belongs(family: Family, schema: Schema, rows: [Row]) {
+  require family.matches(schema, rows)
+  claim every id: RowId {
+    if belongs_to(schema, rows, id, family.root) { family.has(id) }
+  }
+
+  prove every id: RowId {
+    every levels: Levels {
+      if is_within(schema, rows, id, family.root, levels.count) { family.has(id) }
+    }
+  } by {
+    has_all_within(family, schema, rows, id, levels.count)
+  }
+}
+
+proof fn has_all_within(family: Family, schema: Schema, rows: [Row], id: RowId, levels: Int) {
+  require family.matches(schema, rows)
+  claim if is_within(schema, rows, id, family.root, levels) { family.has(id) }
+
+  if levels > 0 {
+    prove every owner: Owner {
+      if is_within(schema, rows, owner.parent, family.root, levels - 1) { family.has(owner.parent) }
+    } by {
+      has_all_within(family, schema, rows, owner.parent, levels - 1)
+    }
+  }
+}

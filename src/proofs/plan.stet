@@ -22,6 +22,19 @@ spec fn need_only(writes: [Write], inserts: Int) -> Bool {
   every write in writes { write is not :insert(_) and write.can_follow(inserts) }
 }
 
+proof fn parts_can_be_ordered(
+  submission: Submission,
+  rows: [Row],
+  family: Family,
+  removed: Removals,
+  saved: [Write],
+  linked: Links,
+) {
+  require removed.are_right(submission, family), linked.are_right(submission, rows, removed.deleted)
+  require has_keys_in_time(saved), insert_count(saved) == count_new(submission.entries)
+  claim can_be_ordered(removed, saved, linked)
+}
+
 proof fn keys_stay_in_time(before: [Write], saved: [Write], after: [Write]) {
   claim if need_only(before, 0)
       and has_keys_in_time(saved)

@@ -51,3 +51,9 @@ pub spec fn Removals.are_right(self, submission: Submission, family: Family) -> 
       }
     }
 }
+
+pub spec fn omits_none(submission: Submission, family: Family) -> Bool {
+  every id, owner in family.owners {
+    if submission.has_list_of(owner) { submission.paths.has(id) }
+  }
+}

@@ -150,3 +150,22 @@ pub spec fn omits_no_required_link(submission: Submission, rows: [Row]) -> Bool 
     }
   }
 }
+
+pub spec fn has_stored_links(submission: Submission, rows: [Row]) -> Bool {
+  opaque
+  every entry in submission.entries {
+    every list in entry.shared_lists { is_stored_list(submission.schema, rows, entry, list) }
+  }
+}
+
+// Whether it names just the records that its row points at, with no column changed.
+pub spec fn is_stored_list(schema: Schema, rows: [Row], entry: Entry, list: SharedList) -> Bool {
+  :stored(parent_key) = entry.identity else return false
+  parent = RowId { table: entry.table, key: parent_key }
+  (every key: Key {
+    list.names(:stored(key)) == is_linked(schema, rows, parent, list.relation.via, key)
+  })
+    and every mention in list.mentions {
+      holds_all(schema, rows, list.relation.table, mention.identity, mention.echoes)
+    }
+}

@@ -47,3 +47,13 @@ pub spec fn honors_policies(submission: Submission, rows: [Row], writes: [Write]
     }
   }
 }
+
+pub spec fn omits_no_child(submission: Submission, rows: [Row]) -> Bool {
+  every id: RowId {
+    every owner: Owner {
+      if is_owned_by(submission.schema, rows, id, owner) and submission.has_list_of(owner) {
+        submission.paths.has(id)
+      }
+    }
+  }
+}

@@ -71,3 +71,24 @@ pub spec fn saves_all_that_is_asked(submission: Submission, rows: [Row], writes:
       or any write in writes { is_save_of(submission, rows, entry, write) }
   }
 }
+
+pub spec fn holds_all(
+  schema: Schema,
+  rows: [Row],
+  table: Text,
+  identity: Identity,
+  values: Map<Text, Value>,
+) -> Bool {
+  identity is :stored(key) and every column, value in values {
+    holds(schema, rows, RowId { table, key }, column, :value(value))
+  }
+}
+
+// Whether no row is new or has moved, and each column that was sent has its stored value.
+pub spec fn has_stored_columns(submission: Submission, rows: [Row]) -> Bool {
+  opaque
+  every entry in submission.entries {
+    is_unchanged(submission, rows, entry)
+      and holds_all(submission.schema, rows, entry.table, entry.identity, entry.echoes)
+  }
+}
