@@ -23,6 +23,8 @@ pub fn Item.check_fields(self, known: [Text]) {
 
 // Returns those of the columns that were submitted.
 pub fn Item.values(self, columns: [Text]) -> Map<Text, Value> {
+  claim every column, _ in result { columns.has(column) }
+
   var submitted = Map<Text, Value>()
   for column in columns {
     if @node.get(column) is some(node) { submitted[column] = values.from_json(node) }

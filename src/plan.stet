@@ -63,6 +63,11 @@ pub fn plan(submission: Submission, rows: [Row]) -> List<Write> fails Refused | 
   claim if succeeds { rules.only_saves_what_is_asked(submission, rows, result) }
   claim if succeeds { rules.saves_all_that_is_asked(submission, rows, result) }
 
+  // No write sets a key, a column that isn't the client's to set, or a pointer to a stranger's row.
+  claim if succeeds {
+    rules.has_safe_cells(submission.schema, rows, submission.root, result)
+  }
+
   // Just the links that should come and go do, and they're all links of the parent's own rows.
   claim if succeeds { rules.only_unlinks_what_is_due(submission, rows, result) }
   claim if succeeds { rules.unlinks_all_that_is_due(submission, rows, result) }
@@ -100,6 +105,7 @@ pub fn plan(submission: Submission, rows: [Row]) -> List<Write> fails Refused | 
   planned = in_order(removed, saved, linked)
   proof removals_carry_over(submission, rows, family, the_removals, the_saves, linked, planned)
   proof saves_carry_over(submission, rows, the_removals, the_saves, linked, planned)
+  proof rules.saved_cells_are_safe(submission, rows, planned)
   proof links_carry_over(submission, the_removals, the_saves, linked, planned)
   proof links.follow_the_rules(submission, rows, the_removals.deleted, linked, planned)
   planned

@@ -1,10 +1,10 @@
 // The terms that a plan's claims are written in. They look at the caller's rows and the submission,
 // and share none of the planning code's indexes or decisions.
-part rules/links, rules/removals, rules/saves
+part proofs/cells, rules/cells, rules/links, rules/removals, rules/saves
 
 import ./family { Owner, belongs_to, is_owned_by }
-import ./schema { Join, Schema, SharedRelation, Via }
-import ./submission { Entry, Identity, SharedList, Submission }
+import ./schema { Join, Schema, SharedRelation, Table, Via }
+import ./submission { Entry, Identity, SharedList, Submission, points_at_parent }
 import ./values { Key, Row, RowId, Value }
 import ./writes { Cell, Link, Write, deletes, updates }
 

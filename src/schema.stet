@@ -96,6 +96,14 @@ pub spec fn Table.has_sole_use(self, tables: Map<Text, Table>) -> Bool {
     }
 }
 
+pub spec fn Schema.has_column(self, name: Text, column: Text) -> Bool {
+  @tables.get(name) is some(table) and table.columns.has(column)
+}
+
+pub spec fn Schema.owns(self, name: Text, relation: OwnedRelation) -> Bool {
+  @tables.get(name) is some(table) and table.owns.has(relation)
+}
+
 pub spec fn Schema.shares(self, name: Text, relation: SharedRelation) -> Bool {
   @tables.get(name) is some(table) and table.shares.has(relation)
 }

@@ -1,10 +1,13 @@
 // Reads a nested value into a flat list of the rows that it mentions. Nothing here knows what's
 // stored, so no key has been checked yet.
+part proofs/submission
+
 import json
 
 import ./family { Owner }
 import ./item { Item }
 import ./refusals { Refused }
+import ./rules { is_among }
 import ./schema { OwnedRelation, Schema, SharedRelation, Table }
 import ./values { Key, RowId, Value }
 import ./writes { Cell, Placeholder, can_resolve }
@@ -27,6 +30,7 @@ pub type Submission {
   claim every list, _ in @owned_lists { @paths.has(list.0) }
   claim every entry in @entries { use_join_tables(entry.shared_lists, @schema) }
   claim every entry in @entries { entry.has_declared_lists(@schema) }
+  claim every entry in @entries { entry.has_known_cells(@entries, @schema) }
   claim @new_row_count == count_new(@entries)
   claim every at, entry in @entries { entry.can_follow(count_new(@entries[..at])) }
   claim every entry in @entries { entry.identity.cell().is_known_after(@new_row_count) }
@@ -54,34 +58,12 @@ pub data SharedList { path: Text, relation: SharedRelation, mentions: List<Share
 // `echoes` has the columns that were sent with a stored record, none of which may change.
 pub data SharedMention { path: Text, identity: Identity, echoes: Map<Text, Value> = Map() }
 
-// Whether none of these lists keeps its links in a table of records.
-spec fn use_join_tables(lists: [SharedList], schema: Schema) -> Bool {
-  every list in lists {
-    if list.relation.via is :join(join) { not schema.tables.has(join.table) }
-  }
-}
-
 pub spec fn Entry.is_for(self, id: RowId) -> Bool {
   @table == id.table and @identity == :stored(id.key)
 }
 
-spec fn Entry.has_declared_lists(self, schema: Schema) -> Bool {
-  every list in @shared_lists { schema.shares(@table, list.relation) }
-}
-
 pub spec fn SharedList.names(self, record: Identity) -> Bool {
   any mention in @mentions { mention.identity == record }
-}
-
-pub spec fn count_new(entries: [Entry]) -> Int { entries.count(entry => entry.identity is :new(_)) }
-
-// Whether it can be written after this many new rows.
-pub spec fn Entry.can_follow(self, new_rows: Int) -> Bool {
-  can_resolve(@cells, new_rows) and if @identity is :new(number) { number == new_rows }
-}
-
-pub spec fn are_known_after(mentions: [SharedMention], new_rows: Int) -> Bool {
-  every mention in mentions { mention.identity.cell().is_known_after(new_rows) }
 }
 
 pub fn SharedList.identities(self) -> Set<Identity> {
@@ -136,13 +118,6 @@ internal spec fn Submission.has_list_of(self, owner: Owner) -> Bool {
   @owned_lists.has((owner.parent, owner.relation.field))
 }
 
-spec fn Submission.extends(self, earlier: Submission) -> Bool {
-  identical(@schema, earlier.schema)
-    and @root == earlier.root
-    and @new_row_count >= earlier.new_row_count
-    and every id, _ in earlier.paths { @paths.has(id) }
-}
-
 fn read_root(schema: Schema, key: Key?, body: json.Node) -> Submission {
   table = schema.tables[schema.root]
   item = Item { node: body, path: "" }
@@ -168,45 +143,74 @@ fn Submission.add_row(
   placement: Map<Text, Cell>,
 ) -> Identity fails Refused {
   proved require table.has_safe_relations(@schema.tables), can_resolve(placement, @new_row_count)
-  proved require every relation in table.shares { @schema.shares(table.name, relation) }
+  proved require is_declared(@schema, table),
+    are_known_cells(@entries, @schema, table.name, placement, [])
   claim @extends(old self)
-  claim if succeeds { result.cell().is_known_after(@new_row_count) }
+
+  claim if succeeds { has_entry(@entries, table.name, result) }
 
   item.check_fields(table.fields())
-  var cells = copy placement
-  for column, value in item.values(table.columns) { cells[column] = :value(value) }
 
   // These come first, since a new shared record is inserted before the row that points at it.
-  var shared_lists = List<SharedList>()
-  for relation in table.shares {
-    // allow(may-not-terminate): each call goes deeper into the JSON, whose parser limits its depth.
-    list = @read_shared(relation, item.field(relation.field) else continue)
-    if relation.via is :column(column) {
-      cells[column] = list.mentions.first()?.identity.cell() else :value(:null)
-    }
-
-    shared_lists.push(list)
-  }
-
+  // allow(may-not-terminate): each call goes deeper into the JSON, whose parser limits its depth.
+  shared_lists = @read_shared_lists(table, item)
+  cells = cells_of(table, item, placement, shared_lists)
   identity: Identity = if key is some(stored) { :stored(stored) } else { :new(@new_row_count) }
   echoes = item.values(table.read_only)
   @add_entry(Entry { path: item.path, table: table.name, identity, cells, echoes, shared_lists })
+  @add_owned_lists(table, item, identity)
+  identity
+}
 
-  for relation in table.owns {
-    list = item.field(relation.field) else continue
-    if key is some(stored) {
-      @owned_lists[(RowId { table: table.name, key: stored }, relation.field)] = list.path
-    }
-
-    @add_children(identity, relation, list)
+fn cells_of(
+  table: Table,
+  item: Item,
+  placement: Map<Text, Cell>,
+  lists: [SharedList],
+) -> Map<Text, Cell> {
+  claim every column, cell in result {
+    placement.get(column) == cell
+      or table.columns.has(column) and cell is :value(_)
+      or any list in lists { list.sets(column, cell) }
   }
 
-  identity
+  var cells = copy placement
+  for column, value in item.values(table.columns) { cells[column] = :value(value) }
+  for list in lists {
+    if list.relation.via is :column(column) {
+      cells[column] = list.mentions.first()?.identity.cell() else :value(:null)
+    }
+  }
+
+  cells
+}
+
+fn Submission.add_owned_lists(edit self, table: Table, item: Item, parent: Identity) fails Refused {
+  proved require is_declared(@schema, table), has_entry(@entries, table.name, parent)
+  claim @extends(old self)
+
+  for relation in table.owns {
+    invariant @extends(old self)
+
+    list = item.field(relation.field) else continue
+    if parent is :stored(key) {
+      @owned_lists[(RowId { table: table.name, key }, relation.field)] = list.path
+    }
+
+    @add_children(parent, relation, list)
+  }
 }
 
 fn Submission.add_children(edit self, parent: Identity, relation: OwnedRelation, list: Item)
     fails Refused {
   proved require parent.cell().is_known_after(@new_row_count)
+  proved require points_at_parent(
+    @entries,
+    @schema,
+    relation.table,
+    relation.parent_column,
+    parent.cell(),
+  )
   claim @extends(old self)
 
   table = @schema.tables[relation.table]
@@ -216,14 +220,36 @@ fn Submission.add_children(edit self, parent: Identity, relation: OwnedRelation,
   }
 }
 
+fn Submission.read_shared_lists(edit self, table: Table, item: Item) -> List<SharedList>
+    fails Refused {
+  claim @extends(old self)
+  claim if succeeds {
+    every list in result {
+      table.shares.has(list.relation) and have_entries(list.mentions, list.relation.table, @entries)
+    }
+  }
+
+  var lists = List<SharedList>()
+  for relation in table.shares {
+    invariant @extends(old self)
+    invariant every list in lists {
+      table.shares.has(list.relation) and have_entries(list.mentions, list.relation.table, @entries)
+    }
+
+    lists.push(@read_shared(relation, item.field(relation.field) else continue))
+  }
+
+  lists
+}
+
 // A shared record is submitted as its key, or as an object. Its own relations aren't part of the
 // edit.
 fn Submission.read_shared(edit self, relation: SharedRelation, list: Item) -> SharedList
     fails Refused {
   claim @extends(old self)
-  claim if succeeds {
-    result.relation == relation and are_known_after(result.mentions, @new_row_count)
-  }
+  claim if succeeds { result.relation == relation }
+
+  claim if succeeds { have_entries(result.mentions, relation.table, @entries) }
 
   table = Table { ..@schema.tables[relation.table], owns: [], shares: [] }
   columns = table.columns + table.read_only
@@ -248,7 +274,7 @@ fn Submission.read_shared(edit self, relation: SharedRelation, list: Item) -> Sh
 
 fn Submission.add_entry(edit self, take entry: Entry) {
   proved require use_join_tables(entry.shared_lists, @schema), entry.can_follow(@new_row_count)
-  proved require entry.has_declared_lists(@schema)
+  proved require entry.has_declared_lists(@schema), entry.has_known_cells(@entries, @schema)
   proved require every list in entry.shared_lists { are_known_after(list.mentions, @new_row_count) }
 
   if entry.identity is :stored(key) {

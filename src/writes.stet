@@ -68,6 +68,10 @@ pub spec fn can_resolve(cells: Map<Text, Cell>, inserts: Int) -> Bool {
   every _, cell in cells { cell.is_known_after(inserts) }
 }
 
+pub spec fn Cell.key(self) -> Key? {
+  if self is :value(value) { value.key() } else { none }
+}
+
 pub spec fn Cell.is_known_after(self, inserts: Int) -> Bool {
   if self is :placeholder(number) { number < inserts } else { true }
 }

@@ -1,0 +1,100 @@
+// Shows that a plan's cells are safe, from where each of a submission's cells came from.
+part of rules
+
+pub proof fn saved_cells_are_safe(submission: Submission, rows: [Row], writes: [Write]) {
+  require only_saves_what_is_asked(submission, rows, writes),
+    only_removes_by_policy(submission, rows, writes)
+  require has_targets(submission, rows, writes)
+  claim has_safe_cells(submission.schema, rows, submission.root, writes)
+
+  schema = submission.schema
+  prove every entry in submission.entries {
+    every column, cell in entry.cells {
+      if entry.identity is :new(_) or is_change(submission, rows, entry, column, cell) {
+        is_safe_cell(schema, rows, submission.root, writes, entry.table, column, cell)
+      }
+    }
+  } by {
+    submitted_cell_is_safe(submission, rows, writes, entry, column, cell)
+  }
+
+  prove every id: RowId {
+    every owner: Owner {
+      if is_owned_by(schema, rows, id, owner) {
+        is_safe_cell(
+          schema,
+          rows,
+          submission.root,
+          writes,
+          id.table,
+          owner.relation.parent_column,
+          :value(:null),
+        )
+      }
+    }
+  } by {
+    clearing_is_safe(schema, rows, submission.root, writes, id, owner)
+  }
+}
+
+// Whether each row that a cell could point at is the parent's, was passed in, or is inserted.
+pub spec fn has_targets(submission: Submission, rows: [Row], writes: [Write]) -> Bool {
+  saves_all_that_is_asked(submission, rows, writes)
+    and only_adds_passed_records(submission, rows)
+    and every id, _ in submission.paths { belongs_to(submission.schema, rows, id, submission.root) }
+}
+
+proof fn clearing_is_safe(
+  schema: Schema,
+  rows: [Row],
+  root: RowId?,
+  writes: [Write],
+  id: RowId,
+  owner: Owner,
+) {
+  require is_owned_by(schema, rows, id, owner)
+  claim is_safe_cell(
+    schema,
+    rows,
+    root,
+    writes,
+    id.table,
+    owner.relation.parent_column,
+    :value(:null),
+  )
+}
+
+proof fn submitted_cell_is_safe(
+  submission: Submission,
+  rows: [Row],
+  writes: [Write],
+  entry: Entry,
+  column: Text,
+  cell: Cell,
+) {
+  require has_targets(submission, rows, writes)
+  require is_among(submission.entries, entry), entry.cells.get(column) == cell
+  require entry.identity is :new(_) or is_change(submission, rows, entry, column, cell)
+  claim is_safe_cell(submission.schema, rows, submission.root, writes, entry.table, column, cell)
+
+  prove every each in submission.entries {
+    if each.identity is :new(_) { is_null_or_new(writes, each.table, each.identity.cell()) }
+  }
+
+  is_safe =
+    is_safe_cell(submission.schema, rows, submission.root, writes, entry.table, column, cell)
+  prove if submission.schema.has_column(entry.table, column) { is_safe }
+  prove if points_at_parent(submission.entries, submission.schema, entry.table, column, cell) {
+    is_safe
+  }
+
+  prove every list in entry.shared_lists {
+    if list.sets(column, cell) and cell.key() is some(key) {
+      adds(submission.schema, rows, entry, list, :stored(key))
+    }
+  }
+
+  prove every list in entry.shared_lists {
+    if list.sets(column, cell) { is_safe }
+  }
+}
