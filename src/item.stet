@@ -2,6 +2,7 @@
 import json
 
 import ./refusals { Reason, Refused, field_path }
+import ./rules
 import ./schema { Table }
 import ./values { Key, Value }
 
@@ -23,7 +24,7 @@ pub fn Item.check_fields(self, known: [Text]) {
 
 // Returns those of the columns that were submitted.
 pub fn Item.values(self, columns: [Text]) -> Map<Text, Value> {
-  claim every column, _ in result { columns.has(column) }
+  claim rules.are_values_in(result, @node, columns)
 
   var submitted = Map<Text, Value>()
   for column in columns {
@@ -36,18 +37,26 @@ pub fn Item.values(self, columns: [Text]) -> Map<Text, Value> {
 // Returns the rows in a relation's field. A null in place of a list is refused, since some clients
 // mean "no change" by it and others "remove them all".
 pub fn Item.items(self, is_single: Bool) -> List<Item> {
+  claim if succeeds {
+    rules.rows_in(@node, is_single) is some(nodes)
+      and result.size == nodes.size
+      and every at, item in result { identical(item.node, nodes[at]) }
+  }
+
   if is_single {
     return if @node.value() is :null { [] } else { [self] }
   }
 
   nodes = @node.as_list() else fail @wrong_shape(:not_a_list)
   var items = List<Item>()
-  for node in nodes { items.push(Item { node, path: "{@path}[{items.size}]" }) }
+  for node in nodes.list() { items.push(Item { node, path: "{@path}[{items.size}]" }) }
   items
 }
 
 // A row is new if its key is missing or null.
 pub fn Item.own_key(self, table: Table) -> Key? {
+  claim if succeeds { result == rules.key_in(@node, table) }
+
   field = try @field(table.key_column)
   if field.node.value() is :null { none } else { field.key() }
 }

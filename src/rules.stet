@@ -1,11 +1,13 @@
 // The terms that a plan's claims are written in. They look at the caller's rows and the submission,
 // and share none of the planning code's indexes or decisions.
-part proofs/cells, rules/cells, rules/links, rules/removals, rules/saves
+part proofs/cells, rules/body, rules/cells, rules/links, rules/removals, rules/saves
+
+import json
 
 import ./family { Owner, belongs_to, is_owned_by }
 import ./schema { Join, Schema, SharedRelation, Table, Via }
 import ./submission { Entry, Identity, SharedList, Submission, points_at_parent }
-import ./values { Key, Row, RowId, Value }
+import ./values { Key, Row, RowId, Value, from_json }
 import ./writes { Cell, Link, Write, deletes, updates }
 
 pub spec fn has_id(schema: Schema, row: Row, id: RowId) -> Bool {

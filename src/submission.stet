@@ -7,7 +7,7 @@ import json
 import ./family { Owner }
 import ./item { Item }
 import ./refusals { Refused }
-import ./rules { is_among }
+import ./rules { Source, is_among }
 import ./schema { OwnedRelation, Schema, SharedRelation, Table }
 import ./values { Key, RowId, Value }
 import ./writes { Cell, Placeholder, can_resolve }
@@ -31,6 +31,7 @@ pub type Submission {
   claim every entry in @entries { use_join_tables(entry.shared_lists, @schema) }
   claim every entry in @entries { entry.has_declared_lists(@schema) }
   claim every entry in @entries { entry.has_known_cells(@entries, @schema) }
+  claim every entry in @entries { rules.matches_its_object(@schema, entry) }
   claim @new_row_count == count_new(@entries)
   claim every at, entry in @entries { entry.can_follow(count_new(@entries[..at])) }
   claim every entry in @entries { entry.identity.cell().is_known_after(@new_row_count) }
@@ -50,6 +51,7 @@ pub data Entry {
   // What the client sent for columns that it can't change.
   echoes: Map<Text, Value>,
   shared_lists: List<SharedList>,
+  source: ProofOnly<Source>,
 }
 
 // What was submitted for one row's shared relation.
@@ -70,6 +72,10 @@ pub fn SharedList.identities(self) -> Set<Identity> {
   claim every record: Identity { result.has(record) == @names(record) }
 
   Set.of(@mentions.map(mention => mention.identity))
+}
+
+pub spec fn Identity.key(self) -> Key? {
+  if self is :stored(key) { key } else { none }
 }
 
 pub fn Identity.cell(self) -> Cell {
@@ -145,6 +151,7 @@ fn Submission.add_row(
   proved require table.has_safe_relations(@schema.tables), can_resolve(placement, @new_row_count)
   proved require is_declared(@schema, table),
     are_known_cells(@entries, @schema, table.name, placement, [])
+  proved require every column, _ in placement { not table.has_own_column(column) }
   claim @extends(old self)
 
   claim if succeeds { has_entry(@entries, table.name, result) }
@@ -157,7 +164,17 @@ fn Submission.add_row(
   cells = cells_of(table, item, placement, shared_lists)
   identity: Identity = if key is some(stored) { :stored(stored) } else { :new(@new_row_count) }
   echoes = item.values(table.read_only)
-  @add_entry(Entry { path: item.path, table: table.name, identity, cells, echoes, shared_lists })
+  spec source = Source { node: item.node, table }
+  @add_entry(Entry {
+    path: item.path,
+    table: table.name,
+    identity,
+    cells,
+    echoes,
+    shared_lists,
+    source: proof_only(source),
+  })
+
   @add_owned_lists(table, item, identity)
   identity
 }
@@ -168,6 +185,12 @@ fn cells_of(
   placement: Map<Text, Cell>,
   lists: [SharedList],
 ) -> Map<Text, Cell> {
+  proved require table.has_distinct_columns(),
+    every list in lists { table.shares.has(list.relation) }
+  proved require every column, _ in placement { not table.has_own_column(column) }
+  claim every column, cell in placement { result.get(column) == cell }
+  claim every column in table.columns { result.get(column) == rules.cell_in(item.node, column) }
+  claim rules.has_cells_of(result, lists)
   claim every column, cell in result {
     placement.get(column) == cell
       or table.columns.has(column) and cell is :value(_)
@@ -175,7 +198,20 @@ fn cells_of(
   }
 
   var cells = copy placement
-  for column, value in item.values(table.columns) { cells[column] = :value(value) }
+  submitted = item.values(table.columns)
+  for column, value in submitted {
+    invariant every name: Text {
+      cells.get(name)
+        == if submitted.has(name) and not _rest.has(name) {
+          rules.cell_in(item.node, name)
+        } else {
+          placement.get(name)
+        }
+    }
+
+    cells[column] = :value(value)
+  }
+
   for list in lists {
     if list.relation.via is :column(column) {
       cells[column] = list.mentions.first()?.identity.cell() else :value(:null)
@@ -229,8 +265,11 @@ fn Submission.read_shared_lists(edit self, table: Table, item: Item) -> List<Sha
     }
   }
 
+  claim if succeeds { rules.are_lists_in(@schema, result, item.node, table.shares) }
+
   var lists = List<SharedList>()
-  for relation in table.shares {
+  for at, relation in table.shares {
+    invariant rules.are_lists_in(@schema, lists, item.node, table.shares[..at])
     invariant @extends(old self)
     invariant every list in lists {
       table.shares.has(list.relation) and have_entries(list.mentions, list.relation.table, @entries)
@@ -247,14 +286,22 @@ fn Submission.read_shared_lists(edit self, table: Table, item: Item) -> List<Sha
 fn Submission.read_shared(edit self, relation: SharedRelation, list: Item) -> SharedList
     fails Refused {
   claim @extends(old self)
-  claim if succeeds { result.relation == relation }
+  claim if succeeds {
+    result.relation == relation and rules.matches_field(@schema, result, list.node)
+  }
 
   claim if succeeds { have_entries(result.mentions, relation.table, @entries) }
 
   table = Table { ..@schema.tables[relation.table], owns: [], shares: [] }
   columns = table.columns + table.read_only
   var mentions = List<SharedMention>()
-  for item in list.items(is_single: relation.via is :column(_)) {
+  items = list.items(is_single: relation.via is :column(_))
+  for at, item in items {
+    invariant @extends(old self) and have_entries(mentions, relation.table, @entries)
+    invariant mentions.size == at and every done, mention in mentions {
+      mention.identity.key() == rules.shared_key_in(items[done].node, table)
+    }
+
     path = item.path
     if item.node.as_object() is none {
       mentions.push(SharedMention { path, identity: :stored(item.key()) })
@@ -275,6 +322,7 @@ fn Submission.read_shared(edit self, relation: SharedRelation, list: Item) -> Sh
 fn Submission.add_entry(edit self, take entry: Entry) {
   proved require use_join_tables(entry.shared_lists, @schema), entry.can_follow(@new_row_count)
   proved require entry.has_declared_lists(@schema), entry.has_known_cells(@entries, @schema)
+  proved require rules.matches_its_object(@schema, entry)
   proved require every list in entry.shared_lists { are_known_after(list.mentions, @new_row_count) }
 
   if entry.identity is :stored(key) {
