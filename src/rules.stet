@@ -1,12 +1,14 @@
 // The terms that a plan's claims are written in. They look at the caller's rows and the submission,
 // and share none of the planning code's indexes or decisions.
-part proofs/cells, rules/body, rules/cells, rules/links, rules/removals, rules/saves
+part proofs/cells, rules/body, rules/cells, rules/links, rules/nesting, rules/removals, rules/saves
 
 import json
 
 import ./family { Owner, belongs_to, is_owned_by }
-import ./schema { Join, Schema, SharedRelation, Table, Via }
-import ./submission { Entry, Identity, SharedList, Submission, points_at_parent }
+import ./schema { Join, OwnedRelation, Schema, SharedRelation, Table, Via }
+import ./submission {
+  Entry, Identity, SharedList, SharedMention, Submission, is_declared, points_at_parent,
+}
 import ./values { Key, Row, RowId, Value, from_json }
 import ./writes { Cell, Link, Write, deletes, updates }
 

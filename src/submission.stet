@@ -27,11 +27,18 @@ pub type Submission {
   claim every entry in @entries {
     if entry.identity is :stored(key) { @paths.has(RowId { table: entry.table, key }) }
   }
+  claim every id, _ in @paths {
+    any entry in @entries { entry.is_for(id) }
+  }
+  claim every list, _ in @owned_lists {
+    any entry in @entries {
+      entry.is_for(list.0) and entry.source.node.get(list.1) is not none
+    }
+  }
   claim every list, _ in @owned_lists { @paths.has(list.0) }
   claim every entry in @entries { use_join_tables(entry.shared_lists, @schema) }
   claim every entry in @entries { entry.has_declared_lists(@schema) }
   claim every entry in @entries { entry.has_known_cells(@entries, @schema) }
-  claim every entry in @entries { rules.matches_its_object(@schema, entry) }
   claim @new_row_count == count_new(@entries)
   claim every at, entry in @entries { entry.can_follow(count_new(@entries[..at])) }
   claim every entry in @entries { entry.identity.cell().is_known_after(@new_row_count) }
@@ -58,7 +65,12 @@ pub data Entry {
 pub data SharedList { path: Text, relation: SharedRelation, mentions: List<SharedMention> }
 
 // `echoes` has the columns that were sent with a stored record, none of which may change.
-pub data SharedMention { path: Text, identity: Identity, echoes: Map<Text, Value> = Map() }
+pub data SharedMention {
+  path: Text,
+  identity: Identity,
+  echoes: Map<Text, Value>,
+  node: ProofOnly<json.Node>,
+}
 
 pub spec fn Entry.is_for(self, id: RowId) -> Bool {
   @table == id.table and @identity == :stored(id.key)
@@ -93,12 +105,16 @@ pub fn Submission.for_stored(schema: Schema, key: Key, body: json.Node) -> Submi
     identical(result.schema, schema) and result.root == RowId { table: schema.root, key }
   }
 
+  claim if succeeds { rules.is_read_from(result, body) }
+
   read_root(schema, key, body)
 }
 
 // Reads a parent that isn't stored yet.
 pub fn Submission.for_new(schema: Schema, body: json.Node) -> Submission fails Refused {
   claim if succeeds { identical(result.schema, schema) and result.root is none }
+
+  claim if succeeds { rules.is_read_from(result, body) }
 
   read_root(schema, none, body)
 }
@@ -148,13 +164,27 @@ fn Submission.add_row(
   key: Key?,
   placement: Map<Text, Cell>,
 ) -> Identity fails Refused {
+  spec source = Source { node: item.node, table }
+
   proved require table.has_safe_relations(@schema.tables), can_resolve(placement, @new_row_count)
   proved require is_declared(@schema, table),
     are_known_cells(@entries, @schema, table.name, placement, [])
   proved require every column, _ in placement { not table.has_own_column(column) }
   claim @extends(old self)
 
-  claim if succeeds { has_entry(@entries, table.name, result) }
+  claim if succeeds { result.key() == key and @is_complete_since(old self) }
+  claim if succeeds {
+    any entry in @entries {
+      entry.is_from(source, result) and entry.is_placed_by(placement)
+    }
+  }
+
+  claim if succeeds {
+    every entry in @entries {
+      @accounts_for(entry, old self)
+        or entry.is_from(source, result) and entry.is_placed_by(placement)
+    }
+  }
 
   item.check_fields(table.fields())
 
@@ -164,7 +194,7 @@ fn Submission.add_row(
   cells = cells_of(table, item, placement, shared_lists)
   identity: Identity = if key is some(stored) { :stored(stored) } else { :new(@new_row_count) }
   echoes = item.values(table.read_only)
-  spec source = Source { node: item.node, table }
+  spec with_records = self
   @add_entry(Entry {
     path: item.path,
     table: table.name,
@@ -175,7 +205,11 @@ fn Submission.add_row(
     source: proof_only(source),
   })
 
+  proof keeps_nesting(self, with_records)
+  prove every entry in with_records.entries { @accounts_for(entry, old self) }
+  spec with_row = self
   @add_owned_lists(table, item, identity)
+  proof keeps_nesting(self, with_row)
   identity
 }
 
@@ -222,24 +256,35 @@ fn cells_of(
 }
 
 fn Submission.add_owned_lists(edit self, table: Table, item: Item, parent: Identity) fails Refused {
-  proved require is_declared(@schema, table), has_entry(@entries, table.name, parent)
-  claim @extends(old self)
+  spec source = Source { node: item.node, table }
 
-  for relation in table.owns {
-    invariant @extends(old self)
+  proved require is_declared(@schema, table), has_entry(@entries, source, parent)
+  claim @extends(old self)
+  claim if succeeds {
+    rules.has_children_of(self, source, parent) and @is_complete_since(old self)
+  }
+
+  claim if succeeds { @adds_children_in(source, parent, old self) }
+
+  for at, relation in table.owns {
+    invariant @extends(old self) and @is_complete_since(old self)
+    invariant @adds_children_in(source, parent, old self)
+    invariant every done in table.owns[..at] { rules.has_children_in(self, source, parent, done) }
 
     list = item.field(relation.field) else continue
+    spec earlier = self
     if parent is :stored(key) {
       @owned_lists[(RowId { table: table.name, key }, relation.field)] = list.path
     }
 
     @add_children(parent, relation, list)
+    proof keeps_nesting(self, earlier)
+    prove rules.has_children_in(self, source, parent, relation)
   }
 }
 
 fn Submission.add_children(edit self, parent: Identity, relation: OwnedRelation, list: Item)
     fails Refused {
-  proved require parent.cell().is_known_after(@new_row_count)
   proved require points_at_parent(
     @entries,
     @schema,
@@ -248,41 +293,48 @@ fn Submission.add_children(edit self, parent: Identity, relation: OwnedRelation,
     parent.cell(),
   )
   claim @extends(old self)
+  claim if succeeds { rules.has_rows_of(self, list.node, parent, relation) }
+  claim if succeeds { @is_complete_since(old self) }
+  claim if succeeds { @adds_rows_of(list.node, parent, relation, old self) }
 
   table = @schema.tables[relation.table]
   placement: Map<Text, Cell> = Map.of_pairs([(relation.parent_column, parent.cell())])
-  for child in list.items(relation.is_single) {
+  children = list.items(relation.is_single)
+  for at, child in children {
+    invariant @extends(old self) and @is_complete_since(old self)
+    invariant @adds_rows_of(list.node, parent, relation, old self)
+    invariant every done in children[..at] {
+      any entry in @entries { rules.is_child(@schema, entry, done.node, parent, relation) }
+    }
+
+    spec earlier = self
     _ = @add_row(table, child, child.own_key(table), placement)
+    proof keeps_nesting(self, earlier)
   }
 }
 
 fn Submission.read_shared_lists(edit self, table: Table, item: Item) -> List<SharedList>
     fails Refused {
   claim @extends(old self)
-  claim if succeeds {
-    every list in result {
-      table.shares.has(list.relation) and have_entries(list.mentions, list.relation.table, @entries)
-    }
-  }
-
   claim if succeeds { rules.are_lists_in(@schema, result, item.node, table.shares) }
+  claim if succeeds {
+    @is_complete_since(old self) and @adds_records_of(result, old self)
+  }
 
   var lists = List<SharedList>()
   for at, relation in table.shares {
     invariant rules.are_lists_in(@schema, lists, item.node, table.shares[..at])
-    invariant @extends(old self)
-    invariant every list in lists {
-      table.shares.has(list.relation) and have_entries(list.mentions, list.relation.table, @entries)
-    }
+    invariant @extends(old self) and @is_complete_since(old self)
+    invariant @adds_records_of(lists, old self)
 
+    spec earlier = self
     lists.push(@read_shared(relation, item.field(relation.field) else continue))
+    proof keeps_nesting(self, earlier)
   }
 
   lists
 }
 
-// A shared record is submitted as its key, or as an object. Its own relations aren't part of the
-// edit.
 fn Submission.read_shared(edit self, relation: SharedRelation, list: Item) -> SharedList
     fails Refused {
   claim @extends(old self)
@@ -290,39 +342,61 @@ fn Submission.read_shared(edit self, relation: SharedRelation, list: Item) -> Sh
     result.relation == relation and rules.matches_field(@schema, result, list.node)
   }
 
-  claim if succeeds { have_entries(result.mentions, relation.table, @entries) }
+  claim if succeeds { @is_complete_since(old self) }
+  claim if succeeds { @adds_records(result.mentions, relation.table, old self) }
 
+  // A shared record's own relations aren't part of the edit.
   table = Table { ..@schema.tables[relation.table], owns: [], shares: [] }
-  columns = table.columns + table.read_only
-  var mentions = List<SharedMention>()
   items = list.items(is_single: relation.via is :column(_))
+  var mentions = List<SharedMention>()
   for at, item in items {
-    invariant @extends(old self) and have_entries(mentions, relation.table, @entries)
+    invariant @extends(old self) and @is_complete_since(old self)
+    invariant @adds_records(mentions, relation.table, old self)
     invariant mentions.size == at and every done, mention in mentions {
-      mention.identity.key() == rules.shared_key_in(items[done].node, table)
+      rules.is_mention_in(mention, items[done].node, table, relation)
     }
 
-    path = item.path
-    if item.node.as_object() is none {
-      mentions.push(SharedMention { path, identity: :stored(item.key()) })
-    } else if item.own_key(table) is some(key) {
-      item.check_fields(table.fields())
-      echoes = item.values(columns)
-      mentions.push(SharedMention { path, identity: :stored(key), echoes })
-    } else if relation.can_create {
-      mentions.push(SharedMention { path, identity: @add_row(table, item, none, Map()) })
-    } else {
-      fail Refused { path, reason: :cant_create }
-    }
+    spec earlier = self
+    mentions.push(@read_mention(relation, table, item))
+    proof keeps_nesting(self, earlier)
   }
 
   SharedList { path: list.path, relation, mentions }
 }
 
+// A shared record is submitted as its key, or as an object.
+fn Submission.read_mention(
+  edit self,
+  relation: SharedRelation,
+  table: Table,
+  item: Item,
+) -> SharedMention fails Refused {
+  proved require is_declared(@schema, table)
+  claim @extends(old self)
+  claim if succeeds { rules.is_mention_in(result, item.node, table, relation) }
+  claim if succeeds {
+    @is_complete_since(old self) and @adds_records([result], table.name, old self)
+  }
+
+  var echoes = Map<Text, Value>()
+  identity: Identity = if item.node.as_object() is none {
+    :stored(item.key())
+  } else if item.own_key(table) is some(key) {
+    item.check_fields(table.fields())
+    echoes = item.values(table.columns + table.read_only)
+    :stored(key)
+  } else if relation.can_create {
+    @add_row(table, item, none, Map())
+  } else {
+    fail Refused { path: item.path, reason: :cant_create }
+  }
+
+  SharedMention { path: item.path, identity, echoes, node: proof_only(item.node) }
+}
+
 fn Submission.add_entry(edit self, take entry: Entry) {
   proved require use_join_tables(entry.shared_lists, @schema), entry.can_follow(@new_row_count)
   proved require entry.has_declared_lists(@schema), entry.has_known_cells(@entries, @schema)
-  proved require rules.matches_its_object(@schema, entry)
   proved require every list in entry.shared_lists { are_known_after(list.mentions, @new_row_count) }
 
   if entry.identity is :stored(key) {

@@ -36,6 +36,7 @@ pub spec fn matches_its_object(schema: Schema, entry: Entry) -> Bool {
   object = entry.source.node
   table = entry.source.table
   entry.table == table.name
+    and is_declared(schema, table)
     and (every column in table.columns { entry.cells.get(column) == cell_in(object, column) })
     and are_values_in(entry.echoes, object, table.read_only)
     and are_lists_in(schema, entry.shared_lists, object, table.shares)
@@ -72,10 +73,25 @@ pub spec fn matches_field(schema: Schema, list: SharedList, field: json.Node) ->
   table = schema.tables.get(list.relation.table) else return false
   nodes = rows_in(field, list.relation.via is :column(_)) else return false
   list.mentions.size == nodes.size and every at, mention in list.mentions {
-    mention.identity.key() == shared_key_in(nodes[at], table)
+    is_mention_in(mention, nodes[at], table, list.relation)
   }
 }
 
-pub spec fn shared_key_in(node: json.Node, table: Table) -> Key? {
-  if node.as_object() is none { from_json(node).key() } else { key_in(node, table) }
+pub spec fn is_mention_in(
+  mention: SharedMention,
+  node: json.Node,
+  table: Table,
+  relation: SharedRelation,
+) -> Bool {
+  key = if node.as_object() is none { from_json(node).key() } else { key_in(node, table) }
+  echoed = if node.as_object() is none or key is none {
+    []
+  } else {
+    table.columns + table.read_only
+  }
+
+  identical(mention.node, node)
+    and mention.identity.key() == key
+    and (key is not none or relation.can_create)
+    and are_values_in(mention.echoes, node, echoed)
 }
