@@ -87,6 +87,9 @@ pub fn plan(submission: Submission, rows: [Row]) -> List<Write> fails Refused | 
   // A placeholder is only used after its insert, so `resolve` always has the key that it needs.
   claim if succeeds { has_keys_in_time(result) }
 
+  // A row isn't deleted while a stored child or link still points at it.
+  claim if succeeds { rules.deletes_parents_last(submission.schema, rows, result) }
+
   stored = Stored(submission.schema, rows)
   if submission.root is some(root) and not stored.records.has(root) {
     fail Refused { path: "", reason: :not_found }
@@ -106,6 +109,8 @@ pub fn plan(submission: Submission, rows: [Row]) -> List<Write> fails Refused | 
   proof removals_carry_over(submission, rows, family, the_removals, the_saves, linked, planned)
   proof saves_carry_over(submission, rows, the_removals, the_saves, linked, planned)
   proof rules.saved_cells_are_safe(submission, rows, planned)
+  proof moved_children_leave(submission, rows, family, the_saves)
+  proof order_carries_over(submission, rows, family, the_removals, the_saves, linked, planned)
   proof links_carry_over(submission, the_removals, the_saves, linked, planned)
   proof links.follow_the_rules(submission, rows, the_removals.deleted, linked, planned)
   planned
@@ -113,6 +118,7 @@ pub fn plan(submission: Submission, rows: [Row]) -> List<Write> fails Refused | 
 
 fn in_order(take removed: Removals, take saved: List<Write>, linked: Links) -> List<Write> {
   claim is_made_of(result, removed, saved, linked)
+  claim is_laid_out(result, removed, saved, linked)
 
   claim if can_be_ordered(removed, saved, linked) { has_keys_in_time(result) }
 

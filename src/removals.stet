@@ -3,7 +3,7 @@ part proofs/removals
 
 import ./family { Family, Owner }
 import ./refusals { Refused }
-import ./rules { follows_policy, honors_policy, only_clears }
+import ./rules { follows_policy, has_left, honors_policy, only_clears }
 import ./schema { Schema }
 import ./submission { Submission }
 import ./values { RowId }
@@ -23,6 +23,7 @@ type Fate = deleted(cause: Text) | detached
 
 pub fn plan(submission: Submission, family: Family) -> Removals fails Refused {
   claim if succeeds { result.are_right(submission, family) }
+  claim if succeeds { result.have_children_first(submission, family) }
   claim if succeeds and submission.owned_lists.is_empty() {
     result.early.is_empty() and result.late.is_empty()
   }
@@ -53,8 +54,25 @@ pub fn plan(submission: Submission, family: Family) -> Removals fails Refused {
       }
     }
 
+    invariant removals.have_children_first(submission, family)
+    invariant every done in at..family.owners.size {
+      removals.account_for(
+        submission,
+        fates,
+        has_to_wait,
+        family.owners.key_at(done),
+        family.owners.value_at(done),
+      )
+    }
+
     id = family.owners.key_at(at)
     owner = family.owners.value_at(at)
+    prove every child, its_owner in family.owners {
+      if its_owner.parent == id {
+        removals.account_for(submission, fates, has_to_wait, child, its_owner)
+      }
+    }
+
     if submission.paths.has(id) { has_to_wait.add(owner.parent) }
 
     fate = fates.get(id) else continue

@@ -128,3 +128,97 @@ proof fn saves_carry_over(
   claim rules.only_saves_what_is_asked(submission, rows, planned)
   claim rules.saves_all_that_is_asked(submission, rows, planned)
 }
+
+spec fn is_laid_out(writes: [Write], removed: Removals, saved: [Write], linked: Links) -> Bool {
+  opaque
+  unlinks = linked.removed.map(link => Write.unlink(link))
+  new_links = linked.added.map(link => Write.link(link))
+  identical(writes, unlinks + removed.early + saved + new_links + removed.late)
+}
+
+// Whether each child that's mentioned without its stored parent is taken away from it.
+spec fn moves_children(submission: Submission, family: Family, saved: [Write]) -> Bool {
+  opaque
+  every child, owner in family.owners {
+    if submission.paths.has(child) and not submission.paths.has(owner.parent) {
+      rules.has_left(saved, child, owner)
+    }
+  }
+}
+
+proof fn moved_children_leave(submission: Submission, rows: [Row], family: Family, saved: [Write]) {
+  require family.matches(submission.schema, rows), family.root == submission.root
+  require rules.are_consistent(submission.schema, rows),
+    rules.saves_all_that_is_asked(submission, rows, saved)
+  claim moves_children(submission, family, saved)
+
+  prove every child, owner in family.owners {
+    every entry in submission.entries {
+      if entry.is_for(child) and not submission.paths.has(owner.parent) {
+        rules.has_left(saved, child, owner)
+      }
+    }
+  } by {
+    moved_child_leaves(submission, rows, saved, entry, child, owner)
+  }
+}
+
+proof fn moved_child_leaves(
+  submission: Submission,
+  rows: [Row],
+  saved: [Write],
+  entry: Entry,
+  child: RowId,
+  owner: Owner,
+) {
+  require is_among(submission.entries, entry), entry.is_for(child), child != submission.root
+  require is_owned_by(submission.schema, rows, child, owner), not submission.paths.has(owner.parent)
+  require rules.are_consistent(submission.schema, rows),
+    rules.saves_all_that_is_asked(submission, rows, saved)
+  claim rules.has_left(saved, child, owner)
+
+  column = owner.relation.parent_column
+  prove entry.cells.get(column) != :value(owner.parent.key.value())
+  prove rules.is_change(submission, rows, entry, column, entry.cells.get(column) else :value(:null))
+}
+
+proof fn order_carries_over(
+  submission: Submission,
+  rows: [Row],
+  family: Family,
+  removed: Removals,
+  saved: [Write],
+  linked: Links,
+  planned: [Write],
+) {
+  require is_laid_out(planned, removed, saved, linked), only_saves(submission, saved)
+  require family.matches(submission.schema, rows), moves_children(submission, family, saved)
+  require removed.have_children_first(submission, family)
+  require every write in removed.early + removed.late {
+    write.stored_row() is some(id) and family.has(id) and not submission.paths.has(id)
+  }
+
+  claim rules.deletes_parents_last(submission.schema, rows, planned)
+
+  early_start = linked.removed.size
+  late_start = planned.size - removed.late.size
+  prove every at, write in planned {
+    if write is :unlink(_) { at < early_start }
+  }
+
+  prove every at, write in planned {
+    if write is :delete(_) {
+      early_start <= at < early_start + removed.early.size or at >= late_start
+    }
+  }
+
+  prove every child, owner in family.owners {
+    every at, write in planned {
+      if write is :delete(_) and write.stored_row() == owner.parent {
+        rules.has_left(planned[..at], child, owner)
+      }
+    }
+  } by {
+    cases at >= late_start
+  }
+}

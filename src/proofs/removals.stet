@@ -57,3 +57,36 @@ pub spec fn omits_none(submission: Submission, family: Family) -> Bool {
     if submission.has_list_of(owner) { submission.paths.has(id) }
   }
 }
+
+pub spec fn Removals.have_children_first(self, submission: Submission, family: Family) -> Bool {
+  every child, owner in family.owners {
+    (every at, write in @early {
+      if write is :delete(_) and write.stored_row() == owner.parent {
+        has_left(@early[..at], child, owner)
+      }
+    })
+      and every at, write in @late {
+        if write is :delete(_) and write.stored_row() == owner.parent {
+          submission.paths.has(child)
+            or has_left(@early, child, owner)
+            or has_left(@late[..at], child, owner)
+        }
+      }
+  }
+}
+
+// Whether a child that's removed has its write, and its parent waits if it leaves late.
+spec fn Removals.account_for(
+  self,
+  submission: Submission,
+  fates: Map<RowId, Fate>,
+  has_to_wait: Set<RowId>,
+  child: RowId,
+  owner: Owner,
+) -> Bool {
+  (if submission.paths.has(child) { has_to_wait.has(owner.parent) })
+    and if fates.has(child) {
+      has_left(@early, child, owner)
+        or has_left(@late, child, owner) and has_to_wait.has(owner.parent)
+    }
+}

@@ -57,3 +57,27 @@ pub spec fn omits_no_child(submission: Submission, rows: [Row]) -> Bool {
     }
   }
 }
+
+// Whether a row is only deleted after all of the unlinks, and after each of its children has left.
+pub spec fn deletes_parents_last(schema: Schema, rows: [Row], writes: [Write]) -> Bool {
+  opaque
+  every at, write in writes {
+    if write is :delete(_) {
+      (every later in writes[at..] { later is not :unlink(_) }) and every child: RowId {
+        every owner: Owner {
+          if is_owned_by(schema, rows, child, owner) and write.stored_row() == owner.parent {
+            has_left(writes[..at], child, owner)
+          }
+        }
+      }
+    }
+  }
+}
+
+// Whether the writes delete the child, or change the column that points at this owner.
+pub spec fn has_left(writes: [Write], child: RowId, owner: Owner) -> Bool {
+  any write in writes {
+    write.stored_row() == child
+      and if write is :update(row) { row.cells.has(owner.relation.parent_column) }
+  }
+}
