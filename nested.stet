@@ -48,11 +48,15 @@ pub type BadSchema = schema.BadSchema
 
 // Returns the writes that save a submission, in the order that they should be run.
 pub fn plan(submission: Submission, rows: [Row]) -> List<Write> fails Refused | BadRows {
+  claim same as planning.plan  // Its claims say what's proved of every plan.
+
   planning.plan(submission, rows)
 }
 
 // Replaces each placeholder in a write's cells with its key. `new_keys` has the keys that storage
 // gave to the plan's inserts so far, in order. It panics if one that's needed is missing.
 pub fn resolve(cells: Map<Text, Cell>, new_keys: [Key]) -> Map<Text, Value> {
+  claim same as writes.resolve
+
   writes.resolve(cells, new_keys)
 }

@@ -30,6 +30,9 @@ pub fn Key.value(self) -> Value {
 }
 
 pub fn Value.key(self) -> Key? {
+  // The rules about ownership compare keys as values, so no two keys may have the same one.
+  claim every key: Key { (result == key) == (self == key.value()) }
+
   match self {
     :int(number) => :int(number)
     :text(text) => :text(text)

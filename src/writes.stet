@@ -78,6 +78,14 @@ pub spec fn Cell.is_known_after(self, inserts: Int) -> Bool {
 
 // Replaces each placeholder with its key. `new_keys` has the key of each insert so far, in order.
 pub fn resolve(cells: Map<Text, Cell>, new_keys: [Key]) -> Map<Text, Value> {
+  claim every column: Text { result.has(column) == cells.has(column) }
+  claim every column, cell in cells {
+    result.get(column) == match cell {
+      :value(value) => value
+      :placeholder(number) => new_keys.get(number)?.value()
+    }
+  }
+
   var resolved = Map<Text, Value>()
   for column, cell in cells {
     resolved[column] = match cell {
