@@ -121,3 +121,8 @@ test "a relation can't be declared twice" {
     "tags",
   )
 }
+
+test "a bad schema's message names what's wrong" {
+  expect "{BadSchema.unknown_table("lines")}" == "the table lines isn't declared"
+  expect "{BadSchema.repeated_name("lines", "id")}" == "lines.id is used for two things"
+}

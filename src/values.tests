@@ -25,3 +25,6 @@ test "a record's fields become columns, and none is null" {
 }
 
 expect Row("lines", 4) fails :not_a_record("lines")
+
+expect "{BadRows.several_children(RowId { table: "lines", key: :text("a") }, "wrap")}"
+  == `lines "a" has more than one wrap`

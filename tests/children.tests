@@ -125,6 +125,11 @@ test "what the JSON parser left unread is refused, and not taken as left out" {
   expect plan_new(menu_schema(), [], body) fails Refused { reason: :too_deep, .. }
 }
 
+test "a child that's passed twice is still one child" {
+  expect plan_stored(shop.schema(), shop.rows() + shop.rows(), `{"lines": [{"id": 10}]}`)
+    == ["delete wraps 7", "delete lines 11"]
+}
+
 test "stored rows that don't form a tree are the program's fault" {
   cycle = parse_rows(`{"items": [{"id": 1, "item_id": 2}, {"id": 2, "item_id": 1}]}`)
   expect plan_stored(menu_schema("items"), cycle, `{}`) fails BadRows.owns_itself(_)

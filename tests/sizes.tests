@@ -1,6 +1,6 @@
 // Edits that are large enough to time out or overflow the stack, if the work weren't linear.
 import json { Json }
-import nested { Row, Submission }
+import nested { Join, Row, Schema, SharedRelation, Submission, Table }
 
 import ./helpers { parse_rows, plan_stored }
 import ./shop { menu_schema }
@@ -14,6 +14,23 @@ test "a wide list is replaced" {
     + List.filled_by(item_count, at => Row("items", Item { id: at + 2, item_id: 1 }))
   body = json.object().raw_list("items", List.filled(item_count, `{}`)).finish()
   expect plan_stored(menu_schema("items"), rows, body).size == 2 * item_count
+}
+
+test "a wide list of links is replaced" {
+  join = Join { table: "related", parent_column: "item_id", shared_column: "id" }
+  related = SharedRelation {
+    field: "related",
+    table: "items",
+    via: :join(join),
+    omitted: :unlink,
+    can_create: true,
+  }
+
+  rows = parse_rows(`{"items": [{"id": 1}]}`)
+    + List.filled_by(item_count, at => Row("related", Item { id: at + 2, item_id: 1 }))
+  body = json.object().raw_list("related", List.filled(item_count, `{}`)).finish()
+  schema = Schema("items", [Table { name: "items", shares: [related] }])
+  expect plan_stored(schema, rows, body).size == 3 * item_count
 }
 
 test "a deep chain is deleted from its far end" {

@@ -19,16 +19,18 @@ pub type Form = stored | new | key_only
 
 // Plans the edit, with the stored rows in a random order.
 pub fn Draft.plan(self, world: World, edit rng: Rng) -> List<Write> {
-  body = json.parse(@to_json(world.schema))
-  submission = if @form == :new {
-    Submission.for_new(world.schema, body.root())
-  } else {
-    Submission.for_stored(world.schema, @id.key, body.root())
-  }
-
   var rows = world.stored.rows(world.schema)
   rng.shuffle(edit rows)
-  nested.plan(submission, rows)
+  nested.plan(@submission(world.schema), rows)
+}
+
+pub fn Draft.submission(self, schema: Schema) -> Submission {
+  body = json.parse(@to_json(schema))
+  if @form == :new {
+    Submission.for_new(schema, body.root())
+  } else {
+    Submission.for_stored(schema, @id.key, body.root())
+  }
 }
 
 fn Draft.to_json(self, schema: Schema) -> Text {

@@ -1,9 +1,10 @@
 // Compares the package with the model, on random edits in random schemas.
-import nested { Key, OwnedRelation, Reason, Refused, RowId, SharedRelation, Value }
+import nested { Key, OwnedRelation, Reason, Refused, Row, RowId, SharedRelation, Submission, Value }
 import random { Rng }
 
 import ./drafts { Draft, shared_as_stored }
 import ./model { Model }
+import ./storage { Storage }
 import ./worlds { World, one_in, pick, sample_values, stored_keys }
 
 test "an edit leaves what the model says, or is refused for one of its reasons, in any schema" {
@@ -22,6 +23,44 @@ test "an edit leaves what the model says, or is refused for one of its reasons, 
 
 // `stet test --for` gives this one other seeds each time.
 test "an edit agrees with the model from any seed" (seed: u64) { _ = try_edit(seed) }
+
+// So neither a plan nor a refusal can show what anyone else has stored.
+test "the answer is the same with just the parent's rows and the shared records that it asks for" {
+  for seed in 0..u64(1000) {
+    var rng = random.new(seed)
+    world = World(edit rng)
+    var editor = Editor(world, edit rng)
+    draft = editor.root(edit rng)
+    submission = draft.submission(world.schema) catch Refused(_) { continue }
+    needed = needed_rows(world, draft.id, submission)
+    expect answer(submission, needed.rows(world.schema))
+      == answer(submission, world.stored.rows(world.schema))
+  }
+}
+
+fn needed_rows(world: World, root: RowId, submission: Submission) -> Storage {
+  family = [root] + world.stored.descendants(world.schema, root)
+  var needed = Storage {
+    records: world.stored.records.filter(
+      (id, _) => family.has(id) or submission.shared_keys(id.table).has(id.key)
+    ),
+  }
+
+  for id in family {
+    for relation in world.schema.tables[id.table].shares {
+      if relation.via is :join(_) {
+        needed.set_linked(id, relation, world.stored.linked(id, relation))
+      }
+    }
+  }
+
+  needed
+}
+
+fn answer(submission: Submission, rows: [Row]) -> List<Text> {
+  writes = nested.plan(submission, rows) catch Refused(refusal) { return ["refused: {refusal}"] }
+  writes.map(write => "{write}")
+}
 
 // Returns why the edit was refused, if it was.
 fn try_edit(seed: u64) -> Reason? {
