@@ -167,15 +167,12 @@ fn owners_of(schema: Schema, row: Row) -> List<Owner> {
 
   var owners = List<Owner>()
   for name, table in schema.tables {
-    invariant every owner in owners { points_at(schema, row, owner) }
     invariant every owner: Owner {
       if points_at(schema, row, owner) and not _rest.has(owner.parent.table) { owners.has(owner) }
     }
 
-    spec earlier = owners
     for at, relation in table.owns {
       invariant every owner in owners { points_at(schema, row, owner) }
-      invariant every owner in earlier { owners.has(owner) }
       invariant every owner: Owner {
         if points_at(schema, row, owner)
             and owner.parent.table == name

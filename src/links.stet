@@ -22,15 +22,8 @@ pub fn plan(submission: Submission, stored: Stored, deleted: [RowId]) -> Links f
   }
 
   var links = Links {}
-  for entry_at, entry in submission.entries {
-    invariant links.cover_entries(submission.schema, stored.rows, submission.entries[..entry_at])
-
-    for list_at, list in entry.shared_lists {
-      invariant links.cover_entries(submission.schema, stored.rows, submission.entries[..entry_at])
-      invariant every done in entry.shared_lists[..list_at] {
-        links.cover(submission.schema, stored.rows, entry, done)
-      }
-
+  for entry in submission.entries {
+    for list in entry.shared_lists {
       changed = changes(entry, list, stored)
       proof changes_are_allowed(submission, stored.rows, deleted, entry, list, changed)
       links.added += changed.added
@@ -38,12 +31,7 @@ pub fn plan(submission: Submission, stored: Stored, deleted: [RowId]) -> Links f
     }
   }
 
-  for at, id in deleted {
-    invariant links.cover_entries(submission.schema, stored.rows, submission.entries)
-    invariant every done in deleted[..at] {
-      has_all_links_of(submission.schema, stored.rows, done, links.removed)
-    }
-
+  for id in deleted {
     lost = links_of(id, submission.schema, stored)
     proof lost_links_are_allowed(submission, stored.rows, deleted, id, lost)
     links.removed += lost

@@ -328,8 +328,7 @@ fn Submission.read_shared_lists(edit self, table: Table, item: Item) -> List<Sha
   }
 
   var lists = List<SharedList>()
-  for at, relation in table.shares {
-    invariant rules.are_lists_in(@schema, lists, item.node, table.shares[..at])
+  for relation in table.shares {
     invariant @extends(old self) and @is_complete_since(old self)
     invariant @adds_records_of(lists, old self)
 

@@ -32,8 +32,6 @@ pub proof fn saved_cells_are_safe(submission: Submission, rows: [Row], writes: [
         )
       }
     }
-  } by {
-    clearing_is_safe(schema, rows, submission.root, writes, id, owner)
   }
 }
 
@@ -42,26 +40,6 @@ pub spec fn has_targets(submission: Submission, rows: [Row], writes: [Write]) ->
   saves_all_that_is_asked(submission, rows, writes)
     and only_adds_passed_records(submission, rows)
     and every id, _ in submission.paths { belongs_to(submission.schema, rows, id, submission.root) }
-}
-
-proof fn clearing_is_safe(
-  schema: Schema,
-  rows: [Row],
-  root: RowId?,
-  writes: [Write],
-  id: RowId,
-  owner: Owner,
-) {
-  require is_owned_by(schema, rows, id, owner)
-  claim is_safe_cell(
-    schema,
-    rows,
-    root,
-    writes,
-    id.table,
-    owner.relation.parent_column,
-    :value(:null),
-  )
 }
 
 proof fn submitted_cell_is_safe(
