@@ -64,6 +64,11 @@ fn changes(parent: Entry, list: SharedList, stored: Stored) -> Links {
     :new(_) => Set<Key>()
   }
 
+  prove if rules.is_stored_list(stored.schema, stored.rows, parent, list) {
+    (every mention in list.mentions { mention.identity is :stored(key) and linked.has(key) })
+      and every key in linked { list.names(:stored(key)) }
+  }
+
   for mention in list.mentions { check_mention(mention, list.relation.table, linked, stored) }
   unlinked = keys_to_unlink(list, linked)
 
@@ -106,6 +111,8 @@ fn keys_to_unlink(list: SharedList, linked: Set<Key>) -> List<Key> {
   claim if succeeds and list.relation.omitted == :refuse {
     every key in linked { list.names(:stored(key)) }
   }
+
+  claim if every key in linked { list.names(:stored(key)) } { succeeds and result.is_empty() }
 
   mentioned = list.identities()
   omitted = linked.keys().filter(key => not mentioned.has(:stored(key)))

@@ -42,16 +42,7 @@ pub fn plan(submission: Submission, family: Family) -> Removals fails Refused {
     }
 
     invariant every done in at..family.owners.size {
-      if fates.get(family.owners.key_at(done)) is some(:deleted(_)) {
-        deletes(removals.early, family.owners.key_at(done))
-          or deletes(removals.late, family.owners.key_at(done))
-      }
-    }
-
-    invariant every done in at..family.owners.size {
-      if fates.get(family.owners.key_at(done)) is some(:detached) {
-        updates(removals.early, family.owners.key_at(done))
-      }
+      removals.have_write_for(fates, family.owners.key_at(done))
     }
 
     invariant removals.have_children_first(submission, family)
@@ -85,6 +76,11 @@ pub fn plan(submission: Submission, family: Family) -> Removals fails Refused {
     } else {
       removals.early.push(write)
     }
+  }
+
+  prove every id, _ in fates { removals.have_write_for(fates, id) }
+  prove every id: RowId {
+    deletes(removals.early + removals.late, id) == (fates.get(id) is some(:deleted(_)))
   }
 
   removals

@@ -309,10 +309,8 @@ fn Submission.add_children(edit self, parent: Identity, relation: OwnedRelation,
 
     spec earlier = self
     _ = @add_row(table, child, child.own_key(table), placement)
-    prove every entry: Entry {
-      if rules.is_child(@schema, entry, child.node, parent, relation) {
-        rules.is_listed_in(@schema, entry, list.node, parent, relation)
-      }
+    prove every entry in @entries {
+      @accounts_for(entry, earlier) or rules.is_child(@schema, entry, child.node, parent, relation)
     }
 
     proof keeps_nesting(self, earlier)

@@ -20,6 +20,14 @@ spec fn carries_out(write: Write, fates: Map<RowId, Fate>, schema: Schema, famil
     and if write is :update(row) { only_clears(row.cells, owner.relation.parent_column) }
 }
 
+spec fn Removals.have_write_for(self, fates: Map<RowId, Fate>, id: RowId) -> Bool {
+  match fates.get(id) {
+    some(:deleted(_)) => deletes(@early, id) or deletes(@late, id)
+    some(:detached) => updates(@early, id)
+    none => true
+  }
+}
+
 // Whether an omitted row has a fate, unless its policy is to keep it and its parent stays.
 spec fn is_decided(
   fates: Map<RowId, Fate>,
