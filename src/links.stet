@@ -88,6 +88,12 @@ fn changes(parent: Entry, list: SharedList, stored: Stored) -> Links {
 
 // A client may only link a record that the caller passed in, but may keep any link that it has.
 fn check_mention(mention: SharedMention, table: Str, linked: Set<Key>, stored: Stored) {
+  claim if mention.identity is :stored(kept)
+      and linked.has(kept)
+      and rules.holds_all(stored.schema, stored.rows, table, mention.identity, mention.echoes) {
+    succeeds
+  }
+
   :stored(key) = mention.identity else return
   if linked.has(key) and mention.echoes.is_empty() { return }
 
