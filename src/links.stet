@@ -88,6 +88,10 @@ fn changes(parent: Entry, list: SharedList, stored: Stored) -> Links {
 
 // A client may only link a record that the caller passed in, but may keep any link that it has.
 fn check_mention(mention: SharedMention, table: Str, linked: Set<Key>, stored: Stored) {
+  claim if succeeds and mention.identity is :stored(named) {
+    linked.has(named) or rules.is_stored(stored.schema, stored.rows, RowId { table, key: named })
+  }
+
   claim if mention.identity is :stored(kept)
       and linked.has(kept)
       and rules.holds_all(stored.schema, stored.rows, table, mention.identity, mention.echoes) {
