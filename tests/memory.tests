@@ -56,3 +56,57 @@ test "a long path isn't copied for each row that's below it" {
   folder = json.object().raw_list("folders", List.filled(5000, `{}`))
   expect count_writes(inside_folders(2000, folder.finish())) == 7000
 }
+
+type Amount = zero | one | many
+
+fn Amount.of(self, many: Size) -> Size {
+  match self {
+    :zero => 0
+    :one => 1
+    :many => many
+  }
+}
+
+// A folder, which is some way below the one before it.
+data Level {
+  distance: Amount,
+  key_size: Amount,
+  note_size: Amount,
+  folders: Amount,
+  stored_tags: Amount,
+  new_tags: Amount,
+}
+
+type Levels = List<Level> where it.size <= 3
+
+fn Level.to_json(self, at: Int, below: [Text]) -> Text {
+  var folder = json.object()
+    .put("note", "n".repeat(@note_size.of(100_000)))
+    .raw_list("folders", List.filled(@folders.of(1500), `{}`) + below)
+    .raw_list(
+      "tags",
+      List.filled(@stored_tags.of(1500), "5") + List.filled(@new_tags.of(1500), `{}`),
+    )
+  if @key_size != :zero {
+    folder = folder.put("id", "{at}".repeat(@key_size.of(100_000)))
+  }
+
+  inside_folders(@distance.of(1200), folder.finish())
+}
+
+fn Level.write_count(self) -> Int {
+  1 + @distance.of(1200) + @folders.of(1500) + @stored_tags.of(1) + 2 * @new_tags.of(1500)
+}
+
+test "memory grows in step with a body of any shape" (levels: Levels) {
+  set_time_limit(120s)
+  var below = List<Text>()
+  for at, level in reverse levels { below = [level.to_json(at, below)] }
+
+  body = json.object().raw_list("folders", below).finish()
+  if levels.any(level => level.key_size != :zero) {
+    expect count_writes(body) fails Refused { reason: :not_owned, .. }
+  } else {
+    expect count_writes(body) == levels.sum(level => level.write_count())
+  }
+}
