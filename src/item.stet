@@ -1,24 +1,22 @@
 // A part of the submitted JSON, which keeps its path so that a refusal can say where it is.
 import json
 
-import ./refusals { Reason, Refused, field_path }
+import ./refusals { BodyPath, Reason, Refused }
 import ./rules
 import ./schema { Table }
 import ./values { Key, Value }
 
-pub data Item { node: json.Node, path: Text }
+pub data Item { node: json.Node, path: BodyPath }
 
 pub fn Item.field(self, name: Str) -> Item? {
-  Item { node: try @node.get(name), path: field_path(@path, name) }
+  Item { node: try @node.get(name), path: @path.with_field(name) }
 }
 
 // Skipping an unknown field would tell the client that a misspelled one had been saved.
 pub fn Item.check_fields(self, known: [Text]) {
   members = @node.as_object() else fail @wrong_shape(:not_an_object)
   for member in members {
-    if not known.has(member.name) {
-      fail Refused { path: field_path(@path, member.name), reason: :unknown_field }
-    }
+    if not known.has(member.name) { fail @path.with_field(member.name).refusal(:unknown_field) }
   }
 }
 
@@ -49,7 +47,7 @@ pub fn Item.items(self, is_single: Bool) -> List<Item> {
 
   nodes = @node.as_list() else fail @wrong_shape(:not_a_list)
   var items = List<Item>()
-  for node in nodes.list() { items.push(Item { node, path: "{@path}[{items.size}]" }) }
+  for node in nodes.list() { items.push(Item { node, path: @path.with_item(items.size) }) }
   items
 }
 
@@ -66,5 +64,5 @@ pub fn Item.key(self) -> Key {
 }
 
 fn Item.wrong_shape(self, reason: Reason) -> Refused {
-  Refused { path: @path, reason: if @node.value() is :raw { :too_deep } else { reason } }
+  @path.refusal(if @node.value() is :raw { :too_deep } else { reason })
 }

@@ -2,7 +2,7 @@
 part proofs/links
 
 import ./family { belongs_to }
-import ./refusals { Refused, field_path }
+import ./refusals { Refused }
 import ./rules { StoredLink, is_among }
 import ./schema { Join, Schema, SharedRelation, Via }
 import ./stored { Stored }
@@ -101,12 +101,9 @@ fn check_mention(mention: SharedMention, table: Str, linked: Set<Key>, stored: S
   :stored(key) = mention.identity else return
   if linked.has(key) and mention.echoes.is_empty() { return }
 
-  row = stored.records.get(RowId { table, key })
-    else fail Refused { path: mention.path, reason: :not_found }
+  row = stored.records.get(RowId { table, key }) else fail mention.path.refusal(:not_found)
   for column, value in mention.echoes {
-    if value != row.get(column) {
-      fail Refused { path: field_path(mention.path, column), reason: :read_only }
-    }
+    if value != row.get(column) { fail mention.path.with_field(column).refusal(:read_only) }
   }
 }
 
@@ -128,7 +125,7 @@ fn keys_to_unlink(list: SharedList, linked: Set<Key>) -> List<Key> {
   omitted = linked.keys().filter(key => not mentioned.has(:stored(key)))
   match list.relation.omitted {
     :unlink => omitted
-    :refuse if not omitted.is_empty() => fail Refused { path: list.path, reason: :cant_remove }
+    :refuse if not omitted.is_empty() => fail list.path.refusal(:cant_remove)
     :keep | :refuse => []
   }
 }

@@ -3,7 +3,7 @@ part proofs/plan
 
 import ./family { Family, Owner, belongs_to, has_all_that_belongs, is_owned_by }
 import ./links { Links }
-import ./refusals { Refused, field_path }
+import ./refusals { Refused }
 import ./removals { Removals }
 import ./rules { is_among }
 import ./schema { is_shared }
@@ -132,7 +132,7 @@ fn check_ownership(submission: Submission, family: Family) {
   claim succeeds == every id, _ in submission.paths { family.has(id) }
 
   for id, path in submission.paths {
-    if not family.has(id) { fail Refused { path, reason: :not_owned } }
+    if not family.has(id) { fail path.refusal(:not_owned) }
   }
 }
 
@@ -256,7 +256,7 @@ fn changed_cells(entry: Entry, row: Row, old_owner: Owner?) -> Map<Text, Cell> {
 fn check_echoes(entry: Entry, row: Row?, written: Map<Text, Cell>) {
   for column, value in entry.echoes {
     if value != (row?.get(column) else :null) and written.get(column) != :value(value) {
-      fail Refused { path: field_path(entry.path, column), reason: :read_only }
+      fail entry.path.with_field(column).refusal(:read_only)
     }
   }
 }

@@ -18,8 +18,28 @@ pub table Reason | message: Str {
   too_deep       | "is nested more deeply than the JSON parser's max_depth"
 }
 
-pub fn field_path(path: Str, field: Str) -> Text {
-  if path.is_empty() { field } else { "{path}.{field}" }
+// A place in the submission. Each shares the one that it's inside, so its size doesn't grow with
+// its depth, and it's only spelled out for a refusal.
+pub type BodyPath = whole | field(Frozen<BodyPath>, name: Text) | item(Frozen<BodyPath>, index: Int)
+
+pub fn BodyPath.with_field(self, name: Str) -> BodyPath { :field(Frozen.of(self), name) }
+
+pub fn BodyPath.with_item(self, index: Int) -> BodyPath { :item(Frozen.of(self), index) }
+
+pub fn BodyPath.refusal(self, reason: Reason) -> Refused { Refused { path: @spelled(), reason } }
+
+fn BodyPath.spelled(self) -> Text {
+  var steps = List<Text>(), rest = self
+  loop {
+    (outer, step) = match rest {
+      :whole => return steps.reversed().join("").trim_prefix(".")
+      :field(outer, name) => (outer, ".{name}")
+      :item(outer, index) => (outer, "[{index}]")
+    }
+
+    steps.push(step)
+    rest = outer.value
+  }
 }
 
 pub Refused is Shown {

@@ -2,7 +2,7 @@
 part proofs/removals
 
 import ./family { Family, Owner }
-import ./refusals { Refused }
+import ./refusals { BodyPath, Refused }
 import ./rules { follows_policy, has_left, honors_policy, only_clears }
 import ./schema { Schema }
 import ./submission { Submission }
@@ -19,7 +19,7 @@ pub data Removals {
 }
 
 // `cause` is the path of the list that omitted the row or its ancestor.
-type Fate = deleted(cause: Text) | detached
+type Fate = deleted(cause: BodyPath) | detached
 
 pub fn plan(submission: Submission, family: Family) -> Removals fails Refused {
   claim if succeeds { result.are_right(submission, family) }
@@ -124,7 +124,7 @@ fn unmentioned_fate(submission: Submission, owner: Owner, parent_fate: Fate?) ->
     :detach => :detached
     // A child can't be kept under a parent that's gone, and deleting it would break the policy.
     :keep if parent_fate is not some(:deleted(_)) => none
-    :keep | :refuse => fail Refused { path, reason: :cant_remove }
+    :keep | :refuse => fail path.refusal(:cant_remove)
   }
 }
 

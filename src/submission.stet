@@ -6,7 +6,7 @@ import json
 
 import ./family { Owner }
 import ./item { Item }
-import ./refusals { Refused }
+import ./refusals { BodyPath, Refused }
 import ./rules { Source, is_among }
 import ./schema { OwnedRelation, Schema, SharedRelation, Table }
 import ./values { Key, RowId, Value }
@@ -19,9 +19,9 @@ pub type Submission {
   // Each entry comes after those that its cells point at.
   internal readonly entries: List<Entry> = [],
   // Where the root and each stored child are mentioned.
-  internal readonly paths: Map<RowId, Text> = Map(),
+  internal readonly paths: Map<RowId, BodyPath> = Map(),
   // The path of each owned relation that was submitted for a stored row, by that row and the field.
-  internal readonly owned_lists: Map<(RowId, Text), Text> = Map(),
+  internal readonly owned_lists: Map<(RowId, Text), BodyPath> = Map(),
   new_row_count: Size = 0,
 }
   claim every entry in @entries {
@@ -50,7 +50,7 @@ pub type Identity = stored(Key) | new(Placeholder)
 
 // A submitted row that may be written, which is any but a stored shared record.
 pub data Entry {
-  path: Text,
+  path: BodyPath,
   table: Text,
   identity: Identity,
   // What the row should hold afterward. A column that's left out stays as it is.
@@ -62,11 +62,11 @@ pub data Entry {
 }
 
 // What was submitted for one row's shared relation.
-pub data SharedList { path: Text, relation: SharedRelation, mentions: List<SharedMention> }
+pub data SharedList { path: BodyPath, relation: SharedRelation, mentions: List<SharedMention> }
 
 // `echoes` has the columns that were sent with a stored record, none of which may change.
 pub data SharedMention {
-  path: Text,
+  path: BodyPath,
   identity: Identity,
   echoes: Map<Text, Value>,
   node: ProofOnly<json.Node>,
@@ -142,9 +142,9 @@ internal spec fn Submission.has_list_of(self, owner: Owner) -> Bool {
 
 fn read_root(schema: Schema, key: Key?, body: json.Node) -> Submission {
   table = schema.tables[schema.root]
-  item = Item { node: body, path: "" }
+  item = Item { node: body, path: :whole }
   if item.own_key(table) is some(submitted) and submitted != key {
-    fail Refused { path: table.key_column, reason: :read_only }
+    fail item.path.with_field(table.key_column).refusal(:read_only)
   }
 
   var submission = Submission {
@@ -391,7 +391,7 @@ fn Submission.read_mention(
   } else if relation.can_create {
     @add_row(table, item, none, Map())
   } else {
-    fail Refused { path: item.path, reason: :cant_create }
+    fail item.path.refusal(:cant_create)
   }
 
   SharedMention { path: item.path, identity, echoes, node: proof_only(item.node) }
@@ -405,7 +405,7 @@ fn Submission.add_entry(edit self, take entry: Entry) {
   if entry.identity is :stored(key) {
     // A row can only be in one place, and two mentions could disagree about its columns.
     id = RowId { table: entry.table, key }
-    if @paths.has(id) { fail Refused { path: entry.path, reason: :repeated } }
+    if @paths.has(id) { fail entry.path.refusal(:repeated) }
     @paths[id] = entry.path
   } else {
     @new_row_count += 1
