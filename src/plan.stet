@@ -200,8 +200,9 @@ fn save(entry: Entry, submission: Submission, stored: Stored, family: Family) ->
   key_column = submission.schema.tables[table].key_column
   match entry.identity {
     :new(placeholder) => {
-      check_echoes(entry, none, entry.cells)
-      :insert(Insert { table, key_column, placeholder, cells: entry.cells })
+      cells = entry.cells()
+      check_echoes(entry, none, cells)
+      :insert(Insert { table, key_column, placeholder, cells })
     }
     :stored(key) => {
       id = RowId { table, key }
@@ -233,7 +234,7 @@ fn save(entry: Entry, submission: Submission, stored: Stored, family: Family) ->
 fn changed_cells(entry: Entry, row: Row, old_owner: Owner?) -> Map<Text, Cell> {
   claim every column: Text {
     result.get(column)
-      == if entry.cells.get(column) is some(cell) {
+      == if entry.cell(column) is some(cell) {
         if cell == :value(row.get(column)) { none } else { cell }
       } else if old_owner is some(owner) and owner.relation.parent_column == column {
         Cell.value(:null)
@@ -242,10 +243,11 @@ fn changed_cells(entry: Entry, row: Row, old_owner: Owner?) -> Map<Text, Cell> {
       }
   }
 
-  var cells = entry.cells.filter((column, cell) => cell != :value(row.get(column)))
+  submitted = entry.cells()
+  var cells = submitted.filter((column, cell) => cell != :value(row.get(column)))
 
   // A row that moves to another relation has to leave its old one.
-  if old_owner is some(owner) and not entry.cells.has(owner.relation.parent_column) {
+  if old_owner is some(owner) and not submitted.has(owner.relation.parent_column) {
     cells[owner.relation.parent_column] = :value(:null)
   }
 

@@ -53,8 +53,11 @@ pub data Entry {
   path: BodyPath,
   table: Text,
   identity: Identity,
-  // What the row should hold afterward. A column that's left out stays as it is.
-  cells: Map<Text, Cell>,
+  // The cell that points at its parent. Siblings share it, since a client may send a key of any
+  // length.
+  placement: Frozen<Map<Text, Cell>>,
+  // The cells that its own fields set.
+  own_cells: Map<Text, Cell>,
   // What the client sent for columns that it can't change.
   echoes: Map<Text, Value>,
   shared_lists: List<SharedList>,
@@ -70,6 +73,19 @@ pub data SharedMention {
   identity: Identity,
   echoes: Map<Text, Value>,
   node: ProofOnly<json.Node>,
+}
+
+// What the column should hold afterward, or none if it's left as it is.
+pub spec fn Entry.cell(self, column: Text) -> Cell? {
+  @own_cells.get(column) else @placement.get(column)
+}
+
+pub fn Entry.cells(self) -> Map<Text, Cell> {
+  claim every column: Text { result.get(column) == @cell(column) }
+
+  var cells = copy @placement.value
+  for column, cell in @own_cells { cells[column] = cell }
+  cells
 }
 
 pub spec fn Entry.is_for(self, id: RowId) -> Bool {
@@ -152,7 +168,7 @@ fn read_root(schema: Schema, key: Key?, body: json.Node) -> Submission {
     root: key.map(each => RowId { table: schema.root, key: each }),
   }
 
-  _ = submission.add_row(table, item, key, Map())
+  _ = submission.add_row(table, item, key, Frozen.of(Map()))
   submission
 }
 
@@ -162,27 +178,28 @@ fn Submission.add_row(
   table: Table,
   item: Item,
   key: Key?,
-  placement: Map<Text, Cell>,
+  placement: Frozen<Map<Text, Cell>>,
 ) -> Identity fails Refused {
   spec source = Source { node: item.node, table }
 
-  proved require table.has_safe_relations(@schema.tables), can_resolve(placement, @new_row_count)
+  proved require table.has_safe_relations(@schema.tables),
+    can_resolve(placement.value, @new_row_count)
   proved require is_declared(@schema, table),
-    are_known_cells(@entries, @schema, table.name, placement, [])
+    are_known_cells(@entries, @schema, table.name, placement.value, [])
   proved require every column, _ in placement { not table.has_own_column(column) }
   claim @extends(old self)
 
   claim if succeeds { result.key() == key and @is_complete_since(old self) }
   claim if succeeds {
     any entry in @entries {
-      entry.is_from(source, result) and entry.is_placed_by(placement)
+      entry.is_from(source, result) and entry.is_placed_by(placement.value)
     }
   }
 
   claim if succeeds {
     every entry in @entries {
       @accounts_for(entry, old self)
-        or entry.is_from(source, result) and entry.is_placed_by(placement)
+        or entry.is_from(source, result) and entry.is_placed_by(placement.value)
     }
   }
 
@@ -191,20 +208,24 @@ fn Submission.add_row(
   // These come first, since a new shared record is inserted before the row that points at it.
   // allow(may-not-terminate): each call goes deeper into the JSON, whose parser limits its depth.
   shared_lists = @read_shared_lists(table, item)
-  cells = cells_of(table, item, placement, shared_lists)
+  own_cells = own_cells_of(table, item, shared_lists)
   identity: Identity = if key is some(stored) { :stored(stored) } else { :new(@new_row_count) }
   echoes = item.values(table.read_only)
-  spec with_records = self
-  @add_entry(Entry {
+  row = Entry {
     path: item.path,
     table: table.name,
     identity,
-    cells,
+    placement,
+    own_cells,
     echoes,
     shared_lists,
     source: proof_only(source),
-  })
+  }
 
+  prove row.is_placed_by(placement.value)
+  prove rules.matches_its_object(@schema, row)
+  spec with_records = self
+  @add_entry(row)
   proof keeps_nesting(self, with_records)
   prove every entry in with_records.entries { @accounts_for(entry, old self) }
   spec with_row = self
@@ -213,25 +234,16 @@ fn Submission.add_row(
   identity
 }
 
-fn cells_of(
-  table: Table,
-  item: Item,
-  placement: Map<Text, Cell>,
-  lists: [SharedList],
-) -> Map<Text, Cell> {
+fn own_cells_of(table: Table, item: Item, lists: [SharedList]) -> Map<Text, Cell> {
   proved require table.has_distinct_columns(),
     every list in lists { table.shares.has(list.relation) }
-  proved require every column, _ in placement { not table.has_own_column(column) }
-  claim every column, cell in placement { result.get(column) == cell }
   claim every column in table.columns { result.get(column) == rules.cell_in(item.node, column) }
   claim rules.has_cells_of(result, lists)
   claim every column, cell in result {
-    placement.get(column) == cell
-      or table.columns.has(column) and cell is :value(_)
-      or any list in lists { list.sets(column, cell) }
+    table.columns.has(column) and cell is :value(_) or any list in lists { list.sets(column, cell) }
   }
 
-  var cells = copy placement
+  var cells = Map<Text, Cell>()
   submitted = item.values(table.columns)
   for column, value in submitted {
     invariant every name: Text {
@@ -239,7 +251,7 @@ fn cells_of(
         == if submitted.has(name) and not _rest.has(name) {
           rules.cell_in(item.node, name)
         } else {
-          placement.get(name)
+          none
         }
     }
 
@@ -298,7 +310,8 @@ fn Submission.add_children(edit self, parent: Identity, relation: OwnedRelation,
   claim if succeeds { @adds_rows_of(list.node, parent, relation, old self) }
 
   table = @schema.tables[relation.table]
-  placement: Map<Text, Cell> = Map.of_pairs([(relation.parent_column, parent.cell())])
+  placement: Frozen<Map<Text, Cell>> =
+    Frozen.of(Map.of_pairs([(relation.parent_column, parent.cell())]))
   children = list.items(relation.is_single)
   for at, child in children {
     invariant @extends(old self) and @is_complete_since(old self)
@@ -389,7 +402,7 @@ fn Submission.read_mention(
     echoes = item.values(table.columns + table.read_only)
     :stored(key)
   } else if relation.can_create {
-    @add_row(table, item, none, Map())
+    @add_row(table, item, none, Frozen.of(Map()))
   } else {
     fail item.path.refusal(:cant_create)
   }

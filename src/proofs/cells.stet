@@ -9,9 +9,12 @@ pub proof fn saved_cells_are_safe(submission: Submission, rows: [Row], writes: [
 
   schema = submission.schema
   prove every entry in submission.entries {
-    every column, cell in entry.cells {
-      if entry.identity is :new(_) or is_change(submission, rows, entry, column, cell) {
-        is_safe_cell(schema, rows, submission.root, writes, entry.table, column, cell)
+    every column: Text {
+      every cell: Cell {
+        if entry.cell(column) == cell
+            and (entry.identity is :new(_) or is_change(submission, rows, entry, column, cell)) {
+          is_safe_cell(schema, rows, submission.root, writes, entry.table, column, cell)
+        }
       }
     }
   } by {
@@ -51,7 +54,7 @@ proof fn submitted_cell_is_safe(
   cell: Cell,
 ) {
   require has_targets(submission, rows, writes)
-  require is_among(submission.entries, entry), entry.cells.get(column) == cell
+  require is_among(submission.entries, entry), entry.cell(column) == cell
   require entry.identity is :new(_) or is_change(submission, rows, entry, column, cell)
   claim is_safe_cell(submission.schema, rows, submission.root, writes, entry.table, column, cell)
 

@@ -178,8 +178,8 @@ proof fn moved_child_leaves(
   claim rules.has_left(saved, child, owner)
 
   column = owner.relation.parent_column
-  prove entry.cells.get(column) != :value(owner.parent.key.value())
-  prove rules.is_change(submission, rows, entry, column, entry.cells.get(column) else :value(:null))
+  prove entry.cell(column) != :value(owner.parent.key.value())
+  prove rules.is_change(submission, rows, entry, column, entry.cell(column) else :value(:null))
 }
 
 proof fn order_carries_over(

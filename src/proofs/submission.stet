@@ -16,7 +16,9 @@ pub spec fn count_new(entries: [Entry]) -> Int { entries.count(entry => entry.id
 
 // Whether it can be written after this many new rows.
 pub spec fn Entry.can_follow(self, new_rows: Int) -> Bool {
-  can_resolve(@cells, new_rows) and if @identity is :new(number) { number == new_rows }
+  can_resolve(@placement.value, new_rows)
+    and can_resolve(@own_cells, new_rows)
+    and if @identity is :new(number) { number == new_rows }
 }
 
 pub spec fn are_known_after(mentions: [SharedMention], new_rows: Int) -> Bool {
@@ -34,7 +36,8 @@ spec fn Submission.extends(self, earlier: Submission) -> Bool {
 
 // Whether each cell is a declared column, or points at a shared record or at another entry.
 spec fn Entry.has_known_cells(self, entries: [Entry], schema: Schema) -> Bool {
-  are_known_cells(entries, schema, @table, @cells, @shared_lists)
+  are_known_cells(entries, schema, @table, @placement.value, [])
+    and are_known_cells(entries, schema, @table, @own_cells, @shared_lists)
     and every list in @shared_lists { have_entries(list.mentions, list.relation.table, entries) }
 }
 
@@ -90,8 +93,8 @@ spec fn Entry.is_from(self, source: Source, identity: Identity) -> Bool {
 }
 
 spec fn Entry.is_placed_by(self, placement: Map<Text, Cell>) -> Bool {
-  (every column, cell in placement { @cells.get(column) == cell }) and every column, _ in @cells {
-    placement.has(column) or @source.table.has_own_column(column)
+  identical(@placement.value, placement) and every column, _ in @own_cells {
+    not placement.has(column) and @source.table.has_own_column(column)
   }
 }
 

@@ -37,10 +37,10 @@ pub spec fn matches_its_object(schema: Schema, entry: Entry) -> Bool {
   table = entry.source.table
   entry.table == table.name
     and is_declared(schema, table)
-    and (every column in table.columns { entry.cells.get(column) == cell_in(object, column) })
+    and (every column in table.columns { entry.cell(column) == cell_in(object, column) })
     and are_values_in(entry.echoes, object, table.read_only)
     and are_lists_in(schema, entry.shared_lists, object, table.shares)
-    and has_cells_of(entry.cells, entry.shared_lists)
+    and has_cells_of(entry.own_cells, entry.shared_lists)
 }
 
 pub spec fn has_cells_of(cells: Map<Text, Cell>, lists: [SharedList]) -> Bool {

@@ -57,13 +57,15 @@ pub spec fn is_child(
   identical(entry.source.node, node)
     and schema.tables.get(relation.table) == entry.source.table
     and entry.identity.key() == key_in(node, entry.source.table)
-    and entry.cells.get(relation.parent_column) == parent.cell()
+    and entry.cell(relation.parent_column) == parent.cell()
     and has_no_other_parent(entry, relation.parent_column)
 }
 
 pub spec fn has_no_other_parent(entry: Entry, parent_column: Text?) -> Bool {
-  every column, _ in entry.cells {
-    column == parent_column or entry.source.table.has_own_column(column)
+  every column: Text {
+    entry.cell(column) is none
+      or column == parent_column
+      or entry.source.table.has_own_column(column)
   }
 }
 

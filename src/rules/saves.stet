@@ -23,7 +23,7 @@ pub spec fn is_change(
 ) -> Bool {
   :stored(key) = entry.identity else return false
   id = RowId { table: entry.table, key }
-  if entry.cells.get(column) is some(submitted) {
+  if entry.cell(column) is some(submitted) {
     cell == submitted and not holds(submission.schema, rows, id, column, cell)
   } else {
     cell == :value(:null) and hangs_by(submission, rows, id, column)
@@ -43,7 +43,7 @@ pub spec fn is_save_of(submission: Submission, rows: [Row], entry: Entry, write:
   match write {
     :insert(row) => row.table == entry.table
       and entry.identity == :new(row.placeholder)
-      and identical(row.cells, entry.cells)
+      and every column: Text { row.cells.get(column) == entry.cell(column) }
     :update(row) => entry.is_for(RowId { table: row.table, key: row.key })
       and not row.cells.is_empty()
       and every column: Text {
