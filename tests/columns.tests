@@ -65,6 +65,11 @@ test "rows have to fit the schema, but may be repeated" {
   expect save(`{}`, `{"orders": [{"id": 1}, {"id": 1}]}`) == []
 }
 
+test "a repeated row may spell a null as a missing column" {
+  expect save(`{}`, `{"orders": [{"id": 1, "note": null}, {"id": 1}]}`) == []
+  expect save(`{}`, `{"orders": [{"id": 1}, {"id": 2}, {"id": 2, "note": null}]}`) == []
+}
+
 test "a key can be a text, in a column of any name" {
   pages = Schema("pages", [Table { name: "pages", key_column: "slug", columns: ["title"] }])
   submission = Submission.for_stored(pages, :text("home"), json.parse(`{"title": "Hi"}`).root())
