@@ -22,6 +22,21 @@ pub spec fn is_stored(schema: Schema, rows: [Row], id: RowId) -> Bool {
   any row in rows { has_id(schema, row, id) }
 }
 
+// Whether it's a record with its key, or a join row with both of its keys.
+pub spec fn has_its_keys(schema: Schema, row: Row) -> Bool {
+  if schema.tables.get(row.table) is some(table) { return holds_key(row, table.key_column) }
+  any _, table in schema.tables {
+    any relation in table.shares {
+      relation.via is :join(join)
+        and join.table == row.table
+        and holds_key(row, join.parent_column)
+        and holds_key(row, join.shared_column)
+    }
+  }
+}
+
+spec fn holds_key(row: Row, column: Text) -> Bool { row.get(column) is :int(_) | :text(_) }
+
 // Whether a row that's passed more than once has the same values each time.
 pub spec fn are_consistent(schema: Schema, rows: [Row]) -> Bool {
   every row in rows {

@@ -1,7 +1,7 @@
 // Indexes the rows that a caller passed in.
 part proofs/stored
 
-import ./rules { agree, are_consistent, has_id, is_linked }
+import ./rules { agree, are_consistent, has_id, has_its_keys, is_linked }
 import ./schema { Join, Schema, SharedRelation }
 import ./values { BadRows, Key, Row, RowId }
 
@@ -22,6 +22,7 @@ pub fn Stored.new(schema: Schema, rows: [Row]) -> Stored fails BadRows {
   }
 
   claim if succeeds { are_consistent(schema, rows) }
+  claim if are_consistent(schema, rows) and rows.all(row => has_its_keys(schema, row)) { succeeds }
 
   joins = joins_of(schema)
   var records = Map<RowId, Row>(), links = Map<(Text, Key), Set<Key>>()

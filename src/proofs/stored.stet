@@ -2,8 +2,8 @@
 part of stored
 
 spec fn indexes_records(records: Map<RowId, Row>, schema: Schema, rows: [Row]) -> Bool {
-  (every id, _ in records {
-    any row in rows { has_id(schema, row, id) }
+  (every id, record in records {
+    record.table == id.table and any row in rows { has_id(schema, row, id) }
   })
     and every row in rows {
       every id: RowId {
