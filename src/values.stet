@@ -8,6 +8,8 @@ pub type Key = int(Int) | text(Text)
 pub type Value = null | bool(Bool) | int(Int) | decimal(Text) | text(Text) | json(Text)
 
 pub type Row { pub readonly table: Text, values: Map<Text, Value> }
+  // A null is only kept as a missing column, so rows that read the same are equal.
+  claim every _, value in @values { value != :null }
 
 // Says which row is meant. Two tables may use the same key.
 pub data RowId { table: Text, key: Key }
@@ -62,7 +64,11 @@ pub fn Row.new<T: Json>(table: Str, record: T) -> Row fails BadRows {
   doc = json.parse(json.encode_deep(record)) catch _ { fail :not_a_record(table) }
   columns = doc.root().as_object() else fail :not_a_record(table)
   var values = Map<Text, Value>()
-  for column in columns { values[column.name] = from_json(column.value) }
+  for column in columns {
+    value = from_json(column.value)
+    if value != :null { values[column.name] = value }
+  }
+
   Row { table, values }
 }
 
