@@ -130,6 +130,11 @@ test "a child that's passed twice is still one child" {
     == ["delete wraps 7", "delete lines 11"]
 }
 
+test "a stored child whose parent column isn't a key isn't taken for nobody's" {
+  rows = shop.rows() + parse_rows(`{"options": [{"id": 101, "line_id": {"value": 10}}]}`)
+  expect plan_stored(shop.schema(), rows, `{"lines": []}`) fails BadRows.no_key(_, "line_id")
+}
+
 test "stored rows that don't form a tree are the program's fault" {
   cycle = parse_rows(`{"items": [{"id": 1, "item_id": 2}, {"id": 2, "item_id": 1}]}`)
   expect plan_stored(menu_schema("items"), cycle, `{}`) fails BadRows.owns_itself(_)

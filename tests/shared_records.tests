@@ -131,3 +131,8 @@ test "a stored link needs both of its keys" {
   broken = rows() + parse_rows(`{"post_tags": [{"post_id": 1}]}`)
   expect plan_stored(blog(), broken, `{}`) fails BadRows.no_key("post_tags", "tag_id")
 }
+
+test "a stored pointer that isn't a key can't be cleared against its policy" {
+  post = parse_rows(`{"posts": [{"id": 1, "author_id": 9223372036854775808}]}`)
+  expect plan_stored(blog(:refuse), post, `{"author": null}`) fails BadRows.no_key(_, "author_id")
+}
