@@ -90,6 +90,11 @@ pub fn plan(submission: Submission, rows: [Row]) -> List<Write> fails Refused | 
   // A row isn't deleted while a stored child or link still points at it.
   claim if succeeds { rules.deletes_parents_last(submission.schema, rows, result) }
 
+  // No child or link is overlooked because its pointer couldn't be read.
+  claim if succeeds {
+    rows.all(row => rules.has_sound_pointers(submission.schema, row))
+  }
+
   stored = Stored(submission.schema, rows)
   if submission.root is some(root) and not stored.records.has(root) {
     fail Refused { path: "", reason: :not_found }
