@@ -91,9 +91,7 @@ pub fn plan(submission: Submission, rows: [Row]) -> List<Write> fails Refused | 
   claim if succeeds { rules.deletes_parents_last(submission.schema, rows, result) }
 
   // No child or link is overlooked because its pointer couldn't be read.
-  claim if succeeds {
-    rows.all(row => rules.has_sound_pointers(submission.schema, row))
-  }
+  claim if succeeds { rules.have_sound_pointers(submission.schema, rows) }
 
   stored = Stored(submission.schema, rows)
   if submission.root is some(root) and not stored.records.has(root) {

@@ -35,13 +35,17 @@ pub spec fn has_its_keys(schema: Schema, row: Row) -> Bool {
   }
 }
 
-// Whether each of its columns that a relation sets holds a key or null. The other rules would take
-// anything else there to point at nothing.
-pub spec fn has_sound_pointers(schema: Schema, row: Row) -> Bool {
-  table = schema.tables.get(row.table) else return true
-  every column: Text {
-    if is_set_by_relation(schema, table, column) {
-      holds_key(row, column) or row.get(column) == :null
+// Whether each column that a relation sets holds a key or null. The other rules would take anything
+// else there to point at nothing.
+pub spec fn have_sound_pointers(schema: Schema, rows: [Row]) -> Bool {
+  opaque
+  every name, table in schema.tables {
+    every row in rows {
+      every column: Text {
+        if row.table == name and is_set_by_relation(schema, table, column) {
+          holds_key(row, column) or row.get(column) == :null
+        }
+      }
     }
   }
 }

@@ -1,8 +1,8 @@
 // Indexes the rows that a caller passed in.
 part proofs/stored
 
-import ./rules { agree, are_consistent, has_id, has_its_keys, is_linked }
-import ./schema { Join, Schema, SharedRelation }
+import ./rules { agree, are_consistent, has_id, has_its_keys, have_sound_pointers, is_linked }
+import ./schema { Join, Schema, SharedRelation, Table }
 import ./values { BadRows, Key, Row, RowId }
 
 pub type Stored {
@@ -22,8 +22,14 @@ pub fn Stored.new(schema: Schema, rows: [Row]) -> Stored fails BadRows {
   }
 
   claim if succeeds { are_consistent(schema, rows) }
-  claim if are_consistent(schema, rows) and rows.all(row => has_its_keys(schema, row)) { succeeds }
+  claim if succeeds { have_sound_pointers(schema, rows) }
+  claim if are_consistent(schema, rows)
+      and have_sound_pointers(schema, rows)
+      and rows.all(row => has_its_keys(schema, row)) {
+    succeeds
+  }
 
+  check_pointers(schema, rows)
   joins = joins_of(schema)
   var records = Map<RowId, Row>(), links = Map<(Text, Key), Set<Key>>()
   for at, row in rows {
@@ -45,6 +51,35 @@ pub fn Stored.new(schema: Schema, rows: [Row]) -> Stored fails BadRows {
   }
 
   Stored { records, links, schema: proof_only(schema), rows: proof_only(rows) }
+}
+
+// Taking anything but a key for null would hide a child or a link from its policy.
+fn check_pointers(schema: Schema, rows: [Row]) fails BadRows {
+  claim succeeds == have_sound_pointers(schema, rows)
+
+  for name, table in schema.tables {
+    columns = pointers_of(schema, table)
+    for row in rows {
+      if row.table != name { continue }
+      column = columns.first_where(each => not row.has_key_or_null(each)) else continue
+      fail :no_key(name, column)
+    }
+  }
+}
+
+// Returns the columns of a table that relations set.
+fn pointers_of(schema: Schema, table: Table) -> List<Text> {
+  claim every column: Text {
+    result.has(column) == rules.is_set_by_relation(schema, table, column)
+  }
+
+  to_owners: List<Text> = schema.tables.values()
+    .flat_map(parent => parent.owns)
+    .filter(relation => relation.table == table.name)
+    .map(relation => relation.parent_column)
+  to_shared: List<Text> =
+    table.shares.filter_map(each => if each.via is :column(name) { name } else { none })
+  to_owners + to_shared
 }
 
 fn joins_of(schema: Schema) -> List<Join> {

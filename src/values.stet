@@ -79,6 +79,10 @@ internal fn Row.key_in(self, column: Str) -> Key fails BadRows {
   @get(column).key() else fail :no_key(@table, column)
 }
 
+internal fn Row.has_key_or_null(self, column: Str) -> Bool {
+  @get(column) is :null | :int(_) | :text(_)
+}
+
 pub Value is Shown {
   fn text(self) -> Text {
     match self {
