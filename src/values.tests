@@ -26,5 +26,8 @@ test "a record's fields become columns, and none is null" {
 
 expect Row("lines", 4) fails :not_a_record("lines")
 
+// A query that joins two tables can return both of their keys.
+expect Row("lines", json.decode<json.RawJson>(`{"id": 1, "id": 2}`)) fails :not_a_record("lines")
+
 expect "{BadRows.several_children(RowId { table: "lines", key: :text("a") }, "wrap")}"
   == `lines "a" has more than one wrap`

@@ -1,6 +1,6 @@
 // A parent with no relations.
-import json
-import nested { BadRows, Cell, Refused, Schema, Submission, Table }
+import json { Json }
+import nested { BadRows, Cell, Refused, Row, Schema, Submission, Table }
 
 import ./helpers { parse_rows, plan_new, plan_stored }
 
@@ -68,6 +68,17 @@ test "rows have to fit the schema, but may be repeated" {
 test "a repeated row may spell a null as a missing column" {
   expect save(`{}`, `{"orders": [{"id": 1, "note": null}, {"id": 1}]}`) == []
   expect save(`{}`, `{"orders": [{"id": 1}, {"id": 2}, {"id": 2, "note": null}]}`) == []
+}
+
+data NotedOrder is Json { id: Int, note: json.RawJson }
+
+test "a stored JSON column is read and resubmitted, even if it repeats a name" {
+  // A parser takes the second for a repeat too, except below its `max_depth`.
+  note = each(`{"a": 1, "a": 2}`, `{"\ud83d": 1, "\ud83e": 2}`)
+  row = Row("orders", NotedOrder { id: 1, note: json.decode<json.RawJson>(note) })
+  body =
+    json.parse_with(`{"note": ` + note + `}`, json.Options { max_depth: 1, keep_deeper_raw: true })
+  expect nested.plan(Submission.for_stored(schema(), :int(1), body.root()), [row]).is_empty()
 }
 
 test "a key can be a text, in a column of any name" {
