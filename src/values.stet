@@ -61,7 +61,9 @@ fn normalized(node: json.Node) -> Text {
 
 // Makes a row whose columns are the record's fields, as they'd be written in JSON.
 pub fn Row.new<T: Json>(table: Str, record: T) -> Row fails BadRows {
-  doc = json.parse(json.encode_deep(record)) catch _ { fail :not_a_record(table) }
+  // What's inside a column is only compared, so it isn't held to the parser's rules for names.
+  options = json.Options { max_depth: 1, keep_deeper_raw: true }
+  doc = json.parse_with(json.encode_deep(record), options) catch _ { fail :not_a_record(table) }
   columns = doc.root().as_object() else fail :not_a_record(table)
   var values = Map<Text, Value>()
   for column in columns {

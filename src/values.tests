@@ -24,6 +24,12 @@ test "a record's fields become columns, and none is null" {
   expect row.get("id") == :int(4) and row.get("note") == :null
 }
 
+test "any JSON value is the same in a row as in a body" (sample: json.Sample) {
+  source = sample.tree().json()
+  record = json.decode<json.RawJson>(json.object().raw("note", source).finish())
+  expect Row("lines", record).get("note") == value_of(source)
+}
+
 expect Row("lines", 4) fails :not_a_record("lines")
 
 // A query that joins two tables can return both of their keys.
