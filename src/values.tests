@@ -17,6 +17,23 @@ test "any JSON value reads back from how it's shown" (sample: json.Sample) {
   expect value_of("{value}") == value
 }
 
+// The claims and the other tests use `from_json` on both sides, so they'd agree on a wrong value.
+test "a value keeps all that its JSON says" (sample: json.Sample) {
+  source = sample.tree().json()
+  value = value_of(source)
+  expect json.normalize("{value}") == json.normalize(source)
+  match sample {
+    :null => expect value == :null
+    :bool(flag) => expect value == :bool(flag)
+    :int(number) => expect value == :int(number)
+    :text(text) => expect value == :text(text)
+    :float(_) => expect value is not :json(_)
+    :list(_) | :object(_) => expect value is :json(_)
+  }
+}
+
+expect value_of(`" Two\n"`) == :text(" Two\n")
+
 data Line is Json { id: Int, note: Text? }
 
 test "a record's fields become columns, and none is null" {

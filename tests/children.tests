@@ -42,6 +42,19 @@ test "someone else's key is refused at any depth, and under a new parent" {
   }
 }
 
+test "a refusal's path leads to the row that caused it" (positions: List<u8>) {
+  var body = `{"id": 99}`, steps = List<Text>()
+  for position in [u8(2)] + positions.first_items(10) {
+    body = `{"items": [` + `{}, `.repeat(position) + body + `, {}]}`
+    steps.insert(0, "items[{position}]")
+  }
+
+  expect plan_stored(menu_schema(), menu_rows(), body) fails Refused {
+    path: steps.join("."),
+    reason: :not_owned,
+  }
+}
+
 test "a refusal doesn't show what someone else's row holds" {
   body = each(`{"lines": [{"id": 20, "price": 5}]}`, `{"lines": [{"id": 20, "price": 6}]}`)
   expect save(body) fails Refused { path: "lines[0]", reason: :not_owned }
