@@ -1,22 +1,28 @@
 # Notes
 
 ## Open questions about the spec
+- **May a child move to another relation of its table, out of one that says `:refuse` or `:keep`?** Today it may. If the other says `:delete`, a client can move the child in one edit and delete it in the next. The alternative is to refuse such a move.
+- **May a linked record that the caller didn't pass in be sent back with its columns?** Today it may not, since they can't be checked. So an order with a tag that its user may no longer link only goes back unchanged if that tag is sent as a key. The alternative is to ignore those columns, even if the client changed them.
 - **May a child move out of a list that was left out?** Today it may: naming it under its new parent is what moves it. A move isn't a removal, so no policy applies to it.
 - **May a child move from one order to another?** Today it may not. It can only move between parents inside the one that was submitted, and any other key is someone else's.
 - **What happens to the children of a deleted row?** Today each follows its own relation's policy. Under `:keep` or `:refuse` the edit is refused, since the child could neither stay nor go.
 - **May a client choose a new row's key?** Today it may not. The package can't tell an unused key from someone else's, so it refuses both.
+- **May a parent link itself, if its table is also shared?** Today it may, as in an employee who is their own manager. Its row is always passed in, so the caller can't withhold it.
+- **Should a row have to spell out its null columns?** Today a missing one is null, since that's how a record is written. So a parent column that's misspelled, or holds `"7"` for the key `7`, hides the child from its policy, and nothing reports it.
 
 ## Rules that must always hold
 1. Nobody can change, take or delete my rows by putting their keys in an edit of something else.
-2. A list that I leave out loses nothing, and a list that I send, even an empty one, loses just what its policy says.
+2. Unless I move a child or delete its parent, a list that I leave out loses nothing, and a list that I send, even an empty one, loses just what its policy says.
 3. A shared record is never deleted.
 4. Sending back what's stored writes nothing.
 5. A child that I move keeps its key and its own children, even if I delete its old parent.
 6. The writes can be run in order: none uses a key that doesn't exist yet, or leaves a row pointing at a deleted one.
+7. Nobody can use up the server's memory with a small body.
 
 ## Other rules
 - A key is one column, and is an Int or a text. `7` and `"7"` are different keys.
 - Numbers are compared by value, so 9.50 is 9.5. A column that holds a list or an object is compared as JSON, whatever the order of its members. Dates are texts, and are compared as such.
+- A value is written in one spelling: an object's members are sorted, 1.0 is 1, and 0.0000001 is 1e-7.
 - The order of a list isn't saved. A caller who needs it declares a column for the position.
 - A null in place of a list is refused, since it could mean either "left out" or "empty".
 - An owned child that's mentioned twice is refused. A shared key that's repeated counts once.
@@ -27,4 +33,4 @@
 - A link that's already stored may be sent back by its key, even if the caller didn't pass in its record.
 - A deleted row loses its links, whatever their policy. A detached row keeps its links and its children.
 - In one schema, a table can't be both owned and shared, and a join table serves one relation.
-- A plan fails with `BadRows` if one of the parent's rows has two owners, is its own ancestor, or has two children in a single relation.
+- A plan fails with `BadRows` if a row below the parent has two owners, or if one of the parent's rows is its own ancestor or has two children in a single relation.

@@ -54,20 +54,21 @@ A schema describes one kind of edit, starting from its root table. A client may 
 
 ## What's left to you
 - **Authorize the parent's key,** and validate column values. The package doesn't know their types, or which are required.
-- **Pass whole rows:** the parent, all that it owns at any depth, and their join rows. A row that you leave out counts as not stored, and a column as null. Other parents' rows do no harm.
-- **Pass only the shared records that this user may link.** `submission.shared_keys("tags")` says which were asked for. If the root table is also shared, that goes for the other parents too.
+- **Pass whole rows:** the parent, all that it owns at any depth, and their join rows. A row that you leave out counts as not stored, and a column as null, so a misspelled `parent_column` finds no children. Other parents' rows do no harm, if they fit the schema.
+- **Pass only the shared records that this user may link.** `submission.shared_keys("tags")` says which were asked for. If the root table is also shared, that goes for the other parents too. A linked record that you don't pass in can be sent back by its key, but not with its columns.
 - **Load, plan and write in one transaction,** with the parent locked. A plan is only right for the rows that it was made from.
-- **Defer a unique constraint on what surviving rows can trade,** such as a position or a single child's parent column. Foreign keys can be checked at once. The order is unlinks, removals, inserts and updates, links, and last the deletes that had to wait for a child to move out.
+- **Defer a unique constraint on what rows can trade,** such as a position or a single child's parent column. Foreign keys can be checked at once. The order is unlinks, removals, inserts and updates, links, and last the deletes that had to wait for a child to move out. A row that waits still holds its unique values while its replacement is inserted.
 
 ## What's proved, and what's tested
 These are proved of every plan, for any schema, rows and submission. A row is *the parent's* if it's the one whose key you gave, or has a chain of owners to it in your rows.
 - **Ownership.** Each stored child that's mentioned, and each row that's updated, deleted or loses a link, is the parent's.
 - **Removals.** A row that's mentioned is never deleted. One that isn't is left alone, unless its list was sent or its parent is deleted. Then it gets just what its policy says: a delete, an update that only clears its parent column, or nothing. There's no plan under `:refuse`, or under `:keep` if its parent is deleted.
-- **Saves.** Each new row is inserted with just its submitted cells. Each stored one is updated with just those that differ, and a null for the parent column of a relation that it leaves.
+- **Saves.** Each new row is inserted with just its submitted cells and its parent column. Each stored one is updated with just those that differ, and a null for the parent column of a relation that it leaves.
 - **Cells.** No insert or update sets a key, or a column that's neither in `columns` nor a relation's. A parent column is only set to null, a row that's the parent's or a row that the plan inserts.
 - **Links.** A stored join row is unlinked exactly when its row is deleted, or its list is sent without it under `:unlink`. One is linked exactly when a list names it and it isn't stored. There's no plan that omits a shared record under `:refuse`, or newly points at a stored one that you didn't pass in.
 - **Shared records.** No delete is in a table that the schema shares, and no unlink is in a table of records.
-- **Resubmitting.** The stored state, with any columns or lists left out, writes nothing, and `plan` never fails it with `Refused`.
+- **Resubmitting.** The stored state, with any columns or lists left out, writes nothing, and `plan` never fails it with `Refused`. That assumes that you passed in each shared record whose columns are sent.
+- **Stored pointers.** There's no plan if a parent column, or a column that points at a shared record, holds anything but a key or null.
 - **Order.** Inserts are numbered from 0, a placeholder is only used after its insert, and `resolve` replaces it with the key at that position. A row is only deleted after the unlinks, and after each of its stored children is deleted, detached or moved.
 
 It's also proved that a submission says what its body does. It has just the rows that are nested in the body, each under its parent, with the keys, columns and lists that its object has. So a list counts as left out exactly when its field is missing. That proof takes the `json` package's word for what a field or a list holds, and assumes that turning one JSON value into a `Value` is right and doesn't panic.
@@ -76,10 +77,11 @@ The claims are at the top of `plan` in src/plan.stet and on `for_stored` and `fo
 
 These are only tested:
 - Turning JSON values and your records into `Value`s and `Row`s, and `shared_keys`.
-- That a well-formed body is read, that sound rows don't fail with `BadRows`, and that a fair edit is accepted if it changes something.
+- That a well-formed body is read, that rows which form a tree don't fail with `BadRows`, and that a fair edit is accepted if it changes something.
 - That an unknown field, a changed read-only column, a malformed key or a repeated child is refused, and each refusal's path and reason.
-- That no write appears twice, and that removals come before inserts where they can.
+- That no object is read twice, that no write appears twice, and that removals come before inserts where they can.
 - That other parents' rows don't change a plan or a refusal.
+- That memory grows in step with the body, whatever its depth, its width and the length of its keys.
 
 Besides examples, thousands of random edits, in one fixed schema and in random ones, are compared with plain models, on storages that check their foreign keys after each write.
 
