@@ -15,6 +15,7 @@ pub data Links { added: List<Link> = [], removed: List<Link> = [] }
 pub fn plan(submission: Submission, stored: Stored, deleted: [RowId]) -> Links fails Refused {
   proved require identical(stored.schema, submission.schema)
   claim if succeeds { rules.only_adds_passed_records(submission, stored.rows) }
+  claim if succeeds { rules.matches_passed_records(submission, stored.rows) }
   claim if succeeds { rules.omits_no_required_link(submission, stored.rows) }
   claim if succeeds { result.are_right(submission, stored.rows, deleted) }
   claim if rules.has_stored_links(submission, stored.rows) and deleted.is_empty() {
@@ -44,6 +45,12 @@ fn changes(parent: Entry, list: SharedList, stored: Stored) -> Links {
   proved require stored.schema.shares(parent.table, list.relation)
   claim if succeeds {
     rules.adds_passed_records(stored.schema, stored.rows, parent, list)
+  }
+
+  claim if succeeds {
+    every mention in list.mentions {
+      rules.matches_if_passed(stored.schema, stored.rows, list.relation.table, mention)
+    }
   }
 
   claim if succeeds {
@@ -92,9 +99,13 @@ fn check_mention(mention: SharedMention, table: Str, linked: Set<Key>, stored: S
     linked.has(named) or rules.is_stored(stored.schema, stored.rows, RowId { table, key: named })
   }
 
+  claim if succeeds {
+    rules.matches_if_passed(stored.schema, stored.rows, table, mention)
+  }
+
   claim if mention.identity is :stored(kept)
       and linked.has(kept)
-      and rules.holds_all(stored.schema, stored.rows, table, mention.identity, mention.echoes) {
+      and rules.matches_if_passed(stored.schema, stored.rows, table, mention) {
     succeeds
   }
 

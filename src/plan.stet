@@ -79,7 +79,11 @@ pub fn plan(submission: Submission, rows: [Row]) -> List<Write> fails Refused | 
   claim if succeeds { rules.omits_no_required_link(submission, rows) }
   claim if succeeds { rules.only_adds_passed_records(submission, rows) }
 
-  // Sending back what's stored writes nothing, and is never refused.
+  // Nor is there one if the columns that are sent with a shared record differ from those passed in.
+  claim if succeeds { rules.matches_passed_records(submission, rows) }
+
+  // Sending back what's stored writes nothing, and is never refused, whichever of its shared
+  // records are left out of the rows.
   claim if rules.is_stored_state(submission, rows) {
     fails BadRows or succeeds and result.is_empty()
   }

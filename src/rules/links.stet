@@ -158,7 +158,7 @@ pub spec fn has_stored_links(submission: Submission, rows: [Row]) -> Bool {
   }
 }
 
-// Whether it names just the records that its row points at, with no column changed.
+// Whether it names just the records that its row points at, and changes none that was passed in.
 pub spec fn is_stored_list(schema: Schema, rows: [Row], entry: Entry, list: SharedList) -> Bool {
   :stored(parent_key) = entry.identity else return false
   parent = RowId { table: entry.table, key: parent_key }
@@ -166,6 +166,28 @@ pub spec fn is_stored_list(schema: Schema, rows: [Row], entry: Entry, list: Shar
     list.names(:stored(key)) == is_linked(schema, rows, parent, list.relation.via, key)
   })
     and every mention in list.mentions {
-      holds_all(schema, rows, list.relation.table, mention.identity, mention.echoes)
+      matches_if_passed(schema, rows, list.relation.table, mention)
     }
+}
+
+pub spec fn matches_passed_records(submission: Submission, rows: [Row]) -> Bool {
+  opaque
+  every entry in submission.entries {
+    every list in entry.shared_lists {
+      every mention in list.mentions {
+        matches_if_passed(submission.schema, rows, list.relation.table, mention)
+      }
+    }
+  }
+}
+
+pub spec fn matches_if_passed(
+  schema: Schema,
+  rows: [Row],
+  table: Text,
+  mention: SharedMention,
+) -> Bool {
+  if mention.identity is :stored(key) and is_stored(schema, rows, RowId { table, key }) {
+    holds_all(schema, rows, table, mention.identity, mention.echoes)
+  }
 }

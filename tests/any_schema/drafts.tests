@@ -19,7 +19,7 @@ pub type Form = stored | new | key_only
 
 // Plans the edit, with the stored rows in a random order.
 pub fn Draft.plan(self, world: World, edit rng: Rng) -> List<Write> {
-  var rows = world.stored.rows(world.schema)
+  var rows = world.passed_in().rows(world.schema)
   rng.shuffle(edit rows)
   nested.plan(@submission(world.schema), rows)
 }

@@ -34,16 +34,15 @@ test "the answer is the same with just the parent's rows and the shared records 
     submission = draft.submission(world.schema) catch Refused(_) { continue }
     needed = needed_rows(world, draft.id, submission)
     expect answer(submission, needed.rows(world.schema))
-      == answer(submission, world.stored.rows(world.schema))
+      == answer(submission, world.passed_in().rows(world.schema))
   }
 }
 
 fn needed_rows(world: World, root: RowId, submission: Submission) -> Storage {
   family = [root] + world.stored.descendants(world.schema, root)
   var needed = Storage {
-    records: world.stored.records.filter(
-      (id, _) => family.has(id) or submission.shared_keys(id.table).has(id.key)
-    ),
+    records: world.passed_in().records
+      .filter((id, _) => family.has(id) or submission.shared_keys(id.table).has(id.key)),
   }
 
   for id in family {
@@ -106,7 +105,8 @@ fn Editor.edited(edit self, edit rng: Rng, take draft: Draft, depth: Int) -> Dra
   for relation in table.shares {
     if one_in(edit rng, 2) { continue }
     count = rng.below(if relation.via is :column(_) { 2 } else { 4 })
-    draft.relations[relation.field] = List.filled_by(count, _ => @shared_record(edit rng, relation))
+    draft.relations[relation.field] =
+      List.filled_by(count, _ => @shared_record(edit rng, draft.id, relation))
   }
 
   for relation in table.owns {
@@ -149,10 +149,22 @@ fn Editor.child(edit self, edit rng: Rng, relation: OwnedRelation) -> Draft {
   @new_row(edit rng, table)
 }
 
-fn Editor.shared_record(edit self, edit rng: Rng, relation: SharedRelation) -> Draft {
+fn Editor.shared_record(
+  edit self,
+  edit rng: Rng,
+  parent: RowId,
+  relation: SharedRelation,
+) -> Draft {
   table = relation.table
   if one_in(edit rng, if relation.can_create { 4 } else { 60 }) {
     var draft = @new_row(edit rng, table)
+    @fill_columns(edit rng, edit draft)
+    return draft
+  }
+
+  linked = @world.stored.linked(parent, relation).map(key => RowId { table, key })
+  if one_in(edit rng, 2) and rng.choice(linked) is some(id) and @world.withheld.has(id) {
+    var draft = Draft { id }
     @fill_columns(edit rng, edit draft)
     return draft
   }

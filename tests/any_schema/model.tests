@@ -11,6 +11,7 @@ pub data Model {
   before: Storage,
   // This only counts if there are no refusals.
   after: Storage,
+  withheld: List<RowId>,
   mentioned: List<RowId>,
   refusals: Set<Reason> = Set(),
 }
@@ -18,7 +19,14 @@ pub data Model {
 pub fn Model.new(world: World, root: Draft) -> Model {
   drafts = owned_drafts(world.schema, root)
   mentioned = drafts.filter(draft => draft.form != :new).map(draft => draft.id)
-  var model = Model { schema: world.schema, before: world.stored, after: world.stored, mentioned }
+  var model = Model {
+    schema: world.schema,
+    before: world.stored,
+    after: world.stored,
+    withheld: world.withheld,
+    mentioned,
+  }
+
   family = [root.id] + world.stored.descendants(world.schema, root.id)
   for id in mentioned {
     if mentioned.count(other => other == id) > 1 { model.refusals.add(:repeated) }
@@ -114,6 +122,8 @@ fn Model.relink(edit self, parent: RowId, relation: SharedRelation, records: [Dr
       @save(record, none)
     } else if not @before.records.has(record.id) {
       @refusals.add(:not_found)
+    } else if @withheld.has(record.id) {
+      if not @before.linked(parent, relation).has(record.id.key) { @refusals.add(:not_found) }
     } else if record.values.any((column, value) => value != @before.get(record.id, column)) {
       @refusals.add(:read_only)
     }

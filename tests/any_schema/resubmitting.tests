@@ -3,8 +3,8 @@ import random
 import ./drafts
 import ./worlds { World }
 
-test "resubmitting the stored state writes nothing, in any schema" {
-  for seed in 0..u64(500) {
+test "resubmitting the stored state writes nothing, in any schema, whatever is withheld" {
+  for seed in 0..u64(1000) {
     var rng = random.new(seed)
     world = World(edit rng)
     expect drafts.as_stored(world, world.root, edit rng).plan(world, edit rng) == []

@@ -1,14 +1,21 @@
 // Random schemas, and random rows for them. Names and keys are few and are reused from one table
 // to the next, so that code which confuses two of them is caught.
 import nested {
-  Join, Key, OwnedPolicy, OwnedRelation, RowId, Schema, SharedPolicy, SharedRelation, Table, Value,
+  Join, Key, OwnedPolicy, OwnedRelation, Row, RowId, Schema, SharedPolicy, SharedRelation, Table,
+  Value,
 }
 import random { Rng }
 
 import ./storage { Place, Storage }
 
-// `root` is the parent that's being edited.
-pub data World { schema: Schema, stored: Storage, root: RowId }
+pub data World {
+  schema: Schema,
+  stored: Storage,
+  // The parent that's being edited.
+  root: RowId,
+  // The shared records that are stored, but that the caller doesn't pass in.
+  withheld: List<RowId> = [],
+}
 
 pub const stored_keys: List<Key> = [:int(1), :int(2), :int(0), :text("1"), :text("")]
 
@@ -41,7 +48,15 @@ pub fn World.new(edit rng: Rng) -> World {
   for id in others { world.add_record(edit rng, id) }
   for id in others { world.add_links(edit rng, id) }
 
+  shared = schema.tables.values().flat_map(table => table.shares).map(relation => relation.table)
+  percent = pick(edit rng, [0, 0, 0, 0, 0, 10, 50, 100])
+  world.withheld =
+    others.filter(id => id != root and shared.has(id.table) and rng.below(100) < percent)
   world
+}
+
+pub fn World.passed_in(self) -> Storage {
+  Storage { ..@stored, records: @stored.records.filter((id, _) => not @withheld.has(id)) }
 }
 
 fn World.add_record(edit self, edit rng: Rng, id: RowId) {
