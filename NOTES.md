@@ -2,7 +2,6 @@
 
 ## Open questions about the spec
 - **May a child move to another relation of its table, out of one that says `:refuse` or `:keep`?** Today it may. If the other says `:delete`, a client can move the child in one edit and delete it in the next. The alternative is to refuse such a move.
-- **May a linked record that the caller didn't pass in be sent back with its columns?** Today it may not, since they can't be checked. So an order with a tag that its user may no longer link only goes back unchanged if that tag is sent as a key. The alternative is to ignore those columns, even if the client changed them.
 - **May a child move out of a list that was left out?** Today it may: naming it under its new parent is what moves it. A move isn't a removal, so no policy applies to it.
 - **May a child move from one order to another?** Today it may not. It can only move between parents inside the one that was submitted, and any other key is someone else's.
 - **What happens to the children of a deleted row?** Today each follows its own relation's policy. Under `:keep` or `:refuse` the edit is refused, since the child could neither stay nor go.
@@ -14,10 +13,11 @@
 1. Nobody can change, take or delete my rows by putting their keys in an edit of something else.
 2. Unless I move a child or delete its parent, a list that I leave out loses nothing, and a list that I send, even an empty one, loses just what its policy says.
 3. A shared record is never deleted.
-4. Sending back what's stored writes nothing.
+4. Sending back what's stored is accepted and writes nothing, whichever linked shared records I leave out of the rows.
 5. A child that I move keeps its key and its own children, even if I delete its old parent.
 6. The writes can be run in order: none uses a key that doesn't exist yet, or leaves a row pointing at a deleted one.
 7. Nobody can use up the server's memory with a small body.
+8. Nobody gains a link to a stored record that I didn't pass in.
 
 ## Other rules
 - A key is one column, and is an Int or a text. `7` and `"7"` are different keys.
@@ -28,9 +28,8 @@
 - An owned child that's mentioned twice is refused. A shared key that's repeated counts once.
 - A key in the body that differs from the caller's is refused.
 - A read-only column that a relation sets, such as `order_id`, may be sent with its old value or its new one. The new one is null if the row moves to another relation.
-- Columns that are sent with a stored shared record have to match it. Its own relations can't be sent.
+- Columns that are sent with a shared record have to match it, if it was passed in. An unknown field, or one of its own relations, is refused either way.
 - The root table may also be a shared one, as when an employee has a manager. The submitted parent is then the only one of its rows that can change.
-- A link that's already stored may be sent back by its key, even if the caller didn't pass in its record.
 - A deleted row loses its links, whatever their policy. A detached row keeps its links and its children.
 - In one schema, a table can't be both owned and shared, and a join table serves one relation.
 - A plan fails with `BadRows` if a row below the parent has two owners, or if one of the parent's rows is its own ancestor or has two children in a single relation.

@@ -55,7 +55,7 @@ A schema describes one kind of edit, starting from its root table. A client may 
 ## What's left to you
 - **Authorize the parent's key,** and validate column values. The package doesn't know their types, or which are required.
 - **Pass whole rows:** the parent, all that it owns at any depth, and their join rows. A row that you leave out counts as not stored, and a column as null, so a misspelled `parent_column` finds no children. Other parents' rows do no harm, if they fit the schema.
-- **Pass only the shared records that this user may link.** `submission.shared_keys("tags")` says which were asked for. If the root table is also shared, that goes for the other parents too. A linked record that you don't pass in can be sent back by its key, but not with its columns.
+- **Pass only the shared records that this user may link.** `submission.shared_keys("tags")` says which were asked for. If the root table is also shared, that goes for the other parents too. A row that's already linked to a record that you don't pass in can keep it, and any columns that are sent with that record are ignored.
 - **Load, plan and write in one transaction,** with the parent locked. A plan is only right for the rows that it was made from.
 - **Defer a unique constraint on what rows can trade,** such as a position or a single child's parent column. Foreign keys can be checked at once. The order is unlinks, removals, inserts and updates, links, and last the deletes that had to wait for a child to move out. A row that waits still holds its unique values while its replacement is inserted.
 
@@ -66,8 +66,8 @@ These are proved of every plan, for any schema, rows and submission. A row is *t
 - **Saves.** Each new row is inserted with just its submitted cells and its parent column. Each stored one is updated with just those that differ, and a null for the parent column of a relation that it leaves.
 - **Cells.** No insert or update sets a key, or a column that's neither in `columns` nor a relation's. A parent column is only set to null, a row that's the parent's or a row that the plan inserts.
 - **Links.** A stored join row is unlinked exactly when its row is deleted, or its list is sent without it under `:unlink`. One is linked exactly when a list names it and it isn't stored. There's no plan that omits a shared record under `:refuse`, or newly points at a stored one that you didn't pass in.
-- **Shared records.** No delete is in a table that the schema shares, and no unlink is in a table of records.
-- **Resubmitting.** The stored state, with any columns or lists left out, writes nothing, and `plan` never fails it with `Refused`. That assumes that you passed in each shared record whose columns are sent.
+- **Shared records.** No delete is in a table that the schema shares, and no unlink is in a table of records. There's no plan if a column that's sent with a shared record differs from the one that you passed in.
+- **Resubmitting.** The stored state, with any columns or lists left out, writes nothing, and `plan` never fails it with `Refused`. That holds whichever linked shared records you leave out of the rows, and whatever is sent in their columns.
 - **Stored pointers.** There's no plan if a parent column, or a column that points at a shared record, holds anything but a key or null.
 - **Order.** Inserts are numbered from 0, a placeholder is only used after its insert, and `resolve` replaces it with the key at that position. A row is only deleted after the unlinks, and after each of its stored children is deleted, detached or moved.
 

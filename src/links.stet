@@ -110,9 +110,11 @@ fn check_mention(mention: SharedMention, table: Str, linked: Set<Key>, stored: S
   }
 
   :stored(key) = mention.identity else return
-  if linked.has(key) and mention.echoes.is_empty() { return }
+  row = stored.records.get(RowId { table, key }) else {
+    if linked.has(key) { return }  // There's nothing to compare its columns with.
+    fail mention.path.refusal(:not_found)
+  }
 
-  row = stored.records.get(RowId { table, key }) else fail mention.path.refusal(:not_found)
   for column, value in mention.echoes {
     if value != row.get(column) { fail mention.path.with_field(column).refusal(:read_only) }
   }

@@ -94,7 +94,8 @@ test "a shared record can't be changed, and its hidden columns can't be guessed"
     reason: :read_only,
   }
 
-  expect save(`{"tags": [{"id": 6, "label": "bats"}]}`) fails Refused { reason: :not_found, .. }
+  expect save(`{"tags": [{"id": 6, "label": "bats"}]}`)
+    == ["unlink post_tags (post_id=1, tag_id=5)"]
   expect save(`{"author": {"id": "ann", "pin": 1234}}`) fails Refused { reason: :unknown_field, .. }
 }
 

@@ -166,7 +166,8 @@ pub spec fn is_stored_list(schema: Schema, rows: [Row], entry: Entry, list: Shar
     list.names(:stored(key)) == is_linked(schema, rows, parent, list.relation.via, key)
   })
     and every mention in list.mentions {
-      matches_if_passed(schema, rows, list.relation.table, mention)
+      mention.identity is :stored(_)
+        and matches_if_passed(schema, rows, list.relation.table, mention)
     }
 }
 
