@@ -76,11 +76,7 @@ pub fn menu_rows() -> List<Row> {
 }
 
 // An order has three lists of lines, and tags. A line has options and a product.
-pub fn shipping_schema(
-  shipped: OwnedPolicy = :refuse,
-  returned: OwnedPolicy = :refuse,
-  saved: OwnedPolicy = :delete,
-) -> Schema {
+pub fn shipping_schema(shipped: OwnedPolicy = :refuse, saved: OwnedPolicy = :delete) -> Schema {
   order_tags = Join { table: "order_tags", parent_column: "order_id", shared_column: "tag_id" }
   tags = SharedRelation { field: "tags", table: "tags", via: :join(order_tags), omitted: :unlink }
   options = OwnedRelation {
@@ -97,7 +93,7 @@ pub fn shipping_schema(
     omitted: :unlink,
   }
 
-  lists = [lines_in("shipped", shipped), lines_in("returned", returned), lines_in("saved", saved)]
+  lists = [lines_in("shipped", shipped), lines_in("returned", :refuse), lines_in("saved", saved)]
   Schema("orders", [
     Table { name: "orders", columns: ["note"], owns: lists, shares: [tags] },
     Table { name: "lines", owns: [options], shares: [product] },
