@@ -40,6 +40,12 @@ pub fn plan(submission: Submission, rows: [Row]) -> List<Write> fails Refused | 
   // that stays. Under `:refuse` there's no plan.
   claim if succeeds { rules.honors_policies(submission, rows, result) }
 
+  // A child under `:refuse` or `:keep` isn't deleted or detached, and ends up under one of those
+  // again, so the next edit can't remove it either.
+  claim if succeeds {
+    rules.keeps_children_protected(submission.schema, rows, result)
+  }
+
   // Leaving out every list deletes nothing.
   claim if succeeds and submission.owned_lists.is_empty() {
     every write in result { write is not :delete(_) }

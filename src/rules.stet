@@ -1,6 +1,13 @@
 // The terms that a plan's claims are written in. They look at the caller's rows and the submission,
 // and share none of the planning code's indexes or decisions.
-part proofs/cells, rules/body, rules/cells, rules/links, rules/nesting, rules/removals, rules/saves
+part proofs/cells
+part rules/body
+part rules/cells
+part rules/links
+part rules/moves
+part rules/nesting
+part rules/removals
+part rules/saves
 
 import json
 

@@ -99,6 +99,12 @@ fn is_in_box_1(stored: Warehouse, key: Int) -> Bool {
 fn Model.fill(edit self, place: Place, drafts: [Draft]) fails ModelRefuses {
   for draft in drafts {
     was = @before.items.get(draft.key) else Item {}
+    if was.place is some(old_place)
+        and @policies.owned[Int(old_place.slot)] is :refuse | :keep
+        and @policies.owned[Int(place.slot)] is :delete | :detach {
+      fail ModelRefuses {}
+    }
+
     old_color = Set.of(tag_keys.filter(tag => tag == was.color))
     @after.items[draft.key] = Item {
       place,

@@ -56,11 +56,13 @@ pub spec fn is_safe_cell(
 
 pub spec fn is_set_by_relation(schema: Schema, table: Table, column: Text) -> Bool {
   (any relation in table.shares { relation.via == :column(column) })
-    or any _, parent in schema.tables {
-      any relation in parent.owns {
-        relation.table == table.name and relation.parent_column == column
-      }
-    }
+    or is_parent_column(schema, table.name, column)
+}
+
+pub spec fn is_parent_column(schema: Schema, table: Text, column: Text) -> Bool {
+  any _, parent in schema.tables {
+    any relation in parent.owns { relation.table == table and relation.parent_column == column }
+  }
 }
 
 pub spec fn is_null_or_new(writes: [Write], table: Text, cell: Cell) -> Bool {

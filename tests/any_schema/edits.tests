@@ -24,6 +24,32 @@ test "an edit leaves what the model says, or is refused for one of its reasons, 
 // `stet test --for` gives this one other seeds each time.
 test "an edit agrees with the model from any seed" (seed: u64) { _ = try_edit(seed) }
 
+test "no series of edits removes a child that starts under :refuse or :keep" {
+  set_time_limit(120s)
+  var saved = 0
+  for seed in 0..u64(500) {
+    var rng = random.new(seed)
+    var world = World(edit rng)
+    protected = world.stored.records.keys()
+      .filter(id => world.stored.policy_of(world.schema, id) is some(:refuse | :keep))
+    if protected.is_empty() { continue }
+
+    for step in 1..=8 {
+      // The root table may be owned too, so another of its rows may reach the same children.
+      roots = world.passed_in().ids_in(world.schema.root)
+      if one_in(edit rng, 4) { world.root = pick(edit rng, roots) }
+
+      var editor = Editor { ..Editor(world, edit rng), last_new_key: 1000 * step }
+      writes = editor.root(edit rng).plan(world, edit rng) catch Refused(_) { continue }
+      world.stored.run(world.schema, writes)
+      expect protected.filter(id => world.stored.policy_of(world.schema, id) is none) == []
+      saved += 1
+    }
+  }
+
+  expect saved > 500
+}
+
 // So neither a plan nor a refusal can show what anyone else has stored.
 test "the answer is the same with just the parent's rows and the shared records that it asks for" {
   for seed in 0..u64(1000) {

@@ -87,6 +87,11 @@ fn Model.check_read_only(edit self, draft: Draft) {
 }
 
 fn Model.move(edit self, id: RowId, place: Place) {
+  if @before.policy_of(@schema, id) is some(:refuse | :keep)
+      and place.relation.omitted is :delete | :detach {
+    @refusals.add(:cant_remove)
+  }
+
   for relation in @schema.tables.values().flat_map(table => table.owns) {
     if relation.table == id.table { @after.set(id, relation.parent_column, :null) }
   }

@@ -1,6 +1,8 @@
 // A strict storage for any schema, which checks each write as a database would.
 import json
-import nested { Join, Key, OwnedRelation, Row, RowId, Schema, SharedRelation, Value, Write }
+import nested {
+  Join, Key, OwnedPolicy, OwnedRelation, Row, RowId, Schema, SharedRelation, Value, Write,
+}
 
 // A record has no entry for a column that's null.
 pub data Storage { records: Map<RowId, Map<Text, Value>> = Map(), links: Set<JoinRow> = Set() }
@@ -28,6 +30,19 @@ pub fn Storage.descendants(self, schema: Schema, parent: RowId) -> List<RowId> {
   schema.tables[parent.table].owns
     .flat_map(relation => @children(Place { parent, relation }))
     .flat_map(child => [child] + @descendants(schema, child))
+}
+
+// The policy that a row is stored under, or none if it has no owner or isn't stored.
+pub fn Storage.policy_of(self, schema: Schema, id: RowId) -> OwnedPolicy? {
+  for _, table in schema.tables {
+    for relation in table.owns {
+      if relation.table == id.table and @get(id, relation.parent_column) != :null {
+        return relation.omitted
+      }
+    }
+  }
+
+  none
 }
 
 pub fn Storage.linked(self, parent: RowId, relation: SharedRelation) -> List<Key> {
