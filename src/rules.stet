@@ -13,9 +13,7 @@ import json
 
 import ./family { Owner, belongs_to, is_owned_by }
 import ./schema { Join, OwnedRelation, Schema, SharedRelation, Table, Via }
-import ./submission {
-  Entry, Identity, SharedList, SharedMention, Submission, is_declared, points_at_parent,
-}
+import ./submission { Entry, Identity, SharedList, SharedMention, Submission, is_declared }
 import ./values { Key, Row, RowId, Value, from_json }
 import ./writes { Cell, Link, Write, deletes, updates }
 

@@ -53,9 +53,9 @@ pub data Entry {
   path: BodyPath,
   table: Text,
   identity: Identity,
-  // The cell that points at its parent. Siblings share it, since a client may send a key of any
-  // length.
-  placement: Frozen<Map<Text, Cell>>,
+  // This is none for the root and for a shared record. Siblings share it, since a client may send a
+  // key of any length.
+  placement: Frozen<Placement>?,
   // The cells that its own fields set.
   own_cells: Map<Text, Cell>,
   // What the client sent for columns that it can't change.
@@ -63,6 +63,9 @@ pub data Entry {
   shared_lists: List<SharedList>,
   source: ProofOnly<Source>,
 }
+
+// The parent and the relation that a child was submitted under.
+pub data Placement { parent: Identity, relation: OwnedRelation }
 
 // What was submitted for one row's shared relation.
 pub data SharedList { path: BodyPath, relation: SharedRelation, mentions: List<SharedMention> }
@@ -77,13 +80,16 @@ pub data SharedMention {
 
 // What the column should hold afterward, or none if it's left as it is.
 pub spec fn Entry.cell(self, column: Text) -> Cell? {
-  @own_cells.get(column) else @placement.get(column)
+  if @own_cells.get(column) is some(cell) { return cell }
+  placement = try @placement
+  if placement.relation.parent_column == column { placement.parent.cell() } else { none }
 }
 
 pub fn Entry.cells(self) -> Map<Text, Cell> {
   claim every column: Text { result.get(column) == @cell(column) }
 
-  var cells = copy @placement.value
+  var cells = Map<Text, Cell>()
+  if @placement is some(place) { cells[place.relation.parent_column] = place.parent.cell() }
   for column, cell in @own_cells { cells[column] = cell }
   cells
 }
@@ -168,38 +174,39 @@ fn read_root(schema: Schema, key: Key?, body: json.Node) -> Submission {
     root: key.map(each => RowId { table: schema.root, key: each }),
   }
 
-  _ = submission.add_row(table, item, key, Frozen.of(Map()))
+  _ = submission.add_row(table, item, key, placement: none)
   submission
 }
 
-// Adds a row and all that's nested in it. `placement` has the cell that points at its parent.
+// Adds a row and all that's nested in it.
 fn Submission.add_row(
   edit self,
   table: Table,
   item: Item,
   key: Key?,
-  placement: Frozen<Map<Text, Cell>>,
+  placement: Frozen<Placement>?,
 ) -> Identity fails Refused {
   spec source = Source { node: item.node, table }
 
-  proved require table.has_safe_relations(@schema.tables),
-    can_resolve(placement.value, @new_row_count)
-  proved require is_declared(@schema, table),
-    are_known_cells(@entries, @schema, table.name, placement.value, [])
-  proved require every column, _ in placement { not table.has_own_column(column) }
+  proved require table.has_safe_relations(@schema.tables), is_declared(@schema, table)
+  proved require if placement is some(place) {
+    place.is_known(@entries, @schema, table.name)
+      and not table.has_own_column(place.relation.parent_column)
+  }
+
   claim @extends(old self)
 
   claim if succeeds { result.key() == key and @is_complete_since(old self) }
   claim if succeeds {
     any entry in @entries {
-      entry.is_from(source, result) and entry.is_placed_by(placement.value)
+      entry.is_from(source, result) and entry.is_placed_by(placement)
     }
   }
 
   claim if succeeds {
     every entry in @entries {
       @accounts_for(entry, old self)
-        or entry.is_from(source, result) and entry.is_placed_by(placement.value)
+        or entry.is_from(source, result) and entry.is_placed_by(placement)
     }
   }
 
@@ -222,7 +229,7 @@ fn Submission.add_row(
     source: proof_only(source),
   }
 
-  prove row.is_placed_by(placement.value)
+  prove row.is_placed_by(placement)
   prove rules.matches_its_object(@schema, row)
   spec with_records = self
   @add_entry(row)
@@ -297,21 +304,14 @@ fn Submission.add_owned_lists(edit self, table: Table, item: Item, parent: Ident
 
 fn Submission.add_children(edit self, parent: Identity, relation: OwnedRelation, list: Item)
     fails Refused {
-  proved require points_at_parent(
-    @entries,
-    @schema,
-    relation.table,
-    relation.parent_column,
-    parent.cell(),
-  )
+  proved require Placement { parent, relation }.is_known(@entries, @schema, relation.table)
   claim @extends(old self)
   claim if succeeds { rules.has_rows_of(self, list.node, parent, relation) }
   claim if succeeds { @is_complete_since(old self) }
   claim if succeeds { @adds_rows_of(list.node, parent, relation, old self) }
 
   table = @schema.tables[relation.table]
-  placement: Frozen<Map<Text, Cell>> =
-    Frozen.of(Map.of_pairs([(relation.parent_column, parent.cell())]))
+  placement = Frozen.of(Placement { parent, relation })
   children = list.items(relation.is_single)
   for at, child in children {
     invariant @extends(old self) and @is_complete_since(old self)
@@ -402,7 +402,7 @@ fn Submission.read_mention(
     echoes = item.values(table.columns + table.read_only)
     :stored(key)
   } else if relation.can_create {
-    @add_row(table, item, none, Frozen.of(Map()))
+    @add_row(table, item, none, placement: none)
   } else {
     fail item.path.refusal(:cant_create)
   }

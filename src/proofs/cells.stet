@@ -65,9 +65,7 @@ proof fn submitted_cell_is_safe(
   is_safe =
     is_safe_cell(submission.schema, rows, submission.root, writes, entry.table, column, cell)
   prove if submission.schema.has_column(entry.table, column) { is_safe }
-  prove if points_at_parent(submission.entries, submission.schema, entry.table, column, cell) {
-    is_safe
-  }
+  prove if not entry.own_cells.has(column) { is_safe }
 
   prove every list in entry.shared_lists {
     if list.sets(column, cell) and cell.key() is some(key) {

@@ -16,7 +16,7 @@ pub spec fn count_new(entries: [Entry]) -> Int { entries.count(entry => entry.id
 
 // Whether it can be written after this many new rows.
 pub spec fn Entry.can_follow(self, new_rows: Int) -> Bool {
-  can_resolve(@placement.value, new_rows)
+  (if @placement is some(place) { place.parent.cell().is_known_after(new_rows) })
     and can_resolve(@own_cells, new_rows)
     and if @identity is :new(number) { number == new_rows }
 }
@@ -36,38 +36,17 @@ spec fn Submission.extends(self, earlier: Submission) -> Bool {
 
 // Whether each cell is a declared column, or points at a shared record or at another entry.
 spec fn Entry.has_known_cells(self, entries: [Entry], schema: Schema) -> Bool {
-  are_known_cells(entries, schema, @table, @placement.value, [])
-    and are_known_cells(entries, schema, @table, @own_cells, @shared_lists)
+  (if @placement is some(place) { place.is_known(entries, schema, @table) })
+    and (every column, cell in @own_cells {
+      schema.has_column(@table, column) or any list in @shared_lists { list.sets(column, cell) }
+    })
     and every list in @shared_lists { have_entries(list.mentions, list.relation.table, entries) }
 }
 
-spec fn are_known_cells(
-  entries: [Entry],
-  schema: Schema,
-  table: Text,
-  cells: Map<Text, Cell>,
-  lists: [SharedList],
-) -> Bool {
-  every column, cell in cells {
-    schema.has_column(table, column)
-      or points_at_parent(entries, schema, table, column, cell)
-      or any list in lists { list.sets(column, cell) }
-  }
-}
-
-pub spec fn points_at_parent(
-  entries: [Entry],
-  schema: Schema,
-  table: Text,
-  column: Text,
-  cell: Cell,
-) -> Bool {
-  any parent in entries {
-    parent.identity.cell() == cell and any relation: OwnedRelation {
-      schema.owns(parent.table, relation)
-        and relation.table == table
-        and relation.parent_column == column
-    }
+// Whether its parent has an entry, and owns rows of this table through its relation.
+spec fn Placement.is_known(self, entries: [Entry], schema: Schema, table: Text) -> Bool {
+  @relation.table == table and any parent in entries {
+    parent.identity == @parent and schema.owns(parent.table, @relation)
   }
 }
 
@@ -92,9 +71,9 @@ spec fn Entry.is_from(self, source: Source, identity: Identity) -> Bool {
   @table == source.table.name and identical(@source, source) and @identity == identity
 }
 
-spec fn Entry.is_placed_by(self, placement: Map<Text, Cell>) -> Bool {
-  identical(@placement.value, placement) and every column, _ in @own_cells {
-    not placement.has(column) and @source.table.has_own_column(column)
+spec fn Entry.is_placed_by(self, placement: Frozen<Placement>?) -> Bool {
+  identical(@placement, placement) and every column, _ in @own_cells {
+    column != placement?.relation.parent_column and @source.table.has_own_column(column)
   }
 }
 
