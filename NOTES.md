@@ -1,8 +1,7 @@
 # Notes
 
 ## Open questions about the spec
-- **May a child move to another relation of its table, out of one that says `:refuse` or `:keep`?** Today it may. If the other says `:delete`, a client can move the child in one edit and delete it in the next. The alternative is to refuse such a move.
-- **May a child move out of a list that was left out?** Today it may: naming it under its new parent is what moves it. A move isn't a removal, so no policy applies to it.
+- **May a child move out of a list that was left out?** Today it may: naming it under its new parent is what moves it.
 - **May a child move from one order to another?** Today it may not. It can only move between parents inside the one that was submitted, and any other key is someone else's.
 - **What happens to the children of a deleted row?** Today each follows its own relation's policy. Under `:keep` or `:refuse` the edit is refused, since the child could neither stay nor go.
 - **May a client choose a new row's key?** Today it may not. The package can't tell an unused key from someone else's, so it refuses both.
@@ -18,6 +17,7 @@
 6. The writes can be run in order: none uses a key that doesn't exist yet, or leaves a row pointing at a deleted one.
 7. Nobody can use up the server's memory with a small body.
 8. Nobody gains a link to a stored record that I didn't pass in.
+9. No series of edits under one schema deletes or detaches a child that starts under `:refuse` or `:keep`.
 
 ## Other rules
 - A key is one column, and is an Int or a text. `7` and `"7"` are different keys.
@@ -26,6 +26,7 @@
 - The order of a list isn't saved. A caller who needs it declares a column for the position.
 - A null in place of a list is refused, since it could mean either "left out" or "empty".
 - An owned child that's mentioned twice is refused. A shared key that's repeated counts once.
+- Someone else's key is refused as `not_owned` before any move is checked, and a move is checked before what a list omits.
 - A key in the body that differs from the caller's is refused.
 - A read-only column that a relation sets, such as `order_id`, may be sent with its old value or its new one. The new one is null if the row moves to another relation.
 - Columns that are sent with a shared record have to match it, if it was passed in. An unknown field, or one of its own relations, is refused either way.

@@ -48,6 +48,7 @@ A schema describes one kind of edit, starting from its root table. A client may 
 
 - A field that's left out changes nothing. A list that's sent, even an empty one, applies the policy to what it omits. Replacing a single row omits the old one.
 - A child with no key is new. One that's named under another parent in the same submission moves there, with its own children.
+- A child that's stored under `:refuse` or `:keep` can only move to a relation with one of those policies. Naming it under `:delete` or `:detach` is refused there with `cant_remove`, whether or not its old list was sent.
 - A shared record is only linked or unlinked. With `can_create: true`, an object with no key inserts one.
 
 `nested.Refused` is the client's mistake, and has a path and a reason that are safe to send back, as in `lines[0] doesn't belong to this record`. `BadSchema` and `BadRows` are your program's.
@@ -63,6 +64,7 @@ A schema describes one kind of edit, starting from its root table. A client may 
 These are proved of every plan, for any schema, rows and submission. A row is *the parent's* if it's the one whose key you gave, or has a chain of owners to it in your rows.
 - **Ownership.** Each stored child that's mentioned, and each row that's updated, deleted or loses a link, is the parent's.
 - **Removals.** A row that's mentioned is never deleted. One that isn't is left alone, unless its list was sent or its parent is deleted. Then it gets just what its policy says: a delete, an update that only clears its parent column, or nothing. There's no plan under `:refuse`, or under `:keep` if its parent is deleted.
+- **Moves.** A child that's stored under `:refuse` or `:keep` is never deleted. An update of it sets no parent column of a `:delete` or `:detach` relation, and only clears one if it sets another. So it's still under `:refuse` or `:keep` for the next edit.
 - **Saves.** Each new row is inserted with just its submitted cells and its parent column. Each stored one is updated with just those that differ, and a null for the parent column of a relation that it leaves.
 - **Cells.** No insert or update sets a key, or a column that's neither in `columns` nor a relation's. A parent column is only set to null, a row that's the parent's or a row that the plan inserts.
 - **Links.** A stored join row is unlinked exactly when its row is deleted, or its list is sent without it under `:unlink`. One is linked exactly when a list names it and it isn't stored. There's no plan that omits a shared record under `:refuse`, or newly points at a stored one that you didn't pass in.
@@ -80,6 +82,7 @@ These are only tested:
 - That a well-formed body is read, that rows which form a tree don't fail with `BadRows`, and that a fair edit is accepted if it changes something.
 - That an unknown field, a changed read-only column, a malformed key or a repeated child is refused, and each refusal's path and reason.
 - That no object is read twice, that no write appears twice, and that removals come before inserts where they can.
+- That a whole series of edits, each run on the last one's result, removes no child that starts under `:refuse` or `:keep`. The proof is of one edit at a time.
 - That other parents' rows don't change a plan or a refusal.
 - That memory grows in step with the body, whatever its depth, its width and the length of its keys.
 

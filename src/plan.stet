@@ -1,5 +1,5 @@
 // Compares a submission with the stored rows, and puts the writes in order.
-part proofs/plan
+part proofs/moves, proofs/plan
 
 import ./family { Family, Owner, belongs_to, has_all_that_belongs, is_owned_by }
 import ./links { Links }
@@ -111,6 +111,8 @@ pub fn plan(submission: Submission, rows: [Row]) -> List<Write> fails Refused | 
   family = Family(submission.schema, rows, submission.root)
   proof has_all_that_belongs(family, submission.schema, rows)
   check_ownership(submission, family)
+  proof stored_state_moves_nothing(submission, rows, family)
+  check_moves(submission, family)
 
   removed = removals.plan(submission, family)
   linked = links.plan(submission, stored, removed.deleted)
@@ -122,6 +124,7 @@ pub fn plan(submission: Submission, rows: [Row]) -> List<Write> fails Refused | 
   proof removals_carry_over(submission, rows, family, the_removals, the_saves, linked, planned)
   proof saves_carry_over(submission, rows, the_removals, the_saves, linked, planned)
   proof rules.saved_cells_are_safe(submission, rows, planned)
+  proof children_stay_protected(submission, rows, family, planned)
   proof moved_children_leave(submission, rows, family, the_saves)
   proof order_carries_over(submission, rows, family, the_removals, the_saves, linked, planned)
   proof links_carry_over(submission, the_removals, the_saves, linked, planned)
@@ -146,6 +149,19 @@ fn check_ownership(submission: Submission, family: Family) {
 
   for id, path in submission.paths {
     if not family.has(id) { fail path.refusal(:not_owned) }
+  }
+}
+
+// A child can't move out of protection, or the next edit could remove it.
+fn check_moves(submission: Submission, family: Family) {
+  claim succeeds == has_safe_moves(submission, family)
+
+  for entry in submission.entries {
+    if entry.placement is some(place) and place.relation.protects_children() { continue }
+
+    :stored(key) = entry.identity else continue
+    owner = family.owners.get(RowId { table: entry.table, key }) else continue  // It's the root.
+    if owner.relation.protects_children() { fail entry.path.refusal(:cant_remove) }
   }
 }
 

@@ -134,6 +134,9 @@ pub fn Schema.new(root: Str, tables: [Table]) -> Schema fails BadSchema {
   Schema { root, tables: by_name }
 }
 
+// Whether no edit may delete or detach its children.
+internal fn OwnedRelation.protects_children(self) -> Bool { @omitted is :keep | :refuse }
+
 pub fn Table.joins(self) -> List<Join> {
   @shares.filter_map(relation => if relation.via is :join(join) { join } else { none })
 }

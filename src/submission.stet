@@ -39,6 +39,9 @@ pub type Submission {
   claim every entry in @entries { use_join_tables(entry.shared_lists, @schema) }
   claim every entry in @entries { entry.has_declared_lists(@schema) }
   claim every entry in @entries { entry.has_known_cells(@entries, @schema) }
+  claim every entry in @entries {
+    if @root is some(id) and entry.is_for(id) { entry.placement is none }
+  }
   claim @new_row_count == count_new(@entries)
   claim every at, entry in @entries { entry.can_follow(count_new(@entries[..at])) }
   claim every entry in @entries { entry.identity.cell().is_known_after(@new_row_count) }
@@ -189,6 +192,10 @@ fn Submission.add_row(
   spec source = Source { node: item.node, table }
 
   proved require table.has_safe_relations(@schema.tables), is_declared(@schema, table)
+  proved require @has_read_root()
+    or placement is none
+      and (table.owns.is_empty()
+        or key is some(own) and @root == RowId { table: table.name, key: own })
   proved require if placement is some(place) {
     place.is_known(@entries, @schema, table.name)
       and not table.has_own_column(place.relation.parent_column)
@@ -278,6 +285,7 @@ fn Submission.add_owned_lists(edit self, table: Table, item: Item, parent: Ident
   spec source = Source { node: item.node, table }
 
   proved require is_declared(@schema, table), has_entry(@entries, source, parent)
+  proved require @has_read_root() or table.owns.is_empty()
   claim @extends(old self)
   claim if succeeds {
     rules.has_children_of(self, source, parent) and @is_complete_since(old self)
@@ -305,6 +313,7 @@ fn Submission.add_owned_lists(edit self, table: Table, item: Item, parent: Ident
 fn Submission.add_children(edit self, parent: Identity, relation: OwnedRelation, list: Item)
     fails Refused {
   proved require Placement { parent, relation }.is_known(@entries, @schema, relation.table)
+  proved require @has_read_root()
   claim @extends(old self)
   claim if succeeds { rules.has_rows_of(self, list.node, parent, relation) }
   claim if succeeds { @is_complete_since(old self) }
@@ -387,7 +396,7 @@ fn Submission.read_mention(
   table: Table,
   item: Item,
 ) -> SharedMention fails Refused {
-  proved require is_declared(@schema, table)
+  proved require is_declared(@schema, table), table.owns.is_empty()
   claim @extends(old self)
   claim if succeeds { rules.is_mention_in(result, item.node, table, relation) }
   claim if succeeds {
@@ -413,6 +422,7 @@ fn Submission.read_mention(
 fn Submission.add_entry(edit self, take entry: Entry) {
   proved require use_join_tables(entry.shared_lists, @schema), entry.can_follow(@new_row_count)
   proved require entry.has_declared_lists(@schema), entry.has_known_cells(@entries, @schema)
+  proved require @has_read_root() or entry.placement is none
   proved require every list in entry.shared_lists { are_known_after(list.mentions, @new_row_count) }
 
   if entry.identity is :stored(key) {

@@ -25,6 +25,11 @@ pub spec fn are_known_after(mentions: [SharedMention], new_rows: Int) -> Bool {
   every mention in mentions { mention.identity.cell().is_known_after(new_rows) }
 }
 
+// From then on, naming the root as a child is refused as a repeat.
+spec fn Submission.has_read_root(self) -> Bool {
+  if @root is some(id) { @paths.has(id) }
+}
+
 spec fn Submission.extends(self, earlier: Submission) -> Bool {
   identical(@schema, earlier.schema)
     and @root == earlier.root

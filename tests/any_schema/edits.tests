@@ -10,7 +10,7 @@ import ./worlds { World, one_in, pick, sample_values, stored_keys }
 test "an edit leaves what the model says, or is refused for one of its reasons, in any schema" {
   set_time_limit(120s)
   var saved = 0, refused = Map<Reason, Int>()
-  for seed in 0..u64(4000) {
+  for seed in 0..u64(4500) {
     if try_edit(seed) is some(reason) { refused.increment(reason) } else { saved += 1 }
   }
 
