@@ -241,7 +241,6 @@ fn Submission.add_row(
   spec with_records = self
   @add_entry(row)
   proof keeps_nesting(self, with_records)
-  prove every entry in with_records.entries { @accounts_for(entry, old self) }
   spec with_row = self
   @add_owned_lists(table, item, identity)
   proof keeps_nesting(self, with_row)

@@ -65,16 +65,6 @@ proof fn children_stay_protected(
   claim rules.keeps_children_protected(submission.schema, rows, planned)
 
   prove every write in planned {
-    every owner: Owner {
-      if write.stored_row() is some(id)
-          and is_owned_by(submission.schema, rows, id, owner)
-          and owner.relation.protects_children() {
-        submission.paths.has(id) and write is :update(_)
-      }
-    }
-  }
-
-  prove every write in planned {
     every entry in submission.entries {
       every owner: Owner {
         if write is :update(row)
