@@ -1,12 +1,7 @@
 # Notes
 
 ## Open questions about the spec
-- **May a child move out of a list that was left out?** Today it may: naming it under its new parent is what moves it.
-- **May a child move from one order to another?** Today it may not. It can only move between parents inside the one that was submitted, and any other key is someone else's.
-- **What happens to the children of a deleted row?** Today each follows its own relation's policy. Under `:keep` or `:refuse` the edit is refused, since the child could neither stay nor go.
-- **May a client choose a new row's key?** Today it may not. The package can't tell an unused key from someone else's, so it refuses both.
-- **May a parent link itself, if its table is also shared?** Today it may, as in an employee who is their own manager. Its row is always passed in, so the caller can't withhold it.
-- **Should a row have to spell out its null columns?** Today a missing one is null, since that's how a record is written. So a parent column that's misspelled, or holds `"7"` for the key `7`, hides the child from its policy, and nothing reports it.
+None.
 
 ## Rules that must always hold
 1. Nobody can change, take or delete my rows by putting their keys in an edit of something else.
@@ -26,11 +21,15 @@
 - The order of a list isn't saved. A caller who needs it declares a column for the position.
 - A null in place of a list is refused, since it could mean either "left out" or "empty".
 - An owned child that's mentioned twice is refused. A shared key that's repeated counts once.
+- A child may move out of a list that's left out. Naming it under its new parent is what moves it.
+- No child moves from one order to another. It only moves between parents inside the one that was submitted.
+- A client can't choose a new row's key. An unused key gets the same refusal as someone else's.
 - Someone else's key is refused as `not_owned` before any move is checked, and a move is checked before what a list omits.
 - A key in the body that differs from the caller's is refused.
 - A read-only column that a relation sets, such as `order_id`, may be sent with its old value or its new one. The new one is null if the row moves to another relation.
 - Columns that are sent with a shared record have to match it, if it was passed in. An unknown field, or one of its own relations, is refused either way.
 - The root table may also be a shared one, as when an employee has a manager. The submitted parent is then the only one of its rows that can change.
+- Such a parent may link itself. Its row is always passed in, so the caller can't withhold it.
 - A deleted row loses its links, whatever their policy. A detached row keeps its links and its children.
 - In one schema, a table can't be both owned and shared, and a join table serves one relation.
 - A plan fails with `BadRows` if a row below the parent has two owners, or if one of the parent's rows is its own ancestor or has two children in a single relation.

@@ -64,7 +64,7 @@ A schema describes one kind of edit, starting from its root table. A client may 
 These are proved of every plan, for any schema, rows and submission. A row is *the parent's* if it's the one whose key you gave, or has a chain of owners to it in your rows.
 - **Ownership.** Each stored child that's mentioned, and each row that's updated, deleted or loses a link, is the parent's.
 - **Removals.** A row that's mentioned is never deleted. One that isn't is left alone, unless its list was sent or its parent is deleted. Then it gets just what its policy says: a delete, an update that only clears its parent column, or nothing. There's no plan under `:refuse`, or under `:keep` if its parent is deleted.
-- **Moves.** A child that's stored under `:refuse` or `:keep` is never deleted. An update of it sets no parent column of a `:delete` or `:detach` relation, and only clears one if it sets another. So it's still under `:refuse` or `:keep` for the next edit.
+- **Moves.** A child that's stored under `:refuse` or `:keep` is never deleted. An update of it sets no parent column of a `:delete` or `:detach` relation, and only takes it out of its relation by putting it in another. So it's still under `:refuse` or `:keep` for the next edit.
 - **Saves.** Each new row is inserted with just its submitted cells and its parent column. Each stored one is updated with just those that differ, and a null for the parent column of a relation that it leaves.
 - **Cells.** No insert or update sets a key, or a column that's neither in `columns` nor a relation's. A parent column is only set to null, a row that's the parent's or a row that the plan inserts.
 - **Links.** A stored join row is unlinked exactly when its row is deleted, or its list is sent without it under `:unlink`. One is linked exactly when a list names it and it isn't stored. There's no plan that omits a shared record under `:refuse`, or newly points at a stored one that you didn't pass in.
