@@ -1,18 +1,20 @@
 # Notes
 
 ## Open questions about the spec
-None.
+1. Should a version that's sent with a shared record be ignored? It's treated like the record's other columns, as the owner asked, so one that differs from a record that was passed in is refused as `read_only`. A client can then guess the version of a record that it may link. If the root table is also shared, that record may be someone else's parent, so rule 11 has this one exception.
 
 ## Rules that must always hold
 1. Nobody can change, take or delete my rows by putting their keys in an edit of something else.
 2. Unless I move a child or delete its parent, a list that I leave out loses nothing, and a list that I send, even an empty one, loses just what its policy says.
 3. A shared record is never deleted.
-4. Sending back what's stored is accepted and writes nothing, whichever linked shared records I leave out of the rows.
+4. Sending back what's stored, with its versions or without, is accepted and writes nothing, whichever linked shared records I leave out of the rows.
 5. A child that I move keeps its key and its own children, even if I delete its old parent.
 6. The writes can be run in order: none uses a key that doesn't exist yet, or leaves a row pointing at a deleted one.
 7. Nobody can use up the server's memory with a small body.
 8. Nobody gains a link to a stored record that I didn't pass in.
 9. No series of edits under one schema deletes or detaches a child that starts under `:refuse` or `:keep`.
+10. If two edits would each change a versioned order, and both were made from the same version, then once one is saved the other is refused.
+11. No refusal tells a client anything about the version of someone else's row, unless I passed it in as a shared record that they may link.
 
 ## Other rules
 - A key is one column, and is an Int or a text. `7` and `"7"` are different keys.
@@ -33,3 +35,7 @@ None.
 - A deleted row loses its links, whatever their policy. A detached row keeps its links and its children.
 - In one schema, a table can't be both owned and shared, and a join table serves one relation.
 - A plan fails with `BadRows` if a row below the parent has two owners, or if one of the parent's rows is its own ancestor or has two children in a single relation.
+- A version is any number with no fraction, so 3.0, 0, -1 and 1e30 all count. Only one that's an Int, and stays one, can go up.
+- A stored version that isn't a whole number fails with `BadRows` before anything is called `stale`, even if its row would be deleted. One that's too large to go up only fails an edit that would otherwise be saved.
+- `repeated` and `cant_create` count as a malformed body, so they come before `stale`.
+- Among a row's lists, `stale` and `needs_version` are reported in the order that the schema declares them.
