@@ -229,8 +229,9 @@ fn save(entry: Entry, submission: Submission, stored: Stored, family: Family) ->
   key_column = submission.schema.tables[table].key_column
   match entry.identity {
     :new(placeholder) => {
-      cells = entry.cells()
+      var cells = entry.cells()
       check_echoes(entry, none, cells)
+      if submission.schema.version_column(table) is some(column) { cells[column] = :value(:int(1)) }
       :insert(Insert { table, key_column, placeholder, cells })
     }
     :stored(key) => {

@@ -7,6 +7,8 @@ pub data Table {
   columns: List<Text> = [],
   // The columns that a client may send back, but not change.
   read_only: List<Text> = [],
+  // Holds a whole number, which goes up when an edit changes the row or anything that it owns.
+  version_column: Text? = none,
   owns: List<OwnedRelation> = [],
   shares: List<SharedRelation> = [],
 }
@@ -56,11 +58,12 @@ pub spec fn Table.has_safe_relations(self, tables: Map<Text, Table>) -> Bool {
     }
 }
 
-// Whether a client's columns leave out the key and the read-only ones, and each column that points
-// at a shared record does nothing else.
+// Whether a client's columns leave out the key, the version and the read-only ones, and each column
+// that points at a shared record does nothing else.
 pub spec fn Table.has_distinct_columns(self) -> Bool {
   not @columns.has(@key_column)
     and (every column in @columns { not @read_only.has(column) })
+    and (if @version_column is some(column) { not @has_own_column(column) })
     and every relation in @shares {
       if relation.via is :column(column) {
         column != @key_column and not @columns.has(column) and every other in @shares {
@@ -75,6 +78,7 @@ pub spec fn Table.has_sole_use(self, tables: Map<Text, Table>) -> Bool {
   (every relation in @owns {
     tables.get(relation.table) is some(child)
       and not child.has_own_column(relation.parent_column)
+      and child.version_column != relation.parent_column
       and every _, table in tables {
         every other in table.owns {
           if other.table == relation.table and other.parent_column == relation.parent_column {
@@ -134,6 +138,10 @@ pub fn Schema.new(root: Str, tables: [Table]) -> Schema fails BadSchema {
   Schema { root, tables: by_name }
 }
 
+internal fn Schema.version_column(self, table: Str) -> read Text? {
+  (try @tables.get(table)).version_column
+}
+
 // Whether no edit may delete or detach its children.
 internal fn OwnedRelation.protects_children(self) -> Bool { @omitted is :keep | :refuse }
 
@@ -144,7 +152,16 @@ pub fn Table.joins(self) -> List<Join> {
 // The names that a submitted row of this table may have.
 pub fn Table.fields(self) -> List<Text> {
   relations = @owns.map(relation => relation.field) + @shares.map(relation => relation.field)
-  [@key_column] + @columns + @read_only + relations
+  [@key_column] + @value_columns() + relations
+}
+
+// The columns that a client may send, apart from the key.
+internal fn Table.value_columns(self) -> List<Text> {
+  if @version_column is some(version) {
+    @columns + @read_only + [version]
+  } else {
+    @columns + @read_only
+  }
 }
 
 // Whether the column is set by a row's own fields, and not by where it's nested.
@@ -159,7 +176,7 @@ fn Table.check_names(self) fails BadSchema {
   for relation in @shares {
     :column(column) = relation.via else continue
     is_reused = @shares.any(other => other.via == relation.via and other != relation)
-    if is_reused or column == @key_column or @columns.has(column) {
+    if is_reused or column == @key_column or column == @version_column or @columns.has(column) {
       fail :repeated_name(@name, column)
     }
   }
@@ -178,7 +195,9 @@ fn Table.check_relations(self, tables: Map<Text, Table>) fails BadSchema {
     }
 
     // If anything else could set the parent column, a client could give a row to a stranger.
-    if child.has_own_column(relation.parent_column) or @is_column_reused(relation, tables) {
+    if child.has_own_column(relation.parent_column)
+        or child.version_column == relation.parent_column
+        or @is_column_reused(relation, tables) {
       fail :repeated_name(child.name, relation.parent_column)
     }
 

@@ -122,6 +122,25 @@ test "a relation can't be declared twice" {
   )
 }
 
+test "a version column does nothing else" {
+  versioned = Table { ..orders, read_only: ["total"], version_column: "version" }
+  expect schema_with(versioned).tables["orders"].fields().has("version")
+
+  name = each("id", "note", "total", "lines", "label", "label_id")
+  expect schema_with(Table { ..versioned, version_column: name }) fails :repeated_name("orders", _)
+}
+
+test "a version column can share a name with a column of another table, but not of its own" {
+  line = Table { name: "lines", version_column: "order_id" }
+  expect Schema("orders", [orders, line, Table { name: "tags" }]) fails :repeated_name(
+    "lines",
+    "order_id",
+  )
+
+  order = Table { ..orders, version_column: "order_id", shares: [tags_via("order_tags")] }
+  expect schema_with(order).version_column("orders") == "order_id"
+}
+
 test "a bad schema's message names what's wrong" {
   expect "{BadSchema.unknown_table("lines")}" == "the table lines isn't declared"
   expect "{BadSchema.repeated_name("lines", "id")}" == "lines.id is used for two things"

@@ -407,7 +407,7 @@ fn Submission.read_mention(
     :stored(item.key())
   } else if item.own_key(table) is some(key) {
     item.check_fields(table.fields())
-    echoes = item.values(table.columns + table.read_only)
+    echoes = item.values(table.value_columns())
     :stored(key)
   } else if relation.can_create {
     @add_row(table, item, none, placement: none)

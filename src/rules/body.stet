@@ -86,6 +86,8 @@ pub spec fn is_mention_in(
   key = if node.as_object() is none { from_json(node).key() } else { key_in(node, table) }
   echoed = if node.as_object() is none or key is none {
     []
+  } else if table.version_column is some(version) {
+    table.columns + table.read_only + [version]
   } else {
     table.columns + table.read_only
   }
