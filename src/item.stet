@@ -32,6 +32,14 @@ pub fn Item.values(self, columns: [Text]) -> Map<Text, Value> {
   submitted
 }
 
+// Anything but a whole number counts as left out.
+pub fn Item.version(self, table: Table) -> Value? {
+  claim result == rules.version_in(@node, table)
+
+  sent = values.from_json(try @node.get(try table.version_column))
+  if sent.is_whole_number() { sent } else { none }
+}
+
 // Returns the rows in a relation's field. A null in place of a list is refused, since some clients
 // mean "no change" by it and others "remove them all".
 pub fn Item.items(self, is_single: Bool) -> List<Item> {

@@ -10,6 +10,7 @@ import ./schema { is_shared }
 import ./stored { Stored }
 import ./submission { Entry, Identity, Submission, count_new }
 import ./values { BadRows, Row, RowId }
+import ./versions
 import ./writes {
   Cell, Insert, Update, Write, deletes, has_keys_in_time, can_resolve, insert_count, updates,
 }
@@ -110,7 +111,12 @@ pub fn plan(submission: Submission, rows: [Row]) -> List<Write> fails Refused | 
 
   family = Family(submission.schema, rows, submission.root)
   proof has_all_that_belongs(family, submission.schema, rows)
+  versions.check_stored(submission, stored, family)
+
+  // A stale form may name a child that has since been deleted, and its user needs to reload.
+  versions.check_parent(submission, stored)
   check_ownership(submission, family)
+  versions.check_all(submission, stored)
   proof stored_state_moves_nothing(submission, rows, family)
   check_moves(submission, family)
 

@@ -63,6 +63,8 @@ pub data Entry {
   own_cells: Map<Text, Cell>,
   // What the client sent for columns that it can't change.
   echoes: Map<Text, Value>,
+  // The version that the client's form was made from, if it sent one.
+  version: Value?,
   shared_lists: List<SharedList>,
   source: ProofOnly<Source>,
 }
@@ -97,9 +99,7 @@ pub fn Entry.cells(self) -> Map<Text, Cell> {
   cells
 }
 
-pub spec fn Entry.is_for(self, id: RowId) -> Bool {
-  @table == id.table and @identity == :stored(id.key)
-}
+pub fn Entry.is_for(self, id: RowId) -> Bool { @table == id.table and @identity == :stored(id.key) }
 
 pub spec fn SharedList.names(self, record: Identity) -> Bool {
   any mention in @mentions { mention.identity == record }
@@ -232,6 +232,7 @@ fn Submission.add_row(
     placement,
     own_cells,
     echoes,
+    version: item.version(table),
     shared_lists,
     source: proof_only(source),
   }

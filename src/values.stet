@@ -23,6 +23,7 @@ pub type BadRows =
   | owns_itself(RowId)
   | several_owners(RowId)
   | several_children(parent: RowId, field: Text)
+  | no_version(RowId)
 
 pub fn Key.value(self) -> Value {
   match self {
@@ -40,6 +41,15 @@ pub fn Value.key(self) -> Key? {
     :text(text) => :text(text)
     :null | :bool(_) | :decimal(_) | :json(_) => none
   }
+}
+
+// One that doesn't fit in an Int, such as 1.5e+30, is kept as a `decimal`.
+internal fn Value.is_whole_number(self) -> Bool {
+  :decimal(written) = self else return self is :int(_)
+  (digits, exponent) = written.cut('e')
+  places = digits.cut('.').1?.size else 0
+  shift = exponent else "0"
+  if shift.to_int() is some(count) { count >= places } else { shift.starts_with("+") }
 }
 
 pub fn from_json(node: json.Node) -> Value {
@@ -115,6 +125,7 @@ pub BadRows is Shown {
       :owns_itself(id) => "{id} is its own ancestor"
       :several_owners(id) => "{id} has more than one owner"
       :several_children(parent, field) => "{parent} has more than one {field}"
+      :no_version(id) => "{id} has no whole number as its version"
     }
   }
 }

@@ -54,3 +54,20 @@ expect Row("lines", json.decode<json.RawJson>(`{"id": 1, "id": 2}`)) fails :not_
 
 expect "{BadRows.several_children(RowId { table: "lines", key: :text("a") }, "wrap")}"
   == `lines "a" has more than one wrap`
+
+test "a whole number has no fraction, however it's spelled and however large it is" {
+  whole =
+    each("0", "-1", "3.0", "30e-1", "9223372036854775808", "-1.5e30", "1.5e99999999999999999999")
+  expect from_json(json.parse(whole).root()).is_whole_number()
+}
+
+test "nothing else is a whole number" {
+  other = each("null", "true", `"3"`, "[3]", "3.5", "1e-7", "1e-99999999999999999999")
+  expect not from_json(json.parse(other).root()).is_whole_number()
+}
+
+test "a long number is whole unless it has a digit after the point" {
+  digits = "7".repeat(each(1..30))
+  expect from_json(json.parse(digits).root()).is_whole_number()
+  expect not from_json(json.parse("{digits}.5").root()).is_whole_number()
+}

@@ -57,6 +57,11 @@ fn stored(order_1: Str = "3", line_11: Str = "5", line_20: Str = "7") -> List<Ro
 
 fn save(body: Str, rows: [Row] = stored()) -> List<Text> { plan_stored(schema(), rows, body) }
 
+fn refusal(body: Str, rows: [Row] = stored()) -> Text {
+  _ = save(body, rows) catch Refused(refused) { return "{refused}" }
+  "it was accepted"
+}
+
 // Puts a value in place of each `?`.
 fn fill(body: Str, value: Str) -> Text { body.replace("?", value) }
 
@@ -86,4 +91,46 @@ test "a shared record's version is treated like its other columns" {
 
   body = fill(`{"tags": [{"id": 1, "version": ?}, 2]}`, each("8", "null"))
   expect save(body, rows) fails Refused { path: "tags[0].version", reason: :read_only }
+}
+
+test "a whole number that isn't the stored version is stale, even if nothing would change" {
+  expect refusal(each(`{"version": 2}`, `{"version": 4, "note": "b"}`, `{"version": 1e30}`))
+    == "version is out of date"
+  expect refusal(`{"lines": [{"id": 11, "version": 4}]}`) == "lines[0].version is out of date"
+  expect save(`{"version": 3.0}`) == []
+}
+
+test "a stale parent comes after a malformed body or a missing parent, and before not_owned" {
+  expect refusal(`{"version": 2, "lines": 1}`) == "lines must be a list"
+  expect refusal(`{"version": 2}`, []) == "the submitted record wasn't found"
+  expect refusal(`{"version": 2, "lines": [{"id": 10}, {"id": 99}]}`) == "version is out of date"
+  expect refusal(`{"version": 2, "tags": [{}], "lines": [{"id": 99}]}`) == "version is out of date"
+}
+
+test "a stale child comes after not_owned, and before other refusals and later children" {
+  expect refusal(`{"version": 3, "lines": [{"id": 11, "version": 4}, {"id": 20, "version": 6}]}`)
+    == "lines[1] doesn't belong to this record"
+  expect refusal(`{"tags": [99], "lines": [{"id": 11, "version": 4}, {"id": 10, "version": 4}]}`)
+    == "lines[0].version is out of date"
+}
+
+test "the version of someone else's row makes no difference" {
+  rows = stored(line_20: each("6", "7", "null"))
+  expect refusal(`{"lines": [{"id": 20, "version": 7}]}`, rows)
+    == "lines[0] doesn't belong to this record"
+  expect save(`{}`, rows) == []
+}
+
+test "the rows are bad if one of the parent's has a version that isn't a whole number" {
+  version = each("null", `"5"`, "5.5")
+  body = each(`{}`, `{"version": 2}`, `{"version": 3, "lines": []}`)
+  expect save(body, stored(line_11: version)) fails BadRows.no_version(RowId {
+    table: "lines",
+    key: :int(11),
+  })
+
+  expect save(body, stored(order_1: version)) fails BadRows.no_version(RowId {
+    table: "orders",
+    key: :int(1),
+  })
 }

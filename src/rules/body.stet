@@ -1,5 +1,5 @@
 // What it means for a submission to say the same as its JSON body.
-// - These rules and the reader both use `from_json` for a single value, which is only tested.
+// - These rules and the reader both use `from_json` and `is_whole_number`, which are only tested.
 part of rules
 
 // The object that an entry was read from, and the table that it was read as. For a new shared
@@ -18,6 +18,11 @@ pub spec fn key_in(object: json.Node, table: Table) -> Key? {
   (try value_in(object, table.key_column)).key()
 }
 
+pub spec fn version_in(object: json.Node, table: Table) -> Value? {
+  sent = try value_in(object, try table.version_column)
+  if sent.is_whole_number() { sent } else { none }
+}
+
 // The rows in a relation's field, or none if a list was needed and it isn't one.
 pub spec fn rows_in(field: json.Node, is_single: Bool) -> List<json.Node>? {
   if not is_single { return (try field.as_list()).list() }
@@ -30,7 +35,7 @@ pub spec fn are_values_in(values: Map<Text, Value>, object: json.Node, columns: 
   }
 }
 
-// Whether the entry has just the columns and the shared lists that its object has.
+// Whether the entry has just the columns, the version and the shared lists that its object has.
 pub spec fn matches_its_object(schema: Schema, entry: Entry) -> Bool {
   opaque
   object = entry.source.node
@@ -39,6 +44,7 @@ pub spec fn matches_its_object(schema: Schema, entry: Entry) -> Bool {
     and is_declared(schema, table)
     and (every column in table.columns { entry.cell(column) == cell_in(object, column) })
     and are_values_in(entry.echoes, object, table.read_only)
+    and entry.version == version_in(object, table)
     and are_lists_in(schema, entry.shared_lists, object, table.shares)
     and has_cells_of(entry.own_cells, entry.shared_lists)
 }
