@@ -1,6 +1,7 @@
 // Compares a submission with the stored rows, and puts the writes in order.
 part proofs/moves, proofs/plan
 
+import ./changes { Changes }
 import ./family { Family, Owner, belongs_to, has_all_that_belongs, is_owned_by }
 import ./links { Links }
 import ./refusals { Refused }
@@ -120,9 +121,16 @@ pub fn plan(submission: Submission, rows: [Row]) -> List<Write> fails Refused | 
   proof stored_state_moves_nothing(submission, rows, family)
   check_moves(submission, family)
 
-  removed = removals.plan(submission, family)
+  var removed = removals.plan(submission, family)
   linked = links.plan(submission, stored, removed.deleted)
-  saved = saves(submission, stored, family)
+  var saved = saves(submission, stored, family)
+  if submission.schema.has_versions() {
+    changes = Changes(submission.schema, family, removed, saved, linked)
+    versions.raise(edit removed.early, submission.schema, stored)
+    versions.raise(edit saved, submission.schema, stored)
+    saved += versions.raise_unwritten(changes, submission.schema, stored)
+  }
+
   proof parts_can_be_ordered(submission, rows, family, removed, saved, linked)
   spec the_removals = removed
   spec the_saves = saved

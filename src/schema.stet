@@ -142,6 +142,10 @@ internal fn Schema.version_column(self, table: Str) -> read Text? {
   (try @tables.get(table)).version_column
 }
 
+internal fn Schema.has_versions(self) -> Bool {
+  @tables.any((_, table) => table.version_column is not none)
+}
+
 // Whether no edit may delete or detach its children.
 internal fn OwnedRelation.protects_children(self) -> Bool { @omitted is :keep | :refuse }
 
@@ -167,6 +171,14 @@ internal fn Table.value_columns(self) -> List<Text> {
 // Whether the column is set by a row's own fields, and not by where it's nested.
 internal fn Table.has_own_column(self, column: Text) -> Bool {
   column == @key_column or @columns.has(column) or @shares.any(each => each.via == :column(column))
+}
+
+// Whether one of its relations has this parent column, in a table of children or a join table.
+internal fn Table.is_parent_through(self, table: Text, column: Text) -> Bool {
+  @owns.any(relation => relation.table == table and relation.parent_column == column)
+    or @shares.any(
+      each => each.via is :join(join) and join.table == table and join.parent_column == column
+    )
 }
 
 fn Table.check_names(self) fails BadSchema {

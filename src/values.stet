@@ -24,6 +24,7 @@ pub type BadRows =
   | several_owners(RowId)
   | several_children(parent: RowId, field: Text)
   | no_version(RowId)
+  | version_too_large(RowId)
 
 pub fn Key.value(self) -> Value {
   match self {
@@ -126,6 +127,7 @@ pub BadRows is Shown {
       :several_owners(id) => "{id} has more than one owner"
       :several_children(parent, field) => "{parent} has more than one {field}"
       :no_version(id) => "{id} has no whole number as its version"
+      :version_too_large(id) => "the version of {id} is too large to go up"
     }
   }
 }

@@ -134,3 +134,105 @@ test "the rows are bad if one of the parent's has a version that isn't a whole n
     key: :int(1),
   })
 }
+
+test "a version goes up in the same update as its row's other cells" {
+  expect save(`{"version": 3, "note": "b"}`) == [`update orders 1 (note="b", version=4)`]
+}
+
+test "a version goes up once, however much changes below its row" {
+  line = `{"id": 10, "version": 1, "options": [{"id": 100, "name": "soy"}]}`
+  expect save(fill(`{"version": 3, "lines": [?, {"id": 11}]}`, line)) == [
+    `update options 100 (name="soy")`,
+    "update lines 10 (version=2)",
+    "update orders 1 (version=4)",
+  ]
+
+  expect save(`{"version": 3, "saved": [{"id": 12, "version": 2, "options": [{}, {}]}]}`) == [
+    "insert options $0 (line_id=12)",
+    "insert options $1 (line_id=12)",
+    "update lines 12 (version=3)",
+    "update orders 1 (version=4)",
+  ]
+}
+
+test "a change passes through a table that has no version" {
+  body = `{"version": 3, "lines": [{"id": 10, "options": []}, {"id": 11}]}`
+  expect plan_stored(schema(versioned: ["orders"]), stored(), body)
+    == ["delete options 100", "update orders 1 (version=4)"]
+}
+
+test "a detached row's version goes up, and a deleted row isn't updated" {
+  expect save(`{"version": 3, "lines": [{"id": 11}], "saved": []}`) == [
+    "delete options 100",
+    "update lines 12 (saved_in=null, version=3)",
+    "delete lines 10",
+    "update orders 1 (version=4)",
+  ]
+}
+
+test "a move changes the new owners and the old ones, even if they aren't named" {
+  expect save(`{"version": 3, "saved": [{"id": 12, "version": 2, "options": [{"id": 100}]}]}`) == [
+    "update options 100 (line_id=12)",
+    "update lines 12 (version=3)",
+    "update lines 10 (version=2)",
+    "update orders 1 (version=4)",
+  ]
+}
+
+test "an old owner that's deleted isn't updated" {
+  expect save(`{"version": 3, "lines": [{"id": 11, "version": 5, "options": [{"id": 100}]}]}`) == [
+    "update options 100 (line_id=11)",
+    "update lines 11 (version=6)",
+    "update orders 1 (version=4)",
+    "delete lines 10",
+  ]
+}
+
+test "a move doesn't change the children that go along with it" {
+  rows = parse_rows(`{"orders": [{"id": 1}], "lines": [{"id": 10, "order_id": 1, "version": 1}]}`)
+    + parse_rows(`{"options": [{"id": 100, "line_id": 10, "version": 1}]}`)
+  expect plan_stored(
+    schema(versioned: ["lines", "options"]),
+    rows,
+    `{"saved": [{"id": 10, "version": 1}]}`,
+  ) == ["update lines 10 (saved_in=1, order_id=null, version=2)"]
+}
+
+test "a link changes its row, and not the shared record" {
+  expect save(`{"version": 3, "tags": [1, {"name": "new"}]}`) == [
+    `insert tags $0 (name="new", version=1)`,
+    "update orders 1 (version=4)",
+    "link order_tags (order_id=1, tag_id=1)",
+    "link order_tags (order_id=1, tag_id=$0)",
+  ]
+
+  rows = stored() + parse_rows(`{"order_tags": [{"order_id": 1, "tag_id": 1}]}`)
+  expect save(`{"version": 3, "tags": []}`, rows)
+    == ["unlink order_tags (order_id=1, tag_id=1)", "update orders 1 (version=4)"]
+}
+
+test "nothing above the submitted parent is written or checked" {
+  body = json.parse(`{"version": 1, "quantity": 2}`)
+  submission = Submission.for_stored(schema("lines"), :int(10), body.root())
+  writes = nested.plan(submission, stored(order_1: each("3", "null")))
+  expect writes.map(write => "{write}") == ["update lines 10 (quantity=2, version=2)"]
+}
+
+test "the rows are bad if a version has to go up and is too large to" {
+  version = each("9223372036854775807", "9223372036854775808", "1e30")
+  rows = stored(line_11: version)
+  expect save(fill(`{"lines": [{"id": 10}, {"id": 11, "version": ?}]}`, version), rows) == []
+  expect save(`{"version": 3, "lines": [{"id": 10}]}`, rows)
+    == ["delete lines 11", "update orders 1 (version=4)"]
+
+  line =
+    each(`{"id": 11, "version": ?, "quantity": 2}`, `{"id": 11, "version": ?, "options": [{}]}`)
+  body = fill(`{"version": 3, "lines": [?]}`, fill(line, version))
+  expect save(body, rows) fails BadRows.version_too_large(RowId { table: "lines", key: :int(11) })
+}
+
+test "any other version goes up by one" {
+  version = each(Int.min_value(), -1, 0, Int.max_value() - 1)
+  expect save(fill(`{"version": ?, "note": null}`, "{version}"), stored(order_1: "{version}"))
+    == ["update orders 1 (note=null, version={version + 1})"]
+}
