@@ -126,6 +126,7 @@ pub fn plan(submission: Submission, rows: [Row]) -> List<Write> fails Refused | 
   var saved = saves(submission, stored, family)
   if submission.schema.has_versions() {
     changes = Changes(submission.schema, family, removed, saved, linked)
+    versions.check_none_missing(submission, changes)
     versions.raise(edit removed.early, submission.schema, stored)
     versions.raise(edit saved, submission.schema, stored)
     saved += versions.raise_unwritten(changes, submission.schema, stored)

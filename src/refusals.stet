@@ -17,6 +17,7 @@ pub table Reason | message: Str {
   cant_create    | "must have the key of an existing record"
   too_deep       | "is nested more deeply than the JSON parser's max_depth"
   stale          | "is out of date"
+  needs_version  | "must be sent, as a whole number"
 }
 
 // A place in the submission. Each shares the one that it's inside, so its size doesn't grow with

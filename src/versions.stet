@@ -41,6 +41,17 @@ fn check_not_stale(entry: Entry, submission: Submission, stored: Stored) fails R
   }
 }
 
+// A row that the body doesn't name has nowhere to send its version.
+pub fn check_none_missing(submission: Submission, changes: Changes) fails Refused {
+  for entry in submission.entries {
+    :stored(key) = entry.identity else continue
+    column = submission.schema.version_column(entry.table) else continue
+    if entry.version is none and changes.rows.has(RowId { table: entry.table, key }) {
+      fail entry.path.with_field(column).refusal(:needs_version)
+    }
+  }
+}
+
 // Adds the next version to each update of a row that has one.
 pub fn raise(edit writes: List<Write>, schema: Schema, stored: Stored) fails BadRows {
   for edit write in writes {

@@ -236,3 +236,40 @@ test "any other version goes up by one" {
   expect save(fill(`{"version": ?, "note": null}`, "{version}"), stored(order_1: "{version}"))
     == ["update orders 1 (note=null, version={version + 1})"]
 }
+
+test "a named row that changes needs its version" {
+  body = each(`{"lines": []}`, `{"tags": [1]}`, `{"saved": [{"id": 12}, {}]}`)
+  expect refusal(body) == "version must be sent, as a whole number"
+  expect refusal(`{"version": 3, "lines": [{"id": 10, "options": []}, {"id": 11}]}`)
+    == "lines[0].version must be sent, as a whole number"
+}
+
+test "an old owner that's named needs its version, even if its list is left out" {
+  lines = `[{"id": 11, "version": 5, "options": [{"id": 100}]}, {"id": 10}]`
+  expect refusal(fill(`{"version": 3, "lines": ?}`, lines))
+    == "lines[1].version must be sent, as a whole number"
+}
+
+test "anything but a whole number counts as left out" {
+  version = each(`"3"`, "null", "3.5", "true", "[3]")
+  expect save(fill(`{"version": ?}`, version)) == []
+  expect refusal(fill(`{"version": ?, "note": "b"}`, version))
+    == "version must be sent, as a whole number"
+}
+
+test "a missing version comes last, and a row comes before those in it or after it" {
+  expect refusal(`{"note": "b", "tags": [99]}`) == "tags[0] wasn't found"
+  expect refusal(`{"note": "b", "lines": [{"id": 11, "version": 4}]}`)
+    == "lines[0].version is out of date"
+
+  lines = `[{"id": 11, "quantity": 2}, {"id": 10, "quantity": 2}]`
+  expect refusal(fill(`{"lines": ?}`, lines)) == "version must be sent, as a whole number"
+  expect refusal(fill(`{"version": 3, "lines": ?}`, lines))
+    == "lines[0].version must be sent, as a whole number"
+}
+
+test "a schema is bad if a client could set the version" {
+  var tables = copy schema().tables
+  tables["orders"].columns.push("version")
+  expect Schema("orders", tables.values()) fails BadSchema.repeated_name("orders", "version")
+}
