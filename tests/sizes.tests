@@ -44,3 +44,19 @@ test "a submission can be as deep as the JSON parser allows" {
   body = json.parse_with(source, json.Options { max_depth: 10_000 })
   expect nested.plan(Submission.for_new(menu_schema(), body.root()), []).size == 5000
 }
+
+data VersionedItem is Json { id: Int, item_id: Int, version: Int }
+
+test "a move from the far end of a deep chain raises each version on it" {
+  table = Table { ..menu_schema().tables["items"], version_column: "version" }
+  rows = List.filled_by(item_count, at => Row("items", VersionedItem {
+    id: at + 1,
+    item_id: at,
+    version: 1,
+  }))
+
+  last = json.object().put("id", item_count).put("version", 1).finish()
+  body =
+    json.object().put("version", 1).raw_list("items", [`{"id": 2, "version": 1}`, last]).finish()
+  expect plan_stored(Schema("items", [table]), rows, body).size == item_count
+}

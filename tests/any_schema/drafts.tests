@@ -85,6 +85,8 @@ pub fn shared_as_stored(world: World, id: RowId, edit rng: Rng) -> Draft {
 
 fn stored_columns(world: World, id: RowId, edit rng: Rng) -> Draft {
   table = world.schema.tables[id.table]
-  columns = (table.columns + table.read_only).filter(_ => not one_in(edit rng, 5))
+  var columns = table.columns + table.read_only
+  if table.version_column is some(column) { columns.push(column) }
+  columns.retain(_ => not one_in(edit rng, 5))
   Draft { id, values: Map.of(columns, column => (column, world.stored.get(id, column))) }
 }

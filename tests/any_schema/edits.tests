@@ -2,7 +2,7 @@
 import nested { Key, OwnedRelation, Reason, Refused, Row, RowId, SharedRelation, Submission, Value }
 import random { Rng }
 
-import ./drafts { Draft, shared_as_stored }
+import ./drafts { Draft, as_stored, shared_as_stored }
 import ./model { Model }
 import ./storage { Storage }
 import ./worlds { World, one_in, pick, sample_values, stored_keys }
@@ -23,6 +23,68 @@ test "an edit leaves what the model says, or is refused for one of its reasons, 
 
 // `stet test --for` gives this one other seeds each time.
 test "an edit agrees with the model from any seed" (seed: u64) { _ = try_edit(seed) }
+
+test "an edit with versions leaves what the model says, or is refused where it says" {
+  set_time_limit(120s)
+  var saved = 0, refused = Map<Reason, Int>()
+  for seed in 0..u64(4000) {
+    if try_versioned_edit(seed) is some(reason) { refused.increment(reason) } else { saved += 1 }
+  }
+
+  expect saved > 1500
+  for reason in [Reason.stale, :needs_version, :read_only, :not_owned, :cant_remove] {
+    expect (refused.get(reason) else 0) > 50
+  }
+}
+
+test "an edit with versions agrees with the model from any seed" (seed: u64) {
+  _ = try_versioned_edit(seed)
+}
+
+test "of two edits that would change the same version of a parent, the second is refused" {
+  set_time_limit(120s)
+  var races = 0
+  for seed in 0..u64(2000) {
+    var rng = random.new(seed)
+    var world = World.with_versions(edit rng)
+    column = world.schema.tables[world.root.table].version_column else continue
+    var editor = Editor(world, edit rng)
+    first = editor.small_or_large_edit(edit rng)
+    second = editor.small_or_large_edit(edit rng)
+    writes = first.plan(world, edit rng) catch Refused(_) { continue }
+    rival = second.plan(world, edit rng) catch Refused(_) { continue }
+    if first.form == :new or second.form == :new or writes.is_empty() or rival.is_empty() {
+      continue
+    }
+
+    world.stored.run(world.schema, writes)
+    expect answer(second.submission(world.schema), world.passed_in().rows(world.schema))
+      == ["refused: {column} is out of date"]
+    races += 1
+  }
+
+  expect races > 100
+}
+
+test "the answer is the same whatever versions other parents' rows have" {
+  set_time_limit(120s)
+  for seed in 0..u64(1500) {
+    var rng = random.new(seed)
+    world = World.with_versions(edit rng)
+    var editor = Editor(world, edit rng)
+    draft = editor.small_or_large_edit(edit rng)
+    submission = draft.submission(world.schema) catch Refused(_) { continue }
+    needed = needed_rows(world, draft.id, submission)
+    var other = world.passed_in()
+    for id in other.records.keys().filter(id => not needed.records.has(id)) {
+      column = world.schema.tables[id.table].version_column else continue
+      other.set(id, column, pick(edit rng, sample_values))
+    }
+
+    expect answer(submission, other.rows(world.schema))
+      == answer(submission, world.passed_in().rows(world.schema))
+  }
+}
 
 test "no series of edits removes a child that starts under :refuse or :keep" {
   set_time_limit(120s)
@@ -93,9 +155,22 @@ fn try_edit(seed: u64) -> Reason? {
   world = World(edit rng)
   var editor = Editor(world, edit rng)
   draft = editor.root(edit rng)
+  compare_with_model(world, draft, edit rng)
+}
+
+fn try_versioned_edit(seed: u64) -> Reason? {
+  var rng = random.new(seed)
+  world = World.with_versions(edit rng)
+  var editor = Editor(world, edit rng)
+  draft = editor.small_or_large_edit(edit rng)
+  compare_with_model(world, draft, edit rng)
+}
+
+fn compare_with_model(world: World, draft: Draft, edit rng: Rng) -> Reason? {
   expected = Model(world, draft)
   writes = draft.plan(world, edit rng) catch Refused(refusal) {
     expect expected.refusals.has(refusal.reason)
+    if expected.path is some(path) { expect refusal.path == path }
     return refusal.reason
   }
 
@@ -123,6 +198,36 @@ fn Editor.root(edit self, edit rng: Rng) -> Draft {
   @unused.truncate(if one_in(edit rng, 4) { 1 } else { 0 })
   draft = @new_row(edit rng, @world.root.table)
   @edited(edit rng, draft, depth: 0)
+}
+
+// A large edit changes nearly every row, which would hide a version that goes up for no reason.
+fn Editor.small_or_large_edit(edit self, edit rng: Rng) -> Draft {
+  if one_in(edit rng, 2) { return @root(edit rng) }
+
+  var draft = as_stored(@world, @world.root, edit rng)
+  @change_one_field(edit rng, edit draft)
+  draft
+}
+
+fn Editor.change_one_field(edit self, edit rng: Rng, edit draft: Draft) {
+  table = copy @world.schema.tables[draft.id.table]
+  if not one_in(edit rng, 4) and rng.choice(table.owns) is some(relation) {
+    edit children = draft.relations.get_or_insert(relation.field, [])
+    if not children.is_empty() and not one_in(edit rng, 4) {
+      @change_one_field(edit rng, edit children[0])
+    } else if not children.is_empty() and (relation.is_single or one_in(edit rng, 2)) {
+      _ = children.pop()
+    } else {
+      var child = @child(edit rng, relation)
+      @fill_version(edit rng, edit child)
+      children.push(child)
+    }
+  } else if not one_in(edit rng, 3) and rng.choice(table.shares) is some(relation) {
+    draft.relations[relation.field] =
+      List.filled_by(rng.below(2), _ => @shared_record(edit rng, draft.id, relation))
+  } else {
+    draft.values["note"] = pick(edit rng, sample_values)
+  }
 }
 
 fn Editor.edited(edit self, edit rng: Rng, take draft: Draft, depth: Int) -> Draft {
@@ -159,6 +264,18 @@ fn Editor.fill_columns(self, edit rng: Rng, edit draft: Draft) {
       5..=30 => @world.stored.get(draft.id, column)
       else => continue
     }
+  }
+
+  @fill_version(edit rng, edit draft)
+}
+
+fn Editor.fill_version(self, edit rng: Rng, edit draft: Draft) {
+  column = @world.schema.tables[draft.id.table].version_column else return
+  draft.values[column] = match rng.below(30) {
+    0 => return
+    1 => pick(edit rng, sample_values)
+    2 => :int(rng.below(4))
+    else => @world.stored.get(draft.id, column)
   }
 }
 

@@ -14,6 +14,8 @@ pub data Model {
   withheld: List<RowId>,
   mentioned: List<RowId>,
   refusals: Set<Reason> = Set(),
+  // Where it's refused, if that's for a version.
+  path: Text? = none,
 }
 
 pub fn Model.new(world: World, root: Draft) -> Model {
@@ -37,9 +39,77 @@ pub fn Model.new(world: World, root: Draft) -> Model {
     model.refusals.add(:cant_create)
   }
 
+  if model.refusals.all(reason => reason == :not_owned) and model.is_stale(root) {
+    model.refuse_version(root, root.id, :stale)
+  }
+
   // Any other refusal could show what someone else's row holds.
+  if model.refusals.is_empty() and drafts.first_where(each => model.is_stale(each)) is some(draft) {
+    model.refuse_version(root, draft.id, :stale)
+  }
+
   if model.refusals.is_empty() { model.save(root, none) }
+  if model.refusals.is_empty() and root.form != :new { model.raise_versions(root, drafts, family) }
   model
+}
+
+fn Model.sent_version(self, draft: Draft) -> Int? {
+  column = try @schema.tables[draft.id.table].version_column
+  if draft.values.get(column) is some(:int(version)) { version } else { none }
+}
+
+fn Model.stored_version(self, id: RowId) -> Int? {
+  column = try @schema.tables[id.table].version_column
+  if @before.get(id, column) is :int(version) { version } else { none }
+}
+
+fn Model.is_stale(self, draft: Draft) -> Bool {
+  draft.form != :new and @sent_version(draft) is some(sent) and sent != @stored_version(draft.id)
+}
+
+fn Model.refuse_version(edit self, root: Draft, id: RowId, reason: Reason) {
+  @refusals = Set.of([reason])
+  @path = version_path(@schema, root, id) else panic("the row is named, and has a version")
+}
+
+fn version_path(schema: Schema, draft: Draft, id: RowId) -> Text? {
+  table = schema.tables[draft.id.table]
+  if draft.id == id { return table.version_column }
+  for relation in table.owns {
+    for at, child in draft.relations.get(relation.field) else continue {
+      rest = version_path(schema, child, id) else continue
+      return "{relation.field}{if relation.is_single { "" } else { "[{at}]" }}.{rest}"
+    }
+  }
+
+  none
+}
+
+fn Model.raise_versions(edit self, root: Draft, drafts: [Draft], family: [RowId]) {
+  changed = family.filter(id => @after.records.has(id) and @differs(id))
+  for id in changed {
+    column = @schema.tables[id.table].version_column else continue
+    version = @stored_version(id) else panic("a world's versions are Ints")
+    @after.set(id, column, :int(version + 1))
+  }
+
+  for draft in drafts {
+    if changed.has(draft.id) and @sent_version(draft) != @stored_version(draft.id) {
+      return @refuse_version(root, draft.id, :needs_version)
+    }
+  }
+}
+
+// Whether the row, with its links and all that it owns, would be loaded any differently afterward.
+fn Model.differs(self, id: RowId) -> Bool {
+  table = @schema.tables[id.table]
+  @before.records.get(id) != @after.records.get(id)
+    or table.shares.any(each => Set.of(@before.linked(id, each)) != Set.of(@after.linked(id, each)))
+    or table.owns.any(relation => {
+      place = Place { parent: id, relation }
+      children = @before.children(place)
+      Set.of(children) != Set.of(@after.children(place)) or children.any(child => @differs(child))
+    })
 }
 
 fn owned_drafts(schema: Schema, draft: Draft) -> List<Draft> {
@@ -58,7 +128,11 @@ fn has_forbidden_record(schema: Schema, draft: Draft) -> Bool {
 
 fn Model.save(edit self, draft: Draft, place: Place?) {
   table = copy @schema.tables[draft.id.table]
-  if draft.form == :new { @after.records[draft.id] = Map() }
+  if draft.form == :new {
+    @after.records[draft.id] = Map()
+    if table.version_column is some(column) { @after.set(draft.id, column, :int(1)) }
+  }
+
   if place is some(new_place) { @move(draft.id, new_place) }
   for column, value in draft.values {
     if table.columns.has(column) { @after.set(draft.id, column, value) }
@@ -80,6 +154,7 @@ fn Model.save(edit self, draft: Draft, place: Place?) {
 // Whatever was sent has to be what the row held, or what it now holds.
 fn Model.check_read_only(edit self, draft: Draft) {
   for column, value in draft.values {
+    if column == @schema.tables[draft.id.table].version_column { continue }
     if value != @before.get(draft.id, column) and value != @after.get(draft.id, column) {
       @refusals.add(:read_only)
     }

@@ -84,11 +84,11 @@ pub fn Storage.rows(self, schema: Schema) -> List<Row> {
 
 fn parse_row(table: Str, source: Str) -> Row { Row(table, json.parse(source).root().tree()) }
 
-// Runs the writes, and expects each cell to change something, and nothing ever to point at a row
-// that isn't there. A new row gets the key in its `wanted_key` column, so that a model can tell
-// what it will be.
+// Runs the writes, and expects each cell to change something, no row to be written twice, and
+// nothing ever to point at a row that isn't there. A new row gets the key in its `wanted_key`
+// column, so that a model can tell what it will be.
 pub fn Storage.run(edit self, schema: Schema, writes: [Write]) {
-  var new_keys = List<Key>()
+  var new_keys = List<Key>(), updated = Set<RowId>()
   for write in writes {
     match write {
       :insert(insert) => {
@@ -103,6 +103,8 @@ pub fn Storage.run(edit self, schema: Schema, writes: [Write]) {
         id = RowId { table: update.table, key: update.key }
         expect update.key_column == schema.tables[id.table].key_column
         expect not update.cells.is_empty()
+        expect not updated.has(id)
+        updated.add(id)
         for column, value in nested.resolve(update.cells, new_keys) {
           expect @get(id, column) != value
           @set(id, column, value)
@@ -114,7 +116,9 @@ pub fn Storage.run(edit self, schema: Schema, writes: [Write]) {
         expect is_changed
       }
       :delete(delete) => {
-        deleted = @records.swap_remove(RowId { table: delete.table, key: delete.key })
+        id = RowId { table: delete.table, key: delete.key }
+        expect not updated.has(id)
+        deleted = @records.swap_remove(id)
         expect deleted is not none and delete.key_column == schema.tables[delete.table].key_column
       }
     }

@@ -55,6 +55,21 @@ pub fn World.new(edit rng: Rng) -> World {
   world
 }
 
+// Most of its tables have a version column. Their `version` is still a plain read-only one.
+pub fn World.with_versions(edit rng: Rng) -> World {
+  var world = World(edit rng)
+  var tables = world.schema.tables.values()
+  for edit table in tables {
+    if one_in(edit rng, 4) { continue }
+    column = if one_in(edit rng, 2) { "revision" } else { "edition" }
+    table.version_column = column
+    for id in world.stored.ids_in(table.name) { world.stored.set(id, column, :int(rng.below(4))) }
+  }
+
+  world.schema = Schema(world.schema.root, tables)
+  world
+}
+
 pub fn World.passed_in(self) -> Storage {
   Storage { ..@stored, records: @stored.records.filter((id, _) => not @withheld.has(id)) }
 }
