@@ -34,10 +34,10 @@ update lines 10 (quantity=2)
 insert lines $0 (order_id=1, quantity=5)
 ```
 
-`$0` is a placeholder for the key of the first insert. As you run the writes, keep a list of the keys that your inserts get, and `nested.resolve(cells, new_keys)` fills them in. [demo/main.stet](demo/main.stet) is a whole handler that does so, with shared records and a move. Use `Submission.for_new` for a parent that isn't stored yet.
+`$0` is a placeholder for the key of the first insert. As you run the writes, keep a list of the keys that your inserts get, and `nested.resolve(cells, new_keys)` fills them in. [demo/main.stet](demo/main.stet) is a whole handler that does so, with shared records, a move and a version. Use `Submission.for_new` for a parent that isn't stored yet.
 
 ## Describing the tables
-A schema describes one kind of edit, starting from its root table. A client may set a table's `columns`, and may send back its `read_only` ones unchanged. Any field other than those, the key and the relations is refused.
+A schema describes one kind of edit, starting from its root table. A client may set a table's `columns`, and may send back its `read_only` ones unchanged. Any field other than those, the key, the version and the relations is refused.
 
 | Relation | Stored as | Submitted as | Policies for what's `omitted` |
 |-|-|-|-|
@@ -53,11 +53,36 @@ A schema describes one kind of edit, starting from its root table. A client may 
 
 `nested.Refused` is the client's mistake, and has a path and a reason that are safe to send back, as in `lines[0] doesn't belong to this record`. `BadSchema` and `BadRows` are your program's.
 
+## Versions
+A version keeps a stale form from undoing someone else's work. Any table may name a column for it, which holds a whole number and isn't among its `columns` or its `read_only` ones.
+
+```stet
+Table { name: "orders", columns: ["note"], version_column: "version", owns: [lines] }
+```
+
+Send the version out with the form, and have the client send it back. If order 1 is at version 3, and has line 10:
+
+| Body | Answer |
+|-|-|
+| `{"version": 3, "note": "b"}` | `update orders 1 (note="b", version=4)` |
+| `{"version": 3, "lines": []}` | `delete lines 10`, `update orders 1 (version=4)` |
+| `{"version": 3}` or `{}` | No writes |
+| `{"version": 2}` | Refused as `stale`: `version is out of date` |
+| `{"lines": []}` | Refused as `needs_version`: `version must be sent, as a whole number` |
+
+- **A version covers its row and all that the row owns,** at any depth. It goes up by 1 if an edit alters the row's columns or links, moves or detaches it, or inserts, deletes or changes anything below it. A move changes the child, its old owners and its new ones, named or not, but not the children that go along with it.
+- **It's written in the row's update,** or else in one of its own, among the inserts and updates. A new row gets version 1, whatever is sent for it.
+- **The parent and each stored child that's named need theirs if they change,** and may leave it out otherwise. Anything but a whole number counts as left out.
+- **Linking doesn't change a shared record.** Its version is never required, and one that's sent is treated like its other columns.
+- **Nothing above the submitted parent is written.** So editing a line under a schema whose root is lines leaves its order's version alone, and an order form that was opened earlier can still delete that line.
+
+If a body has several faults, a malformed body and a parent that isn't found come first. Then come the parent's `stale`, `not_owned`, a child's `stale`, the other refusals, and last `needs_version`. For either reason, a row is reported before those nested in it, and before later ones in its list. A plan fails with `BadRows` if one of the parent's rows has a version that isn't a whole number, or that has to go up and is too large to. So give your existing rows a version when you add the column.
+
 ## What's left to you
 - **Authorize the parent's key,** and validate column values. The package doesn't know their types, or which are required.
 - **Pass whole rows:** the parent, all that it owns at any depth, and their join rows. A row that you leave out counts as not stored, and a column as null, so a misspelled `parent_column` finds no children. Other parents' rows do no harm, if they fit the schema.
 - **Pass only the shared records that this user may link.** `submission.shared_keys("tags")` says which were asked for. If the root table is also shared, that goes for the other parents too. A row that's already linked to a record that you don't pass in can keep it, and any columns that are sent with that record are ignored.
-- **Load, plan and write in one transaction,** with the parent locked. A plan is only right for the rows that it was made from.
+- **Load, plan and write in one transaction,** with the parent locked. A plan is only right for the rows that it was made from. Versions don't replace the lock, since they're only compared with the rows that you pass in.
 - **Defer a unique constraint on what rows can trade,** such as a position or a single child's parent column. Foreign keys can be checked at once. The order is unlinks, removals, inserts and updates, links, and last the deletes that had to wait for a child to move out. A row that waits still holds its unique values while its replacement is inserted.
 
 ## What's proved, and what's tested

@@ -3,7 +3,7 @@
 import json { Json }
 import nested { Join, Key, OwnedRelation, Row, Schema, SharedRelation, Submission, Table, Write }
 
-data Order is Json { id: Int, note: Text? = none }
+data Order is Json { id: Int, version: Int, note: Text? = none }
 data Line is Json { id: Int, order_id: Int, product_id: Text, quantity: Int }
 data LineOption is Json { id: Int, line_id: Int, name: Text }
 data OrderTag is Json { order_id: Int, tag_id: Text }
@@ -15,6 +15,7 @@ fn order_schema() -> Schema {
     Table {
       name: "orders",
       columns: ["note"],
+      version_column: "version",  // It covers the order's lines, options and tags too.
       owns: [
         OwnedRelation {
           field: "lines",
@@ -67,13 +68,13 @@ fn save_order(schema: Schema, order_id: Int, body: Str) {
 // Only the edited order's rows are needed. Order 2 is here to show that others do no harm.
 fn load_orders() -> List<Row> {
   [
-    Row("orders", Order { id: 1 }),
+    Row("orders", Order { id: 1, version: 3 }),
     Row("order_tags", OrderTag { order_id: 1, tag_id: "rush" }),
     Row("lines", Line { id: 10, order_id: 1, product_id: "tea", quantity: 1 }),
     Row("lines", Line { id: 11, order_id: 1, product_id: "coffee", quantity: 1 }),
     Row("options", LineOption { id: 100, line_id: 11, name: "oat milk" }),
     Row("options", LineOption { id: 101, line_id: 11, name: "decaf" }),
-    Row("orders", Order { id: 2 }),
+    Row("orders", Order { id: 2, version: 1 }),
     Row("lines", Line { id: 20, order_id: 2, product_id: "tea", quantity: 5 }),
   ]
 }
@@ -105,16 +106,24 @@ fn describe(cells: Map<Text, nested.Cell>, new_keys: [Key]) -> Text {
   nested.resolve(cells, new_keys).map((column, value) => "{column}={value}").join(", ")
 }
 
+fn show_refusal(schema: Schema, body: Str) {
+  save_order(schema, 1, body) catch nested.Refused(refusal) { Console.print("refused: {refusal}") }
+}
+
 fn main() {
   schema = order_schema()
 
   // One more tea, and a cocoa in place of the coffee, with the coffee's oat milk.
   tea = `{"id": 10, "quantity": 2}`
   cocoa = `{"product": "cocoa", "quantity": 1, "options": [{"id": 100}]}`
-  save_order(schema, 1, `{"tags": ["gift"], "lines": [` + "{tea}, {cocoa}" + `]}`)
+  save_order(schema, 1, `{"version": 3, "tags": ["gift"], "lines": [` + "{tea}, {cocoa}" + `]}`)
 
   // Line 20 is someone else's.
-  save_order(schema, 1, `{"lines": [{"id": 20, "quantity": 0}]}`) catch nested.Refused(refusal) {
-    Console.print("refused: {refusal}")
-  }
+  show_refusal(schema, `{"version": 3, "lines": [{"id": 20, "quantity": 0}]}`)
+
+  // This form was opened before someone added line 11, and would delete it.
+  show_refusal(schema, `{"version": 2, "note": "no rush", "lines": [{"id": 10}]}`)
+
+  // Leaving the version out doesn't get round that.
+  show_refusal(schema, `{"note": "no rush", "lines": [{"id": 10}]}`)
 }
