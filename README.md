@@ -88,29 +88,33 @@ If a body has several faults, a malformed body and a parent that isn't found com
 ## What's proved, and what's tested
 These are proved of every plan, for any schema, rows and submission. A row is *the parent's* if it's the one whose key you gave, or has a chain of owners to it in your rows.
 - **Ownership.** Each stored child that's mentioned, and each row that's updated, deleted or loses a link, is the parent's.
-- **Removals.** A row that's mentioned is never deleted. One that isn't is left alone, unless its list was sent or its parent is deleted. Then it gets just what its policy says: a delete, an update that only clears its parent column, or nothing. There's no plan under `:refuse`, or under `:keep` if its parent is deleted.
+- **Removals.** A row that's mentioned is never deleted. One that isn't is left alone, apart from its version, unless its list was sent or its parent is deleted. Then it gets just what its policy says: a delete, an update that only clears its parent column and raises its version, or nothing. There's no plan under `:refuse`, or under `:keep` if its parent is deleted.
 - **Moves.** A child that's stored under `:refuse` or `:keep` is never deleted. An update of it sets no parent column of a `:delete` or `:detach` relation, and only takes it out of its relation by putting it in another. So it's still under `:refuse` or `:keep` for the next edit.
-- **Saves.** Each new row is inserted with just its submitted cells and its parent column. Each stored one is updated with just those that differ, and a null for the parent column of a relation that it leaves.
-- **Cells.** No insert or update sets a key, or a column that's neither in `columns` nor a relation's. A parent column is only set to null, a row that's the parent's or a row that the plan inserts.
+- **Saves.** Each new row is inserted with just its submitted cells, its parent column and, if it has one, version 1. Each stored one is updated with just those that differ, its version, and a null for the parent column of a relation that it leaves.
+- **Cells.** No insert or update sets a key, or a column that isn't in `columns`, a relation's or the version. A parent column is only set to null, a row that's the parent's or a row that the plan inserts.
 - **Links.** A stored join row is unlinked exactly when its row is deleted, or its list is sent without it under `:unlink`. One is linked exactly when a list names it and it isn't stored. There's no plan that omits a shared record under `:refuse`, or newly points at a stored one that you didn't pass in.
 - **Shared records.** No delete is in a table that the schema shares, and no unlink is in a table of records. There's no plan if a column that's sent with a shared record differs from the one that you passed in.
-- **Resubmitting.** The stored state, with any columns or lists left out, writes nothing, and `plan` never fails it with `Refused`. That holds whichever linked shared records you leave out of the rows, and whatever is sent in their columns.
+- **Resubmitting.** The stored state, with any columns, versions or lists left out, writes nothing, and `plan` never fails it with `Refused`. That holds whichever linked shared records you leave out of the rows, and whatever is sent in their columns.
+- **Versions.** A stored row *changes* if it's the parent's, and the plan's other writes alter, delete, link, unlink or give a child to it or a row that's stored below it. If it has a version and isn't deleted, that goes up by exactly 1. No other stored version is written. There's no plan if the parent or a named child is sent with a stale version, or changes and is sent with none.
+- **Two edits.** If two plans from the same rows each change a versioned parent, then once the rows show the first one's updates, the second edit has no plan.
 - **Stored pointers.** There's no plan if a parent column, or a column that points at a shared record, holds anything but a key or null.
 - **Order.** Inserts are numbered from 0, a placeholder is only used after its insert, and `resolve` replaces it with the key at that position. A row is only deleted after the unlinks, and after each of its stored children is deleted, detached or moved.
 
-It's also proved that a submission says what its body does. It has just the rows that are nested in the body, each under its parent, with the keys, columns and lists that its object has. So a list counts as left out exactly when its field is missing. That proof takes the `json` package's word for what a field or a list holds, and assumes that turning one JSON value into a `Value` is right and doesn't panic.
+It's also proved that a submission says what its body does. It has just the rows that are nested in the body, each under its parent, with the keys, columns, version and lists that its object has. So a list counts as left out exactly when its field is missing. That proof takes the `json` package's word for what a field or a list holds, and assumes that turning one JSON value into a `Value`, and telling whether it's a whole number, are right and don't panic.
 
-The claims are at the top of `plan` in src/plan.stet and on `for_stored` and `for_new` in src/submission.stet, and most of their terms are in src/rules/.
+The claims are on `plan` and `only_one_edit_is_saved` in src/plan.stet and on `for_stored` and `for_new` in src/submission.stet, and most of their terms are in src/rules/.
 
 These are only tested:
 - Turning JSON values and your records into `Value`s and `Row`s, and `shared_keys`.
 - That a well-formed body is read, that rows which form a tree don't fail with `BadRows`, and that a fair edit is accepted if it changes something.
 - That an unknown field, a changed read-only column, a malformed key or a repeated child is refused, and each refusal's path and reason.
-- That no object is read twice, that no write appears twice, and that removals come before inserts where they can.
+- Which fault is reported first, and that a stored version which isn't a whole number fails with `BadRows`.
+- That each row which is inserted for a stored parent is attached to it, and so changes it.
+- That no object is read twice, that no write appears twice, that no row is updated twice, and that removals come before inserts where they can.
 - That a whole series of edits, each run on the last one's result, removes no child that starts under `:refuse` or `:keep`. The proof is of one edit at a time.
-- That other parents' rows don't change a plan or a refusal.
+- That other parents' rows, and their versions, don't change a plan or a refusal.
 - That memory grows in step with the body, whatever its depth, its width and the length of its keys.
 
 Besides examples, thousands of random edits, in one fixed schema and in random ones, are compared with plain models, on storages that check their foreign keys after each write.
 
-Time grows in step with the number of rows. In one run, a thousand took 2 ms, and a million took 4 s and 1.6 GB. Only the JSON parser's `max_depth` limits how deep a submission can be.
+Time grows in step with the number of rows. In one run, a thousand took 2 ms, and a million took 4 s and 1.6 GB. Moving a million that have versions took 4 s and 2.2 GB. Only the JSON parser's `max_depth` limits how deep a submission can be.

@@ -1,10 +1,16 @@
 // Finds the stored rows that an edit changes, which include the owners of all that it writes.
-import ./family { Family }
+part proofs/changes
+
+import ./family {
+  Family, Levels, Owner, belongs_to, belongs_to_itself, belongs_to_owner, is_within,
+}
 import ./links { Links }
 import ./removals { Removals }
+import ./rules
 import ./schema { Schema }
-import ./values { RowId }
-import ./writes { Cell, Write }
+import ./submission { Submission }
+import ./values { Row, RowId }
+import ./writes { Cell, Link, Write }
 
 pub data Changes {
   rows: Set<RowId>,
@@ -18,33 +24,77 @@ pub fn Changes.new(
   removed: Removals,
   saved: [Write],
   linked: Links,
+  rows: ProofOnly<List<Row>>,
 ) -> Changes {
+  proved require family.matches(schema, rows)
+  claim result.are_made_from(schema, rows, family, removed, saved, linked)
+
   written = Set.of(stored_rows(removed.early) + stored_rows(removed.late) + stored_rows(saved))
-  var rows = written
-  rows.extend(saved.flat_map(write => new_owners(schema, write)))
-  rows.extend(linked.added.flat_map(link => parents_in(schema, link.table, link.cells)))
-  rows.extend(linked.removed.flat_map(link => parents_in(schema, link.table, link.cells)))
+  var touched = written
+  touched.extend(new_owners(schema, saved))
+  touched.extend(linked_rows(schema, linked.added))
+  touched.extend(linked_rows(schema, linked.removed))
+  prove every id: RowId {
+    touched.has(id) == is_touched_by(schema, removed, saved, linked, id)
+  }
 
   // The stored owners are enough, since the new owner of each row that moves has just been added.
-  Changes { rows: with_owners(rows, family), written }
+  Changes { rows: with_owners(touched, family, proof_only(schema), rows), written }
 }
 
-fn stored_rows(writes: [Write]) -> List<RowId> { writes.filter_map(write => write.stored_row()) }
+fn stored_rows(writes: [Write]) -> List<RowId> {
+  claim every id: RowId { result.has(id) == has_write_of(writes, id) }
 
-fn new_owners(schema: Schema, write: Write) -> List<RowId> {
-  match write {
-    :insert(row) => parents_in(schema, row.table, row.cells)
-    :update(row) => parents_in(schema, row.table, row.cells)
-    :link(_) | :unlink(_) | :delete(_) => []
+  writes.filter_map(write => write.stored_row())
+}
+
+fn new_owners(schema: Schema, saved: [Write]) -> List<RowId> {
+  claim every id: RowId {
+    result.has(id) == any write in saved { gives_child_to(schema, write, id) }
   }
+
+  var owners = List<RowId>()
+  for write in saved {
+    match write {
+      :insert(row) => owners += parents_in(schema, row.table, row.cells)
+      :update(row) => owners += parents_in(schema, row.table, row.cells)
+      :link(_) | :unlink(_) | :delete(_) => {}
+    }
+  }
+
+  owners
+}
+
+fn linked_rows(schema: Schema, links: [Link]) -> List<RowId> {
+  claim every id: RowId {
+    result.has(id) == any link in links { rules.point_at(schema, link.table, link.cells, id) }
+  }
+
+  links.flat_map(link => parents_in(schema, link.table, link.cells))
 }
 
 // Returns the stored rows whose keys are in the parent columns of a child or a join row.
 fn parents_in(schema: Schema, table: Text, cells: Map<Text, Cell>) -> List<RowId> {
+  claim every id: RowId { result.has(id) == rules.point_at(schema, table, cells, id) }
+
   var parents = List<RowId>()
   for column, cell in cells {
+    invariant every id in parents { rules.point_at(schema, table, cells, id) }
+    invariant every done, its_cell in cells {
+      every id: RowId {
+        if not _rest.has(done) and is_pointer(schema, table, done, its_cell, id) { parents.has(id) }
+      }
+    }
+
     key = cell.key() else continue
+    spec earlier = parents
     for name, parent in schema.tables {
+      invariant every id: RowId {
+        parents.has(id)
+          == (earlier.has(id)
+            or is_pointer(schema, table, column, cell, id) and not _rest.has(id.table))
+      }
+
       if parent.is_parent_through(table, column) { parents.push(RowId { table: name, key }) }
     }
   }
@@ -53,10 +103,38 @@ fn parents_in(schema: Schema, table: Text, cells: Map<Text, Cell>) -> List<RowId
 }
 
 // An owner comes first in a family, so one pass from its end reaches the root.
-fn with_owners(take rows: Set<RowId>, family: Family) -> Set<RowId> {
-  for at in reverse 0..family.owners.size {
-    if rows.has(family.owners.key_at(at)) { rows.add(family.owners.value_at(at).parent) }
+fn with_owners(
+  take found: Set<RowId>,
+  family: Family,
+  schema: ProofOnly<Schema>,
+  rows: ProofOnly<List<Row>>,
+) -> Set<RowId> {
+  spec touched = old found
+
+  proved require family.matches(schema, rows)
+  claim if every id in touched { family.has(id) } {
+    every id: RowId {
+      result.has(id) == (family.has(id) and is_above(schema, rows, touched, id))
+    }
   }
 
-  rows
+  proof belongs_to_itself(schema, rows)
+  for at in reverse 0..family.owners.size {
+    invariant every id in touched { found.has(id) }
+    invariant every id in found {
+      (touched.has(id) or family.has(id)) and is_above(schema, rows, touched, id)
+    }
+
+    invariant every done in at..family.owners.size {
+      if found.has(family.owners.key_at(done)) { found.has(family.owners.value_at(done).parent) }
+    }
+
+    id = family.owners.key_at(at)
+    owner = family.owners.value_at(at)
+    proof belongs_to_owner(schema, rows, id, owner)
+    if found.has(id) { found.add(owner.parent) }
+  }
+
+  proof has_all_above(found, family, schema, rows)
+  found
 }

@@ -36,7 +36,7 @@ pub spec fn belongs_to(schema: Schema, rows: [Row], id: RowId, root: RowId?) -> 
   any levels: Levels { is_within(schema, rows, id, root, levels.count) }
 }
 
-spec fn is_within(schema: Schema, rows: [Row], id: RowId, root: RowId?, levels: Int) -> Bool {
+pub spec fn is_within(schema: Schema, rows: [Row], id: RowId, root: RowId?, levels: Int) -> Bool {
   id == root
     or levels > 0 and any owner: Owner {
       is_owned_by(schema, rows, id, owner)

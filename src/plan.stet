@@ -1,17 +1,17 @@
 // Compares a submission with the stored rows, and puts the writes in order.
-part proofs/moves, proofs/plan
+part proofs/moves, proofs/plan, proofs/versions
 
-import ./changes { Changes }
-import ./family { Family, Owner, belongs_to, has_all_that_belongs, is_owned_by }
+import ./changes { Changes, gives_child_to, has_write_of, is_touched_by, is_written }
+import ./family { Family, Owner, belongs_to, belongs_to_itself, has_all_that_belongs, is_owned_by }
 import ./links { Links }
 import ./refusals { Refused }
 import ./removals { Removals }
 import ./rules { is_among }
-import ./schema { is_shared }
+import ./schema { Schema, is_shared }
 import ./stored { Stored }
 import ./submission { Entry, Identity, Submission, count_new }
 import ./values { BadRows, Row, RowId }
-import ./versions
+import ./versions { are_raised, has_versions_for, is_raised, raise_the_rest }
 import ./writes {
   Cell, Insert, Update, Write, deletes, has_keys_in_time, can_resolve, insert_count, updates,
 }
@@ -34,8 +34,8 @@ pub fn plan(submission: Submission, rows: [Row]) -> List<Write> fails Refused | 
     result.all(write => write.uses_key_column(submission.schema))
   }
 
-  // A row that isn't mentioned is only touched as its policy says, and only if its list was
-  // submitted or its parent is deleted. A row that's mentioned anywhere is never deleted.
+  // Apart from its version, a row that isn't mentioned is only touched as its policy says, and only
+  // if its list was submitted or its parent is deleted. A row that's mentioned is never deleted.
   claim if succeeds { rules.only_removes_by_policy(submission, rows, result) }
 
   // And such a row does get what its policy says: it's deleted, detached, or kept under a parent
@@ -66,12 +66,13 @@ pub fn plan(submission: Submission, rows: [Row]) -> List<Write> fails Refused | 
     }
   }
 
-  // Each new row is inserted with just its submitted cells, and each stored one is updated with
-  // just those that differ. A row that moves is updated, so it keeps its key.
+  // Apart from its version, each new row is inserted with just its submitted cells, and each stored
+  // one is updated with just those that differ. A row that moves is updated, so it keeps its key.
   claim if succeeds { rules.only_saves_what_is_asked(submission, rows, result) }
   claim if succeeds { rules.saves_all_that_is_asked(submission, rows, result) }
 
-  // No write sets a key, a column that isn't the client's to set, or a pointer to a stranger's row.
+  // No write sets a key, a pointer to a stranger's row, or a column that's neither the version nor
+  // the client's to set.
   claim if succeeds {
     rules.has_safe_cells(submission.schema, rows, submission.root, result)
   }
@@ -105,6 +106,24 @@ pub fn plan(submission: Submission, rows: [Row]) -> List<Write> fails Refused | 
   // No child or link is overlooked because its pointer couldn't be read.
   claim if succeeds { rules.have_sound_pointers(submission.schema, rows) }
 
+  // A row that's passed twice can't have two versions.
+  claim if succeeds { rules.are_consistent(submission.schema, rows) }
+
+  // A version goes up by 1 if its row changes and stays, and no other stored version is written.
+  claim if succeeds { rules.raises_by_one(submission.schema, rows, result) }
+  claim if succeeds { rules.writes_each_changed_version(submission, rows, result) }
+  claim if succeeds { rules.only_raises_what_changes(submission, rows, result) }
+
+  // There's no plan if a version is stale, or if a named row changes and its version wasn't sent.
+  claim if succeeds { rules.has_current_versions(submission, rows) }
+  claim if succeeds { rules.has_needed_versions(submission, rows, result) }
+
+  // Nothing of a versioned parent's is touched unless the form has its current version, and every
+  // other form with that version is then out of date.
+  claim if succeeds and rules.touches_stored_rows(submission.schema, result) {
+    rules.uses_up_version(submission, rows, result)
+  }
+
   stored = Stored(submission.schema, rows)
   if submission.root is some(root) and not stored.records.has(root) {
     fail Refused { path: "", reason: :not_found }
@@ -124,14 +143,7 @@ pub fn plan(submission: Submission, rows: [Row]) -> List<Write> fails Refused | 
   var removed = removals.plan(submission, family)
   linked = links.plan(submission, stored, removed.deleted)
   var saved = saves(submission, stored, family)
-  if submission.schema.has_versions() {
-    changes = Changes(submission.schema, family, removed, saved, linked)
-    versions.check_none_missing(submission, changes)
-    versions.raise(edit removed.early, submission.schema, stored)
-    versions.raise(edit saved, submission.schema, stored)
-    saved += versions.raise_unwritten(changes, submission.schema, stored)
-  }
-
+  add_versions(edit removed, edit saved, linked, submission, stored, family)
   proof parts_can_be_ordered(submission, rows, family, removed, saved, linked)
   spec the_removals = removed
   spec the_saves = saved
@@ -144,12 +156,111 @@ pub fn plan(submission: Submission, rows: [Row]) -> List<Write> fails Refused | 
   proof order_carries_over(submission, rows, family, the_removals, the_saves, linked, planned)
   proof links_carry_over(submission, the_removals, the_saves, linked, planned)
   proof links.follow_the_rules(submission, rows, the_removals.deleted, linked, planned)
+  proof parents_version_is_used_up(submission, rows, planned)
   planned
+}
+
+// If two edits would each change a versioned parent, then once one is saved the other has no plan.
+pub proof fn only_one_edit_is_saved(
+  first: Submission,
+  second: Submission,
+  before: [Row],
+  after: [Row],
+) {
+  spec schema = first.schema
+
+  require identical(second.schema, schema), second.root == first.root
+  require first.root is some(root) and rules.version_of(schema, root.table) is not none
+
+  claim if plan(first, before) returns saved
+      and plan(second, before) returns rival
+      and rules.touches_stored_rows(schema, saved)
+      and rules.touches_stored_rows(schema, rival)
+      and rules.show_updates(schema, after, saved) {
+    not (plan(second, after) returns _)
+  }
+
+  used_version_is_stale(first, second, before, after)
+}
+
+// Raises the version of each row that changes, in its own update if it has one.
+fn add_versions(
+  edit removed: Removals,
+  edit saved: List<Write>,
+  linked: Links,
+  submission: Submission,
+  stored: Stored,
+  family: Family,
+) fails Refused | BadRows {
+  spec rows = stored.rows
+
+  proved require are_for(submission, stored, family),
+    linked.are_right(submission, rows, removed.deleted)
+  proved require every id: RowId {
+    family.has(id) == belongs_to(submission.schema, rows, id, submission.root)
+  }
+
+  proved require removed.are_right(submission, family),
+    removed.have_children_first(submission, family)
+  proved require every write in removed.late { write is :delete(_) }
+  proved require are_saves(submission, rows, saved),
+    are_right_saves(submission, rows, family, saved)
+  claim if succeeds {
+    have_right_versions(submission, rows, layout(removed, saved, linked))
+  }
+
+  claim if succeeds {
+    removed.are_right(submission, family) and removed.have_children_first(submission, family)
+  }
+
+  claim if succeeds {
+    identical(removed.deleted, old removed.deleted)
+      and are_right_saves(submission, rows, family, saved)
+  }
+
+  claim if are_empty(old removed, old saved, linked) {
+    succeeds and are_empty(removed, saved, linked)
+  }
+
+  schema = submission.schema
+  spec unraised = layout(removed, saved, linked)
+  if not schema.has_versions() {
+    proof no_versions_are_due(submission, rows, unraised)
+    return
+  }
+
+  changes = Changes(schema, family, removed, saved, linked, stored.rows)
+  proof layout_has_its_parts(removed, saved, linked)
+  proof changes_are_found(submission, rows, family, removed, saved, linked, changes, unraised)
+  prove if are_empty(removed, saved, linked) { unraised.is_empty() }
+  prove if unraised.is_empty() {
+    every id: RowId { not changes.rows.has(id) }
+  }
+
+  prove if unraised.is_empty() { changes.rows.is_empty() }
+  versions.check_none_missing(submission, changes)
+
+  versions.raise(edit removed.early, schema, stored)
+  versions.raise(edit saved, schema, stored)
+  added = versions.raise_unwritten(changes, schema, stored)
+  proof removals_stay_right(submission, rows, family, old removed, removed)
+  proof children_stay_first(submission, rows, family, old removed, removed)
+  proof saves_stay_right(submission, rows, family, changes, old saved, saved, added)
+  proof layout_adds_versions(schema, rows, old removed, removed, old saved, saved, added, linked)
+  proof versions_are_right(
+    submission,
+    rows,
+    changes,
+    unraised,
+    layout(removed, saved + added, linked),
+    added,
+  )
+  saved += added
 }
 
 fn in_order(take removed: Removals, take saved: List<Write>, linked: Links) -> List<Write> {
   claim is_made_of(result, removed, saved, linked)
-  claim is_laid_out(result, removed, saved, linked)
+  claim identical(result, layout(removed, saved, linked))
 
   claim if can_be_ordered(removed, saved, linked) { has_keys_in_time(result) }
 
@@ -240,6 +351,7 @@ fn save(entry: Entry, submission: Submission, stored: Stored, family: Family) ->
     succeeds and result is none
   }
 
+  proof version_is_not_submitted(submission, stored.rows, entry)
   table = entry.table
   key_column = submission.schema.tables[table].key_column
   match entry.identity {

@@ -22,6 +22,14 @@ pub data Removals {
 type Fate = deleted(cause: BodyPath) | detached
 
 pub fn plan(submission: Submission, family: Family) -> Removals fails Refused {
+  proved require every id, owner in family.owners {
+    rules.version_of(submission.schema, id.table) != owner.relation.parent_column
+  }
+
+  claim if succeeds {
+    every write in result.late { write is :delete(_) }
+  }
+
   claim if succeeds { result.are_right(submission, family) }
   claim if succeeds { result.have_children_first(submission, family) }
   claim if succeeds and submission.owned_lists.is_empty() {

@@ -8,6 +8,7 @@ part rules/moves
 part rules/nesting
 part rules/removals
 part rules/saves
+part rules/versions
 
 import json
 
@@ -15,7 +16,7 @@ import ./family { Owner, belongs_to, is_owned_by }
 import ./schema { Join, OwnedRelation, Schema, SharedRelation, Table, Via }
 import ./submission { Entry, Identity, SharedList, SharedMention, Submission, is_declared }
 import ./values { Key, Row, RowId, Value, from_json }
-import ./writes { Cell, Link, Write, deletes, updates }
+import ./writes { Cell, Link, Update, Write, deletes, updates }
 
 pub spec fn has_id(schema: Schema, row: Row, id: RowId) -> Bool {
   schema.tables.get(id.table) is some(table)
@@ -72,12 +73,13 @@ pub spec fn agree(row: Row, other: Row) -> Bool {
   every column: Text { row.get(column) == other.get(column) }
 }
 
-// Whether all that was submitted is as it's stored. Any column or list may be left out.
+// Whether all that was submitted is as it's stored. Any column, version or list may be left out.
 pub spec fn is_stored_state(submission: Submission, rows: [Row]) -> Bool {
   submission.root is some(root)
     and is_stored(submission.schema, rows, root)
     and (every id, _ in submission.paths { belongs_to(submission.schema, rows, id, root) })
     and has_stored_columns(submission, rows)
+    and has_current_versions(submission, rows)
     and omits_no_child(submission, rows)
     and has_stored_links(submission, rows)
 }

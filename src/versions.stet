@@ -1,12 +1,15 @@
 // Checks the versions that a client sent, and raises those of the rows that its edit changes.
+part proofs/raising
+
 import ./changes { Changes }
 import ./family { Family }
 import ./refusals { Refused }
+import ./rules
 import ./schema { Schema }
 import ./stored { Stored }
 import ./submission { Entry, Submission }
-import ./values { BadRows, RowId }
-import ./writes { Update, Write }
+import ./values { BadRows, Row, RowId }
+import ./writes { Update, Write, updates }
 
 // Only the parent's rows count, so that a failure shows nothing about anyone else's.
 pub fn check_stored(submission: Submission, stored: Stored, family: Family) fails BadRows {
@@ -21,6 +24,10 @@ pub fn check_stored(submission: Submission, stored: Stored, family: Family) fail
 }
 
 pub fn check_parent(submission: Submission, stored: Stored) fails Refused {
+  proved require identical(stored.schema, submission.schema)
+  claim if rules.has_current_versions(submission, stored.rows) { succeeds }
+  claim if succeeds and submission.root is some(id) { submission.paths.has(id) }
+
   root = submission.root else return
   parent = submission.entries.first_where(entry => entry.is_for(root))
     else panic("the parent has an entry")
@@ -29,10 +36,16 @@ pub fn check_parent(submission: Submission, stored: Stored) fails Refused {
 
 // This has to follow the check of ownership, or a client could guess a stranger's version.
 pub fn check_all(submission: Submission, stored: Stored) fails Refused {
+  proved require identical(stored.schema, submission.schema)
+  claim succeeds == rules.has_current_versions(submission, stored.rows)
+
   for entry in submission.entries { check_not_stale(entry, submission, stored) }
 }
 
 fn check_not_stale(entry: Entry, submission: Submission, stored: Stored) fails Refused {
+  proved require identical(stored.schema, submission.schema)
+  claim succeeds == rules.is_current(submission.schema, stored.rows, entry)
+
   sent = entry.version else return
   :stored(key) = entry.identity else return
   column = submission.schema.version_column(entry.table) else return
@@ -43,6 +56,8 @@ fn check_not_stale(entry: Entry, submission: Submission, stored: Stored) fails R
 
 // A row that the body doesn't name has nowhere to send its version.
 pub fn check_none_missing(submission: Submission, changes: Changes) fails Refused {
+  claim succeeds == has_versions_for(submission, changes)
+
   for entry in submission.entries {
     :stored(key) = entry.identity else continue
     column = submission.schema.version_column(entry.table) else continue
@@ -54,7 +69,18 @@ pub fn check_none_missing(submission: Submission, changes: Changes) fails Refuse
 
 // Adds the next version to each update of a row that has one.
 pub fn raise(edit writes: List<Write>, schema: Schema, stored: Stored) fails BadRows {
-  for edit write in writes {
+  proved require identical(stored.schema, schema)
+  claim if succeeds { are_raised(schema, stored.rows, old writes, writes) }
+  claim if (old writes).is_empty() { succeeds }
+
+  for at, edit write in writes {
+    invariant writes.size == (old writes).size
+    invariant every done in 0..at {
+      is_raised(schema, stored.rows, (old writes)[done], writes[done])
+    }
+
+    invariant every later in at..writes.size { identical(writes[later], (old writes)[later]) }
+
     if edit write is :update(row) { raise_row(edit row, schema, stored) }
   }
 }
@@ -62,8 +88,17 @@ pub fn raise(edit writes: List<Write>, schema: Schema, stored: Stored) fails Bad
 // Returns an update for each changed row that has a version, and no other write.
 pub fn raise_unwritten(changes: Changes, schema: Schema, stored: Stored) -> List<Write>
     fails BadRows {
+  proved require identical(stored.schema, schema)
+  claim if succeeds { raise_the_rest(schema, stored.rows, changes, result) }
+  claim if changes.rows.is_empty() { succeeds and result.is_empty() }
+
   var writes = List<Write>()
   for id in changes.rows {
+    invariant every write in writes { raises_unwritten(schema, stored.rows, changes, write) }
+    invariant every done in changes.rows {
+      _rest.has(done) or needs_no_more(schema, changes, writes, done)
+    }
+
     table = schema.tables[id.table]
     if table.version_column is none or changes.written.has(id) { continue }
 
@@ -76,6 +111,11 @@ pub fn raise_unwritten(changes: Changes, schema: Schema, stored: Stored) -> List
 }
 
 fn raise_row(edit row: Update, schema: Schema, stored: Stored) fails BadRows {
+  proved require identical(stored.schema, schema)
+  claim if succeeds {
+    is_raised(schema, stored.rows, :update(old row), :update(row))
+  }
+
   column = schema.version_column(row.table) else return
   id = RowId { table: row.table, key: row.key }
   match stored.records[id].get(column) {

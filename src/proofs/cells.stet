@@ -21,6 +21,14 @@ pub proof fn saved_cells_are_safe(submission: Submission, rows: [Row], writes: [
     submitted_cell_is_safe(submission, rows, writes, entry, column, cell)
   }
 
+  prove every table: Text {
+    every cell: Cell {
+      if version_of(schema, table) is some(column) {
+        is_safe_cell(schema, rows, submission.root, writes, table, column, cell)
+      }
+    }
+  }
+
   prove every id: RowId {
     every owner: Owner {
       if is_owned_by(schema, rows, id, owner) {

@@ -126,3 +126,54 @@ proof fn has_all_within(family: Family, schema: Schema, rows: [Row], id: RowId, 
     }
   }
 }
+
+pub proof fn belongs_to_itself(schema: Schema, rows: [Row]) {
+  claim every id: RowId { belongs_to(schema, rows, id, id) } by {
+    belongs_within(schema, rows, id, id, Levels { count: 0 })
+  }
+}
+
+// Whatever belongs to a row also belongs to its owner.
+pub proof fn belongs_to_owner(schema: Schema, rows: [Row], id: RowId, owner: Owner) {
+  require is_owned_by(schema, rows, id, owner)
+  claim every below: RowId {
+    if belongs_to(schema, rows, below, id) { belongs_to(schema, rows, below, owner.parent) }
+  }
+
+  prove every below: RowId {
+    every levels: Levels {
+      if is_within(schema, rows, below, id, levels.count) {
+        belongs_to(schema, rows, below, owner.parent)
+      }
+    }
+  } by {
+    reaches_owner(schema, rows, below, id, owner, levels.count)
+  }
+}
+
+proof fn reaches_owner(
+  schema: Schema,
+  rows: [Row],
+  below: RowId,
+  id: RowId,
+  owner: Owner,
+  levels: Int,
+) {
+  require is_owned_by(schema, rows, id, owner), is_within(schema, rows, below, id, levels)
+  claim belongs_to(schema, rows, below, owner.parent)
+
+  if below == id {
+    belongs_to_itself(schema, rows)
+    child_belongs(schema, rows, id, owner, owner.parent)
+  } else if levels > 0 {
+    prove every next: Owner {
+      if is_owned_by(schema, rows, below, next)
+          and is_within(schema, rows, next.parent, id, levels - 1) {
+        belongs_to(schema, rows, below, owner.parent)
+      }
+    } by {
+      reaches_owner(schema, rows, next.parent, id, owner, levels - 1)
+      child_belongs(schema, rows, below, next, owner.parent)
+    }
+  }
+}

@@ -231,3 +231,26 @@ pub proof fn follow_the_rules(
   claim rules.only_links_what_is_asked(submission, rows, writes)
   claim rules.links_all_that_is_asked(submission, rows, writes)
 }
+
+// Each link that comes or goes is one of a row that's mentioned or deleted.
+pub proof fn have_known_parents(
+  submission: Submission,
+  rows: [Row],
+  deleted: [RowId],
+  links: Links,
+) {
+  require links.are_right(submission, rows, deleted)
+  claim every row in links.added {
+    every id: RowId {
+      if rules.point_at(submission.schema, row.table, row.cells, id) { submission.paths.has(id) }
+    }
+  }
+
+  claim every row in links.removed {
+    every id: RowId {
+      if rules.point_at(submission.schema, row.table, row.cells, id) {
+        submission.paths.has(id) or deleted.has(id)
+      }
+    }
+  }
+}

@@ -65,6 +65,12 @@ proof fn children_stay_protected(
   claim rules.keeps_children_protected(submission.schema, rows, planned)
 
   prove every write in planned {
+    if write is :update(row) and rules.only_sets_version(submission.schema, write) {
+      rules.leaves_protected(submission.schema, row.table, row.cells)
+    }
+  }
+
+  prove every write in planned {
     every entry in submission.entries {
       every owner: Owner {
         if write is :update(row)
@@ -107,7 +113,11 @@ proof fn save_leaves_protected(
 
   schema = submission.schema
   prove entry.is_for(id)
-  prove every column, cell in row.cells { rules.is_change(submission, rows, entry, column, cell) }
+  prove every column, cell in row.cells {
+    column == rules.version_of(schema, row.table)
+      or rules.is_change(submission, rows, entry, column, cell)
+  }
+
   prove every column, _ in entry.own_cells { not rules.is_parent_column(schema, row.table, column) }
   if entry.placement is some(place) {
     (old_column, new_column) = (owner.relation.parent_column, place.relation.parent_column)

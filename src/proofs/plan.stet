@@ -54,6 +54,7 @@ spec fn only_saves(submission: Submission, writes: [Write]) -> Bool {
   every write in writes {
     write is :insert(_)
       or write is :update(_) and write.stored_row() is some(id) and submission.paths.has(id)
+      or rules.only_sets_version(submission.schema, write)
   }
 }
 
@@ -77,7 +78,7 @@ proof fn removals_carry_over(
   all = removed.early + removed.late
   prove every write in planned {
     if write.stored_row() is some(id) and (write is :delete(_) or not submission.paths.has(id)) {
-      is_among(all, write)
+      is_among(all, write) or rules.only_sets_version(submission.schema, write)
     }
   }
 
@@ -121,7 +122,8 @@ proof fn saves_carry_over(
   }
 
   require every write in saved {
-    any entry in submission.entries { rules.is_save_of(submission, rows, entry, write) }
+    rules.only_sets_version(submission.schema, write)
+      or any entry in submission.entries { rules.is_save_of(submission, rows, entry, write) }
   }
 
   require rules.saves_all_that_is_asked(submission, rows, saved)
@@ -129,11 +131,11 @@ proof fn saves_carry_over(
   claim rules.saves_all_that_is_asked(submission, rows, planned)
 }
 
-spec fn is_laid_out(writes: [Write], removed: Removals, saved: [Write], linked: Links) -> Bool {
+spec fn layout(removed: Removals, saved: [Write], linked: Links) -> [Write] {
   opaque
   unlinks = linked.removed.map(link => Write.unlink(link))
   new_links = linked.added.map(link => Write.link(link))
-  identical(writes, unlinks + removed.early + saved + new_links + removed.late)
+  unlinks + removed.early + saved + new_links + removed.late
 }
 
 // Whether each child that's mentioned without its stored parent is taken away from it.
@@ -191,7 +193,7 @@ proof fn order_carries_over(
   linked: Links,
   planned: [Write],
 ) {
-  require is_laid_out(planned, removed, saved, linked), only_saves(submission, saved)
+  require identical(planned, layout(removed, saved, linked)), only_saves(submission, saved)
   require family.matches(submission.schema, rows), moves_children(submission, family, saved)
   require removed.have_children_first(submission, family)
   require every write in removed.early + removed.late {
@@ -220,5 +222,17 @@ proof fn order_carries_over(
     }
   } by {
     cases at >= late_start
+  }
+}
+
+// A client's cells never include the version, and nor does a move's.
+proof fn version_is_not_submitted(submission: Submission, rows: [Row], entry: Entry) {
+  require is_among(submission.entries, entry)
+  claim if rules.version_of(submission.schema, entry.table) is some(column) {
+    every cell: Cell { not rules.is_change(submission, rows, entry, column, cell) }
+  }
+
+  prove if rules.version_of(submission.schema, entry.table) is some(column) {
+    entry.cell(column) is none
   }
 }

@@ -17,7 +17,7 @@ spec fn carries_out(write: Write, fates: Map<RowId, Fate>, schema: Schema, famil
     and fates.get(id) is some(fate)
     and (write is :delete(_)) == (fate is :deleted(_))
     and family.owners.get(id) is some(owner)
-    and if write is :update(row) { only_clears(row.cells, owner.relation.parent_column) }
+    and if write is :update(row) { only_clears(schema, row, owner.relation.parent_column) }
 }
 
 spec fn Removals.have_write_for(self, fates: Map<RowId, Fate>, id: RowId) -> Bool {

@@ -49,7 +49,9 @@ pub spec fn is_safe_cell(
   }
 
   column != table.key_column
-    and (is_clients_column or is_set_by_relation(schema, table, column))
+    and (is_clients_column
+      or column == table.version_column
+      or is_set_by_relation(schema, table, column))
     and has_safe_owner
     and has_safe_record
 }

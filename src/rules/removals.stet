@@ -5,18 +5,27 @@ part of rules
 pub spec fn follows_policy(submission: Submission, write: Write, id: RowId, owner: Owner) -> Bool {
   not submission.paths.has(id)
     and owner.relation.omitted == (if write is :delete(_) { :delete } else { :detach })
-    and if write is :update(row) { only_clears(row.cells, owner.relation.parent_column) }
+    and if write is :update(row) {
+      only_clears(submission.schema, row, owner.relation.parent_column)
+    }
 }
 
-pub spec fn only_clears(cells: Map<Text, Cell>, column: Text) -> Bool {
-  cells.get(column) == :value(:null) and every other, _ in cells { other == column }
+// Whether the update clears the column, and sets nothing else but the row's version.
+pub spec fn only_clears(schema: Schema, row: Update, column: Text) -> Bool {
+  row.cells.get(column) == :value(:null) and every other, _ in row.cells {
+    (other == column) != (other == version_of(schema, row.table))
+  }
 }
 
 // Whether the writes do all that its policy asks for a child that's omitted.
 pub spec fn honors_policy(writes: [Write], id: RowId, owner: Owner) -> Bool {
   match owner.relation.omitted {
     :delete => deletes(writes, id)
-    :detach => updates(writes, id)
+    :detach => any write in writes {
+      write is :update(row)
+        and write.stored_row() == id
+        and row.cells.get(owner.relation.parent_column) == :value(:null)
+    }
     :keep => not deletes(writes, owner.parent)
     :refuse => false
   }
@@ -25,7 +34,9 @@ pub spec fn honors_policy(writes: [Write], id: RowId, owner: Owner) -> Bool {
 pub spec fn only_removes_by_policy(submission: Submission, rows: [Row], writes: [Write]) -> Bool {
   opaque
   every write in writes {
-    if write.stored_row() is some(id) and (write is :delete(_) or not submission.paths.has(id)) {
+    if write.stored_row() is some(id)
+        and (write is :delete(_) or not submission.paths.has(id))
+        and not only_sets_version(submission.schema, write) {
       any owner: Owner {
         is_owned_by(submission.schema, rows, id, owner)
           and follows_policy(submission, write, id, owner)

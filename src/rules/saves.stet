@@ -38,17 +38,27 @@ pub spec fn is_unchanged(submission: Submission, rows: [Row], entry: Entry) -> B
 }
 
 // Whether the write inserts the entry with just its cells, or updates it with just its changes.
+// A new row's version is 1, and rules/versions.stet says what a stored one's is.
 pub spec fn is_save_of(submission: Submission, rows: [Row], entry: Entry, write: Write) -> Bool {
   opaque
   match write {
     :insert(row) => row.table == entry.table
       and entry.identity == :new(row.placeholder)
-      and every column: Text { row.cells.get(column) == entry.cell(column) }
+      and every column: Text {
+        row.cells.get(column)
+          == if column == version_of(submission.schema, row.table) {
+            Cell.value(:int(1))
+          } else {
+            entry.cell(column)
+          }
+      }
     :update(row) => entry.is_for(RowId { table: row.table, key: row.key })
       and not row.cells.is_empty()
+      and not only_sets_version(submission.schema, write)
       and every column: Text {
         every cell: Cell {
-          (row.cells.get(column) == cell) == is_change(submission, rows, entry, column, cell)
+          (row.cells.get(column) == cell and column != version_of(submission.schema, row.table))
+            == is_change(submission, rows, entry, column, cell)
         }
       }
     :link(_) | :unlink(_) | :delete(_) => false
@@ -59,7 +69,8 @@ pub spec fn only_saves_what_is_asked(submission: Submission, rows: [Row], writes
   opaque
   every write in writes {
     if write is :insert(_) or write.stored_row() is some(id) and submission.paths.has(id) {
-      any entry in submission.entries { is_save_of(submission, rows, entry, write) }
+      only_sets_version(submission.schema, write)
+        or any entry in submission.entries { is_save_of(submission, rows, entry, write) }
     }
   }
 }

@@ -1,0 +1,483 @@
+// Shows that raising versions keeps the rest of a plan right, and raises just those that it should.
+part of plan
+
+spec fn have_right_versions(submission: Submission, rows: [Row], writes: [Write]) -> Bool {
+  rules.raises_by_one(submission.schema, rows, writes)
+    and rules.writes_each_changed_version(submission, rows, writes)
+    and rules.only_raises_what_changes(submission, rows, writes)
+    and rules.has_needed_versions(submission, rows, writes)
+    and if submission.schema.has_versions() { only_touches_own_rows(submission, rows, writes) }
+}
+
+spec fn are_saves(submission: Submission, rows: [Row], writes: [Write]) -> Bool {
+  every write in writes {
+    any entry in submission.entries { rules.is_save_of(submission, rows, entry, write) }
+  }
+}
+
+// What holds of the inserts and updates, both before their versions are added and after.
+spec fn are_right_saves(
+  submission: Submission,
+  rows: [Row],
+  family: Family,
+  saved: [Write],
+) -> Bool {
+  (every write in saved {
+    rules.only_sets_version(submission.schema, write)
+      or any entry in submission.entries { rules.is_save_of(submission, rows, entry, write) }
+  })
+    and (every write in saved {
+      write.uses_key_column(submission.schema)
+        and if write.stored_row() is some(id) { family.has(id) }
+    })
+    and rules.saves_all_that_is_asked(submission, rows, saved)
+    and only_saves(submission, saved)
+    and has_keys_in_time(saved)
+    and insert_count(saved) == count_new(submission.entries)
+}
+
+proof fn no_versions_are_due(submission: Submission, rows: [Row], writes: [Write]) {
+  require not submission.schema.has_versions()
+  claim have_right_versions(submission, rows, writes)
+
+  prove every table: Text { rules.version_of(submission.schema, table) is none }
+}
+
+proof fn removals_stay_right(
+  submission: Submission,
+  rows: [Row],
+  family: Family,
+  was: Removals,
+  now: Removals,
+) {
+  require was.are_right(submission, family),
+    are_raised(submission.schema, rows, was.early, now.early)
+  require identical(now.late, was.late), identical(now.deleted, was.deleted)
+  claim now.are_right(submission, family)
+
+  (before, after) = (was.early + was.late, now.early + now.late)
+  prove every at, write in after {
+    write.stored_row() == before[at].stored_row()
+      and (write is :delete(_)) == (before[at] is :delete(_))
+  }
+
+  prove every id: RowId { deletes(after, id) == deletes(before, id) }
+  prove every write in now.early {
+    write.can_follow(0) and write.uses_key_column(submission.schema)
+  }
+
+  prove every at, write in after {
+    every id, owner in family.owners {
+      if rules.follows_policy(submission, before[at], id, owner) {
+        rules.follows_policy(submission, write, id, owner)
+      }
+    }
+  }
+
+  prove every id: RowId {
+    if updates(before, id) { updates(after, id) }
+  }
+}
+
+proof fn children_stay_first(
+  submission: Submission,
+  rows: [Row],
+  family: Family,
+  was: Removals,
+  now: Removals,
+) {
+  require was.have_children_first(submission, family),
+    are_raised(submission.schema, rows, was.early, now.early)
+  require identical(now.late, was.late)
+  claim now.have_children_first(submission, family)
+
+  prove every child, owner in family.owners {
+    every at in 0..=was.early.size {
+      if rules.has_left(was.early[..at], child, owner) {
+        rules.has_left(now.early[..at], child, owner)
+      }
+    }
+  }
+
+  prove every child, owner in family.owners {
+    if rules.has_left(was.early, child, owner) { rules.has_left(now.early, child, owner) }
+  }
+}
+
+proof fn save_stays_right(
+  submission: Submission,
+  rows: [Row],
+  entry: Entry,
+  was: Write,
+  now: Write,
+) {
+  require rules.is_save_of(submission, rows, entry, was),
+    is_raised(submission.schema, rows, was, now)
+  claim rules.is_save_of(submission, rows, entry, now)
+}
+
+proof fn inserts_stay(schema: Schema, rows: [Row], was: [Write], now: [Write], count: Int) {
+  require are_raised(schema, rows, was, now), 0 <= count <= was.size
+  claim insert_count(now[..count]) == insert_count(was[..count])
+
+  if count > 0 { inserts_stay(schema, rows, was, now, count - 1) }
+}
+
+proof fn raised_keys_stay_in_time(
+  schema: Schema,
+  rows: [Row],
+  was: [Write],
+  now: [Write],
+  added: [Write],
+) {
+  require has_keys_in_time(was),
+    are_raised(schema, rows, was, now),
+    need_only(added, insert_count(was))
+  claim has_keys_in_time(now + added) and insert_count(now + added) == insert_count(was)
+
+  prove every at in 0..was.size { insert_count(now[..at]) == insert_count(was[..at]) } by {
+    inserts_stay(schema, rows, was, now, at)
+  }
+
+  inserts_stay(schema, rows, was, now, was.size)
+  prove has_keys_in_time(now)
+}
+
+proof fn saves_stay_right(
+  submission: Submission,
+  rows: [Row],
+  family: Family,
+  changes: Changes,
+  was: [Write],
+  now: [Write],
+  added: [Write],
+) {
+  require are_right_saves(submission, rows, family, was), are_saves(submission, rows, was)
+  require are_raised(submission.schema, rows, was, now),
+    raise_the_rest(submission.schema, rows, changes, added)
+  require every id in changes.rows { family.has(id) }
+  claim are_right_saves(submission, rows, family, now + added)
+
+  raised_keys_stay_in_time(submission.schema, rows, was, now, added)
+  prove every at, write in was {
+    every entry in submission.entries {
+      if rules.is_save_of(submission, rows, entry, write) {
+        rules.is_save_of(submission, rows, entry, now[at])
+      }
+    }
+  } by {
+    save_stays_right(submission, rows, entry, write, now[at])
+  }
+
+  prove are_saves(submission, rows, now)
+  prove rules.saves_all_that_is_asked(submission, rows, now)
+  prove only_saves(submission, now)
+}
+
+proof fn save_points_at_mentioned(
+  submission: Submission,
+  rows: [Row],
+  entry: Entry,
+  write: Write,
+  id: RowId,
+) {
+  require is_among(submission.entries, entry), rules.is_save_of(submission, rows, entry, write)
+  require gives_child_to(submission.schema, write, id)
+  claim submission.paths.has(id)
+
+  prove any relation in submission.schema.tables[id.table].owns {
+    relation.table == entry.table and entry.cell(relation.parent_column) == :value(id.key.value())
+  }
+
+  prove every column, _ in entry.own_cells {
+    not rules.is_parent_column(submission.schema, entry.table, column)
+  }
+
+  prove entry.placement is some(place)
+    and place.parent == :stored(id.key)
+    and submission.schema.owns(id.table, place.relation)
+}
+
+proof fn only_family_is_touched(
+  submission: Submission,
+  rows: [Row],
+  family: Family,
+  removed: Removals,
+  saved: [Write],
+  linked: Links,
+) {
+  require removed.are_right(submission, family), linked.are_right(submission, rows, removed.deleted)
+  require are_saves(submission, rows, saved), every id, _ in submission.paths { family.has(id) }
+  claim every id: RowId {
+    if is_touched_by(submission.schema, removed, saved, linked, id) { family.has(id) }
+  }
+
+  prove every write in saved {
+    every entry in submission.entries {
+      every id: RowId {
+        if rules.is_save_of(submission, rows, entry, write)
+            and gives_child_to(submission.schema, write, id) {
+          submission.paths.has(id)
+        }
+      }
+    }
+  } by {
+    save_points_at_mentioned(submission, rows, entry, write, id)
+  }
+
+  prove every id: RowId {
+    if is_written(removed, saved, id) { family.has(id) }
+  }
+
+  prove every id in removed.deleted { family.has(id) }
+
+  links.have_known_parents(submission, rows, removed.deleted, linked)
+}
+
+proof fn parts_touch_the_same(
+  schema: Schema,
+  removed: Removals,
+  saved: [Write],
+  linked: Links,
+  writes: [Write],
+) {
+  require is_made_of(writes, removed, saved, linked)
+  require every write in writes { not rules.only_sets_version(schema, write) }
+  require every write in saved { write is :insert(_) | :update(_) }
+  require every write in removed.early + removed.late {
+    write.stored_row() is not none and every id: RowId { not gives_child_to(schema, write, id) }
+  }
+
+  claim every id: RowId { has_write_of(writes, id) == is_written(removed, saved, id) }
+  claim every id: RowId {
+    rules.is_touched(schema, writes, id) == is_touched_by(schema, removed, saved, linked, id)
+  }
+
+  prove every write in removed.early { is_among(writes, write) }
+  prove every write in removed.late { is_among(writes, write) }
+  prove every id: RowId { has_write_of(writes, id) == is_written(removed, saved, id) }
+  prove every id: RowId {
+    if rules.is_touched(schema, writes, id) { is_touched_by(schema, removed, saved, linked, id) }
+  }
+}
+
+proof fn changes_are_found(
+  submission: Submission,
+  rows: [Row],
+  family: Family,
+  removed: Removals,
+  saved: [Write],
+  linked: Links,
+  changes: Changes,
+  writes: [Write],
+) {
+  spec schema = submission.schema
+
+  require is_made_of(writes, removed, saved, linked), are_saves(submission, rows, saved)
+  require removed.are_right(submission, family), linked.are_right(submission, rows, removed.deleted)
+  require every id: RowId {
+    family.has(id) == belongs_to(schema, rows, id, submission.root)
+  }
+
+  require every id, _ in submission.paths { family.has(id) }
+  require changes.are_made_from(schema, rows, family, removed, saved, linked)
+
+  claim changes.are_for(submission, rows, writes)
+    and only_touches_own_rows(submission, rows, writes)
+  claim every id in changes.rows { family.has(id) }
+  claim every write in writes { not rules.only_sets_version(schema, write) }
+
+  only_family_is_touched(submission, rows, family, removed, saved, linked)
+  prove every write in removed.early + removed.late { not rules.only_sets_version(schema, write) }
+  prove every write in saved { not rules.only_sets_version(schema, write) }
+  parts_touch_the_same(schema, removed, saved, linked, writes)
+}
+
+// Whether the later writes are the earlier ones with their versions, and the added ones.
+spec fn adds_versions(
+  schema: Schema,
+  rows: [Row],
+  was: [Write],
+  now: [Write],
+  added: [Write],
+) -> Bool {
+  (every write in was {
+    any later in now { is_raised(schema, rows, write, later) }
+  })
+    and (every write in added { is_among(now, write) })
+    and every later in now {
+      is_among(added, later) or any write in was { is_raised(schema, rows, write, later) }
+    }
+}
+
+proof fn layout_adds_versions(
+  schema: Schema,
+  rows: [Row],
+  was: Removals,
+  now: Removals,
+  unraised: [Write],
+  saved: [Write],
+  added: [Write],
+  linked: Links,
+) {
+  require are_raised(schema, rows, was.early, now.early), are_raised(schema, rows, unraised, saved)
+  require identical(now.late, was.late), every write in was.late { write is :delete(_) }
+  claim adds_versions(
+    schema,
+    rows,
+    layout(was, unraised, linked),
+    layout(now, saved + added, linked),
+    added,
+  )
+
+  (before, after) = (layout(was, unraised, linked), layout(now, saved + added, linked))
+  layout_has_its_parts(was, unraised, linked)
+  layout_has_its_parts(now, saved + added, linked)
+  prove every write in now.early { is_among(after, write) }
+  prove every write in now.late { is_among(after, write) and is_among(before, write) }
+  prove every write in saved { is_among(after, write) }
+  prove every write in was.early { is_among(before, write) }
+  prove every write: Write {
+    if write is not :update(_) { is_raised(schema, rows, write, write) }
+  }
+
+  prove every write in was.early {
+    any later in after { is_raised(schema, rows, write, later) }
+  }
+
+  prove every write in unraised {
+    any later in after { is_raised(schema, rows, write, later) }
+  }
+
+  prove every later in now.early {
+    any write in before { is_raised(schema, rows, write, later) }
+  }
+
+  prove every later in saved {
+    any write in before { is_raised(schema, rows, write, later) }
+  }
+}
+
+proof fn layout_has_its_parts(removed: Removals, saved: [Write], linked: Links) {
+  claim is_made_of(layout(removed, saved, linked), removed, saved, linked)
+}
+
+proof fn raising_touches_the_same(schema: Schema, rows: [Row], was: Write, now: Write) {
+  require is_raised(schema, rows, was, now), not rules.only_sets_version(schema, was)
+  claim are_alike(schema, was, now)
+
+  if was is :update(before) and now is :update(after) {
+    prove every id: RowId {
+      rules.point_at(schema, after.table, after.cells, id)
+        == rules.point_at(schema, before.table, before.cells, id)
+    }
+  }
+}
+
+spec fn are_alike(schema: Schema, was: Write, now: Write) -> Bool {
+  now.stored_row() == was.stored_row()
+    and not rules.only_sets_version(schema, now)
+    and every id: RowId {
+      rules.touches(schema, now, id) == rules.touches(schema, was, id)
+    }
+}
+
+proof fn versions_are_right(
+  submission: Submission,
+  rows: [Row],
+  changes: Changes,
+  was: [Write],
+  now: [Write],
+  added: [Write],
+) {
+  spec schema = submission.schema
+
+  require changes.are_for(submission, rows, was), adds_versions(schema, rows, was, now, added)
+  require raise_the_rest(schema, rows, changes, added), has_versions_for(submission, changes)
+  require every write in was { not rules.only_sets_version(schema, write) }
+  require only_touches_own_rows(submission, rows, was)
+
+  claim have_right_versions(submission, rows, now)
+
+  prove every write in was {
+    every later in now {
+      if is_raised(schema, rows, write, later) { are_alike(schema, write, later) }
+    }
+  } by {
+    raising_touches_the_same(schema, rows, write, later)
+  }
+
+  prove every id: RowId {
+    if rules.is_touched(schema, now, id) { rules.is_touched(schema, was, id) }
+  }
+
+  prove every id: RowId {
+    rules.is_touched(schema, now, id) == rules.is_touched(schema, was, id)
+  }
+
+  prove every id: RowId {
+    rules.is_changed(submission, rows, now, id) == changes.rows.has(id)
+  }
+
+  prove every write in now {
+    rules.only_sets_version(schema, write) == is_among(added, write)
+  }
+
+  prove every write in now {
+    if not is_among(added, write) and write.stored_row() is some(id) { changes.written.has(id) }
+  }
+
+  prove every id in changes.written { updates(now, id) or deletes(now, id) }
+}
+
+proof fn parents_version_is_used_up(submission: Submission, rows: [Row], writes: [Write]) {
+  spec schema = submission.schema
+
+  require have_right_versions(submission, rows, writes),
+    rules.has_current_versions(submission, rows)
+  require if submission.root is some(root) {
+    submission.paths.has(root) and not deletes(writes, root)
+  }
+
+  require rules.are_consistent(schema, rows)
+
+  claim if rules.touches_stored_rows(schema, writes) {
+    rules.uses_up_version(submission, rows, writes)
+  }
+
+  if submission.root is some(root)
+      and rules.version_of(schema, root.table) is not none
+      and rules.touches_stored_rows(schema, writes) {
+    belongs_to_itself(schema, rows)
+    prove rules.is_changed(submission, rows, writes, root)
+    prove updates(writes, root)
+  }
+}
+
+proof fn used_version_is_stale(first: Submission, second: Submission, before: [Row], after: [Row]) {
+  require identical(second.schema, first.schema), second.root == first.root
+  require first.root is some(root) and rules.version_of(first.schema, root.table) is not none
+  claim every saved: List<Write> {
+    every rival: List<Write> {
+      if rules.are_consistent(first.schema, before)
+          and rules.uses_up_version(first, before, saved)
+          and rules.uses_up_version(second, before, rival)
+          and rules.show_updates(first.schema, after, saved) {
+        not rules.has_current_versions(second, after)
+      }
+    }
+  }
+}
+
+spec fn only_touches_own_rows(submission: Submission, rows: [Row], writes: [Write]) -> Bool {
+  opaque
+  every id: RowId {
+    if rules.is_touched(submission.schema, writes, id) {
+      belongs_to(submission.schema, rows, id, submission.root)
+    }
+  }
+}
+
+spec fn are_empty(removed: Removals, saved: [Write], linked: Links) -> Bool {
+  removed.early.is_empty() and removed.late.is_empty() and saved.is_empty() and linked.is_empty()
+}
