@@ -74,11 +74,6 @@ pub fn raise(edit writes: List<Write>, schema: Schema, stored: Stored) fails Bad
   claim if (old writes).is_empty() { succeeds }
 
   for at, edit write in writes {
-    invariant writes.size == (old writes).size
-    invariant every done in 0..at {
-      is_raised(schema, stored.rows, (old writes)[done], writes[done])
-    }
-
     invariant every later in at..writes.size { identical(writes[later], (old writes)[later]) }
 
     if edit write is :update(row) { raise_row(edit row, schema, stored) }

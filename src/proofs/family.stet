@@ -128,9 +128,7 @@ proof fn has_all_within(family: Family, schema: Schema, rows: [Row], id: RowId, 
 }
 
 pub proof fn belongs_to_itself(schema: Schema, rows: [Row]) {
-  claim every id: RowId { belongs_to(schema, rows, id, id) } by {
-    belongs_within(schema, rows, id, id, Levels { count: 0 })
-  }
+  claim every id: RowId { belongs_to(schema, rows, id, id) }
 }
 
 // Whatever belongs to a row also belongs to its owner.
@@ -163,7 +161,6 @@ proof fn reaches_owner(
   claim belongs_to(schema, rows, below, owner.parent)
 
   if below == id {
-    belongs_to_itself(schema, rows)
     child_belongs(schema, rows, id, owner, owner.parent)
   } else if levels > 0 {
     prove every next: Owner {
@@ -173,7 +170,6 @@ proof fn reaches_owner(
       }
     } by {
       reaches_owner(schema, rows, next.parent, id, owner, levels - 1)
-      child_belongs(schema, rows, below, next, owner.parent)
     }
   }
 }

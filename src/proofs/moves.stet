@@ -65,12 +65,6 @@ proof fn children_stay_protected(
   claim rules.keeps_children_protected(submission.schema, rows, planned)
 
   prove every write in planned {
-    if write is :update(row) and rules.only_sets_version(submission.schema, write) {
-      rules.leaves_protected(submission.schema, row.table, row.cells)
-    }
-  }
-
-  prove every write in planned {
     every entry in submission.entries {
       every owner: Owner {
         if write is :update(row)

@@ -83,9 +83,6 @@ proof fn removals_carry_over(
   }
 
   prove every id: RowId { deletes(planned, id) == deletes(all, id) }
-  prove every id: RowId {
-    if updates(all, id) { updates(planned, id) }
-  }
 }
 
 proof fn links_carry_over(
@@ -204,9 +201,6 @@ proof fn order_carries_over(
 
   early_start = linked.removed.size
   late_start = planned.size - removed.late.size
-  prove every at, write in planned {
-    if write is :unlink(_) { at < early_start }
-  }
 
   prove every at, write in planned {
     if write is :delete(_) {

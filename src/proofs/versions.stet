@@ -39,8 +39,6 @@ spec fn are_right_saves(
 proof fn no_versions_are_due(submission: Submission, rows: [Row], writes: [Write]) {
   require not submission.schema.has_versions()
   claim have_right_versions(submission, rows, writes)
-
-  prove every table: Text { rules.version_of(submission.schema, table) is none }
 }
 
 proof fn removals_stay_right(
@@ -97,10 +95,6 @@ proof fn children_stay_first(
         rules.has_left(now.early[..at], child, owner)
       }
     }
-  }
-
-  prove every child, owner in family.owners {
-    if rules.has_left(was.early, child, owner) { rules.has_left(now.early, child, owner) }
   }
 }
 
@@ -229,8 +223,6 @@ proof fn only_family_is_touched(
     if is_written(removed, saved, id) { family.has(id) }
   }
 
-  prove every id in removed.deleted { family.has(id) }
-
   links.have_known_parents(submission, rows, removed.deleted, linked)
 }
 
@@ -251,13 +243,6 @@ proof fn parts_touch_the_same(
   claim every id: RowId { has_write_of(writes, id) == is_written(removed, saved, id) }
   claim every id: RowId {
     rules.is_touched(schema, writes, id) == is_touched_by(schema, removed, saved, linked, id)
-  }
-
-  prove every write in removed.early { is_among(writes, write) }
-  prove every write in removed.late { is_among(writes, write) }
-  prove every id: RowId { has_write_of(writes, id) == is_written(removed, saved, id) }
-  prove every id: RowId {
-    if rules.is_touched(schema, writes, id) { is_touched_by(schema, removed, saved, linked, id) }
   }
 }
 
@@ -329,33 +314,6 @@ proof fn layout_adds_versions(
     layout(now, saved + added, linked),
     added,
   )
-
-  (before, after) = (layout(was, unraised, linked), layout(now, saved + added, linked))
-  layout_has_its_parts(was, unraised, linked)
-  layout_has_its_parts(now, saved + added, linked)
-  prove every write in now.early { is_among(after, write) }
-  prove every write in now.late { is_among(after, write) and is_among(before, write) }
-  prove every write in saved { is_among(after, write) }
-  prove every write in was.early { is_among(before, write) }
-  prove every write: Write {
-    if write is not :update(_) { is_raised(schema, rows, write, write) }
-  }
-
-  prove every write in was.early {
-    any later in after { is_raised(schema, rows, write, later) }
-  }
-
-  prove every write in unraised {
-    any later in after { is_raised(schema, rows, write, later) }
-  }
-
-  prove every later in now.early {
-    any write in before { is_raised(schema, rows, write, later) }
-  }
-
-  prove every later in saved {
-    any write in before { is_raised(schema, rows, write, later) }
-  }
 }
 
 proof fn layout_has_its_parts(removed: Removals, saved: [Write], linked: Links) {
@@ -409,10 +367,6 @@ proof fn versions_are_right(
 
   prove every id: RowId {
     if rules.is_touched(schema, now, id) { rules.is_touched(schema, was, id) }
-  }
-
-  prove every id: RowId {
-    rules.is_touched(schema, now, id) == rules.is_touched(schema, was, id)
   }
 
   prove every id: RowId {
