@@ -45,7 +45,11 @@ pub fn Changes.new(
 fn stored_rows(writes: [Write]) -> List<RowId> {
   claim every id: RowId { result.has(id) == has_write_of(writes, id) }
 
-  writes.filter_map(write => write.stored_row())
+  writes.filter_map(write => match write {
+    :update(row) => RowId { table: row.table, key: row.key }
+    :delete(row) => RowId { table: row.table, key: row.key }
+    :insert(_) | :link(_) | :unlink(_) => none
+  })
 }
 
 fn new_owners(schema: Schema, saved: [Write]) -> List<RowId> {
@@ -86,7 +90,8 @@ fn parents_in(schema: Schema, table: Text, cells: Map<Text, Cell>) -> List<RowId
       }
     }
 
-    key = cell.key() else continue
+    :value(value) = cell else continue
+    key = value.key() else continue
     spec earlier = parents
     for name, parent in schema.tables {
       invariant every id: RowId {

@@ -99,7 +99,9 @@ pub fn Entry.cells(self) -> Map<Text, Cell> {
   cells
 }
 
-pub fn Entry.is_for(self, id: RowId) -> Bool { @table == id.table and @identity == :stored(id.key) }
+pub spec fn Entry.is_for(self, id: RowId) -> Bool {
+  @table == id.table and @identity == :stored(id.key)
+}
 
 pub spec fn SharedList.names(self, record: Identity) -> Bool {
   any mention in @mentions { mention.identity == record }

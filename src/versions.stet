@@ -29,8 +29,9 @@ pub fn check_parent(submission: Submission, stored: Stored) fails Refused {
   claim if succeeds and submission.root is some(id) { submission.paths.has(id) }
 
   root = submission.root else return
-  parent = submission.entries.first_where(entry => entry.is_for(root))
-    else panic("the parent has an entry")
+  parent = submission.entries.first_where(
+    entry => entry.table == root.table and entry.identity == :stored(root.key)
+  ) else panic("the parent has an entry")
   check_not_stale(parent, submission, stored)
 }
 

@@ -22,7 +22,7 @@ pub data Link { table: Text, cells: Map<Text, Cell> }
 pub data Delete { table: Text, key_column: Text, key: Key }
 
 // The row that a write updates or deletes.
-pub fn Write.stored_row(self) -> RowId? {
+pub spec fn Write.stored_row(self) -> RowId? {
   match self {
     :update(row) => RowId { table: row.table, key: row.key }
     :delete(row) => RowId { table: row.table, key: row.key }
@@ -68,7 +68,7 @@ pub spec fn can_resolve(cells: Map<Text, Cell>, inserts: Int) -> Bool {
   every _, cell in cells { cell.is_known_after(inserts) }
 }
 
-pub fn Cell.key(self) -> Key? {
+pub spec fn Cell.key(self) -> Key? {
   if self is :value(value) { value.key() } else { none }
 }
 
