@@ -1,7 +1,7 @@
 # Notes
 
 ## Open questions about the spec
-1. Should a version that's sent with a shared record be ignored? It's treated like the record's other columns, as the owner asked, so one that differs from a record that was passed in is refused as `read_only`. A client can then guess the version of a record that it may link. If the root table is also shared, that record may be someone else's parent, so rule 11 has this one exception.
+1. Should a version that's sent with a shared record be ignored? It's treated like the record's other columns, as the owner asked, so one that differs from a record that was passed in is refused as `read_only`. A client can then guess the version of a record that it may link. Rule 11 doesn't count such a record as someone else's, even where it's another row of the root table, such as an employee's manager.
 
 ## Rules that must always hold
 1. Nobody can change, take or delete my rows by putting their keys in an edit of something else.
@@ -14,7 +14,7 @@
 8. Nobody gains a link to a stored record that I didn't pass in.
 9. No series of edits under one schema deletes or detaches a child that starts under `:refuse` or `:keep`.
 10. If two edits would each change a versioned order, and both were made from the same version, then once one is saved the other is refused.
-11. No refusal tells a client anything about the version of someone else's row, unless I passed it in as a shared record that they may link.
+11. No refusal tells a client anything about the version of someone else's row.
 
 ## Other rules
 - A key is one column, and is an Int or a text. `7` and `"7"` are different keys.
