@@ -1,7 +1,8 @@
 # Notes
 
 ## Open questions about the spec
-1. Should a version that's sent with a shared record be ignored? It's treated like the record's other columns, as the owner asked, so one that differs from a record that was passed in is refused as `read_only`. A client can then guess the version of a record that it may link. Rule 11 doesn't count such a record as someone else's, even where it's another row of the root table, such as an employee's manager.
+1. Should sending back what's stored renumber a list whose positions aren't 1, 2, 3? The ticket on positions numbers every list that's sent, but rule 4 says that resubmitting writes nothing, and a move out of a list that's left out leaves a gap. I kept rule 4: an edit that changes nothing else, and has each list in the order that it loads in, writes nothing. Any other edit numbers every list that it sends.
+2. Where does a handler sort a null position, and how does it sort text keys? Databases differ, and it decides which order counts as the stored one. I took nulls to come last, and texts to sort by their bytes, after Ints. A handler that sorts another way can lose a reordering of a list that has never been numbered.
 
 ## Rules that must always hold
 1. Nobody can change, take or delete my rows by putting their keys in an edit of something else.
@@ -15,12 +16,16 @@
 9. No series of edits under one schema deletes or detaches a child that starts under `:refuse` or `:keep`.
 10. If two edits would each change a versioned order, and both were made from the same version, then once one is saved the other is refused.
 11. No refusal tells a client anything about the version of someone else's row.
+12. A list with a position column loads in the order that I saved it in.
 
 ## Other rules
 - A key is one column, and is an Int or a text. `7` and `"7"` are different keys.
 - Numbers are compared by value, so 9.50 is 9.5. A column that holds a list or an object is compared as JSON, whatever the order of its members. Dates are texts, and are compared as such.
 - A value is written in one spelling: an object's members are sorted, 1.0 is 1, and 0.0000001 is 1e-7.
-- The order of a list isn't saved. A caller who needs it declares a column for the position.
+- The order of a list is only saved if it has a position column.
+- Sending a read-only position with a new value isn't sending back what's stored, so the list is numbered. Omitting a child or a link under `:keep` changes nothing, so it doesn't cause any numbering.
+- A stored position may be anything, and never fails with `BadRows`. Numbers sort by value, then texts, then null. A list with any other position has no known order, so sending it numbers it.
+- The submitted parent keeps its own position, even if its table is in a list that has one.
 - A null in place of a list is refused, since it could mean either "left out" or "empty".
 - An owned child that's mentioned twice is refused. A shared key that's repeated counts once.
 - A child may move out of a list that's left out. Naming it under its new parent is what moves it.
