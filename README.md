@@ -73,7 +73,7 @@ Send the version out with the form, and have the client send it back. If order 1
 - **A version covers its row and all that the row owns,** at any depth. It goes up by 1 if an edit alters the row's columns or links, moves or detaches it, or inserts, deletes or changes anything below it. A move changes the child, its old owners and its new ones, named or not, but not the children that go along with it.
 - **It's written in the row's update,** or else in one of its own, among the inserts and updates. A new row gets version 1, whatever is sent for it.
 - **The parent and each stored child that's named need theirs if they change,** and may leave it out otherwise. Anything but a whole number counts as left out.
-- **Linking doesn't change a shared record.** Its version is never required, and one that's sent is treated like its other columns.
+- **Linking doesn't change a shared record.** Its version is never required, and one that's sent is treated like its other columns. So a client can guess the version of a record that you pass in for linking. That's a record which this user may see, so it doesn't count as someone else's.
 - **Nothing above the submitted parent is written.** So editing a line under a schema whose root is lines leaves its order's version alone, and an order form that was opened earlier can still delete that line.
 
 If a body has several faults, a malformed body and a parent that isn't found come first. Then come the parent's `stale`, `not_owned`, a child's `stale`, the other refusals, and last `needs_version`. For either reason, a row is reported before those nested in it, and before later ones in its list. A plan fails with `BadRows` if one of the parent's rows has a version that isn't a whole number, or that has to go up and is too large to. So give your existing rows a version when you add the column.
