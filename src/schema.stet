@@ -21,6 +21,8 @@ pub data OwnedRelation {
   omitted: OwnedPolicy,
   // A single child is submitted as an object or null, in place of a list.
   is_single: Bool = false,
+  // A column of the children, which numbers them from 1 in the order that they're submitted.
+  position_column: Text? = none,
 }
 
 // What happens to a stored child that a submitted list doesn't name. Detaching it sets its parent
@@ -124,6 +126,7 @@ pub type BadSchema =
   | repeated_name(table: Text, name: Text)
   | owned_and_shared(table: Text)
   | single_cant_keep(table: Text, field: Text)
+  | cant_have_position(table: Text, field: Text)
 
 pub fn Schema.new(root: Str, tables: [Table]) -> Schema fails BadSchema {
   if first_repeat(tables.map(table => table.name)) is some(name) { fail :repeated_table(name) }
@@ -133,6 +136,7 @@ pub fn Schema.new(root: Str, tables: [Table]) -> Schema fails BadSchema {
   for _, table in by_name {
     table.check_names()
     table.check_relations(by_name)
+    table.check_positions(by_name)
   }
 
   Schema { root, tables: by_name }
@@ -235,6 +239,26 @@ fn Table.check_relations(self, tables: Map<Text, Table>) fails BadSchema {
   }
 }
 
+fn Table.check_positions(self, tables: Map<Text, Table>) fails BadSchema {
+  for relation in @owns {
+    column = relation.position_column else continue
+
+    // A child that's kept without being named would have no place in the order.
+    if relation.is_single or relation.omitted == :keep {
+      fail :cant_have_position(@name, relation.field)
+    }
+
+    child = tables[relation.table]
+    if child.has_own_column(column)
+        or child.version_column == column
+        or child.owns.any(each => each.field == column)
+        or child.shares.any(each => each.field == column)
+        or tables.any((_, table) => table.is_parent_through(relation.table, column)) {
+      fail :repeated_name(child.name, column)
+    }
+  }
+}
+
 // Whether any other relation has this one's parent column. An exact copy in this table isn't seen
 // here, but it repeats a field's name.
 fn Table.is_column_reused(self, relation: OwnedRelation, tables: Map<Text, Table>) -> Bool {
@@ -276,6 +300,8 @@ pub BadSchema is Shown {
       :repeated_name(table, name) => "{table}.{name} is used for two things"
       :owned_and_shared(table) => "{table} can't be both owned and shared"
       :single_cant_keep(table, field) => "{table}.{field} holds one row, so it can't keep another"
+      :cant_have_position(table, field) =>
+        "{table}.{field} holds one row or keeps those it omits, so it can't have a position column"
     }
   }
 }

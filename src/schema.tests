@@ -141,7 +141,63 @@ test "a version column can share a name with a column of another table, but not 
   expect schema_with(order).version_column("orders") == "order_id"
 }
 
+// An order has two lists of lines. A line has a version, owns options, and shares tags in two ways.
+fn schema_listing(list: OwnedRelation) -> Schema {
+  saved = OwnedRelation {
+    ..lines,
+    field: "saved",
+    parent_column: "saved_in",
+    position_column: "rank",
+  }
+
+  options = OwnedRelation { ..lines, field: "options", table: "options", parent_column: "line_id" }
+  Schema("orders", [
+    Table { name: "orders", columns: ["note"], owns: [list, saved] },
+    Table {
+      name: "lines",
+      columns: ["quantity"],
+      read_only: ["place"],
+      version_column: "version",
+      owns: [options],
+      shares: [label, tags_via("line_tags")],
+    },
+    Table { name: "options" },
+    Table { name: "tags" },
+  ])
+}
+
+test "a position column does nothing else in the children's table" {
+  name = each(
+    "id",
+    "version",
+    "quantity",
+    "order_id",
+    "saved_in",
+    "options",
+    "label",
+    "label_id",
+    "tags",
+  )
+  list = OwnedRelation { ..lines, position_column: name }
+  expect schema_listing(list) fails BadSchema.repeated_name("lines", name)
+}
+
+test "a position column may be read-only, another list's, or named like another table's column" {
+  name = each("position", "place", "rank", "note", "lines", "line_id", "tag_id")
+  schema = schema_listing(OwnedRelation { ..lines, position_column: name })
+  expect schema.tables["orders"].owns[0].position_column == name
+}
+
+test "a single relation or a :keep list has no position column" {
+  list = OwnedRelation { ..lines, position_column: "position" }
+  bad = each(OwnedRelation { ..list, is_single: true }, OwnedRelation { ..list, omitted: :keep })
+  expect schema_listing(bad) fails :cant_have_position("orders", "lines")
+  _ = schema_listing(OwnedRelation { ..list, omitted: each(:detach, :refuse) })
+}
+
 test "a bad schema's message names what's wrong" {
   expect "{BadSchema.unknown_table("lines")}" == "the table lines isn't declared"
   expect "{BadSchema.repeated_name("lines", "id")}" == "lines.id is used for two things"
+  expect "{BadSchema.cant_have_position("orders", "lines")}"
+    == "orders.lines holds one row or keeps those it omits, so it can't have a position column"
 }
