@@ -387,7 +387,7 @@ fn save(entry: Entry, submission: Submission, stored: Stored, family: Family) ->
   }
 }
 
-// An entry's cells include its parent's key, so a move is a change like any other.
+// An entry's cells include its parent's key and its position, so a move is a change like any other.
 fn changed_cells(entry: Entry, row: Row, old_owner: Owner?) -> Map<Text, Cell> {
   claim every column: Text {
     result.get(column)

@@ -59,6 +59,8 @@ pub data Entry {
   // This is none for the root and for a shared record. Siblings share it, since a client may send a
   // key of any length.
   placement: Frozen<Placement>?,
+  // This is none unless it's in a list that has a position column.
+  position: Position?,
   // The cells that its own fields set.
   own_cells: Map<Text, Cell>,
   // What the client sent for columns that it can't change.
@@ -71,6 +73,9 @@ pub data Entry {
 
 // The parent and the relation that a child was submitted under.
 pub data Placement { parent: Identity, relation: OwnedRelation }
+
+// Where a child was submitted in its list. The first one's number is 1.
+pub data Position { number: Int }
 
 // What was submitted for one row's shared relation.
 pub data SharedList { path: BodyPath, relation: SharedRelation, mentions: List<SharedMention> }
@@ -87,14 +92,22 @@ pub data SharedMention {
 pub spec fn Entry.cell(self, column: Text) -> Cell? {
   if @own_cells.get(column) is some(cell) { return cell }
   placement = try @placement
-  if placement.relation.parent_column == column { placement.parent.cell() } else { none }
+  if placement.relation.parent_column == column { return placement.parent.cell() }
+  position = try @position
+  if placement.relation.position_column == column { :value(:int(position.number)) } else { none }
 }
 
 pub fn Entry.cells(self) -> Map<Text, Cell> {
   claim every column: Text { result.get(column) == @cell(column) }
 
   var cells = Map<Text, Cell>()
-  if @placement is some(place) { cells[place.relation.parent_column] = place.parent.cell() }
+  if @placement is some(place) {
+    cells[place.relation.parent_column] = place.parent.cell()
+    if @position is some(position) and place.relation.position_column is some(column) {
+      cells[column] = :value(:int(position.number))
+    }
+  }
+
   for column, cell in @own_cells { cells[column] = cell }
   cells
 }
@@ -179,7 +192,7 @@ fn read_root(schema: Schema, key: Key?, body: json.Node) -> Submission {
     root: key.map(each => RowId { table: schema.root, key: each }),
   }
 
-  _ = submission.add_row(table, item, key, placement: none)
+  _ = submission.add_row(table, item, key, placement: none, position: none)
   submission
 }
 
@@ -190,6 +203,7 @@ fn Submission.add_row(
   item: Item,
   key: Key?,
   placement: Frozen<Placement>?,
+  position: Position?,
 ) -> Identity fails Refused {
   spec source = Source { node: item.node, table }
 
@@ -232,6 +246,7 @@ fn Submission.add_row(
     table: table.name,
     identity,
     placement,
+    position,
     own_cells,
     echoes,
     version: item.version(table),
@@ -332,7 +347,8 @@ fn Submission.add_children(edit self, parent: Identity, relation: OwnedRelation,
     }
 
     spec earlier = self
-    _ = @add_row(table, child, child.own_key(table), placement)
+    position = if relation.position_column is none { none } else { Position { number: at + 1 } }
+    _ = @add_row(table, child, child.own_key(table), placement, position)
     prove every entry in @entries {
       @accounts_for(entry, earlier) or rules.is_child(@schema, entry, child.node, parent, relation)
     }
@@ -413,7 +429,7 @@ fn Submission.read_mention(
     echoes = item.values(table.value_columns())
     :stored(key)
   } else if relation.can_create {
-    @add_row(table, item, none, placement: none)
+    @add_row(table, item, none, placement: none, position: none)
   } else {
     fail item.path.refusal(:cant_create)
   }
