@@ -4,6 +4,7 @@ part proofs/moves, proofs/plan, proofs/versions
 import ./changes { Changes, gives_child_to, has_write_of, is_touched_by, is_written }
 import ./family { Family, Owner, belongs_to, belongs_to_itself, has_all_that_belongs, is_owned_by }
 import ./links { Links }
+import ./positions
 import ./refusals { Refused }
 import ./removals { Removals }
 import ./rules { is_among }
@@ -143,6 +144,14 @@ pub fn plan(submission: Submission, rows: [Row]) -> List<Write> fails Refused | 
   var removed = removals.plan(submission, family)
   linked = links.plan(submission, stored, removed.deleted)
   var saved = saves(submission, stored, family)
+
+  // Sending back what's stored writes nothing, even if its positions have gaps or ties.
+  if removed.is_empty()
+      and linked.is_empty()
+      and positions.only_renumber(saved, submission, stored) {
+    return []
+  }
+
   add_versions(edit removed, edit saved, linked, submission, stored, family)
   proof parts_can_be_ordered(submission, rows, family, removed, saved, linked)
   spec the_removals = removed

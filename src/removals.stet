@@ -18,6 +18,8 @@ pub data Removals {
   deleted: List<RowId> = [],
 }
 
+pub fn Removals.is_empty(self) -> Bool { @early.is_empty() and @late.is_empty() }
+
 // `cause` is the path of the list that omitted the row or its ancestor.
 type Fate = deleted(cause: BodyPath) | detached
 

@@ -150,6 +150,12 @@ internal fn Schema.has_versions(self) -> Bool {
   @tables.any((_, table) => table.version_column is not none)
 }
 
+internal fn Schema.is_position_column(self, table: Text, column: Text) -> Bool {
+  @tables.any((_, parent) => parent.owns.any(relation => {
+    relation.table == table and relation.position_column == column
+  }))
+}
+
 // Whether no edit may delete or detach its children.
 internal fn OwnedRelation.protects_children(self) -> Bool { @omitted is :keep | :refuse }
 

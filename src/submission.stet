@@ -75,7 +75,11 @@ pub data Entry {
 pub data Placement { parent: Identity, relation: OwnedRelation }
 
 // Where a child was submitted in its list. The first one's number is 1.
-pub data Position { number: Int }
+pub data Position {
+  number: Int,
+  // The key of the child before it. This is none if there's no such child, or if it's new.
+  previous_key: Key?,
+}
 
 // What was submitted for one row's shared relation.
 pub data SharedList { path: BodyPath, relation: SharedRelation, mentions: List<SharedMention> }
@@ -339,6 +343,7 @@ fn Submission.add_children(edit self, parent: Identity, relation: OwnedRelation,
   table = @schema.tables[relation.table]
   placement = Frozen.of(Placement { parent, relation })
   children = list.items(relation.is_single)
+  var previous_key: Key? = none
   for at, child in children {
     invariant @extends(old self) and @is_complete_since(old self)
     invariant @adds_rows_of(list.node, parent, relation, old self)
@@ -347,8 +352,15 @@ fn Submission.add_children(edit self, parent: Identity, relation: OwnedRelation,
     }
 
     spec earlier = self
-    position = if relation.position_column is none { none } else { Position { number: at + 1 } }
-    _ = @add_row(table, child, child.own_key(table), placement, position)
+    key = child.own_key(table)
+    position = if relation.position_column is none {
+      none
+    } else {
+      Position { number: at + 1, previous_key }
+    }
+
+    _ = @add_row(table, child, key, placement, position)
+    previous_key = key
     prove every entry in @entries {
       @accounts_for(entry, earlier) or rules.is_child(@schema, entry, child.node, parent, relation)
     }

@@ -53,6 +53,26 @@ internal fn Value.is_whole_number(self) -> Bool {
   if shift.to_int() is some(count) { count >= places } else { shift.starts_with("+") }
 }
 
+// The order that positions and keys load in: numbers by value, texts by their bytes, and then null.
+// Any other value is neither before nor after another.
+internal fn Value.sorts_before(self, other: Value) -> Bool {
+  match (self, other) {
+    (:int(first), :int(second)) => first < second
+    (:int(_) | :decimal(_), :int(_) | :decimal(_)) => is_smaller_number(self, other)
+    (:text(first), :text(second)) => first < second
+    (:int(_) | :decimal(_), :text(_) | :null) | (:text(_), :null) => true
+    else => false
+  }
+}
+
+fn is_smaller_number(first: Value, second: Value) -> Bool {
+  as_number(first).compare(as_number(second)) == -1
+}
+
+fn as_number(value: Value) -> json.Number {
+  json.Number.of("{value}") else panic("a number is shown as valid JSON")
+}
+
 pub fn from_json(node: json.Node) -> Value {
   match node.value() {
     :missing | :null => :null

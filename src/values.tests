@@ -71,3 +71,19 @@ test "a long number is whole unless it has a digit after the point" {
   expect from_json(json.parse(digits).root()).is_whole_number()
   expect not from_json(json.parse("{digits}.5").root()).is_whole_number()
 }
+
+test "numbers sort by their exact value, then texts by their bytes, and then null" {
+  numbers = ["-1e30", "-2", "-1.5", "0", "1e-7", "2", "2.5", "10", "9007199254740993"]
+  large = ["9007199254740993.5", "9223372036854775807", "9223372036854775808", "1e30"]
+  others = [`""`, `"10"`, `"2"`, `"Z"`, `"a"`, `"é"`, "null"]
+  sorted = numbers.map(value_of) + large.map(value_of) + others.map(value_of)
+  for at, first in sorted {
+    for other, second in sorted { expect first.sorts_before(second) == (at < other) }
+  }
+}
+
+test "no other value has a place in that order" {
+  value = value_of(each("true", "[1]"))
+  other = value_of(each("1", "1.5", `"a"`, "false", "[2]", "null"))
+  expect not value.sorts_before(other) and not other.sorts_before(value)
+}

@@ -1,4 +1,5 @@
 // Positions, which save the order of a list.
+import json
 import nested { BadSchema, OwnedRelation, Refused, Row, Schema, Table }
 
 import ./helpers { parse_rows, plan_new, plan_stored }
@@ -158,4 +159,75 @@ test "the submitted parent keeps its own position" {
   menu = Schema("items", [Table { name: "items", owns: [items] }])
   rows = parse_rows(`{"items": [{"id": 0}, {"id": 1, "item_id": 0, "position": 7}]}`)
   expect plan_stored(menu, rows, `{"items": [{}]}`) == ["insert items $0 (item_id=1, position=1)"]
+}
+
+// In each of these, lines 10, 11 and 12 load in that order, with gaps or ties in their positions.
+const untidy_positions: List<List<Text>> = [
+  ["2", "3", "4"],
+  ["-1", "0", "10"],
+  ["1", "1", "1"],
+  ["1", "1.5", "2"],
+  ["null", "null", "null"],
+  ["1", "2", "null"],
+  [`"a"`, `"b"`, `"b"`],
+]
+
+const lines_as_loaded = `"lines": [{"id": 10}, {"id": 11}, {"id": 12}]`
+
+test "sending back what's stored writes nothing, whatever its positions are" {
+  positions = untidy_positions[each(0..untidy_positions.size)]
+  version = each("", `"version": 3, `)
+  body = `{` + version + lines_as_loaded + `, "saved": [{"id": 13}]}`
+  expect plan_stored(schema(line_version: each(none, "version")), stored(positions), body) == []
+
+  echoed = `{"id": 12, "quantity": 1, "position": ` + positions[2] + `}`
+  expect save(`{"lines": [{"id": 10}, {"id": 11}, ` + echoed + `]}`, stored(positions)) == []
+}
+
+test "any other order is saved, whatever the stored positions are" {
+  positions = untidy_positions[each(0..untidy_positions.size)]
+  keys = each([10, 12, 11], [11, 10, 12], [11, 12, 10], [12, 10, 11], [12, 11, 10])
+  var expected = List<Text>()
+  for at, key in keys {
+    if positions[key - 10] != "{at + 1}" { expected.push("update lines {key} (position={at + 1})") }
+  }
+
+  list = keys.map(key => json.object().put("id", key).finish())
+  body = json.object().put("version", 3).raw_list("lines", list).finish()
+  expect save(body, stored(positions)) == expected + [order_update]
+}
+
+test "a list loads by its positions before its keys" {
+  rows = stored(["30", "20", "10"])
+  expect save(`{"lines": [{"id": 12}, {"id": 11}, {"id": 10}]}`, rows) == []
+  expect save(`{"version": 3, ` + lines_as_loaded + `}`, rows).size == 4
+}
+
+test "an edit that changes anything else numbers each list that it sends" {
+  change = each(
+    `"saved": []`,
+    `"held": [{}]`,
+    `"held": [{"id": 13}]`,
+    `"saved": [{"id": 13, "quantity": 2}]`,
+  )
+  writes = save(`{"version": 3, ` + "{lines_as_loaded}, {change}" + `}`, stored(["1", "2", "4"]))
+  expect writes.size == 3 and writes.has("update lines 12 (position=3)")
+
+  list = `[{"id": 10, "options": [{"id": 101}, {"id": 100}]}, {"id": 11}, {"id": 12}]`
+  expect save(`{"version": 3, "lines": ` + list + `}`, stored(["1", "2", "4"])) == [
+    "update options 101 (rank=1)",
+    "update options 100 (rank=2)",
+    "update lines 12 (position=3)",
+    order_update,
+  ]
+}
+
+test "a new position that's sent is saved, even if the order stays" {
+  body = `{"version": 3, "lines": [{"id": 10}, {"id": 11}, {"id": 12, "position": 3}]}`
+  expect save(body, stored(["1", "2", "4"])) == ["update lines 12 (position=3)", order_update]
+}
+
+test "a stale version is refused, even if the edit would only renumber" {
+  body = `{"version": 2, ` + lines_as_loaded + `}`
+  expect save(body, stored(["1", "2", "4"])) fails Refused { path: "version", reason: :stale }
 }
