@@ -45,6 +45,26 @@ test "a submission can be as deep as the JSON parser allows" {
   expect nested.plan(Submission.for_new(menu_schema(), body.root()), []).size == 5000
 }
 
+data PlacedItem is Json { id: Int, item_id: Int, position: Int }
+
+test "a wide list with gaps in its positions is sent back, and is reversed" {
+  var table = copy menu_schema().tables["items"]
+  table.owns[0].position_column = "position"
+  schema = Schema("items", [table])
+  rows = parse_rows(`{"items": [{"id": 1}]}`)
+    + List.filled_by(item_count, at => Row("items", PlacedItem {
+      id: at + 2,
+      item_id: 1,
+      position: 2 * at,
+    }))
+
+  items = List.filled_by(item_count, at => json.object().put("id", at + 2).finish())
+  expect plan_stored(schema, rows, json.object().raw_list("items", items).finish()) == []
+
+  writes = plan_stored(schema, rows, json.object().raw_list("items", items.reversed()).finish())
+  expect writes.size == item_count and writes[0] == "update items {item_count + 1} (position=1)"
+}
+
 data VersionedItem is Json { id: Int, item_id: Int, version: Int }
 
 test "a move from the far end of a deep chain raises each version on it" {

@@ -3,7 +3,7 @@ import json
 import nested { Key, RowId, Schema, Submission, Value, Write }
 import random { Rng }
 
-import ./storage { Place }
+import ./storage { Place, Storage }
 import ./worlds { World, one_in }
 
 // A column or a relation that's left out has no entry. A single relation has at most one draft.
@@ -55,12 +55,23 @@ fn Draft.to_json(self, schema: Schema) -> Text {
   object.finish()
 }
 
-// Nests what's stored under a row, in a random order, and leaves some fields out.
+// Whether each list that it sends, and that has a position column, would load in the same order.
+pub fn Draft.has_order_of(self, schema: Schema, storage: Storage) -> Bool {
+  schema.tables[@id.table].owns.all(relation => {
+    children = @relations.get(relation.field) else return true
+    loaded = storage.loaded(Place { parent: @id, relation })
+    (relation.position_column is none or loaded == children.map(child => child.id))
+      and children.all(child => child.has_order_of(schema, storage))
+  })
+}
+
+// Nests what's stored under a row, and leaves some fields out. A list with no position column is in
+// a random order.
 pub fn as_stored(world: World, id: RowId, edit rng: Rng) -> Draft {
   table = world.schema.tables[id.table]
   var draft = stored_columns(world, id, edit rng)
   for relation in table.owns {
-    children = world.stored.children(Place { parent: id, relation })
+    children = world.stored.loaded(Place { parent: id, relation })
     draft.relations[relation.field] = children.map(child => as_stored(world, child, edit rng))
   }
 
@@ -70,7 +81,10 @@ pub fn as_stored(world: World, id: RowId, edit rng: Rng) -> Draft {
   }
 
   draft.relations.retain((_, _) => not one_in(edit rng, 5))
-  for _, edit drafts in draft.relations { rng.shuffle(edit drafts) }
+  for field, edit drafts in draft.relations {
+    is_ordered = table.owns.any(each => each.field == field and each.position_column is not none)
+    if not is_ordered { rng.shuffle(edit drafts) }
+  }
 
   draft
 }

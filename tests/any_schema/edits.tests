@@ -41,12 +41,31 @@ test "an edit with versions agrees with the model from any seed" (seed: u64) {
   _ = try_versioned_edit(seed)
 }
 
+test "an edit with positions leaves what the model says, and its lists load as they were sent" {
+  set_time_limit(120s)
+  var saved = 0, refused = Map<Reason, Int>()
+  for seed in 0..u64(4000) {
+    if try_ordered_edit(seed) is some(reason) { refused.increment(reason) } else { saved += 1 }
+  }
+
+  expect saved > 1500
+  for reason in [Reason.stale, :needs_version, :read_only, :not_owned, :cant_remove] {
+    expect (refused.get(reason) else 0) > 20
+  }
+}
+
+test "an edit with positions agrees with the model from any seed" (seed: u64) {
+  _ = try_ordered_edit(seed)
+}
+
 test "of two edits that would change the same version of a parent, the second is refused" {
   set_time_limit(120s)
+  has_positions = each(false, true)
   var races = 0
   for seed in 0..u64(2000) {
     var rng = random.new(seed)
     var world = World.with_versions(edit rng)
+    if has_positions { world.add_positions(edit rng) }
     column = world.schema.tables[world.root.table].version_column else continue
     var editor = Editor(world, edit rng)
     first = editor.small_or_large_edit(edit rng)
@@ -114,9 +133,12 @@ test "no series of edits removes a child that starts under :refuse or :keep" {
 
 // So neither a plan nor a refusal can show what anyone else has stored.
 test "the answer is the same with just the parent's rows and the shared records that it asks for" {
+  set_time_limit(120s)
+  has_positions = each(false, true)
   for seed in 0..u64(1000) {
     var rng = random.new(seed)
-    world = World(edit rng)
+    var world = World(edit rng)
+    if has_positions { world.add_positions(edit rng) }
     var editor = Editor(world, edit rng)
     draft = editor.root(edit rng)
     submission = draft.submission(world.schema) catch Refused(_) { continue }
@@ -166,6 +188,15 @@ fn try_versioned_edit(seed: u64) -> Reason? {
   compare_with_model(world, draft, edit rng)
 }
 
+fn try_ordered_edit(seed: u64) -> Reason? {
+  var rng = random.new(seed)
+  var world = if one_in(edit rng, 2) { World.with_versions(edit rng) } else { World(edit rng) }
+  world.add_positions(edit rng)
+  var editor = Editor(world, edit rng)
+  draft = editor.small_or_large_edit(edit rng)
+  compare_with_model(world, draft, edit rng)
+}
+
 fn compare_with_model(world: World, draft: Draft, edit rng: Rng) -> Reason? {
   expected = Model(world, draft)
   writes = draft.plan(world, edit rng) catch Refused(refusal) {
@@ -178,6 +209,7 @@ fn compare_with_model(world: World, draft: Draft, edit rng: Rng) -> Reason? {
   var after = copy world.stored
   after.run(world.schema, writes)
   expect after == expected.after
+  expect draft.has_order_of(world.schema, after)
   none
 }
 
@@ -213,7 +245,9 @@ fn Editor.change_one_field(edit self, edit rng: Rng, edit draft: Draft) {
   table = copy @world.schema.tables[draft.id.table]
   if not one_in(edit rng, 4) and rng.choice(table.owns) is some(relation) {
     edit children = draft.relations.get_or_insert(relation.field, [])
-    if not children.is_empty() and not one_in(edit rng, 4) {
+    if relation.position_column is not none and children.size > 1 and one_in(edit rng, 2) {
+      children.swap(0, rng.below(children.size))
+    } else if not children.is_empty() and not one_in(edit rng, 4) {
       @change_one_field(edit rng, edit children[0])
     } else if not children.is_empty() and (relation.is_single or one_in(edit rng, 2)) {
       _ = children.pop()

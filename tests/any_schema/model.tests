@@ -14,6 +14,7 @@ pub data Model {
   withheld: List<RowId>,
   mentioned: List<RowId>,
   refusals: Set<Reason> = Set(),
+  numbers_lists: Bool = true,
   // Where it's refused, if that's for a version.
   path: Text? = none,
 }
@@ -48,9 +49,18 @@ pub fn Model.new(world: World, root: Draft) -> Model {
     model.refuse_version(root, draft.id, :stale)
   }
 
-  if model.refusals.is_empty() { model.save(root, none) }
+  if model.refusals.is_empty() and not model.is_resubmitted(root) { model.save(root, none) }
   if model.refusals.is_empty() and root.form != :new { model.raise_versions(root, drafts, family) }
   model
+}
+
+// Whether the lists are in their stored order, and numbering them is all that the edit could do.
+fn Model.is_resubmitted(self, root: Draft) -> Bool {
+  var unnumbered = Model { ..self, numbers_lists: false }
+  unnumbered.save(root, none)
+  unnumbered.refusals.is_empty()
+    and unnumbered.after == @before
+    and root.has_order_of(@schema, @before)
 }
 
 fn Model.sent_version(self, draft: Draft) -> Int? {
@@ -126,7 +136,7 @@ fn has_forbidden_record(schema: Schema, draft: Draft) -> Bool {
   })
 }
 
-fn Model.save(edit self, draft: Draft, place: Place?) {
+fn Model.save(edit self, draft: Draft, place: Place?, number: Int = 0) {
   table = copy @schema.tables[draft.id.table]
   if draft.form == :new {
     @after.records[draft.id] = Map()
@@ -134,6 +144,10 @@ fn Model.save(edit self, draft: Draft, place: Place?) {
   }
 
   if place is some(new_place) { @move(draft.id, new_place) }
+  if @numbers_lists and place?.relation.position_column is some(column) {
+    @after.set(draft.id, column, :int(number))
+  }
+
   for column, value in draft.values {
     if table.columns.has(column) { @after.set(draft.id, column, value) }
   }
@@ -146,7 +160,7 @@ fn Model.save(edit self, draft: Draft, place: Place?) {
   for relation in table.owns {
     children = draft.relations.get(relation.field) else continue
     list = Place { parent: draft.id, relation }
-    for child in children { @save(child, list) }
+    for at, child in children { @save(child, list, number: at + 1) }
     @remove_unmentioned(list, is_parent_deleted: false)
   }
 }

@@ -26,6 +26,21 @@ pub fn Storage.children(self, place: Place) -> List<RowId> {
     .filter(id => @get(id, place.relation.parent_column) == place.parent.key.value())
 }
 
+// The children as a handler loads them, which is by position and then by key.
+pub fn Storage.loaded(self, place: Place) -> List<RowId> {
+  column = place.relation.position_column else return @children(place)
+  @children(place).sorted_by(id => (sort_key(@get(id, column)), sort_key(id.key.value())))
+}
+
+fn sort_key(value: Value) -> (Int, F64, Text) {
+  match value {
+    :int(_) | :decimal(_) => (0, "{value}".to_float() else panic("a world's numbers are small"), "")
+    :text(text) => (1, 0.0, text)
+    :null => (2, 0.0, "")
+    :bool(_) | :json(_) => panic("a world has no such position")
+  }
+}
+
 pub fn Storage.descendants(self, schema: Schema, parent: RowId) -> List<RowId> {
   schema.tables[parent.table].owns
     .flat_map(relation => @children(Place { parent, relation }))

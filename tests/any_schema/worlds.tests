@@ -28,6 +28,8 @@ pub const sample_values: List<Value> = [
   :json(`{"a":[1]}`),
 ]
 
+const positions: List<Value> = [:null, :int(1), :int(2), :int(3), :int(10), :decimal("1.5")]
+
 const table_names: List<Text> = ["orders", "lines", "options", "tags", "users"]
 
 pub fn pick<T: Copy>(edit rng: Rng, choices: [T]) -> T { choices[rng.below(choices.size)] }
@@ -68,6 +70,23 @@ pub fn World.with_versions(edit rng: Rng) -> World {
 
   world.schema = Schema(world.schema.root, tables)
   world
+}
+
+// Gives most of its lists a position column, whose values may have gaps, ties and nulls.
+pub fn World.add_positions(edit self, edit rng: Rng) {
+  var tables = @schema.tables.values()
+  for edit table in tables {
+    if not one_in(edit rng, 3) { table.read_only.push("rank") }
+    for edit relation in table.owns {
+      if relation.is_single or relation.omitted == :keep or one_in(edit rng, 4) { continue }
+      relation.position_column = if one_in(edit rng, 3) { "slot" } else { "rank" }
+    }
+  }
+
+  @schema = Schema(@schema.root, tables)
+  for id in @stored.records.keys() {
+    for column in ["rank", "slot"] { @stored.set(id, column, pick(edit rng, positions)) }
+  }
 }
 
 pub fn World.passed_in(self) -> Storage {
