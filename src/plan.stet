@@ -1,5 +1,5 @@
 // Compares a submission with the stored rows, and puts the writes in order.
-part proofs/moves, proofs/plan, proofs/versions
+part proofs/moves, proofs/plan, proofs/positions, proofs/versions
 
 import ./changes { Changes, gives_child_to, has_write_of, is_touched_by, is_written }
 import ./family { Family, Owner, belongs_to, belongs_to_itself, has_all_that_belongs, is_owned_by }
@@ -10,7 +10,7 @@ import ./removals { Removals }
 import ./rules { is_among }
 import ./schema { Schema, is_shared }
 import ./stored { Stored }
-import ./submission { Entry, Identity, Submission, count_new }
+import ./submission { Entry, Identity, Position, Submission, count_new }
 import ./values { BadRows, Row, RowId }
 import ./versions { are_raised, has_versions_for, is_raised, raise_the_rest }
 import ./writes {
@@ -70,10 +70,20 @@ pub fn plan(submission: Submission, rows: [Row]) -> List<Write> fails Refused | 
   // Apart from its version, each new row is inserted with just its submitted cells, and each stored
   // one is updated with just those that differ. A row that moves is updated, so it keeps its key.
   claim if succeeds { rules.only_saves_what_is_asked(submission, rows, result) }
-  claim if succeeds { rules.saves_all_that_is_asked(submission, rows, result) }
 
-  // No write sets a key, a pointer to a stranger's row, or a column that's neither the version nor
-  // the client's to set.
+  // All that differs is saved, unless it's just new numbers for the stored order and nothing else
+  // is written.
+  claim if succeeds {
+    rules.saves_all_that_is_asked(submission, rows, result)
+      or result.is_empty() and rules.has_stored_columns(submission, rows)
+  }
+
+  // A list with a position column loads in the order that it was sent in, with no other children.
+  claim if succeeds { rules.loads_as_submitted(submission, rows, result) }
+  claim if succeeds { rules.leaves_none_unplaced(submission, rows, result) }
+
+  // No write sets a key, a pointer to a stranger's row, or a column that isn't the version, a
+  // position or the client's to set.
   claim if succeeds {
     rules.has_safe_cells(submission.schema, rows, submission.root, result)
   }
@@ -149,6 +159,8 @@ pub fn plan(submission: Submission, rows: [Row]) -> List<Write> fails Refused | 
   if removed.is_empty()
       and linked.is_empty()
       and positions.only_renumber(saved, submission, stored) {
+    proof nothing_else_is_due(submission, rows, family, removed, linked)
+    proof omitted_children_leave(submission, rows, [])
     return []
   }
 
@@ -160,6 +172,8 @@ pub fn plan(submission: Submission, rows: [Row]) -> List<Write> fails Refused | 
   proof removals_carry_over(submission, rows, family, the_removals, the_saves, linked, planned)
   proof saves_carry_over(submission, rows, the_removals, the_saves, linked, planned)
   proof rules.saved_cells_are_safe(submission, rows, planned)
+  proof lists_are_numbered(submission, rows, planned)
+  proof omitted_children_leave(submission, rows, planned)
   proof children_stay_protected(submission, rows, family, planned)
   proof moved_children_leave(submission, rows, family, the_saves)
   proof order_carries_over(submission, rows, family, the_removals, the_saves, linked, planned)
@@ -313,8 +327,12 @@ fn saves(submission: Submission, stored: Stored, family: Family) -> List<Write> 
     rules.saves_all_that_is_asked(submission, stored.rows, result)
   }
 
-  claim if rules.has_stored_columns(submission, stored.rows) { succeeds and result.is_empty() }
+  claim if rules.has_stored_columns(submission, stored.rows) { succeeds }
   claim if succeeds { only_saves(submission, result) }
+  claim if succeeds {
+    every write in result { positions.has_no_version(submission.schema, write) }
+  }
+
   claim if succeeds {
     result.all(write => write.uses_key_column(submission.schema))
   }
@@ -353,11 +371,11 @@ fn save(entry: Entry, submission: Submission, stored: Stored, family: Family) ->
     }
   }
 
-  claim if rules.is_unchanged(submission, stored.rows, entry)
-      and rules.holds_all(
-        submission.schema, stored.rows, entry.table, entry.identity, entry.echoes,
-      ) {
-    succeeds and result is none
+  claim if succeeds and result is some(write) { positions.has_no_version(submission.schema, write) }
+  claim if rules.holds_all(
+    submission.schema, stored.rows, entry.table, entry.identity, entry.echoes,
+  ) {
+    succeeds
   }
 
   proof version_is_not_submitted(submission, stored.rows, entry)

@@ -1,23 +1,39 @@
 // Recognizes an edit that only sends back what's stored, though its positions aren't 1, 2, 3.
+part proofs/renumbering
+
+import ./rules { is_among }
 import ./schema { Schema }
 import ./stored { Stored }
 import ./submission { Entry, Submission }
-import ./values { RowId }
-import ./writes { Write }
+import ./values { Row, RowId }
+import ./writes { Cell, Write }
 
 // Whether there are saves, and all that they do is give new numbers to the order that's stored.
 pub fn only_renumber(saved: [Write], submission: Submission, stored: Stored) -> Bool {
+  spec rows = stored.rows
+
+  proved require identical(stored.schema, submission.schema),
+    are_plain_saves(submission, rows, saved)
+  claim result == (not saved.is_empty() and rules.has_stored_columns(submission, rows))
+
+  proof saves_show_renumbering(submission, rows, saved)
   not saved.is_empty()
     and saved.all(write => only_sets_positions(submission.schema, write))
     and submission.entries.all(entry => is_sent_as_loaded(entry, stored))
 }
 
 fn only_sets_positions(schema: Schema, write: Write) -> Bool {
+  claim result == is_renumbering(schema, write)
+
   write is :update(row)
     and row.cells.all((column, _) => schema.is_position_column(row.table, column))
 }
 
 fn is_sent_as_loaded(entry: Entry, stored: Stored) -> Bool {
+  claim result
+    == (rules.holds_all(stored.schema, stored.rows, entry.table, entry.identity, entry.echoes)
+      and rules.loads_after_previous(stored.schema, stored.rows, entry))
+
   :stored(key) = entry.identity else return false
   row = stored.records[RowId { table: entry.table, key }]
 

@@ -6,6 +6,7 @@ part rules/cells
 part rules/links
 part rules/moves
 part rules/nesting
+part rules/positions
 part rules/removals
 part rules/saves
 part rules/versions

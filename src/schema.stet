@@ -51,6 +51,7 @@ pub type Schema { pub readonly root: Text, pub readonly tables: Map<Text, Table>
   claim every name, table in @tables { table.name == name }
   claim every _, table in @tables { table.has_distinct_columns() }
   claim every _, table in @tables { table.has_sole_use(@tables) }
+  claim every _, table in @tables { table.has_safe_positions(@tables) }
 
 // Whether it owns nothing that's shared, and none of its join tables is also a table of records.
 pub spec fn Table.has_safe_relations(self, tables: Map<Text, Table>) -> Bool {
@@ -100,6 +101,25 @@ pub spec fn Table.has_sole_use(self, tables: Map<Text, Table>) -> Bool {
         }
       }
     }
+}
+
+// Whether each position column is on a list that keeps no child without naming it, and isn't a key,
+// a version, a client's column or a pointer.
+pub spec fn Table.has_safe_positions(self, tables: Map<Text, Table>) -> Bool {
+  every relation in @owns {
+    if relation.position_column is some(column) {
+      not relation.is_single
+        and relation.omitted != :keep
+        and tables.get(relation.table) is some(child)
+        and not child.has_own_column(column)
+        and child.version_column != column
+        and every _, table in tables {
+          every other in table.owns {
+            other.table != relation.table or other.parent_column != column
+          }
+        }
+    }
+  }
 }
 
 pub spec fn Schema.has_column(self, name: Text, column: Text) -> Bool {
@@ -246,6 +266,8 @@ fn Table.check_relations(self, tables: Map<Text, Table>) fails BadSchema {
 }
 
 fn Table.check_positions(self, tables: Map<Text, Table>) fails BadSchema {
+  claim if succeeds { @has_safe_positions(tables) }
+
   for relation in @owns {
     column = relation.position_column else continue
 

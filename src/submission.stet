@@ -27,6 +27,7 @@ pub type Submission {
   claim every entry in @entries {
     if entry.identity is :stored(key) { @paths.has(RowId { table: entry.table, key }) }
   }
+  claim have_distinct_keys(@entries)
   claim every id, _ in @paths {
     any entry in @entries { entry.is_for(id) }
   }
@@ -96,9 +97,11 @@ pub data SharedMention {
 pub spec fn Entry.cell(self, column: Text) -> Cell? {
   if @own_cells.get(column) is some(cell) { return cell }
   placement = try @placement
-  if placement.relation.parent_column == column { return placement.parent.cell() }
-  position = try @position
-  if placement.relation.position_column == column { :value(:int(position.number)) } else { none }
+  if placement.relation.position_column == column and @position is some(position) {
+    return :value(:int(position.number))
+  }
+
+  if placement.relation.parent_column == column { placement.parent.cell() } else { none }
 }
 
 pub fn Entry.cells(self) -> Map<Text, Cell> {
@@ -219,6 +222,7 @@ fn Submission.add_row(
   proved require if placement is some(place) {
     place.is_known(@entries, @schema, table.name)
       and not table.has_own_column(place.relation.parent_column)
+      and if place.relation.position_column is some(column) { not table.has_own_column(column) }
   }
 
   claim @extends(old self)
@@ -226,14 +230,14 @@ fn Submission.add_row(
   claim if succeeds { result.key() == key and @is_complete_since(old self) }
   claim if succeeds {
     any entry in @entries {
-      entry.is_from(source, result) and entry.is_placed_by(placement)
+      entry.is_from(source, result) and entry.is_placed_by(placement, position)
     }
   }
 
   claim if succeeds {
     every entry in @entries {
       @accounts_for(entry, old self)
-        or entry.is_from(source, result) and entry.is_placed_by(placement)
+        or entry.is_from(source, result) and entry.is_placed_by(placement, position)
     }
   }
 
@@ -258,7 +262,7 @@ fn Submission.add_row(
     source: proof_only(source),
   }
 
-  prove row.is_placed_by(placement)
+  prove row.is_placed_by(placement, position)
   prove rules.matches_its_object(@schema, row)
   spec with_records = self
   @add_entry(row)
@@ -340,16 +344,22 @@ fn Submission.add_children(edit self, parent: Identity, relation: OwnedRelation,
   claim if succeeds { @is_complete_since(old self) }
   claim if succeeds { @adds_rows_of(list.node, parent, relation, old self) }
 
+  prove relation.position_column != relation.parent_column
   table = @schema.tables[relation.table]
   placement = Frozen.of(Placement { parent, relation })
   children = list.items(relation.is_single)
+  spec nodes = rules.rows_in(list.node, relation.is_single) else []
   var previous_key: Key? = none
   for at, child in children {
     invariant @extends(old self) and @is_complete_since(old self)
     invariant @adds_rows_of(list.node, parent, relation, old self)
-    invariant every done in children[..at] {
-      any entry in @entries { rules.is_child(@schema, entry, done.node, parent, relation) }
+    invariant every done in 0..at {
+      any entry in @entries {
+        rules.is_child(@schema, entry, nodes, done, parent, relation)
+      }
     }
+
+    invariant previous_key == rules.key_before(nodes, at, table)
 
     spec earlier = self
     key = child.own_key(table)
@@ -362,7 +372,16 @@ fn Submission.add_children(edit self, parent: Identity, relation: OwnedRelation,
     _ = @add_row(table, child, key, placement, position)
     previous_key = key
     prove every entry in @entries {
-      @accounts_for(entry, earlier) or rules.is_child(@schema, entry, child.node, parent, relation)
+      if identical(entry.source, Source { node: child.node, table })
+          and entry.identity.key() == previous_key
+          and entry.is_placed_by(placement, position) {
+        rules.is_child(@schema, entry, nodes, at, parent, relation)
+      }
+    }
+
+    prove any entry in @entries { rules.is_child(@schema, entry, nodes, at, parent, relation) }
+    prove every entry in @entries {
+      @accounts_for(entry, earlier) or rules.is_child(@schema, entry, nodes, at, parent, relation)
     }
 
     proof keeps_nesting(self, earlier)

@@ -56,6 +56,10 @@ internal fn Value.is_whole_number(self) -> Bool {
 // The order that positions and keys load in: numbers by value, texts by their bytes, and then null.
 // Any other value is neither before nor after another.
 internal fn Value.sorts_before(self, other: Value) -> Bool {
+  claim if self is :int(first) and other is :int(second) { result == (first < second) }
+  claim if self is :int(_) and other is :text(_) | :null { result }
+  claim if self is :null { not result }
+
   match (self, other) {
     (:int(first), :int(second)) => first < second
     (:int(_) | :decimal(_), :int(_) | :decimal(_)) => is_smaller_number(self, other)

@@ -19,7 +19,7 @@ proof fn stored_state_moves_nothing(submission: Submission, rows: [Row], family:
 
   prove every child, owner in family.owners {
     every entry in submission.entries {
-      if entry.is_for(child) and rules.is_unchanged(submission, rows, entry) {
+      if entry.is_for(child) and rules.is_at_most_renumbered(submission, rows, entry) {
         entry.placement is some(place) and place.relation == owner.relation
       }
     }
@@ -37,7 +37,7 @@ proof fn unchanged_child_stays(
 ) {
   require is_among(submission.entries, entry), entry.is_for(child), child != submission.root
   require is_owned_by(submission.schema, rows, child, owner),
-    rules.is_unchanged(submission, rows, entry)
+    rules.is_at_most_renumbered(submission, rows, entry)
   claim entry.placement is some(place) and place.relation == owner.relation
 
   column = owner.relation.parent_column

@@ -12,6 +12,20 @@ spec fn Entry.has_declared_lists(self, schema: Schema) -> Bool {
   every list in @shared_lists { schema.shares(@table, list.relation) }
 }
 
+// Whether no stored row has two entries.
+spec fn have_distinct_keys(entries: [Entry]) -> Bool {
+  opaque
+  every entry in entries {
+    every other in entries {
+      if entry.identity is :stored(_)
+          and other.identity == entry.identity
+          and other.table == entry.table {
+        identical(other, entry)
+      }
+    }
+  }
+}
+
 pub spec fn count_new(entries: [Entry]) -> Int { entries.count(entry => entry.identity is :new(_)) }
 
 // Whether it can be written after this many new rows.
@@ -76,9 +90,11 @@ spec fn Entry.is_from(self, source: Source, identity: Identity) -> Bool {
   @table == source.table.name and identical(@source, source) and @identity == identity
 }
 
-spec fn Entry.is_placed_by(self, placement: Frozen<Placement>?) -> Bool {
-  identical(@placement, placement) and every column, _ in @own_cells {
-    column != placement?.relation.parent_column and @source.table.has_own_column(column)
+spec fn Entry.is_placed_by(self, placement: Frozen<Placement>?, position: Position?) -> Bool {
+  identical(@placement, placement) and @position == position and every column, _ in @own_cells {
+    column != placement?.relation.parent_column
+      and column != placement?.relation.position_column
+      and @source.table.has_own_column(column)
   }
 }
 

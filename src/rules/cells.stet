@@ -51,6 +51,7 @@ pub spec fn is_safe_cell(
   column != table.key_column
     and (is_clients_column
       or column == table.version_column
+      or is_position_column(schema, name, column)
       or is_set_by_relation(schema, table, column))
     and has_safe_owner
     and has_safe_record

@@ -43,28 +43,54 @@ pub spec fn is_listed_in(
 ) -> Bool {
   opaque
   rows_in(field, relation.is_single) is some(nodes)
-    and any node in nodes { is_child(schema, entry, node, parent, relation) }
+    and any at in 0..nodes.size { is_child(schema, entry, nodes, at, parent, relation) }
 }
 
-// Whether the entry is read from this object, has its key, and points at the parent.
+// Whether the entry is read from this one of a list's objects, has its key and its position, and
+// points at the parent.
 pub spec fn is_child(
   schema: Schema,
   entry: Entry,
-  node: json.Node,
+  nodes: [json.Node],
+  at: Int,
   parent: Identity,
   relation: OwnedRelation,
 ) -> Bool {
-  identical(entry.source.node, node)
+  opaque
+  nodes.get(at) is some(node)
+    and identical(entry.source.node, node)
     and schema.tables.get(relation.table) == entry.source.table
     and entry.identity.key() == key_in(node, entry.source.table)
     and entry.cell(relation.parent_column) == parent.cell()
-    and has_no_other_parent(entry, relation.parent_column)
+    and has_position_of(entry, nodes, at, relation)
+    and has_no_other_parent(entry, relation)
 }
 
-pub spec fn has_no_other_parent(entry: Entry, parent_column: Text?) -> Bool {
+spec fn has_position_of(
+  entry: Entry,
+  nodes: [json.Node],
+  at: Int,
+  relation: OwnedRelation,
+) -> Bool {
+  position_column_of(entry) == relation.position_column
+    and if relation.position_column is some(column) {
+      entry.position is some(position)
+        and position.number == at + 1
+        and position.previous_key == key_before(nodes, at, entry.source.table)
+        and entry.cell(column) == :value(:int(position.number))
+    }
+}
+
+pub spec fn key_before(nodes: [json.Node], at: Int, table: Table) -> Key? {
+  key_in(try nodes.get(at - 1), table)
+}
+
+// Whether its only cells are its own, and those that this relation sets.
+pub spec fn has_no_other_parent(entry: Entry, relation: OwnedRelation?) -> Bool {
   every column: Text {
     entry.cell(column) is none
-      or column == parent_column
+      or column == relation?.parent_column
+      or column == relation?.position_column
       or entry.source.table.has_own_column(column)
   }
 }
@@ -105,7 +131,9 @@ pub spec fn has_rows_of(
   parent: Identity,
   relation: OwnedRelation,
 ) -> Bool {
-  rows_in(field, relation.is_single) is some(nodes) and every node in nodes {
-    any entry in submission.entries { is_child(submission.schema, entry, node, parent, relation) }
+  rows_in(field, relation.is_single) is some(nodes) and every at in 0..nodes.size {
+    any entry in submission.entries {
+      is_child(submission.schema, entry, nodes, at, parent, relation)
+    }
   }
 }

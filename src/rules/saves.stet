@@ -95,11 +95,13 @@ pub spec fn holds_all(
   }
 }
 
-// Whether no row is new or has moved, and each column that was sent has its stored value.
+// Whether no row is new or has moved, each column that was sent has its stored value, and each list
+// that has a position column is in the order that it loads in.
 pub spec fn has_stored_columns(submission: Submission, rows: [Row]) -> Bool {
   opaque
   every entry in submission.entries {
-    is_unchanged(submission, rows, entry)
+    is_at_most_renumbered(submission, rows, entry)
       and holds_all(submission.schema, rows, entry.table, entry.identity, entry.echoes)
+      and loads_after_previous(submission.schema, rows, entry)
   }
 }
