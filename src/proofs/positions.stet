@@ -20,7 +20,6 @@ proof fn nothing_else_is_due(
   claim rules.links_all_that_is_asked(submission, rows, [])
   claim have_right_versions(submission, rows, [])
 
-  removals_carry_over(submission, rows, family, removed, [], linked, [])
   links.follow_the_rules(submission, rows, removed.deleted, linked, [])
 }
 

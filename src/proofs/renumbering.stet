@@ -36,12 +36,6 @@ proof fn saves_show_renumbering(submission: Submission, rows: [Row], saved: [Wri
   } by {
     save_shows_renumbering(submission, rows, entry, write)
   }
-
-  prove every entry in submission.entries {
-    if rules.is_unchanged(submission, rows, entry) {
-      rules.is_at_most_renumbered(submission, rows, entry)
-    }
-  }
 }
 
 proof fn save_shows_renumbering(submission: Submission, rows: [Row], entry: Entry, write: Write) {
@@ -53,12 +47,6 @@ proof fn save_shows_renumbering(submission: Submission, rows: [Row], entry: Entr
   claim is_renumbering(schema, write) == rules.is_at_most_renumbered(submission, rows, entry)
 
   if write is :update(row) {
-    prove every column: Text {
-      every cell: Cell {
-        (row.cells.get(column) == cell) == rules.is_change(submission, rows, entry, column, cell)
-      }
-    }
-
     prove every column, cell in row.cells {
       rules.is_position_column(schema, entry.table, column)
         == (column == rules.position_column_of(entry))
