@@ -2,7 +2,7 @@
 
 ## Open questions about the spec
 1. Should sending back what's stored renumber a list whose positions aren't 1, 2, 3? The ticket on positions numbers every list that's sent, but rule 4 says that resubmitting writes nothing, and a move out of a list that's left out leaves a gap. I kept rule 4: an edit that changes nothing else, and has each list in the order that it loads in, writes nothing. Any other edit numbers every list that it sends.
-2. Where does a handler sort a null position, and how does it sort text keys? Databases differ, and it decides which order counts as the stored one. I took nulls to come last, and texts to sort by their bytes, after Ints. A handler that sorts another way can lose a reordering of a list that has never been numbered.
+2. Where does a handler sort a null position, and how does it sort text keys? Databases differ, and it decides which order counts as the stored one. I took nulls to come last, and texts to sort by their bytes, after Ints. A handler that sorts another way can lose a reordering of a list whose positions have nulls or ties.
 
 ## Rules that must always hold
 1. Nobody can change, take or delete my rows by putting their keys in an edit of something else.

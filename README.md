@@ -78,10 +78,38 @@ Send the version out with the form, and have the client send it back. If order 1
 
 If a body has several faults, a malformed body and a parent that isn't found come first. Then come the parent's `stale`, `not_owned`, a child's `stale`, the other refusals, and last `needs_version`. For either reason, a row is reported before those nested in it, and before later ones in its list. A plan fails with `BadRows` if one of the parent's rows has a version that isn't a whole number, or that has to go up and is too large to. So give your existing rows a version when you add the column.
 
+## Positions
+An owned list may name a column of its children's table, which saves their order. Load that list sorted by position, and then by key.
+
+```stet
+OwnedRelation {
+  field: "lines",
+  table: "lines",
+  parent_column: "order_id",
+  omitted: :delete,
+  position_column: "position",
+}
+```
+
+If order 1 has lines 10, 11 and 12, at positions 1, 2 and 3:
+
+| Its `lines` are sent as | Writes |
+|-|-|
+| `[{"id": 12}, {"id": 11}, {"id": 10}]` | `update lines 12 (position=1)`, `update lines 10 (position=3)` |
+| `[{"id": 10}, {"id": 11}, {}, {"id": 12}]` | `insert lines $0 (order_id=1, position=3)`, `update lines 12 (position=4)` |
+| `[{"id": 10}, {"id": 12}]` | `delete lines 11`, `update lines 12 (position=2)` |
+
+- **A list that's sent is numbered 1, 2, 3 and so on,** with its new children and those that move in. A position is written in the child's insert or update, and only if it differs. For versions it's a column like any other, so a versioned child needs its version if its number changes.
+- **A list that's left out isn't numbered,** so a move out of it leaves a gap. A child that's detached, or moves to a list with no position column, keeps its position.
+- **Sending back what's stored still writes nothing,** even if its positions have gaps, ties or nulls. Those are mended by the next edit that sends the list and changes anything.
+- **A client can't set a position.** If the column is `read_only`, it may be sent with its old value or its new one. Otherwise it's an unknown field.
+- **The column has no other use.** It's a `BadSchema` if the name is the child's key, its version, one of its `columns`, or a relation's field or other column in its table, or if the relation is single or `:keep`. Two lists may share a position column.
+
 ## What's left to you
 - **Authorize the parent's key,** and validate column values. The package doesn't know their types, or which are required.
 - **Pass whole rows:** the parent, all that it owns at any depth, and their join rows. A row that you leave out counts as not stored, and a column as null, so a misspelled `parent_column` finds no children. Other parents' rows do no harm, if they fit the schema.
 - **Pass only the shared records that this user may link.** `submission.shared_keys("tags")` says which were asked for. If the root table is also shared, that goes for the other parents too. A row that's already linked to a record that you don't pass in can keep it, and any columns that are sent with that record are ignored.
+- **Sort a list the way that the package does,** since that's how it tells a new order from the stored one. Null positions come last, and text keys sort by their bytes, after Ints. In Postgres that's `ORDER BY position, id`, with `COLLATE "C"` on a text key. It makes no difference to a list that the package has numbered.
 - **Load, plan and write in one transaction,** with the parent locked. A plan is only right for the rows that it was made from. Versions don't replace the lock, since they're only compared with the rows that you pass in.
 - **Defer a unique constraint on what rows can trade,** such as a position or a single child's parent column. Foreign keys can be checked at once. The order is unlinks, removals, inserts and updates, links, and last the deletes that had to wait for a child to move out. A row that waits still holds its unique values while its replacement is inserted.
 
@@ -90,17 +118,18 @@ These are proved of every plan, for any schema, rows and submission. A row is *t
 - **Ownership.** Each stored child that's mentioned, and each row that's updated, deleted or loses a link, is the parent's.
 - **Removals.** A row that's mentioned is never deleted. One that isn't is left alone, apart from its version, unless its list was sent or its parent is deleted. Then it gets just what its policy says: a delete, an update that only clears its parent column and raises its version, or nothing. There's no plan under `:refuse`, or under `:keep` if its parent is deleted.
 - **Moves.** A child that's stored under `:refuse` or `:keep` is never deleted. An update of it sets no parent column of a `:delete` or `:detach` relation, and only takes it out of its relation by putting it in another. So it's still under `:refuse` or `:keep` for the next edit.
-- **Saves.** Each new row is inserted with just its submitted cells, its parent column and, if it has one, version 1. Each stored one is updated with just those that differ, its version, and a null for the parent column of a relation that it leaves.
-- **Cells.** No insert or update sets a key, or a column that isn't in `columns`, a relation's or the version. A parent column is only set to null, a row that's the parent's or a row that the plan inserts.
+- **Saves.** Each new row is inserted with just its submitted cells, its parent column and, if it has them, its position and version 1. Each stored one is updated with just those that differ, its version, and a null for the parent column of a relation that it leaves. The one exception is resubmitting, which writes no positions.
+- **Positions.** If a list with a position column is sent, each child in it ends up with its number, counting from 1. Or else nothing is written, and each is stored after the one before it, by position and then key. No child that the body doesn't name stays in the list. Comparing texts or decimals for that order is only tested.
+- **Cells.** No insert or update sets a key, or a column that isn't in `columns`, a relation's, a position or the version. A parent column is only set to null, a row that's the parent's or a row that the plan inserts.
 - **Links.** A stored join row is unlinked exactly when its row is deleted, or its list is sent without it under `:unlink`. One is linked exactly when a list names it and it isn't stored. There's no plan that omits a shared record under `:refuse`, or newly points at a stored one that you didn't pass in.
 - **Shared records.** No delete is in a table that the schema shares, and no unlink is in a table of records. There's no plan if a column that's sent with a shared record differs from the one that you passed in.
-- **Resubmitting.** The stored state, with any columns, versions or lists left out, writes nothing, and `plan` never fails it with `Refused`. That holds whichever linked shared records you leave out of the rows, and whatever is sent in their columns.
+- **Resubmitting.** The stored state, with any columns, versions or lists left out, writes nothing, and `plan` never fails it with `Refused`. That holds whichever linked shared records you leave out of the rows, and whatever is sent in their columns. A list with a position column has to be in the order that it loads in, and its positions needn't be 1, 2, 3.
 - **Versions.** A stored row *changes* if it's the parent's, and the plan's other writes alter, delete, link, unlink or give a child to it or a row that's stored below it. If it has a version and isn't deleted, that goes up by exactly 1. No other stored version is written. There's no plan if the parent or a named child is sent with a stale version, or changes and is sent with none.
 - **Two edits.** If two plans from the same rows each change a versioned parent, then once the rows show the first one's updates, the second edit has no plan.
 - **Stored pointers.** There's no plan if a parent column, or a column that points at a shared record, holds anything but a key or null.
 - **Order.** Inserts are numbered from 0, a placeholder is only used after its insert, and `resolve` replaces it with the key at that position. A row is only deleted after the unlinks, and after each of its stored children is deleted, detached or moved.
 
-It's also proved that a submission says what its body does. It has just the rows that are nested in the body, each under its parent, with the keys, columns, version and lists that its object has. So a list counts as left out exactly when its field is missing. That proof takes the `json` package's word for what a field or a list holds, and assumes that turning one JSON value into a `Value`, and telling whether it's a whole number, are right and don't panic.
+It's also proved that a submission says what its body does. It has just the rows that are nested in the body, each under its parent and at its position, with the keys, columns, version and lists that its object has. So a list counts as left out exactly when its field is missing. That proof takes the `json` package's word for what a field or a list holds, and assumes that turning one JSON value into a `Value`, and telling whether it's a whole number, are right and don't panic.
 
 The claims are on `plan` and `only_one_edit_is_saved` in src/plan.stet and on `for_stored` and `for_new` in src/submission.stet, and most of their terms are in src/rules/.
 
@@ -108,6 +137,7 @@ These are only tested:
 - Turning JSON values and your records into `Value`s and `Row`s, and `shared_keys`.
 - That a well-formed body is read, that rows which form a tree don't fail with `BadRows`, and that a fair edit is accepted if it changes something.
 - That an unknown field, a changed read-only column, a malformed key or a repeated child is refused, and each refusal's path and reason.
+- Which position columns make a schema bad, and that a list which is loaded again after the writes have run has just the children that were sent, in order.
 - Which fault is reported first, and that a stored version which isn't a whole number fails with `BadRows`.
 - That each row which is inserted for a stored parent is attached to it, and so changes it.
 - That no object is read twice, that no write appears twice, that no row is updated twice, and that removals come before inserts where they can.
@@ -117,4 +147,4 @@ These are only tested:
 
 Besides examples, thousands of random edits, in one fixed schema and in random ones, are compared with plain models, on storages that check their foreign keys after each write.
 
-Time grows in step with the number of rows. In one run, a thousand took 2 ms, and a million took 4 s and 1.6 GB. Moving a million that have versions took 4 s and 2.2 GB. Only the JSON parser's `max_depth` limits how deep a submission can be.
+Time grows in step with the number of rows. In one run, a thousand took 2 ms, and a million took 4 s and 1.6 GB. Moving a million that have versions took 4 s and 2.2 GB, and reversing a list of a million took 4 s and 2.1 GB. Only the JSON parser's `max_depth` limits how deep a submission can be.

@@ -89,6 +89,13 @@ test "each list that's sent is numbered, and a detached child keeps its position
   ]
 }
 
+test "an insert or a delete only renumbers the children after it" {
+  expect save(`{"version": 3, "lines": [{"id": 10}, {"id": 11}, {}, {"id": 12}]}`)
+    == ["insert lines $0 (order_id=1, position=3)", "update lines 12 (position=4)", order_update]
+  expect save(`{"version": 3, "lines": [{"id": 10}, {"id": 12}]}`)
+    == ["delete lines 11", "update lines 12 (position=2)", order_update]
+}
+
 test "a child that moves in is numbered, and the list that it leaves isn't if it's left out" {
   expect save(`{"version": 3, "saved": [{"id": 13}, {"id": 10}]}`)
     == ["update lines 10 (saved_in=1, position=2, order_id=null)", order_update]
