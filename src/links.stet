@@ -12,7 +12,7 @@ import ./writes { Link, Write, can_resolve, deletes }
 
 pub data Links { added: List<Link> = [], removed: List<Link> = [] }
 
-pub fn Links.is_empty(self) -> Bool { @added.is_empty() and @removed.is_empty() }
+pub fn Links.has_writes(self) -> Bool { not @added.is_empty() or not @removed.is_empty() }
 
 pub fn plan(submission: Submission, stored: Stored, deleted: [RowId]) -> Links fails Refused {
   proved require identical(stored.schema, submission.schema)

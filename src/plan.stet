@@ -71,8 +71,7 @@ pub fn plan(submission: Submission, rows: [Row]) -> List<Write> fails Refused | 
   // one is updated with just those that differ. A row that moves is updated, so it keeps its key.
   claim if succeeds { rules.only_saves_what_is_asked(submission, rows, result) }
 
-  // All that differs is saved, unless it's just new numbers for the stored order and nothing else
-  // is written.
+  // All that differs is saved, unless the edit would only give new numbers to the stored order.
   claim if succeeds {
     rules.saves_all_that_is_asked(submission, rows, result)
       or result.is_empty() and rules.has_stored_columns(submission, rows)
@@ -156,8 +155,8 @@ pub fn plan(submission: Submission, rows: [Row]) -> List<Write> fails Refused | 
   var saved = saves(submission, stored, family)
 
   // Sending back what's stored writes nothing, even if its positions have gaps or ties.
-  if removed.is_empty()
-      and linked.is_empty()
+  if not removed.has_writes()
+      and not linked.has_writes()
       and positions.only_renumber(saved, submission, stored) {
     proof nothing_else_is_due(submission, rows, family, removed, linked)
     proof omitted_children_leave(submission, rows, [])

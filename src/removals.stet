@@ -18,7 +18,7 @@ pub data Removals {
   deleted: List<RowId> = [],
 }
 
-pub fn Removals.is_empty(self) -> Bool { @early.is_empty() and @late.is_empty() }
+pub fn Removals.has_writes(self) -> Bool { not @early.is_empty() or not @late.is_empty() }
 
 // `cause` is the path of the list that omitted the row or its ancestor.
 type Fate = deleted(cause: BodyPath) | detached

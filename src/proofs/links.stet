@@ -191,6 +191,8 @@ pub spec fn Links.are_right(self, submission: Submission, rows: [Row], deleted: 
     and every id in deleted { has_all_links_of(submission.schema, rows, id, @removed) }
 }
 
+pub spec fn Links.is_empty(self) -> Bool { @added.is_empty() and @removed.is_empty() }
+
 pub spec fn Links.are_among(self, writes: [Write]) -> Bool {
   (every added in @added {
     any write in writes { write is :link(row) and identical(row, added) }

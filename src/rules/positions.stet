@@ -25,8 +25,7 @@ pub spec fn is_at_most_renumbered(submission: Submission, rows: [Row], entry: En
   }
 }
 
-// Whether the stored row loads after the one that was submitted before it, by position and then
-// key.
+// Whether the row loads after the one that was submitted before it, by position and then by key.
 pub spec fn loads_after_previous(schema: Schema, rows: [Row], entry: Entry) -> Bool {
   opaque
   :stored(key) = entry.identity else return false
@@ -74,8 +73,7 @@ pub spec fn sets(write: Write, id: RowId, column: Text) -> Bool {
 }
 
 // Whether each list that has a position column loads in the order that it was submitted in. Either
-// its children end up with their numbers, or they load in that order already and nothing is
-// written.
+// its children end up with their numbers, or that's the stored order and nothing is written.
 pub spec fn loads_as_submitted(submission: Submission, rows: [Row], writes: [Write]) -> Bool {
   opaque
   (every entry in submission.entries {
