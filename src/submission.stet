@@ -2,6 +2,7 @@
 // stored, so no key has been checked yet.
 part proofs/submission
 
+import hint
 import json
 
 import ./family { Owner }
@@ -60,8 +61,8 @@ pub data Entry {
   // This is none for the root and for a shared record. Siblings share it, since a client may send a
   // key of any length.
   placement: Frozen<Placement>?,
-  // This is none unless it's in a list that has a position column.
-  position: Position?,
+  // This is none unless its list has a position column. As a pointer, it keeps other entries small.
+  position: Frozen<Position>?,
   // The cells that its own fields set.
   own_cells: Map<Text, Cell>,
   // What the client sent for columns that it can't change.
@@ -210,7 +211,7 @@ fn Submission.add_row(
   item: Item,
   key: Key?,
   placement: Frozen<Placement>?,
-  position: Position?,
+  position: Frozen<Position>?,
 ) -> Identity fails Refused {
   spec source = Source { node: item.node, table }
 
@@ -246,6 +247,50 @@ fn Submission.add_row(
   // These come first, since a new shared record is inserted before the row that points at it.
   // allow(may-not-terminate): each call goes deeper into the JSON, whose parser limits its depth.
   shared_lists = @read_shared_lists(table, item)
+  identity = @add_own_entry(table, item, key, placement, position, shared_lists)
+
+  // Only the new entry has yet to get its children.
+  prove every entry in @entries {
+    is_among((old self).entries, entry)
+      or rules.matches_its_object(@schema, entry)
+        and (entry.is_from(source, identity)
+          or rules.has_children_of(self, entry.source, entry.identity))
+  }
+
+  spec with_row = self
+  @add_owned_lists(table, item, identity)
+  proof keeps_nesting(self, with_row)
+  identity
+}
+
+// Adds a row without its children.
+fn Submission.add_own_entry(
+  edit self,
+  table: Table,
+  item: Item,
+  key: Key?,
+  placement: Frozen<Placement>?,
+  position: Frozen<Position>?,
+  take shared_lists: List<SharedList>,
+) -> Identity {
+  spec source = Source { node: item.node, table }
+
+  proved require table.has_safe_relations(@schema.tables), is_declared(@schema, table)
+  proved require @has_read_root() or placement is none
+  proved require if placement is some(place) {
+    place.is_known(@entries, @schema, table.name)
+      and not table.has_own_column(place.relation.parent_column)
+      and if place.relation.position_column is some(column) { not table.has_own_column(column) }
+  }
+
+  proved require rules.are_lists_in(@schema, shared_lists, item.node, table.shares)
+  proved require every list in shared_lists {
+    have_entries(list.mentions, list.relation.table, @entries)
+  }
+
+  // Otherwise its locals would be on the stack once for each level of a deep body.
+  hint.no_inline()
+
   own_cells = own_cells_of(table, item, shared_lists)
   identity: Identity = if key is some(stored) { :stored(stored) } else { :new(@new_row_count) }
   echoes = item.values(table.read_only)
@@ -267,9 +312,6 @@ fn Submission.add_row(
   spec with_records = self
   @add_entry(row)
   proof keeps_nesting(self, with_records)
-  spec with_row = self
-  @add_owned_lists(table, item, identity)
-  proof keeps_nesting(self, with_row)
   identity
 }
 
@@ -349,7 +391,6 @@ fn Submission.add_children(edit self, parent: Identity, relation: OwnedRelation,
   placement = Frozen.of(Placement { parent, relation })
   children = list.items(relation.is_single)
   spec nodes = rules.rows_in(list.node, relation.is_single) else []
-  var previous_key: Key? = none
   for at, child in children {
     invariant @extends(old self) and @is_complete_since(old self)
     invariant @adds_rows_of(list.node, parent, relation, old self)
@@ -359,21 +400,12 @@ fn Submission.add_children(edit self, parent: Identity, relation: OwnedRelation,
       }
     }
 
-    invariant previous_key == rules.key_before(nodes, at, table)
-
     spec earlier = self
-    key = child.own_key(table)
-    position = if relation.position_column is none {
-      none
-    } else {
-      Position { number: at + 1, previous_key }
-    }
-
-    _ = @add_row(table, child, key, placement, position)
-    previous_key = key
+    position = position_in(relation, table, children, at)
+    _ = @add_row(table, child, child.own_key(table), placement, position)
     prove every entry in @entries {
       if identical(entry.source, Source { node: child.node, table })
-          and entry.identity.key() == previous_key
+          and entry.identity.key() == rules.key_in(child.node, table)
           and entry.is_placed_by(placement, position) {
         rules.is_child(@schema, entry, nodes, at, parent, relation)
       }
@@ -386,6 +418,18 @@ fn Submission.add_children(edit self, parent: Identity, relation: OwnedRelation,
 
     proof keeps_nesting(self, earlier)
   }
+}
+
+fn position_in(
+  relation: OwnedRelation,
+  table: Table,
+  children: [Item],
+  at: Size,
+) -> Frozen<Position>? {
+  if relation.position_column is none { return none }
+
+  previous_key = if at == 0 { none } else { children[at - 1].own_key(table) }
+  Frozen.of(Position { number: at + 1, previous_key })
 }
 
 fn Submission.read_shared_lists(edit self, table: Table, item: Item) -> List<SharedList>

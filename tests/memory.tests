@@ -6,12 +6,13 @@ import tasks
 import ./helpers { parse_rows }
 
 // A folder owns folders, and has tags.
-fn schema() -> Schema {
+fn schema(position_column: Text?) -> Schema {
   folders = OwnedRelation {
     field: "folders",
     table: "folders",
     parent_column: "folder_id",
     omitted: :delete,
+    position_column,
   }
 
   tags = SharedRelation {
@@ -30,13 +31,13 @@ fn schema() -> Schema {
 
 // Returns how many writes the body needs. The test fails if planning them takes more than a few
 // kilobytes for each of the body's values, and a few copies of its text.
-fn count_writes(source: Str) -> Int {
+fn count_writes(source: Str, position_column: Text? = none) -> Int {
   body = json.parse_with(source, json.Options { max_depth: 10_000 })
   rows = parse_rows(`{"folders": [{"id": 1}], "tags": [{"id": 5}]}`)
   value_count = source.count("\{") + source.count(",")
   limits = tasks.Limits { memory: (1 << 20) + 3000 * value_count + 20 * source.size }
   tasks.isolated(limits, f: () => {
-    nested.plan(Submission.for_stored(schema(), :int(1), body.root()), rows).size
+    nested.plan(Submission.for_stored(schema(position_column), :int(1), body.root()), rows).size
   })
 }
 
@@ -55,6 +56,16 @@ test "a long key isn't copied for each of its row's children" {
 test "a long path isn't copied for each row that's below it" {
   folder = json.object().raw_list("folders", List.filled(5000, `{}`))
   expect count_writes(inside_folders(2000, folder.finish())) == 7000
+}
+
+test "a deep chain fits, with the stack that reading it takes" {
+  expect count_writes(inside_folders(2402, `{}`)) == 2402
+}
+
+test "a long key isn't copied for each of the siblings that are numbered after it" {
+  first = json.object().put("id", "k".repeat(30_000)).finish()
+  body = json.object().raw_list("folders", [first] + List.filled(5000, `{}`)).finish()
+  expect count_writes(body, "position") fails Refused { path: "folders[0]", reason: :not_owned }
 }
 
 type Amount = zero | one | many

@@ -90,12 +90,18 @@ spec fn Entry.is_from(self, source: Source, identity: Identity) -> Bool {
   @table == source.table.name and identical(@source, source) and @identity == identity
 }
 
-spec fn Entry.is_placed_by(self, placement: Frozen<Placement>?, position: Position?) -> Bool {
-  identical(@placement, placement) and @position == position and every column, _ in @own_cells {
-    column != placement?.relation.parent_column
-      and column != placement?.relation.position_column
-      and @source.table.has_own_column(column)
-  }
+spec fn Entry.is_placed_by(
+  self,
+  placement: Frozen<Placement>?,
+  position: Frozen<Position>?,
+) -> Bool {
+  identical(@placement, placement)
+    and identical(@position, position)
+    and every column, _ in @own_cells {
+      column != placement?.relation.parent_column
+        and column != placement?.relation.position_column
+        and @source.table.has_own_column(column)
+    }
 }
 
 // Whether it's one of the schema's tables, with or without its relations.
