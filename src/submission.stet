@@ -288,6 +288,15 @@ fn Submission.add_own_entry(
     have_entries(list.mentions, list.relation.table, @entries)
   }
 
+  claim if succeeds {
+    every entry in @entries {
+      is_among((old self).entries, entry)
+        or rules.matches_its_object(@schema, entry)
+          and entry.is_from(source, result)
+          and entry.is_placed_by(placement, position)
+    }
+  }
+
   // Otherwise its locals would be on the stack once for each level of a deep body.
   hint.no_inline()
 
