@@ -2,7 +2,6 @@
 // stored, so no key has been checked yet.
 part proofs/submission
 
-import hint
 import json
 
 import ./family { Owner }
@@ -247,7 +246,9 @@ fn Submission.add_row(
   // These come first, since a new shared record is inserted before the row that points at it.
   // allow(may-not-terminate): each call goes deeper into the JSON, whose parser limits its depth.
   shared_lists = @read_shared_lists(table, item)
+  spec with_records = self
   identity = @add_own_entry(table, item, key, placement, position, shared_lists)
+  proof keeps_nesting(self, with_records)
 
   // Only the new entry has yet to get its children.
   prove every entry in @entries {
@@ -263,7 +264,8 @@ fn Submission.add_row(
   identity
 }
 
-// Adds a row without its children.
+// Adds a row without its children. If this were part of `add_row`, its locals would be on the stack
+// once for each level of a deep body.
 fn Submission.add_own_entry(
   edit self,
   table: Table,
@@ -288,6 +290,7 @@ fn Submission.add_own_entry(
     have_entries(list.mentions, list.relation.table, @entries)
   }
 
+  claim @extends(old self)
   claim if succeeds {
     every entry in @entries {
       is_among((old self).entries, entry)
@@ -296,9 +299,6 @@ fn Submission.add_own_entry(
           and entry.is_placed_by(placement, position)
     }
   }
-
-  // Otherwise its locals would be on the stack once for each level of a deep body.
-  hint.no_inline()
 
   own_cells = own_cells_of(table, item, shared_lists)
   identity: Identity = if key is some(stored) { :stored(stored) } else { :new(@new_row_count) }
@@ -318,9 +318,7 @@ fn Submission.add_own_entry(
 
   prove row.is_placed_by(placement, position)
   prove rules.matches_its_object(@schema, row)
-  spec with_records = self
   @add_entry(row)
-  proof keeps_nesting(self, with_records)
   identity
 }
 
