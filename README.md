@@ -116,24 +116,28 @@ If order 1 has lines 10, 11 and 12, at positions 1, 2 and 3:
 ## What's proved, and what's tested
 These are proved of every plan, for any schema, rows and submission. A row is *the parent's* if it's the one whose key you gave, or has a chain of owners to it in your rows.
 - **Ownership.** Each stored child that's mentioned, and each row that's updated, deleted or loses a link, is the parent's.
-- **Removals.** A row that's mentioned is never deleted. One that isn't is left alone, apart from its version, unless its list was sent or its parent is deleted. Then it gets just what its policy says: a delete, an update that only clears its parent column and raises its version, or nothing. There's no plan under `:refuse`, or under `:keep` if its parent is deleted.
-- **Moves.** A child that's stored under `:refuse` or `:keep` is never deleted. An update of it sets no parent column of a `:delete` or `:detach` relation, and only takes it out of its relation by putting it in another. So it's still under `:refuse` or `:keep` for the next edit.
-- **Saves.** Each new row is inserted with just its submitted cells, its parent column and, if it has them, its position and version 1. Each stored one is updated with just those that differ, its version, and a null for the parent column of a relation that it leaves. The one exception is resubmitting, which writes no positions.
-- **Positions.** If a list with a position column is sent, each child in it ends up with its number, counting from 1. Or else nothing is written, and each is stored after the one before it, by position and then key. No child that the body doesn't name stays in the list. Comparing texts or decimals for that order is only tested.
-- **Cells.** No insert or update sets a key, or a column that isn't in `columns`, a relation's, a position or the version. A parent column is only set to null, a row that's the parent's or a row that the plan inserts.
+- **Removals.** A row that's mentioned is never deleted. Any other child is *omitted* if its list was sent or its parent is deleted, and is otherwise left alone, apart from its version. An omitted child is deleted, detached or kept, as its policy says. Detaching only clears its parent column and raises its version. There's no plan that omits a child under `:refuse`, or deletes the parent of one that's omitted under `:keep`.
+- **Moves.** A child that's stored under `:refuse` or `:keep` is never deleted or detached, and only moves to a relation with one of those policies. That doesn't keep it in the submitted parent: if a row above it is detached, it goes along.
+- **Saves.** A new row is inserted with just the columns that were sent, its parent column and, if it has them, its position and version 1. A stored row's update has just the columns that differ, its version, and a null for the parent column of a relation that it leaves. Every difference is saved, except that resubmitting writes no positions.
+- **Positions.** If a list with a position column is sent, its children end up numbered 1, 2, 3 and so on, unless it's in its stored order already and the whole plan is empty. No child that the body doesn't name stays in the list.
+- **Cells.** An insert or update only sets a table's `columns`, its relations' columns, a position and the version, and never its key. A parent column is only set to null, a row that's the parent's or a row that the plan inserts.
 - **Links.** A stored join row is unlinked exactly when its row is deleted, or its list is sent without it under `:unlink`. One is linked exactly when a list names it and it isn't stored. There's no plan that omits a shared record under `:refuse`, or newly points at a stored one that you didn't pass in.
 - **Shared records.** No delete is in a table that the schema shares, and no unlink is in a table of records. There's no plan if a column that's sent with a shared record differs from the one that you passed in.
-- **Resubmitting.** The stored state, with any columns, versions or lists left out, writes nothing, and `plan` never fails it with `Refused`. That holds whichever linked shared records you leave out of the rows, and whatever is sent in their columns. A list with a position column has to be in the order that it loads in, and its positions needn't be 1, 2, 3.
+- **Resubmitting.** Sending back what's stored writes nothing, and `plan` never fails it with `Refused`. The body may leave out any columns, versions or lists. You may leave any linked shared record out of the rows, and then it doesn't matter what's sent in its columns. A list with a position column has to be in its stored order, but its positions needn't be 1, 2, 3.
 - **Versions.** A stored row *changes* if it's the parent's, and the plan's other writes alter, delete, link, unlink or give a child to it or a row that's stored below it. If it has a version and isn't deleted, that goes up by exactly 1. No other stored version is written. There's no plan if the parent or a named child is sent with a stale version, or changes and is sent with none.
-- **Two edits.** If two plans from the same rows each change a versioned parent, then once the rows show the first one's updates, the second edit has no plan.
+- **Two edits.** If two plans from the same schema and rows each change a versioned parent, then once the rows show the first one's updates, the second edit has no plan.
 - **Stored pointers.** There's no plan if a parent column, or a column that points at a shared record, holds anything but a key or null.
 - **Order.** Inserts are numbered from 0, a placeholder is only used after its insert, and `resolve` replaces it with the key at that position. A row is only deleted after the unlinks, and after each of its stored children is deleted, detached or moved.
+
+A list's *stored order* is by position and then key, as the package sorts them. That sort is proved for Ints, and for a null after an Int, and the rest of it is only tested. If you load a list in another order, a reordering can be taken for resubmitting, and isn't saved.
 
 It's also proved that a submission says what its body does. It has just the rows that are nested in the body, each under its parent and at its position, with the keys, columns, version and lists that its object has. So a list counts as left out exactly when its field is missing. That proof takes the `json` package's word for what a field or a list holds, and assumes that turning one JSON value into a `Value`, and telling whether it's a whole number, are right and don't panic.
 
 The claims are on `plan` and `only_one_edit_is_saved` in src/plan.stet and on `for_stored` and `for_new` in src/submission.stet, and most of their terms are in src/rules/.
 
 These are only tested:
+- That nothing panics. The proofs are about calls that return or fail.
+- That a `Schema` holds the tables and policies that you gave it.
 - Turning JSON values and your records into `Value`s and `Row`s, and `shared_keys`.
 - That a well-formed body is read, that rows which form a tree don't fail with `BadRows`, and that a fair edit is accepted if it changes something.
 - That an unknown field, a changed read-only column, a malformed key or a repeated child is refused, and each refusal's path and reason.
