@@ -215,6 +215,15 @@ fn Table.check_names(self) fails BadSchema {
   claim if succeeds { @has_distinct_columns() }
 
   if first_repeat(@fields()) is some(name) { fail :repeated_name(@name, name) }
+
+  // Without these steps the search is long, and a program that imports the package may lose it.
+  spec version_at = 1 + @columns.size + @read_only.size
+  prove @fields()[0] == @key_column
+  prove every at, column in @columns { @fields()[1 + at] == column }
+  prove if @version_column is some(column) {
+    @fields()[version_at] == column and column != @key_column and not @columns.has(column)
+  }
+
   for relation in @shares {
     :column(column) = relation.via else continue
     is_reused = @shares.any(other => other.via == relation.via and other != relation)
