@@ -116,6 +116,9 @@ pub fn plan(submission: Submission, rows: [Row]) -> List<Write> fails Refused | 
   // No child or link is overlooked because its pointer couldn't be read.
   claim if succeeds { rules.have_sound_pointers(submission.schema, rows) }
 
+  // No value is taken for null because its row spells the column another way.
+  claim if succeeds { rules.are_spelled_as_named(submission.schema, rows) }
+
   // A row that's passed twice can't have two versions.
   claim if succeeds { rules.are_consistent(submission.schema, rows) }
 

@@ -9,6 +9,7 @@ part rules/nesting
 part rules/positions
 part rules/removals
 part rules/saves
+part rules/spelling
 part rules/versions
 
 import json
@@ -16,7 +17,7 @@ import json
 import ./family { Owner, belongs_to, is_owned_by }
 import ./schema { Join, OwnedRelation, Schema, SharedRelation, Table, Via }
 import ./submission { Entry, Identity, SharedList, SharedMention, Submission, is_declared }
-import ./values { Key, Row, RowId, Value, from_json }
+import ./values { Key, Row, RowId, Value, bare_name, from_json }
 import ./writes { Cell, Link, Update, Write, deletes, updates }
 
 pub spec fn has_id(schema: Schema, row: Row, id: RowId) -> Bool {

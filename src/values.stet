@@ -120,6 +120,11 @@ internal fn Row.has_key_or_null(self, column: Str) -> Bool {
   @get(column) is :null | :int(_) | :text(_)
 }
 
+// What's left of a column's name once ASCII case, `_` and `-` are ignored.
+internal fn bare_name(column: Str) -> Text {
+  column.lower_ascii().replace("_", "").replace("-", "")
+}
+
 pub Value is Shown {
   fn text(self) -> Text {
     match self {

@@ -7,6 +7,7 @@ import nested {
 // A record has no entry for a column that's null.
 pub data Storage { records: Map<RowId, Map<Text, Value>> = Map(), links: Set<JoinRow> = Set() }
 pub data JoinRow { join: Join, parent: Key, record: Key }
+pub data LoadedRow { table: Text, values: Map<Text, Value> }
 pub data Place { parent: RowId, relation: OwnedRelation }
 
 pub fn Storage.get(self, id: RowId, column: Str) -> Value {
@@ -80,24 +81,34 @@ pub fn Storage.set_linked(edit self, parent: RowId, relation: SharedRelation, ke
 }
 
 pub fn Storage.rows(self, schema: Schema) -> List<Row> {
-  var rows = List<Row>()
+  @loaded_rows(schema).map(loaded => loaded.row())
+}
+
+pub fn Storage.loaded_rows(self, schema: Schema) -> List<LoadedRow> {
+  var rows = List<LoadedRow>()
   for id, values in @records {
-    var object = json.object().raw(schema.tables[id.table].key_column, "{id.key}")
-    for column, value in values { object = object.raw(column, "{value}") }
-    rows.push(parse_row(id.table, object.finish()))
+    var loaded = LoadedRow { table: id.table, values }
+    loaded.values[schema.tables[id.table].key_column] = id.key.value()
+    rows.push(loaded)
   }
 
   for link in @links {
-    object = json.object()
-      .raw(link.join.parent_column, "{link.parent}")
-      .raw(link.join.shared_column, "{link.record}")
-    rows.push(parse_row(link.join.table, object.finish()))
+    values = Map.of_pairs([
+      (link.join.parent_column, link.parent.value()),
+      (link.join.shared_column, link.record.value()),
+    ])
+
+    rows.push(LoadedRow { table: link.join.table, values })
   }
 
   rows
 }
 
-fn parse_row(table: Str, source: Str) -> Row { Row(table, json.parse(source).root().tree()) }
+pub fn LoadedRow.row(self) -> Row {
+  var object = json.object()
+  for column, value in @values { object = object.raw(column, "{value}") }
+  Row(@table, json.parse(object.finish()).root().tree())
+}
 
 // Runs the writes, and expects each cell to change something, no row to be written twice, and
 // nothing ever to point at a row that isn't there. A new row gets the key in its `wanted_key`
