@@ -40,6 +40,7 @@
 - A deleted row loses its links, whatever their policy. A detached row keeps its links and its children.
 - In one schema, a table can't be both owned and shared, and a join table serves one relation.
 - A plan fails with `BadRows` if a row below the parent has two owners, or if one of the parent's rows is its own ancestor or has two children in a single relation.
+- A lookalike column is reported before any other fault of the rows, so a row with `ID` for `id` gets both names. Join rows are checked too. A relation's field isn't a column, so it has no lookalikes.
 - A version is any number with no fraction, so 3.0, 0, -1 and 1e30 all count. Only one that's an Int, and stays one, can go up.
 - A stored version that isn't a whole number fails with `BadRows` before anything is called `stale`, even if its row would be deleted. One that's too large to go up only fails an edit that would otherwise be saved.
 - `repeated` and `cant_create` count as a malformed body, so they come before `stale`.

@@ -107,7 +107,8 @@ If order 1 has lines 10, 11 and 12, at positions 1, 2 and 3:
 
 ## What's left to you
 - **Authorize the parent's key,** and validate column values. The package doesn't know their types, or which are required.
-- **Pass whole rows:** the parent, all that it owns at any depth, and their join rows. A row that you leave out counts as not stored, and a column as null, so a misspelled `parent_column` finds no children. Other parents' rows do no harm, if they fit the schema.
+- **Pass whole rows:** the parent, all that it owns at any depth, and their join rows. A row that you leave out counts as not stored, and a column as null. Other parents' rows do no harm, if they fit the schema.
+- **Spell each column as the schema does.** A plan fails with `BadRows` if any row has no value in a column that the schema names for its table, but has one in a *lookalike*, such as `orderId` for `order_id`. That's a column which the schema doesn't name there, and whose name is the same once ASCII case, `_` and `-` are ignored. No other difference is caught: if a line's row says `order` or `order_key`, its `order_id` counts as null, and its order doesn't find it.
 - **Pass only the shared records that this user may link.** `submission.shared_keys("tags")` says which were asked for. If the root table is also shared, that goes for the other parents too. A row that's already linked to a record that you don't pass in can keep it, and any columns that are sent with that record are ignored.
 - **Sort a list the way that the package does,** since that's how it tells a new order from the stored one. Null positions come last, and text keys sort by their bytes, after Ints. In Postgres that's `ORDER BY position, id`, with `COLLATE "C"` on a text key. It makes no difference to a list that the package has numbered.
 - **Load, plan and write in one transaction,** with the parent locked. A plan is only right for the rows that it was made from. Versions don't replace the lock, since they're only compared with the rows that you pass in.
@@ -127,6 +128,7 @@ These are proved of every plan, for any schema, rows and submission. A row is *t
 - **Versions.** A stored row *changes* if it's the parent's, and the plan's other writes alter, delete, link, unlink or give a child to it or a row that's stored below it. If it has a version and isn't deleted, that goes up by exactly 1. No other stored version is written. There's no plan if the parent or a named child is sent with a stale version, or changes and is sent with none.
 - **Two edits.** If two plans from the same schema and rows each change a versioned parent, then once the rows show the first one's updates, the second edit has no plan.
 - **Stored pointers.** There's no plan if a parent column, or a column that points at a shared record, holds anything but a key or null.
+- **Spelling.** There's no plan if a row has a value in a lookalike of a column that it has none in. How two names are compared is only tested.
 - **Order.** Inserts are numbered from 0, a placeholder is only used after its insert, and `resolve` replaces it with the key at that position. A row is only deleted after the unlinks, and after each of its stored children is deleted, detached or moved.
 
 A list's *stored order* is by position and then key, as the package sorts them. That sort is proved for Ints, and for a null after an Int, and the rest of it is only tested. If you load a list in another order, a reordering can be taken for resubmitting, and isn't saved.

@@ -9,6 +9,7 @@ import ./refusals { Refused }
 import ./removals { Removals }
 import ./rules { is_among }
 import ./schema { Schema, is_shared }
+import ./spelling
 import ./stored { Stored }
 import ./submission { Entry, Identity, Position, Submission, count_new }
 import ./values { BadRows, Row, RowId }
@@ -137,6 +138,7 @@ pub fn plan(submission: Submission, rows: [Row]) -> List<Write> fails Refused | 
     rules.uses_up_version(submission, rows, result)
   }
 
+  spelling.check(submission.schema, rows)
   stored = Stored(submission.schema, rows)
   if submission.root is some(root) and not stored.records.has(root) {
     fail Refused { path: "", reason: :not_found }

@@ -68,7 +68,7 @@ fn check_pointers(schema: Schema, rows: [Row]) fails BadRows {
 }
 
 // Returns the columns of a table that relations set.
-fn pointers_of(schema: Schema, table: Table) -> List<Text> {
+pub fn pointers_of(schema: Schema, table: Table) -> List<Text> {
   claim every column: Text {
     result.has(column) == rules.is_set_by_relation(schema, table, column)
   }
@@ -82,7 +82,7 @@ fn pointers_of(schema: Schema, table: Table) -> List<Text> {
   to_owners + to_shared
 }
 
-fn joins_of(schema: Schema) -> List<Join> {
+pub fn joins_of(schema: Schema) -> List<Join> {
   claim every join: Join { result.has(join) == is_declared(schema, join) }
 
   schema.tables.values().flat_map(table => table.joins())

@@ -19,6 +19,7 @@ pub type BadRows =
   | not_a_record(table: Text)
   | unknown_table(Text)
   | no_key(table: Text, column: Text)
+  | misspelled_column(table: Text, column: Text, lookalike: Text)
   | conflicting_rows(RowId)
   | owns_itself(RowId)
   | several_owners(RowId)
@@ -112,6 +113,15 @@ pub fn Row.new<T: Json>(table: Str, record: T) -> Row fails BadRows {
 // A missing column is null, since JSON leaves out a field that's none.
 pub fn Row.get(self, column: Str) -> Value { @values.get(column) else :null }
 
+// Adds the names of the columns that it has a value in.
+internal fn Row.add_columns_to(self, edit columns: Set<Text>) {
+  claim every column: Text {
+    columns.has(column) == ((old columns).has(column) or @get(column) != :null)
+  }
+
+  for column, _ in @values { columns.add(column) }
+}
+
 internal fn Row.key_in(self, column: Str) -> Key fails BadRows {
   @get(column).key() else fail :no_key(@table, column)
 }
@@ -151,6 +161,8 @@ pub BadRows is Shown {
       :not_a_record(table) => "a row of {table} isn't a record"
       :unknown_table(table) => "the schema has no table {table}"
       :no_key(table, column) => "a row of {table} has no key in {column}"
+      :misspelled_column(table, column, lookalike) =>
+        "a row of {table} has {lookalike} in place of {column}"
       :conflicting_rows(id) => "{id} was passed twice, with different values"
       :owns_itself(id) => "{id} is its own ancestor"
       :several_owners(id) => "{id} has more than one owner"

@@ -2,15 +2,17 @@
 // - These rules and the code both use `bare_name`, which is only tested.
 part of rules
 
-// Whether no row has a value in a lookalike of a column that it has none in.
 pub spec fn are_spelled_as_named(schema: Schema, rows: [Row]) -> Bool {
   opaque
-  every row in rows {
-    every column: Text {
-      every other: Text {
-        if row.get(column) == :null and row.get(other) != :null {
-          not is_lookalike(schema, row.table, column, other)
-        }
+  every row in rows { is_spelled_as_named(schema, row) }
+}
+
+// Whether it has no value in a lookalike of a column that it has none in.
+pub spec fn is_spelled_as_named(schema: Schema, row: Row) -> Bool {
+  every column: Text {
+    every other: Text {
+      if row.get(column) == :null and row.get(other) != :null {
+        not is_lookalike(schema, row.table, column, other)
       }
     }
   }
@@ -24,16 +26,22 @@ pub spec fn is_lookalike(schema: Schema, table: Text, column: Text, other: Text)
 
 // Whether the schema names this column, in a table of records or a join table.
 pub spec fn is_named(schema: Schema, name: Text, column: Text) -> Bool {
-  opaque
-  if schema.tables.get(name) is some(table) {
-    return column == table.key_column
-      or column == table.version_column
-      or table.columns.has(column)
-      or table.read_only.has(column)
-      or is_position_column(schema, name, column)
-      or is_set_by_relation(schema, table, column)
-  }
+  table = schema.tables.get(name) else return is_join_column(schema, name, column)
+  is_column_of(schema, table, column)
+}
 
+pub spec fn is_column_of(schema: Schema, table: Table, column: Text) -> Bool {
+  opaque
+  column == table.key_column
+    or column == table.version_column
+    or table.columns.has(column)
+    or table.read_only.has(column)
+    or is_position_column(schema, table.name, column)
+    or is_set_by_relation(schema, table, column)
+}
+
+pub spec fn is_join_column(schema: Schema, name: Text, column: Text) -> Bool {
+  opaque
   any _, table in schema.tables {
     any relation in table.shares {
       relation.via is :join(join)
