@@ -1,0 +1,88 @@
+// A child under :refuse or :keep, with no row under :detach above it, can't be put below one.
+import nested { OwnedPolicy, OwnedRelation, Refused, Schema, Table }
+
+import ./helpers { parse_rows, plan_stored }
+import ./payments
+
+fn save(body: Str, policy: OwnedPolicy = :refuse) -> List<Text> {
+  plan_stored(payments.schema(policy), payments.rows(), body)
+}
+
+fn refusal(body: Str, policy: OwnedPolicy = :refuse) -> Refused? {
+  _ = save(body, policy) catch Refused(refused) { return refused }
+  none
+}
+
+fn cant_remove(path: Str) -> Refused { Refused { path, reason: :cant_remove } }
+
+test "a held child can't move below a row that can be detached" {
+  policy = each(OwnedPolicy.refuse, :keep)
+  expect refusal(`{"saved": [{"id": 12}, {"id": 13, "payments": [{"id": 7}]}]}`, policy)
+    == cant_remove("saved[1].payments[0]")
+  expect refusal(`{"saved": [{"id": 12}, {"id": 13}, {"payments": [{"id": 8}]}]}`, policy)
+    == cant_remove("saved[2].payments[0]")
+}
+
+test "a row can't take a held child to where it could be detached" {
+  policy = each(OwnedPolicy.refuse, :keep)
+  expect refusal(`{"saved": [{"id": 12}, {"id": 13}, {"id": 10}]}`, policy)
+    == cant_remove("saved[2]")
+  expect refusal(`{"saved": [{"id": 12}, {"id": 13}, {"id": 10, "payments": [{"id": 8}]}]}`, policy)
+    == cant_remove("saved[2].payments[0]")
+}
+
+test "a held child can move to where it's still held, and its old owner can then be saved" {
+  expect save(`{"lines": [{"id": 10}, {"id": 11, "payments": [{"id": 7}]}]}`)
+    == ["update payments 7 (line_id=11, order_id=null)"]
+  expect save(`{"payments": [{"id": 7}, {"id": 8}], "saved": [{"id": 12}, {"id": 13}, {"id": 10}]}`)
+    == [
+      "update payments 8 (order_id=1, line_id=null)",
+      "update lines 10 (saved_in=1, order_id=null)",
+    ]
+}
+
+test "a child that's already below a row under :detach moves, and goes along with it" {
+  expect save(`{"saved": [{"id": 12}, {"id": 13, "payments": [{"id": 9}]}]}`)
+    == ["update payments 9 (line_id=13)"]
+  expect save(`{"saved": []}`).sorted()
+    == ["update lines 12 (saved_in=null)", "update lines 13 (saved_in=null)"]
+}
+
+test "someone else's key is refused before a held child's move" {
+  expect refusal(`{"saved": [{"id": 10}, {"id": 99}]}`)
+    == Refused { path: "saved[1]", reason: :not_owned }
+}
+
+test "a held child's move is refused before what a list omits" {
+  body = each(`{"payments": [], "saved": [{"id": 10}]}`, `{"saved": [{"id": 10, "payments": []}]}`)
+  expect refusal(body) == cant_remove("saved[0]")
+}
+
+// Each folder owns `folders`, `loose` ones and `locked` ones. Folder 1 has 2, which has 3, which
+// has 4 locked in it. Folder 1 also has 5 as a loose one, and is itself a loose one of folder 9.
+fn refile(body: Str) -> List<Text> {
+  owns = [
+    folders_in("folders", :delete),
+    folders_in("loose", :detach),
+    folders_in("locked", :refuse),
+  ]
+  rows = parse_rows(`{"folders": [{"id": 9}, {"id": 1, "loose_in": 9}, {"id": 5, "loose_in": 1}]}`)
+    + parse_rows(`{"folders": [{"id": 2, "folders_in": 1}, {"id": 3, "folders_in": 2}]}`)
+    + parse_rows(`{"folders": [{"id": 4, "locked_in": 3}]}`)
+  plan_stored(Schema("folders", [Table { name: "folders", owns }]), rows, body)
+}
+
+fn folders_in(field: Str, omitted: OwnedPolicy) -> OwnedRelation {
+  OwnedRelation { field, table: "folders", parent_column: "{field}_in", omitted }
+}
+
+test "the refusal is at the nearest named row, however far up that or the :detach is" {
+  expect refile(`{"loose": [{"id": 2}]}`) fails Refused { path: "loose[0]", reason: :cant_remove }
+  expect refile(
+    `{"loose": [{"id": 5, "folders": [{"id": 2, "folders": [{"id": 3}]}]}]}`
+  ) fails Refused { path: "loose[0].folders[0].folders[0]", reason: :cant_remove }
+}
+
+test "it makes no difference that the submitted parent is under :detach" {
+  expect refile(`{"locked": [{"id": 4}]}`) == ["update folders 4 (locked_in=1)"]
+}
