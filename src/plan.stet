@@ -50,6 +50,12 @@ pub fn plan(submission: Submission, rows: [Row]) -> List<Write> fails Refused | 
     rules.keeps_children_protected(submission.schema, rows, result)
   }
 
+  // If no row between such a child and the parent is under `:detach`, it's still the parent's
+  // afterward, and there's still no such row. So the next edit can't take it out either.
+  claim if succeeds {
+    rules.keeps_children_held(submission.schema, rows, submission.root, result)
+  }
+
   // Leaving out every list deletes nothing.
   claim if succeeds and submission.owned_lists.is_empty() {
     every write in result { write is not :delete(_) }

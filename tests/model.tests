@@ -84,7 +84,23 @@ fn expected_state(policies: Policies, before: Warehouse, drafts: [Draft]) -> War
 
   var model = Model { policies, before, after: before, mentioned }
   model.fill(Place { slot: :in_box, parent: 1 }, drafts) catch _ { return none }
+  for key, _ in before.items {
+    if is_held(policies, before, key) and not is_held(policies, model.after, key) { return none }
+  }
+
   model.after
+}
+
+fn is_held(policies: Policies, stored: Warehouse, key: Int) -> Bool {
+  above = policies_above(policies, stored, key)
+  is_in_box_1(stored, key) and above[0] is :refuse | :keep and not above.has(:detach)
+}
+
+// The policy that an item is under, and then those of the items above it.
+fn policies_above(policies: Policies, stored: Warehouse, key: Int) -> List<OwnedPolicy> {
+  place = stored.items.get(key)?.place else return []
+  rest = if place.slot == :in_box { [] } else { policies_above(policies, stored, place.parent) }
+  [policies.owned[Int(place.slot)]] + rest
 }
 
 fn keys_in(drafts: [Draft]) -> List<Int> {

@@ -35,7 +35,15 @@ proof fn lists_are_numbered(submission: Submission, rows: [Row], writes: [Write]
 
   prove every entry in submission.entries {
     if rules.position_column_of(entry) is some(column) and entry.position is some(position) {
-      rules.ends_with(submission.schema, rows, writes, entry, column, :value(:int(position.number)))
+      rules.ends_with(
+        submission.schema,
+        rows,
+        writes,
+        entry.table,
+        entry.identity,
+        column,
+        :value(:int(position.number)),
+      )
     }
   } by {
     if rules.position_column_of(entry) is some(column) and entry.position is some(position) {
@@ -59,7 +67,7 @@ proof fn child_is_numbered(
   require is_among(submission.entries, entry)
   require rules.position_column_of(entry) == column, entry.position == position
 
-  claim rules.ends_with(submission.schema, rows, writes, entry, column, cell)
+  claim rules.ends_with(submission.schema, rows, writes, entry.table, entry.identity, column, cell)
 
   prove not entry.own_cells.has(column)
   prove entry.cell(column) == cell

@@ -37,3 +37,81 @@ pub spec fn is_protecting_column(schema: Schema, table: Text, column: Text) -> B
     }
   }
 }
+
+// Whether each child that's held before the writes is held after them.
+pub spec fn keeps_children_held(
+  schema: Schema,
+  rows: [Row],
+  root: RowId?,
+  writes: [Write],
+) -> Bool {
+  opaque
+  every id: RowId {
+    if is_held(Outcome { schema, rows, root, writes: [] }, id) {
+      is_held(Outcome { schema, rows, root, writes }, id)
+    }
+  }
+}
+
+// The rows as they are once the writes have run.
+pub spec data Outcome { schema: Schema, rows: List<Row>, root: RowId?, writes: List<Write> }
+
+// A row that's stored or new.
+pub data AnyRow { table: Text, identity: Identity }
+
+pub spec fn stored_row(id: RowId) -> AnyRow {
+  AnyRow { table: id.table, identity: :stored(id.key) }
+}
+
+// Whether it's under `:refuse` or `:keep`, and no row between it and the root is under `:detach`.
+pub spec fn is_held(outcome: Outcome, id: RowId) -> Bool {
+  opaque
+  any parent: AnyRow {
+    any relation: OwnedRelation {
+      is_under(outcome, stored_row(id), parent, relation)
+        and relation.omitted is :refuse | :keep
+        and is_anchored(outcome, parent)
+    }
+  }
+}
+
+// Whether a chain of owners leads from the row to the root, with no `:detach` in it.
+pub spec fn is_anchored(outcome: Outcome, row: AnyRow) -> Bool {
+  opaque
+  any levels: Levels { is_anchored_within(outcome, row, levels.count) }
+}
+
+pub spec fn is_anchored_within(outcome: Outcome, row: AnyRow, levels: Int) -> Bool {
+  outcome.root is some(root) and row == stored_row(root)
+    or levels > 0 and any parent: AnyRow {
+      any relation: OwnedRelation {
+        is_under(outcome, row, parent, relation)
+          and relation.omitted != :detach
+          and is_anchored_within(outcome, parent, levels - 1)
+      }
+    }
+}
+
+// Whether the row isn't deleted, and points at the parent through this relation.
+pub spec fn is_under(
+  outcome: Outcome,
+  row: AnyRow,
+  parent: AnyRow,
+  relation: OwnedRelation,
+) -> Bool {
+  opaque
+  outcome.schema.owns(parent.table, relation)
+    and relation.table == row.table
+    and ends_with(
+      outcome.schema,
+      outcome.rows,
+      outcome.writes,
+      row.table,
+      row.identity,
+      relation.parent_column,
+      parent.identity.cell(),
+    )
+    and if row.identity is :stored(key) {
+      not deletes(outcome.writes, RowId { table: row.table, key })
+    }
+}

@@ -46,20 +46,21 @@ pub spec fn ends_with(
   schema: Schema,
   rows: [Row],
   writes: [Write],
-  entry: Entry,
+  table: Text,
+  identity: Identity,
   column: Text,
   cell: Cell,
 ) -> Bool {
   opaque
-  match entry.identity {
+  match identity {
     :new(placeholder) => any write in writes {
       write is :insert(row)
         and row.placeholder == placeholder
-        and row.table == entry.table
+        and row.table == table
         and row.cells.get(column) == cell
     }
     :stored(key) => {
-      id = RowId { table: entry.table, key }
+      id = RowId { table, key }
       (holds(schema, rows, id, column, cell) or any write in writes { sets(write, id, column) })
         and every write in writes {
           if sets(write, id, column) { write is :update(row) and row.cells.get(column) == cell }
@@ -78,7 +79,15 @@ pub spec fn loads_as_submitted(submission: Submission, rows: [Row], writes: [Wri
   opaque
   (every entry in submission.entries {
     if position_column_of(entry) is some(column) and entry.position is some(position) {
-      ends_with(submission.schema, rows, writes, entry, column, :value(:int(position.number)))
+      ends_with(
+        submission.schema,
+        rows,
+        writes,
+        entry.table,
+        entry.identity,
+        column,
+        :value(:int(position.number)),
+      )
     }
   })
     or writes.is_empty()

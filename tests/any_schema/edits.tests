@@ -131,6 +131,52 @@ test "no series of edits removes a child that starts under :refuse or :keep" {
   expect saved > 500
 }
 
+test "no series of edits takes a held child out of its parent" {
+  set_time_limit(120s)
+  var saved = 0
+  for seed in 0..u64(1000) {
+    var rng = random.new(seed)
+    var world = World.with_strict_policies(edit rng)
+    (schema, parent) = (copy world.schema, copy world.root)
+    held = world.stored.records.keys().filter(id => world.stored.is_held(schema, id, parent))
+    if held.is_empty() { continue }
+
+    for step in 1..=8 {
+      // A row that owns the parent may move any of its children elsewhere, so it isn't edited.
+      roots = world.passed_in()
+        .ids_in(schema.root)
+        .filter(id => not world.stored.descendants(schema, id).has(parent))
+      world.root = if one_in(edit rng, 4) { pick(edit rng, roots) } else { parent }
+
+      var editor = Editor { ..Editor(world, edit rng), last_new_key: 1000 * step }
+      writes = editor.root(edit rng).plan(world, edit rng) catch Refused(_) { continue }
+      world.stored.run(schema, writes)
+      expect held.filter(id => not world.stored.descendants(schema, parent).has(id)) == []
+      saved += 1
+    }
+  }
+
+  expect saved > 500
+}
+
+test "a move is refused just when and where the model says, if many children are held" {
+  set_time_limit(120s)
+  var saved = 0, refused = 0
+  for seed in 0..u64(3000) {
+    var rng = random.new(seed)
+    world = World.with_strict_policies(edit rng)
+    var editor = Editor(world, edit rng)
+    draft = editor.root(edit rng)
+    match compare_with_model(world, draft, edit rng) {
+      none => saved += 1
+      some(:cant_remove) => refused += 1
+      some(_) => {}
+    }
+  }
+
+  expect saved > 500 and refused > 500
+}
+
 // So neither a plan nor a refusal can show what anyone else has stored.
 test "the answer is the same with just the parent's rows and the shared records that it asks for" {
   set_time_limit(120s)

@@ -15,7 +15,7 @@ pub data Model {
   mentioned: List<RowId>,
   refusals: Set<Reason> = Set(),
   numbers_lists: Bool = true,
-  // Where it's refused, if that's for a version.
+  // Where it's refused, if that's for a version or a move.
   path: Text? = none,
 }
 
@@ -49,6 +49,7 @@ pub fn Model.new(world: World, root: Draft) -> Model {
     model.refuse_version(root, draft.id, :stale)
   }
 
+  if model.refusals.is_empty() { model.check_moves(root, drafts, family) }
   if model.refusals.is_empty() and not model.is_resubmitted(root) { model.save(root, none) }
   if model.refusals.is_empty() and root.form != :new { model.raise_versions(root, drafts, family) }
   model
@@ -79,20 +80,48 @@ fn Model.is_stale(self, draft: Draft) -> Bool {
 
 fn Model.refuse_version(edit self, root: Draft, id: RowId, reason: Reason) {
   @refusals = Set.of([reason])
-  @path = version_path(@schema, root, id) else panic("the row is named, and has a version")
+  column = @schema.tables[id.table].version_column else panic("the row has a version")
+  @path = (steps_to(@schema, root, id) + [column]).join(".")
 }
 
-fn version_path(schema: Schema, draft: Draft, id: RowId) -> Text? {
-  table = schema.tables[draft.id.table]
-  if draft.id == id { return table.version_column }
-  for relation in table.owns {
+// The fields that lead to a row that's named.
+fn steps_to(schema: Schema, draft: Draft, id: RowId) -> List<Text> {
+  for relation in schema.tables[draft.id.table].owns {
     for at, child in draft.relations.get(relation.field) else continue {
-      rest = version_path(schema, child, id) else continue
-      return "{relation.field}{if relation.is_single { "" } else { "[{at}]" }}.{rest}"
+      if not owned_drafts(schema, child).any(each => each.id == id) { continue }
+      step = if relation.is_single { relation.field } else { "{relation.field}[{at}]" }
+      return [step] + steps_to(schema, child, id)
     }
   }
 
-  none
+  []
+}
+
+// Makes just the moves, and looks at where each child under :refuse or :keep has ended up.
+fn Model.check_moves(edit self, root: Draft, drafts: [Draft], family: [RowId]) {
+  var moved = copy @before
+  for draft in drafts {
+    for relation in @schema.tables[draft.id.table].owns {
+      for child in draft.relations.get(relation.field) else continue {
+        if child.form == :new { moved.records[child.id] = Map() }
+        moved.move(@schema, child.id, Place { parent: draft.id, relation })
+      }
+    }
+  }
+
+  var at_fault = List<RowId>()
+  for id in family {
+    if @before.policy_of(@schema, id) is some(:refuse | :keep)
+          and moved.policy_of(@schema, id) is some(:delete | :detach)
+        or @before.is_held(@schema, id, root.id) and not moved.is_held(@schema, id, root.id) {
+      chain = moved.chain(@schema, id, root.id) else panic("a move stays below the root")
+      at_fault += chain.filter(each => @mentioned.has(each)).first_items(1)
+    }
+  }
+
+  first = drafts.first_where(draft => at_fault.has(draft.id)) else return
+  @refusals.add(:cant_remove)
+  @path = steps_to(@schema, root, first.id).join(".")
 }
 
 fn Model.raise_versions(edit self, root: Draft, drafts: [Draft], family: [RowId]) {
@@ -143,7 +172,7 @@ fn Model.save(edit self, draft: Draft, place: Place?, number: Int = 0) {
     if table.version_column is some(column) { @after.set(draft.id, column, :int(1)) }
   }
 
-  if place is some(new_place) { @move(draft.id, new_place) }
+  if place is some(new_place) { @after.move(@schema, draft.id, new_place) }
   if @numbers_lists and place?.relation.position_column is some(column) {
     @after.set(draft.id, column, :int(number))
   }
@@ -173,19 +202,6 @@ fn Model.check_read_only(edit self, draft: Draft) {
       @refusals.add(:read_only)
     }
   }
-}
-
-fn Model.move(edit self, id: RowId, place: Place) {
-  if @before.policy_of(@schema, id) is some(:refuse | :keep)
-      and place.relation.omitted is :delete | :detach {
-    @refusals.add(:cant_remove)
-  }
-
-  for relation in @schema.tables.values().flat_map(table => table.owns) {
-    if relation.table == id.table { @after.set(id, relation.parent_column, :null) }
-  }
-
-  @after.set(id, place.relation.parent_column, place.parent.key.value())
 }
 
 fn Model.remove_unmentioned(edit self, place: Place, is_parent_deleted: Bool) {

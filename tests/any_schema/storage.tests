@@ -48,17 +48,42 @@ pub fn Storage.descendants(self, schema: Schema, parent: RowId) -> List<RowId> {
     .flat_map(child => [child] + @descendants(schema, child))
 }
 
-// The policy that a row is stored under, or none if it has no owner or isn't stored.
-pub fn Storage.policy_of(self, schema: Schema, id: RowId) -> OwnedPolicy? {
-  for _, table in schema.tables {
-    for relation in table.owns {
-      if relation.table == id.table and @get(id, relation.parent_column) != :null {
-        return relation.omitted
+// Where a row is stored, or none if it has no owner or isn't stored.
+fn Storage.place_of(self, schema: Schema, id: RowId) -> Place? {
+  for table, parent in schema.tables {
+    for relation in parent.owns {
+      if relation.table == id.table and @get(id, relation.parent_column).key() is some(key) {
+        return Place { parent: RowId { table, key }, relation }
       }
     }
   }
 
   none
+}
+
+pub fn Storage.policy_of(self, schema: Schema, id: RowId) -> OwnedPolicy? {
+  @place_of(schema, id)?.relation.omitted
+}
+
+// The row and those between it and the root, nearest first, or none if it isn't below the root.
+pub fn Storage.chain(self, schema: Schema, id: RowId, root: RowId) -> List<RowId>? {
+  if id == root { return [] }
+  place = try @place_of(schema, id)
+  [id] + try @chain(schema, place.parent, root)
+}
+
+pub fn Storage.is_held(self, schema: Schema, id: RowId, root: RowId) -> Bool {
+  policies =
+    (@chain(schema, id, root) else return false).filter_map(each => @policy_of(schema, each))
+  policies.first() is some(:refuse | :keep) and not policies.has(:detach)
+}
+
+pub fn Storage.move(edit self, schema: Schema, id: RowId, place: Place) {
+  for relation in schema.tables.values().flat_map(table => table.owns) {
+    if relation.table == id.table { @set(id, relation.parent_column, :null) }
+  }
+
+  @set(id, place.relation.parent_column, place.parent.key.value())
 }
 
 pub fn Storage.linked(self, parent: RowId, relation: SharedRelation) -> List<Key> {

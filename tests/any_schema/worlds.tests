@@ -72,6 +72,22 @@ pub fn World.with_versions(edit rng: Rng) -> World {
   world
 }
 
+// Most of its lists are under :keep or :detach, so that moves between those are common.
+pub fn World.with_strict_policies(edit rng: Rng) -> World {
+  var world = World(edit rng)
+  var tables = world.schema.tables.values()
+  for edit table in tables {
+    for edit relation in table.owns {
+      if relation.is_single { continue }
+      relation.omitted =
+        pick(edit rng, [OwnedPolicy.keep, :keep, :refuse, :detach, :detach, :delete])
+    }
+  }
+
+  world.schema = Schema(world.schema.root, tables)
+  world
+}
+
 // Gives most of its lists a position column, whose values may have gaps, ties and nulls.
 pub fn World.add_positions(edit self, edit rng: Rng) {
   var tables = @schema.tables.values()
