@@ -17,6 +17,7 @@
 10. If two edits would each change a versioned order, and both were made from the same version, then once one is saved the other is refused.
 11. No refusal tells a client anything about the version of someone else's row.
 12. A list with a position column loads in the order that I saved it in.
+13. No series of edits under one schema takes a held child out of its parent, which is the submitted one.
 
 ## Other rules
 - A key is one column, and is an Int or a text. `7` and `"7"` are different keys.
@@ -31,7 +32,8 @@
 - A child may move out of a list that's left out. Naming it under its new parent is what moves it.
 - No child moves from one order to another. It only moves between parents inside the one that was submitted.
 - A client can't choose a new row's key. An unused key gets the same refusal as someone else's.
-- Someone else's key is refused as `not_owned` before any move is checked, and a move is checked before what a list omits.
+- Someone else's key is refused as `not_owned` before any move is checked, and a move is checked before what a list omits. Of several refused moves, the one that's reported is the first in the order that `stale` uses.
+- It makes no difference to what's held if the submitted parent is itself under `:detach`.
 - A key in the body that differs from the caller's is refused.
 - A read-only column that a relation sets, such as `order_id`, may be sent with its old value or its new one. The new one is null if the row moves to another relation.
 - Columns that are sent with a shared record have to match it, if it was passed in. An unknown field, or one of its own relations, is refused either way.

@@ -49,6 +49,7 @@ A schema describes one kind of edit, starting from its root table. A client may 
 - A field that's left out changes nothing. A list that's sent, even an empty one, applies the policy to what it omits. Replacing a single row omits the old one.
 - A child with no key is new. One that's named under another parent in the same submission moves there, with its own children.
 - A child that's stored under `:refuse` or `:keep` can only move to a relation with one of those policies. Naming it under `:delete` or `:detach` is refused there with `cant_remove`, whether or not its old list was sent.
+- Such a child is *held* if no row between it and the submitted parent is under `:detach`. An edit that would leave a held child below such a row is refused with `cant_remove`, whichever of them moves. The path is the child's if it's named, and otherwise that of the nearest named row above it. A child that's already below such a row may move, and goes along if that row is detached.
 - A shared record is only linked or unlinked. With `can_create: true`, an object with no key inserts one.
 
 `nested.Refused` is the client's mistake, and has a path and a reason that are safe to send back, as in `lines[0] doesn't belong to this record`. `BadSchema` and `BadRows` are your program's.
@@ -118,7 +119,7 @@ If order 1 has lines 10, 11 and 12, at positions 1, 2 and 3:
 These are proved of every plan, for any schema, rows and submission. A row is *the parent's* if it's the one whose key you gave, or has a chain of owners to it in your rows.
 - **Ownership.** Each stored child that's mentioned, and each row that's updated, deleted or loses a link, is the parent's.
 - **Removals.** A row that's mentioned is never deleted. Any other child is *omitted* if its list was sent or its parent is deleted, and is otherwise left alone, apart from its version. An omitted child is deleted, detached or kept, as its policy says. Detaching only clears its parent column and raises its version. There's no plan that omits a child under `:refuse`, or deletes the parent of one that's omitted under `:keep`.
-- **Moves.** A child that's stored under `:refuse` or `:keep` is never deleted or detached, and only moves to a relation with one of those policies. That doesn't keep it in the submitted parent: if a row above it is detached, it goes along.
+- **Moves.** A child that's stored under `:refuse` or `:keep` is never deleted or detached, and only moves to a relation with one of those policies. If it's held, it's still held once the writes have run, so it's still the parent's. One that isn't held goes along if a row above it is detached.
 - **Saves.** A new row is inserted with just the columns that were sent, its parent column and, if it has them, its position and version 1. A stored row's update has just the columns that differ, its version, and a null for the parent column of a relation that it leaves. Every difference is saved, except that resubmitting writes no positions.
 - **Positions.** If a list with a position column is sent, its children end up numbered 1, 2, 3 and so on, unless it's in its stored order already and the whole plan is empty. No child that the body doesn't name stays in the list.
 - **Cells.** An insert or update only sets a table's `columns`, its relations' columns, a position and the version, and never its key. A parent column is only set to null, a row that's the parent's or a row that the plan inserts.
@@ -147,7 +148,7 @@ These are only tested:
 - Which fault is reported first, and that a stored version which isn't a whole number fails with `BadRows`.
 - That each row which is inserted for a stored parent is attached to it, and so changes it.
 - That no object is read twice, that no write appears twice, that no row is updated twice, and that removals come before inserts where they can.
-- That a whole series of edits, each run on the last one's result, removes no child that starts under `:refuse` or `:keep`. The proof is of one edit at a time.
+- That a whole series of edits, each run on the last one's result, removes no child that starts under `:refuse` or `:keep`, and takes no held child out of its parent. The proofs are of one edit at a time.
 - That other parents' rows, and their versions, don't change a plan or a refusal.
 - That memory grows in step with the body, whatever its depth, its width and the length of its keys.
 

@@ -1,17 +1,20 @@
 // Compares a submission with the stored rows, and puts the writes in order.
-part proofs/moves, proofs/plan, proofs/positions, proofs/versions
+part proofs/held, proofs/moves, proofs/plan, proofs/positions, proofs/versions
 
 import ./changes { Changes, gives_child_to, has_write_of, is_touched_by, is_written }
-import ./family { Family, Owner, belongs_to, belongs_to_itself, has_all_that_belongs, is_owned_by }
+import ./family {
+  Family, Levels, Owner, belongs_to, belongs_to_itself, has_all_that_belongs, is_owned_by,
+}
+import ./held
 import ./links { Links }
 import ./positions
 import ./refusals { Refused }
 import ./removals { Removals }
-import ./rules { is_among }
+import ./rules { AnyRow, Outcome, is_among, is_anchored, is_under, row_of, stored_row }
 import ./schema { Schema, is_shared }
 import ./spelling
 import ./stored { Stored }
-import ./submission { Entry, Identity, Position, Submission, count_new }
+import ./submission { Entry, Identity, Position, Submission, count_new, is_detachable }
 import ./values { BadRows, Row, RowId }
 import ./versions { are_raised, has_versions_for, is_raised, raise_the_rest }
 import ./writes {
@@ -158,8 +161,10 @@ pub fn plan(submission: Submission, rows: [Row]) -> List<Write> fails Refused | 
   versions.check_parent(submission, stored)
   check_ownership(submission, family)
   versions.check_all(submission, stored)
+  carriers = held.carriers(submission, family, stored.rows)
   proof stored_state_moves_nothing(submission, rows, family)
-  check_moves(submission, family)
+  proof stored_state_keeps_carriers(submission, rows, family, carriers)
+  check_moves(submission, family, carriers)
 
   var removed = removals.plan(submission, family)
   linked = links.plan(submission, stored, removed.deleted)
@@ -185,6 +190,7 @@ pub fn plan(submission: Submission, rows: [Row]) -> List<Write> fails Refused | 
   proof lists_are_numbered(submission, rows, planned)
   proof omitted_children_leave(submission, rows, planned)
   proof children_stay_protected(submission, rows, family, planned)
+  proof children_stay_held(submission, rows, family, carriers, planned)
   proof moved_children_leave(submission, rows, family, the_saves)
   proof order_carries_over(submission, rows, family, the_removals, the_saves, linked, planned)
   proof links_carry_over(submission, the_removals, the_saves, linked, planned)
@@ -311,15 +317,18 @@ fn check_ownership(submission: Submission, family: Family) {
   }
 }
 
-// A child can't move out of protection, or the next edit could remove it.
-fn check_moves(submission: Submission, family: Family) {
-  claim succeeds == has_safe_moves(submission, family)
+// A child can't move out of protection, or the next edit could remove it. Nor can a held child end
+// up below a row that the next edit could detach.
+fn check_moves(submission: Submission, family: Family, carriers: Set<RowId>) {
+  claim succeeds == (has_safe_moves(submission, family) and are_out_of_reach(carriers, submission))
 
   for entry in submission.entries {
+    :stored(key) = entry.identity else continue
+    id = RowId { table: entry.table, key }
+    if is_detachable(entry.placement) and carriers.has(id) { fail entry.path.refusal(:cant_remove) }
     if entry.placement is some(place) and place.relation.protects_children() { continue }
 
-    :stored(key) = entry.identity else continue
-    owner = family.owners.get(RowId { table: entry.table, key }) else continue  // It's the root.
+    owner = family.owners.get(id) else continue  // It's the root.
     if owner.relation.protects_children() { fail entry.path.refusal(:cant_remove) }
   }
 }

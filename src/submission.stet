@@ -43,6 +43,7 @@ pub type Submission {
   claim every entry in @entries {
     if @root is some(id) and entry.is_for(id) { entry.placement is none }
   }
+  claim have_parents_first(@entries, @schema, @root)
   claim @new_row_count == count_new(@entries)
   claim every at, entry in @entries { entry.can_follow(count_new(@entries[..at])) }
   claim every entry in @entries { entry.identity.cell().is_known_after(@new_row_count) }
@@ -73,7 +74,17 @@ pub data Entry {
 }
 
 // The parent and the relation that a child was submitted under.
-pub data Placement { parent: Identity, relation: OwnedRelation }
+pub data Placement {
+  parent: Identity,
+  relation: OwnedRelation,
+  // Whether the parent is submitted under `:detach`, or below a row that is.
+  is_parent_detachable: Bool,
+}
+
+// Whether a row that's placed here is under `:detach`, or below one that is.
+pub fn is_detachable(placement: Frozen<Placement>?) -> Bool {
+  placement is some(place) and (place.relation.omitted == :detach or place.is_parent_detachable)
+}
 
 // Where a child was submitted in its list. The first one's number is 1.
 pub data Position {
@@ -225,6 +236,9 @@ fn Submission.add_row(
       and if place.relation.position_column is some(column) { not table.has_own_column(column) }
   }
 
+  proved require can_be_placed(placement, table.name, key, @entries, @schema, @root)
+  proved require table.owns.is_empty() or placement is not none or key == @root?.key
+
   claim @extends(old self)
 
   claim if succeeds { result.key() == key and @is_complete_since(old self) }
@@ -259,7 +273,7 @@ fn Submission.add_row(
   }
 
   spec with_row = self
-  @add_owned_lists(table, item, identity)
+  @add_owned_lists(table, item, identity, is_detachable(placement))
   proof keeps_nesting(self, with_row)
   identity
 }
@@ -285,6 +299,7 @@ fn Submission.add_own_entry(
       and if place.relation.position_column is some(column) { not table.has_own_column(column) }
   }
 
+  proved require can_be_placed(placement, table.name, key, @entries, @schema, @root)
   proved require rules.are_lists_in(@schema, shared_lists, item.node, table.shares)
   proved require every list in shared_lists {
     have_entries(list.mentions, list.relation.table, @entries)
@@ -355,11 +370,19 @@ fn own_cells_of(table: Table, item: Item, lists: [SharedList]) -> Map<Text, Cell
   cells
 }
 
-fn Submission.add_owned_lists(edit self, table: Table, item: Item, parent: Identity) fails Refused {
+fn Submission.add_owned_lists(
+  edit self,
+  table: Table,
+  item: Item,
+  parent: Identity,
+  is_parent_detachable: Bool,
+) fails Refused {
   spec source = Source { node: item.node, table }
 
   proved require is_declared(@schema, table), has_entry(@entries, source, parent)
   proved require @has_read_root() or table.owns.is_empty()
+  proved require table.owns.is_empty()
+    or has_parent(@entries, @root, table.name, parent, is_parent_detachable)
   claim @extends(old self)
   claim if succeeds {
     rules.has_children_of(self, source, parent) and @is_complete_since(old self)
@@ -378,16 +401,23 @@ fn Submission.add_owned_lists(edit self, table: Table, item: Item, parent: Ident
       @owned_lists[(RowId { table: table.name, key }, relation.field)] = list.path
     }
 
-    @add_children(parent, relation, list)
+    @add_children(parent, relation, list, is_parent_detachable)
     proof keeps_nesting(self, earlier)
     prove rules.has_children_in(self, source, parent, relation)
   }
 }
 
-fn Submission.add_children(edit self, parent: Identity, relation: OwnedRelation, list: Item)
-    fails Refused {
-  proved require Placement { parent, relation }.is_known(@entries, @schema, relation.table)
-  proved require @has_read_root()
+fn Submission.add_children(
+  edit self,
+  parent: Identity,
+  relation: OwnedRelation,
+  list: Item,
+  is_parent_detachable: Bool,
+) fails Refused {
+  spec place = Placement { parent, relation, is_parent_detachable }
+
+  proved require place.is_known(@entries, @schema, relation.table)
+  proved require @has_read_root(), place.is_after(@entries, @schema, @root)
   claim @extends(old self)
   claim if succeeds { rules.has_rows_of(self, list.node, parent, relation) }
   claim if succeeds { @is_complete_since(old self) }
@@ -395,7 +425,7 @@ fn Submission.add_children(edit self, parent: Identity, relation: OwnedRelation,
 
   prove relation.position_column != relation.parent_column
   table = @schema.tables[relation.table]
-  placement = Frozen.of(Placement { parent, relation })
+  placement = Frozen.of(Placement { parent, relation, is_parent_detachable })
   children = list.items(relation.is_single)
   spec nodes = rules.rows_in(list.node, relation.is_single) else []
   for at, child in children {
@@ -523,6 +553,14 @@ fn Submission.add_entry(edit self, take entry: Entry) {
   proved require use_join_tables(entry.shared_lists, @schema), entry.can_follow(@new_row_count)
   proved require entry.has_declared_lists(@schema), entry.has_known_cells(@entries, @schema)
   proved require @has_read_root() or entry.placement is none
+  proved require can_be_placed(
+    entry.placement,
+    entry.table,
+    entry.identity.key(),
+    @entries,
+    @schema,
+    @root,
+  )
   proved require every list in entry.shared_lists { are_known_after(list.mentions, @new_row_count) }
 
   if entry.identity is :stored(key) {

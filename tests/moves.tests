@@ -30,10 +30,20 @@ test "a child that can't be removed can move to the same relation of a stored or
     == ["insert lines $0 (saved_in=1)", "update options 100 (line_id=$0)", "delete lines 11"]
 }
 
-test "a child that can be removed can move anywhere" {
-  schema = shipping_schema(shipped: each(OwnedPolicy.all), saved: each(:delete, :detach))
-  expect save(`{"shipped": [{"id": 10}, {"id": 11}]}`, schema)
-    == ["update lines 11 (shipped_in=1, saved_in=null)"]
+test "a child that can be removed can move anywhere, unless that takes a held child to :detach" {
+  shipped = each(OwnedPolicy.all)
+  saved = each(OwnedPolicy.delete, :detach)
+  schema = shipping_schema(shipped, saved)
+  body = `{"shipped": [{"id": 10}, {"id": 11}]}`
+  moved: List<Text> = ["update lines 11 (shipped_in=1, saved_in=null)"]
+  expect plan_stored(schema, shipping_rows().filter(row => row.table != "options"), body) == moved
+
+  // Line 11's option is under :refuse.
+  if saved == :delete and shipped == :detach {
+    expect save(body, schema) fails Refused { path: "shipped[1]", reason: :cant_remove }
+  } else {
+    expect save(body, schema) == moved
+  }
 }
 
 test "a refusal doesn't show the policy of someone else's child" {

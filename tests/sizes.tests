@@ -1,6 +1,6 @@
 // Edits that are large enough to time out or overflow the stack, if the work weren't linear.
 import json { Json }
-import nested { Join, Row, Schema, SharedRelation, Submission, Table }
+import nested { Join, OwnedRelation, Refused, Row, Schema, SharedRelation, Submission, Table }
 
 import ./helpers { parse_rows, plan_stored }
 import ./shop { menu_schema }
@@ -79,4 +79,29 @@ test "a move from the far end of a deep chain raises each version on it" {
   body =
     json.object().put("version", 1).raw_list("items", [`{"id": 2, "version": 1}`, last]).finish()
   expect plan_stored(Schema("items", [table]), rows, body).size == item_count
+}
+
+test "a held child at the far end of a deep chain keeps the chain from moving under :detach" {
+  var table = copy menu_schema().tables["items"]
+  items = copy table.owns[0]
+  table.owns.push(OwnedRelation {
+    ..items,
+    field: "spare",
+    parent_column: "spare_of",
+    omitted: :detach,
+  })
+
+  table.owns.push(OwnedRelation {
+    ..items,
+    field: "sold",
+    parent_column: "sold_of",
+    omitted: :refuse,
+  })
+
+  rows = List.filled_by(item_count, at => Row("items", Item { id: at + 1, item_id: at }))
+    + [Row("items", Map.of_pairs([("id", item_count + 1), ("sold_of", item_count)]))]
+  expect plan_stored(Schema("items", [table]), rows, `{"spare": [{"id": 2}]}`) fails Refused {
+    path: "spare[0]",
+    reason: :cant_remove,
+  }
 }

@@ -39,8 +39,7 @@ proof fn lists_are_numbered(submission: Submission, rows: [Row], writes: [Write]
         submission.schema,
         rows,
         writes,
-        entry.table,
-        entry.identity,
+        row_of(entry),
         column,
         :value(:int(position.number)),
       )
@@ -67,11 +66,28 @@ proof fn child_is_numbered(
   require is_among(submission.entries, entry)
   require rules.position_column_of(entry) == column, entry.position == position
 
-  claim rules.ends_with(submission.schema, rows, writes, entry.table, entry.identity, column, cell)
+  claim rules.ends_with(submission.schema, rows, writes, row_of(entry), column, cell)
 
   prove not entry.own_cells.has(column)
   prove entry.cell(column) == cell
   prove rules.version_of(submission.schema, entry.table) != column
+  cell_is_saved(submission, rows, writes, entry, column, cell)
+}
+
+proof fn cell_is_saved(
+  submission: Submission,
+  rows: [Row],
+  writes: [Write],
+  entry: Entry,
+  column: Text,
+  cell: Cell,
+) {
+  require rules.only_saves_what_is_asked(submission, rows, writes),
+    rules.saves_all_that_is_asked(submission, rows, writes)
+  require is_among(submission.entries, entry), entry.cell(column) == cell
+  require rules.version_of(submission.schema, entry.table) != column
+  claim rules.ends_with(submission.schema, rows, writes, row_of(entry), column, cell)
+
   if entry.identity is :stored(key) {
     id = RowId { table: entry.table, key }
     prove every write in writes {

@@ -69,6 +69,53 @@ spec fn Placement.is_known(self, entries: [Entry], schema: Schema, table: Text) 
   }
 }
 
+// Whether each entry is a child of an earlier one, or else is the root or a new row.
+pub spec fn have_parents_first(entries: [Entry], schema: Schema, root: RowId?) -> Bool {
+  opaque
+  every at, entry in entries {
+    can_be_placed(entry.placement, entry.table, entry.identity.key(), entries[..at], schema, root)
+  }
+}
+
+pub spec fn can_be_placed(
+  placement: Frozen<Placement>?,
+  table: Text,
+  key: Key?,
+  entries: [Entry],
+  schema: Schema,
+  root: RowId?,
+) -> Bool {
+  if placement is some(place) { return place.is_after(entries, schema, root) }
+  if key is some(own) { root == RowId { table, key: own } }
+}
+
+pub spec fn Placement.is_after(self, entries: [Entry], schema: Schema, root: RowId?) -> Bool {
+  opaque
+  any parent in entries {
+    schema.owns(parent.table, @relation) and parent.is_parent(root, @parent, @is_parent_detachable)
+  }
+}
+
+spec fn has_parent(
+  entries: [Entry],
+  root: RowId?,
+  table: Text,
+  identity: Identity,
+  can_detach: Bool,
+) -> Bool {
+  opaque
+  any parent in entries {
+    parent.table == table and parent.is_parent(root, identity, can_detach)
+  }
+}
+
+// A new shared record has no children, so a parent is the root or a child itself.
+pub spec fn Entry.is_parent(self, root: RowId?, identity: Identity, can_detach: Bool) -> Bool {
+  @identity == identity
+    and (@placement is not none or identity.key() == root?.key)
+    and is_detachable(@placement) == can_detach
+}
+
 pub spec fn SharedList.sets(self, column: Text, cell: Cell) -> Bool {
   @relation.via == :column(column)
     and cell == if @mentions.is_empty() { :value(:null) } else { @mentions[0].identity.cell() }

@@ -59,6 +59,10 @@ pub spec data Outcome { schema: Schema, rows: List<Row>, root: RowId?, writes: L
 // A row that's stored or new.
 pub data AnyRow { table: Text, identity: Identity }
 
+pub spec fn row_of(entry: Entry) -> AnyRow {
+  AnyRow { table: entry.table, identity: entry.identity }
+}
+
 pub spec fn stored_row(id: RowId) -> AnyRow {
   AnyRow { table: id.table, identity: :stored(id.key) }
 }
@@ -106,8 +110,7 @@ pub spec fn is_under(
       outcome.schema,
       outcome.rows,
       outcome.writes,
-      row.table,
-      row.identity,
+      row,
       relation.parent_column,
       parent.identity.cell(),
     )

@@ -46,21 +46,20 @@ pub spec fn ends_with(
   schema: Schema,
   rows: [Row],
   writes: [Write],
-  table: Text,
-  identity: Identity,
+  target: AnyRow,
   column: Text,
   cell: Cell,
 ) -> Bool {
   opaque
-  match identity {
+  match target.identity {
     :new(placeholder) => any write in writes {
       write is :insert(row)
         and row.placeholder == placeholder
-        and row.table == table
+        and row.table == target.table
         and row.cells.get(column) == cell
     }
     :stored(key) => {
-      id = RowId { table, key }
+      id = RowId { table: target.table, key }
       (holds(schema, rows, id, column, cell) or any write in writes { sets(write, id, column) })
         and every write in writes {
           if sets(write, id, column) { write is :update(row) and row.cells.get(column) == cell }
@@ -83,8 +82,7 @@ pub spec fn loads_as_submitted(submission: Submission, rows: [Row], writes: [Wri
         submission.schema,
         rows,
         writes,
-        entry.table,
-        entry.identity,
+        row_of(entry),
         column,
         :value(:int(position.number)),
       )

@@ -1,0 +1,318 @@
+// Shows that a held child stays held, and that sending back what's stored isn't taken for a move.
+part of plan
+
+// Whether none of these rows is named under `:detach`, or below a row that is.
+spec fn are_out_of_reach(carriers: Set<RowId>, submission: Submission) -> Bool {
+  opaque
+  every entry in submission.entries {
+    if entry.identity is :stored(key) and carriers.has(RowId { table: entry.table, key }) {
+      not is_detachable(entry.placement)
+    }
+  }
+}
+
+proof fn stored_state_keeps_carriers(
+  submission: Submission,
+  rows: [Row],
+  family: Family,
+  carriers: Set<RowId>,
+) {
+  require held.is_family_of(family, held.unedited(submission, rows))
+  require held.are_carriers(carriers, submission, rows, family)
+  require every id, _ in submission.paths { family.has(id) }
+  claim if rules.has_stored_columns(submission, rows) { are_out_of_reach(carriers, submission) }
+
+  if rules.has_stored_columns(submission, rows) {
+    prove every at, entry in submission.entries {
+      if is_anchored(held.unedited(submission, rows), row_of(entry)) {
+        not is_detachable(entry.placement)
+      }
+    } by {
+      unmoved_entry_is_out_of_reach(submission, rows, family, at, entry)
+    }
+  }
+}
+
+proof fn unmoved_entry_is_out_of_reach(
+  submission: Submission,
+  rows: [Row],
+  family: Family,
+  at: Size,
+  entry: Entry,
+) {
+  spec before = held.unedited(submission, rows)
+
+  require held.is_family_of(family, before), is_entry_at(submission, at, entry)
+  require every each in submission.entries { rules.is_at_most_renumbered(submission, rows, each) }
+  require every id, _ in submission.paths { family.has(id) }
+
+  claim if is_anchored(before, row_of(entry)) { not is_detachable(entry.placement) }
+
+  decreases at
+
+  prove rules.is_at_most_renumbered(submission, rows, entry)
+  if entry.placement is some(place) and entry.identity is :stored(key) {
+    id = RowId { table: entry.table, key }
+    parent_at = parent_of(submission, at)
+    parent = submission.entries[parent_at]
+    unmoved_entry_is_out_of_reach(submission, rows, family, parent_at, parent)
+    prove family.owners.has(id)
+    if family.owners.get(id) is some(owner) {
+      unmoved_child_has_its_owner(submission, rows, family, entry, parent, id, owner)
+      held.is_anchored_by_owner(before, family, id, owner)
+    }
+  }
+}
+
+spec fn is_entry_at(submission: Submission, at: Int, entry: Entry) -> Bool {
+  submission.entries.get(at) is some(found) and identical(found, entry)
+}
+
+proof fn unmoved_child_has_its_owner(
+  submission: Submission,
+  rows: [Row],
+  family: Family,
+  entry: Entry,
+  parent: Entry,
+  id: RowId,
+  owner: Owner,
+) {
+  require family.matches(submission.schema, rows), family.root == submission.root
+  require is_among(submission.entries, entry), entry.is_for(id), family.owners.get(id) == owner
+  require rules.is_at_most_renumbered(submission, rows, entry),
+    is_child_of(submission, entry, parent)
+  claim entry.placement?.relation == owner.relation and row_of(parent) == stored_row(owner.parent)
+
+  unchanged_child_stays(submission, rows, entry, id, owner)
+  column = owner.relation.parent_column
+  prove parent.table == owner.parent.table
+  prove not entry.own_cells.has(column)
+  prove entry.cell(column) == parent.identity.cell()
+  prove not rules.is_change(submission, rows, entry, column, parent.identity.cell())
+  prove rules.holds(submission.schema, rows, id, column, parent.identity.cell())
+  if parent.identity is :stored(key) {
+    prove is_owned_by(submission.schema, rows, id, Owner {
+      parent: RowId { table: parent.table, key },
+      relation: owner.relation,
+    })
+  }
+}
+
+spec fn is_child_of(submission: Submission, entry: Entry, parent: Entry) -> Bool {
+  entry.placement is some(place)
+    and submission.schema.owns(parent.table, place.relation)
+    and parent.is_parent(submission.root, place.parent, place.is_parent_detachable)
+}
+
+// Where the parent of an entry is, or -1 if it has none.
+spec fn parent_of(submission: Submission, at: Int) -> Int {
+  opaque
+
+  claim if submission.entries.get(at) is some(entry) and entry.placement is not none {
+    0 <= result < at and is_child_of(submission, entry, submission.entries[result])
+  }
+
+  entry = submission.entries.get(at) else return -1
+  submission.entries[..at].find_where(parent => is_child_of(submission, entry, parent)) else -1
+}
+
+spec fn edited(submission: Submission, rows: [Row], writes: [Write]) -> Outcome {
+  Outcome { schema: submission.schema, rows, root: submission.root, writes }
+}
+
+// Whether the writes save and remove just what they should.
+spec fn are_faithful(submission: Submission, rows: [Row], writes: [Write]) -> Bool {
+  rules.only_saves_what_is_asked(submission, rows, writes)
+    and rules.saves_all_that_is_asked(submission, rows, writes)
+    and rules.only_removes_by_policy(submission, rows, writes)
+    and rules.honors_policies(submission, rows, writes)
+}
+
+proof fn entry_is_under_parent(
+  submission: Submission,
+  rows: [Row],
+  writes: [Write],
+  entry: Entry,
+  parent: Entry,
+) {
+  require are_faithful(submission, rows, writes)
+  require is_among(submission.entries, entry), is_child_of(submission, entry, parent)
+  claim entry.placement is some(place)
+    and is_under(edited(submission, rows, writes), row_of(entry), row_of(parent), place.relation)
+
+  if entry.placement is some(place) {
+    column = place.relation.parent_column
+    prove place.relation.table == entry.table
+    prove not entry.own_cells.has(column)
+    prove entry.cell(column) == parent.identity.cell()
+    prove rules.version_of(submission.schema, entry.table) != column
+    cell_is_saved(submission, rows, writes, entry, column, parent.identity.cell())
+    prove if entry.identity is :stored(key) {
+      not deletes(writes, RowId { table: entry.table, key })
+    }
+  }
+}
+
+proof fn entry_is_anchored(
+  submission: Submission,
+  rows: [Row],
+  writes: [Write],
+  at: Size,
+  entry: Entry,
+) {
+  spec after = edited(submission, rows, writes)
+
+  require are_faithful(submission, rows, writes), submission.root is not none
+  require is_entry_at(submission, at, entry), not is_detachable(entry.placement)
+  require entry.placement is not none or entry.identity is :stored(_)
+
+  claim is_anchored(after, row_of(entry))
+
+  decreases at
+
+  if entry.placement is some(place) {
+    parent_at = parent_of(submission, at)
+    parent = submission.entries[parent_at]
+    entry_is_anchored(submission, rows, writes, parent_at, parent)
+    entry_is_under_parent(submission, rows, writes, entry, parent)
+    held.child_is_anchored(after, row_of(entry), row_of(parent), place.relation)
+  } else {
+    held.root_is_anchored(after)
+  }
+}
+
+proof fn unnamed_child_stays(
+  submission: Submission,
+  rows: [Row],
+  family: Family,
+  writes: [Write],
+  id: RowId,
+  owner: Owner,
+) {
+  require are_faithful(submission, rows, writes), family.matches(submission.schema, rows)
+  require family.owners.get(id) == owner, not submission.paths.has(id)
+  require owner.relation.omitted != :detach,
+    owner.relation.protects_children() or not deletes(writes, id)
+  claim is_under(
+    edited(submission, rows, writes),
+    stored_row(id),
+    stored_row(owner.parent),
+    owner.relation,
+  )
+  claim not deletes(writes, owner.parent)
+
+  column = owner.relation.parent_column
+  prove is_owned_by(submission.schema, rows, id, owner)
+  prove not deletes(writes, id)
+  prove rules.version_of(submission.schema, id.table) != column
+  prove every write in writes { not rules.sets(write, id, column) }
+  prove rules.holds(submission.schema, rows, id, column, :value(owner.parent.key.value()))
+}
+
+spec fn are_safe(
+  carriers: Set<RowId>,
+  submission: Submission,
+  rows: [Row],
+  family: Family,
+) -> Bool {
+  held.is_family_of(family, held.unedited(submission, rows))
+    and held.are_carriers(carriers, submission, rows, family)
+    and are_out_of_reach(carriers, submission)
+}
+
+proof fn carrier_stays_anchored(
+  submission: Submission,
+  rows: [Row],
+  family: Family,
+  carriers: Set<RowId>,
+  writes: [Write],
+  id: RowId,
+  levels: Int,
+) {
+  spec after = edited(submission, rows, writes)
+
+  require are_faithful(submission, rows, writes), are_safe(carriers, submission, rows, family)
+  require carriers.has(id), not deletes(writes, id), submission.root is not none
+  require rules.is_anchored_within(held.unedited(submission, rows), stored_row(id), levels)
+
+  claim is_anchored(after, stored_row(id))
+
+  held.anchor_is_owner(held.unedited(submission, rows), family, id, levels)
+  if id == submission.root {
+    held.root_is_anchored(after)
+  } else if submission.entries.find_where(entry => entry.is_for(id)) is some(at) {
+    entry_is_anchored(submission, rows, writes, at, submission.entries[at])
+  } else if family.owners.get(id) is some(owner) {
+    unnamed_child_stays(submission, rows, family, writes, id, owner)
+    carrier_stays_anchored(submission, rows, family, carriers, writes, owner.parent, levels - 1)
+    held.child_is_anchored(after, stored_row(id), stored_row(owner.parent), owner.relation)
+  }
+}
+
+proof fn child_stays_held(
+  submission: Submission,
+  rows: [Row],
+  family: Family,
+  carriers: Set<RowId>,
+  writes: [Write],
+  id: RowId,
+  owner: Owner,
+) {
+  spec before = held.unedited(submission, rows)
+  spec after = edited(submission, rows, writes)
+
+  require are_faithful(submission, rows, writes), are_safe(carriers, submission, rows, family)
+  require has_safe_moves(submission, family), submission.root is not none
+  require family.owners.get(id) == owner, owner.relation.protects_children()
+  require is_anchored(before, stored_row(owner.parent))
+
+  claim rules.is_held(after, id)
+
+  held.is_anchored_by_owner(before, family, id, owner)
+  prove carriers.has(id)
+  if submission.entries.find_where(entry => entry.is_for(id)) is some(at) {
+    prove submission.entries[at].placement is some(place) and place.relation.protects_children()
+    parent_at = parent_of(submission, at)
+    entry_is_anchored(submission, rows, writes, parent_at, submission.entries[parent_at])
+    entry_is_under_parent(
+      submission,
+      rows,
+      writes,
+      submission.entries[at],
+      submission.entries[parent_at],
+    )
+  } else {
+    unnamed_child_stays(submission, rows, family, writes, id, owner)
+    prove every levels: Levels {
+      if rules.is_anchored_within(before, stored_row(owner.parent), levels.count) {
+        is_anchored(after, stored_row(owner.parent))
+      }
+    } by {
+      carrier_stays_anchored(submission, rows, family, carriers, writes, owner.parent, levels.count)
+    }
+  }
+}
+
+proof fn children_stay_held(
+  submission: Submission,
+  rows: [Row],
+  family: Family,
+  carriers: Set<RowId>,
+  writes: [Write],
+) {
+  spec before = held.unedited(submission, rows)
+
+  require are_faithful(submission, rows, writes), are_safe(carriers, submission, rows, family)
+  require has_safe_moves(submission, family)
+
+  claim rules.keeps_children_held(submission.schema, rows, submission.root, writes)
+
+  prove every id: RowId {
+    if rules.is_held(before, id) { rules.is_held(edited(submission, rows, writes), id) }
+  } by {
+    held.is_held_by_owner(before, family, id)
+    if family.owners.get(id) is some(owner) {
+      child_stays_held(submission, rows, family, carriers, writes, id, owner)
+    }
+  }
+}
