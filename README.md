@@ -74,6 +74,7 @@ Send the version out with the form, and have the client send it back. If order 1
 - **A version covers its row and all that the row owns,** at any depth. It goes up by 1 if an edit alters the row's columns or links, moves or detaches it, or inserts, deletes or changes anything below it. A move changes the child, its old owners and its new ones, named or not, but not the children that go along with it.
 - **It's written in the row's update,** or else in one of its own, among the inserts and updates. A new row gets version 1, whatever is sent for it.
 - **The parent and each stored child that's named need theirs if they change,** and may leave it out otherwise. Anything but a whole number counts as left out.
+- **A child's own version doesn't stop a stale form from deleting it, so the parent needs one.** A form deletes a child by leaving it out, and so sends no version for it.
 - **Linking doesn't change a shared record.** Its version is never required, and one that's sent is treated like its other columns. So a client can guess the version of a record that you pass in for linking. That's a record which this user may see, so it doesn't count as someone else's.
 - **Nothing above the submitted parent is written.** So editing a line under a schema whose root is lines leaves its order's version alone, and an order form that was opened earlier can still delete that line.
 
@@ -113,6 +114,7 @@ If order 1 has lines 10, 11 and 12, at positions 1, 2 and 3:
 - **Pass only the shared records that this user may link.** `submission.shared_keys("tags")` says which were asked for. If the root table is also shared, that goes for the other parents too. A row that's already linked to a record that you don't pass in can keep it, and any columns that are sent with that record are ignored.
 - **Sort a list the way that the package does,** since that's how it tells a new order from the stored one. Null positions come last, and text keys sort by their bytes, after Ints. In Postgres that's `ORDER BY position, id`, with `COLLATE "C"` on a text key. It makes no difference to a list that the package has numbered.
 - **Load, plan and write in one transaction,** with the parent locked. A plan is only right for the rows that it was made from. Versions don't replace the lock, since they're only compared with the rows that you pass in.
+- **Storage mustn't reuse keys.** If a new line gets the key of one that was deleted, an older form that names that key changes the new line. The line's own version may not stop it, since a new row starts at 1, and nothing in the rows shows what happened. In SQLite, declare an integer key with `AUTOINCREMENT`.
 - **Defer a unique constraint on what rows can trade,** such as a position or a single child's parent column. Foreign keys can be checked at once. The order is unlinks, removals, inserts and updates, links, and last the deletes that had to wait for a child to move out. A row that waits still holds its unique values while its replacement is inserted.
 
 ## What's proved, and what's tested
