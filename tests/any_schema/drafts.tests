@@ -33,7 +33,7 @@ pub fn Draft.submission(self, schema: Schema) -> Submission {
   }
 }
 
-fn Draft.to_json(self, schema: Schema) -> Text {
+pub fn Draft.to_json(self, schema: Schema) -> Text {
   if @form == :key_only { return "{@id.key}" }
 
   table = schema.tables[@id.table]
