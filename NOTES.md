@@ -18,6 +18,8 @@
 11. No refusal tells a client anything about the version of someone else's row.
 12. A list with a position column loads in the order that I saved it in.
 13. No series of edits under one schema takes a held child out of its parent, which is the submitted one.
+14. A refusal holds none of the client's text but a short, plain field name.
+15. A program that imports the package as README.md shows can be released.
 
 ## Other rules
 - A key is one column, and is an Int or a text. `7` and `"7"` are different keys.

@@ -52,7 +52,7 @@ A schema describes one kind of edit, starting from its root table. A client may 
 - Such a child is *held* if no row between it and the submitted parent is under `:detach`. An edit that would leave a held child below such a row is refused with `cant_remove`, whichever of them moves. The path is the child's if it's named, and otherwise that of the nearest named row above it. A child that's already below such a row may move, and goes along if that row is detached.
 - A shared record is only linked or unlinked. With `can_create: true`, an object with no key inserts one.
 
-`nested.Refused` is the client's mistake, and has a path and a reason that are safe to send back, as in `lines[0] doesn't belong to this record`. `BadSchema` and `BadRows` are your program's.
+`nested.Refused` is the client's mistake, and has a path and a reason that are safe to send back, as in `lines[0] doesn't belong to this record`. The only text of the client's that it repeats is an unknown field's name, if that's 1 to 64 ASCII letters, digits, underscores or hyphens. Any other is shown as `?`, as in `lines[0].? isn't a known field`. `BadSchema` and `BadRows` are your program's.
 
 ## Versions
 A version keeps a stale form from undoing someone else's work. Any table may name a column for it, which holds a whole number and isn't among its `columns` or its `read_only` ones.
@@ -145,7 +145,7 @@ These are only tested:
 - That a `Schema` holds the tables and policies that you gave it.
 - Turning JSON values and your records into `Value`s and `Row`s, and `shared_keys`.
 - That a well-formed body is read, that rows which form a tree don't fail with `BadRows`, and that a fair edit is accepted if it changes something.
-- That an unknown field, a changed read-only column, a malformed key or a repeated child is refused, and each refusal's path and reason.
+- That an unknown field, a changed read-only column, a malformed key or a repeated child is refused, and each refusal's path and reason, including that it repeats no other text of the client's.
 - Which position columns make a schema bad, and that a list which is loaded again after the writes have run has just the children that were sent, in order.
 - Which fault is reported first, and that a stored version which isn't a whole number fails with `BadRows`.
 - That each row which is inserted for a stored parent is attached to it, and so changes it.

@@ -16,8 +16,16 @@ pub fn Item.field(self, name: Str) -> Item? {
 pub fn Item.check_fields(self, known: [Text]) {
   members = @node.as_object() else fail @wrong_shape(:not_an_object)
   for member in members {
-    if not known.has(member.name) { fail @path.with_field(member.name).refusal(:unknown_field) }
+    if not known.has(member.name) {
+      fail @path.with_field(safe_to_show(member.name)).refusal(:unknown_field)
+    }
   }
+}
+
+// The client chose this name, and a refusal may end up on a page or in a log.
+fn safe_to_show(name: Str) -> Str {
+  is_plain = name.bytes.all(byte => byte is 'a'..='z' | 'A'..='Z' | '0'..='9' | '_' | '-')
+  if is_plain and 1 <= name.size <= 64 { name } else { "?" }
 }
 
 // Returns those of the columns that were submitted.
