@@ -1,8 +1,7 @@
 # Notes
 
 ## Open questions about the spec
-1. Should sending back what's stored renumber a list whose positions aren't 1, 2, 3? The ticket on positions numbers every list that's sent, but rule 4 says that resubmitting writes nothing, and a move out of a list that's left out leaves a gap. I kept rule 4: an edit that changes nothing else, and has each list in the order that it loads in, writes nothing. Any other edit numbers every list that it sends.
-2. Where does a handler sort a null position, and how does it sort text keys? Databases differ, and it decides which order counts as the stored one. I took nulls to come last, and texts to sort by their bytes, after Ints. A handler that sorts another way can lose a reordering of a list whose positions have nulls or ties.
+1. If the root table owns rows of its own, may an edit of an order further up take a held child out of an order below it? Rule 13 could be read to forbid that, but a child is held relative to the submitted parent, and may move between the rows inside it. I kept that: the rule covers edits of the parent, of rows below it and of unrelated ones. An edit from above treats the lower order like any other child.
 
 ## Rules that must always hold
 1. Nobody can change, take or delete my rows by putting their keys in an edit of something else.
@@ -26,6 +25,7 @@
 - Numbers are compared by value, so 9.50 is 9.5. A column that holds a list or an object is compared as JSON, whatever the order of its members. Dates are texts, and are compared as such.
 - A value is written in one spelling: an object's members are sorted, 1.0 is 1, and 0.0000001 is 1e-7.
 - The order of a list is only saved if it has a position column.
+- Only an edit that changes nothing else, and has each list in the order that it loads in, skips the numbering. Any other edit numbers every list that it sends.
 - Sending a read-only position with a new value isn't sending back what's stored, so the list is numbered. Omitting a child or a link under `:keep` changes nothing, so it doesn't cause any numbering.
 - A stored position may be anything, and never fails with `BadRows`. Numbers sort by value, then texts, then null. A list with any other position has no known order, so sending it numbers it.
 - The submitted parent keeps its own position, even if its table is in a list that has one.

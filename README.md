@@ -112,7 +112,7 @@ If order 1 has lines 10, 11 and 12, at positions 1, 2 and 3:
 - **Pass whole rows:** the parent, all that it owns at any depth, and their join rows. A row that you leave out counts as not stored, and a column as null. Other parents' rows do no harm, if they fit the schema.
 - **Spell each column as the schema does.** A plan fails with `BadRows` if any row has no value in a column that the schema names for its table, but has one in a *lookalike*, such as `orderId` for `order_id`. That's a column which the schema doesn't name there, and whose name is the same once ASCII case, `_` and `-` are ignored. No other difference is caught: if a line's row says `order` or `order_key`, its `order_id` counts as null, and its order doesn't find it.
 - **Pass only the shared records that this user may link.** `submission.shared_keys("tags")` says which were asked for. If the root table is also shared, that goes for the other parents too. A row that's already linked to a record that you don't pass in can keep it, and any columns that are sent with that record are ignored.
-- **Sort a list the way that the package does,** since that's how it tells a new order from the stored one. Null positions come last, and text keys sort by their bytes, after Ints. In Postgres that's `ORDER BY position, id`, with `COLLATE "C"` on a text key. It makes no difference to a list that the package has numbered.
+- **Sort a list the way that the package does,** since that's how it tells a new order from the stored one. Null positions come last, and text keys sort by their bytes, after Ints. In Postgres that's `ORDER BY position, id`, with `COLLATE "C"` on a text key. Some databases, such as SQLite, put nulls first unless they're told `NULLS LAST`. It makes no difference to a list that the package has numbered.
 - **Load, plan and write in one transaction,** with the parent locked. A plan is only right for the rows that it was made from. Versions don't replace the lock, since they're only compared with the rows that you pass in.
 - **Storage mustn't reuse keys.** If a new line gets the key of one that was deleted, an older form that names that key changes the new line. The line's own version may not stop it, since a new row starts at 1, and nothing in the rows shows what happened. In SQLite, declare an integer key with `AUTOINCREMENT`.
 - **Defer a unique constraint on what rows can trade,** such as a position or a single child's parent column. Foreign keys can be checked at once. The order is unlinks, removals, inserts and updates, links, and last the deletes that had to wait for a child to move out. A row that waits still holds its unique values while its replacement is inserted.
@@ -150,8 +150,9 @@ These are only tested:
 - Which fault is reported first, and that a stored version which isn't a whole number fails with `BadRows`.
 - That each row which is inserted for a stored parent is attached to it, and so changes it.
 - That no object is read twice, that no write appears twice, that no row is updated twice, and that removals come before inserts where they can.
-- That a whole series of edits, each run on the last one's result, removes no child that starts under `:refuse` or `:keep`, and takes no held child out of its parent. The proofs are of one edit at a time.
+- That a whole series of edits, each run on the last one's result, removes no child that starts under `:refuse` or `:keep`, and takes no held child out of its parent. The proofs are of one edit at a time. If the root table is owned too, an edit of a row above the parent can still move the parent's children elsewhere in that row.
 - That other parents' rows, and their versions, don't change a plan or a refusal.
+- That a program which imports the package can be released. slow/release.sh checks that, and the gate doesn't run it.
 - That memory grows in step with the body, whatever its depth, its width and the length of its keys.
 
 Besides examples, thousands of random edits, in one fixed schema and in random ones, are compared with plain models, on storages that check their foreign keys after each write.
