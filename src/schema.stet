@@ -218,7 +218,7 @@ fn Table.check_names(self) fails BadSchema {
 
   // Without these steps the search is long, and a program that imports the package may lose it.
   spec version_at = 1 + @columns.size + @read_only.size
-  prove @fields()[0] == @key_column
+  prove @fields()[0] == @key_column  // So neither it nor these columns can be the version.
   prove every at, column in @columns { @fields()[1 + at] == column }
   prove if @version_column is some(column) {
     @fields()[version_at] == column and column != @key_column and not @columns.has(column)

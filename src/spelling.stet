@@ -126,8 +126,6 @@ fn positions_of(schema: Schema, table: Text) -> List<Text> {
 
   var columns = List<Text>()
   for _, parent in schema.tables {
-    invariant every column in columns { is_position_column(schema, table, column) }
-
     columns += parent.owns.filter_map(each => if each.table == table {
       each.position_column
     } else {

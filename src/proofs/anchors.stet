@@ -43,10 +43,6 @@ proof fn anchored_within(outcome: Outcome, row: AnyRow, levels: Levels) {
 
 pub proof fn root_is_anchored(outcome: Outcome) {
   claim if outcome.root is some(root) { is_anchored(outcome, stored_row(root)) }
-
-  if outcome.root is some(root) {
-    anchored_within(outcome, stored_row(root), Levels { count: 0 })
-  }
 }
 
 pub proof fn child_is_anchored(

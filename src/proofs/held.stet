@@ -33,6 +33,7 @@ proof fn stored_state_keeps_carriers(
   }
 }
 
+// If nothing moves, an entry's parents in the body are its stored owners.
 proof fn unmoved_entry_is_out_of_reach(
   submission: Submission,
   rows: [Row],
@@ -50,7 +51,6 @@ proof fn unmoved_entry_is_out_of_reach(
 
   decreases at
 
-  prove rules.is_at_most_renumbered(submission, rows, entry)
   if entry.placement is some(place) and entry.identity is :stored(key) {
     id = RowId { table: entry.table, key }
     parent_at = parent_of(submission, at)
@@ -153,6 +153,7 @@ proof fn entry_is_under_parent(
   }
 }
 
+// A named row ends up below its parents in the body.
 proof fn entry_is_anchored(
   submission: Submission,
   rows: [Row],
@@ -181,6 +182,7 @@ proof fn entry_is_anchored(
   }
 }
 
+// Its owner can't be deleted, since that would delete the row or be refused.
 proof fn unnamed_child_stays(
   submission: Submission,
   rows: [Row],
@@ -204,11 +206,11 @@ proof fn unnamed_child_stays(
   column = owner.relation.parent_column
   prove is_owned_by(submission.schema, rows, id, owner)
   prove not deletes(writes, id)
-  prove rules.version_of(submission.schema, id.table) != column
   prove every write in writes { not rules.sets(write, id, column) }
-  prove rules.holds(submission.schema, rows, id, column, :value(owner.parent.key.value()))
 }
 
+// Whether these are the carriers of the held children, and the body puts none in reach of
+// `:detach`.
 spec fn are_safe(
   carriers: Set<RowId>,
   submission: Submission,
@@ -220,6 +222,7 @@ spec fn are_safe(
     and are_out_of_reach(carriers, submission)
 }
 
+// A carrier keeps its stored owners as far as the nearest named row, and the body says the rest.
 proof fn carrier_stays_anchored(
   submission: Submission,
   rows: [Row],
@@ -239,7 +242,7 @@ proof fn carrier_stays_anchored(
 
   held.anchor_is_owner(held.unedited(submission, rows), family, id, levels)
   if id == submission.root {
-    held.root_is_anchored(after)
+    held.root_is_anchored(after)  // Every chain ends here.
   } else if submission.entries.find_where(entry => entry.is_for(id)) is some(at) {
     entry_is_anchored(submission, rows, writes, at, submission.entries[at])
   } else if family.owners.get(id) is some(owner) {
