@@ -1,8 +1,8 @@
 // Matching, adding and moving owned children.
 import nested { BadRows, Refused }
 
-import ./helpers { parse_rows, plan_new, plan_stored }
-import ./shop { menu_rows, menu_schema }
+import ./support/helpers { parse_rows, plan_new, plan_stored }
+import ./support/shop { menu_rows, menu_schema }
 
 fn save(body: Str) -> List<Text> { plan_stored(shop.schema(), shop.rows(), body) }
 

@@ -2,7 +2,7 @@
 import json { Json }
 import nested { BadRows, Cell, Refused, Row, Schema, Submission, Table }
 
-import ./helpers { parse_rows, plan_new, plan_stored }
+import ./support/helpers { parse_rows, plan_new, plan_stored }
 
 const orders =
   `{"orders": [{"id": 1, "note": "hi", "tip": 1.50, "version": 3, "is_paid": false}, {"id": 2}]}`

@@ -1,8 +1,8 @@
 // A child under :refuse or :keep, with no row under :detach above it, can't be put below one.
 import nested { OwnedPolicy, OwnedRelation, Refused, Schema, Table }
 
-import ./helpers { parse_rows, plan_stored }
-import ./payments
+import ./support/helpers { parse_rows, plan_stored }
+import ./support/payments
 
 fn save(body: Str, policy: OwnedPolicy = :refuse) -> List<Text> {
   plan_stored(payments.schema(policy), payments.rows(), body)

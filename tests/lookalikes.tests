@@ -1,8 +1,8 @@
 // Rows that spell a column in another way than the schema does.
 import nested { BadRows, Row, Schema, Table }
 
-import ./helpers { parse_rows, plan_stored }
-import ./payments
+import ./support/helpers { parse_rows, plan_stored }
+import ./support/payments
 
 // Returns the message that the rows fail with, or none if they have a plan.
 fn fault(rows: [Row], body: Str = `{}`, schema: Schema = payments.schema()) -> Text? {

@@ -3,7 +3,7 @@ import json
 import nested { Join, OwnedRelation, Refused, Schema, SharedRelation, Submission, Table }
 import tasks
 
-import ./helpers { parse_rows }
+import ./support/helpers { parse_rows }
 
 // A folder owns folders, and has tags.
 fn schema(position_column: Text?) -> Schema {

@@ -4,7 +4,7 @@ import json
 import nested { OwnedPolicy, Refused, SharedPolicy, Submission, Write }
 import random { Rng }
 
-import ./warehouse { Item, Place, Policies, Warehouse, tag_keys }
+import ./support/warehouse { Item, Place, Policies, Warehouse, tag_keys }
 
 const stored_item_count = 9
 const first_new_key = 100

@@ -1,9 +1,9 @@
 // Moving a child from one policy to another.
 import nested { OwnedPolicy, Refused, Schema }
 
-import ./helpers { parse_rows, plan_stored }
-import ./shop { shipping_rows, shipping_schema }
-import ./warehouse { Policies }
+import ./support/helpers { parse_rows, plan_stored }
+import ./support/shop { shipping_rows, shipping_schema }
+import ./support/warehouse { Policies }
 
 const save_shipped_line = `{"saved": [{"id": 11}, {"id": 10}]}`
 

@@ -2,7 +2,7 @@
 import json
 import nested { BadSchema, OwnedRelation, Refused, Row, Schema, Table }
 
-import ./helpers { parse_rows, plan_new, plan_stored }
+import ./support/helpers { parse_rows, plan_new, plan_stored }
 
 const lines = OwnedRelation {
   field: "lines",

@@ -1,8 +1,8 @@
 // What happens to owned children that a submission doesn't mention.
 import nested { OwnedPolicy, Refused, Schema }
 
-import ./helpers { plan_stored }
-import ./shop { menu_rows, menu_schema, schema }
+import ./support/helpers { plan_stored }
+import ./support/shop { menu_rows, menu_schema, schema }
 
 const without_line_10 = `{"lines": [{"id": 11}]}`
 

@@ -5,7 +5,7 @@ import nested {
   Submission, Table,
 }
 
-import ./helpers { parse_rows, plan_new, plan_stored }
+import ./support/helpers { parse_rows, plan_new, plan_stored }
 
 fn tags_via(table: Str, parent_column: Str, omitted: SharedPolicy) -> SharedRelation {
   join = Join { table, parent_column, shared_column: "tag_id" }

@@ -2,8 +2,8 @@
 import json { Json }
 import nested { Join, OwnedRelation, Refused, Row, Schema, SharedRelation, Submission, Table }
 
-import ./helpers { parse_rows, plan_stored }
-import ./shop { menu_schema }
+import ./support/helpers { parse_rows, plan_stored }
+import ./support/shop { menu_schema }
 
 data Item is Json { id: Int, item_id: Int }
 

@@ -2,8 +2,8 @@
 import json
 import nested { Refused, Schema, Table }
 
-import ./helpers { parse_rows, plan_stored }
-import ./payments
+import ./support/helpers { parse_rows, plan_stored }
+import ./support/payments
 
 fn refusal(body: Str) -> Text? {
   _ = plan_stored(payments.schema(), payments.rows(), body) catch Refused(refused) {

@@ -5,7 +5,7 @@ import nested {
   Table,
 }
 
-import ./helpers { parse_rows, plan_new, plan_stored }
+import ./support/helpers { parse_rows, plan_new, plan_stored }
 
 // An order owns two lists of lines and shares tags, and a line owns options.
 fn schema(root: Str = "orders", versioned: [Text] = ["orders", "lines", "tags"]) -> Schema {

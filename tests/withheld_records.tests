@@ -1,8 +1,8 @@
 // Shared records that are linked already, but that the caller didn't pass in.
 import nested { Refused }
 
-import ./helpers { plan_stored }
-import ./shop { shipping_rows, shipping_schema }
+import ./support/helpers { plan_stored }
+import ./support/shop { shipping_rows, shipping_schema }
 
 fn save(body: Str) -> List<Text> { plan_stored(shipping_schema(), shipping_rows(), body) }
 

@@ -2,10 +2,10 @@
 import nested { Key, OwnedRelation, Reason, Refused, Row, RowId, SharedRelation, Submission, Value }
 import random { Rng }
 
-import ./drafts { Draft, as_stored, shared_as_stored }
-import ./model { Model }
-import ./storage { Storage }
-import ./worlds { World, one_in, pick, sample_values, stored_keys }
+import ./support/drafts { Draft, as_stored, shared_as_stored }
+import ./support/model { Model }
+import ./support/storage { Storage }
+import ./support/worlds { World, one_in, pick, sample_values, stored_keys }
 
 test "an edit leaves what the model says, or is refused for one of its reasons, in any schema" {
   set_time_limit(120s)

@@ -3,8 +3,8 @@ import json
 import nested { Reason, Refused, Submission }
 import random { Rng }
 
-import ./drafts
-import ./worlds { World, one_in, pick }
+import ./support/drafts
+import ./support/worlds { World, one_in, pick }
 
 const plain = "abcdefghijklmnopqrstuvwxyzABCDEFGHIJKLMNOPQRSTUVWXYZ0123456789_-"
 

@@ -1,7 +1,7 @@
 import random
 
-import ./drafts
-import ./worlds { World }
+import ./support/drafts
+import ./support/worlds { World }
 
 test "resubmitting the stored state writes nothing, in any schema, whatever is withheld" {
   has_versions = each(false, true)

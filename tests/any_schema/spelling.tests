@@ -2,8 +2,8 @@
 import nested { BadRows, Schema }
 import random { Rng }
 
-import ./drafts
-import ./worlds { World, pick }
+import ./support/drafts
+import ./support/worlds { World, pick }
 
 test "a respelled column fails if the schema has any use for it, and is otherwise ignored" {
   set_time_limit(120s)
