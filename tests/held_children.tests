@@ -8,27 +8,27 @@ fn save(body: Str, policy: OwnedPolicy = :refuse) -> List<Text> {
   plan_stored(payments.schema(policy), payments.rows(), body)
 }
 
-fn refusal(body: Str, policy: OwnedPolicy = :refuse) -> Refused? {
-  _ = save(body, policy) catch Refused(refused) { return refused }
-  none
-}
-
-fn cant_remove(path: Str) -> Refused { Refused { path, reason: :cant_remove } }
-
 test "a held child can't move below a row that can be detached" {
   policy = each(OwnedPolicy.refuse, :keep)
-  expect refusal(`{"saved": [{"id": 12}, {"id": 13, "payments": [{"id": 7}]}]}`, policy)
-    == cant_remove("saved[1].payments[0]")
-  expect refusal(`{"saved": [{"id": 12}, {"id": 13}, {"payments": [{"id": 8}]}]}`, policy)
-    == cant_remove("saved[2].payments[0]")
+  to_stored = `{"saved": [{"id": 12}, {"id": 13, "payments": [{"id": 7}]}]}`
+  expect save(to_stored, policy) fails Refused {
+    path: "saved[1].payments[0]",
+    reason: :cant_remove,
+  }
+
+  to_new = `{"saved": [{"id": 12}, {"id": 13}, {"payments": [{"id": 8}]}]}`
+  expect save(to_new, policy) fails Refused { path: "saved[2].payments[0]", reason: :cant_remove }
 }
 
 test "a row can't take a held child to where it could be detached" {
   policy = each(OwnedPolicy.refuse, :keep)
-  expect refusal(`{"saved": [{"id": 12}, {"id": 13}, {"id": 10}]}`, policy)
-    == cant_remove("saved[2]")
-  expect refusal(`{"saved": [{"id": 12}, {"id": 13}, {"id": 10, "payments": [{"id": 8}]}]}`, policy)
-    == cant_remove("saved[2].payments[0]")
+  expect save(`{"saved": [{"id": 12}, {"id": 13}, {"id": 10}]}`, policy) fails Refused {
+    path: "saved[2]",
+    reason: :cant_remove,
+  }
+
+  body = `{"saved": [{"id": 12}, {"id": 13}, {"id": 10, "payments": [{"id": 8}]}]}`
+  expect save(body, policy) fails Refused { path: "saved[2].payments[0]", reason: :cant_remove }
 }
 
 test "a held child can move to where it's still held, and its old owner can then be saved" {
@@ -49,13 +49,15 @@ test "a child that's already below a row under :detach moves, and goes along wit
 }
 
 test "someone else's key is refused before a held child's move" {
-  expect refusal(`{"saved": [{"id": 10}, {"id": 99}]}`)
-    == Refused { path: "saved[1]", reason: :not_owned }
+  expect save(`{"saved": [{"id": 10}, {"id": 99}]}`) fails Refused {
+    path: "saved[1]",
+    reason: :not_owned,
+  }
 }
 
 test "a held child's move is refused before what a list omits" {
   body = each(`{"payments": [], "saved": [{"id": 10}]}`, `{"saved": [{"id": 10, "payments": []}]}`)
-  expect refusal(body) == cant_remove("saved[0]")
+  expect save(body) fails Refused { path: "saved[0]", reason: :cant_remove }
 }
 
 // Each folder owns `folders`, `loose` ones and `locked` ones. Folder 1 has 2, which has 3, which

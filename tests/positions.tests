@@ -2,7 +2,7 @@
 import json
 import nested { BadSchema, OwnedRelation, Refused, Row, Schema, Table }
 
-import ./support/helpers { parse_rows, plan_new, plan_stored }
+import ./support/helpers { parse_rows, plan_new, plan_stored, refusal }
 
 const lines = OwnedRelation {
   field: "lines",
@@ -53,17 +53,12 @@ fn line_row(key: Str, parent_column: Str, position: Str) -> Row {
 
 fn save(body: Str, rows: [Row] = stored()) -> List<Text> { plan_stored(schema(), rows, body) }
 
-fn refusal(body: Str, in_schema: Schema = schema()) -> Text {
-  _ = plan_stored(in_schema, stored(), body) catch Refused(refused) { return "{refused}" }
-  "it was accepted"
-}
-
 const order_update = "update orders 1 (version=4)"
 
 test "a new order of a list writes the positions that differ, and needs the parent's version" {
   expect save(`{"version": 3, "lines": [{"id": 12}, {"id": 11}, {"id": 10}]}`)
     == ["update lines 12 (position=1)", "update lines 10 (position=3)", order_update]
-  expect refusal(`{"lines": [{"id": 12}, {"id": 11}, {"id": 10}]}`)
+  expect refusal(() => save(`{"lines": [{"id": 12}, {"id": 11}, {"id": 10}]}`))
     == "version must be sent, as a whole number"
 }
 
@@ -129,12 +124,14 @@ test "a read-only position may be sent with its old value or its new one" {
 }
 
 test "a client can't set a position" {
-  expect refusal(`{"version": 3, "lines": [{"id": 11, "position": 3}, {"id": 10}, {"id": 12}]}`)
-    == "lines[0].position can't be changed"
-  expect refusal(`{"version": 3, "held": [{"id": 12, "position": 1}]}`)
+  expect refusal(
+    () => save(`{"version": 3, "lines": [{"id": 11, "position": 3}, {"id": 10}, {"id": 12}]}`)
+  ) == "lines[0].position can't be changed"
+  expect refusal(() => save(`{"version": 3, "held": [{"id": 12, "position": 1}]}`))
     == "held[0].position can't be changed"
-  expect refusal(`{"version": 3, "lines": [{"id": 10, "options": [{"id": 101, "rank": 1}]}]}`)
-    == "lines[0].options[0].rank isn't a known field"
+  expect refusal(
+    () => save(`{"version": 3, "lines": [{"id": 10, "options": [{"id": 101, "rank": 1}]}]}`)
+  ) == "lines[0].options[0].rank isn't a known field"
 }
 
 test "for versions, a position is a column like any other" {
@@ -146,7 +143,7 @@ test "for versions, a position is a column like any other" {
     order_update,
   ]
 
-  expect refusal(start + `{"id": 11}]}`, versioned)
+  expect refusal(() => plan_stored(versioned, stored(), start + `{"id": 11}]}`))
     == "lines[2].version must be sent, as a whole number"
 }
 

@@ -2,34 +2,29 @@
 import json
 import nested { Refused, Schema, Table }
 
-import ./support/helpers { parse_rows, plan_stored }
+import ./support/helpers { parse_rows, plan_stored, refusal }
 import ./support/payments
 
-fn refusal(body: Str) -> Text? {
-  _ = plan_stored(payments.schema(), payments.rows(), body) catch Refused(refused) {
-    return "{refused}"
-  }
-
-  none
-}
+fn save(body: Str) -> List<Text> { plan_stored(payments.schema(), payments.rows(), body) }
 
 fn with_field(name: Str) -> Text { json.object().put(name, 1).finish() }
 
 test "an unknown field's name isn't shown unless it's short and plain" {
   name =
     each("<script>", "a\nb", "", "lines[0].quantity", "größe", "a".repeat(65), "a".repeat(1 << 20))
-  expect refusal(with_field(name)) == "? isn't a known field"
+  expect refusal(() => save(with_field(name))) == "? isn't a known field"
 }
 
 test "the rest of an unknown field's path is shown" {
-  expect refusal(`{"lines": [{"id": 10, "a b": 1}]}`) == "lines[0].? isn't a known field"
+  expect refusal(() => save(`{"lines": [{"id": 10, "a b": 1}]}`))
+    == "lines[0].? isn't a known field"
 }
 
 test "a short, plain name is shown whole" {
-  expect refusal(`{"lines": [{"id": 10, "Unit-price_2": 1}]}`)
+  expect refusal(() => save(`{"lines": [{"id": 10, "Unit-price_2": 1}]}`))
     == "lines[0].Unit-price_2 isn't a known field"
   name = each("a", "-", "a".repeat(64))
-  expect refusal(with_field(name)) == "{name} isn't a known field"
+  expect refusal(() => save(with_field(name))) == "{name} isn't a known field"
 }
 
 test "a name that the schema declares is shown, however it's spelled" {

@@ -5,7 +5,7 @@ import nested {
   Table,
 }
 
-import ./support/helpers { parse_rows, plan_new, plan_stored }
+import ./support/helpers { parse_rows, plan_new, plan_stored, refusal }
 
 // An order owns two lists of lines and shares tags, and a line owns options.
 fn schema(root: Str = "orders", versioned: [Text] = ["orders", "lines", "tags"]) -> Schema {
@@ -57,11 +57,6 @@ fn stored(order_1: Str = "3", line_11: Str = "5", line_20: Str = "7") -> List<Ro
 
 fn save(body: Str, rows: [Row] = stored()) -> List<Text> { plan_stored(schema(), rows, body) }
 
-fn refusal(body: Str, rows: [Row] = stored()) -> Text {
-  _ = save(body, rows) catch Refused(refused) { return "{refused}" }
-  "it was accepted"
-}
-
 // Puts a value in place of each `?`.
 fn fill(body: Str, value: Str) -> Text { body.replace("?", value) }
 
@@ -94,29 +89,34 @@ test "a shared record's version is treated like its other columns" {
 }
 
 test "a whole number that isn't the stored version is stale, even if nothing would change" {
-  expect refusal(each(`{"version": 2}`, `{"version": 4, "note": "b"}`, `{"version": 1e30}`))
-    == "version is out of date"
-  expect refusal(`{"lines": [{"id": 11, "version": 4}]}`) == "lines[0].version is out of date"
+  body = each(`{"version": 2}`, `{"version": 4, "note": "b"}`, `{"version": 1e30}`)
+  expect refusal(() => save(body)) == "version is out of date"
+  expect refusal(() => save(`{"lines": [{"id": 11, "version": 4}]}`))
+    == "lines[0].version is out of date"
   expect save(`{"version": 3.0}`) == []
 }
 
 test "a stale parent comes after a malformed body or a missing parent, and before not_owned" {
-  expect refusal(`{"version": 2, "lines": 1}`) == "lines must be a list"
-  expect refusal(`{"version": 2}`, []) == "the submitted record wasn't found"
-  expect refusal(`{"version": 2, "lines": [{"id": 10}, {"id": 99}]}`) == "version is out of date"
-  expect refusal(`{"version": 2, "tags": [{}], "lines": [{"id": 99}]}`) == "version is out of date"
+  expect refusal(() => save(`{"version": 2, "lines": 1}`)) == "lines must be a list"
+  expect refusal(() => save(`{"version": 2}`, [])) == "the submitted record wasn't found"
+  expect refusal(() => save(`{"version": 2, "lines": [{"id": 10}, {"id": 99}]}`))
+    == "version is out of date"
+  expect refusal(() => save(`{"version": 2, "tags": [{}], "lines": [{"id": 99}]}`))
+    == "version is out of date"
 }
 
 test "a stale child comes after not_owned, and before other refusals and later children" {
-  expect refusal(`{"version": 3, "lines": [{"id": 11, "version": 4}, {"id": 20, "version": 6}]}`)
-    == "lines[1] doesn't belong to this record"
-  expect refusal(`{"tags": [99], "lines": [{"id": 11, "version": 4}, {"id": 10, "version": 4}]}`)
-    == "lines[0].version is out of date"
+  expect refusal(
+    () => save(`{"version": 3, "lines": [{"id": 11, "version": 4}, {"id": 20, "version": 6}]}`)
+  ) == "lines[1] doesn't belong to this record"
+  expect refusal(
+    () => save(`{"tags": [99], "lines": [{"id": 11, "version": 4}, {"id": 10, "version": 4}]}`)
+  ) == "lines[0].version is out of date"
 }
 
 test "the version of someone else's row makes no difference" {
   rows = stored(line_20: each("6", "7", "null"))
-  expect refusal(`{"lines": [{"id": 20, "version": 7}]}`, rows)
+  expect refusal(() => save(`{"lines": [{"id": 20, "version": 7}]}`, rows))
     == "lines[0] doesn't belong to this record"
   expect save(`{}`, rows) == []
 }
@@ -239,32 +239,33 @@ test "any other version goes up by one" {
 
 test "a named row that changes needs its version" {
   body = each(`{"lines": []}`, `{"tags": [1]}`, `{"saved": [{"id": 12}, {}]}`)
-  expect refusal(body) == "version must be sent, as a whole number"
-  expect refusal(`{"version": 3, "lines": [{"id": 10, "options": []}, {"id": 11}]}`)
+  expect refusal(() => save(body)) == "version must be sent, as a whole number"
+  expect refusal(() => save(`{"version": 3, "lines": [{"id": 10, "options": []}, {"id": 11}]}`))
     == "lines[0].version must be sent, as a whole number"
 }
 
 test "an old owner that's named needs its version, even if its list is left out" {
   lines = `[{"id": 11, "version": 5, "options": [{"id": 100}]}, {"id": 10}]`
-  expect refusal(fill(`{"version": 3, "lines": ?}`, lines))
+  expect refusal(() => save(fill(`{"version": 3, "lines": ?}`, lines)))
     == "lines[1].version must be sent, as a whole number"
 }
 
 test "anything but a whole number counts as left out" {
   version = each(`"3"`, "null", "3.5", "true", "[3]")
   expect save(fill(`{"version": ?}`, version)) == []
-  expect refusal(fill(`{"version": ?, "note": "b"}`, version))
+  expect refusal(() => save(fill(`{"version": ?, "note": "b"}`, version)))
     == "version must be sent, as a whole number"
 }
 
 test "a missing version comes last, and a row comes before those in it or after it" {
-  expect refusal(`{"note": "b", "tags": [99]}`) == "tags[0] wasn't found"
-  expect refusal(`{"note": "b", "lines": [{"id": 11, "version": 4}]}`)
+  expect refusal(() => save(`{"note": "b", "tags": [99]}`)) == "tags[0] wasn't found"
+  expect refusal(() => save(`{"note": "b", "lines": [{"id": 11, "version": 4}]}`))
     == "lines[0].version is out of date"
 
   lines = `[{"id": 11, "quantity": 2}, {"id": 10, "quantity": 2}]`
-  expect refusal(fill(`{"lines": ?}`, lines)) == "version must be sent, as a whole number"
-  expect refusal(fill(`{"version": 3, "lines": ?}`, lines))
+  expect refusal(() => save(fill(`{"lines": ?}`, lines)))
+    == "version must be sent, as a whole number"
+  expect refusal(() => save(fill(`{"version": 3, "lines": ?}`, lines)))
     == "lines[0].version must be sent, as a whole number"
 }
 

@@ -1,6 +1,6 @@
 // Lets a test write its rows and submissions as JSON, and its expected writes as text.
 import json
-import nested { Row, Schema, Submission }
+import nested { BadRows, BadSchema, Refused, Row, Schema, Submission }
 
 // Reads an object that has a list of rows for each table.
 pub fn parse_rows(source: Str) -> List<Row> {
@@ -22,4 +22,10 @@ pub fn plan_stored(schema: Schema, rows: [Row], body: Str) -> List<Text> {
 pub fn plan_new(schema: Schema, rows: [Row], body: Str) -> List<Text> {
   submission = Submission.for_new(schema, json.parse(body).root())
   nested.plan(submission, rows).map(write => "{write}")
+}
+
+// Returns the message that an edit is refused with, or none if it's accepted.
+pub fn refusal(save: fn() -> List<Text> fails Refused | BadRows | BadSchema | json.Error) -> Text? {
+  _ = save() catch Refused(refused) { return "{refused}" }
+  none
 }
