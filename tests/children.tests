@@ -1,7 +1,7 @@
 // Matching, adding and moving owned children.
 import nested { BadRows, Refused }
 
-import ./support/helpers { parse_rows, plan_new, plan_stored }
+import ./support/helpers { fill, nest, parse_rows, plan_new, plan_stored }
 import ./support/shop { menu_rows, menu_schema }
 
 fn save(body: Str) -> List<Text> { plan_stored(shop.schema(), shop.rows(), body) }
@@ -24,7 +24,7 @@ test "a new child points at its parent's key or placeholder" {
 
 test "a key that's someone else's, nobody's or unused gets the same refusal" {
   key = each("20", "30", "99", "1", "100", `"10"`)
-  expect save(`{"lines": [{"id": ` + key + `}]}`) fails Refused {
+  expect save(fill(`{"lines": [{"id": ?}]}`, [key])) fails Refused {
     path: "lines[0]",
     reason: :not_owned,
   }
@@ -45,7 +45,7 @@ test "someone else's key is refused at any depth, and under a new parent" {
 test "a refusal's path leads to the row that caused it" (positions: List<u8>) {
   var body = `{"id": 99}`, steps = List<Text>()
   for position in [u8(2)] + positions.first_items(10) {
-    body = `{"items": [` + `{}, `.repeat(position) + body + `, {}]}`
+    body = fill(`{"items": [?, {}]}`, [(List.filled(position, `{}`) + [body]).join(", ")])
     steps.insert(0, "items[{position}]")
   }
 
@@ -68,8 +68,8 @@ test "a child moves to the parent that mentions it" {
 }
 
 fn move_option(echoed_line: Int) -> List<Text> {
-  option = `{"id": 100, "line_id": ` + "{echoed_line}" + `}`
-  save(`{"lines": [{"id": 10}, {"id": 11, "options": [` + option + `]}]}`)
+  option = fill(`{"id": 100, "line_id": ?}`, ["{echoed_line}"])
+  save(fill(`{"lines": [{"id": 10}, {"id": 11, "options": [?]}]}`, [option]))
 }
 
 test "a moved child may echo its old parent's key or its new one's, and no other" {
@@ -134,7 +134,7 @@ test "a relation of the wrong shape is refused" {
 }
 
 test "what the JSON parser left unread is refused, and not taken as left out" {
-  body = `{"items": [`.repeat(60) + `]}`.repeat(60)
+  body = nest(`{"items": [?]}`, 60, "")
   expect plan_new(menu_schema(), [], body) fails Refused { reason: :too_deep, .. }
 }
 

@@ -2,7 +2,7 @@
 import json { Json }
 import nested { BadRows, Cell, Refused, Row, Schema, Submission, Table }
 
-import ./support/helpers { parse_rows, plan_new, plan_stored }
+import ./support/helpers { fill, parse_rows, plan_new, plan_stored }
 
 const orders =
   `{"orders": [{"id": 1, "note": "hi", "tip": 1.50, "version": 3, "is_paid": false}, {"id": 2}]}`
@@ -76,8 +76,8 @@ test "a stored JSON column is read and resubmitted, even if it repeats a name" {
   // A parser takes the second for a repeat too, except below its `max_depth`.
   note = each(`{"a": 1, "a": 2}`, `{"\ud83d": 1, "\ud83e": 2}`)
   row = Row("orders", NotedOrder { id: 1, note: json.decode<json.RawJson>(note) })
-  body =
-    json.parse_with(`{"note": ` + note + `}`, json.Options { max_depth: 1, keep_deeper_raw: true })
+  options = json.Options { max_depth: 1, keep_deeper_raw: true }
+  body = json.parse_with(fill(`{"note": ?}`, [note]), options)
   expect nested.plan(Submission.for_stored(schema(), :int(1), body.root()), [row]).is_empty()
 }
 

@@ -3,7 +3,7 @@ import json
 import nested { Join, OwnedRelation, Refused, Schema, SharedRelation, Submission, Table }
 import tasks
 
-import ./support/helpers { parse_rows }
+import ./support/helpers { nest, parse_rows }
 
 // A folder owns folders, and has tags.
 fn schema(position_column: Text?) -> Schema {
@@ -41,9 +41,7 @@ fn count_writes(source: Str, position_column: Text? = none) -> Int {
   })
 }
 
-fn inside_folders(depth: Size, folder: Str) -> Text {
-  `{"folders":[`.repeat(depth) + folder + `]}`.repeat(depth)
-}
+fn inside_folders(depth: Size, folder: Str) -> Text { nest(`{"folders":[?]}`, depth, folder) }
 
 test "a long key isn't copied for each of its row's children" {
   folder = json.object().put("id", "k".repeat(30_000)).raw_list("folders", List.filled(5000, `{}`))

@@ -2,7 +2,7 @@
 import json
 import nested { BadSchema, OwnedRelation, Refused, Row, Schema, Table }
 
-import ./support/helpers { parse_rows, plan_new, plan_stored, refusal }
+import ./support/helpers { fill, parse_rows, plan_new, plan_stored, refusal }
 
 const lines = OwnedRelation {
   field: "lines",
@@ -47,8 +47,8 @@ fn stored(positions: [Text] = ["1", "2", "3"]) -> List<Row> {
 }
 
 fn line_row(key: Str, parent_column: Str, position: Str) -> Row {
-  cells = "\"id\": {key}, \"{parent_column}\": 1, \"position\": {position}"
-  parse_rows(`{"lines": [{"quantity": 1, "version": 1, ` + cells + `}]}`)[0]
+  rows = `{"lines": [{"id": ?, "?": 1, "position": ?, "quantity": 1, "version": 1}]}`
+  parse_rows(fill(rows, [key, parent_column, position]))[0]
 }
 
 fn save(body: Str, rows: [Row] = stored()) -> List<Text> { plan_stored(schema(), rows, body) }
@@ -64,7 +64,7 @@ test "a new order of a list writes the positions that differ, and needs the pare
 
 test "a position is written in its child's insert or update" {
   list = `[{"id": 10}, {"quantity": 5}, {"id": 11, "quantity": 2}, {"id": 12}]`
-  expect save(`{"version": 3, "lines": ` + list + `}`) == [
+  expect save(fill(`{"version": 3, "lines": ?}`, [list])) == [
     "insert lines $0 (order_id=1, position=2, quantity=5)",
     "update lines 11 (position=3, quantity=2)",
     "update lines 12 (position=4)",
@@ -74,7 +74,7 @@ test "a position is written in its child's insert or update" {
 
 test "each list that's sent is numbered, and a detached child keeps its position" {
   list = `[{"id": 10, "options": [{"id": 101}, {"id": 100}]}, {"id": 12}]`
-  expect save(`{"version": 3, "lines": ` + list + `, "saved": []}`) == [
+  expect save(fill(`{"version": 3, "lines": ?, "saved": []}`, [list])) == [
     "update lines 13 (saved_in=null)",
     "delete lines 11",
     "update options 101 (rank=1)",
@@ -116,7 +116,7 @@ test "a new parent's lists are numbered" {
 
 test "a read-only position may be sent with its old value or its new one" {
   list = `[{"id": 11, "position": 2}, {"id": 10, "position": 2}, {"id": 12}]`
-  expect save(`{"version": 3, "lines": ` + list + `}`)
+  expect save(fill(`{"version": 3, "lines": ?}`, [list]))
     == ["update lines 11 (position=1)", "update lines 10 (position=2)", order_update]
 
   body = each(`{"lines": [{"position": null}]}`, `{"lines": [{"position": 1}]}`)
@@ -136,14 +136,14 @@ test "a client can't set a position" {
 
 test "for versions, a position is a column like any other" {
   versioned = schema(line_version: "version")
-  start = `{"version": 3, "lines": [{"id": 10}, {"id": 12, "version": 1}, `
-  expect plan_stored(versioned, stored(), start + `{"id": 11, "version": 1}]}`) == [
+  body = `{"version": 3, "lines": [{"id": 10}, {"id": 12, "version": 1}, ?]}`
+  expect plan_stored(versioned, stored(), fill(body, [`{"id": 11, "version": 1}`])) == [
     "update lines 12 (position=2, version=2)",
     "update lines 11 (position=3, version=2)",
     order_update,
   ]
 
-  expect refusal(() => plan_stored(versioned, stored(), start + `{"id": 11}]}`))
+  expect refusal(() => plan_stored(versioned, stored(), fill(body, [`{"id": 11}`])))
     == "lines[2].version must be sent, as a whole number"
 }
 
@@ -176,16 +176,16 @@ const untidy_positions: List<List<Text>> = [
   [`"a"`, `"b"`, `"b"`],
 ]
 
-const lines_as_loaded = `"lines": [{"id": 10}, {"id": 11}, {"id": 12}]`
+const lines_as_loaded = `[{"id": 10}, {"id": 11}, {"id": 12}]`
 
 test "sending back what's stored writes nothing, whatever its positions are" {
   positions = untidy_positions[each(0..untidy_positions.size)]
   version = each("", `"version": 3, `)
-  body = `{` + version + lines_as_loaded + `, "saved": [{"id": 13}]}`
+  body = fill(`{?"lines": ?, "saved": [{"id": 13}]}`, [version, lines_as_loaded])
   expect plan_stored(schema(line_version: each(none, "version")), stored(positions), body) == []
 
-  echoed = `{"id": 12, "quantity": 1, "position": ` + positions[2] + `}`
-  expect save(`{"lines": [{"id": 10}, {"id": 11}, ` + echoed + `]}`, stored(positions)) == []
+  echoed = fill(`{"id": 12, "quantity": 1, "position": ?}`, [positions[2]])
+  expect save(fill(`{"lines": [{"id": 10}, {"id": 11}, ?]}`, [echoed]), stored(positions)) == []
 }
 
 test "any other order is saved, whatever the stored positions are" {
@@ -204,7 +204,7 @@ test "any other order is saved, whatever the stored positions are" {
 test "a list loads by its positions before its keys" {
   rows = stored(["30", "20", "10"])
   expect save(`{"lines": [{"id": 12}, {"id": 11}, {"id": 10}]}`, rows) == []
-  expect save(`{"version": 3, ` + lines_as_loaded + `}`, rows).size == 4
+  expect save(fill(`{"version": 3, "lines": ?}`, [lines_as_loaded]), rows).size == 4
 }
 
 test "an edit that changes anything else numbers each list that it sends" {
@@ -214,11 +214,12 @@ test "an edit that changes anything else numbers each list that it sends" {
     `"held": [{"id": 13}]`,
     `"saved": [{"id": 13, "quantity": 2}]`,
   )
-  writes = save(`{"version": 3, ` + "{lines_as_loaded}, {change}" + `}`, stored(["1", "2", "4"]))
+  body = fill(`{"version": 3, "lines": ?, ?}`, [lines_as_loaded, change])
+  writes = save(body, stored(["1", "2", "4"]))
   expect writes.size == 3 and writes.has("update lines 12 (position=3)")
 
   list = `[{"id": 10, "options": [{"id": 101}, {"id": 100}]}, {"id": 11}, {"id": 12}]`
-  expect save(`{"version": 3, "lines": ` + list + `}`, stored(["1", "2", "4"])) == [
+  expect save(fill(`{"version": 3, "lines": ?}`, [list]), stored(["1", "2", "4"])) == [
     "update options 101 (rank=1)",
     "update options 100 (rank=2)",
     "update lines 12 (position=3)",
@@ -232,6 +233,6 @@ test "a new position that's sent is saved, even if the order stays" {
 }
 
 test "a stale version is refused, even if the edit would only renumber" {
-  body = `{"version": 2, ` + lines_as_loaded + `}`
+  body = fill(`{"version": 2, "lines": ?}`, [lines_as_loaded])
   expect save(body, stored(["1", "2", "4"])) fails Refused { path: "version", reason: :stale }
 }

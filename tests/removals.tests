@@ -1,7 +1,7 @@
 // What happens to owned children that a submission doesn't mention.
 import nested { OwnedPolicy, Refused, Schema }
 
-import ./support/helpers { plan_stored }
+import ./support/helpers { fill, plan_stored }
 import ./support/shop { menu_rows, menu_schema, schema }
 
 const without_line_10 = `{"lines": [{"id": 11}]}`
@@ -48,9 +48,9 @@ test "a removal comes before an insert, so that the new row can reuse its unique
 }
 
 test "a single child is removed by null, or by being replaced" {
-  cleared = `{"lines": [{"id": 10}, {"id": 11, "wrap": null}]}`
-  expect save(schema(), cleared) == ["delete wraps 7"]
-  expect save(schema(wrap: :refuse), each(cleared, cleared.replace("null", `{}`))) fails Refused {
+  body = `{"lines": [{"id": 10}, {"id": 11, "wrap": ?}]}`
+  expect save(schema(), fill(body, ["null"])) == ["delete wraps 7"]
+  expect save(schema(wrap: :refuse), fill(body, [each("null", `{}`)])) fails Refused {
     path: "lines[1].wrap",
     reason: :cant_remove,
   }

@@ -2,7 +2,7 @@
 import json { Json }
 import nested { Join, OwnedRelation, Refused, Row, Schema, SharedRelation, Submission, Table }
 
-import ./support/helpers { parse_rows, plan_stored }
+import ./support/helpers { nest, parse_rows, plan_stored }
 import ./support/shop { menu_schema }
 
 data Item is Json { id: Int, item_id: Int }
@@ -40,7 +40,7 @@ test "a deep chain is deleted from its far end" {
 }
 
 test "a submission can be as deep as the JSON parser allows" {
-  source = `{"items": [`.repeat(5000) + `]}`.repeat(5000)
+  source = nest(`{"items": [?]}`, 5000, "")
   body = json.parse_with(source, json.Options { max_depth: 10_000 })
   expect nested.plan(Submission.for_new(menu_schema(), body.root()), []).size == 5000
 }

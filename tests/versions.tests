@@ -5,7 +5,7 @@ import nested {
   Table,
 }
 
-import ./support/helpers { parse_rows, plan_new, plan_stored, refusal }
+import ./support/helpers { fill, parse_rows, plan_new, plan_stored, refusal }
 
 // An order owns two lists of lines and shares tags, and a line owns options.
 fn schema(root: Str = "orders", versioned: [Text] = ["orders", "lines", "tags"]) -> Schema {
@@ -42,23 +42,20 @@ fn schema(root: Str = "orders", versioned: [Text] = ["orders", "lines", "tags"])
 
 // The parameters are the versions of those rows. Order 2 and line 20 are someone else's.
 fn stored(order_1: Str = "3", line_11: Str = "5", line_20: Str = "7") -> List<Row> {
-  parse_rows(fill(`{"orders": [{"id": 1, "version": ?, "note": "a"}]}`, order_1))
+  parse_rows(fill(`{"orders": [{"id": 1, "version": ?, "note": "a"}]}`, [order_1]))
     + parse_rows(`{"lines": [{"id": 10, "version": 1, "order_id": 1, "quantity": 1}]}`)
-    + parse_rows(
-      fill(`{"lines": [{"id": 11, "version": ?, "order_id": 1, "quantity": 1}]}`, line_11)
-    )
+    + parse_rows(fill(`{"lines": [{"id": 11, "version": ?, "order_id": 1, "quantity": 1}]}`, [
+      line_11,
+    ]))
     + parse_rows(`{"lines": [{"id": 12, "version": 2, "saved_in": 1, "quantity": 1}]}`)
     + parse_rows(`{"options": [{"id": 100, "line_id": 10, "name": "oat"}]}`)
     + parse_rows(`{"orders": [{"id": 2, "version": 1}], "tags": [{"id": 1, "version": 9}]}`)
-    + parse_rows(
-      fill(`{"lines": [{"id": 20, "version": ?, "order_id": 2, "quantity": 1}]}`, line_20)
-    )
+    + parse_rows(fill(`{"lines": [{"id": 20, "version": ?, "order_id": 2, "quantity": 1}]}`, [
+      line_20,
+    ]))
 }
 
 fn save(body: Str, rows: [Row] = stored()) -> List<Text> { plan_stored(schema(), rows, body) }
-
-// Puts a value in place of each `?`.
-fn fill(body: Str, value: Str) -> Text { body.replace("?", value) }
 
 test "a new row starts at version 1, whatever is sent for it" {
   inserts: List<Text> = [
@@ -67,14 +64,15 @@ test "a new row starts at version 1, whatever is sent for it" {
   ]
   expect plan_new(schema(), stored(), `{"version": 8, "lines": [{"quantity": 2}]}`) == inserts
 
-  body = `{"version": ?, "lines": [{"quantity": 2, "version": ?}]}`
-  expect plan_new(schema(), [], fill(body, each("0", "8", "null", `"x"`, "[1]"))) == inserts
+  version = each("0", "8", "null", `"x"`, "[1]")
+  body = fill(`{"version": ?, "lines": [{"quantity": 2, "version": ?}]}`, [version, version])
+  expect plan_new(schema(), [], body) == inserts
 }
 
 test "what's stored can be sent back with its versions or without" {
   expect save(`{}`) == []
   lines = `[{"id": 10, "version": 1}, {"id": 11, "quantity": 1}]`
-  expect save(fill(`{"version": 3, "note": "a", "lines": ?}`, lines)) == []
+  expect save(fill(`{"version": 3, "note": "a", "lines": ?}`, [lines])) == []
 }
 
 test "a shared record's version is treated like its other columns" {
@@ -84,7 +82,7 @@ test "a shared record's version is treated like its other columns" {
   expect save(`{"tags": [{"id": 1}, 2]}`, rows) == []
   expect save(`{"tags": [{"id": 1, "version": 9}, {"id": 2, "version": 4}]}`, rows) == []
 
-  body = fill(`{"tags": [{"id": 1, "version": ?}, 2]}`, each("8", "null"))
+  body = fill(`{"tags": [{"id": 1, "version": ?}, 2]}`, [each("8", "null")])
   expect save(body, rows) fails Refused { path: "tags[0].version", reason: :read_only }
 }
 
@@ -141,7 +139,7 @@ test "a version goes up in the same update as its row's other cells" {
 
 test "a version goes up once, however much changes below its row" {
   line = `{"id": 10, "version": 1, "options": [{"id": 100, "name": "soy"}]}`
-  expect save(fill(`{"version": 3, "lines": [?, {"id": 11}]}`, line)) == [
+  expect save(fill(`{"version": 3, "lines": [?, {"id": 11}]}`, [line])) == [
     `update options 100 (name="soy")`,
     "update lines 10 (version=2)",
     "update orders 1 (version=4)",
@@ -221,19 +219,19 @@ test "nothing above the submitted parent is written or checked" {
 test "the rows are bad if a version has to go up and is too large to" {
   version = each("9223372036854775807", "9223372036854775808", "1e30")
   rows = stored(line_11: version)
-  expect save(fill(`{"lines": [{"id": 10}, {"id": 11, "version": ?}]}`, version), rows) == []
+  expect save(fill(`{"lines": [{"id": 10}, {"id": 11, "version": ?}]}`, [version]), rows) == []
   expect save(`{"version": 3, "lines": [{"id": 10}]}`, rows)
     == ["delete lines 11", "update orders 1 (version=4)"]
 
   line =
     each(`{"id": 11, "version": ?, "quantity": 2}`, `{"id": 11, "version": ?, "options": [{}]}`)
-  body = fill(`{"version": 3, "lines": [?]}`, fill(line, version))
+  body = fill(`{"version": 3, "lines": [?]}`, [fill(line, [version])])
   expect save(body, rows) fails BadRows.version_too_large(RowId { table: "lines", key: :int(11) })
 }
 
 test "any other version goes up by one" {
   version = each(Int.min_value(), -1, 0, Int.max_value() - 1)
-  expect save(fill(`{"version": ?, "note": null}`, "{version}"), stored(order_1: "{version}"))
+  expect save(fill(`{"version": ?, "note": null}`, ["{version}"]), stored(order_1: "{version}"))
     == ["update orders 1 (note=null, version={version + 1})"]
 }
 
@@ -246,14 +244,14 @@ test "a named row that changes needs its version" {
 
 test "an old owner that's named needs its version, even if its list is left out" {
   lines = `[{"id": 11, "version": 5, "options": [{"id": 100}]}, {"id": 10}]`
-  expect refusal(() => save(fill(`{"version": 3, "lines": ?}`, lines)))
+  expect refusal(() => save(fill(`{"version": 3, "lines": ?}`, [lines])))
     == "lines[1].version must be sent, as a whole number"
 }
 
 test "anything but a whole number counts as left out" {
   version = each(`"3"`, "null", "3.5", "true", "[3]")
-  expect save(fill(`{"version": ?}`, version)) == []
-  expect refusal(() => save(fill(`{"version": ?, "note": "b"}`, version)))
+  expect save(fill(`{"version": ?}`, [version])) == []
+  expect refusal(() => save(fill(`{"version": ?, "note": "b"}`, [version])))
     == "version must be sent, as a whole number"
 }
 
@@ -263,9 +261,9 @@ test "a missing version comes last, and a row comes before those in it or after 
     == "lines[0].version is out of date"
 
   lines = `[{"id": 11, "quantity": 2}, {"id": 10, "quantity": 2}]`
-  expect refusal(() => save(fill(`{"lines": ?}`, lines)))
+  expect refusal(() => save(fill(`{"lines": ?}`, [lines])))
     == "version must be sent, as a whole number"
-  expect refusal(() => save(fill(`{"version": 3, "lines": ?}`, lines)))
+  expect refusal(() => save(fill(`{"version": 3, "lines": ?}`, [lines])))
     == "lines[0].version must be sent, as a whole number"
 }
 

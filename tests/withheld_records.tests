@@ -1,15 +1,15 @@
 // Shared records that are linked already, but that the caller didn't pass in.
 import nested { Refused }
 
-import ./support/helpers { plan_stored }
+import ./support/helpers { fill, nest, plan_stored }
 import ./support/shop { shipping_rows, shipping_schema }
 
 fn save(body: Str) -> List<Text> { plan_stored(shipping_schema(), shipping_rows(), body) }
 
 test "a withheld record that's linked through a join table can be sent back with its columns" {
-  tags = `"tags": [{"id": 1, "name": "rush"}, {"id": 7, "name": "old"}]`
-  expect save(`{` + tags + `}`) == []
-  expect save(`{"note": "b", ` + tags + `}`) == [`update orders 1 (note="b")`]
+  tags = `[{"id": 1, "name": "rush"}, {"id": 7, "name": "old"}]`
+  expect save(fill(`{"tags": ?}`, [tags])) == []
+  expect save(fill(`{"note": "b", "tags": ?}`, [tags])) == [`update orders 1 (note="b")`]
 }
 
 test "a withheld record that's linked through a column can be sent back with its columns" {
@@ -17,9 +17,9 @@ test "a withheld record that's linked through a column can be sent back with its
 }
 
 test "a withheld record's columns are ignored, whatever they hold" {
-  past_max_depth = `[`.repeat(1000) + `{"a": 1, "a": 2}` + `]`.repeat(1000)
+  past_max_depth = nest(`[?]`, 1000, `{"a": 1, "a": 2}`)
   name = each(`null`, `false`, `1e99999999999999999999`, `"\ud83d"`, `{"id": 8}`, past_max_depth)
-  expect save(`{"tags": [1, {"id": 7, "name": ` + name + `}]}`) == []
+  expect save(fill(`{"tags": [1, {"id": 7, "name": ?}]}`, [name])) == []
 }
 
 test "a withheld record's unknown field is refused" {

@@ -2,6 +2,22 @@
 import json
 import nested { BadRows, BadSchema, Refused, Row, Schema, Submission }
 
+// Puts one of the values in place of each `?`, in order.
+pub fn fill(template: Str, values: [Text]) -> Text {
+  parts = template.split('?').list()
+  if parts.size != values.size + 1 { panic("there has to be one value for each hole") }
+
+  var filled = Text(parts[0])
+  for at, value in values { filled += value + parts[at + 1] }
+  filled
+}
+
+// Fills the template with itself until it's this many levels deep, and then with `innermost`.
+pub fn nest(template: Str, depth: Size, innermost: Str) -> Text {
+  [before, after] = template.split('?').list() else panic("there has to be one hole")
+  before.repeat(depth) + innermost + after.repeat(depth)
+}
+
 // Reads an object that has a list of rows for each table.
 pub fn parse_rows(source: Str) -> List<Row> {
   doc = json.parse(source)

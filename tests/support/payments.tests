@@ -1,7 +1,7 @@
 // An order that has payments of its own and on its lines, and whose saved lines can be detached.
 import nested { OwnedPolicy, OwnedRelation, Row, Schema, Table }
 
-import ./helpers { parse_rows }
+import ./helpers { fill, parse_rows }
 
 pub fn schema(payments: OwnedPolicy = :refuse) -> Schema {
   lines = OwnedRelation {
@@ -30,8 +30,8 @@ pub fn rows(
   line_11: Str = `{"id": 11, "order_id": 1}`,
   payment_8: Str = `{"id": 8, "line_id": 10}`,
 ) -> List<Row> {
-  parse_rows(`{"orders": [{"id": 1}], "lines": [{"id": 10, "order_id": 1}, ` + line_11 + `]}`)
+  parse_rows(fill(`{"orders": [{"id": 1}], "lines": [{"id": 10, "order_id": 1}, ?]}`, [line_11]))
     + parse_rows(`{"lines": [{"id": 12, "saved_in": 1}, {"id": 13, "saved_in": 1}]}`)
-    + parse_rows(`{"payments": [{"id": 7, "order_id": 1}, ` + payment_8 + `]}`)
+    + parse_rows(fill(`{"payments": [{"id": 7, "order_id": 1}, ?]}`, [payment_8]))
     + parse_rows(`{"payments": [{"id": 9, "line_id": 12}]}`)
 }
