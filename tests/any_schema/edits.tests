@@ -10,53 +10,42 @@ import ./support/worlds { World, one_in, pick, sample_values }
 
 test "an edit leaves what the model says, or is refused for one of its reasons, in any schema" {
   set_time_limit(120s)
-  var saved = 0, refused = Map<Reason, Int>()
-  for seed in 0..u64(4500) {
-    if try_edit(seed) is some(reason) { refused.increment(reason) } else { saved += 1 }
-  }
+  tally = try_edits(:plain, count: 4500)
 
   // The edits have to stay varied enough to reach each rule.
-  expect saved > 2000
+  expect tally.saved > 2000
   for reason in [Reason.read_only, :not_found, :not_owned, :repeated, :cant_remove, :cant_create] {
-    expect (refused.get(reason) else 0) > 20
+    expect tally.refused_as(reason) > 20
   }
 }
 
 // `stet test --for` gives this one other seeds each time.
-test "an edit agrees with the model from any seed" (seed: u64) { _ = try_edit(seed) }
+test "an edit agrees with the model from any seed" (seed: u64) { _ = try_edit(:plain, seed) }
 
 test "an edit with versions leaves what the model says, or is refused where it says" {
   set_time_limit(120s)
-  var saved = 0, refused = Map<Reason, Int>()
-  for seed in 0..u64(4000) {
-    if try_versioned_edit(seed) is some(reason) { refused.increment(reason) } else { saved += 1 }
-  }
-
-  expect saved > 1500
+  tally = try_edits(:versioned, count: 4000)
+  expect tally.saved > 1500
   for reason in [Reason.stale, :needs_version, :read_only, :not_owned, :cant_remove] {
-    expect (refused.get(reason) else 0) > 50
+    expect tally.refused_as(reason) > 50
   }
 }
 
 test "an edit with versions agrees with the model from any seed" (seed: u64) {
-  _ = try_versioned_edit(seed)
+  _ = try_edit(:versioned, seed)
 }
 
 test "an edit with positions leaves what the model says, and its lists load as they were sent" {
   set_time_limit(120s)
-  var saved = 0, refused = Map<Reason, Int>()
-  for seed in 0..u64(4000) {
-    if try_ordered_edit(seed) is some(reason) { refused.increment(reason) } else { saved += 1 }
-  }
-
-  expect saved > 1500
+  tally = try_edits(:ordered, count: 4000)
+  expect tally.saved > 1500
   for reason in [Reason.stale, :needs_version, :read_only, :not_owned, :cant_remove] {
-    expect (refused.get(reason) else 0) > 20
+    expect tally.refused_as(reason) > 20
   }
 }
 
 test "an edit with positions agrees with the model from any seed" (seed: u64) {
-  _ = try_ordered_edit(seed)
+  _ = try_edit(:ordered, seed)
 }
 
 test "of two edits that would change the same version of a parent, the second is refused" {
@@ -162,20 +151,8 @@ test "no series of edits takes a held child out of its parent" {
 
 test "a move is refused just when and where the model says, if many children are held" {
   set_time_limit(120s)
-  var saved = 0, refused = 0
-  for seed in 0..u64(3000) {
-    var rng = random.new(seed)
-    world = World.with_strict_policies(edit rng)
-    var editor = Editor(world, edit rng)
-    draft = editor.root(edit rng)
-    match compare_with_model(world, draft, edit rng) {
-      none => saved += 1
-      some(:cant_remove) => refused += 1
-      some(_) => {}
-    }
-  }
-
-  expect saved > 500 and refused > 500
+  tally = try_edits(:strict, count: 3000)
+  expect tally.saved > 500 and tally.refused_as(:cant_remove) > 500
 }
 
 // So neither a plan nor a refusal can show what anyone else has stored.
@@ -218,29 +195,42 @@ fn answer(submission: Submission, rows: [Row]) -> List<Text> {
   writes.map(write => "{write}")
 }
 
+// The kind of world that an edit is tried in.
+type Setting = plain | versioned | ordered | strict
+
+data Tally { saved: Int = 0, refused: Map<Reason, Int> = Map() }
+
+fn Tally.refused_as(self, reason: Reason) -> Int { @refused.get(reason) else 0 }
+
+fn try_edits(setting: Setting, count: u64) -> Tally {
+  var tally = Tally {}
+  for seed in 0..count {
+    match try_edit(setting, seed) {
+      some(reason) => tally.refused.increment(reason)
+      none => tally.saved += 1
+    }
+  }
+
+  tally
+}
+
 // Returns why the edit was refused, if it was.
-fn try_edit(seed: u64) -> Reason? {
+fn try_edit(setting: Setting, seed: u64) -> Reason? {
   var rng = random.new(seed)
-  world = World(edit rng)
-  var editor = Editor(world, edit rng)
-  draft = editor.root(edit rng)
-  compare_with_model(world, draft, edit rng)
-}
+  var world = match setting {
+    :plain => World(edit rng)
+    :versioned => World.with_versions(edit rng)
+    :ordered => if one_in(edit rng, 2) { World.with_versions(edit rng) } else { World(edit rng) }
+    :strict => World.with_strict_policies(edit rng)
+  }
 
-fn try_versioned_edit(seed: u64) -> Reason? {
-  var rng = random.new(seed)
-  world = World.with_versions(edit rng)
+  if setting == :ordered { world.add_positions(edit rng) }
   var editor = Editor(world, edit rng)
-  draft = editor.small_or_large_edit(edit rng)
-  compare_with_model(world, draft, edit rng)
-}
+  draft = match setting {
+    :plain | :strict => editor.root(edit rng)
+    :versioned | :ordered => editor.small_or_large_edit(edit rng)
+  }
 
-fn try_ordered_edit(seed: u64) -> Reason? {
-  var rng = random.new(seed)
-  var world = if one_in(edit rng, 2) { World.with_versions(edit rng) } else { World(edit rng) }
-  world.add_positions(edit rng)
-  var editor = Editor(world, edit rng)
-  draft = editor.small_or_large_edit(edit rng)
   compare_with_model(world, draft, edit rng)
 }
 
