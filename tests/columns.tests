@@ -5,10 +5,10 @@ import nested { BadRows, Cell, Refused, Row, Schema, Submission, Table }
 import ./support/helpers { fill, parse_rows, plan_new, plan_stored }
 
 const orders =
-  `{"orders": [{"id": 1, "note": "hi", "tip": 1.50, "version": 3, "is_paid": false}, {"id": 2}]}`
+  `{"orders": [{"id": 1, "note": "hi", "tip": 1.50, "number": 3, "is_paid": false}, {"id": 2}]}`
 
 fn schema() -> Schema {
-  Schema("orders", [Table { name: "orders", columns: ["note", "tip"], read_only: ["version"] }])
+  Schema("orders", [Table { name: "orders", columns: ["note", "tip"], read_only: ["number"] }])
 }
 
 fn save(body: Str, rows: Str = orders) -> List<Text> {
@@ -16,13 +16,13 @@ fn save(body: Str, rows: Str = orders) -> List<Text> {
 }
 
 test "only the columns that differ are written" {
-  expect save(each(`{}`, `{"id": 1, "note": "hi", "tip": 1.5, "version": 3}`)) == []
+  expect save(each(`{}`, `{"id": 1, "note": "hi", "tip": 1.5, "number": 3}`)) == []
   expect save(`{"note": "bye", "tip": 1.5}`) == [`update orders 1 (note="bye")`]
   expect save(`{"note": null}`) == ["update orders 1 (note=null)"]
 }
 
 test "a new parent is inserted" {
-  expect plan_new(schema(), [], `{"id": null, "tip": 2, "version": null}`)
+  expect plan_new(schema(), [], `{"id": null, "tip": 2, "number": null}`)
     == ["insert orders $0 (tip=2)"]
 }
 
@@ -35,9 +35,9 @@ test "the body can't choose which parent is edited" {
 }
 
 test "a read-only column can't be changed" {
-  expect save(`{"version": 2}`) fails Refused { path: "version", reason: :read_only }
-  expect plan_new(schema(), [], `{"version": 2}`) fails Refused {
-    path: "version",
+  expect save(`{"number": 2}`) fails Refused { path: "number", reason: :read_only }
+  expect plan_new(schema(), [], `{"number": 2}`) fails Refused {
+    path: "number",
     reason: :read_only,
   }
 }

@@ -12,10 +12,16 @@ const lines = OwnedRelation {
   position_column: "position",
 }
 
-// An order owns three lists of lines, of which `held` has no position column. A line owns options.
+// An order owns three lists of lines, of which `spare` has no position column. A line owns options.
 fn schema(first_list: OwnedRelation = lines, line_version: Text? = none) -> Schema {
   saved = OwnedRelation { ..lines, field: "saved", parent_column: "saved_in", omitted: :detach }
-  held = OwnedRelation { ..lines, field: "held", parent_column: "held_in", position_column: none }
+  spare = OwnedRelation {
+    ..lines,
+    field: "spare",
+    parent_column: "spare_in",
+    position_column: none,
+  }
+
   options = OwnedRelation {
     field: "options",
     table: "options",
@@ -25,7 +31,7 @@ fn schema(first_list: OwnedRelation = lines, line_version: Text? = none) -> Sche
   }
 
   Schema("orders", [
-    Table { name: "orders", version_column: "version", owns: [first_list, saved, held] },
+    Table { name: "orders", version_column: "version", owns: [first_list, saved, spare] },
     Table {
       name: "lines",
       columns: ["quantity"],
@@ -99,8 +105,8 @@ test "a child that moves in is numbered, and the list that it leaves isn't if it
 }
 
 test "a child that moves to a list with no position column keeps its position" {
-  expect save(`{"version": 3, "held": [{"id": 12}]}`)
-    == ["update lines 12 (held_in=1, order_id=null)", order_update]
+  expect save(`{"version": 3, "spare": [{"id": 12}]}`)
+    == ["update lines 12 (spare_in=1, order_id=null)", order_update]
 }
 
 test "a new parent's lists are numbered" {
@@ -127,8 +133,8 @@ test "a client can't set a position" {
   expect refusal(
     () => save(`{"version": 3, "lines": [{"id": 11, "position": 3}, {"id": 10}, {"id": 12}]}`)
   ) == "lines[0].position can't be changed"
-  expect refusal(() => save(`{"version": 3, "held": [{"id": 12, "position": 1}]}`))
-    == "held[0].position can't be changed"
+  expect refusal(() => save(`{"version": 3, "spare": [{"id": 12, "position": 1}]}`))
+    == "spare[0].position can't be changed"
   expect refusal(
     () => save(`{"version": 3, "lines": [{"id": 10, "options": [{"id": 101, "rank": 1}]}]}`)
   ) == "lines[0].options[0].rank isn't a known field"
@@ -210,8 +216,8 @@ test "a list loads by its positions before its keys" {
 test "an edit that changes anything else numbers each list that it sends" {
   change = each(
     `"saved": []`,
-    `"held": [{}]`,
-    `"held": [{"id": 13}]`,
+    `"spare": [{}]`,
+    `"spare": [{"id": 13}]`,
     `"saved": [{"id": 13, "quantity": 2}]`,
   )
   body = fill(`{"version": 3, "lines": ?, ?}`, [lines_as_loaded, change])

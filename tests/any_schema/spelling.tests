@@ -35,7 +35,7 @@ test "a respelled column fails if the schema has any use for it, and is otherwis
   }
 
   // Each kind of column has to come up.
-  expect failed.has_all(Set.of(["id", "note", "version", "revision", "rank", "slot"]))
+  expect failed.has_all(Set.of(["id", "note", "created", "revision", "rank", "slot"]))
   expect failed.has_all(Set.of(["parts_of_orders", "labels_id", "parent_id", "shared_id"]))
   expect ignored == Set.of(["undeclared", "rank", "slot"])
 }

@@ -87,7 +87,7 @@ fn Editor.fill_columns(self, edit rng: Rng, edit draft: Draft) {
   for column in @world.schema.tables[draft.id.table].read_only {
     draft.values[column] = match rng.below(60) {
       0 => pick(edit rng, stored_keys).value()
-      1..=4 if column != "version" => Value.null
+      1..=4 if column != "created" => Value.null
       5..=30 => @world.stored.get(draft.id, column)
       else => continue
     }

@@ -57,7 +57,7 @@ pub fn World.new(edit rng: Rng) -> World {
   world
 }
 
-// Most of its tables have a version column. Their `version` is still a plain read-only one.
+// Most of its tables have a version column.
 pub fn World.with_versions(edit rng: Rng) -> World {
   var world = World(edit rng)
   var tables = world.schema.tables.values()
@@ -121,7 +121,7 @@ fn World.add_record(edit self, edit rng: Rng, id: RowId) {
   }
 
   @stored.records[id] = Map()
-  for column in ["size", "note", "version", "undeclared"] {
+  for column in ["size", "note", "created", "undeclared"] {
     @stored.set(id, column, pick(edit rng, sample_values))
   }
 
@@ -159,7 +159,7 @@ fn random_table(edit rng: Rng, name: Str, owned: [Text], shared: [Text]) -> Tabl
     name,
     key_column: if one_in(edit rng, 2) { "id" } else { "code" },
     columns: ["size", "note", "wanted_key"],
-    read_only: ["version"],
+    read_only: ["created"],
   }
 
   for field in ["parts", "extras"] {
