@@ -60,6 +60,18 @@ test "a held child's move is refused before what a list omits" {
   expect save(body) fails Refused { path: "saved[0]", reason: :cant_remove }
 }
 
+test "of two refused moves, the first is reported" {
+  expect save(`{"saved": [{"id": 13, "payments": [{"id": 7}]}, {"id": 10}]}`) fails Refused {
+    path: "saved[0].payments[0]",
+    reason: :cant_remove,
+  }
+
+  expect save(`{"saved": [{"id": 10}, {"id": 13, "payments": [{"id": 7}]}]}`) fails Refused {
+    path: "saved[0]",
+    reason: :cant_remove,
+  }
+}
+
 // Each folder owns `folders`, `loose` ones and `locked` ones. Folder 1 has 2, which has 3, which
 // has 4 locked in it. Folder 1 also has 5 as a loose one, and is itself a loose one of folder 9.
 fn refile(body: Str) -> List<Text> {

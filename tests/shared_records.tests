@@ -5,7 +5,7 @@ import nested {
   Submission, Table,
 }
 
-import ./support/helpers { parse_rows, plan_new, plan_stored }
+import ./support/helpers { parse_rows, plan_new, plan_stored, refusal }
 
 fn tags_via(table: Str, parent_column: Str, omitted: SharedPolicy) -> SharedRelation {
   join = Join { table, parent_column, shared_column: "tag_id" }
@@ -136,4 +136,19 @@ test "a stored link needs both of its keys" {
 test "a stored pointer that isn't a key can't be cleared against its policy" {
   post = parse_rows(`{"posts": [{"id": 1, "author_id": 9223372036854775808}]}`)
   expect plan_stored(blog(:refuse), post, `{"author": null}`) fails BadRows.no_key(_, "author_id")
+}
+
+test "a parent may link itself, but can't change another row of its own table" {
+  manager = SharedRelation {
+    field: "manager",
+    table: "employees",
+    via: :column("manager_id"),
+    omitted: :unlink,
+  }
+
+  schema = Schema("employees", [Table { name: "employees", columns: ["name"], shares: [manager] }])
+  staff = parse_rows(`{"employees": [{"id": 1, "name": "Ann"}, {"id": 2, "name": "Bo"}]}`)
+  expect plan_stored(schema, staff, `{"manager": 1}`) == ["update employees 1 (manager_id=1)"]
+  expect refusal(() => plan_stored(schema, staff, `{"manager": {"id": 2, "name": "Cy"}}`))
+    == "manager.name can't be changed"
 }
