@@ -2,6 +2,7 @@
 part proofs/renumbering
 
 import ./rules { is_among }
+import ./saves { are_plain_saves, has_no_version }
 import ./schema { Schema }
 import ./stored { Stored }
 import ./submission { Entry, Submission }

@@ -50,14 +50,6 @@ spec fn is_made_of(writes: [Write], removed: Removals, saved: [Write], linked: L
     and linked.are_among(writes)
 }
 
-spec fn only_saves(submission: Submission, writes: [Write]) -> Bool {
-  every write in writes {
-    write is :insert(_)
-      or write is :update(_) and write.stored_row() is some(id) and submission.paths.has(id)
-      or rules.only_sets_version(submission.schema, write)
-  }
-}
-
 proof fn removals_carry_over(
   submission: Submission,
   rows: [Row],
@@ -95,14 +87,6 @@ proof fn links_carry_over(
   require is_made_of(planned, removed, saved, linked), only_saves(submission, saved)
   require every write in removed.early + removed.late { write.stored_row() is not none }
   claim linked.are_all_of(planned)
-}
-
-// Whether the indexes were made for this submission, from the same rows, and it mentions no others.
-spec fn are_for(submission: Submission, stored: Stored, family: Family) -> Bool {
-  identical(stored.schema, submission.schema)
-    and family.root == submission.root
-    and family.matches(submission.schema, stored.rows)
-    and every id, _ in submission.paths { family.has(id) }
 }
 
 proof fn saves_carry_over(
@@ -216,17 +200,5 @@ proof fn order_carries_over(
     }
   } by {
     cases at >= late_start
-  }
-}
-
-// A client's cells never include the version, and nor does a move's.
-proof fn version_is_not_submitted(submission: Submission, rows: [Row], entry: Entry) {
-  require is_among(submission.entries, entry)
-  claim if rules.version_of(submission.schema, entry.table) is some(column) {
-    every cell: Cell { not rules.is_change(submission, rows, entry, column, cell) }
-  }
-
-  prove if rules.version_of(submission.schema, entry.table) is some(column) {
-    entry.cell(column) is none
   }
 }

@@ -73,28 +73,3 @@ proof fn child_is_numbered(
   prove rules.version_of(submission.schema, entry.table) != column
   cell_is_saved(submission, rows, writes, entry, column, cell)
 }
-
-proof fn cell_is_saved(
-  submission: Submission,
-  rows: [Row],
-  writes: [Write],
-  entry: Entry,
-  column: Text,
-  cell: Cell,
-) {
-  require rules.only_saves_what_is_asked(submission, rows, writes),
-    rules.saves_all_that_is_asked(submission, rows, writes)
-  require is_among(submission.entries, entry), entry.cell(column) == cell
-  require rules.version_of(submission.schema, entry.table) != column
-  claim rules.ends_with(submission.schema, rows, writes, row_of(entry), column, cell)
-
-  if entry.identity is :stored(key) {
-    id = RowId { table: entry.table, key }
-    prove every write in writes {
-      if rules.sets(write, id, column) { rules.is_save_of(submission, rows, entry, write) }
-    }
-
-    prove rules.holds(submission.schema, rows, id, column, cell)
-      or rules.is_change(submission, rows, entry, column, cell)
-  }
-}

@@ -1,20 +1,6 @@
 // Shows that an edit is only taken for the stored state if it is.
 part of positions
 
-// Whether the writes are just the entries' saves, before any stored version is raised.
-pub spec fn are_plain_saves(submission: Submission, rows: [Row], writes: [Write]) -> Bool {
-  rules.saves_all_that_is_asked(submission, rows, writes) and every write in writes {
-    has_no_version(submission.schema, write)
-      and any entry in submission.entries { rules.is_save_of(submission, rows, entry, write) }
-  }
-}
-
-pub spec fn has_no_version(schema: Schema, write: Write) -> Bool {
-  if write is :update(row) and rules.version_of(schema, row.table) is some(column) {
-    not row.cells.has(column)
-  }
-}
-
 spec fn is_renumbering(schema: Schema, write: Write) -> Bool {
   opaque
   write is :update(row)

@@ -9,33 +9,6 @@ spec fn have_right_versions(submission: Submission, rows: [Row], writes: [Write]
     and if submission.schema.has_versions() { only_touches_own_rows(submission, rows, writes) }
 }
 
-spec fn are_saves(submission: Submission, rows: [Row], writes: [Write]) -> Bool {
-  every write in writes {
-    any entry in submission.entries { rules.is_save_of(submission, rows, entry, write) }
-  }
-}
-
-// What holds of the inserts and updates, both before their versions are added and after.
-spec fn are_right_saves(
-  submission: Submission,
-  rows: [Row],
-  family: Family,
-  saved: [Write],
-) -> Bool {
-  (every write in saved {
-    rules.only_sets_version(submission.schema, write)
-      or any entry in submission.entries { rules.is_save_of(submission, rows, entry, write) }
-  })
-    and (every write in saved {
-      write.uses_key_column(submission.schema)
-        and if write.stored_row() is some(id) { family.has(id) }
-    })
-    and rules.saves_all_that_is_asked(submission, rows, saved)
-    and only_saves(submission, saved)
-    and has_keys_in_time(saved)
-    and insert_count(saved) == count_new(submission.entries)
-}
-
 proof fn no_versions_are_due(submission: Submission, rows: [Row], writes: [Write]) {
   require not submission.schema.has_versions()
   claim have_right_versions(submission, rows, writes)

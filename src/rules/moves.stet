@@ -56,17 +56,6 @@ pub spec fn keeps_children_held(
 // The rows as they are once the writes have run.
 pub spec data Outcome { schema: Schema, rows: List<Row>, root: RowId?, writes: List<Write> }
 
-// A row that's stored or new.
-pub data AnyRow { table: Text, identity: Identity }
-
-pub spec fn row_of(entry: Entry) -> AnyRow {
-  AnyRow { table: entry.table, identity: entry.identity }
-}
-
-pub spec fn stored_row(id: RowId) -> AnyRow {
-  AnyRow { table: id.table, identity: :stored(id.key) }
-}
-
 // Whether it's under `:refuse` or `:keep`, and no row between it and the root is under `:detach`.
 pub spec fn is_held(outcome: Outcome, id: RowId) -> Bool {
   opaque

@@ -41,37 +41,6 @@ pub spec fn loads_after_previous(schema: Schema, rows: [Row], entry: Entry) -> B
   }
 }
 
-// Whether the row's column holds this value after the writes, whichever order they're run in.
-pub spec fn ends_with(
-  schema: Schema,
-  rows: [Row],
-  writes: [Write],
-  target: AnyRow,
-  column: Text,
-  cell: Cell,
-) -> Bool {
-  opaque
-  match target.identity {
-    :new(placeholder) => any write in writes {
-      write is :insert(row)
-        and row.placeholder == placeholder
-        and row.table == target.table
-        and row.cells.get(column) == cell
-    }
-    :stored(key) => {
-      id = RowId { table: target.table, key }
-      (holds(schema, rows, id, column, cell) or any write in writes { sets(write, id, column) })
-        and every write in writes {
-          if sets(write, id, column) { write is :update(row) and row.cells.get(column) == cell }
-        }
-    }
-  }
-}
-
-pub spec fn sets(write: Write, id: RowId, column: Text) -> Bool {
-  write is :update(row) and write.stored_row() == id and row.cells.has(column)
-}
-
 // Whether each list that has a position column loads in the order that it was submitted in. Either
 // its children end up with their numbers, or that's the stored order and nothing is written.
 pub spec fn loads_as_submitted(submission: Submission, rows: [Row], writes: [Write]) -> Bool {

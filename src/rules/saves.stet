@@ -1,4 +1,4 @@
-// Which inserts and updates the submitted rows need.
+// Which inserts and updates the submitted rows need, and what a row holds once they've run.
 part of rules
 
 // Whether the stored row has this cell already.
@@ -104,4 +104,46 @@ pub spec fn has_stored_columns(submission: Submission, rows: [Row]) -> Bool {
       and holds_all(submission.schema, rows, entry.table, entry.identity, entry.echoes)
       and loads_after_previous(submission.schema, rows, entry)
   }
+}
+
+// A row that's stored or new.
+pub data AnyRow { table: Text, identity: Identity }
+
+pub spec fn row_of(entry: Entry) -> AnyRow {
+  AnyRow { table: entry.table, identity: entry.identity }
+}
+
+pub spec fn stored_row(id: RowId) -> AnyRow {
+  AnyRow { table: id.table, identity: :stored(id.key) }
+}
+
+// Whether the row's column holds this value after the writes, whichever order they're run in.
+pub spec fn ends_with(
+  schema: Schema,
+  rows: [Row],
+  writes: [Write],
+  target: AnyRow,
+  column: Text,
+  cell: Cell,
+) -> Bool {
+  opaque
+  match target.identity {
+    :new(placeholder) => any write in writes {
+      write is :insert(row)
+        and row.placeholder == placeholder
+        and row.table == target.table
+        and row.cells.get(column) == cell
+    }
+    :stored(key) => {
+      id = RowId { table: target.table, key }
+      (holds(schema, rows, id, column, cell) or any write in writes { sets(write, id, column) })
+        and every write in writes {
+          if sets(write, id, column) { write is :update(row) and row.cells.get(column) == cell }
+        }
+    }
+  }
+}
+
+pub spec fn sets(write: Write, id: RowId, column: Text) -> Bool {
+  write is :update(row) and write.stored_row() == id and row.cells.has(column)
 }
