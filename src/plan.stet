@@ -11,7 +11,7 @@ import ./positions
 import ./refusals { Refused }
 import ./removals { Removals }
 import ./rules { AnyRow, Outcome, is_among, is_anchored, is_under, row_of, stored_row }
-import ./saves { are_for, are_right_saves, are_saves, cell_is_saved, only_saves }
+import ./saves { are_for, cell_is_saved, each_saves_an_entry, have_no_removals_or_links }
 import ./schema { Schema, is_shared }
 import ./spelling
 import ./stored { Stored }
@@ -243,8 +243,8 @@ fn add_versions(
   proved require removed.are_right(submission, family),
     removed.have_children_first(submission, family)
   proved require every write in removed.late { write is :delete(_) }
-  proved require are_saves(submission, rows, saved),
-    are_right_saves(submission, rows, family, saved)
+  proved require each_saves_an_entry(submission, rows, saved),
+    saves.are_right(submission, rows, family, saved)
   claim if succeeds {
     have_right_versions(submission, rows, layout(removed, saved, linked))
   }
@@ -255,7 +255,7 @@ fn add_versions(
 
   claim if succeeds {
     identical(removed.deleted, old removed.deleted)
-      and are_right_saves(submission, rows, family, saved)
+      and saves.are_right(submission, rows, family, saved)
   }
 
   claim if are_empty(old removed, old saved, linked) {

@@ -2,7 +2,7 @@
 part proofs/renumbering
 
 import ./rules { is_among }
-import ./saves { are_plain_saves, has_no_version }
+import ./saves { has_no_version }
 import ./schema { Schema }
 import ./stored { Stored }
 import ./submission { Entry, Submission }
@@ -14,7 +14,7 @@ pub fn only_renumber(saved: [Write], submission: Submission, stored: Stored) -> 
   spec rows = stored.rows
 
   proved require identical(stored.schema, submission.schema),
-    are_plain_saves(submission, rows, saved)
+    saves.are_before_versions(submission, rows, saved)
   claim result == (not saved.is_empty() and rules.has_stored_columns(submission, rows))
 
   proof saves_show_renumbering(submission, rows, saved)

@@ -23,7 +23,7 @@ pub fn plan(submission: Submission, stored: Stored, family: Family) -> List<Writ
   }
 
   claim if rules.has_stored_columns(submission, stored.rows) { succeeds }
-  claim if succeeds { only_saves(submission, result) }
+  claim if succeeds { have_no_removals_or_links(submission, result) }
   claim if succeeds {
     every write in result { has_no_version(submission.schema, write) }
   }

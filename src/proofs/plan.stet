@@ -59,7 +59,7 @@ proof fn removals_carry_over(
   linked: Links,
   planned: [Write],
 ) {
-  require is_made_of(planned, removed, saved, linked), only_saves(submission, saved)
+  require is_made_of(planned, removed, saved, linked), have_no_removals_or_links(submission, saved)
   require family.matches(submission.schema, rows), removed.are_right(submission, family)
   require every id, _ in submission.paths { family.has(id) }
   claim every id: RowId { deletes(planned, id) == removed.deleted.has(id) }
@@ -84,7 +84,7 @@ proof fn links_carry_over(
   linked: Links,
   planned: [Write],
 ) {
-  require is_made_of(planned, removed, saved, linked), only_saves(submission, saved)
+  require is_made_of(planned, removed, saved, linked), have_no_removals_or_links(submission, saved)
   require every write in removed.early + removed.late { write.stored_row() is not none }
   claim linked.are_all_of(planned)
 }
@@ -174,7 +174,8 @@ proof fn order_carries_over(
   linked: Links,
   planned: [Write],
 ) {
-  require identical(planned, layout(removed, saved, linked)), only_saves(submission, saved)
+  require identical(planned, layout(removed, saved, linked)),
+    have_no_removals_or_links(submission, saved)
   require family.matches(submission.schema, rows), moves_children(submission, family, saved)
   require removed.have_children_first(submission, family)
   require every write in removed.early + removed.late {

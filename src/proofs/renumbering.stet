@@ -8,7 +8,7 @@ spec fn is_renumbering(schema: Schema, write: Write) -> Bool {
 }
 
 proof fn saves_show_renumbering(submission: Submission, rows: [Row], saved: [Write]) {
-  require are_plain_saves(submission, rows, saved)
+  require saves.are_before_versions(submission, rows, saved)
   claim (every write in saved { is_renumbering(submission.schema, write) })
     == every entry in submission.entries { rules.is_at_most_renumbered(submission, rows, entry) }
 

@@ -1,13 +1,15 @@
 // What holds of the inserts and updates.
 part of saves
 
-pub spec fn are_saves(submission: Submission, rows: [Row], writes: [Write]) -> Bool {
+// Whether each write is the insert or update of an entry. Some entries may have none.
+pub spec fn each_saves_an_entry(submission: Submission, rows: [Row], writes: [Write]) -> Bool {
   every write in writes {
     any entry in submission.entries { rules.is_save_of(submission, rows, entry, write) }
   }
 }
 
-pub spec fn only_saves(submission: Submission, writes: [Write]) -> Bool {
+// Whether each write inserts a row, updates one that's named, or only raises a version.
+pub spec fn have_no_removals_or_links(submission: Submission, writes: [Write]) -> Bool {
   every write in writes {
     write is :insert(_)
       or write is :update(_) and write.stored_row() is some(id) and submission.paths.has(id)
@@ -15,8 +17,8 @@ pub spec fn only_saves(submission: Submission, writes: [Write]) -> Bool {
   }
 }
 
-// Whether the writes are just the entries' saves, before any stored version is raised.
-pub spec fn are_plain_saves(submission: Submission, rows: [Row], writes: [Write]) -> Bool {
+// Whether they're all of the entries' saves and no other writes, with no stored version raised yet.
+pub spec fn are_before_versions(submission: Submission, rows: [Row], writes: [Write]) -> Bool {
   rules.saves_all_that_is_asked(submission, rows, writes) and every write in writes {
     has_no_version(submission.schema, write)
       and any entry in submission.entries { rules.is_save_of(submission, rows, entry, write) }
@@ -29,13 +31,8 @@ pub spec fn has_no_version(schema: Schema, write: Write) -> Bool {
   }
 }
 
-// What holds of the inserts and updates, both before their versions are added and after.
-pub spec fn are_right_saves(
-  submission: Submission,
-  rows: [Row],
-  family: Family,
-  saved: [Write],
-) -> Bool {
+// All that a plan needs of its inserts and updates. It still holds once their versions are raised.
+pub spec fn are_right(submission: Submission, rows: [Row], family: Family, saved: [Write]) -> Bool {
   (every write in saved {
     rules.only_sets_version(submission.schema, write)
       or any entry in submission.entries { rules.is_save_of(submission, rows, entry, write) }
@@ -45,7 +42,7 @@ pub spec fn are_right_saves(
         and if write.stored_row() is some(id) { family.has(id) }
     })
     and rules.saves_all_that_is_asked(submission, rows, saved)
-    and only_saves(submission, saved)
+    and have_no_removals_or_links(submission, saved)
     and has_keys_in_time(saved)
     and insert_count(saved) == count_new(submission.entries)
 }

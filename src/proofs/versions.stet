@@ -119,11 +119,11 @@ proof fn saves_stay_right(
   now: [Write],
   added: [Write],
 ) {
-  require are_right_saves(submission, rows, family, was), are_saves(submission, rows, was)
+  require saves.are_right(submission, rows, family, was), each_saves_an_entry(submission, rows, was)
   require are_raised(submission.schema, rows, was, now),
     raise_the_rest(submission.schema, rows, changes, added)
   require every id in changes.rows { family.has(id) }
-  claim are_right_saves(submission, rows, family, now + added)
+  claim saves.are_right(submission, rows, family, now + added)
 
   raised_keys_stay_in_time(submission.schema, rows, was, now, added)
   prove every at, write in was {
@@ -136,9 +136,9 @@ proof fn saves_stay_right(
     save_stays_right(submission, rows, entry, write, now[at])
   }
 
-  prove are_saves(submission, rows, now)
+  prove each_saves_an_entry(submission, rows, now)
   prove rules.saves_all_that_is_asked(submission, rows, now)
-  prove only_saves(submission, now)
+  prove have_no_removals_or_links(submission, now)
 }
 
 proof fn save_points_at_mentioned(
@@ -174,7 +174,8 @@ proof fn only_family_is_touched(
   linked: Links,
 ) {
   require removed.are_right(submission, family), linked.are_right(submission, rows, removed.deleted)
-  require are_saves(submission, rows, saved), every id, _ in submission.paths { family.has(id) }
+  require each_saves_an_entry(submission, rows, saved),
+    every id, _ in submission.paths { family.has(id) }
   claim every id: RowId {
     if is_touched_by(submission.schema, removed, saved, linked, id) { family.has(id) }
   }
@@ -231,7 +232,7 @@ proof fn changes_are_found(
 ) {
   spec schema = submission.schema
 
-  require is_made_of(writes, removed, saved, linked), are_saves(submission, rows, saved)
+  require is_made_of(writes, removed, saved, linked), each_saves_an_entry(submission, rows, saved)
   require removed.are_right(submission, family), linked.are_right(submission, rows, removed.deleted)
   require every id: RowId {
     family.has(id) == belongs_to(schema, rows, id, submission.root)
