@@ -7,20 +7,19 @@ import ./family {
 }
 import ./held
 import ./links { Links }
+import ./ordering { are_empty, is_made_of, layout, layout_has_its_parts, need_only }
 import ./positions
 import ./refusals { Refused }
 import ./removals { Removals }
-import ./rules { AnyRow, Outcome, is_among, is_anchored, is_under, row_of, stored_row }
+import ./rules { Outcome, is_among, is_anchored, is_under, row_of, stored_row }
 import ./saves { are_for, cell_is_saved, each_saves_an_entry, have_no_removals_or_links }
 import ./schema { Schema, is_shared }
 import ./spelling
 import ./stored { Stored }
-import ./submission { Entry, Identity, Position, Submission, count_new, is_detachable }
+import ./submission { Entry, Position, Submission, is_detachable }
 import ./values { BadRows, Row, RowId }
 import ./versions { are_raised, has_versions_for, is_raised, raise_the_rest }
-import ./writes {
-  Cell, Insert, Update, Write, deletes, has_keys_in_time, can_resolve, insert_count, updates,
-}
+import ./writes { Cell, Update, Write, deletes, has_keys_in_time, insert_count, updates }
 
 pub fn plan(submission: Submission, rows: [Row]) -> List<Write> fails Refused | BadRows {
   // An edit is only accepted if each row that it mentions belongs to the submitted parent.
@@ -181,10 +180,10 @@ pub fn plan(submission: Submission, rows: [Row]) -> List<Write> fails Refused | 
   }
 
   add_versions(edit removed, edit saved, linked, submission, stored, family)
-  proof parts_can_be_ordered(submission, rows, family, removed, saved, linked)
+  proof ordering.parts_can_be_ordered(submission, rows, family, removed, saved, linked)
   spec the_removals = removed
   spec the_saves = saved
-  planned = in_order(removed, saved, linked)
+  planned = ordering.in_order(removed, saved, linked)
   proof removals_carry_over(submission, rows, family, the_removals, the_saves, linked, planned)
   proof saves_carry_over(submission, rows, the_removals, the_saves, linked, planned)
   proof rules.saved_cells_are_safe(submission, rows, planned)
@@ -192,8 +191,10 @@ pub fn plan(submission: Submission, rows: [Row]) -> List<Write> fails Refused | 
   proof omitted_children_leave(submission, rows, planned)
   proof children_stay_protected(submission, rows, family, planned)
   proof children_stay_held(submission, rows, family, carriers, planned)
-  proof moved_children_leave(submission, rows, family, the_saves)
-  proof order_carries_over(submission, rows, family, the_removals, the_saves, linked, planned)
+  proof ordering.moved_children_leave(submission, rows, family, the_saves)
+  proof ordering.order_carries_over(
+    submission, rows, family, the_removals, the_saves, linked, planned,
+  )
   proof links_carry_over(submission, the_removals, the_saves, linked, planned)
   proof links.follow_the_rules(submission, rows, the_removals.deleted, linked, planned)
   proof parents_version_is_used_up(submission, rows, planned)
@@ -296,18 +297,6 @@ fn add_versions(
     added,
   )
   saved += added
-}
-
-fn in_order(take removed: Removals, take saved: List<Write>, linked: Links) -> List<Write> {
-  claim is_made_of(result, removed, saved, linked)
-  claim identical(result, layout(removed, saved, linked))
-
-  claim if can_be_ordered(removed, saved, linked) { has_keys_in_time(result) }
-
-  before = linked.removed.map(link => Write.unlink(link)) + removed.early
-  after = linked.added.map(link => Write.link(link)) + removed.late
-  proof keys_stay_in_time(before, saved, after)
-  before + saved + after
 }
 
 fn check_ownership(submission: Submission, family: Family) {

@@ -290,10 +290,6 @@ proof fn layout_adds_versions(
   )
 }
 
-proof fn layout_has_its_parts(removed: Removals, saved: [Write], linked: Links) {
-  claim is_made_of(layout(removed, saved, linked), removed, saved, linked)
-}
-
 proof fn raising_touches_the_same(schema: Schema, rows: [Row], was: Write, now: Write) {
   require is_raised(schema, rows, was, now), not rules.only_sets_version(schema, was)
   claim are_alike(schema, was, now)
@@ -404,8 +400,4 @@ spec fn only_touches_own_rows(submission: Submission, rows: [Row], writes: [Writ
       belongs_to(submission.schema, rows, id, submission.root)
     }
   }
-}
-
-spec fn are_empty(removed: Removals, saved: [Write], linked: Links) -> Bool {
-  removed.early.is_empty() and removed.late.is_empty() and saved.is_empty() and linked.is_empty()
 }
