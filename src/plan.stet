@@ -1,25 +1,22 @@
 // Compares a submission with the stored rows, and puts the writes in order.
-part proofs/held, proofs/moves, proofs/plan, proofs/positions, proofs/versions
+part proofs/held, proofs/moves, proofs/plan, proofs/positions
 
-import ./changes { Changes, gives_child_to, has_write_of, is_touched_by, is_written }
-import ./family {
-  Family, Levels, Owner, belongs_to, belongs_to_itself, has_all_that_belongs, is_owned_by,
-}
+import ./family { Family, Levels, Owner, belongs_to, has_all_that_belongs, is_owned_by }
 import ./held
 import ./links { Links }
-import ./ordering { are_empty, is_made_of, layout, layout_has_its_parts, need_only }
+import ./ordering { are_empty, is_made_of }
 import ./positions
 import ./refusals { Refused }
 import ./removals { Removals }
 import ./rules { Outcome, is_among, is_anchored, is_under, row_of, stored_row }
-import ./saves { are_for, cell_is_saved, each_saves_an_entry, have_no_removals_or_links }
-import ./schema { Schema, is_shared }
+import ./saves { cell_is_saved, have_no_removals_or_links }
+import ./schema { is_shared }
 import ./spelling
 import ./stored { Stored }
 import ./submission { Entry, Position, Submission, is_detachable }
 import ./values { BadRows, Row, RowId }
-import ./versions { are_raised, has_versions_for, is_raised, raise_the_rest }
-import ./writes { Cell, Update, Write, deletes, has_keys_in_time, insert_count, updates }
+import ./versions { have_right_versions }
+import ./writes { Cell, Update, Write, deletes, has_keys_in_time }
 
 pub fn plan(submission: Submission, rows: [Row]) -> List<Write> fails Refused | BadRows {
   // An edit is only accepted if each row that it mentions belongs to the submitted parent.
@@ -179,7 +176,7 @@ pub fn plan(submission: Submission, rows: [Row]) -> List<Write> fails Refused | 
     return []
   }
 
-  add_versions(edit removed, edit saved, linked, submission, stored, family)
+  versions.raise_changed(edit removed, edit saved, linked, submission, stored, family)
   proof ordering.parts_can_be_ordered(submission, rows, family, removed, saved, linked)
   spec the_removals = removed
   spec the_saves = saved
@@ -197,7 +194,7 @@ pub fn plan(submission: Submission, rows: [Row]) -> List<Write> fails Refused | 
   )
   proof links_carry_over(submission, the_removals, the_saves, linked, planned)
   proof links.follow_the_rules(submission, rows, the_removals.deleted, linked, planned)
-  proof parents_version_is_used_up(submission, rows, planned)
+  proof versions.parents_version_is_used_up(submission, rows, planned)
   planned
 }
 
@@ -221,82 +218,7 @@ pub proof fn only_one_edit_is_saved(
     not (plan(second, after) returns _)
   }
 
-  used_version_is_stale(first, second, before, after)
-}
-
-// Raises the version of each row that changes, in its own update if it has one.
-fn add_versions(
-  edit removed: Removals,
-  edit saved: List<Write>,
-  linked: Links,
-  submission: Submission,
-  stored: Stored,
-  family: Family,
-) fails Refused | BadRows {
-  spec rows = stored.rows
-
-  proved require are_for(submission, stored, family),
-    linked.are_right(submission, rows, removed.deleted)
-  proved require every id: RowId {
-    family.has(id) == belongs_to(submission.schema, rows, id, submission.root)
-  }
-
-  proved require removed.are_right(submission, family),
-    removed.have_children_first(submission, family)
-  proved require every write in removed.late { write is :delete(_) }
-  proved require each_saves_an_entry(submission, rows, saved),
-    saves.are_right(submission, rows, family, saved)
-  claim if succeeds {
-    have_right_versions(submission, rows, layout(removed, saved, linked))
-  }
-
-  claim if succeeds {
-    removed.are_right(submission, family) and removed.have_children_first(submission, family)
-  }
-
-  claim if succeeds {
-    identical(removed.deleted, old removed.deleted)
-      and saves.are_right(submission, rows, family, saved)
-  }
-
-  claim if are_empty(old removed, old saved, linked) {
-    succeeds and are_empty(removed, saved, linked)
-  }
-
-  schema = submission.schema
-  spec unraised = layout(removed, saved, linked)
-  if not schema.has_versions() {
-    proof no_versions_are_due(submission, rows, unraised)
-    return
-  }
-
-  changes = Changes(schema, family, removed, saved, linked, stored.rows)
-  proof layout_has_its_parts(removed, saved, linked)
-  proof changes_are_found(submission, rows, family, removed, saved, linked, changes, unraised)
-  prove if are_empty(removed, saved, linked) { unraised.is_empty() }
-  prove if unraised.is_empty() {
-    every id: RowId { not changes.rows.has(id) }
-  }
-
-  prove if unraised.is_empty() { changes.rows.is_empty() }
-  versions.check_none_missing(submission, changes)
-
-  versions.raise(edit removed.early, schema, stored)
-  versions.raise(edit saved, schema, stored)
-  added = versions.raise_unwritten(changes, schema, stored)
-  proof removals_stay_right(submission, rows, family, old removed, removed)
-  proof children_stay_first(submission, rows, family, old removed, removed)
-  proof saves_stay_right(submission, rows, family, changes, old saved, saved, added)
-  proof layout_adds_versions(schema, rows, old removed, removed, old saved, saved, added, linked)
-  proof versions_are_right(
-    submission,
-    rows,
-    changes,
-    unraised,
-    layout(removed, saved + added, linked),
-    added,
-  )
-  saved += added
+  versions.used_version_is_stale(first, second, before, after)
 }
 
 fn check_ownership(submission: Submission, family: Family) {

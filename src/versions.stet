@@ -1,15 +1,19 @@
 // Checks the versions that a client sent, and raises those of the rows that its edit changes.
-part proofs/raising
+part proofs/versions
 
-import ./changes { Changes }
-import ./family { Family }
+import ./changes { Changes, gives_child_to, has_write_of, is_touched_by, is_written }
+import ./family { Family, belongs_to, belongs_to_itself }
+import ./links { Links }
+import ./ordering { are_empty, is_made_of, layout, layout_has_its_parts, need_only }
 import ./refusals { Refused }
-import ./rules
+import ./removals { Removals }
+import ./rules { is_among }
+import ./saves { are_for, each_saves_an_entry, have_no_removals_or_links }
 import ./schema { Schema }
 import ./stored { Stored }
 import ./submission { Entry, Submission }
 import ./values { BadRows, Row, RowId }
-import ./writes { Update, Write, updates }
+import ./writes { Update, Write, deletes, has_keys_in_time, insert_count, updates }
 
 // Only the parent's rows count, so that a failure shows nothing about anyone else's.
 pub fn check_stored(submission: Submission, stored: Stored, family: Family) fails BadRows {
@@ -55,8 +59,83 @@ fn check_not_stale(entry: Entry, submission: Submission, stored: Stored) fails R
   }
 }
 
+// Raises the version of each row that changes, in its own update if it has one.
+pub fn raise_changed(
+  edit removed: Removals,
+  edit saved: List<Write>,
+  linked: Links,
+  submission: Submission,
+  stored: Stored,
+  family: Family,
+) fails Refused | BadRows {
+  spec rows = stored.rows
+
+  proved require are_for(submission, stored, family),
+    linked.are_right(submission, rows, removed.deleted)
+  proved require every id: RowId {
+    family.has(id) == belongs_to(submission.schema, rows, id, submission.root)
+  }
+
+  proved require removed.are_right(submission, family),
+    removed.have_children_first(submission, family)
+  proved require every write in removed.late { write is :delete(_) }
+  proved require each_saves_an_entry(submission, rows, saved),
+    saves.are_right(submission, rows, family, saved)
+  claim if succeeds {
+    have_right_versions(submission, rows, layout(removed, saved, linked))
+  }
+
+  claim if succeeds {
+    removed.are_right(submission, family) and removed.have_children_first(submission, family)
+  }
+
+  claim if succeeds {
+    identical(removed.deleted, old removed.deleted)
+      and saves.are_right(submission, rows, family, saved)
+  }
+
+  claim if are_empty(old removed, old saved, linked) {
+    succeeds and are_empty(removed, saved, linked)
+  }
+
+  schema = submission.schema
+  spec unraised = layout(removed, saved, linked)
+  if not schema.has_versions() {
+    proof no_versions_are_due(submission, rows, unraised)
+    return
+  }
+
+  changes = Changes(schema, family, removed, saved, linked, stored.rows)
+  proof layout_has_its_parts(removed, saved, linked)
+  proof changes_are_found(submission, rows, family, removed, saved, linked, changes, unraised)
+  prove if are_empty(removed, saved, linked) { unraised.is_empty() }
+  prove if unraised.is_empty() {
+    every id: RowId { not changes.rows.has(id) }
+  }
+
+  prove if unraised.is_empty() { changes.rows.is_empty() }
+  check_none_missing(submission, changes)
+
+  raise(edit removed.early, schema, stored)
+  raise(edit saved, schema, stored)
+  added = raise_unwritten(changes, schema, stored)
+  proof removals_stay_right(submission, rows, family, old removed, removed)
+  proof children_stay_first(submission, rows, family, old removed, removed)
+  proof saves_stay_right(submission, rows, family, changes, old saved, saved, added)
+  proof layout_adds_versions(schema, rows, old removed, removed, old saved, saved, added, linked)
+  proof versions_are_right(
+    submission,
+    rows,
+    changes,
+    unraised,
+    layout(removed, saved + added, linked),
+    added,
+  )
+  saved += added
+}
+
 // A row that the body doesn't name has nowhere to send its version.
-pub fn check_none_missing(submission: Submission, changes: Changes) fails Refused {
+fn check_none_missing(submission: Submission, changes: Changes) fails Refused {
   claim succeeds == has_versions_for(submission, changes)
 
   for entry in submission.entries {
@@ -69,7 +148,7 @@ pub fn check_none_missing(submission: Submission, changes: Changes) fails Refuse
 }
 
 // Adds the next version to each update of a row that has one.
-pub fn raise(edit writes: List<Write>, schema: Schema, stored: Stored) fails BadRows {
+fn raise(edit writes: List<Write>, schema: Schema, stored: Stored) fails BadRows {
   proved require identical(stored.schema, schema)
   claim if succeeds { are_raised(schema, stored.rows, old writes, writes) }
   claim if (old writes).is_empty() { succeeds }
@@ -82,8 +161,7 @@ pub fn raise(edit writes: List<Write>, schema: Schema, stored: Stored) fails Bad
 }
 
 // Returns an update for each changed row that has a version, and no other write.
-pub fn raise_unwritten(changes: Changes, schema: Schema, stored: Stored) -> List<Write>
-    fails BadRows {
+fn raise_unwritten(changes: Changes, schema: Schema, stored: Stored) -> List<Write> fails BadRows {
   proved require identical(stored.schema, schema)
   claim if succeeds { raise_the_rest(schema, stored.rows, changes, result) }
   claim if changes.rows.is_empty() { succeeds and result.is_empty() }

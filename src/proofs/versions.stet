@@ -1,7 +1,56 @@
 // Shows that raising versions keeps the rest of a plan right, and raises just those that it should.
-part of plan
+part of versions
 
-spec fn have_right_versions(submission: Submission, rows: [Row], writes: [Write]) -> Bool {
+// Whether it's the same write, apart from the next version if it's an update.
+spec fn is_raised(schema: Schema, rows: [Row], was: Write, now: Write) -> Bool {
+  opaque
+  :update(before) = was else return identical(now, was)
+  now is :update(after)
+    and after.table == before.table
+    and after.key_column == before.key_column
+    and after.key == before.key
+    and rules.sets_next_version(schema, rows, after)
+    and every column: Text {
+      column == rules.version_of(schema, after.table)
+        or after.cells.get(column) == before.cells.get(column)
+    }
+}
+
+spec fn are_raised(schema: Schema, rows: [Row], was: [Write], now: [Write]) -> Bool {
+  now.size == was.size and every at in 0..was.size { is_raised(schema, rows, was[at], now[at]) }
+}
+
+// Whether they raise just the versions of the changed rows that have no other write.
+spec fn raise_the_rest(schema: Schema, rows: [Row], changes: Changes, writes: [Write]) -> Bool {
+  (every write in writes { raises_unwritten(schema, rows, changes, write) })
+    and every id in changes.rows { needs_no_more(schema, changes, writes, id) }
+}
+
+spec fn raises_unwritten(schema: Schema, rows: [Row], changes: Changes, write: Write) -> Bool {
+  write is :update(row)
+    and rules.only_sets_version(schema, write)
+    and rules.sets_next_version(schema, rows, row)
+    and write.uses_key_column(schema)
+    and write.stored_row() is some(id)
+    and changes.rows.has(id)
+    and not changes.written.has(id)
+}
+
+spec fn needs_no_more(schema: Schema, changes: Changes, writes: [Write], id: RowId) -> Bool {
+  rules.version_of(schema, id.table) is none or changes.written.has(id) or updates(writes, id)
+}
+
+spec fn has_versions_for(submission: Submission, changes: Changes) -> Bool {
+  every entry in submission.entries {
+    if entry.identity is :stored(key)
+        and rules.version_of(submission.schema, entry.table) is not none
+        and changes.rows.has(RowId { table: entry.table, key }) {
+      entry.version is not none
+    }
+  }
+}
+
+pub spec fn have_right_versions(submission: Submission, rows: [Row], writes: [Write]) -> Bool {
   rules.raises_by_one(submission.schema, rows, writes)
     and rules.writes_each_changed_version(submission, rows, writes)
     and rules.only_raises_what_changes(submission, rows, writes)
@@ -354,7 +403,7 @@ proof fn versions_are_right(
   prove every id in changes.written { updates(now, id) or deletes(now, id) }
 }
 
-proof fn parents_version_is_used_up(submission: Submission, rows: [Row], writes: [Write]) {
+pub proof fn parents_version_is_used_up(submission: Submission, rows: [Row], writes: [Write]) {
   spec schema = submission.schema
 
   require have_right_versions(submission, rows, writes),
@@ -378,7 +427,12 @@ proof fn parents_version_is_used_up(submission: Submission, rows: [Row], writes:
   }
 }
 
-proof fn used_version_is_stale(first: Submission, second: Submission, before: [Row], after: [Row]) {
+pub proof fn used_version_is_stale(
+  first: Submission,
+  second: Submission,
+  before: [Row],
+  after: [Row],
+) {
   require identical(second.schema, first.schema), second.root == first.root
   require first.root is some(root) and rules.version_of(first.schema, root.table) is not none
   claim every saved: List<Write> {
