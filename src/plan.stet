@@ -1,5 +1,5 @@
 // Compares a submission with the stored rows, and puts the writes in order.
-part proofs/held, proofs/moves, proofs/plan, proofs/positions
+part proofs/held, proofs/moves, proofs/plan
 
 import ./family { Family, Levels, Owner, belongs_to, has_all_that_belongs, is_owned_by }
 import ./held
@@ -13,10 +13,10 @@ import ./saves { cell_is_saved, have_no_removals_or_links }
 import ./schema { is_shared }
 import ./spelling
 import ./stored { Stored }
-import ./submission { Entry, Position, Submission, is_detachable }
+import ./submission { Entry, Submission, is_detachable }
 import ./values { BadRows, Row, RowId }
 import ./versions { have_right_versions }
-import ./writes { Cell, Update, Write, deletes, has_keys_in_time }
+import ./writes { Update, Write, deletes, has_keys_in_time }
 
 pub fn plan(submission: Submission, rows: [Row]) -> List<Write> fails Refused | BadRows {
   // An edit is only accepted if each row that it mentions belongs to the submitted parent.
@@ -172,7 +172,7 @@ pub fn plan(submission: Submission, rows: [Row]) -> List<Write> fails Refused | 
       and not linked.has_writes()
       and positions.only_renumber(saved, submission, stored) {
     proof nothing_else_is_due(submission, rows, family, removed, linked)
-    proof omitted_children_leave(submission, rows, [])
+    proof positions.omitted_children_leave(submission, rows, [])
     return []
   }
 
@@ -184,8 +184,8 @@ pub fn plan(submission: Submission, rows: [Row]) -> List<Write> fails Refused | 
   proof removals_carry_over(submission, rows, family, the_removals, the_saves, linked, planned)
   proof saves_carry_over(submission, rows, the_removals, the_saves, linked, planned)
   proof rules.saved_cells_are_safe(submission, rows, planned)
-  proof lists_are_numbered(submission, rows, planned)
-  proof omitted_children_leave(submission, rows, planned)
+  proof positions.lists_are_numbered(submission, rows, planned)
+  proof positions.omitted_children_leave(submission, rows, planned)
   proof children_stay_protected(submission, rows, family, planned)
   proof children_stay_held(submission, rows, family, carriers, planned)
   proof ordering.moved_children_leave(submission, rows, family, the_saves)

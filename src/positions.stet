@@ -1,11 +1,11 @@
 // Recognizes an edit that only sends back what's stored, though its positions aren't 1, 2, 3.
-part proofs/renumbering
+part proofs/positions
 
-import ./rules { is_among }
-import ./saves { has_no_version }
+import ./rules { is_among, row_of }
+import ./saves { cell_is_saved, has_no_version }
 import ./schema { Schema }
 import ./stored { Stored }
-import ./submission { Entry, Submission }
+import ./submission { Entry, Position, Submission }
 import ./values { Row, RowId }
 import ./writes { Cell, Write }
 

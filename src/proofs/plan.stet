@@ -62,3 +62,25 @@ proof fn saves_carry_over(
   claim rules.only_saves_what_is_asked(submission, rows, planned)
   claim rules.saves_all_that_is_asked(submission, rows, planned)
 }
+
+// An edit that only renumbers needs no other writes, so the other rules hold of an empty plan.
+proof fn nothing_else_is_due(
+  submission: Submission,
+  rows: [Row],
+  family: Family,
+  removed: Removals,
+  linked: Links,
+) {
+  require are_empty(removed, [], linked), family.matches(submission.schema, rows)
+  require removed.are_right(submission, family), linked.are_right(submission, rows, removed.deleted)
+  require every id, _ in submission.paths {
+    family.has(id) and belongs_to(submission.schema, rows, id, submission.root)
+  }
+
+  claim rules.honors_policies(submission, rows, [])
+  claim rules.unlinks_all_that_is_due(submission, rows, [])
+  claim rules.links_all_that_is_asked(submission, rows, [])
+  claim have_right_versions(submission, rows, [])
+
+  links.follow_the_rules(submission, rows, removed.deleted, linked, [])
+}
