@@ -1,22 +1,22 @@
 // Compares a submission with the stored rows, and puts the writes in order.
-part proofs/held, proofs/moves, proofs/plan
+part proofs/plan
 
-import ./family { Family, Levels, Owner, belongs_to, has_all_that_belongs, is_owned_by }
-import ./held
+import ./family { Family, belongs_to, has_all_that_belongs }
 import ./links { Links }
+import ./moves
 import ./ordering { are_empty, is_made_of }
 import ./positions
 import ./refusals { Refused }
 import ./removals { Removals }
-import ./rules { Outcome, is_among, is_anchored, is_under, row_of, stored_row }
-import ./saves { cell_is_saved, have_no_removals_or_links }
+import ./rules { is_among }
+import ./saves { have_no_removals_or_links }
 import ./schema { is_shared }
 import ./spelling
 import ./stored { Stored }
-import ./submission { Entry, Submission, is_detachable }
+import ./submission { Submission }
 import ./values { BadRows, Row, RowId }
 import ./versions { have_right_versions }
-import ./writes { Update, Write, deletes, has_keys_in_time }
+import ./writes { Write, deletes, has_keys_in_time }
 
 pub fn plan(submission: Submission, rows: [Row]) -> List<Write> fails Refused | BadRows {
   // An edit is only accepted if each row that it mentions belongs to the submitted parent.
@@ -158,10 +158,7 @@ pub fn plan(submission: Submission, rows: [Row]) -> List<Write> fails Refused | 
   versions.check_parent(submission, stored)
   check_ownership(submission, family)
   versions.check_all(submission, stored)
-  carriers = held.carriers(submission, family, stored.rows)
-  proof stored_state_moves_nothing(submission, rows, family)
-  proof stored_state_keeps_carriers(submission, rows, family, carriers)
-  check_moves(submission, family, carriers)
+  moves.check(submission, family, stored.rows)
 
   var removed = removals.plan(submission, family)
   linked = links.plan(submission, stored, removed.deleted)
@@ -186,8 +183,8 @@ pub fn plan(submission: Submission, rows: [Row]) -> List<Write> fails Refused | 
   proof rules.saved_cells_are_safe(submission, rows, planned)
   proof positions.lists_are_numbered(submission, rows, planned)
   proof positions.omitted_children_leave(submission, rows, planned)
-  proof children_stay_protected(submission, rows, family, planned)
-  proof children_stay_held(submission, rows, family, carriers, planned)
+  proof moves.children_stay_protected(submission, rows, family, planned)
+  proof moves.children_stay_held(submission, rows, family, planned)
   proof ordering.moved_children_leave(submission, rows, family, the_saves)
   proof ordering.order_carries_over(
     submission, rows, family, the_removals, the_saves, linked, planned,
@@ -226,21 +223,5 @@ fn check_ownership(submission: Submission, family: Family) {
 
   for id, path in submission.paths {
     if not family.has(id) { fail path.refusal(:not_owned) }
-  }
-}
-
-// A child can't move out of protection, or the next edit could remove it. Nor can a held child end
-// up below a row that the next edit could detach.
-fn check_moves(submission: Submission, family: Family, carriers: Set<RowId>) {
-  claim succeeds == (has_safe_moves(submission, family) and are_out_of_reach(carriers, submission))
-
-  for entry in submission.entries {
-    :stored(key) = entry.identity else continue
-    id = RowId { table: entry.table, key }
-    if is_detachable(entry.placement) and carriers.has(id) { fail entry.path.refusal(:cant_remove) }
-    if entry.placement is some(place) and place.relation.protects_children() { continue }
-
-    owner = family.owners.get(id) else continue  // It's the root.
-    if owner.relation.protects_children() { fail entry.path.refusal(:cant_remove) }
   }
 }

@@ -1,5 +1,5 @@
 // Shows that a child under `:refuse` or `:keep` stays under one of them.
-part of plan
+part of moves
 
 // Whether each such child that's mentioned is placed under one.
 spec fn has_safe_moves(submission: Submission, family: Family) -> Bool {
@@ -45,14 +45,14 @@ proof fn unchanged_child_stays(
   prove not entry.own_cells.has(column)
 }
 
-proof fn children_stay_protected(
+pub proof fn children_stay_protected(
   submission: Submission,
   rows: [Row],
   family: Family,
   planned: [Write],
 ) {
   require family.matches(submission.schema, rows), family.root == submission.root
-  require has_safe_moves(submission, family)
+  require are_allowed(submission, rows, family)
   require every write in planned {
     if write.stored_row() is some(id) {
       family.owners.has(id)

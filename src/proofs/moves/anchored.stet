@@ -1,17 +1,17 @@
 // The invariants and lemmas for the proofs about which rows are anchored before an edit.
-part of held
+part of moves
 
-pub spec fn unedited(submission: Submission, rows: [Row]) -> Outcome {
+spec fn unedited(submission: Submission, rows: [Row]) -> Outcome {
   Outcome { schema: submission.schema, rows, root: submission.root, writes: [] }
 }
 
-pub spec fn is_family_of(family: Family, before: Outcome) -> Bool {
+spec fn is_family_of(family: Family, before: Outcome) -> Bool {
   before.writes.is_empty()
     and family.root == before.root
     and family.matches(before.schema, before.rows)
 }
 
-pub spec fn are_carriers(
+spec fn are_carriers(
   found: Set<RowId>,
   submission: Submission,
   rows: [Row],
@@ -41,16 +41,11 @@ proof fn anchored_within(outcome: Outcome, row: AnyRow, levels: Levels) {
   claim is_anchored(outcome, row)
 }
 
-pub proof fn root_is_anchored(outcome: Outcome) {
+proof fn root_is_anchored(outcome: Outcome) {
   claim if outcome.root is some(root) { is_anchored(outcome, stored_row(root)) }
 }
 
-pub proof fn child_is_anchored(
-  outcome: Outcome,
-  row: AnyRow,
-  parent: AnyRow,
-  relation: OwnedRelation,
-) {
+proof fn child_is_anchored(outcome: Outcome, row: AnyRow, parent: AnyRow, relation: OwnedRelation) {
   require is_under(outcome, row, parent, relation), relation.omitted != :detach
   require is_anchored(outcome, parent)
   claim is_anchored(outcome, row)
@@ -63,7 +58,7 @@ pub proof fn child_is_anchored(
 }
 
 // Before any write, a row is only under its stored owner.
-pub proof fn is_under_owner(before: Outcome, id: RowId, parent: AnyRow, relation: OwnedRelation) {
+proof fn is_under_owner(before: Outcome, id: RowId, parent: AnyRow, relation: OwnedRelation) {
   require before.writes.is_empty()
   claim is_under(before, stored_row(id), parent, relation)
     == (parent.identity is :stored(key) and is_owned_by(before.schema, before.rows, id, Owner {
@@ -72,7 +67,7 @@ pub proof fn is_under_owner(before: Outcome, id: RowId, parent: AnyRow, relation
     }))
 }
 
-pub proof fn is_anchored_by_owner(before: Outcome, family: Family, id: RowId, owner: Owner) {
+proof fn is_anchored_by_owner(before: Outcome, family: Family, id: RowId, owner: Owner) {
   require is_family_of(family, before), family.owners.get(id) == owner
   claim is_anchored(before, stored_row(id))
     == (owner.relation.omitted != :detach and is_anchored(before, stored_row(owner.parent)))
@@ -91,7 +86,7 @@ pub proof fn is_anchored_by_owner(before: Outcome, family: Family, id: RowId, ow
 }
 
 // A chain that leads to the root goes through the family.
-pub proof fn anchor_is_owner(before: Outcome, family: Family, id: RowId, levels: Int) {
+proof fn anchor_is_owner(before: Outcome, family: Family, id: RowId, levels: Int) {
   require is_family_of(family, before)
   claim if is_anchored_within(before, stored_row(id), levels) and id != before.root {
     levels > 0
@@ -119,7 +114,7 @@ pub proof fn anchor_is_owner(before: Outcome, family: Family, id: RowId, levels:
   }
 }
 
-pub proof fn is_held_by_owner(before: Outcome, family: Family, id: RowId) {
+proof fn is_held_by_owner(before: Outcome, family: Family, id: RowId) {
   require is_family_of(family, before), rules.is_held(before, id)
   claim family.owners.get(id) is some(owner)
     and owner.relation.protects_children()

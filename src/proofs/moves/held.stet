@@ -1,5 +1,5 @@
 // Shows that a held child stays held, and that sending back what's stored isn't taken for a move.
-part of plan
+part of moves
 
 // Whether none of these rows is named under `:detach`, or below a row that is.
 spec fn are_out_of_reach(carriers: Set<RowId>, submission: Submission) -> Bool {
@@ -17,14 +17,14 @@ proof fn stored_state_keeps_carriers(
   family: Family,
   carriers: Set<RowId>,
 ) {
-  require held.is_family_of(family, held.unedited(submission, rows))
-  require held.are_carriers(carriers, submission, rows, family)
+  require is_family_of(family, unedited(submission, rows))
+  require are_carriers(carriers, submission, rows, family)
   require every id, _ in submission.paths { family.has(id) }
   claim if rules.has_stored_columns(submission, rows) { are_out_of_reach(carriers, submission) }
 
   if rules.has_stored_columns(submission, rows) {
     prove every at, entry in submission.entries {
-      if is_anchored(held.unedited(submission, rows), row_of(entry)) {
+      if is_anchored(unedited(submission, rows), row_of(entry)) {
         not is_detachable(entry.placement)
       }
     } by {
@@ -41,9 +41,9 @@ proof fn unmoved_entry_is_out_of_reach(
   at: Size,
   entry: Entry,
 ) {
-  spec before = held.unedited(submission, rows)
+  spec before = unedited(submission, rows)
 
-  require held.is_family_of(family, before), is_entry_at(submission, at, entry)
+  require is_family_of(family, before), is_entry_at(submission, at, entry)
   require every each in submission.entries { rules.is_at_most_renumbered(submission, rows, each) }
   require every id, _ in submission.paths { family.has(id) }
 
@@ -59,7 +59,7 @@ proof fn unmoved_entry_is_out_of_reach(
     prove family.owners.has(id)
     if family.owners.get(id) is some(owner) {
       unmoved_child_has_its_owner(submission, rows, family, entry, parent, id, owner)
-      held.is_anchored_by_owner(before, family, id, owner)
+      is_anchored_by_owner(before, family, id, owner)
     }
   }
 }
@@ -176,9 +176,9 @@ proof fn entry_is_anchored(
     parent = submission.entries[parent_at]
     entry_is_anchored(submission, rows, writes, parent_at, parent)
     entry_is_under_parent(submission, rows, writes, entry, parent)
-    held.child_is_anchored(after, row_of(entry), row_of(parent), place.relation)
+    child_is_anchored(after, row_of(entry), row_of(parent), place.relation)
   } else {
-    held.root_is_anchored(after)
+    root_is_anchored(after)
   }
 }
 
@@ -217,8 +217,8 @@ spec fn are_safe(
   rows: [Row],
   family: Family,
 ) -> Bool {
-  held.is_family_of(family, held.unedited(submission, rows))
-    and held.are_carriers(carriers, submission, rows, family)
+  is_family_of(family, unedited(submission, rows))
+    and are_carriers(carriers, submission, rows, family)
     and are_out_of_reach(carriers, submission)
 }
 
@@ -236,19 +236,19 @@ proof fn carrier_stays_anchored(
 
   require are_faithful(submission, rows, writes), are_safe(carriers, submission, rows, family)
   require carriers.has(id), not deletes(writes, id), submission.root is not none
-  require rules.is_anchored_within(held.unedited(submission, rows), stored_row(id), levels)
+  require rules.is_anchored_within(unedited(submission, rows), stored_row(id), levels)
 
   claim is_anchored(after, stored_row(id))
 
-  held.anchor_is_owner(held.unedited(submission, rows), family, id, levels)
+  anchor_is_owner(unedited(submission, rows), family, id, levels)
   if id == submission.root {
-    held.root_is_anchored(after)  // Every chain ends here.
+    root_is_anchored(after)  // Every chain ends here.
   } else if submission.entries.find_where(entry => entry.is_for(id)) is some(at) {
     entry_is_anchored(submission, rows, writes, at, submission.entries[at])
   } else if family.owners.get(id) is some(owner) {
     unnamed_child_stays(submission, rows, family, writes, id, owner)
     carrier_stays_anchored(submission, rows, family, carriers, writes, owner.parent, levels - 1)
-    held.child_is_anchored(after, stored_row(id), stored_row(owner.parent), owner.relation)
+    child_is_anchored(after, stored_row(id), stored_row(owner.parent), owner.relation)
   }
 }
 
@@ -261,7 +261,7 @@ proof fn child_stays_held(
   id: RowId,
   owner: Owner,
 ) {
-  spec before = held.unedited(submission, rows)
+  spec before = unedited(submission, rows)
   spec after = edited(submission, rows, writes)
 
   require are_faithful(submission, rows, writes), are_safe(carriers, submission, rows, family)
@@ -271,7 +271,7 @@ proof fn child_stays_held(
 
   claim rules.is_held(after, id)
 
-  held.is_anchored_by_owner(before, family, id, owner)
+  is_anchored_by_owner(before, family, id, owner)
   prove carriers.has(id)
   if submission.entries.find_where(entry => entry.is_for(id)) is some(at) {
     prove submission.entries[at].placement is some(place) and place.relation.protects_children()
@@ -296,24 +296,32 @@ proof fn child_stays_held(
   }
 }
 
-proof fn children_stay_held(
+pub spec fn are_allowed(submission: Submission, rows: [Row], family: Family) -> Bool {
+  opaque
+  has_safe_moves(submission, family)
+    and any carriers: Set<RowId> { are_safe(carriers, submission, rows, family) }
+}
+
+pub proof fn children_stay_held(
   submission: Submission,
   rows: [Row],
   family: Family,
-  carriers: Set<RowId>,
   writes: [Write],
 ) {
-  spec before = held.unedited(submission, rows)
+  spec before = unedited(submission, rows)
 
-  require are_faithful(submission, rows, writes), are_safe(carriers, submission, rows, family)
-  require has_safe_moves(submission, family)
+  require are_faithful(submission, rows, writes), are_allowed(submission, rows, family)
 
   claim rules.keeps_children_held(submission.schema, rows, submission.root, writes)
 
-  prove every id: RowId {
-    if rules.is_held(before, id) { rules.is_held(edited(submission, rows, writes), id) }
+  prove every carriers: Set<RowId> {
+    every id: RowId {
+      if are_safe(carriers, submission, rows, family) and rules.is_held(before, id) {
+        rules.is_held(edited(submission, rows, writes), id)
+      }
+    }
   } by {
-    held.is_held_by_owner(before, family, id)
+    is_held_by_owner(before, family, id)
     if family.owners.get(id) is some(owner) {
       child_stays_held(submission, rows, family, carriers, writes, id, owner)
     }
