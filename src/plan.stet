@@ -1,10 +1,11 @@
-// Compares a submission with the stored rows, and puts the writes in order.
+// Compares a submission with the stored rows. `plan` has the claims that callers rely on, and then
+// the steps, most of which have a module of their own.
 part proofs/plan
 
 import ./family { Family, belongs_to, has_all_that_belongs }
 import ./links { Links }
 import ./moves
-import ./ordering { are_empty, is_made_of }
+import ./ordering { are_empty, is_made_of, layout }
 import ./positions
 import ./refusals { Refused }
 import ./removals { Removals }
@@ -126,7 +127,7 @@ pub fn plan(submission: Submission, rows: [Row]) -> List<Write> fails Refused | 
   // No value is taken for null because its row spells the column another way.
   claim if succeeds { rules.are_spelled_as_named(submission.schema, rows) }
 
-  // A row that's passed twice can't have two versions.
+  // A row that's passed twice has the same value in each of its columns both times.
   claim if succeeds { rules.are_consistent(submission.schema, rows) }
 
   // A version goes up by 1 if its row changes and stays, and no other stored version is written.
@@ -169,30 +170,12 @@ pub fn plan(submission: Submission, rows: [Row]) -> List<Write> fails Refused | 
       and not linked.has_writes()
       and positions.only_renumber(saved, submission, stored) {
     proof nothing_else_is_due(submission, rows, family, removed, linked)
-    proof positions.omitted_children_leave(submission, rows, [])
     return []
   }
 
   versions.raise_changed(edit removed, edit saved, linked, submission, stored, family)
-  proof ordering.parts_can_be_ordered(submission, rows, family, removed, saved, linked)
-  spec the_removals = removed
-  spec the_saves = saved
-  planned = ordering.in_order(removed, saved, linked)
-  proof removals_carry_over(submission, rows, family, the_removals, the_saves, linked, planned)
-  proof saves_carry_over(submission, rows, the_removals, the_saves, linked, planned)
-  proof rules.saved_cells_are_safe(submission, rows, planned)
-  proof positions.lists_are_numbered(submission, rows, planned)
-  proof positions.omitted_children_leave(submission, rows, planned)
-  proof moves.children_stay_protected(submission, rows, family, planned)
-  proof moves.children_stay_held(submission, rows, family, planned)
-  proof ordering.moved_children_leave(submission, rows, family, the_saves)
-  proof ordering.order_carries_over(
-    submission, rows, family, the_removals, the_saves, linked, planned,
-  )
-  proof links_carry_over(submission, the_removals, the_saves, linked, planned)
-  proof links.follow_the_rules(submission, rows, the_removals.deleted, linked, planned)
-  proof versions.parents_version_is_used_up(submission, rows, planned)
-  planned
+  proof parts_make_a_right_plan(submission, rows, family, removed, saved, linked)
+  ordering.in_order(removed, saved, linked)
 }
 
 // If two edits would each change a versioned parent, then once one is saved the other has no plan.
