@@ -1,4 +1,4 @@
-// What holds of a submission at every step of reading it.
+// The terms for what holds of every submission.
 part of submission
 
 // Whether none of these lists keeps its links in a table of records.
@@ -37,20 +37,6 @@ pub spec fn Entry.can_follow(self, new_rows: Int) -> Bool {
 
 pub spec fn are_known_after(mentions: [SharedMention], new_rows: Int) -> Bool {
   every mention in mentions { mention.identity.cell().is_known_after(new_rows) }
-}
-
-// From then on, naming the root as a child is refused as a repeat.
-spec fn Submission.has_read_root(self) -> Bool {
-  if @root is some(id) { @paths.has(id) }
-}
-
-spec fn Submission.extends(self, earlier: Submission) -> Bool {
-  identical(@schema, earlier.schema)
-    and @root == earlier.root
-    and @new_row_count >= earlier.new_row_count
-    and (every list, _ in earlier.owned_lists { @owned_lists.has(list) })
-    and (every entry in earlier.entries { is_among(@entries, entry) })
-    and every id, _ in earlier.paths { @paths.has(id) }
 }
 
 // Whether each cell is a declared column, or points at a shared record or at another entry.
@@ -96,19 +82,6 @@ pub spec fn Placement.is_after(self, entries: [Entry], schema: Schema, root: Row
   }
 }
 
-spec fn has_parent(
-  entries: [Entry],
-  root: RowId?,
-  table: Text,
-  identity: Identity,
-  can_detach: Bool,
-) -> Bool {
-  opaque
-  any parent in entries {
-    parent.table == table and parent.is_parent(root, identity, can_detach)
-  }
-}
-
 // A new shared record has no children, so a parent is the root or a child itself.
 pub spec fn Entry.is_parent(self, root: RowId?, identity: Identity, can_detach: Bool) -> Bool {
   @identity == identity
@@ -126,107 +99,5 @@ spec fn have_entries(mentions: [SharedMention], table: Text, entries: [Entry]) -
   every mention in mentions {
     mention.identity is :stored(_)
       or any entry in entries { rules.is_new_record(entry, table, mention) }
-  }
-}
-
-spec fn has_entry(entries: [Entry], source: Source, identity: Identity) -> Bool {
-  any entry in entries { entry.is_from(source, identity) }
-}
-
-spec fn Entry.is_from(self, source: Source, identity: Identity) -> Bool {
-  @table == source.table.name and identical(@source, source) and @identity == identity
-}
-
-spec fn Entry.is_placed_by(
-  self,
-  placement: Frozen<Placement>?,
-  position: Frozen<Position>?,
-) -> Bool {
-  identical(@placement, placement)
-    and identical(@position, position)
-    and every column, _ in @own_cells {
-      column != placement?.relation.parent_column
-        and column != placement?.relation.position_column
-        and @source.table.has_own_column(column)
-    }
-}
-
-// Whether it's one of the schema's tables, with or without its relations.
-pub spec fn is_declared(schema: Schema, table: Table) -> Bool {
-  schema.tables.get(table.name) is some(whole)
-    and (table == whole or table == Table { ..whole, owns: [], shares: [] })
-}
-
-// Whether each entry has been read with all that's nested in it, unless it was there earlier.
-spec fn Submission.is_complete_since(self, earlier: Submission) -> Bool {
-  every entry in @entries {
-    is_among(earlier.entries, entry)
-      or rules.matches_its_object(@schema, entry)
-        and rules.has_children_of(self, entry.source, entry.identity)
-  }
-}
-
-// Whether the entry was there earlier, or the one that it's nested in has been added.
-spec fn Submission.accounts_for(self, entry: Entry, earlier: Submission) -> Bool {
-  is_among(earlier.entries, entry) or rules.is_nested(self, entry)
-}
-
-spec fn Submission.adds_children_in(
-  self,
-  source: Source,
-  parent: Identity,
-  earlier: Submission,
-) -> Bool {
-  every entry in @entries {
-    @accounts_for(entry, earlier) or rules.is_child_in(@schema, entry, source, parent)
-  }
-}
-
-spec fn Submission.adds_rows_of(
-  self,
-  field: json.Node,
-  parent: Identity,
-  relation: OwnedRelation,
-  earlier: Submission,
-) -> Bool {
-  every entry in @entries {
-    @accounts_for(entry, earlier) or rules.is_listed_in(@schema, entry, field, parent, relation)
-  }
-}
-
-spec fn Submission.adds_records(
-  self,
-  mentions: [SharedMention],
-  table: Text,
-  earlier: Submission,
-) -> Bool {
-  have_entries(mentions, table, @entries) and every entry in @entries {
-    @accounts_for(entry, earlier) or rules.creates(mentions, table, entry)
-  }
-}
-
-spec fn Submission.adds_records_of(self, lists: [SharedList], earlier: Submission) -> Bool {
-  (every list in lists { have_entries(list.mentions, list.relation.table, @entries) })
-    and every entry in @entries {
-      @accounts_for(entry, earlier)
-        or any list in lists { rules.creates(list.mentions, list.relation.table, entry) }
-    }
-}
-
-// Reading more takes nothing away.
-proof fn keeps_nesting(later: Submission, earlier: Submission) {
-  require later.extends(earlier)
-  claim every entry: Entry {
-    if rules.is_nested(earlier, entry) { rules.is_nested(later, entry) }
-  }
-
-  claim every source: Source {
-    every parent: Identity {
-      every relation: OwnedRelation {
-        if rules.has_children_in(earlier, source, parent, relation) {
-          rules.has_children_in(later, source, parent, relation)
-        }
-      }
-    }
   }
 }
