@@ -8,7 +8,7 @@ import ./rules {
 }
 import ./saves { cell_is_saved }
 import ./schema { OwnedRelation }
-import ./submission { Entry, Submission, is_detachable }
+import ./submission { Entry, Submission, is_anchored_at }
 import ./values { Row, RowId }
 import ./writes { Update, Write, deletes }
 
@@ -32,8 +32,11 @@ fn check_entries(submission: Submission, family: Family, carriers: Set<RowId>) {
   for entry in submission.entries {
     :stored(key) = entry.identity else continue
     id = RowId { table: entry.table, key }
-    if is_detachable(entry.placement) and carriers.has(id) { fail entry.path.refusal(:cant_remove) }
-    if entry.placement is some(place) and place.relation.protects_children() { continue }
+    if not is_anchored_at(entry.placement) and carriers.has(id) {
+      fail entry.path.refusal(:cant_remove)
+    }
+
+    if entry.placement is some(place) and place.list.relation.protects_children() { continue }
 
     owner = family.owners.get(id) else continue  // It's the root.
     if owner.relation.protects_children() { fail entry.path.refusal(:cant_remove) }

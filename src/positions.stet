@@ -41,8 +41,8 @@ fn is_sent_as_loaded(entry: Entry, stored: Stored) -> Bool {
   // A client that sends a new position expects it to be saved.
   if entry.echoes.any((column, value) => value != row.get(column)) { return false }
 
-  column = entry.placement?.relation.position_column else return true
-  previous_key = entry.position?.previous_key else return true
+  column = entry.placement?.list.relation.position_column else return true
+  previous_key = entry.placement?.position?.previous_key else return true
   previous = stored.records[RowId { table: entry.table, key: previous_key }]
   if previous.get(column) == row.get(column) {
     previous_key.value().sorts_before(key.value())

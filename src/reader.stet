@@ -35,7 +35,7 @@ fn read_root(schema: Schema, key: Key?, body: json.Node) -> Submission {
     root: key.map(each => RowId { table: schema.root, key: each }),
   }
 
-  _ = submission.add_row(table, item, key, placement: none, position: none)
+  _ = submission.add_row(table, item, key, placement: none)
   submission
 }
 
@@ -45,23 +45,11 @@ fn Submission.add_row(
   table: Table,
   item: Item,
   key: Key?,
-  placement: Frozen<Placement>?,
-  position: Frozen<Position>?,
+  placement: Placement?,
 ) -> Identity fails Refused {
   spec source = Source { node: item.node, table }
 
-  proved require table.has_safe_relations(@schema.tables), is_declared(@schema, table)
-  proved require @has_read_root()
-    or placement is none
-      and (table.owns.is_empty()
-        or key is some(own) and @root == RowId { table: table.name, key: own })
-  proved require if placement is some(place) {
-    place.is_known(@entries, @schema, table.name)
-      and not table.has_own_column(place.relation.parent_column)
-      and if place.relation.position_column is some(column) { not table.has_own_column(column) }
-  }
-
-  proved require can_be_placed(placement, table.name, key, @entries, @schema, @root)
+  proved require @can_add(table, key, placement)
   proved require table.owns.is_empty() or placement is not none or key == @root?.key
 
   claim @extends(old self)
@@ -69,14 +57,14 @@ fn Submission.add_row(
   claim if succeeds { result.key() == key and @is_complete_since(old self) }
   claim if succeeds {
     any entry in @entries {
-      entry.is_from(source, result) and entry.is_placed_by(placement, position)
+      entry.is_from(source, result) and entry.is_placed_by(placement)
     }
   }
 
   claim if succeeds {
     every entry in @entries {
       @accounts_for(entry, old self)
-        or entry.is_from(source, result) and entry.is_placed_by(placement, position)
+        or entry.is_from(source, result) and entry.is_placed_by(placement)
     }
   }
 
@@ -86,7 +74,7 @@ fn Submission.add_row(
   // allow(may-not-terminate): each call goes deeper into the JSON, whose parser limits its depth.
   shared_lists = @read_shared_lists(table, item)
   spec with_records = self
-  identity = @add_own_entry(table, item, key, placement, position, shared_lists)
+  identity = @add_own_entry(table, item, key, placement, shared_lists)
   proof keeps_nesting(self, with_records)
 
   // Only the new entry has yet to get its children.
@@ -98,7 +86,7 @@ fn Submission.add_row(
   }
 
   spec with_row = self
-  @add_owned_lists(table, item, identity, is_detachable(placement))
+  @add_owned_lists(table, item, identity, placement)
   proof keeps_nesting(self, with_row)
   identity
 }
@@ -110,21 +98,12 @@ fn Submission.add_own_entry(
   table: Table,
   item: Item,
   key: Key?,
-  placement: Frozen<Placement>?,
-  position: Frozen<Position>?,
+  placement: Placement?,
   take shared_lists: List<SharedList>,
 ) -> Identity {
   spec source = Source { node: item.node, table }
 
-  proved require table.has_safe_relations(@schema.tables), is_declared(@schema, table)
-  proved require @has_read_root() or placement is none
-  proved require if placement is some(place) {
-    place.is_known(@entries, @schema, table.name)
-      and not table.has_own_column(place.relation.parent_column)
-      and if place.relation.position_column is some(column) { not table.has_own_column(column) }
-  }
-
-  proved require can_be_placed(placement, table.name, key, @entries, @schema, @root)
+  proved require @can_add(table, key, placement)
   proved require rules.are_lists_in(@schema, shared_lists, item.node, table.shares)
   proved require every list in shared_lists {
     have_entries(list.mentions, list.relation.table, @entries)
@@ -136,7 +115,7 @@ fn Submission.add_own_entry(
       is_among((old self).entries, entry)
         or rules.matches_its_object(@schema, entry)
           and entry.is_from(source, result)
-          and entry.is_placed_by(placement, position)
+          and entry.is_placed_by(placement)
     }
   }
 
@@ -148,7 +127,6 @@ fn Submission.add_own_entry(
     table: table.name,
     identity,
     placement,
-    position,
     own_cells,
     echoes,
     version: item.version(table),
@@ -156,7 +134,7 @@ fn Submission.add_own_entry(
     source: proof_only(source),
   }
 
-  prove row.is_placed_by(placement, position)
+  prove row.is_placed_by(placement)
   prove rules.matches_its_object(@schema, row)
   @add_entry(row)
   identity
@@ -200,14 +178,14 @@ fn Submission.add_owned_lists(
   table: Table,
   item: Item,
   parent: Identity,
-  is_parent_detachable: Bool,
+  parent_placement: Placement?,
 ) fails Refused {
   spec source = Source { node: item.node, table }
 
   proved require is_declared(@schema, table), has_entry(@entries, source, parent)
   proved require @has_read_root() or table.owns.is_empty()
   proved require table.owns.is_empty()
-    or has_parent(@entries, @root, table.name, parent, is_parent_detachable)
+    or has_parent(@entries, @root, table.name, parent, parent_placement)
   claim @extends(old self)
   claim if succeeds {
     rules.has_children_of(self, source, parent) and @is_complete_since(old self)
@@ -220,42 +198,46 @@ fn Submission.add_owned_lists(
     invariant @adds_children_in(source, parent, old self)
     invariant every done in table.owns[..at] { rules.has_children_in(self, source, parent, done) }
 
-    list = item.field(relation.field) else continue
+    field = item.field(relation.field) else continue
     spec earlier = self
     if parent is :stored(key) {
-      @owned_lists[(RowId { table: table.name, key }, relation.field)] = list.path
+      @owned_lists[(RowId { table: table.name, key }, relation.field)] = field.path
     }
 
-    @add_children(parent, relation, list, is_parent_detachable)
+    @add_children(Frozen.of(OwnedList(parent, parent_placement, relation)), field)
     proof keeps_nesting(self, earlier)
     prove rules.has_children_in(self, source, parent, relation)
   }
 }
 
-fn Submission.add_children(
-  edit self,
+fn OwnedList.new(
   parent: Identity,
+  parent_placement: Placement?,
   relation: OwnedRelation,
-  list: Item,
-  is_parent_detachable: Bool,
-) fails Refused {
-  spec place = Placement { parent, relation, is_parent_detachable }
+) -> OwnedList {
+  is_anchored = relation.omitted != :detach and is_anchored_at(parent_placement)
+  OwnedList { parent, relation, is_anchored }
+}
 
-  proved require place.is_known(@entries, @schema, relation.table)
-  proved require @has_read_root(), place.is_after(@entries, @schema, @root)
+fn Submission.add_children(edit self, list: Frozen<OwnedList>, field: Item) fails Refused {
+  spec parent = list.parent
+  spec relation = list.relation
+
+  proved require list.is_known(@entries, @schema, relation.table)
+  proved require @has_read_root(), list.is_after(@entries, @schema, @root)
   claim @extends(old self)
-  claim if succeeds { rules.has_rows_of(self, list.node, parent, relation) }
+  claim if succeeds { rules.has_rows_of(self, field.node, parent, relation) }
   claim if succeeds { @is_complete_since(old self) }
-  claim if succeeds { @adds_rows_of(list.node, parent, relation, old self) }
+  claim if succeeds { @adds_rows_of(field.node, parent, relation, old self) }
 
   prove relation.position_column != relation.parent_column
-  table = @schema.tables[relation.table]
-  placement = Frozen.of(Placement { parent, relation, is_parent_detachable })
-  children = list.items(relation.is_single)
-  spec nodes = rules.rows_in(list.node, relation.is_single) else []
+  table = @schema.tables[list.relation.table]
+  children = field.items(list.relation.is_single)
+  var placement = Placement { list, position: none }
+  spec nodes = rules.rows_in(field.node, relation.is_single) else []
   for at, child in children {
     invariant @extends(old self) and @is_complete_since(old self)
-    invariant @adds_rows_of(list.node, parent, relation, old self)
+    invariant @adds_rows_of(field.node, parent, relation, old self)
     invariant every done in 0..at {
       any entry in @entries {
         rules.is_child(@schema, entry, nodes, done, parent, relation)
@@ -263,12 +245,12 @@ fn Submission.add_children(
     }
 
     spec earlier = self
-    position = position_in(relation, table, children, at)
-    _ = @add_row(table, child, child.own_key(table), placement, position)
+    placement.position = position_in(list.relation, table, children, at)
+    _ = @add_row(table, child, child.own_key(table), placement)
     prove every entry in @entries {
       if identical(entry.source, Source { node: child.node, table })
           and entry.identity.key() == rules.key_in(child.node, table)
-          and entry.is_placed_by(placement, position) {
+          and entry.is_placed_by(placement) {
         rules.is_child(@schema, entry, nodes, at, parent, relation)
       }
     }
@@ -366,7 +348,7 @@ fn Submission.read_mention(
     echoes = item.values(table.value_columns())
     :stored(key)
   } else if relation.can_create {
-    @add_row(table, item, none, placement: none, position: none)
+    @add_row(table, item, none, placement: none)
   } else {
     fail item.path.refusal(:cant_create)
   }

@@ -58,11 +58,8 @@ pub data Entry {
   path: BodyPath,
   table: Text,
   identity: Identity,
-  // This is none for the root and for a shared record. Siblings share it, since a client may send a
-  // key of any length.
-  placement: Frozen<Placement>?,
-  // This is none unless its list has a position column. As a pointer, it keeps other entries small.
-  position: Frozen<Position>?,
+  // This is none for the root and for a shared record.
+  placement: Placement?,
   // The cells that its own fields set.
   own_cells: Map<Text, Cell>,
   // What the client sent for columns that it can't change.
@@ -73,18 +70,24 @@ pub data Entry {
   source: ProofOnly<Source>,
 }
 
-// The parent and the relation that a child was submitted under.
+// Where a child was submitted.
 pub data Placement {
-  parent: Identity,
-  relation: OwnedRelation,
-  // Whether the parent is submitted under `:detach`, or below a row that is.
-  is_parent_detachable: Bool,
+  // Siblings share it, since a client may send a parent's key of any length.
+  list: Frozen<OwnedList>,
+  // This is none unless the list has a position column. As a pointer, it keeps other entries small.
+  position: Frozen<Position>?,
 }
 
-// Whether a row that's placed here is under `:detach`, or below one that is.
-pub fn is_detachable(placement: Frozen<Placement>?) -> Bool {
-  placement is some(place) and (place.relation.omitted == :detach or place.is_parent_detachable)
+// One row's owned relation, as it was submitted.
+pub data OwnedList {
+  parent: Identity,
+  relation: OwnedRelation,
+  // Whether the body puts its children where they're anchored, as rules/moves.stet defines that.
+  is_anchored: Bool,
 }
+
+// Whether the body puts a row that's placed here where it's anchored. The root always is.
+pub fn is_anchored_at(placement: Placement?) -> Bool { placement?.list.is_anchored else true }
 
 // Where a child was submitted in its list. The first one's number is 1.
 pub data Position {
@@ -107,12 +110,12 @@ pub data SharedMention {
 // What the column should hold afterward, or none if it's left as it is.
 pub spec fn Entry.cell(self, column: Text) -> Cell? {
   if @own_cells.get(column) is some(cell) { return cell }
-  placement = try @placement
-  if placement.relation.position_column == column and @position is some(position) {
+  place = try @placement
+  if place.list.relation.position_column == column and place.position is some(position) {
     return :value(:int(position.number))
   }
 
-  if placement.relation.parent_column == column { placement.parent.cell() } else { none }
+  if place.list.relation.parent_column == column { place.list.parent.cell() } else { none }
 }
 
 pub fn Entry.cells(self) -> Map<Text, Cell> {
@@ -120,8 +123,8 @@ pub fn Entry.cells(self) -> Map<Text, Cell> {
 
   var cells = Map<Text, Cell>()
   if @placement is some(place) {
-    cells[place.relation.parent_column] = place.parent.cell()
-    if @position is some(position) and place.relation.position_column is some(column) {
+    cells[place.list.relation.parent_column] = place.list.parent.cell()
+    if place.position is some(position) and place.list.relation.position_column is some(column) {
       cells[column] = :value(:int(position.number))
     }
   }

@@ -73,7 +73,8 @@ pub proof fn lists_are_numbered(submission: Submission, rows: [Row], writes: [Wr
   claim rules.loads_as_submitted(submission, rows, writes)
 
   prove every entry in submission.entries {
-    if rules.position_column_of(entry) is some(column) and entry.position is some(position) {
+    if rules.position_column_of(entry) is some(column)
+        and entry.placement?.position is some(position) {
       rules.ends_with(
         submission.schema,
         rows,
@@ -84,7 +85,8 @@ pub proof fn lists_are_numbered(submission: Submission, rows: [Row], writes: [Wr
       )
     }
   } by {
-    if rules.position_column_of(entry) is some(column) and entry.position is some(position) {
+    if rules.position_column_of(entry) is some(column)
+        and entry.placement?.position is some(position) {
       child_is_numbered(submission, rows, writes, entry, column, position)
     }
   }
@@ -103,7 +105,7 @@ proof fn child_is_numbered(
   require rules.only_saves_what_is_asked(submission, rows, writes),
     rules.saves_all_that_is_asked(submission, rows, writes)
   require is_among(submission.entries, entry)
-  require rules.position_column_of(entry) == column, entry.position == position
+  require rules.position_column_of(entry) == column, entry.placement?.position == position
 
   claim rules.ends_with(submission.schema, rows, writes, row_of(entry), column, cell)
 

@@ -6,6 +6,21 @@ spec fn Submission.has_read_root(self) -> Bool {
   if @root is some(id) { @paths.has(id) }
 }
 
+// Whether a row of this table, with this key, can be the next to be read at this place.
+spec fn Submission.can_add(self, table: Table, key: Key?, placement: Placement?) -> Bool {
+  table.has_safe_relations(@schema.tables)
+    and is_declared(@schema, table)
+    and can_be_placed(placement, table.name, key, @entries, @schema, @root)
+    and if placement is some(place) {
+      @has_read_root()
+        and place.list.is_known(@entries, @schema, table.name)
+        and not table.has_own_column(place.list.relation.parent_column)
+        and if place.list.relation.position_column is some(column) {
+          not table.has_own_column(column)
+        }
+    }
+}
+
 spec fn Submission.extends(self, earlier: Submission) -> Bool {
   identical(@schema, earlier.schema)
     and @root == earlier.root
@@ -20,11 +35,14 @@ spec fn has_parent(
   root: RowId?,
   table: Text,
   identity: Identity,
-  can_detach: Bool,
+  placement: Placement?,
 ) -> Bool {
   opaque
   any parent in entries {
-    parent.table == table and parent.is_parent(root, identity, can_detach)
+    parent.table == table
+      and parent.identity == identity
+      and identical(parent.placement, placement)
+      and parent.can_own(root)
   }
 }
 
@@ -36,18 +54,12 @@ spec fn Entry.is_from(self, source: Source, identity: Identity) -> Bool {
   @table == source.table.name and identical(@source, source) and @identity == identity
 }
 
-spec fn Entry.is_placed_by(
-  self,
-  placement: Frozen<Placement>?,
-  position: Frozen<Position>?,
-) -> Bool {
-  identical(@placement, placement)
-    and identical(@position, position)
-    and every column, _ in @own_cells {
-      column != placement?.relation.parent_column
-        and column != placement?.relation.position_column
-        and @source.table.has_own_column(column)
-    }
+spec fn Entry.is_placed_by(self, placement: Placement?) -> Bool {
+  identical(@placement, placement) and every column, _ in @own_cells {
+    column != placement?.list.relation.parent_column
+      and column != placement?.list.relation.position_column
+      and @source.table.has_own_column(column)
+  }
 }
 
 // Whether it's one of the schema's tables, with or without its relations.

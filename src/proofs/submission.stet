@@ -30,7 +30,7 @@ pub spec fn count_new(entries: [Entry]) -> Int { entries.count(entry => entry.id
 
 // Whether it can be written after this many new rows.
 pub spec fn Entry.can_follow(self, new_rows: Int) -> Bool {
-  (if @placement is some(place) { place.parent.cell().is_known_after(new_rows) })
+  (if @placement is some(place) { place.list.parent.cell().is_known_after(new_rows) })
     and can_resolve(@own_cells, new_rows)
     and if @identity is :new(number) { number == new_rows }
 }
@@ -41,7 +41,7 @@ pub spec fn are_known_after(mentions: [SharedMention], new_rows: Int) -> Bool {
 
 // Whether each cell is a declared column, or points at a shared record or at another entry.
 spec fn Entry.has_known_cells(self, entries: [Entry], schema: Schema) -> Bool {
-  (if @placement is some(place) { place.is_known(entries, schema, @table) })
+  (if @placement is some(place) { place.list.is_known(entries, schema, @table) })
     and (every column, cell in @own_cells {
       schema.has_column(@table, column) or any list in @shared_lists { list.sets(column, cell) }
     })
@@ -49,7 +49,7 @@ spec fn Entry.has_known_cells(self, entries: [Entry], schema: Schema) -> Bool {
 }
 
 // Whether its parent has an entry, and owns rows of this table through its relation.
-spec fn Placement.is_known(self, entries: [Entry], schema: Schema, table: Text) -> Bool {
+spec fn OwnedList.is_known(self, entries: [Entry], schema: Schema, table: Text) -> Bool {
   @relation.table == table and any parent in entries {
     parent.identity == @parent and schema.owns(parent.table, @relation)
   }
@@ -64,29 +64,33 @@ pub spec fn have_parents_first(entries: [Entry], schema: Schema, root: RowId?) -
 }
 
 pub spec fn can_be_placed(
-  placement: Frozen<Placement>?,
+  placement: Placement?,
   table: Text,
   key: Key?,
   entries: [Entry],
   schema: Schema,
   root: RowId?,
 ) -> Bool {
-  if placement is some(place) { return place.is_after(entries, schema, root) }
+  if placement is some(place) { return place.list.is_after(entries, schema, root) }
   if key is some(own) { root == RowId { table, key: own } }
 }
 
-pub spec fn Placement.is_after(self, entries: [Entry], schema: Schema, root: RowId?) -> Bool {
+pub spec fn OwnedList.is_after(self, entries: [Entry], schema: Schema, root: RowId?) -> Bool {
   opaque
   any parent in entries {
-    schema.owns(parent.table, @relation) and parent.is_parent(root, @parent, @is_parent_detachable)
+    schema.owns(parent.table, @relation) and parent.is_parent_of(self, root)
   }
 }
 
+pub spec fn Entry.is_parent_of(self, list: OwnedList, root: RowId?) -> Bool {
+  @identity == list.parent
+    and @can_own(root)
+    and list.is_anchored == (list.relation.omitted != :detach and is_anchored_at(@placement))
+}
+
 // A new shared record has no children, so a parent is the root or a child itself.
-pub spec fn Entry.is_parent(self, root: RowId?, identity: Identity, can_detach: Bool) -> Bool {
-  @identity == identity
-    and (@placement is not none or identity.key() == root?.key)
-    and is_detachable(@placement) == can_detach
+spec fn Entry.can_own(self, root: RowId?) -> Bool {
+  @placement is not none or @identity.key() == root?.key
 }
 
 pub spec fn SharedList.sets(self, column: Text, cell: Cell) -> Bool {

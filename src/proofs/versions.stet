@@ -210,8 +210,8 @@ proof fn save_points_at_mentioned(
   }
 
   prove entry.placement is some(place)
-    and place.parent == :stored(id.key)
-    and submission.schema.owns(id.table, place.relation)
+    and place.list.parent == :stored(id.key)
+    and submission.schema.owns(id.table, place.list.relation)
 }
 
 proof fn only_family_is_touched(

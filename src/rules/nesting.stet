@@ -74,7 +74,7 @@ spec fn has_position_of(
 ) -> Bool {
   position_column_of(entry) == relation.position_column
     and if relation.position_column is some(column) {
-      entry.position is some(position)
+      entry.placement?.position is some(position)
         and position.number == at + 1
         and position.previous_key == key_before(nodes, at, entry.source.table)
         and entry.cell(column) == :value(:int(position.number))

@@ -12,7 +12,7 @@ pub spec fn is_position_column(schema: Schema, table: Text, column: Text) -> Boo
 
 // The position column of the list that the entry was submitted in.
 pub spec fn position_column_of(entry: Entry) -> Text? {
-  (try entry.placement).relation.position_column
+  (try entry.placement).list.relation.position_column
 }
 
 // Whether the row is stored, and nothing that was submitted for it differs except its position.
@@ -30,7 +30,7 @@ pub spec fn loads_after_previous(schema: Schema, rows: [Row], entry: Entry) -> B
   opaque
   :stored(key) = entry.identity else return false
   column = position_column_of(entry) else return true
-  previous_key = entry.position?.previous_key else return true
+  previous_key = entry.placement?.position?.previous_key else return true
   any first in rows {
     has_id(schema, first, RowId { table: entry.table, key: previous_key }) and any second in rows {
       has_id(schema, second, RowId { table: entry.table, key })
@@ -46,7 +46,7 @@ pub spec fn loads_after_previous(schema: Schema, rows: [Row], entry: Entry) -> B
 pub spec fn loads_as_submitted(submission: Submission, rows: [Row], writes: [Write]) -> Bool {
   opaque
   (every entry in submission.entries {
-    if position_column_of(entry) is some(column) and entry.position is some(position) {
+    if position_column_of(entry) is some(column) and entry.placement?.position is some(position) {
       ends_with(
         submission.schema,
         rows,

@@ -6,7 +6,7 @@ spec fn are_out_of_reach(carriers: Set<RowId>, submission: Submission) -> Bool {
   opaque
   every entry in submission.entries {
     if entry.identity is :stored(key) and carriers.has(RowId { table: entry.table, key }) {
-      not is_detachable(entry.placement)
+      is_anchored_at(entry.placement)
     }
   }
 }
@@ -24,9 +24,7 @@ proof fn stored_state_keeps_carriers(
 
   if rules.has_stored_columns(submission, rows) {
     prove every at, entry in submission.entries {
-      if is_anchored(unedited(submission, rows), row_of(entry)) {
-        not is_detachable(entry.placement)
-      }
+      if is_anchored(unedited(submission, rows), row_of(entry)) { is_anchored_at(entry.placement) }
     } by {
       unmoved_entry_is_out_of_reach(submission, rows, family, at, entry)
     }
@@ -47,7 +45,7 @@ proof fn unmoved_entry_is_out_of_reach(
   require every each in submission.entries { rules.is_at_most_renumbered(submission, rows, each) }
   require every id, _ in submission.paths { family.has(id) }
 
-  claim if is_anchored(before, row_of(entry)) { not is_detachable(entry.placement) }
+  claim if is_anchored(before, row_of(entry)) { is_anchored_at(entry.placement) }
 
   decreases at
 
@@ -81,7 +79,8 @@ proof fn unmoved_child_has_its_owner(
   require is_among(submission.entries, entry), entry.is_for(id), family.owners.get(id) == owner
   require rules.is_at_most_renumbered(submission, rows, entry),
     is_child_of(submission, entry, parent)
-  claim entry.placement?.relation == owner.relation and row_of(parent) == stored_row(owner.parent)
+  claim entry.placement?.list.relation == owner.relation
+    and row_of(parent) == stored_row(owner.parent)
 
   unchanged_child_stays(submission, rows, entry, id, owner)
   column = owner.relation.parent_column
@@ -100,8 +99,8 @@ proof fn unmoved_child_has_its_owner(
 
 spec fn is_child_of(submission: Submission, entry: Entry, parent: Entry) -> Bool {
   entry.placement is some(place)
-    and submission.schema.owns(parent.table, place.relation)
-    and parent.is_parent(submission.root, place.parent, place.is_parent_detachable)
+    and submission.schema.owns(parent.table, place.list.relation)
+    and parent.is_parent_of(place.list, submission.root)
 }
 
 // Where the parent of an entry is, or -1 if it has none.
@@ -138,11 +137,16 @@ proof fn entry_is_under_parent(
   require are_faithful(submission, rows, writes)
   require is_among(submission.entries, entry), is_child_of(submission, entry, parent)
   claim entry.placement is some(place)
-    and is_under(edited(submission, rows, writes), row_of(entry), row_of(parent), place.relation)
+    and is_under(
+      edited(submission, rows, writes),
+      row_of(entry),
+      row_of(parent),
+      place.list.relation,
+    )
 
   if entry.placement is some(place) {
-    column = place.relation.parent_column
-    prove place.relation.table == entry.table
+    column = place.list.relation.parent_column
+    prove place.list.relation.table == entry.table
     prove not entry.own_cells.has(column)
     prove entry.cell(column) == parent.identity.cell()
     prove rules.version_of(submission.schema, entry.table) != column
@@ -164,7 +168,7 @@ proof fn entry_is_anchored(
   spec after = edited(submission, rows, writes)
 
   require are_faithful(submission, rows, writes), submission.root is not none
-  require is_entry_at(submission, at, entry), not is_detachable(entry.placement)
+  require is_entry_at(submission, at, entry), is_anchored_at(entry.placement)
   require entry.placement is not none or entry.identity is :stored(_)
 
   claim is_anchored(after, row_of(entry))
@@ -176,7 +180,7 @@ proof fn entry_is_anchored(
     parent = submission.entries[parent_at]
     entry_is_anchored(submission, rows, writes, parent_at, parent)
     entry_is_under_parent(submission, rows, writes, entry, parent)
-    child_is_anchored(after, row_of(entry), row_of(parent), place.relation)
+    child_is_anchored(after, row_of(entry), row_of(parent), place.list.relation)
   } else {
     root_is_anchored(after)
   }
@@ -274,7 +278,8 @@ proof fn child_stays_held(
   is_anchored_by_owner(before, family, id, owner)
   prove carriers.has(id)
   if submission.entries.find_where(entry => entry.is_for(id)) is some(at) {
-    prove submission.entries[at].placement is some(place) and place.relation.protects_children()
+    prove submission.entries[at].placement is some(place)
+      and place.list.relation.protects_children()
     parent_at = parent_of(submission, at)
     entry_is_anchored(submission, rows, writes, parent_at, submission.entries[parent_at])
     entry_is_under_parent(

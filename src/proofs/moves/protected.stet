@@ -8,7 +8,7 @@ spec fn has_safe_moves(submission: Submission, family: Family) -> Bool {
     if entry.identity is :stored(key)
         and family.owners.get(RowId { table: entry.table, key }) is some(owner)
         and owner.relation.protects_children() {
-      entry.placement is some(place) and place.relation.protects_children()
+      entry.placement is some(place) and place.list.relation.protects_children()
     }
   }
 }
@@ -20,7 +20,7 @@ proof fn stored_state_moves_nothing(submission: Submission, rows: [Row], family:
   prove every child, owner in family.owners {
     every entry in submission.entries {
       if entry.is_for(child) and rules.is_at_most_renumbered(submission, rows, entry) {
-        entry.placement is some(place) and place.relation == owner.relation
+        entry.placement is some(place) and place.list.relation == owner.relation
       }
     }
   } by {
@@ -38,7 +38,7 @@ proof fn unchanged_child_stays(
   require is_among(submission.entries, entry), entry.is_for(child), child != submission.root
   require is_owned_by(submission.schema, rows, child, owner),
     rules.is_at_most_renumbered(submission, rows, entry)
-  claim entry.placement is some(place) and place.relation == owner.relation
+  claim entry.placement is some(place) and place.list.relation == owner.relation
 
   column = owner.relation.parent_column
   prove not rules.is_change(submission, rows, entry, column, :value(:null))
@@ -114,7 +114,7 @@ proof fn save_leaves_protected(
 
   prove every column, _ in entry.own_cells { not rules.is_parent_column(schema, row.table, column) }
   if entry.placement is some(place) {
-    (old_column, new_column) = (owner.relation.parent_column, place.relation.parent_column)
+    (old_column, new_column) = (owner.relation.parent_column, place.list.relation.parent_column)
     prove family.owners.get(id) == owner
     prove rules.is_protecting_column(schema, row.table, old_column)
     prove rules.is_protecting_column(schema, row.table, new_column)
@@ -126,18 +126,18 @@ proof fn save_leaves_protected(
 
     // If the row pointed at its new parent already, it would have had two owners.
     prove every parent in submission.entries {
-      if place.parent is :stored(key)
-          and schema.owns(parent.table, place.relation)
-          and rules.holds(schema, rows, id, new_column, place.parent.cell()) {
+      if place.list.parent is :stored(key)
+          and schema.owns(parent.table, place.list.relation)
+          and rules.holds(schema, rows, id, new_column, place.list.parent.cell()) {
         is_owned_by(schema, rows, id, Owner {
           parent: RowId { table: parent.table, key },
-          relation: place.relation,
+          relation: place.list.relation,
         })
       }
     }
 
     prove old_column == new_column
-      or rules.is_change(submission, rows, entry, new_column, place.parent.cell())
+      or rules.is_change(submission, rows, entry, new_column, place.list.parent.cell())
   } else {
     prove id == submission.root
   }
