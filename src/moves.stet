@@ -1,4 +1,5 @@
 // Refuses a move that would let a later edit remove a child, or take it out of its parent.
+// rules/moves.stet says what protected, anchored and held mean.
 part proofs/moves/anchored, proofs/moves/held, proofs/moves/protected
 
 import ./family { Family, Levels, Owner, is_owned_by }
@@ -18,21 +19,22 @@ pub fn check(submission: Submission, family: Family, rows: ProofOnly<List<Row>>)
   claim if succeeds { are_allowed(submission, rows, family) }
   claim if rules.has_stored_columns(submission, rows) { succeeds }
 
-  found = carriers(submission, family, rows)
-  proof stored_state_moves_nothing(submission, rows, family)
-  proof stored_state_keeps_carriers(submission, rows, family, found)
-  check_entries(submission, family, found)
+  held_or_above = held_rows_and_owners(submission, family, rows)
+  proof stored_state_keeps_protected(submission, rows, family)
+  proof stored_state_keeps_anchored(submission, rows, family, held_or_above)
+  check_entries(submission, family, held_or_above)
 }
 
-// A child can't move out of protection, or the next edit could remove it. Nor can a held child end
-// up below a row that the next edit could detach.
-fn check_entries(submission: Submission, family: Family, carriers: Set<RowId>) {
-  claim succeeds == (has_safe_moves(submission, family) and are_out_of_reach(carriers, submission))
+// A protected child has to stay protected, or the next edit could remove it. A held one has to stay
+// anchored too, or the next edit could detach a row above it.
+fn check_entries(submission: Submission, family: Family, held_or_above: Set<RowId>) {
+  claim succeeds
+    == (body_keeps_protected(submission, family) and body_keeps_anchored(held_or_above, submission))
 
   for entry in submission.entries {
     :stored(key) = entry.identity else continue
     id = RowId { table: entry.table, key }
-    if not is_anchored_at(entry.placement) and carriers.has(id) {
+    if not is_anchored_at(entry.placement) and held_or_above.has(id) {
       fail entry.path.refusal(:cant_remove)
     }
 
@@ -44,32 +46,35 @@ fn check_entries(submission: Submission, family: Family, carriers: Set<RowId>) {
 }
 
 // Returns each held child, and each row above it as far as the nearest that's named.
-fn carriers(submission: Submission, family: Family, rows: ProofOnly<List<Row>>) -> Set<RowId> {
+fn held_rows_and_owners(
+  submission: Submission,
+  family: Family,
+  rows: ProofOnly<List<Row>>,
+) -> Set<RowId> {
   spec before = unedited(submission, rows)
 
   proved require is_family_of(family, before)
-  claim are_carriers(result, submission, rows, family)
+  claim are_held_or_above(result, submission, rows, family)
 
-  detachable = detachable_rows(family, proof_only(before))
+  unanchored = unanchored_rows(family, proof_only(before))
   var found = Set<RowId>()
   for at in reverse 0..family.owners.size {
     invariant every id in found { is_anchored(before, stored_row(id)) }
     invariant every done in at..family.owners.size {
-      carry(found, submission, rows, family.owners.key_at(done), family.owners.value_at(done))
+      account_for(found, submission, rows, family.owners.key_at(done), family.owners.value_at(done))
     }
 
     id = family.owners.key_at(at)
     owner = family.owners.value_at(at)
     proof is_anchored_by_owner(before, family, id, owner)
-    if owner.relation.protects_children() and not detachable.has(id) { found.add(id) }
+    if owner.relation.protects_children() and not unanchored.has(id) { found.add(id) }
     if found.has(id) and not submission.paths.has(id) { found.add(owner.parent) }
   }
 
   found
 }
 
-// Returns the rows that are stored under `:detach`, or below one that is.
-fn detachable_rows(family: Family, before: ProofOnly<Outcome>) -> Set<RowId> {
+fn unanchored_rows(family: Family, before: ProofOnly<Outcome>) -> Set<RowId> {
   proved require is_family_of(family, before)
   claim every id, _ in family.owners { result.has(id) != is_anchored(before, stored_row(id)) }
 

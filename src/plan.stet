@@ -45,14 +45,14 @@ pub fn plan(submission: Submission, rows: [Row]) -> List<Write> fails Refused | 
   // that stays. Under `:refuse` there's no plan.
   claim if succeeds { rules.honors_policies(submission, rows, result) }
 
-  // A child under `:refuse` or `:keep` isn't deleted or detached, and ends up under one of those
-  // again, so the next edit can't remove it either.
+  // A protected child isn't deleted or detached, and ends up protected again, so the next edit
+  // can't remove it either. rules/moves.stet defines that word, and the next one.
   claim if succeeds {
     rules.keeps_children_protected(submission.schema, rows, result)
   }
 
-  // If no row between such a child and the parent is under `:detach`, it's still the parent's
-  // afterward, and there's still no such row. So the next edit can't take it out either.
+  // A held child is still the parent's afterward, and is still held, so the next edit can't take it
+  // out either.
   claim if succeeds {
     rules.keeps_children_held(submission.schema, rows, submission.root, result)
   }

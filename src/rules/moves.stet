@@ -1,7 +1,11 @@
-// What keeps a child under `:refuse` or `:keep` from being removed, by this edit or a later one.
+// What keeps a child from being removed or taken out of its parent, by this edit or a later one.
+// The move rules use three words, and the root is the submitted parent:
+// - A child is *protected* if it's under `:refuse` or `:keep`.
+// - A row is *anchored* if it's the root, or its owners lead there with no `:detach` on the way.
+// - A child is *held* if it's both protected and anchored.
 part of rules
 
-// Whether each such child is still one after every write.
+// Whether each protected child is still protected after every write.
 pub spec fn keeps_children_protected(schema: Schema, rows: [Row], writes: [Write]) -> Bool {
   opaque
   every write in writes {
@@ -56,7 +60,6 @@ pub spec fn keeps_children_held(
 // The rows as they are once the writes have run.
 pub spec data Outcome { schema: Schema, rows: List<Row>, root: RowId?, writes: List<Write> }
 
-// Whether it's under `:refuse` or `:keep`, and no row between it and the root is under `:detach`.
 pub spec fn is_held(outcome: Outcome, id: RowId) -> Bool {
   opaque
   any parent: AnyRow {
@@ -68,7 +71,6 @@ pub spec fn is_held(outcome: Outcome, id: RowId) -> Bool {
   }
 }
 
-// Whether a chain of owners leads from the row to the root, with no `:detach` in it.
 pub spec fn is_anchored(outcome: Outcome, row: AnyRow) -> Bool {
   opaque
   any levels: Levels { is_anchored_within(outcome, row, levels.count) }

@@ -11,7 +11,7 @@ spec fn is_family_of(family: Family, before: Outcome) -> Bool {
     and family.matches(before.schema, before.rows)
 }
 
-spec fn are_carriers(
+spec fn are_held_or_above(
   found: Set<RowId>,
   submission: Submission,
   rows: [Row],
@@ -19,11 +19,11 @@ spec fn are_carriers(
 ) -> Bool {
   opaque
   (every id in found { is_anchored(unedited(submission, rows), stored_row(id)) })
-    and every id, owner in family.owners { carry(found, submission, rows, id, owner) }
+    and every id, owner in family.owners { account_for(found, submission, rows, id, owner) }
 }
 
 // Whether they include the row if it's held, and its owner if it goes along with that.
-spec fn carry(
+spec fn account_for(
   found: Set<RowId>,
   submission: Submission,
   rows: [Row],

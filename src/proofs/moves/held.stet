@@ -1,38 +1,40 @@
 // Shows that a held child stays held, and that sending back what's stored isn't taken for a move.
 part of moves
 
-// Whether none of these rows is named under `:detach`, or below a row that is.
-spec fn are_out_of_reach(carriers: Set<RowId>, submission: Submission) -> Bool {
+// Whether each of these rows that's named is placed where it's anchored.
+spec fn body_keeps_anchored(held_or_above: Set<RowId>, submission: Submission) -> Bool {
   opaque
   every entry in submission.entries {
-    if entry.identity is :stored(key) and carriers.has(RowId { table: entry.table, key }) {
+    if entry.identity is :stored(key) and held_or_above.has(RowId { table: entry.table, key }) {
       is_anchored_at(entry.placement)
     }
   }
 }
 
-proof fn stored_state_keeps_carriers(
+proof fn stored_state_keeps_anchored(
   submission: Submission,
   rows: [Row],
   family: Family,
-  carriers: Set<RowId>,
+  held_or_above: Set<RowId>,
 ) {
   require is_family_of(family, unedited(submission, rows))
-  require are_carriers(carriers, submission, rows, family)
+  require are_held_or_above(held_or_above, submission, rows, family)
   require every id, _ in submission.paths { family.has(id) }
-  claim if rules.has_stored_columns(submission, rows) { are_out_of_reach(carriers, submission) }
+  claim if rules.has_stored_columns(submission, rows) {
+    body_keeps_anchored(held_or_above, submission)
+  }
 
   if rules.has_stored_columns(submission, rows) {
     prove every at, entry in submission.entries {
       if is_anchored(unedited(submission, rows), row_of(entry)) { is_anchored_at(entry.placement) }
     } by {
-      unmoved_entry_is_out_of_reach(submission, rows, family, at, entry)
+      unmoved_entry_is_anchored(submission, rows, family, at, entry)
     }
   }
 }
 
 // If nothing moves, an entry's parents in the body are its stored owners.
-proof fn unmoved_entry_is_out_of_reach(
+proof fn unmoved_entry_is_anchored(
   submission: Submission,
   rows: [Row],
   family: Family,
@@ -53,7 +55,7 @@ proof fn unmoved_entry_is_out_of_reach(
     id = RowId { table: entry.table, key }
     parent_at = parent_of(submission, at)
     parent = submission.entries[parent_at]
-    unmoved_entry_is_out_of_reach(submission, rows, family, parent_at, parent)
+    unmoved_entry_is_anchored(submission, rows, family, parent_at, parent)
     prove family.owners.has(id)
     if family.owners.get(id) is some(owner) {
       unmoved_child_has_its_owner(submission, rows, family, entry, parent, id, owner)
@@ -213,33 +215,33 @@ proof fn unnamed_child_stays(
   prove every write in writes { not rules.sets(write, id, column) }
 }
 
-// Whether these are the carriers of the held children, and the body puts none in reach of
-// `:detach`.
-spec fn are_safe(
-  carriers: Set<RowId>,
+// Whether these are the held children and the rows above them, and the body keeps them anchored.
+spec fn body_keeps_held(
+  held_or_above: Set<RowId>,
   submission: Submission,
   rows: [Row],
   family: Family,
 ) -> Bool {
   is_family_of(family, unedited(submission, rows))
-    and are_carriers(carriers, submission, rows, family)
-    and are_out_of_reach(carriers, submission)
+    and are_held_or_above(held_or_above, submission, rows, family)
+    and body_keeps_anchored(held_or_above, submission)
 }
 
-// A carrier keeps its stored owners as far as the nearest named row, and the body says the rest.
-proof fn carrier_stays_anchored(
+// Such a row keeps its stored owners as far as the nearest named row, and the body says the rest.
+proof fn row_stays_anchored(
   submission: Submission,
   rows: [Row],
   family: Family,
-  carriers: Set<RowId>,
+  held_or_above: Set<RowId>,
   writes: [Write],
   id: RowId,
   levels: Int,
 ) {
   spec after = edited(submission, rows, writes)
 
-  require are_faithful(submission, rows, writes), are_safe(carriers, submission, rows, family)
-  require carriers.has(id), not deletes(writes, id), submission.root is not none
+  require are_faithful(submission, rows, writes),
+    body_keeps_held(held_or_above, submission, rows, family)
+  require held_or_above.has(id), not deletes(writes, id), submission.root is not none
   require rules.is_anchored_within(unedited(submission, rows), stored_row(id), levels)
 
   claim is_anchored(after, stored_row(id))
@@ -251,7 +253,7 @@ proof fn carrier_stays_anchored(
     entry_is_anchored(submission, rows, writes, at, submission.entries[at])
   } else if family.owners.get(id) is some(owner) {
     unnamed_child_stays(submission, rows, family, writes, id, owner)
-    carrier_stays_anchored(submission, rows, family, carriers, writes, owner.parent, levels - 1)
+    row_stays_anchored(submission, rows, family, held_or_above, writes, owner.parent, levels - 1)
     child_is_anchored(after, stored_row(id), stored_row(owner.parent), owner.relation)
   }
 }
@@ -260,7 +262,7 @@ proof fn child_stays_held(
   submission: Submission,
   rows: [Row],
   family: Family,
-  carriers: Set<RowId>,
+  held_or_above: Set<RowId>,
   writes: [Write],
   id: RowId,
   owner: Owner,
@@ -268,15 +270,16 @@ proof fn child_stays_held(
   spec before = unedited(submission, rows)
   spec after = edited(submission, rows, writes)
 
-  require are_faithful(submission, rows, writes), are_safe(carriers, submission, rows, family)
-  require has_safe_moves(submission, family), submission.root is not none
+  require are_faithful(submission, rows, writes),
+    body_keeps_held(held_or_above, submission, rows, family)
+  require body_keeps_protected(submission, family), submission.root is not none
   require family.owners.get(id) == owner, owner.relation.protects_children()
   require is_anchored(before, stored_row(owner.parent))
 
   claim rules.is_held(after, id)
 
   is_anchored_by_owner(before, family, id, owner)
-  prove carriers.has(id)
+  prove held_or_above.has(id)
   if submission.entries.find_where(entry => entry.is_for(id)) is some(at) {
     prove submission.entries[at].placement is some(place)
       and place.list.relation.protects_children()
@@ -296,15 +299,18 @@ proof fn child_stays_held(
         is_anchored(after, stored_row(owner.parent))
       }
     } by {
-      carrier_stays_anchored(submission, rows, family, carriers, writes, owner.parent, levels.count)
+      row_stays_anchored(
+        submission, rows, family, held_or_above, writes, owner.parent, levels.count,
+      )
     }
   }
 }
 
+// All that `check` finds out, for the proofs about the writes.
 pub spec fn are_allowed(submission: Submission, rows: [Row], family: Family) -> Bool {
   opaque
-  has_safe_moves(submission, family)
-    and any carriers: Set<RowId> { are_safe(carriers, submission, rows, family) }
+  body_keeps_protected(submission, family)
+    and any held_or_above: Set<RowId> { body_keeps_held(held_or_above, submission, rows, family) }
 }
 
 pub proof fn children_stay_held(
@@ -319,16 +325,16 @@ pub proof fn children_stay_held(
 
   claim rules.keeps_children_held(submission.schema, rows, submission.root, writes)
 
-  prove every carriers: Set<RowId> {
+  prove every held_or_above: Set<RowId> {
     every id: RowId {
-      if are_safe(carriers, submission, rows, family) and rules.is_held(before, id) {
+      if body_keeps_held(held_or_above, submission, rows, family) and rules.is_held(before, id) {
         rules.is_held(edited(submission, rows, writes), id)
       }
     }
   } by {
     is_held_by_owner(before, family, id)
     if family.owners.get(id) is some(owner) {
-      child_stays_held(submission, rows, family, carriers, writes, id, owner)
+      child_stays_held(submission, rows, family, held_or_above, writes, id, owner)
     }
   }
 }

@@ -1,8 +1,8 @@
-// Shows that a child under `:refuse` or `:keep` stays under one of them.
+// Shows that a protected child stays protected.
 part of moves
 
-// Whether each such child that's mentioned is placed under one.
-spec fn has_safe_moves(submission: Submission, family: Family) -> Bool {
+// Whether each protected child that's named is placed where it's protected.
+spec fn body_keeps_protected(submission: Submission, family: Family) -> Bool {
   opaque
   every entry in submission.entries {
     if entry.identity is :stored(key)
@@ -13,9 +13,9 @@ spec fn has_safe_moves(submission: Submission, family: Family) -> Bool {
   }
 }
 
-proof fn stored_state_moves_nothing(submission: Submission, rows: [Row], family: Family) {
+proof fn stored_state_keeps_protected(submission: Submission, rows: [Row], family: Family) {
   require family.matches(submission.schema, rows), family.root == submission.root
-  claim if rules.has_stored_columns(submission, rows) { has_safe_moves(submission, family) }
+  claim if rules.has_stored_columns(submission, rows) { body_keeps_protected(submission, family) }
 
   prove every child, owner in family.owners {
     every entry in submission.entries {
@@ -98,7 +98,7 @@ proof fn save_leaves_protected(
   spec id = RowId { table: row.table, key: row.key }
 
   require family.matches(submission.schema, rows), family.root == submission.root
-  require has_safe_moves(submission, family), family.has(id)
+  require body_keeps_protected(submission, family), family.has(id)
   require is_among(submission.entries, entry),
     rules.is_save_of(submission, rows, entry, :update(row))
   require is_owned_by(submission.schema, rows, id, owner), owner.relation.protects_children()
