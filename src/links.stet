@@ -27,10 +27,10 @@ pub fn plan(submission: Submission, stored: Stored, deleted: [RowId]) -> Links f
   var links = Links {}
   for entry in submission.entries {
     for list in entry.shared_lists {
-      changed = changes(entry, list, stored)
-      proof changes_are_allowed(submission, stored.rows, deleted, entry, list, changed)
-      links.added += changed.added
-      links.removed += changed.removed
+      planned = plan_list(entry, list, stored)
+      proof list_links_are_allowed(submission, stored.rows, deleted, entry, list, planned)
+      links.added += planned.added
+      links.removed += planned.removed
     }
   }
 
@@ -43,7 +43,7 @@ pub fn plan(submission: Submission, stored: Stored, deleted: [RowId]) -> Links f
   links
 }
 
-fn changes(parent: Entry, list: SharedList, stored: Stored) -> Links {
+fn plan_list(parent: Entry, list: SharedList, stored: Stored) -> Links {
   proved require stored.schema.shares(parent.table, list.relation)
   claim if succeeds {
     rules.adds_passed_records(stored.schema, stored.rows, parent, list)

@@ -1,6 +1,6 @@
 // The terms that a plan's claims are written in. They look at the caller's rows and the submission,
 // and share none of the planning code's indexes or decisions.
-part proofs/cells
+part proofs/rules
 part rules/body
 part rules/cells
 part rules/links

@@ -1,7 +1,7 @@
 // Checks the versions that a client sent, and raises those of the rows that its edit changes.
 part proofs/versions
 
-import ./changes { Changes, gives_child_to, has_write_of, is_touched_by, is_written }
+import ./changed_rows { ChangedRows, gives_child_to, has_write_of, is_touched_by, is_written }
 import ./family { Family, belongs_to, belongs_to_itself }
 import ./links { Links }
 import ./ordering { are_empty, is_made_of, layout, layout_has_its_parts, need_only }
@@ -105,28 +105,28 @@ pub fn raise_changed(
     return
   }
 
-  changes = Changes(schema, family, removed, saved, linked, stored.rows)
+  changed = ChangedRows(schema, family, removed, saved, linked, stored.rows)
   proof layout_has_its_parts(removed, saved, linked)
-  proof changes_are_found(submission, rows, family, removed, saved, linked, changes, unraised)
+  proof changed_rows_are_found(submission, rows, family, removed, saved, linked, changed, unraised)
   prove if are_empty(removed, saved, linked) { unraised.is_empty() }
   prove if unraised.is_empty() {
-    every id: RowId { not changes.rows.has(id) }
+    every id: RowId { not changed.ids.has(id) }
   }
 
-  prove if unraised.is_empty() { changes.rows.is_empty() }
-  check_none_missing(submission, changes)
+  prove if unraised.is_empty() { changed.ids.is_empty() }
+  check_none_missing(submission, changed)
 
   raise(edit removed.early, schema, stored)
   raise(edit saved, schema, stored)
-  added = raise_unwritten(changes, schema, stored)
+  added = raise_unwritten(changed, schema, stored)
   proof removals_stay_right(submission, rows, family, old removed, removed)
   proof children_stay_first(submission, rows, family, old removed, removed)
-  proof saves_stay_right(submission, rows, family, changes, old saved, saved, added)
+  proof saves_stay_right(submission, rows, family, changed, old saved, saved, added)
   proof layout_adds_versions(schema, rows, old removed, removed, old saved, saved, added, linked)
   proof versions_are_right(
     submission,
     rows,
-    changes,
+    changed,
     unraised,
     layout(removed, saved + added, linked),
     added,
@@ -135,13 +135,13 @@ pub fn raise_changed(
 }
 
 // A row that the body doesn't name has nowhere to send its version.
-fn check_none_missing(submission: Submission, changes: Changes) fails Refused {
-  claim succeeds == has_versions_for(submission, changes)
+fn check_none_missing(submission: Submission, changed: ChangedRows) fails Refused {
+  claim succeeds == has_versions_for(submission, changed)
 
   for entry in submission.entries {
     :stored(key) = entry.identity else continue
     column = submission.schema.version_column(entry.table) else continue
-    if entry.version is none and changes.rows.has(RowId { table: entry.table, key }) {
+    if entry.version is none and changed.ids.has(RowId { table: entry.table, key }) {
       fail entry.path.with_field(column).refusal(:needs_version)
     }
   }
@@ -161,20 +161,21 @@ fn raise(edit writes: List<Write>, schema: Schema, stored: Stored) fails BadRows
 }
 
 // Returns an update for each changed row that has a version, and no other write.
-fn raise_unwritten(changes: Changes, schema: Schema, stored: Stored) -> List<Write> fails BadRows {
+fn raise_unwritten(changed: ChangedRows, schema: Schema, stored: Stored) -> List<Write>
+    fails BadRows {
   proved require identical(stored.schema, schema)
-  claim if succeeds { raise_the_rest(schema, stored.rows, changes, result) }
-  claim if changes.rows.is_empty() { succeeds and result.is_empty() }
+  claim if succeeds { raise_the_rest(schema, stored.rows, changed, result) }
+  claim if changed.ids.is_empty() { succeeds and result.is_empty() }
 
   var writes = List<Write>()
-  for id in changes.rows {
-    invariant every write in writes { raises_unwritten(schema, stored.rows, changes, write) }
-    invariant every done in changes.rows {
-      _rest.has(done) or needs_no_more(schema, changes, writes, done)
+  for id in changed.ids {
+    invariant every write in writes { raises_unwritten(schema, stored.rows, changed, write) }
+    invariant every done in changed.ids {
+      _rest.has(done) or needs_no_more(schema, changed, writes, done)
     }
 
     table = schema.tables[id.table]
-    if table.version_column is none or changes.written.has(id) { continue }
+    if table.version_column is none or changed.written.has(id) { continue }
 
     var row = Update { table: id.table, key_column: table.key_column, key: id.key, cells: Map() }
     raise_row(edit row, schema, stored)

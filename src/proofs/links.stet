@@ -123,23 +123,23 @@ proof fn due_link_may_go(
   }
 }
 
-proof fn changes_are_allowed(
+proof fn list_links_are_allowed(
   submission: Submission,
   rows: [Row],
   deleted: [RowId],
   entry: Entry,
   list: SharedList,
-  changed: Links,
+  planned: Links,
 ) {
   require is_among(submission.entries, entry), is_among(entry.shared_lists, list)
-  require are_additions(submission.schema, rows, entry, list, changed.added)
-  require are_omissions(submission.schema, rows, entry, list, changed.removed)
-  claim every added in changed.added { may_add(submission, rows, added) }
-  claim every removed in changed.removed { may_remove(submission, rows, deleted, removed) }
+  require are_additions(submission.schema, rows, entry, list, planned.added)
+  require are_omissions(submission.schema, rows, entry, list, planned.removed)
+  claim every added in planned.added { may_add(submission, rows, added) }
+  claim every removed in planned.removed { may_remove(submission, rows, deleted, removed) }
 
   if entry.identity is :stored(parent_key) {
     parent = RowId { table: entry.table, key: parent_key }
-    prove every removed in changed.removed {
+    prove every removed in planned.removed {
       every key: Key {
         if rules.is_linked(submission.schema, rows, parent, list.relation.via, key)
             and not list.names(:stored(key))

@@ -21,30 +21,30 @@ spec fn are_raised(schema: Schema, rows: [Row], was: [Write], now: [Write]) -> B
 }
 
 // Whether they raise just the versions of the changed rows that have no other write.
-spec fn raise_the_rest(schema: Schema, rows: [Row], changes: Changes, writes: [Write]) -> Bool {
-  (every write in writes { raises_unwritten(schema, rows, changes, write) })
-    and every id in changes.rows { needs_no_more(schema, changes, writes, id) }
+spec fn raise_the_rest(schema: Schema, rows: [Row], changed: ChangedRows, writes: [Write]) -> Bool {
+  (every write in writes { raises_unwritten(schema, rows, changed, write) })
+    and every id in changed.ids { needs_no_more(schema, changed, writes, id) }
 }
 
-spec fn raises_unwritten(schema: Schema, rows: [Row], changes: Changes, write: Write) -> Bool {
+spec fn raises_unwritten(schema: Schema, rows: [Row], changed: ChangedRows, write: Write) -> Bool {
   write is :update(row)
     and rules.only_sets_version(schema, write)
     and rules.sets_next_version(schema, rows, row)
     and write.uses_key_column(schema)
     and write.stored_row() is some(id)
-    and changes.rows.has(id)
-    and not changes.written.has(id)
+    and changed.ids.has(id)
+    and not changed.written.has(id)
 }
 
-spec fn needs_no_more(schema: Schema, changes: Changes, writes: [Write], id: RowId) -> Bool {
-  rules.version_of(schema, id.table) is none or changes.written.has(id) or updates(writes, id)
+spec fn needs_no_more(schema: Schema, changed: ChangedRows, writes: [Write], id: RowId) -> Bool {
+  rules.version_of(schema, id.table) is none or changed.written.has(id) or updates(writes, id)
 }
 
-spec fn has_versions_for(submission: Submission, changes: Changes) -> Bool {
+spec fn has_versions_for(submission: Submission, changed: ChangedRows) -> Bool {
   every entry in submission.entries {
     if entry.identity is :stored(key)
         and rules.version_of(submission.schema, entry.table) is not none
-        and changes.rows.has(RowId { table: entry.table, key }) {
+        and changed.ids.has(RowId { table: entry.table, key }) {
       entry.version is not none
     }
   }
@@ -163,15 +163,15 @@ proof fn saves_stay_right(
   submission: Submission,
   rows: [Row],
   family: Family,
-  changes: Changes,
+  changed: ChangedRows,
   was: [Write],
   now: [Write],
   added: [Write],
 ) {
   require saves.are_right(submission, rows, family, was), each_saves_an_entry(submission, rows, was)
   require are_raised(submission.schema, rows, was, now),
-    raise_the_rest(submission.schema, rows, changes, added)
-  require every id in changes.rows { family.has(id) }
+    raise_the_rest(submission.schema, rows, changed, added)
+  require every id in changed.ids { family.has(id) }
   claim saves.are_right(submission, rows, family, now + added)
 
   raised_keys_stay_in_time(submission.schema, rows, was, now, added)
@@ -269,14 +269,14 @@ proof fn parts_touch_the_same(
   }
 }
 
-proof fn changes_are_found(
+proof fn changed_rows_are_found(
   submission: Submission,
   rows: [Row],
   family: Family,
   removed: Removals,
   saved: [Write],
   linked: Links,
-  changes: Changes,
+  changed: ChangedRows,
   writes: [Write],
 ) {
   spec schema = submission.schema
@@ -288,11 +288,11 @@ proof fn changes_are_found(
   }
 
   require every id, _ in submission.paths { family.has(id) }
-  require changes.are_made_from(schema, rows, family, removed, saved, linked)
+  require changed.are_made_from(schema, rows, family, removed, saved, linked)
 
-  claim changes.are_for(submission, rows, writes)
+  claim changed.are_for(submission, rows, writes)
     and only_touches_own_rows(submission, rows, writes)
-  claim every id in changes.rows { family.has(id) }
+  claim every id in changed.ids { family.has(id) }
   claim every write in writes { not rules.only_sets_version(schema, write) }
 
   only_family_is_touched(submission, rows, family, removed, saved, linked)
@@ -362,15 +362,15 @@ spec fn are_alike(schema: Schema, was: Write, now: Write) -> Bool {
 proof fn versions_are_right(
   submission: Submission,
   rows: [Row],
-  changes: Changes,
+  changed: ChangedRows,
   was: [Write],
   now: [Write],
   added: [Write],
 ) {
   spec schema = submission.schema
 
-  require changes.are_for(submission, rows, was), adds_versions(schema, rows, was, now, added)
-  require raise_the_rest(schema, rows, changes, added), has_versions_for(submission, changes)
+  require changed.are_for(submission, rows, was), adds_versions(schema, rows, was, now, added)
+  require raise_the_rest(schema, rows, changed, added), has_versions_for(submission, changed)
   require every write in was { not rules.only_sets_version(schema, write) }
   require only_touches_own_rows(submission, rows, was)
 
@@ -389,7 +389,7 @@ proof fn versions_are_right(
   }
 
   prove every id: RowId {
-    rules.is_changed(submission, rows, now, id) == changes.rows.has(id)
+    rules.is_changed(submission, rows, now, id) == changed.ids.has(id)
   }
 
   prove every write in now {
@@ -397,10 +397,10 @@ proof fn versions_are_right(
   }
 
   prove every write in now {
-    if not is_among(added, write) and write.stored_row() is some(id) { changes.written.has(id) }
+    if not is_among(added, write) and write.stored_row() is some(id) { changed.written.has(id) }
   }
 
-  prove every id in changes.written { updates(now, id) or deletes(now, id) }
+  prove every id in changed.written { updates(now, id) or deletes(now, id) }
 }
 
 pub proof fn parents_version_is_used_up(submission: Submission, rows: [Row], writes: [Write]) {

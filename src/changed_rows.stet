@@ -1,5 +1,6 @@
 // Finds the stored rows that an edit changes, which include the owners of all that it writes.
-part proofs/changes
+// These are the rows whose versions go up.
+part proofs/changed_rows
 
 import ./family {
   Family, Levels, Owner, belongs_to, belongs_to_itself, belongs_to_owner, is_within,
@@ -12,20 +13,20 @@ import ./submission { Submission }
 import ./values { Row, RowId }
 import ./writes { Cell, Link, Write }
 
-pub data Changes {
-  rows: Set<RowId>,
+pub data ChangedRows {
+  ids: Set<RowId>,
   // Those of the rows that already have an update or a delete.
   written: Set<RowId>,
 }
 
-pub fn Changes.new(
+pub fn ChangedRows.new(
   schema: Schema,
   family: Family,
   removed: Removals,
   saved: [Write],
   linked: Links,
   rows: ProofOnly<List<Row>>,
-) -> Changes {
+) -> ChangedRows {
   proved require family.matches(schema, rows)
   claim result.are_made_from(schema, rows, family, removed, saved, linked)
 
@@ -39,7 +40,7 @@ pub fn Changes.new(
   }
 
   // The stored owners are enough, since the new owner of each row that moves has just been added.
-  Changes { rows: with_owners(touched, family, proof_only(schema), rows), written }
+  ChangedRows { ids: with_owners(touched, family, proof_only(schema), rows), written }
 }
 
 fn stored_rows(writes: [Write]) -> List<RowId> {

@@ -1,9 +1,14 @@
 // Shows that the rows which are found are just those that an edit changes.
-part of changes
+part of changed_rows
 
-pub spec fn Changes.are_for(self, submission: Submission, rows: [Row], writes: [Write]) -> Bool {
+pub spec fn ChangedRows.are_for(
+  self,
+  submission: Submission,
+  rows: [Row],
+  writes: [Write],
+) -> Bool {
   (every id: RowId {
-    @rows.has(id) == rules.is_changed(submission, rows, writes, id)
+    @ids.has(id) == rules.is_changed(submission, rows, writes, id)
   }) and every id: RowId { @written.has(id) == has_write_of(writes, id) }
 }
 
@@ -37,7 +42,7 @@ pub spec fn is_touched_by(
     or any link in linked.removed { rules.point_at(schema, link.table, link.cells, id) }
 }
 
-pub spec fn Changes.are_made_from(
+pub spec fn ChangedRows.are_made_from(
   self,
   schema: Schema,
   rows: [Row],
@@ -51,7 +56,7 @@ pub spec fn Changes.are_made_from(
       if is_touched_by(schema, removed, saved, linked, id) { family.has(id) }
     } {
       every id: RowId {
-        @rows.has(id)
+        @ids.has(id)
           == (family.has(id) and any below: RowId {
             is_touched_by(schema, removed, saved, linked, below)
               and belongs_to(schema, rows, below, id)
