@@ -3,7 +3,7 @@ part proofs/positions
 
 import ./rules { is_among, row_of }
 import ./saves { cell_is_saved, has_no_version }
-import ./schema { Schema }
+import ./schema { Column, Schema }
 import ./stored { Stored }
 import ./submission { Entry, Position, Submission }
 import ./values { Row, RowId }
@@ -19,15 +19,25 @@ pub fn only_renumber(saved: [Write], submission: Submission, stored: Stored) -> 
 
   proof saves_show_renumbering(submission, rows, saved)
   not saved.is_empty()
-    and saved.all(write => only_sets_positions(submission.schema, write))
+    and only_set_positions(submission.schema, saved)
     and submission.entries.all(entry => is_sent_as_loaded(entry, stored))
 }
 
-fn only_sets_positions(schema: Schema, write: Write) -> Bool {
-  claim result == is_renumbering(schema, write)
+fn only_set_positions(schema: Schema, writes: [Write]) -> Bool {
+  claim result == every write in writes { is_renumbering(schema, write) }
 
-  write is :update(row)
-    and row.cells.all((column, _) => schema.is_position_column(row.table, column))
+  positions = schema.position_columns()
+  prove every table: Text {
+    every name: Text {
+      positions.has(Column { table, name }) == rules.is_position_column(schema, table, name)
+    }
+  }
+
+  writes.all(
+    write => write is :update(row) and row.cells.all((name, _) => {
+      positions.any(each => each.table == row.table and each.name == name)
+    })
+  )
 }
 
 fn is_sent_as_loaded(entry: Entry, stored: Stored) -> Bool {

@@ -15,7 +15,7 @@ part rules/versions
 import json
 
 import ./family { Levels, Owner, belongs_to, is_owned_by }
-import ./schema { OwnedRelation, Schema, SharedRelation, Table, Via }
+import ./schema { Join, OwnedRelation, Schema, SharedRelation, Table, Via }
 import ./submission { Entry, Identity, SharedList, SharedMention, Submission, is_declared }
 import ./values { Key, Row, RowId, Value, bare_name, from_json }
 import ./writes { Cell, Link, Update, Write, deletes, updates }

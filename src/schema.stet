@@ -1,4 +1,7 @@
 // Describes the tables that one kind of edit may touch, and how they're related.
+part columns
+
+import ./rules
 
 pub data Table {
   name: Text,
@@ -162,53 +165,17 @@ pub fn Schema.new(root: Str, tables: [Table]) -> Schema fails BadSchema {
   Schema { root, tables: by_name }
 }
 
-internal fn Schema.version_column(self, table: Str) -> read Text? {
-  (try @tables.get(table)).version_column
-}
-
 internal fn Schema.has_versions(self) -> Bool {
   @tables.any((_, table) => table.version_column is not none)
-}
-
-internal fn Schema.is_position_column(self, table: Text, column: Text) -> Bool {
-  @tables.any((_, parent) => parent.owns.any(relation => {
-    relation.table == table and relation.position_column == column
-  }))
 }
 
 // Whether no edit may delete or detach its children.
 internal fn OwnedRelation.protects_children(self) -> Bool { @omitted is :keep | :refuse }
 
-pub fn Table.joins(self) -> List<Join> {
-  @shares.filter_map(relation => if relation.via is :join(join) { join } else { none })
-}
-
 // The names that a submitted row of this table may have.
 pub fn Table.fields(self) -> List<Text> {
   relations = @owns.map(relation => relation.field) + @shares.map(relation => relation.field)
   [@key_column] + @value_columns() + relations
-}
-
-// The columns that a client may send, apart from the key.
-internal fn Table.value_columns(self) -> List<Text> {
-  if @version_column is some(version) {
-    @columns + @read_only + [version]
-  } else {
-    @columns + @read_only
-  }
-}
-
-// Whether the column is set by a row's own fields, and not by where it's nested.
-internal fn Table.has_own_column(self, column: Text) -> Bool {
-  column == @key_column or @columns.has(column) or @shares.any(each => each.via == :column(column))
-}
-
-// Whether one of its relations has this parent column, in a table of children or a join table.
-internal fn Table.is_parent_through(self, table: Text, column: Text) -> Bool {
-  @owns.any(relation => relation.table == table and relation.parent_column == column)
-    or @shares.any(
-      each => each.via is :join(join) and join.table == table and join.parent_column == column
-    )
 }
 
 fn Table.check_names(self) fails BadSchema {

@@ -2,11 +2,8 @@
 // order_id. Its value would be taken for null, which could hide a child from its parent.
 part proofs/spelling
 
-import ./rules {
-  are_spelled_as_named, is_lookalike, is_named, is_position_column, is_spelled_as_named,
-}
-import ./schema { Schema, Table }
-import ./stored { joins_of, pointers_of }
+import ./rules { are_spelled_as_named, is_lookalike, is_spelled_as_named }
+import ./schema { Schema }
 import ./values { BadRows, Row, bare_name }
 
 pub fn check(schema: Schema, rows: [Row]) fails BadRows {
@@ -16,7 +13,7 @@ pub fn check(schema: Schema, rows: [Row]) fails BadRows {
   for table, columns in filled {
     invariant every row in rows { _rest.has(row.table) or is_spelled_as_named(schema, row) }
 
-    pairs = lookalikes(named_columns(schema, table), columns)
+    pairs = lookalikes(schema.columns_of(table), columns)
     check_table(table, rows, pairs)
     prove every column: Text {
       every other in columns {
@@ -85,53 +82,4 @@ fn filled_columns(rows: [Row]) -> Map<Text, Set<Text>> {
   }
 
   filled
-}
-
-fn named_columns(schema: Schema, name: Text) -> List<Text> {
-  claim every column: Text { result.has(column) == is_named(schema, name, column) }
-
-  table = schema.tables.get(name) else return join_columns(schema, name)
-  record_columns(schema, table)
-}
-
-fn record_columns(schema: Schema, table: Table) -> List<Text> {
-  claim every column: Text {
-    result.has(column) == rules.is_column_of(schema, table, column)
-  }
-
-  sent = table.value_columns()
-  prove every column: Text {
-    sent.has(column)
-      == (table.columns.has(column)
-        or table.read_only.has(column)
-        or column == table.version_column)
-  }
-
-  [table.key_column] + sent + pointers_of(schema, table) + positions_of(schema, table.name)
-}
-
-fn join_columns(schema: Schema, table: Text) -> List<Text> {
-  claim every column: Text {
-    result.has(column) == rules.is_join_column(schema, table, column)
-  }
-
-  joins = joins_of(schema).filter(join => join.table == table)
-  joins.map(join => join.parent_column) + joins.map(join => join.shared_column)
-}
-
-fn positions_of(schema: Schema, table: Text) -> List<Text> {
-  claim every column: Text {
-    result.has(column) == is_position_column(schema, table, column)
-  }
-
-  var columns = List<Text>()
-  for _, parent in schema.tables {
-    columns += parent.owns.filter_map(each => if each.table == table {
-      each.position_column
-    } else {
-      none
-    })
-  }
-
-  columns
 }

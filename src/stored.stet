@@ -2,7 +2,7 @@
 part proofs/stored
 
 import ./rules { agree, are_consistent, has_id, has_its_keys, have_sound_pointers, is_linked }
-import ./schema { Join, Schema, SharedRelation, Table }
+import ./schema { Join, Schema, SharedRelation }
 import ./values { BadRows, Key, Row, RowId }
 
 pub type Stored {
@@ -30,7 +30,7 @@ pub fn Stored.new(schema: Schema, rows: [Row]) -> Stored fails BadRows {
   }
 
   check_pointers(schema, rows)
-  joins = joins_of(schema)
+  joins = schema.joins()
   var records = Map<RowId, Row>(), links = Map<(Text, Key), Set<Key>>()
   for at, row in rows {
     invariant indexes_records(records, schema, rows[..at])
@@ -58,34 +58,13 @@ fn check_pointers(schema: Schema, rows: [Row]) fails BadRows {
   claim succeeds == have_sound_pointers(schema, rows)
 
   for name, table in schema.tables {
-    columns = pointers_of(schema, table)
+    columns = schema.pointer_columns(table)
     for row in rows {
       if row.table != name { continue }
       column = columns.first_where(each => not row.has_key_or_null(each)) else continue
       fail :no_key(name, column)
     }
   }
-}
-
-// Returns the columns of a table that relations set.
-pub fn pointers_of(schema: Schema, table: Table) -> List<Text> {
-  claim every column: Text {
-    result.has(column) == rules.is_set_by_relation(schema, table, column)
-  }
-
-  to_owners: List<Text> = schema.tables.values()
-    .flat_map(parent => parent.owns)
-    .filter(relation => relation.table == table.name)
-    .map(relation => relation.parent_column)
-  to_shared: List<Text> =
-    table.shares.filter_map(each => if each.via is :column(name) { name } else { none })
-  to_owners + to_shared
-}
-
-pub fn joins_of(schema: Schema) -> List<Join> {
-  claim every join: Join { result.has(join) == is_declared(schema, join) }
-
-  schema.tables.values().flat_map(table => table.joins())
 }
 
 // Returns the keys of the shared records that a stored row points at.

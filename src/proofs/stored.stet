@@ -16,17 +16,11 @@ spec fn indexes_links(links: Map<(Text, Key), Set<Key>>, schema: Schema, rows: [
   every join: Join {
     every parent: RowId {
       every key: Key {
-        if is_declared(schema, join) {
+        if rules.is_declared_join(schema, join) {
           (links.get((join.table, parent.key)) is some(keys) and keys.has(key))
             == is_linked(schema, rows, parent, :join(join), key)
         }
       }
     }
-  }
-}
-
-spec fn is_declared(schema: Schema, join: Join) -> Bool {
-  any _, table in schema.tables {
-    any relation in table.shares { relation.via == :join(join) }
   }
 }

@@ -3,6 +3,12 @@ part of rules
 
 pub spec data StoredLink { parent: RowId, relation: SharedRelation, key: Key }
 
+pub spec fn is_declared_join(schema: Schema, join: Join) -> Bool {
+  any _, table in schema.tables {
+    any relation in table.shares { relation.via == :join(join) }
+  }
+}
+
 // Whether the rows say that the parent points at this key.
 pub spec fn is_linked(schema: Schema, rows: [Row], parent: RowId, via: Via, key: Key) -> Bool {
   any row in rows {
