@@ -27,7 +27,7 @@ No question about the spec is open.
 - An owned child that's mentioned twice is refused. A shared key that's repeated counts once.
 - Columns that are sent with a shared record have to match it, if it was passed in. An unknown field, or one of its own relations, is refused either way.
 - The root table may also be a shared one, as when an employee has a manager. The submitted parent is then the only one of its rows that can change. It may link itself, and the caller can't withhold it, since its row is always passed in.
-- A deleted row loses its links, whatever their policy. A detached row keeps its links and its children.
+- A detached row keeps its links and its children.
 - In one schema, a table can't be both owned and shared, and a join table serves one relation.
 - A plan fails with `BadRows` if a row below the parent has two owners, or if one of the parent's rows is its own ancestor or has two children in a single relation.
 - Join rows are checked for lookalike columns too. A relation's field isn't a column, so it has no lookalikes.
