@@ -27,12 +27,6 @@ fn only_set_positions(schema: Schema, writes: [Write]) -> Bool {
   claim result == every write in writes { is_renumbering(schema, write) }
 
   positions = schema.position_columns()
-  prove every table: Text {
-    every name: Text {
-      positions.has(Column { table, name }) == rules.is_position_column(schema, table, name)
-    }
-  }
-
   writes.all(
     write => write is :update(row) and row.cells.all((name, _) => {
       positions.any(each => each.table == row.table and each.name == name)

@@ -153,9 +153,7 @@ fn raise(edit writes: List<Write>, schema: Schema, stored: Stored) fails BadRows
   claim if succeeds { are_raised(schema, stored.rows, old writes, writes) }
   claim if (old writes).is_empty() { succeeds }
 
-  for at, edit write in writes {
-    invariant every later in at..writes.size { identical(writes[later], (old writes)[later]) }
-
+  for edit write in writes {
     if edit write is :update(row) { raise_row(edit row, schema, stored) }
   }
 }

@@ -88,12 +88,6 @@ proof fn removals_carry_over(
   claim rules.honors_policies(submission, rows, planned)
 
   all = removed.early + removed.late
-  prove every write in planned {
-    if write.stored_row() is some(id) and (write is :delete(_) or not submission.paths.has(id)) {
-      is_among(all, write) or rules.only_sets_version(submission.schema, write)
-    }
-  }
-
   prove every id: RowId { deletes(planned, id) == deletes(all, id) }
 }
 
@@ -153,5 +147,4 @@ proof fn nothing_else_is_due(
   claim rules.leaves_none_unplaced(submission, rows, [])
 
   links.follow_the_rules(submission, rows, removed.deleted, linked, [])
-  positions.omitted_children_leave(submission, rows, [])
 }
